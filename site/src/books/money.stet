@@ -1,0 +1,59 @@
+// Amounts of money. Wherever one is called a balance, a debit is positive and a credit is negative.
+
+pub type Money = Decimal(2)
+
+pub table Side | label: Str | mark: Str {
+  debit        | "debit"    | "Dr"
+  credit       | "credit"   | "Cr"
+}
+
+pub fn Side.opposite(self) -> Side {
+  if self == :debit { :credit } else { :debit }
+}
+
+// The balance of an account that has `amount` on this side.
+pub fn Side.balance(self, amount: Money) -> Money {
+  if self == :debit { amount } else { -amount }
+}
+
+// What a balance puts in this side's column, or none if it belongs in the other. Zero is a debit.
+pub fn Side.part_of(self, balance: Money) -> Money? {
+  if side_of(balance) == self { balance.abs() } else { none }
+}
+
+pub fn side_of(balance: Money) -> Side {
+  if balance < 0 { :credit } else { :debit }
+}
+
+pub fn show(amount: Money) -> Text { "{amount}".with_commas() }
+
+// Writes a balance as in "1,250.00 Cr".
+pub fn show_balance(balance: Money) -> Text {
+  if balance == 0 { "0.00" } else { "{show(balance.abs())} {side_of(balance).mark}" }
+}
+
+// The foot of a trial balance.
+pub data Totals { debits: Money, credits: Money }
+
+pub fn Totals.of(balances: [Money]) -> Totals {
+  claim result.debits >= 0 and result.credits >= 0
+  claim result.debits - result.credits == balances.sum(balance => balance)
+
+  var debits: Money = 0, credits: Money = 0
+  for balance in balances {
+    if balance < 0 { credits -= balance } else { debits += balance }
+  }
+
+  Totals { debits, credits }
+}
+
+pub fn Totals.difference(self) -> Money { @debits - @credits }
+
+pub fn Totals.is_balanced(self) -> Bool { @debits == @credits }
+
+pub fn Totals.verdict(self) -> Text {
+  gap = show(@difference().abs())
+  if @debits > @credits { return "Out of balance: debits exceed credits by {gap}" }
+  if @credits > @debits { return "Out of balance: credits exceed debits by {gap}" }
+  "In balance: debits equal credits"
+}

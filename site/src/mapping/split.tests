@@ -1,0 +1,40 @@
+fn amounts(balance: Money, percents: [Percent]) -> List<Money> {
+  split = Split { shares: percents.map(percent => Share { category: :office, percent }) }
+  split.divide(balance).map(portion => portion.amount)
+}
+
+test "the odd cent goes to the share that rounding cost the most" {
+  expect amounts(100.01, [30, 70]) == [30.00, 70.01]
+  expect amounts(1.00, [33.33, 33.33, 33.34]) == [0.33, 0.33, 0.34]
+}
+
+test "between equal shares, the odd cent goes to the first" {
+  expect amounts(0.01, [50, 50]) == [0.01, 0]
+  expect amounts(0.03, [25, 25, 25, 25]) == [0.01, 0.01, 0.01, 0]
+}
+
+test "a credit is split as the same debit would be" (cents: u32) {
+  balance = Money.units(cents)
+  expect amounts(-balance, [12.5, 20, 67.5]) == amounts(balance, [12.5, 20, 67.5]).map(it => -it)
+}
+
+test "the largest balance splits exactly" {
+  expect amounts(999_999_999_999.99, [0.01, 99.99]) == [100_000_000.00, 999_899_999_999.99]
+}
+
+test "the portion with the odd cent says so, on either side" {
+  balance: Money = each(100.01, -100.01)
+  shares: List<Share> = [
+    Share { category: :office, percent: 30 },
+    Share { category: :travel, percent: 70 },
+  ]
+  expect Split { shares }.divide(balance).map(it => it.has_odd_cent(balance)) == [false, true]
+}
+
+test "a saved split that doesn't come to 100% isn't read" {
+  expect json.try_decode<Split>(`{"shares":[{"category":"cash","percent":100}]}`)
+    == Split.all_to(:cash)
+  expect json.try_decode<Split>(`{"shares":[{"category":"cash","percent":99.99}]}`) is none
+}
+
+expect show_percent(100) == "100%" and show_percent(12.5) == "12.5%"
