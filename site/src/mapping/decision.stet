@@ -1,0 +1,47 @@
+// Who decides where an account goes: the accountant, one rule, or nobody yet.
+import ./rules { Rule, Subject, Treatment }
+
+pub type Decision = by_hand(Treatment) | by_rule(Rule) | tied(List<Rule>) | unclaimed
+
+// This is none while the account waits.
+pub fn Decision.treatment(self) -> Treatment? {
+  claim (result is none) == (self is :tied(_) | :unclaimed)
+
+  match self {
+    :by_hand(treatment) => treatment
+    :by_rule(rule) => rule.treatment
+    :tied(_) | :unclaimed => none
+  }
+}
+
+pub fn claimants(rules: [Rule], subject: Subject) -> List<Rule> {
+  rules.filter(rule => rule.pattern.matches(subject))
+}
+
+// The rule claims the account, and no rule of a stronger rank does.
+spec fn leads(rule: Rule, rules: [Rule], subject: Subject) -> Bool {
+  rule.pattern.matches(subject) and every other in rules {
+    not other.pattern.matches(subject) or other.rank >= rule.rank
+  }
+}
+
+pub fn decide(subject: Subject, rules: [Rule], by_hand: Treatment?) -> Decision {
+  spec leaders = rules.filter(rule => leads(rule, rules, subject))
+  claim match result {
+    :by_hand(treatment) => by_hand == treatment
+    :by_rule(rule) => by_hand is none and leaders == [rule]
+    :tied(rivals) => by_hand is none and leaders == rivals and rivals.size >= 2
+    :unclaimed => by_hand is none and every rule in rules { not rule.pattern.matches(subject) }
+  }
+
+  // No rule ever wins by coming first, or while another has as good a claim.
+  claim if result is :by_rule(winner) {
+    rules.count(rule => rule.pattern.matches(subject) and rule.rank <= winner.rank) == 1
+  }
+
+  if by_hand is some(treatment) { return :by_hand(treatment) }
+  strongest = claimants(rules, subject).min_by(rule => rule.rank)?.rank else return :unclaimed
+  rivals = rules.filter(rule => rule.rank == strongest and rule.pattern.matches(subject))
+  prove identical(rivals, leaders)
+  if rivals.size == 1 { :by_rule(rivals[0]) } else { :tied(rivals) }
+}

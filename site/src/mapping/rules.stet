@@ -1,0 +1,83 @@
+// The rules that claim accounts, and what they do with them.
+import json { Json }
+import ../books/account { AccountId, Words }
+import ../books/chart { Category }
+import ../books/money { Money, Side }
+import ./split { Split, show_percent }
+
+// Where an account's balance goes. With `when_negative`, a balance that's on the wrong side for the
+// split's first category goes there whole, as an overdrawn bank account goes to the liabilities.
+pub data Treatment { split: Split, when_negative: Category? = none }
+pub Treatment is Json
+
+pub fn Treatment.all_to(category: Category) -> Treatment {
+  Treatment { split: Split.all_to(category) }
+}
+
+pub fn Treatment.normal_side(self) -> Side { @split.shares[0].category.side }
+
+// The category that takes this balance because it's negative, if any.
+pub fn Treatment.moved_to(self, balance: Money) -> Category? {
+  spec is_negative = if @split.shares[0].category.side == :debit {
+    balance < 0
+  } else {
+    balance > 0
+  }
+
+  claim if is_negative { result == @when_negative } else { result is none }
+
+  if @normal_side().balance(balance) < 0 { @when_negative } else { none }
+}
+
+pub fn Treatment.split_for(self, balance: Money) -> Split {
+  if @moved_to(balance) is some(category) { Split.all_to(category) } else { @split }
+}
+
+pub fn Treatment.describe(self) -> Text {
+  if @split.shares is [only] { return only.category.label }
+  @split.shares.map(share => "{show_percent(share.percent)} {share.category.label}").join(", ")
+}
+
+// A range includes both of its ends, and any one of the keywords is enough.
+pub type Pattern = range(first: Int, last: Int) | keywords(List<Text>)
+pub Pattern is Json
+
+// What patterns look at. It's worked out once for an account, and not again for each rule.
+pub data Subject { number: Int?, words: Words }
+
+pub fn Subject.of(id: AccountId) -> Subject {
+  Subject { number: id.range_number(), words: Words.of(id.name) }
+}
+
+pub fn Pattern.matches(self, subject: Subject) -> Bool {
+  match self {
+    :range(first, last) => subject.number is some(number) and first <= number <= last
+    :keywords(keywords) => keywords.any(keyword => subject.words.mention(keyword))
+  }
+}
+
+pub fn Pattern.describe(self) -> Text {
+  match self {
+    :range(first, last) if first == last => "number {first}"
+    :range(first, last) => "numbers {first}–{last}"
+    :keywords(keywords) => keywords.map(keyword => "“{keyword}”").join(", ")
+  }
+}
+
+// Rank 1 is the strongest.
+pub const weakest_rank = 5
+pub type Rank = Int where 1 <= it <= weakest_rank
+
+pub data Rule { key id: Int, pattern: Pattern, rank: Rank, treatment: Treatment }
+pub Rule is Json
+
+// Names the rule for a trail, with just the keywords that this account has.
+pub fn Rule.cite(self, id: AccountId) -> Text {
+  words = Words.of(id.name)
+  found: Pattern = match @pattern {
+    :keywords(keywords) => :keywords(keywords.filter(keyword => words.mention(keyword)))
+    :range(first, last) => :range(first, last)
+  }
+
+  "Rule {@id}: {found.describe()}"
+}
