@@ -25,7 +25,7 @@ spec fn leads(rule: Rule, rules: [Rule], subject: Subject) -> Bool {
   }
 }
 
-pub fn decide(subject: Subject, rules: [Rule], by_hand: Treatment?) -> Decision {
+pub fn decide(subject: Subject, rules: [Rule], by_hand: read Treatment?) -> Decision {
   spec leaders = rules.filter(rule => leads(rule, rules, subject))
   claim match result {
     :by_hand(treatment) => by_hand == treatment

@@ -1,0 +1,49 @@
+// Where one account's balance has landed.
+import ../books/account { Account, AccountId }
+import ./decision { Decision, decide }
+import ./rules { Rule, Subject, Treatment }
+import ./split { Portion }
+
+pub type Placement {
+  pub readonly account: Account,
+  pub readonly decision: Decision,
+  pub readonly portions: List<Portion>,
+}
+  // An account that's tied or unclaimed has nothing placed, and any other has every cent placed.
+  claim (@decision is :tied(_) | :unclaimed) == @portions.is_empty()
+  claim @portions.is_empty() or @portions.sum(portion => portion.amount) == @account.balance
+
+pub fn Placement.new(account: Account, decision: Decision) -> Placement {
+  claim result.account == account and result.decision == decision
+  claim if decision.treatment() is some(treatment) {
+    result.portions == treatment.split_for(account.balance).divide(account.balance)
+  }
+
+  treatment = decision.treatment() else return Placement { account, decision, portions: [] }
+  portions = treatment.split_for(account.balance).divide(account.balance)
+  Placement { account, decision, portions }
+}
+
+pub fn Placement.is_waiting(self) -> Bool { @portions.is_empty() }
+
+// Whether the account changed category because its balance is negative.
+pub fn Placement.was_moved(self) -> Bool {
+  @decision.treatment() is some(treatment) and treatment.moved_to(@account.balance) is not none
+}
+
+pub fn place_all(
+  accounts: [Account],
+  rules: [Rule],
+  by_hand: Map<AccountId, Treatment>,
+) -> List<Placement> {
+  claim result.size == accounts.size
+  claim every i in 0..accounts.size {
+    result[i].account == accounts[i]
+      and result[i].decision
+        == decide(Subject.of(accounts[i].id), rules, by_hand.get(accounts[i].id))
+  }
+
+  accounts.map(account => {
+    Placement(account, decide(Subject.of(account.id), rules, by_hand.get(account.id)))
+  })
+}

@@ -1,0 +1,131 @@
+// The standardized balances, each with its trail back to the client's lines.
+import ../books/account { Account }
+import ../books/chart { Category, Section }
+import ../books/money { Money, Totals }
+import ./placement { Placement }
+import ./split { Portion }
+
+// One step of a trail: a portion, and the placed account that it came from.
+pub data Posting { source: Placement, portion: Portion }
+
+pub type Figure {
+  pub readonly category: Category,
+  pub readonly balance: Money,
+  pub readonly trail: List<Posting>,
+}
+  claim @balance.units == cents_in(@trail)
+  claim every posting in @trail { posting.portion.category == @category }
+
+pub type Statement { pub readonly figures: List<Figure>, pub readonly waiting: List<Placement> }
+
+// There's a figure for each category that anything lands in, in the chart's order.
+pub fn Statement.of(placements: [Placement]) -> Statement {
+  claim result.waiting == placements.filter(placement => placement.is_waiting())
+
+  // The figures and the accounts that wait are out of balance by just as much as the client is.
+  claim result.figures.sum(figure => figure.balance) + result.waiting.sum(it => it.account.balance)
+    == placements.sum(it => it.account.balance)
+
+  // Each figure is all that was placed in its category, and nothing else.
+  claim every figure in result.figures {
+    figure.balance.units == placements.sum(it => cents_placed(it, figure.category))
+  }
+
+  // No entry is invented: all that's in a trail is a portion of one of the client's accounts.
+  claim every figure in result.figures {
+    every posting in figure.trail {
+      placements.has(posting.source) and posting.source.portions.has(posting.portion)
+    }
+  }
+
+  Statement {
+    figures: gather(postings_of(placements)),
+    waiting: placements.filter(placement => placement.is_waiting()),
+  }
+}
+
+pub fn Statement.totals(self) -> Totals { Totals.of(@figures.map(figure => figure.balance)) }
+
+pub fn Statement.balance_of(self, section: Section) -> Money {
+  @figures.sum(figure => if figure.category.section == section { figure.balance } else { 0 })
+}
+
+spec fn cents_in(postings: [Posting]) -> Int { postings.sum(it => it.portion.amount.units) }
+
+// How much of this account was placed in this category.
+spec fn cents_placed(placement: Placement, category: Category) -> Int {
+  placement.portions.sum(it => if it.category == category { it.amount.units } else { 0 })
+}
+
+spec fn cents_posted(postings: [Posting], category: Category) -> Int {
+  postings.sum(it => if it.portion.category == category { it.portion.amount.units } else { 0 })
+}
+
+fn postings_of(placements: [Placement]) -> List<Posting> {
+  claim cents_in(result)
+    == placements.sum(it => if it.is_waiting() { 0 } else { it.account.balance.units })
+  claim every category: Category {
+    cents_posted(result, category) == placements.sum(it => cents_placed(it, category))
+  }
+
+  claim every posting in result {
+    placements.has(posting.source) and posting.source.portions.has(posting.portion)
+  }
+
+  var postings = List<Posting>()
+  for done, source in placements {
+    invariant cents_in(postings)
+      == placements[..done].sum(it => if it.is_waiting() { 0 } else { it.account.balance.units })
+    invariant every category: Category {
+      cents_posted(postings, category) == placements[..done].sum(it => cents_placed(it, category))
+    }
+
+    postings.append(source.portions.map(portion => Posting { source, portion }))
+  }
+
+  postings
+}
+
+fn gather(postings: [Posting]) -> List<Figure> {
+  claim result.sum(figure => figure.balance.units) == cents_in(postings)
+  claim every figure in result {
+    figure.trail == postings.filter(posting => posting.portion.category == figure.category)
+      and figure.balance.units == cents_posted(postings, figure.category)
+  }
+
+  // Each posting's category has one figure, and no more.
+  claim every posting in postings {
+    result.any(figure => figure.category == posting.portion.category)
+  }
+
+  claim every i in 1..result.size { Int(result[i - 1].category) < Int(result[i].category) }
+
+  var figures = List<Figure>()
+  for done, category in Category.all {
+    invariant figures.sum(figure => figure.balance.units) == total_before(postings, done)
+    invariant every figure in figures { Int(figure.category) < done }
+    invariant every posting in postings {
+      Int(posting.portion.category) >= done
+        or figures.any(figure => figure.category == posting.portion.category)
+    }
+
+    proof adds_one_category(postings, category)
+    trail = postings.filter(posting => posting.portion.category == category)
+    balance = trail.sum(posting => posting.portion.amount)
+    if not trail.is_empty() { figures.push(Figure { category, balance, trail }) }
+  }
+
+  figures
+}
+
+// What's posted to the chart's first `count` categories.
+spec fn total_before(postings: [Posting], count: Int) -> Int {
+  postings.sum(it => if Int(it.portion.category) < count { it.portion.amount.units } else { 0 })
+}
+
+proof fn adds_one_category(postings: [Posting], category: Category) {
+  claim total_before(postings, Int(category) + 1)
+    == total_before(postings, Int(category)) + cents_posted(postings, category)
+
+  if postings.size > 0 { adds_one_category(postings[1..], category) }
+}
