@@ -1,0 +1,106 @@
+// Cutting pasted text into rows of cells. Each line is cut by itself, so that a stray quote can
+// never swallow the accounts below it.
+import csv
+import json { Json }
+import unicode
+import ./aligned
+import ./amounts { is_amount, read_mark }
+
+pub table Separator | label: Str {
+  tab               | "Tabs"
+  semicolon         | "Semicolons"
+  bar               | "Bars"
+  aligned           | "Aligned columns"
+  space             | "Single spaces"
+  comma             | "Commas"
+}
+
+pub Separator is Json
+
+// `line` counts from 1, as the client's own editor would.
+pub data Row { line: Int, text: Text, cells: List<Text> }
+
+pub fn Row.cell(self, column: Int) -> Str { @cells.get(column) else "" }
+
+// An account's row has an amount, and something else beside it.
+pub fn Row.looks_like_account(self) -> Bool {
+  first = @cells.find_where(cell => not cell.is_empty()) else return false
+  others = @cells[first + 1..]
+  others.any(cell => is_amount(cell))
+    or (is_amount(@cells[first]) and others.any(cell => not cell.is_empty()))
+}
+
+// There's a row for each line that isn't blank.
+pub fn cut_rows(lines: [Str], separator: Separator) -> List<Row> {
+  columns = if separator == :aligned { aligned.find_columns(lines) } else { [] }
+
+  var rows = List<Row>()
+  for index, text in lines {
+    if text.is_blank() { continue }
+    cells = match separator {
+      :tab => delimited_cells(text, '\t')
+      :semicolon => delimited_cells(text, ';')
+      :bar => delimited_cells(text, '|')
+      :comma => delimited_cells(text, ',')
+      :aligned => aligned.cells(text, columns)
+      :space => spaced_cells(text)
+    }
+
+    rows.push(Row { line: index + 1, text, cells })
+  }
+
+  rows
+}
+
+const lines_to_sample = 200
+
+// Picks the first separator that makes most lines look like accounts. Commas come last, because
+// amounts have commas of their own.
+pub fn guess_separator(lines: [Str]) -> Separator {
+  sample = lines[..min(lines.size, lines_to_sample)]
+  var best = Separator.tab, best_count = 0
+  for separator in Separator.all {
+    count = cut_rows(sample, separator).count(row => row.looks_like_account())
+
+    // A title such as "At March 31, 2026" can pass for an account, so a narrow lead isn't enough.
+    if count > 0 and (best_count == 0 or count > best_count * 2) {
+      (best, best_count) = (separator, count)
+    }
+  }
+
+  best
+}
+
+fn delimited_cells(text: Str, separator: csv.Separator) -> List<Text> {
+  cells = quoted_cells(text, separator) else text.split(separator).list().map(cell => Text(cell))
+  cells.map(cell => Text(unicode.trim(cell)))
+}
+
+fn quoted_cells(text: Str, separator: csv.Separator) -> List<Text>? {
+  if not text.has('"') { return none }
+  leniency = csv.Leniency { quotes: :allow_stray, trim_around_quotes: true }
+  rows = csv.rows(csv.repair(text, separator, leniency), separator) catch _ { return none }
+  rows.first()
+}
+
+// Takes the amounts off the end of a line such as "1000 Petty cash 250.00 Dr".
+fn spaced_cells(text: Str) -> List<Text> {
+  var words = text.words().list(), cells = List<Text>()
+  if words is [.., amount, mark] and is_amount(amount) and read_mark(mark) is not none {
+    return [words[..words.size - 2].join(" "), "{amount} {mark}"]
+  }
+
+  while words.size > 1 and words.last() is some(word) and is_amount(word) {
+    // Only the last amount may be bare digits, since a name can end in them: "Visa 4417 80.00".
+    if not cells.is_empty() and not (word.has('.') or word.has(',')) { break }
+    cells.insert(0, word)
+    _ = words.pop()
+  }
+
+  label = words.join(" ")
+
+  // A comma before the amount means that commas are the separator.
+  if label.ends_with(",") { return [text] }
+  cells.insert(0, label)
+  cells
+}

@@ -1,0 +1,53 @@
+// Cuts the text by the separator that's guessed, and joins each row's cells with slashes.
+fn cut(text: Str) -> List<Text> {
+  lines = text.lines()
+  cut_rows(lines, guess_separator(lines)).map(row => row.cells.join("/"))
+}
+
+test "commas inside amounts and names aren't taken for the separator" {
+  text = each(
+    "Smith, J\t1,200.50\nCash\t3,000.00",
+    "Smith, J;1,200.50\r\nCash;3,000.00\r\n",
+    "Smith, J | 1,200.50\nCash | 3,000.00",
+    "Smith, J   1,200.50\nCash       3,000.00",
+    "Smith, J 1,200.50\nCash 3,000.00",
+    "\"Smith, J\", \"1,200.50\"\nCash,\"3,000.00\"",
+  )
+  expect cut(text) == ["Smith, J/1,200.50", "Cash/3,000.00"]
+}
+
+test "commas are the separator with or without spaces after them" {
+  expect cut(each("1000,Petty cash,5.00", "1000, Petty cash, 5.00")) == ["1000/Petty cash/5.00"]
+}
+
+test "an aligned report keeps debits and credits in their own columns" {
+  report = """
+    Trial balance of a firm with a long name
+
+    Account         Debit     Credit
+    Café float   $  50.00
+    Sales                   1,050.00
+    Rent         1,000.00
+    """
+  expect cut(report)[1..]
+    == ["Account/Debit/Credit", "Café float/50.00/", "Sales//1,050.00", "Rent/1,000.00/"]
+}
+
+test "single spaces leave a name's digits in the name" {
+  expect cut("2100 Visa 4417 80.00 Cr\n1000 Till 2 15\n3000 Capital 0.00 9.00")
+    == ["2100 Visa 4417/80.00 Cr", "1000 Till 2/15", "3000 Capital/0.00/9.00"]
+}
+
+test "an unclosed quote stays on its own line" {
+  expect cut("\"Pipes\t5\nCash\t7\nRods 3\"\t9") == ["\"Pipes/5", "Cash/7", "Rods 3\"/9"]
+}
+
+test "each line that isn't blank gives one row, with its own number" (
+  text: Text,
+  separator: Separator,
+) {
+  lines = text.lines()
+  rows = cut_rows(lines, separator)
+  expect rows.size == lines.count(line => not line.is_blank())
+  expect rows.all(row => lines[row.line - 1] == row.text)
+}
