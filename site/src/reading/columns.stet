@@ -1,0 +1,115 @@
+// A first guess at a sheet's layout, from its headings and from what its columns hold.
+import ../books/account { Words }
+import ./amounts { guess_decimal, is_amount, read_mark }
+import ./header { find_header }
+import ./layout { Layout, Role }
+import ./rows { Row, Separator, cut_rows }
+
+// `values` has the column's cells that aren't empty, from the rows that look like accounts.
+pub data Column { key index: Size, heading: Text, values: List<Text> }
+
+const rows_to_sample = 300
+
+pub fn columns_of(rows: [Row]) -> List<Column> {
+  header = find_header(rows)
+  body = rows[..min(rows.size, rows_to_sample)].filter(
+    row => row.line > (header?.line else 0) and row.looks_like_account()
+  )
+  width = rows.map(row => row.cells.size).max() else 0
+  List.filled_by(width, index => Column {
+    index,
+    heading: if header is some(row) { row.cell(index) } else { "" },
+    values: body.map(row => Text(row.cell(index))).filter(cell => not cell.is_empty()),
+  })
+}
+
+pub fn Column.has_amounts(self) -> Bool { @mostly(cell => is_amount(cell)) }
+
+fn Column.mostly(self, holds: fn(Str) -> Bool) -> Bool {
+  @values.count(cell => holds(cell)) * 2 > @values.size
+}
+
+fn Column.is_headed(self, names: [Text]) -> Bool {
+  words = Words.of(@heading)
+  names.any(name => words.mention(name))
+}
+
+const debit_names: List<Text> = ["debit", "dr", "soll"]
+const credit_names: List<Text> = ["credit", "cr", "haben"]
+const closing_names: List<Text> = ["closing", "ending", "final"]
+const balance_names: List<Text> = ["balance", "amount", "net", "saldo", "solde"]
+const earlier_names: List<Text> = ["opening", "beginning", "prior", "previous", "last year"]
+
+const number_names: List<Text> = [
+  "number", "num", "no", "nr", "code", "id", "acct", "account", "gl",
+]
+
+pub fn guess_layout(lines: [Str], separator: Separator) -> Layout {
+  columns = columns_of(cut_rows(lines, separator))
+  var roles = List.filled(columns.size, Role.ignored)
+
+  marks = columns.first_where(column => column.mostly(cell => read_mark(cell) is not none))?.index
+  number = number_column(columns)
+  rest = columns.filter(column => column.index != marks and column.index != number)
+  if number is some(index) { roles[index] = :number }
+  if name_column(rest) is some(index) { roles[index] = :name }
+  for (index, role) in amount_columns(rest) { roles[index] = role }
+  if marks is some(index) and roles.has(:balance) { roles[index] = :mark }
+
+  cells = columns.filter(column => roles[column.index].is_amount).flat_map(column => column.values)
+  Layout { separator, decimal: guess_decimal(cells), roles }
+}
+
+// Account numbers can pass for amounts, so they have to come first or be headed as numbers.
+fn number_column(columns: [Column]) -> Size? {
+  first = try columns.find_where(column => not column.values.is_empty())
+  columns.find_where(column => {
+    (column.index == first or column.is_headed(number_names))
+      and column.mostly(cell => is_account_number(cell))
+      and not column.is_headed(debit_names + credit_names + balance_names)
+      and columns.any(other => other.index != column.index and other.has_amounts())
+  })
+}
+
+pub fn is_account_number(word: Str) -> Bool {
+  word.bytes.count(byte => byte.is_digit()) * 2 > word.size
+    and word.bytes.all(byte => byte is '0'..='9' | 'A'..='Z' | '-' | '.' | '/')
+}
+
+// Without a heading to go by, names are told from a column of types by how much they vary.
+fn name_column(columns: [Column]) -> Size? {
+  worded = columns.filter(column => not column.values.is_empty() and not column.has_amounts())
+  if worded.first_where(column => column.is_headed(["name", "title"])) is some(named) {
+    return named.index
+  }
+
+  worded.min_by(column => -Set.of(column.values).size)?.index
+}
+
+// Beside a closing balance, debits and credits are only the period's movements.
+fn amount_columns(columns: [Column]) -> List<(Size, Role)> {
+  current = columns.filter(column => not column.is_headed(earlier_names))
+  filled = current.filter(column => column.has_amounts())
+  unsided = filled.filter(column => column.is_headed(debit_names) == column.is_headed(credit_names))
+  if unsided.last_where(column => column.is_headed(closing_names)) is some(closing) {
+    return [(closing.index, :balance)]
+  }
+
+  if headed_pair(current) is some((debit, credit)) { return [(debit, :debit), (credit, :credit)] }
+  if filled.first_where(column => column.is_headed(balance_names)) is some(balance) {
+    return [(balance.index, :balance)]
+  }
+
+  match filled {
+    [] => []
+    [left, right] if left.heading.is_empty() => [(left.index, :debit), (right.index, :credit)]
+    [first, ..] => [(first.index, :balance)]
+  }
+}
+
+// A worksheet has several pairs of debits and credits, of which the last is the adjusted one.
+fn headed_pair(columns: [Column]) -> (Size, Size)? {
+  debit = try columns.last_where(column => column.is_headed(debit_names))
+  credit = try columns.last_where(column => column.is_headed(credit_names))
+  if debit.index == credit.index { none } else { (debit.index, credit.index) }
+}
