@@ -1,0 +1,34 @@
+// Why a line needs the accountant's eye, and what they can say about it.
+import json { Json }
+
+pub type Doubt =
+  | unreadable(Text)
+  | extra_cells
+  | stray_amount
+  | above_header
+  | unnamed
+  | wrong_total
+  | numbered_total
+
+pub fn Doubt.explain(self) -> Text {
+  match self {
+    :unreadable(text) => "“{text}” can't be read as a debit or a credit, to the cent."
+    :extra_cells => "It has more cells than the other lines, so an amount may be cut in two."
+    :stray_amount => "It has an amount outside the amount columns."
+    :above_header => "It has an amount, but comes before the column headings."
+    :unnamed => "It has an amount but no name, and isn't the sum of the lines above it."
+    :wrong_total => "It's called a total, but isn't the sum of the lines above it."
+    :numbered_total => "It's the sum of the lines above it, but has an account number."
+  }
+}
+
+// Whether the line's amount is clear enough for it to be counted as it stands.
+pub fn Doubt.can_count(self) -> Bool { self is not :unreadable(_) | :stray_amount }
+
+pub type Verdict = count | leave_out
+pub Verdict is Json
+
+// A verdict is filed under its line's text, so it follows a line that moves, and lapses if the line
+// is edited. `repeat` counts the earlier lines that have the same text.
+pub data LineId { text: Text, repeat: Int = 0 }
+pub LineId is Json

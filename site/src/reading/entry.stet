@@ -1,0 +1,69 @@
+// What one row says about an account, before any sign convention is applied.
+import unicode
+import ../books/account { AccountId }
+import ../books/money { Money, Side }
+import ./amounts { Written, read_amount, read_mark }
+import ./columns { is_account_number }
+import ./layout { Layout, Role }
+import ./rows { Row }
+
+// `amount` is from the balance column or the debit column, and `credit` from the credit column.
+pub data Stated { amount: Money, credit: Money = 0, mark: Side? = none }
+
+pub data Entry { id: AccountId, line: Int, stated: Stated }
+
+pub data UnreadableCell { text: Text }
+
+pub fn text_in(row: Row, layout: Layout, role: Role) -> Text {
+  var parts = List<Str>()
+  for column, cell in row.cells {
+    if layout.role(column) == role and not cell.is_empty() { parts.push(cell) }
+  }
+
+  parts.join(" ")
+}
+
+// If no column has the number, it may be at the start of the name, as in "1000 · Checking".
+pub fn read_id(row: Row, layout: Layout) -> AccountId {
+  name = text_in(row, layout, :name)
+  if layout.roles.has(:number) {
+    return AccountId { number: text_in(row, layout, :number), name }
+  }
+
+  (first_word, rest) = name.cut(' ')
+  number = first_word.trim_suffix(":")
+  if number.size < 3 or not is_account_number(number) { return AccountId { number: "", name } }
+  AccountId {
+    number,
+    name: unicode.trim_where(rest else "", c => c is ' ' | '-' | '–' | '·' | ':'),
+  }
+}
+
+// Returns none if the row's amounts are blank.
+pub fn read_stated(row: Row, layout: Layout) -> Stated? {
+  if layout.has_two_columns() { return read_pair(row, layout) }
+
+  written = try amount_in(row, layout, :balance)
+  word = text_in(row, layout, :mark)
+  if word.is_empty() { return Stated { amount: written.amount, mark: written.mark } }
+
+  mark = read_mark(word) else fail UnreadableCell { text: word }
+  if written.mark == mark.opposite() { fail UnreadableCell { text: word } }
+  Stated { amount: written.amount, mark }
+}
+
+fn read_pair(row: Row, layout: Layout) -> Stated? {
+  (debit, credit) = (amount_in(row, layout, :debit), amount_in(row, layout, :credit))
+  if debit is none and credit is none { return none }
+
+  // A mark that contradicts its column leaves no way to tell which was meant.
+  if debit?.mark == Side.credit { fail UnreadableCell { text: text_in(row, layout, :debit) } }
+  if credit?.mark == Side.debit { fail UnreadableCell { text: text_in(row, layout, :credit) } }
+  Stated { amount: debit?.amount else 0, credit: credit?.amount else 0 }
+}
+
+fn amount_in(row: Row, layout: Layout, role: Role) -> Written? {
+  text = text_in(row, layout, role)
+  if text.is_empty() { return none }
+  read_amount(text, layout.decimal) else fail UnreadableCell { text }
+}

@@ -1,0 +1,128 @@
+// Deciding what each pasted line is. A line that might hold a balance is never dropped quietly.
+import ../books/account { AccountId, Words }
+import ../books/money { Money }
+import ./amounts { is_amount }
+import ./columns { Column, columns_of, is_account_number }
+import ./doubt { Doubt, LineId, Verdict }
+import ./entry { Entry, Stated, read_id, read_stated }
+import ./header { find_header, is_year }
+import ./layout { Layout }
+import ./rows { Row }
+
+pub type Reading = account(Entry) | no_amount | total | left_out | doubtful(Doubt)
+
+pub data Line { id: LineId, row: Row, reading: Reading }
+
+pub data Sheet { columns: List<Column>, lines: List<Line> }
+
+pub fn Sheet.entries(self) -> List<Entry> {
+  @lines.filter_map(line => if line.reading is :account(entry) { some(entry) } else { none })
+}
+
+pub fn Sheet.doubtful_lines(self) -> List<Line> {
+  @lines.filter(line => line.reading is :doubtful(_))
+}
+
+pub fn read_sheet(rows: [Row], layout: Layout, verdicts: Map<LineId, Verdict>) -> Sheet {
+  claim result.lines.size == rows.size
+  claim every i in 0..rows.size { result.lines[i].row == rows[i] }
+
+  var reader = Reader(rows, layout), lines = List<Line>(), repeats = Map<Text, Int>()
+  for row in rows {
+    id = LineId { text: row.text, repeat: repeats.get(row.text) else 0 }
+    repeats[row.text] = id.repeat + 1
+    reading = reader.read(row, verdicts.get(id))
+    lines.push(Line { id, row, reading })
+  }
+
+  Sheet { columns: reader.columns, lines }
+}
+
+// `width` is how many cells a line should have, and `counted` has the accounts' amounts so far.
+type Reader {
+  layout: Layout,
+  header: Row?,
+  columns: List<Column>,
+  width: Int,
+  counted: List<Stated> = [],
+  repeats: Map<AccountId, Int> = Map(),
+}
+
+fn Reader.new(rows: [Row], layout: Layout) -> Reader {
+  header = find_header(rows)
+  widths = rows.filter(row => row.looks_like_account()).map(row => row.cells.size).sorted()
+  width = max(header?.cells.size else 0, widths.get((widths.size - 1) / 2) else 0)
+  Reader { layout, header, columns: columns_of(rows), width }
+}
+
+fn Reader.read(edit self, row: Row, verdict: Verdict?) -> Reading {
+  if verdict == :leave_out { return :left_out }
+  if @is_title(row) { return :no_amount }
+
+  found = read_stated(row, @layout) catch cell { return :doubtful(:unreadable(cell.text)) }
+  stated = found
+    else return if @has_stray_amount(row) { :doubtful(:stray_amount) } else { :no_amount }
+  id = read_id(row, @layout)
+  if verdict != :count and @objection(row, id, stated) is some(reading) { return reading }
+
+  repeat = @repeats.get(id) else 0
+  @repeats[id] = repeat + 1
+  @counted.push(stated)
+  :account(Entry { id: AccountId { ..id, repeat }, line: row.line, stated })
+}
+
+// A long report repeats its header on each page.
+fn Reader.is_title(self, row: Row) -> Bool {
+  header = @header else return false
+  row.cells == header.cells
+    or (row.line < header.line and row.cells.all(cell => is_year(cell) or not is_amount(cell)))
+}
+
+// A whole column of other amounts, such as last year's, is no cause for doubt if it has a heading.
+fn Reader.has_stray_amount(self, row: Row) -> Bool {
+  @columns.any(column => {
+    is_amount(row.cell(column.index))
+      and @layout.role(column.index) != :number
+      and (column.heading.is_empty() or not column.has_amounts())
+  })
+}
+
+// What a line with a readable amount is, if it isn't plainly an account.
+fn Reader.objection(self, row: Row, id: AccountId, stated: Stated) -> Reading? {
+  if row.line < (@header?.line else 0) { return :doubtful(:above_header) }
+  if @layout.separator == :comma and row.cells.size > @width { return :doubtful(:extra_cells) }
+  if id.title().is_empty() {
+    return if @adds_up_to(stated) { :total } else { :doubtful(:unnamed) }
+  }
+
+  words = Words.of(id.title())
+  if not ["total", "subtotal", "summe"].any(word => words.mention(word)) { return none }
+  called_a_total(is_account_number(id.number), @adds_up_to(stated))
+}
+
+table called_a_total(has_number: Bool, adds_up: Bool) -> Reading? {
+  false | true  => :total
+  false | false => :doubtful(:wrong_total)
+  true  | true  => :doubtful(:numbered_total)
+  true  | false => none
+}
+
+// Whether some run of the latest accounts comes to this total, either column by column or net.
+fn Reader.adds_up_to(self, total: Stated) -> Bool {
+  (total_left, total_right) = as_columns(total)
+  var left: Money = 0, right: Money = 0
+  for stated in reverse @counted {
+    left += as_columns(stated).0
+    right += as_columns(stated).1
+    if (left, right) == (total_left, total_right) { return true }
+    if (total_left == 0 or total_right == 0) and left - right == total_left - total_right {
+      return true
+    }
+  }
+
+  false
+}
+
+fn as_columns(stated: Stated) -> (Money, Money) {
+  if stated.mark == :credit { (0, stated.amount) } else { (stated.amount, stated.credit) }
+}

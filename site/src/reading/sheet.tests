@@ -1,0 +1,83 @@
+import ./columns { guess_layout }
+import ./rows { cut_rows, guess_separator }
+
+fn sheet_of(text: Str, verdicts: Map<LineId, Verdict> = Map()) -> Sheet {
+  lines = text.lines()
+  layout = guess_layout(lines, guess_separator(lines))
+  read_sheet(cut_rows(lines, layout.separator), layout, verdicts)
+}
+
+// How a line is read when it follows two ordinary accounts.
+fn reading(line: Str, verdicts: Map<LineId, Verdict> = Map()) -> Reading {
+  sheet_of(
+    "No,Name,Debit,Credit\n1000,Cash,70.00,\n4000,Sales,,50.00\n{line}",
+    verdicts,
+  ).lines[3].reading
+}
+
+test "titles, headings and totals aren't accounts" {
+  text = "At March 31, 2026\nAccount,Balance\nAssets,\n1000 · Cash,5\nStock,2\nTotal assets,7\nAccount,Balance"
+  sheet = sheet_of(text)
+  expect sheet.entries() == [
+    Entry { id: AccountId { number: "1000", name: "Cash" }, line: 4, stated: Stated { amount: 5 } },
+    Entry { id: AccountId { number: "", name: "Stock" }, line: 5, stated: Stated { amount: 2 } },
+  ]
+  expect sheet.doubtful_lines().is_empty()
+}
+
+test "a total is only left out by itself if it adds up" {
+  expect reading(
+    each("Total,,70,50", ",Totals,70,50", ",,70,50", ",Net total,20,", ",Total sales,,50")
+  ) == :total
+  expect reading(each(",Total,70,70", ",Total,80,60", ",Total Wine,12,")) == :doubtful(:wrong_total)
+  expect reading(",,3,") == :doubtful(:unnamed)
+  expect reading("4999,Total sales,,50") == :doubtful(:numbered_total)
+  expect reading("2100,Total fuel card,,20") is :account(_)
+}
+
+test "a line that may hide a balance is doubted" {
+  expect reading("6000,Rent,#REF!,") == :doubtful(:unreadable("#REF!"))
+  expect reading("6000,Rent,5.00 Cr,") == :doubtful(:unreadable("5.00 Cr"))
+  expect reading("6000,Rent,1,200.00,") == :doubtful(:extra_cells)
+  expect reading("Rent,20.00") == :doubtful(:stray_amount)
+  expect sheet_of("Cash,5\nAccount,Balance\nSales,-5").lines[0].reading == :doubtful(:above_header)
+}
+
+test "the accountant's verdict decides, but can't count what can't be read" {
+  verdicts = Map.of([",Total Wine,12,", "6000,Rent,?,"], text => (LineId { text }, Verdict.count))
+  expect reading(",Total Wine,12,", verdicts) is :account(_)
+  expect reading("6000,Rent,?,", verdicts) is :doubtful(_)
+}
+
+test "two lines that are the same are told apart" {
+  twin = "4000,Sales,,50.00"
+  expect reading(twin) is :account(entry) and entry.id.repeat == 1
+  verdicts = Map.of([twin], text => (LineId { text, repeat: 1 }, Verdict.leave_out))
+  expect reading(twin, verdicts) == :left_out
+}
+
+test "a mark can have a column of its own" {
+  sheet = sheet_of("Cash\t5\tD\nSales\t4\tC\nRent\t1\tX")
+  expect sheet.entries().map(entry => entry.stated.mark) == [:debit, :credit]
+  expect sheet.lines[2].reading == :doubtful(:unreadable("X"))
+}
+
+table Piece | text: Str {
+  word      | "Café"
+  heading   | "Account"
+  total     | "Total"
+  number    | "1000"
+  amount    | "(1,234.50)"
+  mark      | "Cr"
+  quote     | "\""
+  comma     | ","
+  tab       | "\t"
+  space     | " "
+  gap       | "   "
+  line_end  | "\n"
+}
+
+test "any jumble can be read, and gives each account an id of its own" (pieces: List<Piece>) {
+  ids = sheet_of(pieces.map(piece => piece.text).join("")).entries().map(entry => entry.id)
+  expect Set.of(ids).size == ids.size
+}
