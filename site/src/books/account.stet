@@ -37,6 +37,8 @@ pub fn Words.mention(self, phrase: Str) -> Bool {
   @spaced.contains(phrase) and ["", "s", "es"].any(ending => @spaced.contains(" {phrase}{ending} "))
 }
 
+pub fn Words.mention_any(self, phrases: [Text]) -> Bool { phrases.any(phrase => @mention(phrase)) }
+
 pub fn plain_words(text: Str) -> Text {
   folded = text_search.fold(text).replace("'", "").replace("’", "")
   unicode

@@ -52,7 +52,7 @@ pub fn Subject.of(id: AccountId) -> Subject {
 pub fn Pattern.matches(self, subject: Subject) -> Bool {
   match self {
     :range(first, last) => subject.number is some(number) and first <= number <= last
-    :keywords(keywords) => keywords.any(keyword => subject.words.mention(keyword))
+    :keywords(keywords) => subject.words.mention_any(keywords)
   }
 }
 

@@ -29,10 +29,7 @@ fn Column.mostly(self, holds: fn(Str) -> Bool) -> Bool {
   @values.count(cell => holds(cell)) * 2 > @values.size
 }
 
-fn Column.is_headed(self, names: [Text]) -> Bool {
-  words = Words.of(@heading)
-  names.any(name => words.mention(name))
-}
+fn Column.is_headed(self, names: [Text]) -> Bool { Words.of(@heading).mention_any(names) }
 
 const debit_names: List<Text> = ["debit", "dr", "soll"]
 const credit_names: List<Text> = ["credit", "cr", "haben"]

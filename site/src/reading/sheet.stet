@@ -95,8 +95,7 @@ fn Reader.objection(self, row: Row, id: AccountId, stated: Stated) -> Reading? {
     return if @adds_up_to(stated) { :total } else { :doubtful(:unnamed) }
   }
 
-  words = Words.of(id.title())
-  if not ["total", "subtotal", "summe"].any(word => words.mention(word)) { return none }
+  if not Words.of(id.title()).mention_any(["total", "subtotal", "summe"]) { return none }
   called_a_total(is_account_number(id.number), @adds_up_to(stated))
 }
 
