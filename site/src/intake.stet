@@ -1,0 +1,78 @@
+// All that the accountant has entered for one client. Everything else is worked out from this.
+import json { Json }
+import ./books/account { AccountId }
+import ./books/money { Side }
+import ./mapping/rule_book { RuleBook }
+import ./mapping/rules { Treatment }
+import ./reading/columns { guess_layout }
+import ./reading/doubt { LineId, Verdict }
+import ./reading/layout { Layout }
+import ./reading/rows { cut_rows, guess_separator }
+import ./reading/sheet { Sheet, read_sheet }
+import ./reading/signs { Convention }
+
+// The pasted text, and how the accountant has said to read it.
+pub data Source {
+  text: Text = "",
+  chosen_layout: Layout? = none,
+  verdicts: Map<LineId, Verdict> = Map(),
+}
+
+pub Source is Json
+
+pub fn Source.layout(self) -> Layout { @chosen_layout else guessed_layout(@text) }
+
+pub fn Source.sheet(self, layout: Layout) -> Sheet {
+  read_sheet(cut_rows(@text.lines(), layout.separator), layout, @verdicts)
+}
+
+fn guessed_layout(text: Str) -> Layout {
+  lines = text.lines()
+  guess_layout(lines, guess_separator(lines))
+}
+
+// `convention` is none until it's confirmed, and again whenever the source changes.
+pub data Intake {
+  book: RuleBook,
+  client: Text = "",
+  source: Source = Source {},
+  convention: Convention? = none,
+  sides: Map<AccountId, Side> = Map(),
+  by_hand: Map<AccountId, Treatment> = Map(),
+}
+
+pub Intake is Json
+
+// A layout that was chosen by hand outlasts a correction, but not a sheet of another shape.
+pub fn Intake.set_text(edit self, text: Str) {
+  plain = text.trim_prefix("\u{feff}").replace("\r\n", "\n").replace("\r", "\n")
+  if plain == @source.text { return }
+  if @source.chosen_layout is not none and guessed_layout(plain) != guessed_layout(@source.text) {
+    @source.chosen_layout = none
+  }
+
+  @source.text = plain
+  @convention = none
+}
+
+pub fn Intake.set_layout(edit self, layout: Layout) {
+  @source.chosen_layout = layout
+  @convention = none
+}
+
+pub fn Intake.set_verdict(edit self, line: LineId, verdict: Verdict?) {
+  if verdict is some(given) {
+    @source.verdicts[line] = given
+  } else {
+    _ = @source.verdicts.swap_remove(line)
+  }
+
+  @convention = none
+}
+
+// With none, the accounts go back to the rules.
+pub fn Intake.map_by_hand(edit self, ids: [AccountId], treatment: Treatment?) {
+  for id in ids {
+    if treatment is some(chosen) { @by_hand[id] = chosen } else { _ = @by_hand.swap_remove(id) }
+  }
+}

@@ -1,0 +1,23 @@
+import ../mapping/placement { place_all }
+import ../mapping/statement { Statement }
+import ../reading/signs { try_conventions }
+
+// Takes every guess as it comes, and returns the convention, the imbalance and who's left waiting.
+fn outcome(sample: Sample) -> List<Text> {
+  intake = sample.intake()
+  layout = intake.source.layout()
+  sheet = intake.source.sheet(layout)
+  expect sheet.doubtful_lines().is_empty()
+
+  best = try_conventions(sheet.entries(), layout.has_two_columns(), Map())[0]
+  accounts = best.convention.accounts(sheet.entries(), Map())
+  statement = Statement.of(place_all(accounts, intake.book.rules, Map()))
+  ["{best.convention.name} {best.totals.difference()}"]
+    + statement.waiting.map(it => it.account.id.name)
+}
+
+expect outcome(:bakery) == ["columns 0.00", "Equipment repairs", "Van insurance", "Ask Maria"]
+expect outcome(:studio) == ["negative_credits -270.00"]
+
+// The scrap metal is income, which its name and number don't show. So it's out by twice 640.
+expect outcome(:landscaper) == ["natural 1280.00", "Scrap metal sold"]
