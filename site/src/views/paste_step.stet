@@ -1,0 +1,15 @@
+// Step 1: the client's sheet is pasted, and the accountant checks how it was read.
+import ../results
+import ./paste_box { PasteBox }
+import ./sample_picker { SamplePicker }
+
+pub view PasteStep() {
+  <hgroup>
+    <h1>"Paste the client's trial balance"</h1>
+    <p>"Take it as it came, with its titles and totals. It never leaves this browser."</p>
+  </hgroup>
+  <div class="sides">
+    <PasteBox/>
+    if results.source.text.is_blank() { <SamplePicker/> }
+  </div>
+}
