@@ -34,3 +34,10 @@ h2 { margin: 0; font: 600 1.3rem var(--font-heading) }
 }
 
 .panel > header { display: flex; flex-wrap: wrap; gap: 0.5rem 1rem; align-items: center; justify-content: space-between }
+
+/* A panel of questions that only the accountant can answer. */
+.panel.attention { gap: 0.5rem; border-color: var(--warning-mark); background: var(--warning-soft); outline: none }
+
+.questions { display: grid; gap: 0.5rem; margin: 0.25rem 0 0; padding: 0 }
+.questions > li { display: flex; flex-wrap: wrap; gap: 0.5rem 1.5rem; align-items: center; justify-content: space-between; margin: 0; padding: 0.65rem 1rem; border-radius: 0.5rem; background: var(--background) }
+.questions p { margin: 0 }

@@ -35,6 +35,7 @@ const debit_names: List<Text> = ["debit", "dr", "soll"]
 const credit_names: List<Text> = ["credit", "cr", "haben"]
 const closing_names: List<Text> = ["closing", "ending", "final"]
 const balance_names: List<Text> = ["balance", "amount", "net", "saldo", "solde"]
+const amount_names = debit_names + credit_names + balance_names
 const earlier_names: List<Text> = ["opening", "beginning", "prior", "previous", "last year"]
 
 const number_names: List<Text> = [
@@ -63,7 +64,7 @@ fn number_column(columns: [Column]) -> Size? {
   columns.find_where(column => {
     (column.index == first or column.is_headed(number_names))
       and column.mostly(cell => is_account_number(cell))
-      and not column.is_headed(debit_names + credit_names + balance_names)
+      and not column.is_headed(amount_names)
       and columns.any(other => other.index != column.index and other.has_amounts())
   })
 }

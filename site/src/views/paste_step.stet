@@ -1,5 +1,7 @@
 // Step 1: the client's sheet is pasted, and the accountant checks how it was read.
 import ../results
+import ./layout_panel { LayoutPanel }
+import ./lines_table { DoubtfulLines, LinesTable }
 import ./paste_box { PasteBox }
 import ./sample_picker { SamplePicker }
 
@@ -10,6 +12,8 @@ pub view PasteStep() {
   </hgroup>
   <div class="sides">
     <PasteBox/>
-    if results.source.text.is_blank() { <SamplePicker/> }
+    if results.source.text.is_blank() { <SamplePicker/> } else { <LayoutPanel/> }
   </div>
+  if not results.doubtful_lines.is_empty() { <DoubtfulLines lines={results.doubtful_lines}/> }
+  if not results.sheet.lines.is_empty() { <LinesTable/> }
 }

@@ -1,4 +1,5 @@
 import test_tabs { css, open_tab }
+import ./helpers { column, paste }
 
 with test_tabs
 
@@ -17,4 +18,38 @@ test "a dropped file is read, and one that isn't text leaves the lines alone" {
   tab.drop_files(css(".drop-zone"), ["books.xlsx"])
   expect tab.has_text(css(".toast"), "That file isn't UTF-8 text.")
   expect tab.value("Trial balance") == "Cash,5\nSales,-5"
+}
+
+test "each line says what it was taken for" {
+  tab = paste("Account,Balance\nCash,5\nStock,2\nTotal assets,7\nTotal Wine,3\nRent,5O")
+  expect column(tab, "Lines", 3) == ["Balance", "5", "2", "7", "3", "5O"]
+  expect tab.is_visible("2 lines need a look")
+  expect tab.is_visible("Count line 5") and not tab.is_visible("Count line 6")
+
+  tab.click("Count line 5")
+  tab.click("Leave out line 6")
+  expect column(tab, "Lines", 4) == [
+    "Heading, or no balance",
+    "Account",
+    "Account",
+    "Total, which adds up",
+    "Account",
+    "Left out by you",
+  ]
+
+  tab.click("Reset line 6")
+  expect tab.is_visible("1 line needs a look")
+}
+
+test "each guess at the layout can be corrected" {
+  tab = paste("Account;2025;2026\nCash;4.00;5,50\nSales;-4.00;-5,50")
+  tab.type("Column 3", "Balance")
+  expect column(tab, "Lines", 3) == ["2026", "5,50", "-5,50"]
+  expect tab.is_visible("2 lines need a look")
+
+  tab.type("Amounts look like", "1.234,56")
+  expect column(tab, "Lines", 4)[1..] == ["Account", "Account"]
+
+  tab.type("Cells are separated by", "Commas")
+  expect column(tab, "Lines", 3) == ["", "50", "50"]
 }

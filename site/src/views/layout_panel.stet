@@ -1,0 +1,70 @@
+// The page's guesses at the sheet's layout, each of which can be corrected.
+import ../reading/amounts { DecimalMark }
+import ../reading/columns { Column, guess_layout }
+import ../reading/layout { Layout, Role }
+import ../reading/rows { Separator }
+import ../results
+import ../workspace
+
+fn choose(take layout: Layout) { workspace.change(intake => intake.set_layout(layout)) }
+
+fn assign(column: Size, role: Role) {
+  var layout = results.layout
+  layout.assign(column, role)
+  choose(layout)
+}
+
+pub view LayoutPanel() {
+  <section class="panel">
+    <h2>"How it's laid out"</h2>
+    <div class="pair">
+      <label>
+        "Cells are separated by"
+        <select
+          value={results.layout.separator}
+          on.change={choose(guess_layout(results.source.text.lines(), value))}
+        >
+          for separator in Separator.all {
+            <option value={separator.name}>{separator.label}</option>
+          }
+        </select>
+      </label>
+      <label>
+        "Amounts look like"
+        <select
+          value={results.layout.decimal}
+          on.change={choose(Layout { ..results.layout, decimal: value })}
+        >
+          for decimal in DecimalMark.all { <option value={decimal.name}>{decimal.example}</option> }
+        </select>
+      </label>
+    </div>
+    <ul>
+      for column in results.sheet.columns {
+        if not (column.heading.is_empty() and column.values.is_empty()) {
+          <ColumnChoice column={column}/>
+        }
+      }
+    </ul>
+  </section>
+}
+
+view ColumnChoice(column: Column) {
+  name = "Column {column.index + 1}"
+
+  <li class="pair">
+    <div>
+      <strong>
+        if column.heading.is_empty() { {name} } else { {column.heading} }
+      </strong>
+      <small class="muted">{column.values[..min(column.values.size, 3)].join(" · ")}</small>
+    </div>
+    <select
+      aria-label={name}
+      value={results.layout.role(column.index)}
+      on.change={assign(column.index, value)}
+    >
+      for role in Role.all { <option value={role.name}>{role.label}</option> }
+    </select>
+  </li>
+}
