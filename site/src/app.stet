@@ -1,11 +1,22 @@
 import widgets/toasts
+import widgets/tooltips
 import ./views/masthead { Masthead }
 import ./views/paste_step { PasteStep }
+import ./views/signs_step { SignsStep }
+import ./views/stepper { Stepper }
+import ./wizard
 
 view Page() {
-  <div class="app">
+  <div class="app" id="top">
     <Masthead/>
-    <main><PasteStep/></main>
+    <Stepper/>
+    <main id="step" tabindex="-1">
+      match wizard.step {
+        :paste => <PasteStep/>
+        :signs => <SignsStep/>
+      }
+    </main>
+    <tooltips.Tooltips/>
     <toasts.ToastList/>
   </div>
 }

@@ -9,7 +9,7 @@ import ./reading/doubt { LineId, Verdict }
 import ./reading/layout { Layout }
 import ./reading/rows { cut_rows, guess_separator }
 import ./reading/sheet { Sheet, read_sheet }
-import ./reading/signs { Convention }
+import ./reading/signs { Convention, Trial }
 
 // The pasted text, and how the accountant has said to read it.
 pub data Source {
@@ -31,11 +31,13 @@ fn guessed_layout(text: Str) -> Layout {
   guess_layout(lines, guess_separator(lines))
 }
 
-// `convention` is none until it's confirmed, and again whenever the source changes.
+// `convention` is none until it's confirmed, and again whenever the source changes. `picked` is one
+// that the accountant prefers to the page's guess.
 pub data Intake {
   book: RuleBook,
   client: Text = "",
   source: Source = Source {},
+  picked: Convention? = none,
   convention: Convention? = none,
   sides: Map<AccountId, Side> = Map(),
   by_hand: Map<AccountId, Treatment> = Map(),
@@ -68,6 +70,22 @@ pub fn Intake.set_verdict(edit self, line: LineId, verdict: Verdict?) {
   }
 
   @convention = none
+}
+
+pub fn Intake.pick(edit self, convention: Convention) {
+  @picked = convention
+  @convention = none
+}
+
+pub fn Intake.set_side(edit self, id: AccountId, side: Side) {
+  @sides[id] = side
+  @pick(:natural)
+}
+
+// The convention to read the sheet by. `trials` has those that could apply, the likeliest first.
+pub fn Intake.convention_among(self, trials: [Trial]) -> Convention {
+  if @convention is some(confirmed) { return confirmed }
+  trials.first_where(trial => trial.convention == @picked)?.convention else trials[0].convention
 }
 
 // With none, the accounts go back to the rules.

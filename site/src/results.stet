@@ -1,9 +1,29 @@
 // What follows from the current intake. Each stage reads only the part that it needs, so that
 // changing a rule doesn't read the sheet again.
+import ./books/money { Totals }
+import ./reading/signs { try_conventions }
 import ./workspace
 
 pub live source = workspace.current.source
+pub live pasted_lines = @source.text.lines().map(line => Text(line))
 pub live layout = @source.layout()
 pub live sheet = @source.sheet(@layout)
 pub live entries = @sheet.entries()
 pub live doubtful_lines = @sheet.doubtful_lines()
+
+// What stops the sheet from being used, if anything does.
+pub live obstacle: Text? = if not @doubtful_lines.is_empty() {
+  "{@doubtful_lines.size.with_noun("line needs", "lines need")} a look first."
+} else if @source.text.is_blank() {
+  "Nothing is pasted yet."
+} else if @entries.is_empty() {
+  "No accounts were found. Check the separator and the columns."
+} else {
+  none
+}
+
+live sides = workspace.current.sides
+pub live trials = try_conventions(@entries, @layout.has_two_columns(), @sides)
+pub live convention = workspace.current.convention_among(@trials)
+pub live accounts = @convention.accounts(@entries, @sides)
+pub live client_totals = Totals.of(@accounts.map(account => account.balance))

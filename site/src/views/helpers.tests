@@ -1,8 +1,7 @@
 import test_tabs { BrowserTab, css, open_tab }
 
 pub fn paste(text: Str) -> BrowserTab {
-  tab = open_tab("/")
-  tab.resize(1360, 2400)
+  tab = open_tall_tab()
   tab.paste("Trial balance", text)
   tab
 }
@@ -10,4 +9,17 @@ pub fn paste(text: Str) -> BrowserTab {
 // The cells of one column, counted from 1, in the table that has this label.
 pub fn column(tab: BrowserTab, table: Str, position: Int) -> List<Text> {
   tab.texts(css("table[aria-label='{table}'] tbody td:nth-child({position})"))
+}
+
+pub fn try_sample(client: Str) -> BrowserTab {
+  tab = open_tall_tab()
+  tab.click("Try {client}")
+  tab
+}
+
+// A table only draws the rows that are in view, so the tests use a window that has room for them.
+fn open_tall_tab() -> BrowserTab {
+  tab = open_tab("/")
+  tab.resize(1360, 2800)
+  tab
 }

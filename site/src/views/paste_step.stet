@@ -1,5 +1,8 @@
 // Step 1: the client's sheet is pasted, and the accountant checks how it was read.
+import icons { Icon }
 import ../results
+import ../wizard
+import ./footer_bar { FooterBar }
 import ./layout_panel { LayoutPanel }
 import ./lines_table { DoubtfulLines, LinesTable }
 import ./paste_box { PasteBox }
@@ -16,4 +19,12 @@ pub view PasteStep() {
   </div>
   if not results.doubtful_lines.is_empty() { <DoubtfulLines lines={results.doubtful_lines}/> }
   if not results.sheet.lines.is_empty() { <LinesTable/> }
+  <FooterBar>
+    <span role="status">
+      {results.obstacle else "Found {results.entries.size.with_noun("account", "accounts")}."}
+    </span>
+    <button class="primary" disabled={not wizard.is_open(:signs)} on.click={wizard.go_to(:signs)}>
+      "Check the signs"<Icon name={icons.arrow_right}/>
+    </button>
+  </FooterBar>
 }
