@@ -41,3 +41,12 @@ h2 { margin: 0; font: 600 1.3rem var(--font-heading) }
 .questions { display: grid; gap: 0.5rem; margin: 0.25rem 0 0; padding: 0 }
 .questions > li { display: flex; flex-wrap: wrap; gap: 0.5rem 1.5rem; align-items: center; justify-content: space-between; margin: 0; padding: 0.65rem 1rem; border-radius: 0.5rem; background: var(--background) }
 .questions p { margin: 0 }
+
+/* Each section of the chart keeps its color wherever its categories show. */
+.section-assets { --section: light-dark(#2a8a6b, #4fbd98) }
+.section-liabilities { --section: light-dark(#c8643c, #e58b66) }
+.section-equity { --section: light-dark(#8560b5, #ad8ddb) }
+.section-income { --section: light-dark(#3479b8, #6aa9e0) }
+.section-expenses { --section: light-dark(#b38a1f, #d8b24e) }
+
+.category::before { content: ""; display: inline-block; width: 0.55rem; height: 0.55rem; margin-right: 0.45rem; border-radius: 2px; background: var(--section) }

@@ -1,5 +1,6 @@
 import widgets/toasts
 import widgets/tooltips
+import ./views/map_step { MapStep }
 import ./views/masthead { Masthead }
 import ./views/paste_step { PasteStep }
 import ./views/signs_step { SignsStep }
@@ -14,6 +15,7 @@ view Page() {
       match wizard.step {
         :paste => <PasteStep/>
         :signs => <SignsStep/>
+        :map => <MapStep/>
       }
     </main>
     <tooltips.Tooltips/>

@@ -1,6 +1,7 @@
 // What follows from the current intake. Each stage reads only the part that it needs, so that
 // changing a rule doesn't read the sheet again.
 import ./books/money { Totals }
+import ./mapping/placement { place_all }
 import ./reading/signs { try_conventions }
 import ./workspace
 
@@ -27,3 +28,8 @@ pub live trials = try_conventions(@entries, @layout.has_two_columns(), @sides)
 pub live convention = workspace.current.convention_among(@trials)
 pub live accounts = @convention.accounts(@entries, @sides)
 pub live client_totals = Totals.of(@accounts.map(account => account.balance))
+
+pub live rules = workspace.current.book.rules
+pub live by_hand = workspace.current.by_hand
+pub live placements = place_all(@accounts, @rules, @by_hand)
+pub live waiting = @placements.filter(placement => placement.is_waiting())

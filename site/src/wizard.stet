@@ -5,11 +5,19 @@ import ./workspace
 pub table Step | label: Str {
   paste        | "Paste"
   signs        | "Signs"
+  map          | "Map"
 }
 
 var wanted = Step.paste
 
-pub live furthest: Step = if results.obstacle is not none { :paste } else { :signs }
+pub live furthest: Step = if results.obstacle is not none {
+  :paste
+} else if workspace.current.convention is none {
+  :signs
+} else {
+  :map
+}
+
 pub live step = if is_open(@wanted) { @wanted } else { @furthest }
 
 pub fn is_open(target: Step) -> Bool { Int(target) <= Int(@furthest) }

@@ -31,6 +31,15 @@ pub fn Placement.was_moved(self) -> Bool {
   @decision.treatment() is some(treatment) and treatment.moved_to(@account.balance) is not none
 }
 
+pub fn Placement.reason(self) -> Text {
+  match @decision {
+    :by_hand(_) => "By hand"
+    :by_rule(rule) => rule.cite(@account.id)
+    :tied(rivals) => "{rivals.size} rules of rank {rivals[0].rank} claim it"
+    :unclaimed => "No rule claims it"
+  }
+}
+
 pub fn place_all(
   accounts: [Account],
   rules: [Rule],

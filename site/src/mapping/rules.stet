@@ -3,7 +3,7 @@ import json { Json }
 import ../books/account { AccountId, Words }
 import ../books/chart { Category }
 import ../books/money { Money, Side }
-import ./split { Split, show_percent }
+import ./split { Split }
 
 // Where an account's balance goes. With `when_negative`, a balance that's on the wrong side for the
 // split's first category goes there whole, as an overdrawn bank account goes to the liabilities.
@@ -31,11 +31,6 @@ pub fn Treatment.moved_to(self, balance: Money) -> Category? {
 
 pub fn Treatment.split_for(self, balance: Money) -> Split {
   if @moved_to(balance) is some(category) { Split.all_to(category) } else { @split }
-}
-
-pub fn Treatment.describe(self) -> Text {
-  if @split.shares is [only] { return only.category.label }
-  @split.shares.map(share => "{show_percent(share.percent)} {share.category.label}").join(", ")
 }
 
 // A range includes both of its ends, and any one of the keywords is enough.

@@ -22,6 +22,11 @@ pub fn Split.all_to(category: Category) -> Split {
   Split { shares: [Share { category, percent: 100 }] }
 }
 
+pub fn Split.describe(self) -> Text {
+  if @shares is [only] { return only.category.label }
+  @shares.map(share => "{show_percent(share.percent)} {share.category.label}").join(", ")
+}
+
 // The part of one account's balance that lands in one category.
 pub data Portion { category: Category, percent: Percent, amount: Money }
 

@@ -23,3 +23,15 @@ fn open_tall_tab() -> BrowserTab {
   tab.resize(1360, 2800)
   tab
 }
+
+// Accepts the page's guess at the signs, which leads to the mapping.
+pub fn confirm_signs(tab: BrowserTab) -> ignorable BrowserTab {
+  tab.click("Check the signs")
+  tab.click("Confirm signs")
+  tab
+}
+
+pub fn pick_category(tab: BrowserTab, field: Str, typed: Str) {
+  tab.type(field, typed)
+  tab.press("enter")
+}

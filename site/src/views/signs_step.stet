@@ -6,6 +6,7 @@ import ../books/account { Account, AccountId }
 import ../books/money { Money, Side, show }
 import ../reading/signs { Trial, explain }
 import ../results
+import ../wizard
 import ../workspace
 import ./footer_bar { ClientTotals, FooterBar }
 import ./imbalance_notice { ImbalanceNotice }
@@ -13,6 +14,7 @@ import ./imbalance_notice { ImbalanceNotice }
 fn confirm() {
   convention = results.convention
   workspace.change(intake => intake.convention = convention)
+  wizard.go_to(:map)
 }
 
 pub view SignsStep() {

@@ -1,6 +1,6 @@
 nav { display: grid; grid-auto-columns: minmax(0, 1fr); grid-auto-flow: column; padding: 0 var(--page-margin); border-bottom: 1px solid var(--border); background: var(--background) }
 
-button { display: flex; gap: 0.7rem; align-items: center; padding: 0.75rem 0.25rem; border-bottom: 3px solid transparent; border-radius: 0; text-align: start }
+button { display: flex; gap: 0.7rem; align-items: center; justify-content: start; padding: 0.75rem 0.25rem; border-bottom: 3px solid transparent; border-radius: 0; text-align: start }
 button:disabled { opacity: 0.65 }
 button[aria-current] { border-color: var(--ring) }
 

@@ -21,6 +21,14 @@ fn progress_of(step: Step) -> Progress {
       note: "How credits are written",
     }
     :signs => Progress { is_done: true, note: results.convention.label }
+    :map if not wizard.is_open(:map) => Progress {
+      is_done: false,
+      note: "By range, keyword or hand",
+    }
+    :map => Progress {
+      is_done: results.waiting.is_empty(),
+      note: "{results.accounts.size - results.waiting.size} of {results.accounts.size} placed",
+    }
   }
 }
 

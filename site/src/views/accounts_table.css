@@ -1,0 +1,1 @@
+.portions { display: grid; gap: 0.2rem; justify-items: start }

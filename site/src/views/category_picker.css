@@ -1,0 +1,3 @@
+.category-picker { width: 15rem; min-width: 0; max-width: 100% }
+
+.section { padding: 0.5rem 0.5rem 0.2rem; color: var(--muted-foreground); font-size: 0.7rem; font-weight: 600; letter-spacing: 0.06em; text-transform: uppercase }

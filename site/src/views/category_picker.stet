@@ -1,0 +1,44 @@
+// A field that finds one of the firm's categories from a few letters of its name.
+import text_search
+import widgets/combobox { Combobox }
+import ../books/chart { Category }
+
+fn matching(typed: Str) -> List<Category> {
+  Category.all.filter(
+    category => text_search.contains("{category.code} {category.label}", typed.trim())
+  )
+}
+
+// Text that's left without a pick is dropped, so the field never shows a category that isn't
+// chosen.
+pub view CategoryPicker(
+  label: Str,
+  chosen: Category? = none,
+  prompt: Str = "Choose a category…",
+  on.choose: Category,
+) {
+  var typed: Text? = none
+  live options = matching(@typed else "")
+
+  <Combobox
+    aria-label={label}
+    placeholder={chosen?.label else prompt}
+    class="category-picker"
+    mode={:auto_highlight}
+    text={@typed else Text(chosen?.label else "")}
+    options={@options}
+    on.input={@typed = value}
+    on.focusout={@typed = none}
+    on.pick={
+      @typed = none
+      on.choose(value)
+    }
+  >
+    view heading(category, index) {
+      if @options.get(index - 1)?.section != category.section {
+        <div class="section">{category.section.label}</div>
+      }
+    }
+    view row(category) { {category.label} }
+  </Combobox>
+}

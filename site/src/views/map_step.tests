@@ -1,0 +1,64 @@
+import test_tabs { css }
+import ./helpers { column, confirm_signs, paste, pick_category }
+
+with test_tabs
+
+const sheet = "Checking,-40\nVan insurance,25\nMystery,10\nAccounts payable,5"
+
+test "mapping waits for the signs to be confirmed, and again after the sheet is edited" {
+  tab = paste(sheet)
+  expect tab.is_disabled("Map")
+  confirm_signs(tab)
+  pick_category(tab, "Category for Mystery", "market")
+
+  tab.click("Paste")
+  tab.type("Trial balance", "Cash,1\nMystery,-1")
+  expect tab.is_disabled("Map")
+  confirm_signs(tab)
+  expect column(tab, "Accounts", 4) == ["Cash and equivalents", "Marketing"]
+}
+
+test "a tie and an unclaimed account wait until each is decided" {
+  tab = confirm_signs(paste(sheet))
+  expect tab.is_visible("2 accounts wait for your decision")
+  expect column(tab, "Accounts", 3) == ["40.00 Cr", "25.00 Dr", "10.00 Dr", "5.00 Dr"]
+  expect column(tab, "Accounts", 4)
+    == ["Bank overdraft Negative", "Waiting", "Waiting", "Prepaids and advances Negative"]
+  expect column(tab, "Accounts", 5)[..3]
+    == ["Rule 13: “checking”", "2 rules of rank 3 claim it", "No rule claims it"]
+
+  tab.click("Send Van insurance to Travel and vehicles, as rule 30 would")
+  expect tab.is_visible("1 account waits for your decision")
+  pick_category(tab, "Category for Mystery", "other exp")
+  expect column(tab, "Accounts", 4)[1..3] == ["Travel and vehicles", "Other expenses"]
+  expect tab.count(css(".attention")) == 0
+}
+
+test "a category that's half typed and left decides nothing" {
+  tab = confirm_signs(paste(sheet))
+  tab.type("Category for Mystery", "mark")
+  tab.press("tab")
+  expect tab.value("Category for Mystery") == ""
+  expect tab.is_visible("2 accounts wait for your decision")
+}
+
+test "several accounts are mapped at once, and given back to the rules" {
+  tab = confirm_signs(paste(sheet))
+  tab.click("Select Checking")
+  tab.click("Select Mystery")
+  pick_category(tab, "Category for the selected accounts", "A90")
+  expect column(tab, "Accounts", 4)[..3] == ["Other assets", "Waiting", "Other assets"]
+
+  tab.click("Select Mystery")
+  tab.click("Leave to the rules")
+  expect column(tab, "Accounts", 4)[..3] == ["Other assets", "Waiting", "Waiting"]
+}
+
+test "a double click answers one question, and not the next as well" {
+  tab = paste("Van insurance,5\nTravel insurance,-5")
+  tab.double_click("Check the signs")
+  expect tab.is_disabled("Map")
+  tab.click("Confirm signs")
+  tab.double_click("Send Van insurance to Insurance, as rule 29 would")
+  expect tab.is_visible("1 account waits for your decision")
+}

@@ -1,0 +1,1 @@
+.rival { display: grid; gap: 0; justify-content: start; min-width: 12rem; height: auto; padding: 0.35rem 0.75rem; text-align: start; white-space: normal }

@@ -1,0 +1,62 @@
+// The accounts that no one rule has settled, each with its ways out.
+import ../books/account { AccountId }
+import ../books/money { show_balance }
+import ../mapping/placement { Placement }
+import ../mapping/rules { Treatment }
+import ../workspace
+import ./category_picker { CategoryPicker }
+
+const questions_at_once = 4
+
+fn settle(id: AccountId, treatment: Treatment) {
+  workspace.change(intake => intake.map_by_hand([id], treatment))
+}
+
+pub view WaitingList(waiting: [Placement]) {
+  <section class="panel attention" tabindex="-1">
+    <header>
+      <h2>"{waiting.size.with_noun("account waits", "accounts wait")} for your decision"</h2>
+      if waiting.size > questions_at_once {
+        <span class="muted">"These are the first {questions_at_once}."</span>
+      }
+    </header>
+    <ul class="questions">
+      for placement in waiting[..min(waiting.size, questions_at_once)] key placement.account.line {
+        <Question placement={placement}/>
+      }
+    </ul>
+  </section>
+}
+
+view Question(placement: Placement) {
+  account = placement.account
+  title = account.id.title()
+
+  <li>
+    <div>
+      <p>
+        <strong>{title}</strong>" · "<span class="amount">{show_balance(account.balance)}</span>
+      </p>
+      <small class="muted">{placement.reason()}</small>
+    </div>
+    <div class="row">
+      if placement.decision is :tied(rivals) {
+        for rule in rivals {
+          destination = rule.treatment.split_for(account.balance).describe()
+          <button
+            class="rival"
+            aria-label="Send {title} to {destination}, as rule {rule.id} would"
+            on.click={settle(account.id, rule.treatment)}
+          >
+            <span>{destination}</span>
+            <small class="muted">{rule.cite(account.id)}</small>
+          </button>
+        }
+      }
+      <CategoryPicker
+        label="Category for {title}"
+        on.choose={settle(account.id, Treatment.all_to(value))}
+      />
+    </div>
+  </li>
+}
