@@ -50,3 +50,14 @@ h2 { margin: 0; font: 600 1.3rem var(--font-heading) }
 .section-expenses { --section: light-dark(#b38a1f, #d8b24e) }
 
 .category::before { content: ""; display: inline-block; width: 0.55rem; height: 0.55rem; margin-right: 0.45rem; border-radius: 2px; background: var(--section) }
+
+dialog.editing { width: min(36rem, 100vw - 1.5rem); max-width: none }
+dialog.editing .apart { margin-right: auto }
+
+/* A short list in a dialog, with a name and a figure on each line. */
+.summary { display: grid; gap: 0.4rem; margin: 0; padding: 0.75rem 1rem; border-radius: 0.5rem; background: var(--paper) }
+.summary > li { display: flex; gap: 1rem; align-items: baseline; justify-content: space-between; margin: 0 }
+.summary .badge { flex: none }
+
+/* The popup's own height is set on the element, to fill the window. */
+.category-options { max-height: min(20rem, 45vh) !important }

@@ -1,5 +1,6 @@
 // Every account, where it has landed and why. Several can be selected and mapped at once.
 import fields
+import icons { Icon }
 import extra/data_table { DataTable }
 import ../books/account { AccountId }
 import ../books/money { Money, show_balance }
@@ -8,6 +9,7 @@ import ../mapping/rules { Treatment }
 import ../mapping/split { show_percent }
 import ../results
 import ../workspace
+import ./account_dialog { AccountDialog }
 import ./category_picker { CategoryPicker }
 
 // `position` is the account's place among the placements.
@@ -48,7 +50,9 @@ pub view AccountsTable() {
     data_table.column("status", "Decided", filter: true, cell_class: "wrap", also_shows: [
       "reason",
     ]),
+    data_table.actions_column("Edit"),
   ]
+  var editing: AccountId? = none
   var query = data_table.Query { page_size: 50 }
   live table = data_table.table(
     @rows,
@@ -82,10 +86,21 @@ pub view AccountsTable() {
         "title" => "{row.title}"
         "balance" => "{show_balance(row.balance)}"
         "categories" => <Portions placement={placement}/>
-        else => <span class="muted">{row.reason}</span>
+        "status" => <span class="muted">{row.reason}</span>
+        else => <button
+          class="ghost icon small"
+          aria-label="Edit {row.title}"
+          data-tip="Map or split by hand"
+          on.click={@editing = row.id}
+        >
+          <Icon name={icons.pencil}/>
+        </button>
       }
     }
   </DataTable>
+  if results.placements.first_where(it => it.account.id == @editing) is some(placement) {
+    <AccountDialog placement={placement} on.close={@editing = none}/>
+  }
 }
 
 view Portions(placement: Placement) {

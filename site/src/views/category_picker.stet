@@ -24,10 +24,12 @@ pub view CategoryPicker(
     aria-label={label}
     placeholder={chosen?.label else prompt}
     class="category-picker"
+    popup_class="category-options"
     mode={:auto_highlight}
     text={@typed else Text(chosen?.label else "")}
     options={@options}
     on.input={@typed = value}
+    on.mousedown={if @typed is none { @typed = "" }}
     on.focusout={@typed = none}
     on.pick={
       @typed = none
