@@ -13,8 +13,8 @@ pub fn RuleBook.add(edit self, pattern: Pattern, rank: Rank, treatment: Treatmen
   @next_id += 1
 }
 
-// A rule that was deleted while it was being edited, as from another tab, comes back.
-pub fn RuleBook.update(edit self, rule: Rule) {
+// Replaces the rule that has the same id. If there's none, the rule is added under a new id.
+pub fn RuleBook.save(edit self, rule: Rule) {
   if @rules.find_where(other => other.id == rule.id) is some(at) {
     @rules[at] = rule
   } else {

@@ -24,11 +24,13 @@ pub view CategoryPicker(
     aria-label={label}
     placeholder={chosen?.label else prompt}
     class="category-picker"
+    class.chosen={chosen is not none}
     popup_class="category-options"
     mode={:auto_highlight}
     text={@typed else Text(chosen?.label else "")}
     options={@options}
     on.input={@typed = value}
+    on.focusin={@typed = ""}
     on.mousedown={if @typed is none { @typed = "" }}
     on.focusout={@typed = none}
     on.pick={

@@ -1,7 +1,12 @@
 // Step 3: each account is given its categories, by a rule or by hand.
+import icons { Icon }
+import widgets/tabs
+import ../mapping/rules { Rule }
 import ../results
 import ./accounts_table { AccountsTable }
 import ./footer_bar { ClientTotals, FooterBar }
+import ./rule_dialog { RuleDialog }
+import ./rules_table { RulesTable }
 import ./waiting_list { WaitingList }
 
 pub view MapStep() {
@@ -10,10 +15,44 @@ pub view MapStep() {
     <p>"The rule with the strongest rank places each account, unless you place it by hand."</p>
   </hgroup>
   if not results.waiting.is_empty() { <WaitingList waiting={results.waiting}/> }
-  <section class="panel">
-    <AccountsTable/>
-  </section>
+  <AccountsAndRules/>
   <FooterBar>
     <ClientTotals/>
   </FooterBar>
+}
+
+table Listing | label: Str {
+  accounts    | "Accounts"
+  rules       | "Rules"
+}
+
+type RuleForm = closed | open(Rule?)
+
+view AccountsAndRules() {
+  var listing = Listing.accounts
+  var form = RuleForm.closed
+
+  <section class="panel">
+    <header>
+      <tabs.Tabs
+        id="listing"
+        aria-label="Listing"
+        items={Listing.all}
+        selected={@listing}
+        on.select={@listing = value}
+      >
+        view label(tab) { {tab.label} }
+      </tabs.Tabs>
+      <button on.click={@form = :open(none)}><Icon name={icons.plus}/>"Add a rule"</button>
+    </header>
+    <tabs.Panel id="listing">
+      match @listing {
+        :accounts => <AccountsTable/>
+        :rules => <RulesTable on.open={@form = :open(value)}/>
+      }
+    </tabs.Panel>
+    if @form is :open(rule) {
+      <RuleDialog key={rule?.id else 0} rule={rule} on.close={@form = :closed}/>
+    }
+  </section>
 }

@@ -20,7 +20,7 @@ pub view TreatmentEditor(edit draft: TreatmentDraft) {
               aria-label="Percentage {i + 1}"
               value={edit @draft.shares[i].percent}
             />
-            "%"
+            <span>"%"</span>
           </span>
           <button
             type="button"

@@ -1,0 +1,65 @@
+import test_tabs { BrowserTab, css }
+import ./helpers { column, confirm_signs, paste, pick_category }
+
+with test_tabs
+
+fn start_rule() -> BrowserTab {
+  tab = confirm_signs(paste("6100,Shop rent,10\n6199,Window cleaning,20\n6200,Flowers,-30"))
+  tab.click("Add a rule")
+  tab
+}
+
+test "a range shows what it would claim, and ties if it's given another rule's rank" {
+  tab = start_rule()
+  tab.click("By number range")
+  tab.type("From number", "6100")
+  tab.type("To number", "6199")
+  pick_category(tab, "Category 1", "office")
+  expect tab.texts(css(".summary .badge")) == ["Decides", "Decides"]
+  tab.type("Rule's rank", "Rank 4")
+  expect tab.texts(css(".summary .badge")) == ["Outranked", "Decides"]
+  tab.type("Rule's rank", "Rank 3")
+  expect tab.texts(css(".summary .badge")) == ["Tied, so it will wait", "Decides"]
+
+  tab.click("Save rule")
+  expect column(tab, "Accounts", 4) == ["Waiting", "Office and administration", "Waiting"]
+}
+
+test "a keyword rule is added, changed and deleted" {
+  tab = start_rule()
+  tab.type("Keywords", "Flower, RENT")
+  pick_category(tab, "Category 1", "marketing")
+  tab.click("Save rule")
+  expect column(tab, "Accounts", 4) == ["Marketing", "Waiting", "Marketing"]
+
+  tab.click("Rules")
+  expect column(tab, "Rules", 3)[0] == "“flower”, “rent”"
+  expect column(tab, "Rules", 6).filter(placed => placed != "0") == ["2"]
+
+  tab.click("Edit rule 40")
+  expect tab.texts(css(".summary .badge")) == ["Decides", "Decides"]
+  tab.type("Rule's rank", "Rank 5 (weakest)")
+  tab.click("Save rule")
+  tab.click("Accounts")
+  expect column(tab, "Accounts", 4) == ["Rent and utilities", "Waiting", "Marketing"]
+
+  tab.click("Rules")
+  tab.click("Edit rule 40")
+  tab.click("Delete rule")
+  expect tab.is_visible("2 accounts wait for your decision")
+}
+
+test "a rule that makes no sense says why, and can't be saved" {
+  tab = start_rule()
+  tab.type("Keywords", "?!")
+  pick_category(tab, "Category 1", "office")
+  expect tab.is_visible("Enter a keyword.") and tab.is_disabled("Save rule")
+
+  tab.click("By number range")
+  tab.type("From number", "6,200")
+  expect tab.is_visible("Enter the range in digits, such as 4000 to 4999.")
+  tab.type("From number", "6200")
+  expect tab.is_visible("Claims 1 account") and tab.is_enabled("Save rule")
+  tab.type("To number", "6100")
+  expect tab.is_visible("The range ends before it starts.") and tab.is_disabled("Save rule")
+}
