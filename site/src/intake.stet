@@ -89,7 +89,7 @@ pub fn Intake.convention_among(self, trials: [Trial]) -> Convention {
 }
 
 // With none, the accounts go back to the rules.
-pub fn Intake.map_by_hand(edit self, ids: [AccountId], treatment: Treatment?) {
+pub fn Intake.map_by_hand(edit self, ids: [AccountId], treatment: read Treatment?) {
   for id in ids {
     if treatment is some(chosen) { @by_hand[id] = chosen } else { _ = @by_hand.swap_remove(id) }
   }

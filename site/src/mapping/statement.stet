@@ -8,6 +8,13 @@ import ./split { Portion }
 // One step of a trail: a portion, and the placed account that it came from.
 pub data Posting { source: Placement, portion: Portion }
 
+pub fn Posting.explain(self) -> Text {
+  reason = @source.reason()
+  if @source.was_moved() { return "{reason}, moved because it's negative" }
+  if @portion.has_odd_cent(@source.account.balance) { return "{reason}, with an odd cent" }
+  reason
+}
+
 pub type Figure {
   pub readonly category: Category,
   pub readonly balance: Money,
@@ -15,6 +22,11 @@ pub type Figure {
 }
   claim @balance.units == cents_in(@trail)
   claim every posting in @trail { posting.portion.category == @category }
+
+pub fn Figure.cite_lines(self) -> Text {
+  numbers = @trail.map(posting => "{posting.source.account.line}").join(", ")
+  if @trail.size == 1 { "line {numbers}" } else { "lines {numbers}" }
+}
 
 pub type Statement { pub readonly figures: List<Figure>, pub readonly waiting: List<Placement> }
 

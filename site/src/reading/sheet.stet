@@ -11,6 +11,14 @@ import ./rows { Row }
 
 pub type Reading = account(Entry) | no_amount | total | left_out | doubtful(Doubt)
 
+pub table describe(reading: Reading) -> Str {
+  :account(_)  => "Account"
+  :no_amount   => "Heading, or no balance"
+  :total       => "Total, which adds up"
+  :left_out    => "Left out by you"
+  :doubtful(_) => "Needs a look"
+}
+
 pub data Line { id: LineId, row: Row, reading: Reading }
 
 pub data Sheet { columns: List<Column>, lines: List<Line> }

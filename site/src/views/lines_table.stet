@@ -4,7 +4,7 @@ import extra/data_table { DataTable }
 import ../reading/doubt { LineId, Verdict }
 import ../reading/entry { read_id, text_in }
 import ../reading/layout { Layout }
-import ../reading/sheet { Line, Reading }
+import ../reading/sheet { Line, describe }
 import ../results
 import ../workspace
 
@@ -57,14 +57,6 @@ data LineRow {
 }
 
 pub LineRow is fields.Fields
-
-table describe(reading: Reading) -> Str {
-  :account(_)  => "Account"
-  :no_amount   => "Heading, or no balance"
-  :total       => "Total, which adds up"
-  :left_out    => "Left out by you"
-  :doubtful(_) => "Needs a look"
-}
 
 fn line_row(line: Line, layout: Layout) -> LineRow {
   account = read_id(line.row, layout)

@@ -1,0 +1,52 @@
+// A finished intake. Every export is written from one of these.
+import ../books/account { plain_words }
+import ../books/money { Totals }
+import ../mapping/placement { Placement }
+import ../mapping/statement { Posting, Statement }
+import ../reading/sheet { Line }
+import ../reading/signs { Convention }
+
+// Where the figures came from.
+pub data Origin { client: Text, convention: Convention, lines: List<Line> }
+
+pub type Report {
+  pub readonly origin: Origin,
+  pub readonly statement: Statement,
+  pub readonly totals: Totals,
+  pub readonly client_totals: Totals,
+}
+  // An imbalance is carried through to the cent, and none is made where the client had none.
+  claim @totals.debits - @totals.credits == @client_totals.debits - @client_totals.credits
+
+// There's no report while any account waits.
+pub fn Report.of(origin: Origin, placements: [Placement]) -> Report? {
+  claim (result is none) == placements.any(it => it.decision is :tied(_) | :unclaimed)
+  claim if result is some(report) {
+    report.totals.debits - report.totals.credits == placements.sum(it => it.account.balance)
+  }
+
+  statement = Statement.of(placements)
+  if not statement.waiting.is_empty() { return none }
+
+  totals = statement.totals()
+  client_totals = Totals.of(placements.map(it => it.account.balance))
+  Report { origin, statement, totals, client_totals }
+}
+
+pub fn Report.file_name(self, ending: Str) -> Text {
+  "{plain_words(@origin.client)} {ending}".trim().replace(" ", "-")
+}
+
+// The client's line that a posting came from, as it was pasted.
+pub fn Report.quote(self, posting: Posting) -> Str {
+  lines = @origin.lines
+  lines[lines.partition_point(line => line.row.line < posting.source.account.line)].row.text
+}
+
+// What a reader of the figures has to be told, starting with whether they balance.
+pub fn Report.remarks(self) -> List<Text> {
+  left_out = @origin.lines.filter(line => line.reading == :left_out)
+  [@totals.verdict()] + left_out.map(
+    line => "Line {line.row.line} was left out by hand: {line.row.text.words().list().join(" ")}"
+  )
+}

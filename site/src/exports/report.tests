@@ -1,0 +1,73 @@
+import csv
+import ../intake { Source }
+import ../mapping/placement { place_all }
+import ../reading/doubt { LineId }
+import ../samples/samples { Sample }
+import ./spreadsheets
+import ./workpaper { workpaper }
+
+// This uses the bakery's rules, which split the numbers from 6100 to 6199 by 70 to 30.
+fn report_for(text: Str) -> Report? {
+  var source = Source { text }
+  source.verdicts[LineId { text: "9,Memo,?" }] = :leave_out
+  sheet = source.sheet(source.layout())
+  accounts = Convention.negative_credits.accounts(sheet.entries(), Map())
+  placements = place_all(accounts, Sample.bakery.intake().book.rules, Map())
+  Report.of(
+    Origin { client: "Tom & Zoë / Co.", convention: :negative_credits, lines: sheet.lines },
+    placements,
+  )
+}
+
+fn uneven_report() -> Report {
+  report_for("1000,Bank,-1200.00\n\n6100,Rent,1000.01\n5000,Flour,199.98\n9,Memo,?")
+    else panic("nothing waits")
+}
+
+expect report_for("1000,Bank,5\n9000,Mystery,-5") is none
+expect uneven_report().file_name("trail.csv") == "tom-zoe-co-trail.csv"
+
+test "the balances report an imbalance of a cent, and have no entry for it" {
+  expect spreadsheets.balances(uneven_report()).lines() == [
+    "Code,Category,Section,Debit,Credit,Source",
+    "L10,Bank overdraft,Liabilities,,1200.00,line 1",
+    `X10,Cost of sales,Expenses,899.99,,"lines 3, 4"`,
+    "X30,Rent and utilities,Expenses,300.00,,line 3",
+    ",Total,,1199.99,1200.00,",
+    ",Out of balance: credits exceed debits by 0.01,,,,",
+    `,"Line 5 was left out by hand: 9,Memo,?",,,,`,
+  ]
+}
+
+test "the trail leads from each figure to the client's lines" {
+  rows = csv.rows(spreadsheets.trail(uneven_report()), ',')
+  expect rows[1..].map(row => row.join("|")) == [
+    "L10|Bank overdraft||1200.00|1|1000 Bank|100%|Rule 13: “bank”, moved because it's negative|1000,Bank,-1200.00",
+    "X10|Cost of sales|700.01||3|6100 Rent|70%|Rule 40: numbers 6100–6199, with an odd cent|6100,Rent,1000.01",
+    "X10|Cost of sales|199.98||4|5000 Flour|100%|Rule 39: numbers 5000–5999|5000,Flour,199.98",
+    "X30|Rent and utilities|300.00||3|6100 Rent|30%|Rule 40: numbers 6100–6199|6100,Rent,1000.01",
+    "|Out of balance: credits exceed debits by 0.01|||||||",
+    "|Line 5 was left out by hand: 9,Memo,?|||||||",
+  ]
+}
+
+test "the workpaper reports the imbalance, and each of its links leads somewhere" {
+  page = workpaper(uneven_report()).text()
+  expect page.contains("<p>Out of balance: credits exceed debits by 0.01</p>")
+  expect page.contains(
+    "Cost of sales</a></td>\n<td class='amount'>899.99</td><td class='amount'></td>"
+  )
+  expect page.contains("70% of 1,000.01 Dr</td>\n<td class=\"amount\">700.01 Dr</td>")
+
+  targets = page.split_text(`href="#`)[1..].map(rest => Text(rest.cut('"').0))
+  expect targets == ["trail-L10", "trail-X10", "trail-X30", "line-1", "line-3", "line-4", "line-3"]
+  expect targets.all(target => page.contains("id=\"{target}\""))
+}
+
+test "a client's text can't run as a formula or a script" {
+  report = report_for("=cmd() <script> bank\t5") else panic("nothing waits")
+  expect spreadsheets.trail(report).contains("'=cmd()")
+    and not spreadsheets.trail(report).contains(",=")
+  expect workpaper(report).text().contains("&lt;script&gt;")
+  expect not workpaper(report).text().contains("<script>")
+}
