@@ -61,3 +61,10 @@ dialog.editing .apart { margin-right: auto }
 
 /* The popup's own height is set on the element, to fill the window. */
 .category-options { max-height: min(20rem, 45vh) !important }
+
+/* A main panel, with a lesser one beside it if there's room. */
+.sides { display: grid; grid-template-columns: minmax(0, 3fr) minmax(0, 2fr); gap: 1.25rem }
+
+@media (width < 56rem) {
+  .sides { grid-template-columns: minmax(0, 1fr) }
+}

@@ -1,5 +1,7 @@
 import widgets/toasts
 import widgets/tooltips
+import ./results
+import ./views/export_step { ExportStep }
 import ./views/map_step { MapStep }
 import ./views/masthead { Masthead }
 import ./views/paste_step { PasteStep }
@@ -16,6 +18,7 @@ view Page() {
         :paste => <PasteStep/>
         :signs => <SignsStep/>
         :map => <MapStep/>
+        :export => if results.finished is some(report) { <ExportStep report={report}/> }
       }
     </main>
     <tooltips.Tooltips/>

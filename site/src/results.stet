@@ -1,6 +1,7 @@
 // What follows from the current intake. Each stage reads only the part that it needs, so that
 // changing a rule doesn't read the sheet again.
 import ./books/money { Totals }
+import ./exports/report { Origin, Report }
 import ./mapping/placement { place_all }
 import ./reading/signs { try_conventions }
 import ./workspace
@@ -33,3 +34,11 @@ pub live rules = workspace.current.book.rules
 pub live by_hand = workspace.current.by_hand
 pub live placements = place_all(@accounts, @rules, @by_hand)
 pub live waiting = @placements.filter(placement => placement.is_waiting())
+
+live origin = Origin {
+  client: workspace.current.client,
+  convention: @convention,
+  lines: @sheet.lines,
+}
+
+pub live finished = Report.of(@origin, @placements)

@@ -6,6 +6,7 @@ pub table Step | label: Str {
   paste        | "Paste"
   signs        | "Signs"
   map          | "Map"
+  export       | "Export"
 }
 
 var wanted = Step.paste
@@ -14,8 +15,10 @@ pub live furthest: Step = if results.obstacle is not none {
   :paste
 } else if workspace.current.convention is none {
   :signs
-} else {
+} else if not results.waiting.is_empty() {
   :map
+} else {
+  :export
 }
 
 pub live step = if is_open(@wanted) { @wanted } else { @furthest }

@@ -1,6 +1,6 @@
 // A finished intake. Every export is written from one of these.
 import ../books/account { plain_words }
-import ../books/money { Totals }
+import ../books/money { Totals, show }
 import ../mapping/placement { Placement }
 import ../mapping/statement { Posting, Statement }
 import ../reading/sheet { Line }
@@ -45,8 +45,18 @@ pub fn Report.quote(self, posting: Posting) -> Str {
 
 // What a reader of the figures has to be told, starting with whether they balance.
 pub fn Report.remarks(self) -> List<Text> {
-  left_out = @origin.lines.filter(line => line.reading == :left_out)
-  [@totals.verdict()] + left_out.map(
-    line => "Line {line.row.line} was left out by hand: {line.row.text.words().list().join(" ")}"
-  )
+  var remarks: List<Text> = [@totals.verdict()]
+  netted = @client_totals.debits - @totals.debits
+  if netted != 0 {
+    why = "because debits and credits in one category are netted"
+    remarks.push("Each total is {show(netted)} below the client's, {why}")
+  }
+
+  for line in @origin.lines {
+    if line.reading != :left_out { continue }
+    words = line.row.text.words().list().join(" ")
+    remarks.push("Line {line.row.line} was left out by hand: {words}")
+  }
+
+  remarks
 }

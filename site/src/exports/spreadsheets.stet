@@ -20,7 +20,9 @@ pub fn balances(report: Report, separator: csv.Separator = ',') -> Text {
   sheet.take_text()
 }
 
-const trail_headings: List<Text> = ["Code", "Category", "Debit", "Credit", "Line", "Account", "Share", "Why", "As pasted"]
+const trail_headings: List<Text> = [
+  "Code", "Category", "Debit", "Credit", "Line", "Account", "Share", "Why", "As pasted",
+]
 
 pub fn trail(report: Report) -> Text {
   var sheet = csv.Writer.for_people(',')
@@ -29,14 +31,25 @@ pub fn trail(report: Report) -> Text {
     for posting in figure.trail {
       (account, portion) = (posting.source.account, posting.portion)
       sheet.write_row([
-        figure.category.code, figure.category.label, cell(:debit, portion.amount), cell(:credit, portion.amount),
-        "{account.line}", account.id.title(), show_percent(portion.percent), posting.explain(), report.quote(posting),
+        figure.category.code,
+        figure.category.label,
+        cell(:debit, portion.amount),
+        cell(:credit, portion.amount),
+        "{account.line}",
+        account.id.title(),
+        show_percent(portion.percent),
+        posting.explain(),
+        report.quote(posting),
       ])
     }
   }
 
   for remark in report.remarks() {
-    sheet.write_row(trail_headings.map(heading => if heading == "Category" { copy remark } else { "" }))
+    sheet.write_row(trail_headings.map(heading => if heading == "Category" {
+      copy remark
+    } else {
+      ""
+    }))
   }
 
   sheet.take_text()

@@ -23,6 +23,9 @@ pub type Figure {
   claim @balance.units == cents_in(@trail)
   claim every posting in @trail { posting.portion.category == @category }
 
+// Whether the balance is on the side that its category doesn't normally have.
+pub fn Figure.is_unusual(self) -> Bool { @category.side.balance(@balance) < 0 }
+
 pub fn Figure.cite_lines(self) -> Text {
   numbers = @trail.map(posting => "{posting.source.account.line}").join(", ")
   if @trail.size == 1 { "line {numbers}" } else { "lines {numbers}" }

@@ -12,7 +12,7 @@ pub view ImbalanceNotice() {
     <Icon name={icons.triangle_alert}/>
     <div>
       <strong>{totals.verdict()}</strong>
-      <p>"You can go on. Every export will report this, and no entry is made up to hide it."</p>
+      <p>"This doesn't stop you. Every export reports it, and no entry is made up to hide it."</p>
       <ul>
         for clue in clues(results.accounts, totals.difference()) { <li>{clue}</li> }
       </ul>

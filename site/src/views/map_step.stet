@@ -3,6 +3,7 @@ import icons { Icon }
 import widgets/tabs
 import ../mapping/rules { Rule }
 import ../results
+import ../wizard
 import ./accounts_table { AccountsTable }
 import ./footer_bar { ClientTotals, FooterBar }
 import ./rule_dialog { RuleDialog }
@@ -18,6 +19,18 @@ pub view MapStep() {
   <AccountsAndRules/>
   <FooterBar>
     <ClientTotals/>
+    <div class="row">
+      if not results.waiting.is_empty() {
+        <span class="warning">"{results.waiting.size} still waiting"</span>
+      }
+      <button
+        class="primary"
+        disabled={not wizard.is_open(:export)}
+        on.click={wizard.go_to(:export)}
+      >
+        "See the balances"<Icon name={icons.arrow_right}/>
+      </button>
+    </div>
   </FooterBar>
 }
 

@@ -29,6 +29,7 @@ fn progress_of(step: Step) -> Progress {
       is_done: results.waiting.is_empty(),
       note: "{results.accounts.size - results.waiting.size} of {results.accounts.size} placed",
     }
+    :export => Progress { is_done: false, note: "Balances and their trail" }
   }
 }
 

@@ -1,0 +1,80 @@
+// The standardized balances, by section. Choosing a row opens its trail.
+import fields
+import icons { Icon }
+import extra/data_table
+import ../books/chart { Category }
+import ../books/money { Money, Side, show }
+import ../exports/report { Report }
+import ../mapping/statement { Figure }
+
+// The last row has the totals, and no category.
+data BalanceRow {
+  category: Category?,
+  code: Text,
+  label: Text,
+  debit: Money?,
+  credit: Money?,
+  is_unusual: Bool = false,
+}
+
+pub BalanceRow is fields.Fields
+
+fn figure_row(figure: Figure) -> BalanceRow {
+  BalanceRow {
+    category: figure.category,
+    code: figure.category.code,
+    label: figure.category.label,
+    debit: Side.debit.part_of(figure.balance),
+    credit: Side.credit.part_of(figure.balance),
+    is_unusual: figure.is_unusual(),
+  }
+}
+
+fn rows_of(report: Report) -> List<BalanceRow> {
+  totals = report.totals
+  foot = BalanceRow {
+    category: none,
+    code: "",
+    label: "Total",
+    debit: totals.debits,
+    credit: totals.credits,
+  }
+
+  report.statement.figures.map(figure_row) + [foot]
+}
+
+pub view BalancesTable(report: Report, open: Category, on.open: Category) {
+  live columns = [
+    data_table.column("label", "Category", sortable: false, cell_class: "wrap"),
+    data_table.column("debit", "Debit", sortable: false),
+    data_table.column("credit", "Credit", sortable: false),
+  ]
+  live table = data_table.table(rows_of(report), row => row.label, @columns, data_table.Query {
+    page_size: 50,
+  })
+
+  <data_table.Table table={@table} label="Balances" cards={false} class="balances">
+    view cell(row, field) {
+      match field {
+        "debit" => "{row.debit.map(show) else ""}"
+        "credit" => "{row.credit.map(show) else ""}"
+        else => if row.category is some(category) {
+          <button
+            class="plain row-link"
+            aria-label="Trail of {row.label}"
+            aria-current={if category == open { "true" }}
+            on.click={on.open(category)}
+          >
+            <span class="code muted wide-only">{row.code}</span>
+            <span class="category section-{category.section.name}">{row.label}</span>
+            if row.is_unusual {
+              <span class="warning"><Icon name={icons.triangle_alert}/></span>
+            }
+          </button>
+        } else {
+          <span class="total">{row.label}</span>
+        }
+      }
+    }
+  </data_table.Table>
+}

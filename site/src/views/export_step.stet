@@ -1,0 +1,123 @@
+// Step 4: the standardized balances, to check and to take away.
+import browser
+import icons { Icon }
+import widgets/toasts
+import ../books/chart { Category }
+import ../books/money { show }
+import ../exports/report { Report }
+import ../exports/spreadsheets
+import ../exports/workpaper { workpaper }
+import ../mapping/statement { Figure, Statement }
+import ./balances_table { BalancesTable }
+import ./footer_bar { ClientTotals, FooterBar }
+import ./imbalance_notice { ImbalanceNotice }
+import ./trail_panel { TrailPanel }
+
+pub view ExportStep(report: Report) {
+  <hgroup>
+    <h1>"The standardized trial balance"</h1>
+    <p>"Choose any figure to follow it back to the client's lines."</p>
+  </hgroup>
+  <ImbalanceNotice/>
+  <Highlights statement={report.statement}/>
+  <Figures report={report}/>
+  <FooterBar>
+    <ClientTotals/>
+    <Downloads report={report}/>
+  </FooterBar>
+}
+
+view Highlights(statement: Statement) {
+  profit = -(statement.balance_of(:income) + statement.balance_of(:expenses))
+
+  <dl class="highlights">
+    <div class="section-assets">
+      <dt class="category">"Assets"</dt><dd>{show(statement.balance_of(:assets))}</dd>
+    </div>
+    <div class="section-liabilities">
+      <dt class="category">"Liabilities"</dt><dd>{show(-statement.balance_of(:liabilities))}</dd>
+    </div>
+    <div class="section-equity">
+      <dt class="category">"Equity, before the result"</dt>
+      <dd>{show(-statement.balance_of(:equity))}</dd>
+    </div>
+    <div class="section-income">
+      <dt class="category">
+        if profit < 0 { "Net loss" } else { "Net income" }
+      </dt>
+      <dd>{show(profit.abs())}</dd>
+    </div>
+  </dl>
+}
+
+// Until a figure is chosen, the one with the longest trail is open.
+fn open_figure(figures: [Figure], chosen: Category?) -> Figure? {
+  figures.min_by(figure => (figure.category != chosen, -figure.trail.size))
+}
+
+view Figures(report: Report) {
+  var chosen: Category? = none
+
+  fn open(category: Category) {
+    @chosen = category
+    Window.scroll_into_view("trail")
+  }
+
+  figure = open_figure(report.statement.figures, @chosen) else return
+
+  <div class="sides">
+    <section class="panel">
+      <BalancesTable report={report} open={figure.category} on.open={open(value)}/>
+      <Footnotes report={report}/>
+    </section>
+    <TrailPanel report={report} figure={figure}/>
+  </div>
+}
+
+view Footnotes(report: Report) {
+  <div class="footnotes">
+    for remark in report.remarks() { <small class="muted">{remark}</small> }
+  </div>
+}
+
+// Excel needs the byte order mark to know that a file is UTF-8.
+fn download_csv(text: Str, name: Str) { Files.download(File(["\u{feff}{text}"], name)) }
+
+action copy_balances(text: Text) {
+  skip if running
+
+  if await Clipboard.write(text) {
+    toasts.show("Copied. Paste it into a spreadsheet.", kind: :success)
+  } else {
+    toasts.show("This browser wouldn't copy it.", kind: :error)
+  }
+}
+
+view Downloads(report: Report) {
+  <div class="row">
+    <button
+      class="ghost icon"
+      aria-label="Copy the balances"
+      data-tip="Copy the balances"
+      on.click={copy_balances(spreadsheets.balances(report, separator: '\t'))}
+    >
+      <Icon name={icons.clipboard_copy}/>
+    </button>
+    <button
+      on.click={download_csv(spreadsheets.balances(report), report.file_name("balances.csv"))}
+    >
+      "Balances CSV"
+    </button>
+    <button on.click={download_csv(spreadsheets.trail(report), report.file_name("trail.csv"))}>
+      "Trail CSV"
+    </button>
+    <button
+      class="primary"
+      on.click={Files.download(
+        File([workpaper(report).text()], report.file_name("workpaper.html"))
+      )}
+    >
+      <Icon name={icons.download}/>"Workpaper"
+    </button>
+  </div>
+}

@@ -1,0 +1,56 @@
+import test_tabs { css }
+import ./helpers { column, confirm_signs, paste, pick_category, try_sample }
+
+with test_tabs
+
+test "the bakery can't be exported until it's decided, and its figures lead back to its lines" {
+  tab = confirm_signs(try_sample("Juniper Street Bakery"))
+  tab.click("Send 6300 Equipment repairs to Repairs and maintenance, as rule 31 would")
+  pick_category(tab, "Category for 9100 Ask Maria", "X90")
+  expect tab.is_disabled("See the balances") and tab.is_disabled("Export")
+  tab.click("Send 6400 Van insurance to Insurance, as rule 29 would")
+  tab.click("See the balances")
+
+  expect tab.texts(css(".highlights dd")) == ["161,891.42", "90,199.38", "161.48", "71,530.56"]
+  expect tab.is_visible("Net income")
+  expect tab.texts(css("#trail .amount"))
+    == ["184,639.19 Dr", "131,580.62 Dr", "12,944.10 Dr", "30,240.04 Dr", "9,874.43 Dr"]
+
+  tab.click("Trail of Long-term debt")
+  expect tab.texts(css("#trail .amount")) == ["50,000.01 Cr", "50,000.01 Cr"]
+  expect tab.texts(css("#trail small"))
+    == ["80% of 62,500.01 Cr · Rule 41: “loan”, with an odd cent"]
+  expect tab.texts(css(".source span")) == ["Line 16", "2700 Harbor Credit Union loan 62,500.01"]
+}
+
+const uneven = "Cash,70.00\nRent,30.00\nRent rebate,-45.00\nSales,-55.01"
+
+test "an imbalance shows in the totals, and has no row of its own" {
+  tab = confirm_signs(paste(uneven))
+  tab.click("See the balances")
+  expect tab.texts(css(".balances .category"))
+    == ["Cash and equivalents", "Revenue", "Rent and utilities"]
+  expect column(tab, "Balances", 2) == ["70.00", "", "", "70.00"]
+  expect column(tab, "Balances", 3) == ["", "55.01", "15.00", "70.01"]
+  expect tab.texts(css(".footnotes small")) == [
+    "Out of balance: credits exceed debits by 0.01",
+    "Each total is 30.00 below the client's, because debits and credits in one category are netted",
+  ]
+  expect tab.is_visible("This category normally has a debit balance.")
+}
+
+test "every export reports an imbalance" {
+  tab = confirm_signs(paste(uneven))
+  tab.click("See the balances")
+  tab.type("Client's name", "A B")
+  for button in ["Balances CSV", "Trail CSV", "Workpaper", "Copy the balances"] {
+    tab.click(button)
+  }
+
+  files = tab.downloads()
+  expect files.map(file => file.name) == ["a-b-balances.csv", "a-b-trail.csv", "a-b-workpaper.html"]
+  expect files[0].text().contains("R10,Revenue,Income,,55.01,line 4")
+  expect files[1].text().contains(`"R10","Revenue","","55.01","4","Sales","100%"`)
+  expect files.all(file => file.text().contains("credits exceed debits by 0.01"))
+  expect (tab.copied() else "").contains("\tOut of balance: credits exceed debits by 0.01\t")
+}
