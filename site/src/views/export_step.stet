@@ -1,6 +1,7 @@
 // Step 4: the standardized balances, to check and to take away.
 import browser
 import icons { Icon }
+import widgets/tabs
 import widgets/toasts
 import ../books/chart { Category }
 import ../books/money { show }
@@ -9,6 +10,7 @@ import ../exports/spreadsheets
 import ../exports/workpaper { workpaper }
 import ../mapping/statement { Figure, Statement }
 import ./balances_table { BalancesTable }
+import ./flow_picture { FlowPicture }
 import ./footer_bar { ClientTotals, FooterBar }
 import ./imbalance_notice { ImbalanceNotice }
 import ./trail_panel { TrailPanel }
@@ -55,7 +57,13 @@ fn open_figure(figures: [Figure], chosen: Category?) -> Figure? {
   figures.min_by(figure => (figure.category != chosen, -figure.trail.size))
 }
 
+table Display | label: Str {
+  balances | "Figures"
+  flow | "Flow"
+}
+
 view Figures(report: Report) {
+  var display = Display.balances
   var chosen: Category? = none
 
   fn open(category: Category) {
@@ -67,7 +75,16 @@ view Figures(report: Report) {
 
   <div class="sides">
     <section class="panel">
-      <BalancesTable report={report} open={figure.category} on.open={open(value)}/>
+      <tabs.Tabs id="display" aria-label="Display" items={Display.all} selected={@display} on.select={@display = value}>
+        view label(tab) { {tab.label} }
+      </tabs.Tabs>
+      <tabs.Panel id="display">
+        if @display == :balances {
+          <BalancesTable report={report} open={figure.category} on.open={open(value)}/>
+        } else {
+          <FlowPicture figures={report.statement.figures} open={figure.category} on.open={open(value)}/>
+        }
+      </tabs.Panel>
       <Footnotes report={report}/>
     </section>
     <TrailPanel report={report} figure={figure}/>
