@@ -68,3 +68,6 @@ dialog.editing .apart { margin-right: auto }
 @media (width < 56rem) {
   .sides { grid-template-columns: minmax(0, 1fr) }
 }
+
+/* Toasts stay clear of the buttons in the bar along the bottom. */
+.toasts { --toasts-inset: auto 1rem 7rem auto }

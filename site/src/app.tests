@@ -1,4 +1,5 @@
-import test_tabs { open_tab }
+import test_tabs { css, open_tab }
+import ./views/helpers { column, confirm_signs, paste, pick_category, try_sample }
 
 with test_tabs
 
@@ -9,4 +10,64 @@ test "what's been entered outlasts a reload" {
   tab.reload()
   expect tab.value("Client's name") == "Acme"
   expect tab.value("Trial balance") == "Cash,5\nSales,-5"
+}
+
+test "a reload comes back to the same step, with its decisions" {
+  tab = confirm_signs(paste("Cash,5\nMystery,-5"))
+  pick_category(tab, "Category for Mystery", "revenue")
+  tab.reload()
+  expect column(tab, "Accounts", 4) == ["Cash and equivalents", "Revenue"]
+}
+
+test "undo goes back to where a change was made, and redo makes it again" {
+  tab = confirm_signs(paste("Cash,5\nMystery,-5"))
+  pick_category(tab, "Category for Mystery", "revenue")
+  tab.click("Paste")
+  tab.press("ctrl+z")
+  expect column(tab, "Accounts", 4) == ["Cash and equivalents", "Waiting"]
+  expect tab.is_disabled("Export")
+  tab.click("Redo")
+  expect tab.is_enabled("Export") and tab.is_disabled("Redo")
+}
+
+test "typing is undone as one step, apart from the paste before it" {
+  tab = paste("Cash,5\nSales,-5")
+  for key in ["0", "0"] { tab.press(key) }
+  expect tab.value("Trial balance") == "Cash,5\nSales,-500"
+  tab.click("Undo")
+  expect tab.value("Trial balance") == "Cash,5\nSales,-5"
+  tab.click("Undo")
+  expect tab.value("Trial balance") == "" and tab.is_disabled("Undo") and tab.is_enabled("Redo")
+}
+
+test "a new client gets the last one's rules only if they were kept, and never its decisions" {
+  set_time_limit(120s)
+  keeps_rules = each(false, true)
+  tab = confirm_signs(try_sample("Juniper Street Bakery"))
+  pick_category(tab, "Category for 9100 Ask Maria", "X90")
+  if keeps_rules {
+    tab.click("More for the rules")
+    tab.click("Start new clients with these rules")
+  }
+
+  tab.click("New client")
+  tab.click("Clear and start")
+  expect tab.value("Client's name") == ""
+  tab.paste("Trial balance", "6100,Rent,10\n9100,Ask Maria,-10")
+  confirm_signs(tab)
+  expect tab.count(css(".portions .category")) == if keeps_rules { 2 } else { 1 }
+  expect tab.is_visible("1 account waits for your decision")
+}
+
+test "two tabs keep each other's decisions, and neither can undo the other's" {
+  first = confirm_signs(paste("Riddle,5\nMystery,-5"))
+  second = open_tab("/")
+  second.click("Map")
+  first.click("Edit Riddle")
+  pick_category(first, "Category 1", "inventory")
+  pick_category(second, "Category for Mystery", "revenue")
+  first.click("Map by hand")
+  expect column(first, "Accounts", 4) == ["Inventory", "Revenue"]
+  expect column(second, "Accounts", 4) == ["Inventory", "Revenue"]
+  expect second.is_disabled("Undo")
 }

@@ -1,4 +1,6 @@
 // Which step is showing. A step only opens once those before it are settled.
+import json { Json }
+import storage
 import ./results
 import ./workspace
 
@@ -9,7 +11,10 @@ pub table Step | label: Str {
   export       | "Export"
 }
 
-var wanted = Step.paste
+pub Step is Json
+
+// Each tab has its own step, and keeps it through a reload.
+live wanted = storage.slot("step", Step.paste, area: :session)
 
 pub live furthest: Step = if results.obstacle is not none {
   :paste
@@ -21,12 +26,12 @@ pub live furthest: Step = if results.obstacle is not none {
   :export
 }
 
-pub live step = if is_open(@wanted) { @wanted } else { @furthest }
+pub live step = if is_open(@wanted.value) { @wanted.value } else { @furthest }
 
 pub fn is_open(target: Step) -> Bool { Int(target) <= Int(@furthest) }
 
 pub fn go_to(target: Step) {
-  @wanted = target
+  @wanted.set(target)
   Window.focus("step")
   Window.scroll_to("top")
 }
@@ -35,5 +40,5 @@ pub fn go_to(target: Step) {
 task forget_closed_step {
   restart on @step
 
-  @wanted = @step
+  @wanted.set(@step)
 }

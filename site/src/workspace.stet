@@ -1,16 +1,72 @@
-// What's saved in the browser. Every change to it goes through here.
+// What's saved in the browser, and its history. Every change to it goes through here.
 import json { Json }
 import storage
+import extra/undo { History }
 import ./intake { Intake }
 import ./mapping/rule_book { RuleBook }
+import ./wizard { Step }
 
-data Workspace { intake: Intake }
+// `firm_book` has the rules that a new client starts with, if they aren't the standard ones.
+data Workspace { intake: Intake, firm_book: RuleBook? = none }
 Workspace is Json
 
-live saved = storage.slot("workspace", Workspace { intake: Intake { book: RuleBook.standard() } })
+// Undo returns to the step where a change was made, so that what it takes back can be seen.
+data Snapshot { workspace: Workspace, step: Step }
+
+pub type Field = client_name | pasted_text
+
+const undo_steps = 100
+
+// Undoing across another tab's change would erase that change.
+live saved = storage.slot(
+  "workspace",
+  Workspace { intake: Intake { book: RuleBook.standard() } },
+  on.outside_change: forget_history(),
+)
+
+var history = History<Snapshot>.new(undo_steps)
+var last_typed_in: Field? = none
 
 pub live current = @saved.value.intake
+pub live can_undo = @history.can_undo()
+pub live can_redo = @history.can_redo()
 
-pub fn change(make_change: pure fn(edit Intake)) {
-  @saved.change(workspace => make_change(edit workspace.intake))
+// A run of keystrokes in one field is undone as a whole.
+pub fn change(make_change: pure fn(edit Intake), typed_in: Field? = none) {
+  change_workspace(workspace => make_change(edit workspace.intake), typed_in)
+}
+
+pub fn start_new_client() {
+  change_workspace(workspace => workspace.intake = Intake {
+    book: workspace.firm_book else RuleBook.standard(),
+  })
+}
+
+pub fn keep_rules_for_new_clients() {
+  change_workspace(workspace => workspace.firm_book = workspace.intake.book)
+}
+
+pub fn undo_change() { travel((steps, snapshot) => steps.undo(edit snapshot)) }
+
+pub fn redo_change() { travel((steps, snapshot) => steps.redo(edit snapshot)) }
+
+fn change_workspace(make_change: pure fn(edit Workspace), typed_in: Field? = none) {
+  before = Snapshot { workspace: @saved.value, step: wizard.step }
+  @saved.change(workspace => make_change(edit workspace))
+  if @saved.value == before.workspace { return }
+  if typed_in is none or typed_in != @last_typed_in { @history.record(before) }
+  @last_typed_in = typed_in
+}
+
+fn travel(move: pure fn(edit History<Snapshot>, edit Snapshot) -> Bool) {
+  var snapshot = Snapshot { workspace: @saved.value, step: wizard.step }
+  if not move(edit @history, edit snapshot) { return }
+  @saved.set(snapshot.workspace)
+  @last_typed_in = none
+  if snapshot.step != wizard.step { wizard.go_to(snapshot.step) }
+}
+
+fn forget_history() {
+  @history.clear()
+  @last_typed_in = none
 }

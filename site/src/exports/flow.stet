@@ -16,12 +16,20 @@ pub data AccountBand { key line: Int, title: Text, band: Band }
 pub data CategoryBand { key category: Category, band: Band }
 pub data Ribbon { line: Int, category: Category, from: Band, to: Band }
 
-pub data Flow { height: F64, accounts: List<AccountBand> = [], categories: List<CategoryBand> = [], ribbons: List<Ribbon> = [] }
+pub data Flow {
+  height: F64,
+  accounts: List<AccountBand> = [],
+  categories: List<CategoryBand> = [],
+  ribbons: List<Ribbon> = [],
+}
 
 pub fn Flow.of(figures: [Figure]) -> Flow {
   postings = figures.flat_map(figure => figure.trail)
   scale = height_of_all_ribbons / max(size_of(postings), 0.01)
-  accounts = Map.of(postings, it => (it.source.account.line, it.source.account)).values().sorted_by(account => account.line)
+  accounts = Map
+    .of(postings, it => (it.source.account.line, it.source.account))
+    .values()
+    .sorted_by(account => account.line)
   left_heights = accounts.map(account => height_of(account.balance, scale))
   right_heights = figures.map(figure => size_of(figure.trail) * scale)
 

@@ -58,8 +58,8 @@ fn open_figure(figures: [Figure], chosen: Category?) -> Figure? {
 }
 
 table Display | label: Str {
-  balances | "Figures"
-  flow | "Flow"
+  balances    | "Figures"
+  flow        | "Flow"
 }
 
 view Figures(report: Report) {
@@ -75,14 +75,24 @@ view Figures(report: Report) {
 
   <div class="sides">
     <section class="panel">
-      <tabs.Tabs id="display" aria-label="Display" items={Display.all} selected={@display} on.select={@display = value}>
+      <tabs.Tabs
+        id="display"
+        aria-label="Display"
+        items={Display.all}
+        selected={@display}
+        on.select={@display = value}
+      >
         view label(tab) { {tab.label} }
       </tabs.Tabs>
       <tabs.Panel id="display">
         if @display == :balances {
           <BalancesTable report={report} open={figure.category} on.open={open(value)}/>
         } else {
-          <FlowPicture figures={report.statement.figures} open={figure.category} on.open={open(value)}/>
+          <FlowPicture
+            figures={report.statement.figures}
+            open={figure.category}
+            on.open={open(value)}
+          />
         }
       </tabs.Panel>
       <Footnotes report={report}/>

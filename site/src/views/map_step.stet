@@ -1,9 +1,13 @@
 // Step 3: each account is given its categories, by a rule or by hand.
 import icons { Icon }
+import widgets/menus
 import widgets/tabs
+import widgets/toasts
+import ../mapping/rule_book { RuleBook }
 import ../mapping/rules { Rule }
 import ../results
 import ../wizard
+import ../workspace
 import ./accounts_table { AccountsTable }
 import ./footer_bar { ClientTotals, FooterBar }
 import ./rule_dialog { RuleDialog }
@@ -56,7 +60,10 @@ view AccountsAndRules() {
       >
         view label(tab) { {tab.label} }
       </tabs.Tabs>
-      <button on.click={@form = :open(none)}><Icon name={icons.plus}/>"Add a rule"</button>
+      <div class="row">
+        <button on.click={@form = :open(none)}><Icon name={icons.plus}/>"Add a rule"</button>
+        <RulesMenu/>
+      </div>
     </header>
     <tabs.Panel id="listing">
       match @listing {
@@ -68,4 +75,25 @@ view AccountsAndRules() {
       <RuleDialog key={rule?.id else 0} rule={rule} on.close={@form = :closed}/>
     }
   </section>
+}
+
+fn keep_rules() {
+  workspace.keep_rules_for_new_clients()
+  toasts.show("New clients will start with these rules.", kind: :success)
+}
+
+fn restore_rules() {
+  workspace.change(intake => intake.book = RuleBook.standard())
+  toasts.show("This client has the standard rules again.")
+}
+
+view RulesMenu() {
+  <menus.Menu class="ghost icon" aria-label="More for the rules">
+    view label() { <Icon name={icons.ellipsis}/> }
+    <menus.MenuItem on.click={keep_rules()}>"Start new clients with these rules"</menus.MenuItem>
+    <menus.MenuItem on.click={restore_rules()}>"Go back to the standard rules"</menus.MenuItem>
+    <menus.MenuItem on.click={workspace.change(intake => intake.book.rules.clear())}>
+      "Delete all the rules"
+    </menus.MenuItem>
+  </menus.Menu>
 }

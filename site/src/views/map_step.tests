@@ -62,3 +62,15 @@ test "a double click answers one question, and not the next as well" {
   tab.double_click("Send Van insurance to Insurance, as rule 29 would")
   expect tab.is_visible("1 account waits for your decision")
 }
+
+test "with no rules every account waits, until the standard ones are brought back" {
+  tab = confirm_signs(paste(sheet))
+  tab.click("Rules")
+  tab.click("More for the rules")
+  tab.click("Delete all the rules")
+  expect tab.is_visible("There are no rules. Add one, or map each account by hand.")
+  expect tab.is_visible("4 accounts wait for your decision")
+  tab.click("More for the rules")
+  tab.click("Go back to the standard rules")
+  expect tab.is_visible("2 accounts wait for your decision")
+}

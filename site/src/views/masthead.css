@@ -4,3 +4,8 @@ header { display: flex; gap: 0.35rem; align-items: center; padding: 0.6rem var(-
 
 input { width: 17rem; min-width: 0; margin-right: auto; border-color: #ffffff40; background: #ffffff12; color: inherit }
 input::placeholder { color: #b9c9c1 }
+
+button { flex: none; color: inherit }
+button:hover:enabled { background: #ffffff20 }
+button:disabled { background: none; opacity: 0.35 }
+:focus-visible { outline-color: #f3f0e4 }

@@ -1,6 +1,22 @@
-// The bar across the top, with the client's name.
+// The bar across the top: the client's name, undo and redo, and starting over.
 import icons { Icon }
+import widgets/dialog
 import ../workspace
+
+action ask_to_start_over() {
+  skip if running
+
+  detail =
+    "This client's lines, rules and decisions will be cleared, so export what you need first."
+  if await dialog.confirm(
+    "Start a new client?",
+    detail,
+    accept: "Clear and start",
+    is_destructive: true,
+  ) {
+    workspace.start_new_client()
+  }
+}
 
 pub view Masthead() {
   <header>
@@ -11,7 +27,26 @@ pub view Masthead() {
       aria-label="Client's name"
       placeholder="Client's name"
       value={workspace.current.client}
-      on.input={workspace.change(intake => intake.client = copy value)}
+      on.input={workspace.change(intake => intake.client = copy value, typed_in: :client_name)}
     />
+    <button
+      class="ghost icon"
+      aria-label="Undo"
+      data-tip="Undo"
+      disabled={not workspace.can_undo}
+      on.click={workspace.undo_change()}
+    >
+      <Icon name={icons.undo_2}/>
+    </button>
+    <button
+      class="ghost icon"
+      aria-label="Redo"
+      data-tip="Redo"
+      disabled={not workspace.can_redo}
+      on.click={workspace.redo_change()}
+    >
+      <Icon name={icons.redo_2}/>
+    </button>
+    <button class="ghost" on.click={ask_to_start_over()}>"New client"</button>
   </header>
 }

@@ -8,7 +8,14 @@ import ../workspace
 
 const max_file_bytes = 1_000_000
 
-fn set_text(text: Str) { workspace.change(intake => intake.set_text(text)) }
+// A character takes up to four bytes, so a larger change in size is a paste or a cut.
+fn set_text(text: Str) {
+  is_keystroke = (text.size - results.source.text.size).abs() <= 4
+  workspace.change(
+    intake => intake.set_text(text),
+    typed_in: if is_keystroke { :pasted_text } else { none },
+  )
+}
 
 action open_first(files: List<File>) {
   restart if running
