@@ -4,6 +4,7 @@ import ./amounts { guess_decimal, is_amount, read_mark }
 import ./header { find_header }
 import ./layout { Layout, Role }
 import ./rows { Row, Separator, cut_rows }
+import ./usual_side { side_of_kind }
 
 // `values` has the column's cells that aren't empty, from the rows that look like accounts.
 pub data Column { key index: Size, heading: Text, values: List<Text> }
@@ -24,6 +25,8 @@ pub fn columns_of(rows: [Row]) -> List<Column> {
 }
 
 pub fn Column.has_amounts(self) -> Bool { @mostly(cell => is_amount(cell)) }
+
+fn Column.has_kinds(self) -> Bool { @mostly(cell => side_of_kind(cell) is not none) }
 
 fn Column.mostly(self, holds: fn(Str) -> Bool) -> Bool {
   @values.count(cell => holds(cell)) * 2 > @values.size
@@ -50,7 +53,12 @@ pub fn guess_layout(lines: [Str], separator: Separator) -> Layout {
   number = number_column(columns)
   rest = columns.filter(column => column.index != marks and column.index != number)
   if number is some(index) { roles[index] = :number }
-  if name_column(rest) is some(index) { roles[index] = :name }
+  name = name_column(rest)
+  if name is some(index) { roles[index] = :name }
+  if rest.first_where(column => column.index != name and column.has_kinds()) is some(kinds) {
+    roles[kinds.index] = :kind
+  }
+
   for (index, role) in amount_columns(rest) { roles[index] = role }
   if marks is some(index) and roles.has(:balance) { roles[index] = :mark }
 
@@ -81,7 +89,7 @@ fn name_column(columns: [Column]) -> Size? {
     return named.index
   }
 
-  worded.min_by(column => -Set.of(column.values).size)?.index
+  worded.min_by(column => (-Set.of(column.values).size, column.has_kinds()))?.index
 }
 
 // Beside a closing balance, debits and credits are only the period's movements.
@@ -98,9 +106,15 @@ fn amount_columns(columns: [Column]) -> List<(Size, Role)> {
     return [(balance.index, :balance)]
   }
 
+  // Two columns that take turns are debits and credits, whatever they're called.
+  row_count = columns.map(column => column.values.size).max() else 0
   match filled {
     [] => []
-    [left, right] if left.heading.is_empty() => [(left.index, :debit), (right.index, :credit)]
+    [left, right]
+      if left.heading.is_empty() or left.values.size + right.values.size <= row_count => [
+        (left.index, :debit),
+        (right.index, :credit),
+      ]
     [first, ..] => [(first.index, :balance)]
   }
 }

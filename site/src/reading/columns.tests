@@ -4,14 +4,15 @@ fn roles(text: Str) -> Text {
 
 test "headings name the columns, in any order" {
   expect roles("Acme|\nName|Type|Code|Credit|Debit\nCash|Bank|1000||5\nSales|Income|4000|5|")
-    == "name ignored number credit debit"
+    == "name kind number credit debit"
   expect roles("Amount|Account\n500|Cash\n300|Sales") == "balance name"
   expect roles("Account|Dr (Cr)\nCash|5\nSales|(5)") == "name balance"
 }
 
 test "columns with no headings go by what's in them" {
   expect roles("1000|Cash|5.00|\n4000|Sales||5.00") == "number name debit credit"
-  expect roles("Asset|Cash|5|Dr\nAsset|Stock|5|Cr") == "ignored name balance mark"
+  expect roles("Asset|Cash|5|Dr\nAsset|Stock|5|Cr") == "kind name balance mark"
+  expect roles("Name|In|Out\nCash|5|\nSales||5") == "name debit credit"
   expect roles("1000|5.00\n4000|-5.00") == "number balance"
 }
 

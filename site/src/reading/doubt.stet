@@ -3,7 +3,8 @@ import json { Json }
 
 pub type Doubt =
   | unreadable(Text)
-  | extra_cells
+  | cut_amount
+  | dated_title
   | stray_amount
   | above_header
   | unnamed
@@ -13,7 +14,8 @@ pub type Doubt =
 pub fn Doubt.explain(self) -> Text {
   match self {
     :unreadable(text) => "“{text}” can't be read as a debit or a credit, to the cent."
-    :extra_cells => "It has more cells than the other lines, so an amount may be cut in two."
+    :cut_amount => "Its amount may have been cut in two, where the thousands are marked."
+    :dated_title => "It looks like a title, with a year or a page number for its amount."
     :stray_amount => "It has an amount outside the amount columns."
     :above_header => "It has an amount, but comes before the column headings."
     :unnamed => "It has an amount but no name, and isn't the sum of the lines above it."

@@ -10,7 +10,8 @@ import ./rows { Row }
 // `amount` is from the balance column or the debit column, and `credit` from the credit column.
 pub data Stated { amount: Money, credit: Money = 0, mark: Side? = none }
 
-pub data Entry { id: AccountId, line: Int, stated: Stated }
+// `kind` is the client's word for the type of account, such as "Liability", if it gives one.
+pub data Entry { id: AccountId, line: Int, stated: Stated, kind: Text = "" }
 
 pub data UnreadableCell { text: Text }
 

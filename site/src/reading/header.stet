@@ -23,6 +23,7 @@ pub fn is_year(cell: Str) -> Bool { cell.to_int() is some(year) and 1990 <= year
 
 fn is_header(row: Row) -> Bool {
   row.cells.count(cell => not cell.is_empty()) >= 2
+    and not is_amount(row.cell(0))
     and row.cells.any(cell => is_column_name(cell))
     and row.cells.all(cell => is_year(cell) or not is_amount(cell))
 }

@@ -10,6 +10,7 @@ pub table Role | label: Str       | is_amount: Bool {
   credit       | "Credit"         | true
   balance      | "Balance"        | true
   mark         | "Dr/Cr mark"     | false
+  kind         | "Account type"   | false
   ignored      | "Not used"       | false
 }
 

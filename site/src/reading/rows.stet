@@ -63,9 +63,7 @@ pub fn guess_separator(lines: [Str]) -> Separator {
     count = cut_rows(sample, separator).count(row => row.looks_like_account())
 
     // A title such as "At March 31, 2026" can pass for an account, so a narrow lead isn't enough.
-    if count > 0 and (best_count == 0 or count > best_count * 2) {
-      (best, best_count) = (separator, count)
-    }
+    if count * 2 > best_count * 3 { (best, best_count) = (separator, count) }
   }
 
   best

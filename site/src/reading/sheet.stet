@@ -4,10 +4,11 @@ import ../books/money { Money }
 import ./amounts { is_amount }
 import ./columns { Column, columns_of, is_account_number }
 import ./doubt { Doubt, LineId, Verdict }
-import ./entry { Entry, Stated, read_id, read_stated }
+import ./entry { Entry, Stated, read_id, read_stated, text_in }
 import ./header { find_header, is_year }
 import ./layout { Layout }
 import ./rows { Row }
+import ./suspicion { is_dated_title, is_side_column, is_uncut_account, may_be_cut }
 
 pub type Reading = account(Entry) | no_amount | total | left_out | doubtful(Doubt)
 
@@ -51,6 +52,7 @@ type Reader {
   layout: Layout,
   header: Row?,
   columns: List<Column>,
+  side_columns: List<Size>,
   width: Int,
   counted: List<Stated> = [],
   repeats: Map<AccountId, Int> = Map(),
@@ -60,7 +62,9 @@ fn Reader.new(rows: [Row], layout: Layout) -> Reader {
   header = find_header(rows)
   widths = rows.filter(row => row.looks_like_account()).map(row => row.cells.size).sorted()
   width = max(header?.cells.size else 0, widths.get((widths.size - 1) / 2) else 0)
-  Reader { layout, header, columns: columns_of(rows), width }
+  columns = columns_of(rows)
+  side_columns = columns.map(it => it.index).filter(index => is_side_column(rows, layout, index))
+  Reader { layout, header, columns, side_columns, width }
 }
 
 fn Reader.read(edit self, row: Row, verdict: Verdict?) -> Reading {
@@ -76,7 +80,8 @@ fn Reader.read(edit self, row: Row, verdict: Verdict?) -> Reading {
   repeat = @repeats.get(id) else 0
   @repeats[id] = repeat + 1
   @counted.push(stated)
-  :account(Entry { id: AccountId { ..id, repeat }, line: row.line, stated })
+  kind = text_in(row, @layout, :kind)
+  :account(Entry { id: AccountId { ..id, repeat }, line: row.line, stated, kind })
 }
 
 // A long report repeats its header on each page.
@@ -86,19 +91,20 @@ fn Reader.is_title(self, row: Row) -> Bool {
     or (row.line < header.line and row.cells.all(cell => is_year(cell) or not is_amount(cell)))
 }
 
-// A whole column of other amounts, such as last year's, is no cause for doubt if it has a heading.
 fn Reader.has_stray_amount(self, row: Row) -> Bool {
-  @columns.any(column => {
-    is_amount(row.cell(column.index))
-      and @layout.role(column.index) != :number
-      and (column.heading.is_empty() or not column.has_amounts())
-  })
+  for column, cell in row.cells {
+    is_accounted_for = @layout.role(column) == :number or @side_columns.has(column)
+    if is_amount(cell) and not is_accounted_for { return true }
+  }
+
+  is_uncut_account(row)
 }
 
 // What a line with a readable amount is, if it isn't plainly an account.
 fn Reader.objection(self, row: Row, id: AccountId, stated: Stated) -> Reading? {
   if row.line < (@header?.line else 0) { return :doubtful(:above_header) }
-  if @layout.separator == :comma and row.cells.size > @width { return :doubtful(:extra_cells) }
+  if may_be_cut(row, @layout.separator, @width) { return :doubtful(:cut_amount) }
+  if is_dated_title(row) { return :doubtful(:dated_title) }
   if id.title().is_empty() {
     return if @adds_up_to(stated) { :total } else { :doubtful(:unnamed) }
   }

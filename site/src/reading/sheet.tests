@@ -38,7 +38,7 @@ test "a total is only left out by itself if it adds up" {
 test "a line that may hide a balance is doubted" {
   expect reading("6000,Rent,#REF!,") == :doubtful(:unreadable("#REF!"))
   expect reading("6000,Rent,5.00 Cr,") == :doubtful(:unreadable("5.00 Cr"))
-  expect reading("6000,Rent,1,200.00,") == :doubtful(:extra_cells)
+  expect reading("6000,Rent,1,200.00,") == :doubtful(:cut_amount)
   expect reading("Rent,20.00") == :doubtful(:stray_amount)
   expect sheet_of("Cash,5\nAccount,Balance\nSales,-5").lines[0].reading == :doubtful(:above_header)
 }
@@ -80,4 +80,25 @@ table Piece | text: Str {
 test "any jumble can be read, and gives each account an id of its own" (pieces: List<Piece>) {
   ids = sheet_of(pieces.map(piece => piece.text).join("")).entries().map(entry => entry.id)
   expect Set.of(ids).size == ids.size
+}
+
+fn last_reading(text: Str) -> Reading? { sheet_of(text).lines.last()?.reading }
+
+test "a balance isn't lost for being in the wrong column, or cut by the wrong separator" {
+  expect last_reading("Name,Debit,Credit,Note\nCash,5,,\nSales,,2,\nLoan,,,3")
+    == :doubtful(:stray_amount)
+  expect reading(each("Loan -12.00", "Loan 2000", "2500\tLoan\t12")) == :doubtful(:stray_amount)
+  expect sheet_of("1000,Cash,5\n2000,Account,2000\n3000,Capital,-2005").entries().size == 3
+}
+
+test "last year's balance and a printed date are no cause for doubt" {
+  expect last_reading("Account,2026,2025\nCash,5,4\nSales,-5,-3\nOld loan,,-1") == :no_amount
+  expect reading("\"Friday, Jan 08, 2027 - Accrual Basis\",,,") == :no_amount
+}
+
+test "with single spaces, a year or half an amount isn't taken for a balance" {
+  expect last_reading("Till 5,00\nCash 1 200,50") == :doubtful(:cut_amount)
+  expect last_reading("Cash 5.00\n{each("As at 31 March 2026", "Page 1")}")
+    == :doubtful(:dated_title)
+  expect last_reading("Cash 5.00\nRent 2026") is some(:account(_))
 }

@@ -55,7 +55,7 @@ pub fn Convention.balance(self, entry: Entry, chosen: Side?) -> Money {
 
 // Clients write a contra account with a minus or without one, and mean the same by both.
 fn natural_side(entry: Entry) -> Side {
-  usual = usual_side(entry.id)
+  usual = usual_side(entry.id, entry.kind)
   if entry.stated.amount < 0 and contra_side(entry.id) is none { usual.opposite() } else { usual }
 }
 
@@ -82,7 +82,7 @@ pub fn try_conventions(
   has_two_columns: Bool,
   sides: Map<AccountId, Side>,
 ) -> List<Trial> {
-  usual_sides = entries.map(entry => usual_side(entry.id))
+  usual_sides = entries.map(entry => usual_side(entry.id, entry.kind))
 
   var trials = List<Trial>()
   for convention in candidates(entries, has_two_columns) {

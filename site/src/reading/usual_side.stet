@@ -1,4 +1,4 @@
-// A guess at which side an account is on, from its name and number alone.
+// A guess at which side an account is on, from its type, number and name.
 import ../books/account { AccountId, Words }
 import ../books/money { Side }
 
@@ -28,9 +28,23 @@ pub fn contra_side(id: AccountId) -> Side? {
   if words.mention_any(contra_credits) { :debit } else { none }
 }
 
+// The side for a type of account, such as "Current liability".
+pub fn side_of_kind(kind: Str) -> Side? {
+  words = Words.of(kind)
+  if words.mention_any(["asset", "expense", "cost", "bank", "receivable", "overhead"]) {
+    return :debit
+  }
+
+  credit_kinds: List<Text> = [
+    "liability", "liabilities", "equity", "income", "revenue", "payable", "credit card",
+  ]
+  if words.mention_any(credit_kinds) { :credit } else { none }
+}
+
 // Most charts number liabilities from 2, equity from 3 and income from 4.
-pub fn usual_side(id: AccountId) -> Side {
+pub fn usual_side(id: AccountId, kind: Str) -> Side {
   if contra_side(id) is some(side) { return side }
+  if side_of_kind(kind) is some(side) { return side }
   if id.number.get(0) is some('1') { return :debit }
   if id.number.get(0) is some('2'..='4') { return :credit }
 

@@ -125,7 +125,7 @@ view SignedTable() {
       <h2>"Debits and credits under this reading"</h2>
       if results.convention == :natural {
         <span class="muted">
-          "Each side is a guess from the account's number and name. Swap any that's wrong."
+          "Each side is a guess from the account's type, number or name. Swap any that's wrong."
         </span>
       }
     </header>

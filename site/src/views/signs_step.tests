@@ -47,3 +47,10 @@ test "a clue points at a side that was guessed wrong, and swapping it balances t
   tab.click("Swap line 31")
   expect tab.texts(css(".verdict")) == ["Out of balance: debits exceed credits by 1,280.00"]
 }
+
+test "a column of account types says which balances are credits" {
+  tab = paste("Account,Type,Balance\nTin,Asset,100\nFred,Current Liability,60\nMe,Equity,40")
+  tab.click("Check the signs")
+  expect tab.is_checked("The kind of account decides")
+  expect column(tab, "Signs", 4) == ["", "60.00", "40.00"]
+}

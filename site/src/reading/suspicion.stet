@@ -1,0 +1,52 @@
+// Signs that a line isn't what it seems, so that a balance could be lost or made up by reading it.
+import unicode
+import ../books/account { Words }
+import ./amounts { is_amount }
+import ./header { is_year }
+import ./layout { Layout }
+import ./rows { Row, Separator }
+
+// A column such as last year's mostly has its amounts beside those that are used. One whose amounts
+// stand alone is more likely to hold balances that would be lost.
+pub fn is_side_column(rows: [Row], layout: Layout, column: Int) -> Bool {
+  if layout.role(column) != :ignored { return false }
+  filled = rows.filter(row => is_amount(row.cell(column)))
+  filled.count(row => has_used_amount(row, layout)) * 2 > filled.size
+}
+
+fn has_used_amount(row: Row, layout: Layout) -> Bool {
+  for column, cell in row.cells {
+    if layout.role(column).is_amount and not cell.is_empty() { return true }
+  }
+
+  false
+}
+
+// A line that was typed with another separator stays in one cell, and could pass for a heading.
+pub fn is_uncut_account(row: Row) -> Bool {
+  filled = row.cells.filter(cell => not cell.is_empty())
+  [only] = filled else return false
+  pieces = unicode.split_where(only, c => c is ' ' | ',' | ';' | '|' | '\t')
+  numbers = pieces[min(1, pieces.size)..].filter(piece => piece != "-" and is_amount(piece))
+  is_date = numbers.size > 1 and numbers.any(number => is_year(number))
+  not numbers.is_empty() and not is_date
+}
+
+// A thousands' separator that's also the cells' separator cuts an amount in two. `width` is how
+// many cells a line should have.
+pub fn may_be_cut(row: Row, separator: Separator, width: Int) -> Bool {
+  if separator == :comma { return row.cells.size > width }
+  if separator != :space { return false }
+
+  end_of_name = row.cell(0).cut_last(' ').1 else return false
+  (first_digits, _) = unicode.split_prefix_where(row.cell(1), unicode.is_digit)
+  end_of_name.trim_prefix("(").to_int() is some(-999..=999) and first_digits.size == 3
+}
+
+const title_words: List<Text> = ["trial balance", "as at", "as of", "ended", "ending", "year end"]
+
+// The number in "As at 31 March 2026" or "Page 2" reads as an amount.
+pub fn is_dated_title(row: Row) -> Bool {
+  if row.cell(0).equals_no_case_ascii("page") { return true }
+  is_year(row.cells.last() else "") and Words.of(row.text).mention_any(title_words)
+}
