@@ -71,3 +71,27 @@ test "two tabs keep each other's decisions, and neither can undo the other's" {
   expect column(second, "Accounts", 4) == ["Inventory", "Revenue"]
   expect second.is_disabled("Undo")
 }
+
+test "two thousand accounts of the largest size are all counted" {
+  set_time_limit(120s)
+  tab = confirm_signs(paste("Cash\t999,999,999,999.99\nSales\t-999,999,999,999.98\n".repeat(1000)))
+  tab.click("See the balances")
+  expect column(tab, "Balances", 2) == ["999,999,999,999,990.00", "", "999,999,999,999,990.00"]
+  expect tab.texts(css(".verdict")) == ["Out of balance: debits exceed credits by 10.00"]
+}
+
+test "every step fits a phone" {
+  set_time_limit(120s)
+  tab = try_sample("Nordlys Design Studio")
+  tab.resize(390, 800)
+  for button in ["Check the signs", "Confirm signs", "Rules", "See the balances", "Flow", "Paste"] {
+    tab.click(button)
+    expect not tab.overflows_horizontally(css("html"))
+  }
+}
+
+test "nothing that's pressed at random breaks the page" {
+  set_time_limit(300s)
+  tab = confirm_signs(try_sample(each("Juniper Street Bakery", "Nordlys Design Studio")))
+  tab.run_random_steps(60)
+}

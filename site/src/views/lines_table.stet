@@ -14,6 +14,12 @@ fn judge(line: LineId, verdict: Verdict?) {
   workspace.change(intake => intake.set_verdict(line, verdict))
 }
 
+fn leave_out_all(lines: [Line]) {
+  workspace.change(intake => {
+    for line in lines { intake.set_verdict(line.id, :leave_out) }
+  })
+}
+
 pub view DoubtfulLines(lines: [Line]) {
   <section class="panel attention" tabindex="-1">
     <header>
@@ -42,6 +48,12 @@ pub view DoubtfulLines(lines: [Line]) {
         </li>
       }
     </ul>
+    if lines.size > questions_at_once {
+      <div class="row">
+        <span class="muted">"These are the first {questions_at_once}."</span>
+        <button class="link" on.click={leave_out_all(lines)}>"Leave out all {lines.size}"</button>
+      </div>
+    }
   </section>
 }
 

@@ -6,7 +6,12 @@ import widgets/toasts
 import ../results
 import ../workspace
 
-const max_file_bytes = 1_000_000
+// That's some 20,000 accounts, and too few for the largest amounts to overflow a total.
+const max_bytes = 1_000_000
+
+fn refuse_as_too_large() {
+  toasts.show("That's over 1 MB, which is too large for a trial balance.", kind: :error)
+}
 
 // A character takes up to four bytes, so a larger change in size is a paste or a cut.
 fn set_text(text: Str) {
@@ -21,8 +26,8 @@ action open_first(files: List<File>) {
   restart if running
 
   file = files.first() else return
-  if Files.size(file) > max_file_bytes {
-    toasts.show("That file is over 1 MB, which is too large for a trial balance.", kind: :error)
+  if Files.size(file) > max_bytes {
+    refuse_as_too_large()
   } else if await Files.read_text(file) is some(text) and not text.has(0) {
     set_text(text)
   } else {
@@ -40,7 +45,12 @@ pub view PasteBox() {
   task save_typing {
     restart on @typed
 
-    if @typed != results.source.text { set_text(copy @typed) }
+    if @typed.size > max_bytes {
+      refuse_as_too_large()
+      @typed = results.source.text
+    } else if @typed != results.source.text {
+      set_text(copy @typed)
+    }
   }
 
   task follow_saved {

@@ -53,3 +53,24 @@ test "each guess at the layout can be corrected" {
   tab.type("Cells are separated by", "Commas")
   expect column(tab, "Lines", 3) == ["", "50", "50"]
 }
+
+test "many doubtful lines can be left out at once" {
+  tab = paste("Account\tDebit\tCredit\nCash\t5\n" + "Rent\tn/a\n".repeat(6))
+  tab.click("Leave out all 6")
+  expect tab.is_visible("Found 1 account.")
+}
+
+test "a sheet that's too large is refused, whether it's pasted or dropped" {
+  set_time_limit(120s)
+  tab = paste("Cash,5")
+  huge = "x".repeat(1_000_001)
+  if each(true, false) {
+    tab.paste("Trial balance", huge)
+  } else {
+    tab.add_file("huge.csv", "text/csv", huge.bytes)
+    tab.drop_files(css(".drop-zone"), ["huge.csv"])
+  }
+
+  expect tab.has_text(css(".toast"), "That's over 1 MB")
+  expect tab.value("Trial balance") == "Cash,5"
+}
