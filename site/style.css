@@ -14,13 +14,18 @@
 
 body { background: var(--paper) }
 
-h1 { font-size: 2rem; letter-spacing: -0.01em }
+h1 { font-size: clamp(1.5rem, 4vw, 2rem); letter-spacing: -0.01em }
 h2 { margin: 0; font: 600 1.3rem var(--font-heading) }
 
 .amount { font-variant-numeric: tabular-nums; white-space: nowrap }
 
 /* A client's own line, quoted as it was pasted. */
-.quoted { font: 0.8rem/1.5 var(--font-ledger); white-space: pre-wrap; overflow-wrap: anywhere; tab-size: 3 }
+.quoted {
+  font: 0.8rem/1.5 var(--font-ledger);
+  white-space: pre-wrap;
+  overflow-wrap: anywhere;
+  tab-size: 3;
+}
 
 .panel {
   display: flex;
@@ -33,13 +38,36 @@ h2 { margin: 0; font: 600 1.3rem var(--font-heading) }
   background: var(--background);
 }
 
-.panel > header { display: flex; flex-wrap: wrap; gap: 0.5rem 1rem; align-items: center; justify-content: space-between }
+.panel > header {
+  display: flex;
+  flex-wrap: wrap;
+  gap: 0.5rem 1rem;
+  align-items: center;
+  justify-content: space-between;
+}
 
 /* A panel of questions that only the accountant can answer. */
-.panel.attention { gap: 0.5rem; border-color: var(--warning-mark); background: var(--warning-soft); outline: none }
+.panel.attention {
+  gap: 0.5rem;
+  border-color: var(--warning-mark);
+  background: var(--warning-soft);
+  outline: none;
+}
 
 .questions { display: grid; gap: 0.5rem; margin: 0.25rem 0 0; padding: 0 }
-.questions > li { display: flex; flex-wrap: wrap; gap: 0.5rem 1.5rem; align-items: center; justify-content: space-between; margin: 0; padding: 0.65rem 1rem; border-radius: 0.5rem; background: var(--background) }
+
+.questions > li {
+  display: flex;
+  flex-wrap: wrap;
+  gap: 0.5rem 1.5rem;
+  align-items: center;
+  justify-content: space-between;
+  margin: 0;
+  padding: 0.65rem 1rem;
+  border-radius: 0.5rem;
+  background: var(--background);
+}
+
 .questions p { margin: 0 }
 
 /* Each section of the chart keeps its color wherever its categories show. */
@@ -49,14 +77,37 @@ h2 { margin: 0; font: 600 1.3rem var(--font-heading) }
 .section-income { --section: light-dark(#3479b8, #6aa9e0) }
 .section-expenses { --section: light-dark(#b38a1f, #d8b24e) }
 
-.category::before { content: ""; display: inline-block; width: 0.55rem; height: 0.55rem; margin-right: 0.45rem; border-radius: 2px; background: var(--section) }
+.category::before {
+  content: "";
+  display: inline-block;
+  width: 0.55rem;
+  height: 0.55rem;
+  margin-right: 0.45rem;
+  border-radius: 2px;
+  background: var(--section);
+}
 
 dialog.editing { width: min(36rem, 100vw - 1.5rem); max-width: none }
 dialog.editing .apart { margin-right: auto }
 
 /* A short list in a dialog, with a name and a figure on each line. */
-.summary { display: grid; gap: 0.4rem; margin: 0; padding: 0.75rem 1rem; border-radius: 0.5rem; background: var(--paper) }
-.summary > li { display: flex; gap: 1rem; align-items: baseline; justify-content: space-between; margin: 0 }
+.summary {
+  display: grid;
+  gap: 0.4rem;
+  margin: 0;
+  padding: 0.75rem 1rem;
+  border-radius: 0.5rem;
+  background: var(--paper);
+}
+
+.summary > li {
+  display: flex;
+  gap: 1rem;
+  align-items: baseline;
+  justify-content: space-between;
+  margin: 0;
+}
+
 .summary .badge { flex: none }
 
 /* The popup's own height is set on the element, to fill the window. */

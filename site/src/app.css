@@ -1,3 +1,10 @@
 .app { display: flex; flex-direction: column; min-height: 100dvh }
 
-main { display: flex; flex: 1; flex-direction: column; gap: 1.25rem; padding: 1.75rem var(--page-margin) 0.75rem; outline: none }
+main {
+  display: flex;
+  flex: 1;
+  flex-direction: column;
+  gap: 1.25rem;
+  padding: 1.75rem var(--page-margin) 0;
+  outline: none;
+}

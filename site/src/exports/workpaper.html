@@ -1,11 +1,25 @@
 <style>
-  body { max-width: 60rem; margin: 3rem auto; padding: 0 1rem; color: #1c1b18; font: 14px/1.45 system-ui, sans-serif }
+  body {
+    max-width: 60rem;
+    margin: 3rem auto;
+    padding: 0 1rem;
+    color: #1c1b18;
+    font: 14px/1.45 system-ui, sans-serif;
+  }
+
   h1, h2 { font-family: Georgia, serif }
   h2 { margin-top: 2.5rem }
   a { color: #1d6a52 }
   table { width: 100%; border-collapse: collapse }
   tr { break-inside: avoid }
-  th, td { padding: 0.35rem 0.5rem; border-bottom: 1px solid #e2dfd6; text-align: left; vertical-align: top }
+
+  th, td {
+    padding: 0.35rem 0.5rem;
+    border-bottom: 1px solid #e2dfd6;
+    text-align: left;
+    vertical-align: top;
+  }
+
   tbody th { background: #f7f5ef }
   tfoot th { border-top: 1px solid; border-bottom: 3px double }
   .amount { font-variant-numeric: tabular-nums; text-align: right; white-space: nowrap }

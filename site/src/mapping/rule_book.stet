@@ -47,7 +47,7 @@ fn usual_treatment(category: Category) -> Treatment {
 }
 
 // Where a negative balance in this category usually belongs.
-pub table counterpart(category: Category) -> Category? {
+table counterpart(category: Category) -> Category? {
   :cash           => :overdraft
   :receivables    => :customer_deposits
   :payables       => :prepaid

@@ -1,5 +1,4 @@
 // The standardized balances, each with its trail back to the client's lines.
-import ../books/account { Account }
 import ../books/chart { Category, Section }
 import ../books/money { Money, Totals }
 import ./placement { Placement }

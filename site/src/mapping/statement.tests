@@ -1,4 +1,4 @@
-import ../books/account { AccountId }
+import ../books/account { Account, AccountId }
 import ./placement { place_all }
 import ./rules { Rank, Rule, Treatment }
 import ./split { Share, Split }

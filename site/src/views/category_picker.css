@@ -3,4 +3,11 @@
 /* The field empties for typing when it has the focus, and its choice stays as the placeholder. */
 .chosen::placeholder { color: var(--foreground) }
 
-.section { padding: 0.5rem 0.5rem 0.2rem; color: var(--muted-foreground); font-size: 0.7rem; font-weight: 600; letter-spacing: 0.06em; text-transform: uppercase }
+.section {
+  padding: 0.5rem 0.5rem 0.2rem;
+  color: var(--muted-foreground);
+  font-size: 0.7rem;
+  font-weight: 600;
+  letter-spacing: 0.06em;
+  text-transform: uppercase;
+}

@@ -40,7 +40,7 @@ view Highlights(statement: Statement) {
       <dt class="category">"Liabilities"</dt><dd>{show(-statement.balance_of(:liabilities))}</dd>
     </div>
     <div class="section-equity">
-      <dt class="category">"Equity, before the result"</dt>
+      <dt class="category">"Equity before income"</dt>
       <dd>{show(-statement.balance_of(:equity))}</dd>
     </div>
     <div class="section-income">
@@ -123,12 +123,12 @@ action copy_balances(text: Text) {
 view Downloads(report: Report) {
   <div class="row">
     <button
-      class="ghost icon"
+      class="ghost icon wide-only"
       aria-label="Copy the balances"
       data-tip="Copy the balances"
       on.click={copy_balances(spreadsheets.balances(report, separator: '\t'))}
     >
-      <Icon name={icons.clipboard_copy}/>
+      <Icon name={icons.files}/>
     </button>
     <button
       on.click={download_csv(spreadsheets.balances(report), report.file_name("balances.csv"))}

@@ -75,7 +75,7 @@ pub view PasteBox() {
     <div class="field">
       <code_view.CodeField
         aria-label="Trial balance"
-        placeholder="Paste cells from a spreadsheet, or drop a CSV file."
+        placeholder="Paste cells, or drop a CSV file."
         indent="\t"
         marks={@marks}
         value={edit @typed}

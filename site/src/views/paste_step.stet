@@ -11,7 +11,7 @@ import ./sample_picker { SamplePicker }
 pub view PasteStep() {
   <hgroup>
     <h1>"Paste the client's trial balance"</h1>
-    <p>"Take it as it came, with its titles and totals. It never leaves this browser."</p>
+    <p>"Four steps turn it into the firm's standard categories. It never leaves this browser."</p>
   </hgroup>
   <div class="sides">
     <PasteBox/>
