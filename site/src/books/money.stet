@@ -36,6 +36,7 @@ pub fn show_balance(balance: Money) -> Text {
 pub data Totals { debits: Money, credits: Money }
 
 pub fn Totals.of(balances: [Money]) -> Totals {
+  claim result.debits == balances.filter(balance => balance >= 0).sum(balance => balance)
   claim result.debits >= 0 and result.credits >= 0
   claim result.debits - result.credits == balances.sum(balance => balance)
 

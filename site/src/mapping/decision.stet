@@ -6,6 +6,8 @@ pub type Decision = by_hand(Treatment) | by_rule(Rule) | tied(List<Rule>) | uncl
 // This is none while the account waits.
 pub fn Decision.treatment(self) -> Treatment? {
   claim (result is none) == (self is :tied(_) | :unclaimed)
+  claim if self is :by_hand(treatment) { result == treatment }
+  claim if self is :by_rule(rule) { result == rule.treatment }
 
   match self {
     :by_hand(treatment) => treatment

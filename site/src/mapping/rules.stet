@@ -30,6 +30,11 @@ pub fn Treatment.moved_to(self, balance: Money) -> Category? {
 }
 
 pub fn Treatment.split_for(self, balance: Money) -> Split {
+  claim match @moved_to(balance) {
+    some(category) => result.shares.size == 1 and result.shares[0].category == category
+    none => result == @split
+  }
+
   if @moved_to(balance) is some(category) { Split.all_to(category) } else { @split }
 }
 
