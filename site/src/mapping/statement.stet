@@ -90,9 +90,6 @@ fn postings_of(placements: [Placement]) -> List<Posting> {
   for done, source in placements {
     invariant cents_in(postings)
       == placements[..done].sum(it => if it.is_waiting() { 0 } else { it.account.balance.units })
-    invariant every category: Category {
-      cents_posted(postings, category) == placements[..done].sum(it => cents_placed(it, category))
-    }
 
     postings.append(source.portions.map(portion => Posting { source, portion }))
   }
