@@ -29,3 +29,16 @@ test "the same text with other line endings changes nothing" {
   intake.set_text("\u{feff}Account,2025,2026\r\nCash,4,5\rSales,-4,-5")
   expect intake == confirmed()
 }
+
+test "whatever could change a balance takes back the confirmation" {
+  var intake = confirmed()
+  match each("layout", "verdict", "convention", "side") {
+    "layout" =>
+      intake.set_layout(Layout { separator: :comma, decimal: :point, roles: [:name, :balance] })
+    "verdict" => intake.set_verdict(LineId { text: "Cash,4,5" }, :leave_out)
+    "convention" => intake.pick(:negative_debits)
+    else => intake.set_side(AccountId { number: "", name: "Cash" }, :credit)
+  }
+
+  expect intake.convention is none
+}

@@ -71,3 +71,25 @@ test "a client's text can't run as a formula or a script" {
   expect workpaper(report).text().contains("&lt;script&gt;")
   expect not workpaper(report).text().contains("<script>")
 }
+
+// The text of each table row in a page, with a bar between its cells.
+fn table_rows(page: Str) -> List<Text> {
+  page.split_text("<tr")[1..].map(rest => {
+    pieces = rest.cut_text("</tr>").0.split('<').list().map(piece => Text(piece.cut('>').1 else ""))
+    pieces.filter(piece => not piece.is_blank()).join("|")
+  })
+}
+
+test "the workpaper has both totals, each trail's sum and the client's own lines" {
+  page = workpaper(uneven_report()).text()
+  expect page.contains("debits come to 1,199.99,\nand the credits to 1,200.00.")
+  expect table_rows(page).has(
+    each(
+      "L10|Bank overdraft|1,200.00",
+      "Total|1,199.99|1,200.00",
+      "L10 Bank overdraft|1,200.00 Cr",
+      "3|6100,Rent,1000.01|Account",
+      "5|9,Memo,?|Left out by hand",
+    )
+  )
+}

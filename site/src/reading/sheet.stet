@@ -16,7 +16,7 @@ pub table describe(reading: Reading) -> Str {
   :account(_)  => "Account"
   :no_amount   => "Heading, or no balance"
   :total       => "Total, which adds up"
-  :left_out    => "Left out by you"
+  :left_out    => "Left out by hand"
   :doubtful(_) => "Needs a look"
 }
 

@@ -40,6 +40,8 @@ test "an account that's mapped by hand can move when it's negative" {
   tab.click("Use another category when the balance is negative")
   expect tab.is_disabled("Map by hand")
   pick_category(tab, "Category when negative", "other liab")
+  expect tab.texts(css(".outcome .category")) == ["Other liabilities"]
+  expect tab.is_visible("For Other assets, negative means a credit balance. All of it moves.")
   tab.click("Map by hand")
   expect column(tab, "Accounts", 4)[1] == "Other liabilities Negative"
 }

@@ -54,3 +54,10 @@ test "every export reports an imbalance" {
   expect files.all(file => file.text().contains("credits exceed debits by 0.01"))
   expect (tab.copied() else "").contains("\tOut of balance: credits exceed debits by 0.01\t")
 }
+
+test "a loss is called a loss" {
+  tab = confirm_signs(paste("Cash,-3\nRent,10\nSales,-7"))
+  tab.click("See the balances")
+  expect tab.is_visible("Net loss")
+  expect tab.texts(css(".highlights dd")) == ["0.00", "3.00", "0.00", "3.00"]
+}

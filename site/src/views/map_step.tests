@@ -28,7 +28,8 @@ test "a tie and an unclaimed account wait until each is decided" {
     == ["Rule 13: “checking”", "2 rules of rank 3 claim it", "No rule claims it"]
 
   tab.click("Send Van insurance to Travel and vehicles, as rule 30 would")
-  expect tab.is_visible("1 account waits for your decision")
+  expect tab.is_visible("1 account waits for your decision") and tab.is_visible("1 still waiting")
+  expect tab.texts(css("nav small"))[..3] == ["4 accounts", "Credits are negative", "3 of 4 placed"]
   pick_category(tab, "Category for Mystery", "other exp")
   expect column(tab, "Accounts", 4)[1..3] == ["Travel and vehicles", "Other expenses"]
   expect tab.count(css(".attention")) == 0

@@ -34,7 +34,7 @@ test "each line says what it was taken for" {
     "Account",
     "Total, which adds up",
     "Account",
-    "Left out by you",
+    "Left out by hand",
   ]
 
   tab.click("Reset line 6")
@@ -73,4 +73,10 @@ test "a sheet that's too large is refused, whether it's pasted or dropped" {
 
   expect tab.has_text(css(".toast"), "That's over 1 MB")
   expect tab.value("Trial balance") == "Cash,5"
+}
+
+test "debits and credits show in their own columns" {
+  tab = paste("1000\tCash\t5\n4000\tSales\t\t6")
+  expect column(tab, "Lines", 2) == ["1000 Cash", "4000 Sales"]
+  expect column(tab, "Lines", 3) == ["5", ""] and column(tab, "Lines", 4) == ["", "6"]
 }
