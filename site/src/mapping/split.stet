@@ -34,7 +34,7 @@ pub data Portion { category: Category, percent: Percent, amount: Money }
 pub fn Split.divide(self, balance: Money) -> List<Portion> {
   // No cent is lost or made up.
   claim result.sum(portion => portion.amount) == balance
-  claim result.size == @shares.size
+  claim result.size == @shares.size and not result.is_empty()
   claim every i in 0..result.size { is_fair(result[i], @shares[i], balance) }
 
   amounts = balance.split_by_weights(@shares.map(share => share.percent.units))
