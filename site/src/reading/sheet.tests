@@ -102,3 +102,10 @@ test "with single spaces, a year or half an amount isn't taken for a balance" {
     == :doubtful(:dated_title)
   expect last_reading("Cash 5.00\nRent 2026") is some(:account(_))
 }
+
+test "a heading with a year in it is a heading" {
+  sheet =
+    sheet_of("No,Account,Debit 2026,Credit 2026,Debit 2025,Credit 2025\n1000,Cash,130.00,,100.00,")
+  expect sheet.lines[0].reading == :no_amount
+  expect sheet.entries().map(entry => entry.id.title()) == ["1000 Cash"]
+}
