@@ -109,3 +109,37 @@ test "a heading with a year in it is a heading" {
   expect sheet.lines[0].reading == :no_amount
   expect sheet.entries().map(entry => entry.id.title()) == ["1000 Cash"]
 }
+
+table Dating | debit: Str     | credit: Str {
+  after      | "Debit YEAR"   | "Credit YEAR"
+  before     | "YEAR Debit"   | "YEAR Credit"
+  short      | "Dr YEAR"      | "Cr. YEAR"
+  bracketed  | "DEBIT (YEAR)" | "CREDIT (YEAR)"
+  dashed     | "Debit - YEAR" | "Credit - YEAR"
+  currency   | "Dr YEAR $"    | "Cr YEAR $"
+  plural     | "Debits YEAR"  | "Credits YEAR"
+  fiscal     | "Dr FY YEAR"   | "Cr FY YEAR"
+}
+
+type Year = Int where 1990 <= it <= 2099
+
+test "however its headings are dated, a sheet's accounts are just the lines below them" (
+  dating: Dating,
+  year: Year,
+  first_cents: u16,
+) {
+  first_heading = each("Account", "Cost centre", "")
+  headings = "{dating.debit};{dating.credit}".replace("YEAR", "{year}")
+  amount = Money.units(first_cents)
+  sheet = sheet_of("{first_heading};{headings}\nCash;{amount};\nSales;;{year}")
+  expect sheet.doubtful_lines().is_empty()
+  expect sheet.entries().map(entry => (entry.line, entry.stated))
+    == [(2, Stated { amount }), (3, Stated { amount: 0, credit: Money(year) })]
+}
+
+test "an account whose marked amount could be a year is still an account" (year: Year) {
+  name = each("Rent", "Opening balance", "Opening balance 2025")
+  expect sheet_of("{name};{each("Dr {year}", "{year} Credit")}\nCash;5 Dr").entries().size == 2
+  expect sheet_of("Rent;Dr {year};Cr 1989\nCash;5;\nSales;;5").entries().size == 3
+  expect sheet_of("Rent;Dr 2000;Cr 2010\nCash;5;\nSales;;5").entries().size == 3
+}
