@@ -1,7 +1,7 @@
 // A first guess at a sheet's layout, from its headings and from what its columns hold.
 import ../books/account { Words }
 import ./amounts { guess_decimal, is_amount, read_mark }
-import ./header { find_header }
+import ./header { credit_names, debit_names, find_header, side_named }
 import ./layout { Layout, Role }
 import ./rows { Row, Separator, cut_rows }
 import ./usual_side { side_of_kind }
@@ -34,8 +34,6 @@ fn Column.mostly(self, holds: fn(Str) -> Bool) -> Bool {
 
 fn Column.is_headed(self, names: [Text]) -> Bool { Words.of(@heading).mention_any(names) }
 
-const debit_names: List<Text> = ["debit", "dr", "soll"]
-const credit_names: List<Text> = ["credit", "cr", "haben"]
 const closing_names: List<Text> = ["closing", "ending", "final"]
 const balance_names: List<Text> = ["balance", "amount", "net", "saldo", "solde"]
 const amount_names = debit_names + credit_names + balance_names
@@ -96,7 +94,7 @@ fn name_column(columns: [Column]) -> Size? {
 fn amount_columns(columns: [Column]) -> List<(Size, Role)> {
   current = columns.filter(column => not column.is_headed(earlier_names))
   filled = current.filter(column => column.has_amounts())
-  unsided = filled.filter(column => column.is_headed(debit_names) == column.is_headed(credit_names))
+  unsided = filled.filter(column => side_named(column.heading) is none)
   if unsided.last_where(column => column.is_headed(closing_names)) is some(closing) {
     return [(closing.index, :balance)]
   }

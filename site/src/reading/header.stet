@@ -1,5 +1,6 @@
 // Finding the row that names the columns, if there is one.
-import ../books/account { plain_words }
+import ../books/account { Words, plain_words }
+import ../books/money { Side }
 import ./amounts { is_amount }
 import ./rows { Row }
 
@@ -8,6 +9,9 @@ const vocabulary = """
   debit debits dr credit credits cr balance amount opening closing ending
   konto bezeichnung saldo soll haben compte libelle solde
   """
+
+pub const debit_names: List<Text> = ["debit", "dr", "soll"]
+pub const credit_names: List<Text> = ["credit", "cr", "haben"]
 
 const rows_to_search = 20
 
@@ -21,15 +25,50 @@ pub fn find_header(rows: [Row]) -> Row? {
 // A year reads as an amount, but can head a column or end a title.
 pub fn is_year(cell: Str) -> Bool { cell.to_int() is some(year) and 1990 <= year <= 2099 }
 
+// This is none for a heading that names both sides, as "Dr (Cr)" does.
+pub fn side_named(heading: Str) -> Side? {
+  words = Words.of(heading)
+  match (words.mention_any(debit_names), words.mention_any(credit_names)) {
+    (true, false) => :debit
+    (false, true) => :credit
+    else => none
+  }
+}
+
+// "Debit 2026" reads as an amount too, so it only passes for a heading if both sides are named.
+pub fn could_be_headings(row: Row) -> Bool {
+  amounts = row.cells.filter(cell => is_amount(cell) and not is_year(cell))
+  amounts.all(cell => dated_side(cell) is not none)
+    and (amounts.is_empty() or Set.of(row.cells.filter_map(cell => side_named(cell))).size == 2)
+}
+
 fn is_header(row: Row) -> Bool {
   row.cells.count(cell => not cell.is_empty()) >= 2
-    and not is_amount(row.cell(0))
-    and row.cells.any(cell => is_column_name(cell))
-    and row.cells.all(cell => is_year(cell) or not is_amount(cell))
+    and not is_year(row.cell(0))
+    and could_be_headings(row)
+    and (row.cells.any(cell => is_column_name(cell)) or has_dated_names(row))
 }
 
 fn is_column_name(cell: Str) -> Bool {
   plain = plain_words(cell)
   known = vocabulary.words().list()
   not plain.is_empty() and plain.words().list().all(word => known.has(word))
+}
+
+// An account can be called "Opening balance 2025", or have "Dr 2000" and "Cr 2010" as its amounts.
+// So where a row has anything that reads as an amount, it needs both sides of one year.
+fn has_dated_names(row: Row) -> Bool {
+  dated = Set.of(row.cells.filter_map(cell => dated_side(cell)))
+  if dated.any(((side, year)) => dated.has((side.opposite(), year))) { return true }
+  if row.cells.any(cell => is_amount(cell)) { return false }
+
+  row.cells[1..].any(cell => {
+    is_column_name(plain_words(cell).words().list().filter(word => not is_year(word)).join(" "))
+  })
+}
+
+// The side and the year in a heading such as "Debit 2026".
+fn dated_side(cell: Str) -> (Side, Int)? {
+  [number] = plain_words(cell).words().list().filter_map(word => word.to_int()) else return none
+  if is_year("{number}") { (try side_named(cell), number) } else { none }
 }

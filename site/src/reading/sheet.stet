@@ -5,7 +5,7 @@ import ./amounts { is_amount }
 import ./columns { Column, columns_of, is_account_number }
 import ./doubt { Doubt, LineId, Verdict }
 import ./entry { Entry, Stated, read_id, read_stated, text_in }
-import ./header { find_header, is_year }
+import ./header { could_be_headings, find_header }
 import ./layout { Layout }
 import ./rows { Row }
 import ./suspicion { is_dated_title, is_side_column, is_uncut_account, may_be_cut }
@@ -87,8 +87,7 @@ fn Reader.read(edit self, row: Row, verdict: Verdict?) -> Reading {
 // A long report repeats its header on each page.
 fn Reader.is_title(self, row: Row) -> Bool {
   header = @header else return false
-  row.cells == header.cells
-    or (row.line < header.line and row.cells.all(cell => is_year(cell) or not is_amount(cell)))
+  row.cells == header.cells or (row.line < header.line and could_be_headings(row))
 }
 
 fn Reader.has_stray_amount(self, row: Row) -> Bool {

@@ -98,8 +98,9 @@ test "last year's balance and a printed date are no cause for doubt" {
 
 test "with single spaces, a year or half an amount isn't taken for a balance" {
   expect last_reading("Till 5,00\nCash 1 200,50") == :doubtful(:cut_amount)
-  expect last_reading("Cash 5.00\n{each("As at 31 March 2026", "Page 1")}")
-    == :doubtful(:dated_title)
+  expect last_reading(
+    "Cash 5.00\n{each("As at 31 March 2026", "Page 1", "Account Debit 2026 Credit 2026")}"
+  ) == :doubtful(:dated_title)
   expect last_reading("Cash 5.00\nRent 2026") is some(:account(_))
 }
 
@@ -142,4 +143,13 @@ test "an account whose marked amount could be a year is still an account" (year:
   expect sheet_of("{name};{each("Dr {year}", "{year} Credit")}\nCash;5 Dr").entries().size == 2
   expect sheet_of("Rent;Dr {year};Cr 1989\nCash;5;\nSales;;5").entries().size == 3
   expect sheet_of("Rent;Dr 2000;Cr 2010\nCash;5;\nSales;;5").entries().size == 3
+}
+
+test "any column's name can have a year, and may come first" {
+  text = each(
+    ",Balance 2026,Balance 2025\nCash,5,4\nSales,-5,-4",
+    "Dr 2026,Cr 2026,Account\n5,,Cash\n,5,Sales",
+  )
+  expect sheet_of(text).lines.map(line => describe(line.reading))
+    == ["Heading, or no balance", "Account", "Account"]
 }

@@ -2,7 +2,7 @@
 import unicode
 import ../books/account { Words }
 import ./amounts { is_amount }
-import ./header { is_year }
+import ./header { credit_names, debit_names, is_year }
 import ./layout { Layout }
 import ./rows { Row, Separator }
 
@@ -45,8 +45,12 @@ pub fn may_be_cut(row: Row, separator: Separator, width: Int) -> Bool {
 
 const title_words: List<Text> = ["trial balance", "as at", "as of", "ended", "ending", "year end"]
 
-// The number in "As at 31 March 2026" or "Page 2" reads as an amount.
+// The number in "As at 31 March 2026" or "Page 2" reads as an amount. So does the last one in
+// "Account Debit 2026 Credit 2026", since single spaces can't part its headings.
 pub fn is_dated_title(row: Row) -> Bool {
   if row.cell(0).equals_no_case_ascii("page") { return true }
-  is_year(row.cells.last() else "") and Words.of(row.text).mention_any(title_words)
+  if not is_year(row.cells.last() else "") { return false }
+  name = Words.of(row.cell(0))
+  Words.of(row.text).mention_any(title_words)
+    or (name.mention_any(debit_names) and name.mention_any(credit_names))
 }
