@@ -1,16 +1,19 @@
 // Columns that are lined up with spaces, as in a printed report. Only an amount's position says
 // whether it's a debit or a credit there, so an empty cell has to be kept in its place.
 import ./amounts { is_amount }
+import ./header { is_year }
 
 // A run of character positions. `end` is just past the last.
 pub data Span { start: Int, end: Int }
 data Chunk { span: Span, text: Text }
 
-// A column is wherever the accounts' cells overlap. Titles are left out, since they run across.
+// A column is wherever the accounts' cells overlap. Titles and rows of years are left out, since
+// they run across.
 pub fn find_columns(lines: [Str]) -> List<Span> {
   var spans = List<Span>()
   for line in lines {
     found = chunks(line)
+    if found.all(chunk => is_year(chunk.text)) { continue }
     if found.size > 1 and found[1..].any(chunk => is_amount(chunk.text)) {
       spans.append(found.map(chunk => chunk.span))
     }
