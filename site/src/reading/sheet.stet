@@ -8,7 +8,7 @@ import ./entry { Entry, Stated, read_id, read_stated, text_in }
 import ./header { could_be_headings, find_header }
 import ./layout { Layout }
 import ./rows { Row }
-import ./suspicion { is_dated_title, is_side_column, is_uncut_account, may_be_cut }
+import ./suspicion { is_dated_title, is_side_column, is_uncut_account, may_be_cut, usual_width }
 
 pub type Reading = account(Entry) | no_amount | total | left_out | doubtful(Doubt)
 
@@ -60,8 +60,7 @@ type Reader {
 
 fn Reader.new(rows: [Row], layout: Layout) -> Reader {
   header = find_header(rows)
-  widths = rows.filter(row => row.looks_like_account()).map(row => row.cells.size).sorted()
-  width = max(header?.cells.size else 0, widths.get((widths.size - 1) / 2) else 0)
+  width = usual_width(rows)
   columns = columns_of(rows)
   side_columns = columns.map(it => it.index).filter(index => is_side_column(rows, layout, index))
   Reader { layout, header, columns, side_columns, width }

@@ -2,7 +2,7 @@
 import unicode
 import ../books/account { Words }
 import ./amounts { is_amount }
-import ./header { credit_names, debit_names, is_year }
+import ./header { credit_names, debit_names, find_header, is_year }
 import ./layout { Layout }
 import ./rows { Row, Separator }
 
@@ -30,6 +30,12 @@ pub fn is_uncut_account(row: Row) -> Bool {
   numbers = pieces[min(1, pieces.size)..].filter(piece => piece != "-" and is_amount(piece))
   is_date = numbers.size > 1 and numbers.any(number => is_year(number))
   not numbers.is_empty() and not is_date
+}
+
+// How many cells a line should have.
+pub fn usual_width(rows: [Row]) -> Int {
+  widths = rows.filter(row => row.looks_like_account()).map(row => row.cells.size).sorted()
+  max(find_header(rows)?.cells.size else 0, widths.get((widths.size - 1) / 2) else 0)
 }
 
 // A thousands' separator that's also the cells' separator cuts an amount in two. `width` is how
