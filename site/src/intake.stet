@@ -4,23 +4,33 @@ import ./books/account { AccountId }
 import ./books/money { Side }
 import ./mapping/rule_book { RuleBook }
 import ./mapping/rules { Treatment }
+import ./reading/choice { Answer }
 import ./reading/columns { guess_layout }
 import ./reading/doubt { LineId, Verdict }
-import ./reading/layout { Layout }
+import ./reading/layout { Balances, Layout }
 import ./reading/rows { cut_rows, guess_separator }
 import ./reading/sheet { Sheet, read_sheet }
 import ./reading/signs { Convention, Trial }
+import ./reading/survey { survey }
 
 // The pasted text, and how the accountant has said to read it.
 pub data Source {
   text: Text = "",
   chosen_layout: Layout? = none,
   verdicts: Map<LineId, Verdict> = Map(),
+  answer: Answer? = none,
 }
 
 pub Source is Json
 
-pub fn Source.layout(self) -> Layout { @chosen_layout else guessed_layout(@text) }
+pub fn Source.layout(self) -> Layout {
+  if @chosen_layout is some(chosen) { return chosen }
+  answer = @answer else return guessed_layout(@text)
+  lines = @text.lines()
+  separator = guess_separator(lines)
+  fits = answer.fits(survey(cut_rows(lines, separator), separator, @verdicts))
+  guess_layout(lines, separator, chosen: if fits { answer.balances } else { none })
+}
 
 pub fn Source.sheet(self, layout: Layout) -> Sheet {
   read_sheet(cut_rows(@text.lines(), layout.separator), layout, @verdicts)
@@ -59,6 +69,29 @@ pub fn Intake.set_text(edit self, text: Str) {
 
 pub fn Intake.set_layout(edit self, layout: Layout) {
   @source.chosen_layout = layout
+  @convention = none
+}
+
+// Answers which of the sheet's columns hold the balances.
+pub fn Intake.choose(edit self, balances: Balances) {
+  layout = @source.layout()
+  @source.answer = Answer { columns: @source.sheet(layout).survey.map(it => it.id), balances }
+  @convention = none
+
+  // A layout that was set by hand keeps all but its amounts and their marks.
+  if edit @source.chosen_layout is some(by_hand) and layout.balances() != balances {
+    for column, role in guess_layout(
+      @source.text.lines(),
+      layout.separator,
+      chosen: balances,
+    ).roles {
+      if role.is_amount or role == :mark { by_hand.assign(column, role) }
+    }
+  }
+}
+
+pub fn Intake.withdraw_answer(edit self) {
+  @source.answer = none
   @convention = none
 }
 

@@ -1,3 +1,7 @@
+import ./books/money { Money }
+import ./reading/choice { Choice }
+import ./reading/entry { Stated }
+
 fn confirmed() -> Intake {
   var intake = Intake { book: RuleBook {} }
   intake.set_text("Account,2025,2026\nCash,4,5\nSales,-4,-5")
@@ -32,7 +36,9 @@ test "the same text with other line endings changes nothing" {
 
 test "whatever could change a balance takes back the confirmation" {
   var intake = confirmed()
-  match each("layout", "verdict", "convention", "side") {
+  match each("layout", "answer", "no answer", "verdict", "convention", "side") {
+    "answer" => intake.choose(:column(1))
+    "no answer" => intake.withdraw_answer()
     "layout" =>
       intake.set_layout(Layout { separator: :comma, decimal: :point, roles: [:name, :balance] })
     "verdict" => intake.set_verdict(LineId { text: "Cash,4,5" }, :leave_out)
@@ -41,4 +47,120 @@ test "whatever could change a balance takes back the confirmation" {
   }
 
   expect intake.convention is none
+}
+
+fn pasted(text: Str) -> Intake { Intake { book: RuleBook {}, source: Source { text } } }
+
+fn choice_of(intake: Intake) -> Choice {
+  layout = intake.source.layout()
+  Choice.of(intake.source.sheet(layout), layout, intake.source.answer)
+}
+
+fn amounts_of(intake: Intake) -> List<Stated> {
+  intake.source.sheet(intake.source.layout()).entries().map(entry => entry.stated)
+}
+
+const two_years =
+  ",2026,,2025,\nAccount,Debit,Credit,Debit,Credit\nCash,130.00,,100.00,\nSales,,50.00,,70.00"
+
+test "an answer outlasts any correction to an amount, even one that's half typed" {
+  var intake = pasted(two_years)
+  intake.choose(:pair(1, 2))
+  for typed in ["", "5O", "2026", "1,050.00", "-", "51.00"] {
+    intake.set_text(two_years.replace(each("130.00", "50.00", "70.00"), typed))
+    expect choice_of(intake) is :made(_) and intake.source.layout().balances() == :pair(1, 2)
+  }
+}
+
+test "an answer outlasts a new title, but not new columns or headings" {
+  var intake = pasted(two_years)
+  intake.choose(:pair(1, 2))
+  intake.set_text("Acme\n{two_years}\nRent,1.00,,,")
+  expect choice_of(intake) is :made(_)
+
+  intake.set_text(
+    each(
+      two_years.replace(",2026,,2025,", ",2025,,2026,"),
+      two_years.replace("Debit,Credit,Debit", "Credit,Debit,Debit"),
+      two_years.replace("Account", "Name"),
+      two_years.lines().map(line => "{line},9").join("\n"),
+      "Cash,1,2,3",
+    )
+  )
+  expect choice_of(intake) == :open
+}
+
+test "a layout that's set by hand is no answer, and keeps the rest once there is one" {
+  var intake = pasted(two_years)
+  intake.set_layout(Layout { ..intake.source.layout(), decimal: :comma })
+  expect choice_of(intake) == :open
+  intake.choose(:pair(1, 2))
+  expect choice_of(intake) is :made(_)
+  expect intake.source.layout() == Layout {
+    separator: :comma,
+    decimal: :comma,
+    roles: [:name, :debit, :credit, :ignored, :ignored],
+  }
+
+  var layout = intake.source.layout()
+  layout.assign(3, :debit)
+  intake.set_layout(layout)
+  expect choice_of(intake) == :open
+}
+
+test "the decimal mark and the Dr/Cr marks are guessed for the column that's chosen" {
+  var intake = pasted("Account;Debit;Credit;Total;Side\nCash;400;;1.250;Dr\nSales;;400;1.250;Cr")
+  intake.choose(:column(3))
+  expect amounts_of(intake).map(stated => (stated.amount, stated.mark))
+    == [(1250, :debit), (1250, :credit)]
+}
+
+table Period | heading: Str {
+  opening    | "Opening"
+  closing    | "Closing"
+  initial    | "Initial"
+  this_year  | "2026"
+  last_year  | "2025"
+  budget     | "Budget"
+}
+
+// One set of amounts, in which Cash has a debit of `cents` and Sales a credit of as much.
+data AmountSet { period: Period, is_pair: Bool, cents: u16 }
+
+fn AmountSet.cells(self, line: Int) -> Text {
+  amount = Money.units(Int(@cents) + 1)
+  match (line, @is_pair) {
+    (0, true) => "Debit {@period.heading}\tCredit {@period.heading}"
+    (0, false) => "{@period.heading} balance"
+    (1, true) => "{amount}\t"
+    (1, false) => "{amount}"
+    (_, true) => "\t{amount}"
+    (_, false) => "-{amount}"
+  }
+}
+
+test "there's a question just when there are several sets of amounts, and the answer is what's read" (
+  first: AmountSet,
+  others: List<AmountSet>,
+  has_numbers: Bool,
+) {
+  sets = [first] + others[..min(others.size, 3)]
+  names: List<Text> = if has_numbers {
+    ["No\tAccount", "1000\tCash", "4000\tSales"]
+  } else {
+    ["Account", "Cash", "Sales"]
+  }
+
+  lines = List.filled_by(3, line => "{names[line]}\t{sets.map(set => set.cells(line)).join("\t")}")
+  var intake = pasted(lines.join("\n"))
+  expect choice_of(intake) == if sets.size > 1 { :open } else { :needless }
+
+  var at = if has_numbers { 2 } else { 1 }
+  for set in sets {
+    intake.choose(if set.is_pair { :pair(at, at + 1) } else { :column(at) })
+    amount = Money.units(Int(set.cents) + 1)
+    expect choice_of(intake) is :made(used) and used[0].index == at
+    expect amounts_of(intake).map(stated => stated.amount - stated.credit) == [amount, -amount]
+    at += if set.is_pair { 2 } else { 1 }
+  }
 }

@@ -2,7 +2,7 @@
 import ../books/account { Words }
 import ./amounts { guess_decimal, is_amount, read_mark }
 import ./header { credit_names, debit_names, find_header, side_named }
-import ./layout { Layout, Role }
+import ./layout { Balances, Layout, Role }
 import ./rows { Row, Separator, cut_rows }
 import ./usual_side { side_of_kind }
 
@@ -43,7 +43,8 @@ const number_names: List<Text> = [
   "number", "num", "no", "nr", "code", "id", "acct", "account", "gl",
 ]
 
-pub fn guess_layout(lines: [Str], separator: Separator) -> Layout {
+// If the accountant has chosen where the balances are, the rest is guessed to suit them.
+pub fn guess_layout(lines: [Str], separator: Separator, chosen: Balances? = none) -> Layout {
   columns = columns_of(cut_rows(lines, separator))
   var roles = List.filled(columns.size, Role.ignored)
 
@@ -57,7 +58,7 @@ pub fn guess_layout(lines: [Str], separator: Separator) -> Layout {
     roles[kinds.index] = :kind
   }
 
-  for (index, role) in amount_columns(rest) { roles[index] = role }
+  for (index, role) in chosen?.roles() else amount_columns(rest) { roles[index] = role }
   if marks is some(index) and roles.has(:balance) { roles[index] = :mark }
 
   cells = columns.filter(column => roles[column.index].is_amount).flat_map(column => column.values)

@@ -23,6 +23,25 @@ pub fn Layout.role(self, column: Int) -> Role { @roles.get(column) else :ignored
 
 pub fn Layout.has_two_columns(self) -> Bool { @roles.has(:debit) or @roles.has(:credit) }
 
+// Where the balances are.
+pub type Balances = column(Size) | pair(debit: Size, credit: Size)
+pub Balances is Json
+
+pub fn Balances.roles(self) -> List<(Size, Role)> {
+  match self {
+    :column(index) => [(index, :balance)]
+    :pair(debit, credit) => [(debit, :debit), (credit, :credit)]
+  }
+}
+
+pub fn Balances.columns(self) -> List<Size> { @roles().map(((index, _)) => index) }
+
+// This is none for half a pair.
+pub fn Layout.balances(self) -> Balances? {
+  if not @has_two_columns() { return :column(try @roles.find(:balance)) }
+  :pair(try @roles.find(:debit), try @roles.find(:credit))
+}
+
 // Gives a column a role, and takes away any other column's that can't stand beside it.
 pub fn Layout.assign(edit self, column: Size, role: Role) {
   while @roles.size <= column { @roles.push(:ignored) }

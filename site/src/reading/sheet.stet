@@ -8,6 +8,7 @@ import ./entry { Entry, Stated, read_id, read_stated, text_in }
 import ./header { could_be_headings, find_header }
 import ./layout { Layout }
 import ./rows { Row }
+import ./survey { SurveyedColumn, survey }
 import ./suspicion { is_dated_title, is_side_column, is_uncut_account, may_be_cut, usual_width }
 
 pub type Reading = account(Entry) | no_amount | total | left_out | doubtful(Doubt)
@@ -22,7 +23,7 @@ pub table describe(reading: Reading) -> Str {
 
 pub data Line { id: LineId, row: Row, reading: Reading }
 
-pub data Sheet { columns: List<Column>, lines: List<Line> }
+pub data Sheet { columns: List<Column>, survey: List<SurveyedColumn>, lines: List<Line> }
 
 pub fn Sheet.entries(self) -> List<Entry> {
   @lines.filter_map(line => if line.reading is :account(entry) { some(entry) } else { none })
@@ -44,7 +45,7 @@ pub fn read_sheet(rows: [Row], layout: Layout, verdicts: Map<LineId, Verdict>) -
     lines.push(Line { id, row, reading })
   }
 
-  Sheet { columns: reader.columns, lines }
+  Sheet { columns: reader.columns, survey: survey(rows, layout.separator, verdicts), lines }
 }
 
 // `width` is how many cells a line should have, and `counted` has the accounts' amounts so far.

@@ -9,7 +9,7 @@ import ./rows { Row, Separator }
 import ./suspicion { usual_width }
 
 // All that's known of a column and doesn't change when an amount is corrected. A column of debits
-// or credits is for amounts even while it's empty.
+// or credits is for amounts even while it has none.
 pub data ColumnId { index: Size, headings: List<Text>, is_for_amounts: Bool }
 pub ColumnId is Json
 
@@ -46,8 +46,7 @@ pub fn survey(
 
     var amounts = values.filter(value => is_meant_as_amount(value))
     amounts.truncate(if amounts.size * 2 >= values.size { amounts_to_show } else { 0 })
-    is_for_amounts =
-      not amounts.is_empty() or (values.is_empty() and side_under(headings) is not none)
+    is_for_amounts = not amounts.is_empty() or side_under(headings) is not none
     columns.push(SurveyedColumn { id: ColumnId { index, headings, is_for_amounts }, amounts })
   }
 

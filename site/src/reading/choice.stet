@@ -1,0 +1,70 @@
+// A sheet can't always say which of its columns hold the balances, so the accountant is asked.
+import json { Json }
+import ./layout { Balances, Layout }
+import ./sheet { Sheet }
+import ./survey { ColumnId, SurveyedColumn }
+
+// An answer is filed under the columns that it was given for, and only counts for those.
+pub data Answer { columns: List<ColumnId>, balances: Balances }
+pub Answer is Json
+
+pub fn Answer.fits(self, columns: [SurveyedColumn]) -> Bool {
+  @columns == columns.map(column => column.id)
+}
+
+// A choice that's made has the columns that are used, with the debits first.
+pub type Choice = needless | open | made(List<ColumnId>)
+
+pub fn Choice.of(sheet: Sheet, layout: Layout, answer: read Answer?) -> Choice {
+  // Only the accountant makes a choice, for these very columns, and it's the one that's read.
+  claim (result is :made(_))
+    == (answer is some(given) and given.fits(sheet.survey) and layout.balances() == given.balances)
+
+  // Without one, no column of amounts is passed over for another.
+  claim if result is :needless and layout.roles.any(role => role.is_amount) {
+    every column in sheet.survey {
+      column.amounts.is_empty()
+        or layout.role(column.id.index) is :number | :balance | :debit | :credit
+    }
+  }
+
+  if answer is some(given) and given.fits(sheet.survey) and layout.balances() == given.balances {
+    used = given.balances.columns()
+    return :made(used.flat_map(index => given.columns.filter(id => id.index == index)))
+  }
+
+  has_spare = sheet.survey.any(column => {
+    role = layout.role(column.id.index)
+    not column.amounts.is_empty() and role != :number and not role.is_amount
+  })
+
+  if not has_spare { return :needless }
+  if layout.roles.any(role => role.is_amount) { return :open }
+
+  // The page uses none of the amounts, as when they're all called opening balances.
+  match on_offer(sheet, layout).map(column => column.id.side()) {
+    [_] => :needless
+    [some(left), some(right)] if left != right => :needless
+    else => :open
+  }
+}
+
+// The columns to choose from.
+pub fn on_offer(sheet: Sheet, layout: Layout) -> List<SurveyedColumn> {
+  sheet.survey.filter(column => {
+    role = layout.role(column.id.index)
+    role.is_amount or (column.id.is_for_amounts and role != :number)
+  })
+}
+
+// One column holds the balances. Of two, the left has the debits unless a heading says otherwise.
+pub fn balances_in(ticked: [ColumnId]) -> Balances? {
+  match ticked {
+    [only] => :column(only.index)
+    [left, right] if left.side() == right.side() and left.side() is not none => none
+    [left, right] if left.side() is some(:credit) or right.side() is some(:debit) =>
+      :pair(right.index, left.index)
+    [left, right] => :pair(left.index, right.index)
+    else => none
+  }
+}
