@@ -3,6 +3,7 @@
 import ./books/money { Totals }
 import ./exports/report { Origin, Report }
 import ./mapping/placement { place_all }
+import ./reading/choice { Choice }
 import ./reading/signs { try_conventions }
 import ./workspace
 
@@ -10,6 +11,7 @@ pub live source = workspace.current.source
 pub live pasted_lines = @source.text.lines().map(line => Text(line))
 pub live layout = @source.layout()
 pub live sheet = @source.sheet(@layout)
+pub live choice = Choice.of(@sheet, @layout, @source.answer)
 pub live entries = @sheet.entries()
 pub live doubtful_lines = @sheet.doubtful_lines()
 
@@ -37,6 +39,7 @@ pub live waiting = @placements.filter(placement => placement.is_waiting())
 
 live origin = Origin {
   client: workspace.current.client,
+  choice: @choice,
   convention: @convention,
   lines: @sheet.lines,
 }

@@ -3,11 +3,12 @@ import ../books/account { plain_words }
 import ../books/money { Totals, show }
 import ../mapping/placement { Placement }
 import ../mapping/statement { Posting, Statement }
+import ../reading/choice { Choice }
 import ../reading/sheet { Line }
 import ../reading/signs { Convention }
 
 // Where the figures came from.
-pub data Origin { client: Text, convention: Convention, lines: List<Line> }
+pub data Origin { client: Text, choice: Choice, convention: Convention, lines: List<Line> }
 
 pub type Report {
   pub readonly origin: Origin,
@@ -17,6 +18,8 @@ pub type Report {
 }
   // An imbalance is carried through to the cent, and none is made where the client had none.
   claim @totals.debits - @totals.credits == @client_totals.debits - @client_totals.credits
+  // No figure leaves while the accountant has yet to say which columns hold the balances.
+  claim @origin.choice is not :open
 
 // There's no report while any account waits.
 pub fn Report.of(origin: Origin, placements: [Placement]) -> Report? {

@@ -14,7 +14,12 @@ fn report_for(text: Str) -> Report? {
   accounts = Convention.negative_credits.accounts(sheet.entries(), Map())
   placements = place_all(accounts, Sample.bakery.intake().book.rules, Map())
   Report.of(
-    Origin { client: "Tom & Zoë / Co.", convention: :negative_credits, lines: sheet.lines },
+    Origin {
+      client: "Tom & Zoë / Co.",
+      choice: :needless,
+      convention: :negative_credits,
+      lines: sheet.lines,
+    },
     placements,
   )
 }
