@@ -16,7 +16,9 @@ pub live entries = @sheet.entries()
 pub live doubtful_lines = @sheet.doubtful_lines()
 
 // What stops the sheet from being used, if anything does.
-pub live obstacle: Text? = if not @doubtful_lines.is_empty() {
+pub live obstacle: Text? = if @choice == :open {
+  "Choose the columns that hold the balances first."
+} else if not @doubtful_lines.is_empty() {
   "{@doubtful_lines.size.with_noun("line needs", "lines need")} a look first."
 } else if @source.text.is_blank() {
   "Nothing is pasted yet."

@@ -21,13 +21,14 @@ pub type Report {
   // No figure leaves while the accountant has yet to say which columns hold the balances.
   claim @origin.choice is not :open
 
-// There's no report while any account waits.
+// There's no report while the choice of columns or any account waits.
 pub fn Report.of(origin: Origin, placements: [Placement]) -> Report? {
-  claim (result is none) == placements.any(it => it.decision is :tied(_) | :unclaimed)
+  claim (result is none) == (origin.choice is :open or placements.any(it => it.decision is :tied(_) | :unclaimed))
   claim if result is some(report) {
     report.totals.debits - report.totals.credits == placements.sum(it => it.account.balance)
   }
 
+  if origin.choice is :open { return none }
   statement = Statement.of(placements)
   if not statement.waiting.is_empty() { return none }
 

@@ -49,6 +49,14 @@ pub fn Choice.of(sheet: Sheet, layout: Layout, answer: read Answer?) -> Choice {
   }
 }
 
+// Names them by position and heading, as in "column 5, End Balance".
+pub fn name_columns(columns: [ColumnId]) -> Text {
+  names = columns.map(id => {
+    "column {id.index + 1}, {if id.headings.is_empty() { "with no heading" } else { id.heading() }}"
+  })
+  names.join(", and ")
+}
+
 // The columns to choose from.
 pub fn on_offer(sheet: Sheet, layout: Layout) -> List<SurveyedColumn> {
   sheet.survey.filter(column => {

@@ -30,7 +30,11 @@ pub fn Sample.intake(self) -> Intake {
     book.add(:keywords(["loan"]), 1, two_ways(80, :long_term_debt, :short_term_debt))
   }
 
-  Intake { book, client: @client, source: Source { text: @text() } }
+  var intake = Intake { book, client: @client, source: Source { text: @text() } }
+
+  // The studio's sheet has the prior year beside its closing balances.
+  if self == :studio { intake.choose(:column(2)) }
+  intake
 }
 
 fn two_ways(percent: Percent, category: Category, rest: Category) -> Treatment {

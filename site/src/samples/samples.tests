@@ -1,5 +1,6 @@
 import ../mapping/placement { place_all }
 import ../mapping/statement { Statement }
+import ../reading/choice { Choice }
 import ../reading/signs { try_conventions }
 
 // Takes every guess as it comes, and returns the convention, the imbalance and who's left waiting.
@@ -8,6 +9,7 @@ fn outcome(sample: Sample) -> List<Text> {
   layout = intake.source.layout()
   sheet = intake.source.sheet(layout)
   expect sheet.doubtful_lines().is_empty()
+  expect Choice.of(sheet, layout, intake.source.answer) != :open
 
   best = try_conventions(sheet.entries(), layout.has_two_columns(), Map())[0]
   accounts = best.convention.accounts(sheet.entries(), Map())

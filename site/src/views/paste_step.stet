@@ -2,6 +2,7 @@
 import icons { Icon }
 import ../results
 import ../wizard
+import ./column_question { ColumnQuestion }
 import ./footer_bar { FooterBar }
 import ./layout_panel { LayoutPanel }
 import ./lines_table { DoubtfulLines, LinesTable }
@@ -17,6 +18,7 @@ pub view PasteStep() {
     <PasteBox/>
     if results.source.text.is_blank() { <SamplePicker/> } else { <LayoutPanel/> }
   </div>
+  <ColumnQuestion/>
   if not results.doubtful_lines.is_empty() { <DoubtfulLines lines={results.doubtful_lines}/> }
   if not results.sheet.lines.is_empty() { <LinesTable/> }
   <FooterBar>
