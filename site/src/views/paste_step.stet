@@ -14,11 +14,11 @@ pub view PasteStep() {
     <h1>"Paste the client's trial balance"</h1>
     <p>"Four steps turn it into the firm's standard categories. It never leaves this browser."</p>
   </hgroup>
+  <ColumnQuestion/>
   <div class="sides">
     <PasteBox/>
     if results.source.text.is_blank() { <SamplePicker/> } else { <LayoutPanel/> }
   </div>
-  <ColumnQuestion/>
   if not results.doubtful_lines.is_empty() { <DoubtfulLines lines={results.doubtful_lines}/> }
   if not results.sheet.lines.is_empty() { <LinesTable/> }
   <FooterBar>
