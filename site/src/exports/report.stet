@@ -3,7 +3,7 @@ import ../books/account { plain_words }
 import ../books/money { Totals, show }
 import ../mapping/placement { Placement }
 import ../mapping/statement { Posting, Statement }
-import ../reading/choice { Choice }
+import ../reading/choice { Choice, name_columns }
 import ../reading/sheet { Line }
 import ../reading/signs { Convention }
 
@@ -23,7 +23,8 @@ pub type Report {
 
 // There's no report while the choice of columns or any account waits.
 pub fn Report.of(origin: Origin, placements: [Placement]) -> Report? {
-  claim (result is none) == (origin.choice is :open or placements.any(it => it.decision is :tied(_) | :unclaimed))
+  claim (result is none)
+    == (origin.choice is :open or placements.any(it => it.decision is :tied(_) | :unclaimed))
   claim if result is some(report) {
     report.totals.debits - report.totals.credits == placements.sum(it => it.account.balance)
   }
@@ -50,6 +51,10 @@ pub fn Report.quote(self, posting: Posting) -> Str {
 // What a reader of the figures has to be told, starting with whether they balance.
 pub fn Report.remarks(self) -> List<Text> {
   var remarks: List<Text> = [@totals.verdict()]
+  if @origin.choice is :made(used) {
+    remarks.push("The balances were read from {name_columns(used)}")
+  }
+
   netted = @client_totals.debits - @totals.debits
   if netted != 0 {
     why = "because debits and credits in one category are netted"

@@ -54,6 +54,7 @@ pub fn name_columns(columns: [ColumnId]) -> Text {
   names = columns.map(id => {
     "column {id.index + 1}, {if id.headings.is_empty() { "with no heading" } else { id.heading() }}"
   })
+
   names.join(", and ")
 }
 

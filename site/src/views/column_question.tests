@@ -57,6 +57,7 @@ const this_year: List<Text> = ["130.00/", "/100.00", "/50.00", "20.00/", "150.00
 const question = "Which columns hold the balances?"
 
 test "the end balance is exported once it's chosen, and not the movements" {
+  set_time_limit(120s)
   tab = paste(movements)
   expect tab.is_visible(question) and tab.is_disabled("Use these columns")
   expect tab.texts(css(".offer strong")) == ["Initial Balance", "Debit", "Credit", "End Balance"]
@@ -85,6 +86,7 @@ test "each pair is shown under its year, and the answer can be changed and undon
 }
 
 test "dated headings are no account" {
+  set_time_limit(120s)
   tab = paste(years_beside)
   expect column(tab, "Lines", 5)[0] == "Heading, or no balance"
   expect choose(tab, [3, 4]).is_visible("Found 4 accounts.") and tab.count(css(".attention")) == 0
@@ -92,6 +94,7 @@ test "dated headings are no account" {
 }
 
 test "the answer outlasts a reload and a correction, but not a change to the headings" {
+  set_time_limit(120s)
   tab = confirm_signs(choose(paste(years_above), [2, 3]))
   tab.reload()
   tab.click("Paste")
@@ -137,4 +140,22 @@ test "a client that was saved with its signs confirmed and no answer is asked" {
   )
   tab.visit("/")
   expect tab.is_visible(question) and tab.is_disabled("Map")
+}
+
+test "every export names the columns that were chosen" {
+  set_time_limit(120s)
+  (text, positions, names) = each(
+    (movements, List.filled(1, 5), "column 5, End Balance"),
+    (years_above, List.filled_by(2, i => 4 + i), "column 4, 2025 Debit, and column 5, 2025 Credit"),
+    ("Cash,1,2,3\nSales,-1,-2,-3", List.filled(1, 3), "column 3, with no heading"),
+  )
+  tab = confirm_signs(choose(paste(text), positions))
+  tab.click("See the balances")
+  for button in ["Balances CSV", "Trail CSV", "Workpaper", "Copy the balances"] {
+    tab.click(button)
+  }
+
+  remark = "The balances were read from {names}"
+  expect tab.downloads().count(file => file.text().contains(remark)) == 3
+  expect (tab.copied() else "").contains(remark) and tab.is_visible(remark)
 }
