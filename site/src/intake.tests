@@ -164,3 +164,18 @@ test "there's a question just when there are several sets of amounts, and the an
     at += if set.is_pair { 2 } else { 1 }
   }
 }
+
+test "two years aren't taken for one pair, or one of them for the account numbers" {
+  text = each(
+    ",2026,2025\nCash,130.00,100.00\nCapital,-130.00,-100.00",
+    "Cash,130.00,100.00\nCapital,-130.00,-100.00",
+    "130.00,100.00,Cash\n-130.00,-100.00,Capital",
+  )
+  expect choice_of(pasted(text)) == :open
+}
+
+test "a closing balance doesn't take the opening balance's marks" {
+  var intake = pasted("Account,Opening,Dr/Cr,Closing,Dr/Cr\nBank,5,Cr,7,Dr\nCapital,5,Dr,7,Cr")
+  intake.choose(:column(3))
+  expect amounts_of(intake).map(stated => stated.mark) == [:debit, :credit]
+}
