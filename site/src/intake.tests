@@ -1,4 +1,4 @@
-import ./books/money { Money }
+import ./books/money { Money, side_of }
 import ./reading/choice { Choice }
 import ./reading/entry { Stated }
 
@@ -178,4 +178,53 @@ test "a closing balance doesn't take the opening balance's marks" {
   var intake = pasted("Account,Opening,Dr/Cr,Closing,Dr/Cr\nBank,5,Cr,7,Dr\nCapital,5,Dr,7,Cr")
   intake.choose(:column(3))
   expect amounts_of(intake).map(stated => stated.mark) == [:debit, :credit]
+}
+
+type Arrangement = names_first | names_last | marks_after | marks_before
+
+test "columns of balances with no headings are asked about, and each is read with its own signs" (
+  first: (u16, Bool),
+  others: List<(u16, Bool)>,
+  arrangement: Arrangement,
+) {
+  balances = ([first] + others[..min(others.size, 3)]).map(((cents, is_debit)) => {
+    Money.units(if is_debit { Int(cents) + 1 } else { -Int(cents) - 1 })
+  })
+
+  lines = [("Cash", 1), ("Capital", -1)].map(((name, sign)) => {
+    cells = balances.map(balance => written(balance * sign, arrangement)).join("\t")
+    if arrangement == :names_last { "{cells}\t{name}" } else { "{name}\t{cells}" }
+  })
+
+  var intake = pasted(lines.join("\n"))
+  expect choice_of(intake) == if balances.size > 1 { :open } else { :needless }
+
+  for i, balance in balances {
+    at = match arrangement {
+      :names_first => i + 1
+      :names_last => i
+      :marks_after => 2 * i + 1
+      :marks_before => 2 * i + 2
+    }
+
+    intake.choose(:column(at))
+    expect amounts_of(intake).map(stated => (stated.mark else :debit).balance(stated.amount))
+      == [balance, -balance]
+  }
+}
+
+fn written(balance: Money, arrangement: Arrangement) -> Text {
+  match arrangement {
+    :names_first | :names_last => "{balance}"
+    :marks_after => "{balance.abs()}\t{side_of(balance).mark}"
+    :marks_before => "{side_of(balance).mark}\t{balance.abs()}"
+  }
+}
+
+test "two columns that take turns, or are headed by their sides, are one pair" {
+  text = each(
+    "Cash,5.00,0.00\nSales,0.00,5.00\nTotal,5.00,5.00",
+    "Item,Debits to date,Credits to date\nCash,7.00,2.00\nSales,1.00,6.00",
+  )
+  expect choice_of(pasted(text)) == :needless
 }
