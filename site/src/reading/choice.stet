@@ -33,6 +33,7 @@ pub fn Choice.of(sheet: Sheet, layout: Layout, answer: read Answer?) -> Choice {
     return :made(used.flat_map(index => given.columns.filter(id => id.index == index)))
   }
 
+  if may_be_two_balances(sheet, layout) { return :open }
   has_spare = sheet.survey.any(column => {
     role = layout.role(column.id.index)
     not column.amounts.is_empty() and role != :number and not role.is_amount
@@ -47,6 +48,14 @@ pub fn Choice.of(sheet: Sheet, layout: Layout, answer: read Answer?) -> Choice {
     [some(left), some(right)] if left != right => :needless
     else => :open
   }
+}
+
+// Two columns could as well be two years, unless they're headed by their sides or take turns.
+fn may_be_two_balances(sheet: Sheet, layout: Layout) -> Bool {
+  sheet.survey.any(column => layout.role(column.id.index).is_amount and column.id.side() is none)
+    and sheet.lines.any(line => {
+      line.reading is :account(entry) and entry.stated.amount != 0 and entry.stated.credit != 0
+    })
 }
 
 // Names them by position and heading, as in "column 5, End Balance".

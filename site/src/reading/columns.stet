@@ -1,6 +1,6 @@
 // A first guess at a sheet's layout, from its headings and from what its columns hold.
 import ../books/account { Words }
-import ./amounts { guess_decimal, is_amount, read_mark }
+import ./amounts { DecimalMark, guess_decimal, is_amount, read_amount, read_mark }
 import ./header { credit_names, debit_names, find_header, side_named }
 import ./layout { Balances, Layout, Role }
 import ./rows { Row, Separator, cut_rows }
@@ -48,9 +48,9 @@ pub fn guess_layout(lines: [Str], separator: Separator, chosen: Balances? = none
   columns = columns_of(cut_rows(lines, separator))
   var roles = List.filled(columns.size, Role.ignored)
 
-  marks = columns.first_where(column => column.mostly(cell => read_mark(cell) is not none))?.index
+  marks = columns.filter(it => it.mostly(cell => read_mark(cell) is not none)).map(it => it.index)
   number = number_column(columns)
-  rest = columns.filter(column => column.index != marks and column.index != number)
+  rest = columns.filter(column => not marks.has(column.index) and column.index != number)
   if number is some(index) { roles[index] = :number }
   name = name_column(rest)
   if name is some(index) { roles[index] = :name }
@@ -59,10 +59,19 @@ pub fn guess_layout(lines: [Str], separator: Separator, chosen: Balances? = none
   }
 
   for (index, role) in chosen?.roles() else amount_columns(rest) { roles[index] = role }
-  if marks is some(index) and roles.has(:balance) { roles[index] = :mark }
+  if roles.find(:balance) is some(balance) and mark_column(balance, marks, rest) is some(index) {
+    roles[index] = :mark
+  }
 
   cells = columns.filter(column => roles[column.index].is_amount).flat_map(column => column.values)
   Layout { separator, decimal: guess_decimal(cells), roles }
+}
+
+// Each balance may have its own marks. A sheet writes them all before its amounts, or all after.
+fn mark_column(balance: Int, marks: [Size], others: [Column]) -> Size? {
+  last_mark = try marks.last()
+  come_first = others.any(column => column.index > last_mark and column.has_amounts())
+  marks.min_by(index => ((index - balance).abs(), (index < balance) != come_first))
 }
 
 // Account numbers can pass for amounts, so they have to come first or be headed as numbers.
@@ -72,8 +81,13 @@ fn number_column(columns: [Column]) -> Size? {
     (column.index == first or column.is_headed(number_names))
       and column.mostly(cell => is_account_number(cell))
       and not column.is_headed(amount_names)
+      and not column.values.any(cell => is_negative(cell))
       and columns.any(other => other.index != column.index and other.has_amounts())
   })
+}
+
+fn is_negative(cell: Str) -> Bool {
+  DecimalMark.all.any(mark => read_amount(cell, mark) is some(written) and written.amount < 0)
 }
 
 pub fn is_account_number(word: Str) -> Bool {
