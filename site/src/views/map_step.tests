@@ -75,3 +75,18 @@ test "with no rules every account waits, until the standard ones are brought bac
   tab.click("Go back to the standard rules")
   expect tab.is_visible("2 accounts wait for your decision")
 }
+
+const everyday_expenses = """
+  1000,Checking,1000.00
+  4000,Sales,-6400.00
+  6000,Sales Commissions,900.00
+  6010,Bank Service Charges,500.00
+  6020,Equipment Rental,4000.00
+  """
+
+test "expenses whose names sound like assets or income wait, and keep the export closed" {
+  tab = confirm_signs(paste(everyday_expenses))
+  expect column(tab, "Accounts", 4)
+    == ["Cash and equivalents", "Revenue", "Waiting", "Waiting", "Waiting"]
+  expect tab.is_disabled("See the balances") and tab.is_disabled("Export")
+}
