@@ -1,5 +1,6 @@
 // Where one account's balance has landed.
 import ../books/account { Account, AccountId }
+import ../books/chart { Section }
 import ./decision { Decision, decide }
 import ./rules { Rule, Subject, Treatment }
 import ./split { Portion }
@@ -40,6 +41,19 @@ pub fn Placement.reason(self) -> Text {
   }
 }
 
+// The number begins with four digits, and the first of them is for another section.
+spec fn contradicts(number: Str, section: Section) -> Bool {
+  number.size >= 4 and (every i in 0..4 { '0' <= number[i] <= '9' }) and match number[0] {
+    '1' => section != :assets
+    '2' => section != :liabilities
+    '3' => section != :equity
+    '4' => section != :income
+    '5' | '6' => section != :expenses
+    '7'..='9' => section != :income and section != :expenses
+    else => false
+  }
+}
+
 pub fn place_all(
   accounts: [Account],
   rules: [Rule],
@@ -50,6 +64,13 @@ pub fn place_all(
     result[i].account == accounts[i]
       and result[i].decision
         == decide(Subject.of(accounts[i].id), rules, by_hand.get(accounts[i].id))
+  }
+
+  // No keyword rule of rank 2 to 5 places an account against its number.
+  claim every placement in result {
+    if placement.decision is :by_rule(rule) and rule.pattern is :keywords(_) and rule.rank >= 2 {
+      not contradicts(placement.account.id.number, rule.treatment.split.shares[0].category.section)
+    }
   }
 
   accounts.map(account => {
