@@ -1,18 +1,25 @@
 // Who decides where an account goes: the accountant, one rule, or nobody yet.
+import ./numbering { Suggestion }
 import ./rules { Rule, Subject, Treatment }
 
-pub type Decision = by_hand(Treatment) | by_rule(Rule) | tied(List<Rule>) | unclaimed
+// A rule is held back if it would win, but goes against what the account's number suggests.
+pub type Decision =
+  | by_hand(Treatment)
+  | by_rule(Rule)
+  | held_back(Rule, Suggestion)
+  | tied(List<Rule>)
+  | unclaimed
 
 // This is none while the account waits.
 pub fn Decision.treatment(self) -> Treatment? {
-  claim (result is none) == (self is :tied(_) | :unclaimed)
+  claim (result is none) == (self is :held_back(_, _) | :tied(_) | :unclaimed)
   claim if self is :by_hand(treatment) { result == treatment }
   claim if self is :by_rule(rule) { result == rule.treatment }
 
   match self {
     :by_hand(treatment) => treatment
     :by_rule(rule) => rule.treatment
-    :tied(_) | :unclaimed => none
+    :held_back(_, _) | :tied(_) | :unclaimed => none
   }
 }
 
@@ -31,7 +38,13 @@ pub fn decide(subject: Subject, rules: [Rule], by_hand: read Treatment?) -> Deci
   spec leaders = rules.filter(rule => leads(rule, rules, subject))
   claim match result {
     :by_hand(treatment) => by_hand == treatment
-    :by_rule(rule) => by_hand is none and leaders == [rule]
+    :by_rule(rule) => by_hand is none
+      and leaders == [rule]
+      and not (subject.suggestion is some(suggestion) and rule.goes_against(suggestion))
+    :held_back(rule, suggestion) => by_hand is none
+      and leaders == [rule]
+      and subject.suggestion == suggestion
+      and rule.goes_against(suggestion)
     :tied(rivals) => by_hand is none and leaders == rivals and rivals.size >= 2
     :unclaimed => by_hand is none and every rule in rules { not rule.pattern.matches(subject) }
   }
@@ -45,5 +58,10 @@ pub fn decide(subject: Subject, rules: [Rule], by_hand: read Treatment?) -> Deci
   strongest = claimants(rules, subject).min_by(rule => rule.rank)?.rank else return :unclaimed
   rivals = rules.filter(rule => rule.rank == strongest and rule.pattern.matches(subject))
   prove identical(rivals, leaders)
-  if rivals.size == 1 { :by_rule(rivals[0]) } else { :tied(rivals) }
+  if rivals.size > 1 { return :tied(rivals) }
+  if subject.suggestion is some(suggestion) and rivals[0].goes_against(suggestion) {
+    return :held_back(rivals[0], suggestion)
+  }
+
+  :by_rule(rivals[0])
 }

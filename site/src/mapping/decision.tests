@@ -1,5 +1,6 @@
 import ../books/account { AccountId }
 import ./rules { Pattern, Rank }
+import ./split { Share, Split }
 
 fn rule(id: Int, rank: Rank, pattern: Pattern) -> Rule {
   Rule { id, rank, pattern, treatment: Treatment.all_to(:occupancy) }
@@ -34,4 +35,32 @@ test "an account that's just outside every range is unclaimed" {
   rules = [rule(1, 1, :range(6000, 6099)), rule(2, 1, :range(6101, 6999))]
   expect decide(shop_rent(), rules, none) == :unclaimed
   expect decide(shop_rent(), [], none) == :unclaimed
+}
+
+fn rent_income() -> Subject {
+  Subject.of(AccountId { number: "4100", name: "Rent income" })
+}
+
+test "a keyword of rank 2 to 5 is held back by a number of another section" {
+  held = rule(1, each(2, 3, 4, 5), :keywords(["rent"]))
+  expect decide(rent_income(), [held], none) == :held_back(held, :income)
+}
+
+test "rank 1, ranges, ties and decisions by hand pay no heed to the section" {
+  only = each(rule(1, 1, :keywords(["rent"])), rule(1, 3, :range(4000, 4999)))
+  expect decide(rent_income(), [only], none) == :by_rule(only)
+
+  (first, second) = (rule(1, 3, :keywords(["rent"])), rule(2, 3, :keywords(["income"])))
+  expect decide(rent_income(), [first, second], none) == :tied([first, second])
+  expect decide(rent_income(), [first], first.treatment) == :by_hand(first.treatment)
+}
+
+test "only a split's first category is checked" {
+  shares = [Share { category: :revenue, percent: 10 }, Share { category: :cash, percent: 90 }]
+  rent = rule(1, 3, :keywords(["rent"]))
+  fitting = Rule { ..rent, treatment: Treatment { split: Split { shares }, when_negative: :cash } }
+  expect decide(rent_income(), [fitting], none) == :by_rule(fitting)
+
+  other = Treatment { split: Split { shares: shares.reversed() }, when_negative: :revenue }
+  expect decide(rent_income(), [Rule { ..rent, treatment: other }], none) is :held_back(_, _)
 }

@@ -10,8 +10,8 @@ pub type Placement {
   pub readonly decision: Decision,
   pub readonly portions: List<Portion>,
 }
-  // An account that's tied or unclaimed has nothing placed, and any other has every cent placed.
-  claim (@decision is :tied(_) | :unclaimed) == @portions.is_empty()
+  // An account that waits has nothing placed, and any other has every cent placed.
+  claim (@decision is :held_back(_, _) | :tied(_) | :unclaimed) == @portions.is_empty()
   claim @portions.is_empty() or @portions.sum(portion => portion.amount) == @account.balance
 
 pub fn Placement.new(account: Account, decision: Decision) -> Placement {
@@ -36,6 +36,10 @@ pub fn Placement.reason(self) -> Text {
   match @decision {
     :by_hand(_) => "By hand"
     :by_rule(rule) => rule.cite(@account.id)
+    :held_back(rule, suggestion) => {
+      section = rule.treatment.section().label.lower_ascii()
+      "Its number suggests {suggestion.label}, but rule {rule.id} is for {section}"
+    }
     :tied(rivals) => "{rivals.size} rules of rank {rivals[0].rank} claim it"
     :unclaimed => "No rule claims it"
   }

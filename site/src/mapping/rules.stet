@@ -1,8 +1,9 @@
 // The rules that claim accounts, and what they do with them.
 import json { Json }
 import ../books/account { AccountId, Words }
-import ../books/chart { Category }
+import ../books/chart { Category, Section }
 import ../books/money { Money, Side }
+import ./numbering { Suggestion, allows, suggested_by }
 import ./split { Split }
 
 // Where an account's balance goes. With `when_negative`, a balance that's on the wrong side for the
@@ -15,6 +16,8 @@ pub fn Treatment.all_to(category: Category) -> Treatment {
 }
 
 pub fn Treatment.normal_side(self) -> Side { @split.shares[0].category.side }
+
+pub fn Treatment.section(self) -> Section { @split.shares[0].category.section }
 
 // The category that takes this balance because it's negative, if any.
 pub fn Treatment.moved_to(self, balance: Money) -> Category? {
@@ -42,11 +45,15 @@ pub fn Treatment.split_for(self, balance: Money) -> Split {
 pub type Pattern = range(first: Int, last: Int) | keywords(List<Text>)
 pub Pattern is Json
 
-// What patterns look at. It's worked out once for an account, and not again for each rule.
-pub data Subject { number: Int?, words: Words }
+// What rules look at. It's worked out once for an account, and not again for each rule.
+pub data Subject { number: Int?, suggestion: Suggestion?, words: Words }
 
 pub fn Subject.of(id: AccountId) -> Subject {
-  Subject { number: id.range_number(), words: Words.of(id.name) }
+  Subject {
+    number: id.range_number(),
+    suggestion: suggested_by(id.number),
+    words: Words.of(id.name),
+  }
 }
 
 pub fn Pattern.matches(self, subject: Subject) -> Bool {
@@ -70,6 +77,11 @@ pub type Rank = Int where 1 <= it <= weakest_rank
 
 pub data Rule { key id: Int, pattern: Pattern, rank: Rank, treatment: Treatment }
 pub Rule is Json
+
+// Words are weak evidence, so they give way to a number. Rank 1 is for rules that know better.
+pub fn Rule.goes_against(self, suggestion: Suggestion) -> Bool {
+  @pattern is :keywords(_) and @rank > 1 and not allows(suggestion, @treatment.section())
+}
 
 // Names the rule for a trail, with just the keywords that this account has.
 pub fn Rule.cite(self, id: AccountId) -> Text {

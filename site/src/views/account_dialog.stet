@@ -47,6 +47,7 @@ fn standing(rule: Rule, decision: Decision) -> Str {
   match decision {
     :by_hand(_) => "Overruled"
     :by_rule(winner) if winner == rule => "Decides"
+    :held_back(held, _) if held == rule => "Against its number"
     :tied(rivals) if rivals.has(rule) => "Tied"
     else => "Outranked"
   }

@@ -35,7 +35,7 @@ fn account_row(position: Int, placement: Placement) -> AccountRow {
     status: match placement.decision {
       :by_hand(_) => "By hand"
       :by_rule(_) => "By a rule"
-      :tied(_) | :unclaimed => "Waiting"
+      :held_back(_, _) | :tied(_) | :unclaimed => "Waiting"
     },
     reason: placement.reason(),
   }

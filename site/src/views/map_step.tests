@@ -89,4 +89,34 @@ test "expenses whose names sound like assets or income wait, and keep the export
   expect column(tab, "Accounts", 4)
     == ["Cash and equivalents", "Revenue", "Waiting", "Waiting", "Waiting"]
   expect tab.is_disabled("See the balances") and tab.is_disabled("Export")
+  expect tab.texts(css(".questions div:first-child > small")) == [
+    "Its number suggests expenses, but rule 23 is for income",
+    "Its number suggests expenses, but rule 13 is for assets",
+    "Its number suggests expenses, but rule 16 is for assets",
+  ]
+
+  pick_category(tab, "Category for 6000 Sales Commissions", "marketing")
+  pick_category(tab, "Category for 6010 Bank Service Charges", "interest")
+  pick_category(tab, "Category for 6020 Equipment Rental", "rent and")
+  tab.click("See the balances")
+  expect column(tab, "Balances", 2)[0] == "1,000.00" and column(tab, "Balances", 3)[1] == "6,400.00"
+  expect tab.texts(css(".highlights dd"))[3] == "1,000.00" and tab.is_visible("Net income")
+}
+
+test "a rule that's held back doesn't give way to a range, and can be accepted in one press" {
+  tab = confirm_signs(paste("""
+    4100,Rent Income,-1200.00
+    1300,Employee Loans,2000.00
+    1010,Payroll checking,-50.00
+    7100,Interest income,-10.00
+    200,Sales,-740.00
+    """))
+  expect column(tab, "Accounts", 4)
+    == ["Waiting", "Waiting", "Bank overdraft Negative", "Other income", "Revenue"]
+  tab.click("Edit 4100 Rent Income")
+  expect tab.texts(css(".claims .badge")) == ["Rank 3 · Against its number", "Rank 4 · Outranked"]
+  tab.click("Cancel")
+
+  tab.click("Send 1300 Employee Loans to Long-term debt, as rule 19 would")
+  expect column(tab, "Accounts", 4)[..2] == ["Waiting", "Long-term debt"]
 }

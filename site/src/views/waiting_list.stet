@@ -1,8 +1,9 @@
 // The accounts that no one rule has settled, each with its ways out.
 import ../books/account { AccountId }
 import ../books/money { show_balance }
+import ../mapping/decision { Decision }
 import ../mapping/placement { Placement }
-import ../mapping/rules { Treatment }
+import ../mapping/rules { Rule, Treatment }
 import ../workspace
 import ./category_picker { CategoryPicker }
 
@@ -10,6 +11,14 @@ const questions_at_once = 4
 
 fn settle(id: AccountId, treatment: Treatment) {
   workspace.change(intake => intake.map_by_hand([id], treatment))
+}
+
+fn rules_on_offer(decision: Decision) -> List<Rule> {
+  match decision {
+    :held_back(rule, _) => [rule]
+    :tied(rivals) => rivals
+    :by_hand(_) | :by_rule(_) | :unclaimed => []
+  }
 }
 
 pub view WaitingList(waiting: [Placement]) {
@@ -40,18 +49,16 @@ view Question(placement: Placement) {
       <small class="muted">{placement.reason()}</small>
     </div>
     <div class="row">
-      if placement.decision is :tied(rivals) {
-        for rule in rivals {
-          destination = rule.treatment.split_for(account.balance).describe()
-          <button
-            class="rival"
-            aria-label="Send {title} to {destination}, as rule {rule.id} would"
-            on.click={settle(account.id, rule.treatment)}
-          >
-            <span>{destination}</span>
-            <small class="muted">{rule.cite(account.id)}</small>
-          </button>
-        }
+      for rule in rules_on_offer(placement.decision) {
+        destination = rule.treatment.split_for(account.balance).describe()
+        <button
+          class="rival"
+          aria-label="Send {title} to {destination}, as rule {rule.id} would"
+          on.click={settle(account.id, rule.treatment)}
+        >
+          <span>{destination}</span>
+          <small class="muted">{rule.cite(account.id)}</small>
+        </button>
       }
       <CategoryPicker
         label="Category for {title}"
