@@ -42,7 +42,8 @@ fn guessed_layout(text: Str) -> Layout {
 }
 
 // `convention` is none until it's confirmed, and again whenever the source changes. `picked` is one
-// that the accountant prefers to the page's guess.
+// that the accountant prefers to the page's guess. `checks_numbers` is off for a client whose
+// account numbers don't suggest the usual sections.
 pub data Intake {
   book: RuleBook,
   client: Text = "",
@@ -51,6 +52,7 @@ pub data Intake {
   convention: Convention? = none,
   sides: Map<AccountId, Side> = Map(),
   by_hand: Map<AccountId, Treatment> = Map(),
+  checks_numbers: Bool = true,
 }
 
 pub Intake is Json

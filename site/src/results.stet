@@ -36,7 +36,8 @@ pub live client_totals = Totals.of(@accounts.map(account => account.balance))
 
 pub live rules = workspace.current.book.rules
 pub live by_hand = workspace.current.by_hand
-pub live placements = place_all(@accounts, @rules, @by_hand)
+pub live checks_numbers = workspace.current.checks_numbers
+pub live placements = place_all(@accounts, @rules, @by_hand, checks_numbers: @checks_numbers)
 pub live waiting = @placements.filter(placement => placement.is_waiting())
 
 live origin = Origin {

@@ -58,26 +58,37 @@ spec fn contradicts(number: Str, section: Section) -> Bool {
   }
 }
 
+spec fn is_against_number(rule: Rule, number: Str) -> Bool {
+  rule.pattern is :keywords(_)
+    and 2 <= rule.rank <= 5
+    and contradicts(number, rule.treatment.split.shares[0].category.section)
+}
+
 pub fn place_all(
   accounts: [Account],
   rules: [Rule],
   by_hand: Map<AccountId, Treatment>,
+  checks_numbers: Bool = true,
 ) -> List<Placement> {
   claim result.size == accounts.size
   claim every i in 0..accounts.size {
     result[i].account == accounts[i]
       and result[i].decision
-        == decide(Subject.of(accounts[i].id), rules, by_hand.get(accounts[i].id))
+        == decide(Subject.of(accounts[i].id, checks_numbers: checks_numbers), rules, by_hand.get(accounts[i].id))
   }
 
-  // No keyword rule of rank 2 to 5 places an account against its number.
+  // While the check is on, no keyword rule of rank 2 to 5 places an account against its number.
+  // Nothing else is ever held back.
   claim every placement in result {
-    if placement.decision is :by_rule(rule) and rule.pattern is :keywords(_) and rule.rank >= 2 {
-      not contradicts(placement.account.id.number, rule.treatment.split.shares[0].category.section)
+    match placement.decision {
+      :by_rule(rule) => not (checks_numbers and is_against_number(rule, placement.account.id.number))
+      :held_back(rule, _) => checks_numbers and is_against_number(rule, placement.account.id.number)
+      else => true
     }
   }
 
   accounts.map(account => {
-    Placement(account, decide(Subject.of(account.id), rules, by_hand.get(account.id)))
+    subject = Subject.of(account.id, checks_numbers: checks_numbers)
+    Placement(account, decide(subject, rules, by_hand.get(account.id)))
   })
 }

@@ -48,10 +48,11 @@ pub Pattern is Json
 // What rules look at. It's worked out once for an account, and not again for each rule.
 pub data Subject { number: Int?, suggestion: Suggestion?, words: Words }
 
-pub fn Subject.of(id: AccountId) -> Subject {
+// With the check off, no number suggests anything.
+pub fn Subject.of(id: AccountId, checks_numbers: Bool = true) -> Subject {
   Subject {
     number: id.range_number(),
-    suggestion: suggested_by(id.number),
+    suggestion: if checks_numbers { suggested_by(id.number) } else { none },
     words: Words.of(id.name),
   }
 }

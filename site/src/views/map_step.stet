@@ -19,6 +19,7 @@ pub view MapStep() {
     <h1>"Map the accounts"</h1>
     <p>"The rule with the strongest rank places each account, unless you place it by hand."</p>
   </hgroup>
+  <NumberCheck/>
   if not results.waiting.is_empty() { <WaitingList waiting={results.waiting}/> }
   <AccountsAndRules/>
   <FooterBar>
@@ -36,6 +37,26 @@ pub view MapStep() {
       </button>
     </div>
   </FooterBar>
+}
+
+fn set_number_check(is_on: Bool) { workspace.change(intake => intake.checks_numbers = is_on) }
+
+view NumberCheck() {
+  <div>
+    <label>
+      <input
+        type="checkbox"
+        role="switch"
+        checked={results.checks_numbers}
+        on.change={set_number_check(checked)}
+      />
+      "Check keywords against account numbers"
+    </label>
+    <small class="muted">
+      "1000s are assets, 2000s liabilities, 3000s equity, 4000s income, 5000s and 6000s expenses, "
+      "and 7000s to 9000s income or expenses. Turn this off if the client numbers them another way."
+    </small>
+  </div>
 }
 
 table Listing | label: Str {

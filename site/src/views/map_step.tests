@@ -120,3 +120,37 @@ test "a rule that's held back doesn't give way to a range, and can be accepted i
   tab.click("Send 1300 Employee Loans to Long-term debt, as rule 19 would")
   expect column(tab, "Accounts", 4)[..2] == ["Waiting", "Long-term debt"]
 }
+
+const number_check = "Check keywords against account numbers"
+
+test "the check can be turned off and undone, and a rule of rank 1 gets past it" {
+  set_time_limit(120s)
+  tab = confirm_signs(paste(everyday_expenses))
+  tab.click(number_check)
+  expect tab.count(css(".attention")) == 0
+  tab.click("See the balances")
+  expect column(tab, "Balances", 2)[0] == "1,500.00"
+  tab.click("Undo")
+  expect tab.is_checked(number_check) and tab.is_visible("3 accounts wait for your decision")
+
+  tab.click("Add a rule")
+  tab.type("Keywords", "equipment rental")
+  pick_category(tab, "Category 1", "property")
+  tab.click("Save rule")
+  expect column(tab, "Accounts", 4)[2..] == ["Waiting", "Waiting", "Property and equipment"]
+}
+
+test "the check stays off through a reload, and is on again for a new client" {
+  set_time_limit(120s)
+  tab = confirm_signs(paste(everyday_expenses))
+  tab.click(number_check)
+  tab.reload()
+  expect not tab.is_checked(number_check) and tab.is_enabled("Export")
+
+  tab.click("More for the rules")
+  tab.click("Start new clients with these rules")
+  tab.click("New client")
+  tab.click("Clear and start")
+  tab.paste("Trial balance", everyday_expenses)
+  expect confirm_signs(tab).is_checked(number_check) and tab.is_disabled("Export")
+}
