@@ -93,18 +93,18 @@ view PatternFields(edit draft: RuleDraft) {
   }
 }
 
-// How a rule of this rank would fare against the others for one account.
-fn prospect(placement: Placement, rank: Int, others: [Rule]) -> Str {
+// How this rule would fare against the others for one account.
+fn prospect(placement: Placement, draft: RuleDraft, others: [Rule]) -> Str {
   if placement.decision is :by_hand(_) { return "Stays as mapped by hand" }
-  ranks = claimants(others, Subject.of(placement.account.id)).map(rule => rule.rank)
-  strongest = ranks.min() else return "Decides"
-  if rank < strongest {
-    "Decides"
-  } else if rank == strongest {
-    "Tied, so it will wait"
-  } else {
-    "Outranked"
+  subject = Subject.of(placement.account.id, checks_numbers: results.checks_numbers)
+  if claimants(others, subject).map(rule => rule.rank).min() is some(strongest) {
+    if draft.rank == strongest { return "Tied, so it will wait" }
+    if draft.rank > strongest { return "Outranked" }
   }
+
+  suggestion = subject.suggestion else return "Decides"
+  is_held_back = draft.finish(0).goes_against(suggestion) catch _ { false }
+  if is_held_back { "Against its number, so it will wait" } else { "Decides" }
 }
 
 fn claimed_by(draft: RuleDraft) -> List<Placement> {
@@ -124,7 +124,7 @@ view Preview(draft: RuleDraft, id: Int?) {
     for placement in claimed[..min(claimed.size, accounts_to_preview)] key placement.account.line {
       <li>
         <span>{placement.account.id.title()}</span>
-        <span class="badge">{prospect(placement, draft.rank, others)}</span>
+        <span class="badge">{prospect(placement, draft, others)}</span>
       </li>
     }
     if claimed.size > accounts_to_preview {

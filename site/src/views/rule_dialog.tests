@@ -63,3 +63,20 @@ test "a rule that makes no sense says why, and can't be saved" {
   tab.type("To number", "6100")
   expect tab.is_visible("The range ends before it starts.") and tab.is_disabled("Save rule")
 }
+
+test "the preview says when a number would hold the rule back" {
+  is_checking = each(true, false)
+  tab = confirm_signs(paste("6200,Flowers,30\n1200,Flower stock,-30"))
+  if not is_checking { tab.click("Check keywords against account numbers") }
+  tab.click("Add a rule")
+  tab.type("Keywords", "flower")
+  pick_category(tab, "Category 1", "inventory")
+  expect tab.texts(css(".summary .badge")) == ["Decides", "Decides"]
+  tab.type("Rule's rank", "Rank 2")
+  expect tab.texts(css(".summary .badge"))
+    == [if is_checking { "Against its number, so it will wait" } else { "Decides" }, "Decides"]
+
+  tab.click("Save rule")
+  expect column(tab, "Accounts", 4)
+    == [if is_checking { "Waiting" } else { "Inventory" }, "Inventory"]
+}
