@@ -153,3 +153,8 @@ test "any column's name can have a year, and may come first" {
   expect sheet_of(text).lines.map(line => describe(line.reading))
     == ["Heading, or no balance", "Account", "Account"]
 }
+
+test "beside the heading of the names, a side with any short date is a heading" {
+  sheet = sheet_of("{each("Account,Debit 2026", "Account name,Dr 26,Cr 26")}\nCash,5\nSales,-5")
+  expect sheet.entries().map(entry => entry.line) == [2, 3]
+}
