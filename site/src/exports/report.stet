@@ -24,7 +24,8 @@ pub type Report {
 // There's no report while the choice of columns or any account waits.
 pub fn Report.of(origin: Origin, placements: [Placement]) -> Report? {
   claim (result is none)
-    == (origin.choice is :open or placements.any(it => it.decision is :held_back(_, _) | :tied(_) | :unclaimed))
+    == (origin.choice is :open
+      or placements.any(it => it.decision is :held_back(_, _) | :tied(_) | :unclaimed))
   claim if result is some(report) {
     report.totals.debits - report.totals.credits == placements.sum(it => it.account.balance)
   }

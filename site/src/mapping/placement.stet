@@ -73,15 +73,19 @@ pub fn place_all(
   claim result.size == accounts.size
   claim every i in 0..accounts.size {
     result[i].account == accounts[i]
-      and result[i].decision
-        == decide(Subject.of(accounts[i].id, checks_numbers: checks_numbers), rules, by_hand.get(accounts[i].id))
+      and result[i].decision == decide(
+        Subject.of(accounts[i].id, checks_numbers: checks_numbers),
+        rules,
+        by_hand.get(accounts[i].id),
+      )
   }
 
   // While the check is on, no keyword rule of rank 2 to 5 places an account against its number.
   // Nothing else is ever held back.
   claim every placement in result {
     match placement.decision {
-      :by_rule(rule) => not (checks_numbers and is_against_number(rule, placement.account.id.number))
+      :by_rule(rule) =>
+        not (checks_numbers and is_against_number(rule, placement.account.id.number))
       :held_back(rule, _) => checks_numbers and is_against_number(rule, placement.account.id.number)
       else => true
     }

@@ -1,5 +1,6 @@
 // A sheet can't always say which of its columns hold the balances, so the accountant is asked.
 import json { Json }
+import ./header { is_year }
 import ./layout { Balances, Layout }
 import ./sheet { Sheet }
 import ./survey { ColumnId, SurveyedColumn }
@@ -50,12 +51,15 @@ pub fn Choice.of(sheet: Sheet, layout: Layout, answer: read Answer?) -> Choice {
   }
 }
 
-// Two columns could as well be two years, unless they're headed by their sides or take turns.
+// Two columns that aren't headed by their sides have to take turns, and not be headed by years.
 fn may_be_two_balances(sheet: Sheet, layout: Layout) -> Bool {
-  sheet.survey.any(column => layout.role(column.id.index).is_amount and column.id.side() is none)
-    and sheet.lines.any(line => {
-      line.reading is :account(entry) and entry.stated.amount != 0 and entry.stated.credit != 0
-    })
+  unsided = sheet.survey.filter(column => {
+    layout.role(column.id.index) is :debit | :credit and column.id.side() is none
+  })
+
+  if unsided.is_empty() { return false }
+  unsided.any(column => column.id.headings.last() is some(heading) and is_year(heading))
+    or sheet.entries().any(entry => entry.stated.amount != 0 and entry.stated.credit != 0)
 }
 
 // Names them by position and heading, as in "column 5, End Balance".

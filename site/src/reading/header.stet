@@ -35,11 +35,19 @@ pub fn side_named(heading: Str) -> Side? {
   }
 }
 
-// "Debit 2026" reads as an amount too, so it only passes for a heading if both sides are named.
+// "Debit 2026" reads as an amount too. So it only passes for a heading beside one such as
+// "Account", or else with a full year and where both sides are named.
 pub fn could_be_headings(row: Row) -> Bool {
   amounts = row.cells.filter(cell => is_amount(cell) and not is_year(cell))
+  if amounts.is_empty() { return true }
+  if not amounts.all(cell => numbered_side(cell) is not none) { return false }
+  if row.cells.any(cell => heads_the_names(cell)) { return true }
   amounts.all(cell => dated_side(cell) is not none)
-    and (amounts.is_empty() or Set.of(row.cells.filter_map(cell => side_named(cell))).size == 2)
+    and Set.of(row.cells.filter_map(cell => side_named(cell))).size == 2
+}
+
+fn heads_the_names(cell: Str) -> Bool {
+  is_column_name(cell) and Words.of(cell).mention_any(["account", "name", "description"])
 }
 
 fn is_header(row: Row) -> Bool {
@@ -67,8 +75,13 @@ fn has_dated_names(row: Row) -> Bool {
   })
 }
 
-// The side and the year in a heading such as "Debit 2026".
-fn dated_side(cell: Str) -> (Side, Int)? {
+// The side and the number in a heading such as "Debit 26".
+fn numbered_side(cell: Str) -> (Side, Int)? {
   [number] = plain_words(cell).words().list().filter_map(word => word.to_int()) else return none
-  if is_year("{number}") { (try side_named(cell), number) } else { none }
+  (try side_named(cell), number)
+}
+
+fn dated_side(cell: Str) -> (Side, Int)? {
+  (side, number) = try numbered_side(cell)
+  if is_year("{number}") { (side, number) } else { none }
 }

@@ -26,7 +26,8 @@ pub view ColumnQuestion() {
   </section>
 }
 
-// The page's own guess isn't ticked, since it would be accepted unread.
+// Only a layout that was set by hand is ticked to begin with, since a guess would be accepted
+// unread.
 fn set_by_hand() -> Balances? { results.source.chosen_layout?.balances() }
 
 view Ballot(offered: [SurveyedColumn]) {
