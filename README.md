@@ -58,7 +58,7 @@ These are **proved** for any accounts and rules, whenever the calculation finish
 - **While the check is on, no keyword rule of rank 2 to 5 places an account against its number.** No other rule is held back, and none is while the check is off.
 - **An imbalance is never hidden.** The report's debits and credits differ by exactly what the client's accounts do, and every step of a trail is a portion of one of those accounts.
 
-It's also proved that **the page doesn't pass over a column of amounts for another without an answer.** An answer only counts if it was given for the sheet's present columns and headings, and names the columns that are read. Finding the columns of amounts, their headings and the account numbers is only tested, and so is telling one pair from two years.
+It's also proved that **the page doesn't pass over a column of amounts for another without an answer.** An answer only counts if it was given for the sheet's present columns and headings, and the page is set to read the columns that it chose. Finding the columns of amounts, their headings and the account numbers is only tested, and so is telling one pair from two years.
 
 These are **only tested**: reading the pasted text, detecting and applying the signs, the forms, saving and undo, what the screen and the picture show, and what the exported files say. The layout and the signs are guesses that an odd sheet can fool, which is why the page shows them for checking. For one, a subtotal that isn't called a total is counted until you leave it out.
 
