@@ -229,3 +229,7 @@ test "two columns that take turns, or are headed by their sides, are one pair" {
   )
   expect choice_of(pasted(text)) == :needless
 }
+
+test "account numbers aren't taken for the balances when those have fractions of a cent" {
+  expect choice_of(pasted("1000,Bank,5.0001\n4000,Sales,-5.0001")) == :open
+}

@@ -43,7 +43,7 @@ pub live waiting = @placements.filter(placement => placement.is_waiting())
 live origin = Origin {
   client: workspace.current.client,
   choice: @choice,
-  convention: @convention,
+  convention: workspace.current.convention,
   lines: @sheet.lines,
 }
 

@@ -26,6 +26,9 @@ pub live furthest: Step = if results.obstacle is not none {
   :export
 }
 
+// The last step opens just when there's a report to show on it.
+tested claim (@furthest == :export) == (results.finished is not none)
+
 pub live step = if is_open(@wanted.value) { @wanted.value } else { @furthest }
 
 pub fn is_open(target: Step) -> Bool { Int(target) <= Int(@furthest) }

@@ -18,6 +18,14 @@ pub fn Side.balance(self, amount: Money) -> Money {
 
 // What a balance puts in this side's column, or none if it belongs in the other. Zero is a debit.
 pub fn Side.part_of(self, balance: Money) -> Money? {
+  claim if self == :debit {
+    (result is none) == (balance < 0)
+  } else {
+    (result is none) == (balance >= 0)
+  }
+
+  claim if result is some(amount) { amount.units == balance.units.abs() }
+
   if side_of(balance) == self { balance.abs() } else { none }
 }
 
@@ -35,8 +43,13 @@ pub fn show_balance(balance: Money) -> Text {
 // The foot of a trial balance.
 pub data Totals { debits: Money, credits: Money }
 
+pub spec fn are_totals_of(totals: Totals, balances: [Money]) -> Bool {
+  totals.debits.units == balances.sum(balance => max(balance.units, 0))
+    and totals.credits.units == balances.sum(balance => max(-balance.units, 0))
+}
+
 pub fn Totals.of(balances: [Money]) -> Totals {
-  claim result.debits == balances.filter(balance => balance >= 0).sum(balance => balance)
+  claim are_totals_of(result, balances)
   claim result.debits >= 0 and result.credits >= 0
   claim result.debits - result.credits == balances.sum(balance => balance)
 
@@ -53,6 +66,8 @@ pub fn Totals.difference(self) -> Money { @debits - @credits }
 pub fn Totals.is_balanced(self) -> Bool { @debits == @credits }
 
 pub fn Totals.verdict(self) -> Text {
+  claim result.starts_with(if @debits == @credits { "In balance" } else { "Out of balance" })
+
   gap = show(@difference().abs())
   if @debits > @credits { return "Out of balance: debits exceed credits by {gap}" }
   if @credits > @debits { return "Out of balance: credits exceed debits by {gap}" }

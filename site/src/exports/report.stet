@@ -1,14 +1,22 @@
 // A finished intake. Every export is written from one of these.
 import ../books/account { plain_words }
-import ../books/money { Totals, show }
+import ../books/money { Totals, are_totals_of, show }
 import ../mapping/placement { Placement }
-import ../mapping/statement { Posting, Statement }
+import ../mapping/statement { Posting, Statement, are_figures_of }
 import ../reading/choice { Choice, name_columns }
 import ../reading/sheet { Line }
 import ../reading/signs { Convention }
 
-// Where the figures came from.
-pub data Origin { client: Text, choice: Choice, convention: Convention, lines: List<Line> }
+// Where the figures came from. `convention` is none until the accountant has confirmed the signs.
+pub data Origin { client: Text, choice: Choice, convention: Convention?, lines: List<Line> }
+
+// The sheet has an account, and the accountant has answered every question about how to read it.
+spec fn is_settled(origin: Origin) -> Bool {
+  origin.choice is not :open
+    and origin.convention is not none
+    and (every line in origin.lines { line.reading is not :doubtful(_) })
+    and (any line in origin.lines { line.reading is :account(_) })
+}
 
 pub type Report {
   pub readonly origin: Origin,
@@ -16,27 +24,37 @@ pub type Report {
   pub readonly totals: Totals,
   pub readonly client_totals: Totals,
 }
+  claim are_totals_of(@totals, @statement.figures.map(figure => figure.balance))
   // An imbalance is carried through to the cent, and none is made where the client had none.
   claim @totals.debits - @totals.credits == @client_totals.debits - @client_totals.credits
-  // No figure leaves while the accountant has yet to say which columns hold the balances.
-  claim @origin.choice is not :open
+  // No figure leaves while the columns, the signs, a line or an account waits for the accountant.
+  claim is_settled(@origin) and @statement.waiting.is_empty()
 
-// There's no report while the choice of columns or any account waits.
 pub fn Report.of(origin: Origin, placements: [Placement]) -> Report? {
   claim (result is none)
-    == (origin.choice is :open
+    == (not is_settled(origin)
       or placements.any(it => it.decision is :held_back(_, _) | :tied(_) | :unclaimed))
   claim if result is some(report) {
-    report.totals.debits - report.totals.credits == placements.sum(it => it.account.balance)
+    identical(report.origin, origin)
+      and are_figures_of(report.statement.figures, placements)
+      and are_totals_of(report.client_totals, placements.map(it => it.account.balance))
+      and report.totals.debits - report.totals.credits == placements.sum(it => it.account.balance)
   }
 
-  if origin.choice is :open { return none }
+  if origin.choice is :open or origin.convention is none { return none }
+  if origin.lines.any(line => line.reading is :doubtful(_)) { return none }
+  if not origin.lines.any(line => line.reading is :account(_)) { return none }
+
   statement = Statement.of(placements)
   if not statement.waiting.is_empty() { return none }
 
   totals = statement.totals()
   client_totals = Totals.of(placements.map(it => it.account.balance))
   Report { origin, statement, totals, client_totals }
+}
+
+pub fn Report.convention(self) -> Convention {
+  @origin.convention else panic("a report's signs are confirmed")
 }
 
 pub fn Report.file_name(self, ending: Str) -> Text {
@@ -51,6 +69,8 @@ pub fn Report.quote(self, posting: Posting) -> Str {
 
 // What a reader of the figures has to be told, starting with whether they balance.
 pub fn Report.remarks(self) -> List<Text> {
+  claim result.first() == @totals.verdict()
+
   var remarks: List<Text> = [@totals.verdict()]
   if @origin.choice is :made(used) {
     remarks.push("The balances were read from {name_columns(used)}")

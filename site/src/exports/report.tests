@@ -7,19 +7,18 @@ import ./spreadsheets
 import ./workpaper { workpaper }
 
 // This uses the bakery's rules, which split the numbers from 6100 to 6199 by 70 to 30.
-fn report_for(text: Str) -> Report? {
+fn report_for(
+  text: Str,
+  choice: Choice = :needless,
+  confirmed: Convention? = :negative_credits,
+) -> Report? {
   var source = Source { text }
   source.verdicts[LineId { text: "9,Memo,?" }] = :leave_out
   sheet = source.sheet(source.layout())
   accounts = Convention.negative_credits.accounts(sheet.entries(), Map())
   placements = place_all(accounts, Sample.bakery.intake().book.rules, Map())
   Report.of(
-    Origin {
-      client: "Tom & Zoë / Co.",
-      choice: :needless,
-      convention: :negative_credits,
-      lines: sheet.lines,
-    },
+    Origin { client: "Tom & Zoë / Co.", choice, convention: confirmed, lines: sheet.lines },
     placements,
   )
 }
@@ -31,6 +30,18 @@ fn uneven_report() -> Report {
 
 expect report_for("1000,Bank,5\n9000,Mystery,-5") is none
 expect uneven_report().file_name("trail.csv") == "tom-zoe-co-trail.csv"
+
+test "there's no report while the columns, the signs or a line is in question" {
+  even = "1000,Bank,5\n4000,Sales,-5"
+  expect report_for(even) is not none
+  expect report_for(even, choice: :open) is none
+  expect report_for(even, confirmed: none) is none
+  expect report_for("{even}\n6100,Rent,#REF!") is none
+}
+
+test "a sheet with no accounts isn't reported as in balance" {
+  expect report_for(each("", "Hello", "9,Memo,?", "Name,Debit,Credit\nBank,?,\nSales,,?")) is none
+}
 
 test "the balances report an imbalance of a cent, and have no entry for it" {
   expect spreadsheets.balances(uneven_report()).lines() == [

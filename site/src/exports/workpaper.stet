@@ -22,7 +22,7 @@ pub fn workpaper(report: Report) -> Html {
     <h1>{title}</h1>
     <div class="{tone}">{report.remarks().map(remark => paragraph(remark))}</div>
     <p>The client's debits come to {show(report.client_totals.debits)},
-    and the credits to {show(report.client_totals.credits)}. {origin.convention.label}.</p>
+    and the credits to {show(report.client_totals.credits)}. {report.convention().label}.</p>
     <h2>Standardized trial balance</h2>
     {balances(report)}
     <h2>Trail</h2>

@@ -25,7 +25,11 @@ pub fn Placement.new(account: Account, decision: Decision) -> Placement {
   Placement { account, decision, portions }
 }
 
-pub fn Placement.is_waiting(self) -> Bool { @portions.is_empty() }
+pub fn Placement.is_waiting(self) -> Bool {
+  claim result == (@decision is not :by_hand(_) | :by_rule(_))
+
+  @portions.is_empty()
+}
 
 // Whether the account changed category because its balance is negative.
 pub fn Placement.was_moved(self) -> Bool {

@@ -32,25 +32,42 @@ pub fn Figure.cite_lines(self) -> Text {
 
 pub type Statement { pub readonly figures: List<Figure>, pub readonly waiting: List<Placement> }
 
-// There's a figure for each category that anything lands in, in the chart's order.
+// These are the figures of just these placements, and each has its whole trail.
+pub spec fn are_figures_of(figures: [Figure], placements: [Placement]) -> Bool {
+  // No category has two figures, and they're in the chart's order.
+  is_charted = every i in 1..figures.size {
+    Int(figures[i - 1].category) < Int(figures[i].category)
+  }
+
+  // Each figure is all that was placed in its category, and nothing else.
+  is_exact = every figure in figures {
+    figure.balance.units == placements.sum(it => cents_placed(it, figure.category))
+  }
+
+  // No entry is invented: each figure has a trail, and all that's in it is one of the portions.
+  is_genuine = every figure in figures {
+    not figure.trail.is_empty() and every posting in figure.trail {
+      placements.has(posting.source) and posting.source.portions.has(posting.portion)
+    }
+  }
+
+  // No portion is left out, even if others cancel it.
+  is_complete = every source in placements {
+    every portion in source.portions {
+      any figure in figures { figure.trail.has(Posting { source, portion }) }
+    }
+  }
+
+  is_charted and is_exact and is_genuine and is_complete
+}
+
 pub fn Statement.of(placements: [Placement]) -> Statement {
+  claim are_figures_of(result.figures, placements)
   claim result.waiting == placements.filter(placement => placement.is_waiting())
 
   // The figures and the accounts that wait are out of balance by just as much as the client is.
   claim result.figures.sum(figure => figure.balance) + result.waiting.sum(it => it.account.balance)
     == placements.sum(it => it.account.balance)
-
-  // Each figure is all that was placed in its category, and nothing else.
-  claim every figure in result.figures {
-    figure.balance.units == placements.sum(it => cents_placed(it, figure.category))
-  }
-
-  // No entry is invented: all that's in a trail is a portion of one of the client's accounts.
-  claim every figure in result.figures {
-    every posting in figure.trail {
-      placements.has(posting.source) and posting.source.portions.has(posting.portion)
-    }
-  }
 
   Statement {
     figures: gather(postings_of(placements)),
@@ -86,6 +103,10 @@ fn postings_of(placements: [Placement]) -> List<Posting> {
     placements.has(posting.source) and posting.source.portions.has(posting.portion)
   }
 
+  claim every source in placements {
+    every portion in source.portions { result.has(Posting { source, portion }) }
+  }
+
   var postings = List<Posting>()
   for done, source in placements {
     invariant cents_in(postings)
@@ -101,6 +122,7 @@ fn gather(postings: [Posting]) -> List<Figure> {
   claim result.sum(figure => figure.balance.units) == cents_in(postings)
   claim every figure in result {
     figure.trail == postings.filter(posting => posting.portion.category == figure.category)
+      and not figure.trail.is_empty()
       and figure.balance.units == cents_posted(postings, figure.category)
   }
 
