@@ -1,7 +1,7 @@
 // The ways that clients write credits, and which of them a sheet most likely uses.
 import json { Json }
 import ../books/account { Account, AccountId }
-import ../books/money { Money, Side, Totals, side_of }
+import ../books/money { Money, Side, Totals, are_totals_of, side_of }
 import ./entry { Entry }
 import ./usual_side { contra_side, usual_side }
 
@@ -31,6 +31,20 @@ pub table explain(convention: Convention) -> Str {
 
 pub fn Convention.uses_two_columns(self) -> Bool { self is :columns | :negative_column }
 
+// Whether a lone amount is a credit, as `explain` tells the accountant.
+spec fn is_credit(convention: Convention, entry: Entry, chosen: Side?) -> Bool {
+  has_minus = entry.stated.amount < 0
+  if entry.stated.mark is some(mark) {
+    return (mark == :credit) != (has_minus and convention == :reversible_marks)
+  }
+
+  if convention is :marked_debits | :negative_debits { return not has_minus }
+  if convention != :natural { return has_minus }
+  if chosen is some(side) { return side == :credit }
+  if contra_side(entry.id) is some(side) { return side == :credit }
+  (usual_side(entry.id, entry.kind) == :credit) != has_minus
+}
+
 // `chosen` is a side that the accountant picked, which only counts where the sheet doesn't say.
 pub fn Convention.balance(self, entry: Entry, chosen: Side?) -> Money {
   // A convention decides a lone amount's side, and never its size.
@@ -39,6 +53,24 @@ pub fn Convention.balance(self, entry: Entry, chosen: Side?) -> Money {
     or result == -entry.stated.amount
   claim if @uses_two_columns() and entry.stated.amount == 0 {
     result == entry.stated.credit or result == -entry.stated.credit
+  }
+
+  claim if not @uses_two_columns() and entry.stated.amount != 0 {
+    (result < 0) == is_credit(self, entry, chosen)
+  }
+
+  // The debit column always adds to the debits, and both columns count.
+  claim if self == :columns {
+    result.units == entry.stated.amount.units - entry.stated.credit.units
+  }
+
+  claim if self == :negative_column {
+    result.units == entry.stated.amount.units + entry.stated.credit.units
+  }
+
+  // Whatever is confirmed or picked, a plain "50 Cr" is never a debit, nor "50 Dr" a credit.
+  claim if not @uses_two_columns() and entry.stated.amount > 0 and entry.stated.mark is some(mark) {
+    (result < 0) == (mark == :credit)
   }
 
   amount = entry.stated.amount
@@ -62,7 +94,9 @@ fn natural_side(entry: Entry) -> Side {
 pub fn Convention.accounts(self, entries: [Entry], sides: Map<AccountId, Side>) -> List<Account> {
   claim result.size == entries.size
   claim every i in 0..entries.size {
-    result[i].id == entries[i].id and result[i].line == entries[i].line
+    result[i].id == entries[i].id
+      and result[i].line == entries[i].line
+      and result[i].balance == @balance(entries[i], sides.get(entries[i].id))
   }
 
   entries.map(entry => Account {
@@ -82,6 +116,15 @@ pub fn try_conventions(
   has_two_columns: Bool,
   sides: Map<AccountId, Side>,
 ) -> List<Trial> {
+  // There's always one to confirm, and none that would ignore a column of credits.
+  claim not result.is_empty()
+  claim every trial in result { trial.convention.uses_two_columns() == has_two_columns }
+
+  // Each is shown with the totals that it really gives.
+  claim every trial in result {
+    are_totals_of(trial.totals, trial.convention.accounts(entries, sides).map(it => it.balance))
+  }
+
   usual_sides = entries.map(entry => usual_side(entry.id, entry.kind))
 
   var trials = List<Trial>()

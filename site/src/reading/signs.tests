@@ -56,3 +56,23 @@ test "a side that the accountant picks replaces a guess, and not what the client
   expect Convention.natural.balance(tips, :credit) == -5
   expect Convention.negative_credits.balance(tips, :credit) == 5
 }
+
+test "each convention gives a plain, a negative and a marked amount the side that it says" {
+  written: List<(Money, Side?)> = [(5, none), (-5, none), (5, :credit), (-5, :credit), (-5, :debit)]
+  sides = Convention.all.filter(it => not it.uses_two_columns()).map(convention => {
+    balances = written.map(((amount, mark)) => {
+      convention.balance(entry("4000", "Sales", amount, mark: mark), none)
+    })
+
+    "{convention.name}: {balances.map(balance => side_of(balance).mark).join(" ")}"
+  })
+
+  expect sides == [
+    "marked_credits: Dr Cr Cr Cr Dr",
+    "marked_debits: Cr Dr Cr Cr Dr",
+    "reversible_marks: Dr Cr Cr Dr Cr",
+    "negative_credits: Dr Cr Cr Cr Dr",
+    "negative_debits: Cr Dr Cr Cr Dr",
+    "natural: Cr Dr Cr Cr Dr",
+  ]
+}
