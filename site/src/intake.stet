@@ -44,18 +44,29 @@ fn guessed_layout(text: Str) -> Layout {
 // `convention` is none until it's confirmed, and again whenever the source changes. `picked` is one
 // that the accountant prefers to the page's guess. `checks_numbers` is off for a client whose
 // account numbers don't suggest the usual sections.
-pub data Intake {
-  book: RuleBook,
-  client: Text = "",
-  source: Source = Source {},
-  picked: Convention? = none,
-  convention: Convention? = none,
-  sides: Map<AccountId, Side> = Map(),
-  by_hand: Map<AccountId, Treatment> = Map(),
-  checks_numbers: Bool = true,
+pub type Intake {
+  pub book: RuleBook,
+  pub client: Text = "",
+  pub readonly source: Source = Source {},
+  pub readonly picked: Convention? = none,
+  pub readonly convention: Convention? = none,
+  pub readonly sides: Map<AccountId, Side> = Map(),
+  pub by_hand: Map<AccountId, Treatment> = Map(),
+  pub checks_numbers: Bool = true,
 }
+  // Any change to the sheet, or to how it's read, means confirming the signs again.
+  claim every method except [confirm] {
+    @convention is none
+      or (@source, @picked, @convention, @sides) == old (@source, @picked, @convention, @sides)
+  }
 
 pub Intake is Json
+
+pub fn Intake.new(take book: RuleBook, client: Str = "", text: Str = "") -> Intake {
+  claim result.convention is none and result.checks_numbers and result.by_hand.is_empty()
+
+  Intake { book, client, source: Source { text } }
+}
 
 // A layout that was chosen by hand outlasts a correction, but not a sheet of another shape.
 pub fn Intake.set_text(edit self, text: Str) {
@@ -117,9 +128,26 @@ pub fn Intake.set_side(edit self, id: AccountId, side: Side) {
   @pick(:natural)
 }
 
+pub fn Intake.confirm(edit self, convention: Convention) {
+  claim identical(self, Intake { ..old self, convention })
+
+  @convention = convention
+}
+
+// A confirmation only counts if it could apply to the sheet, as one of `trials`. One that an
+// earlier version of the page saved may be for other columns than this version finds.
+pub fn Intake.confirmed_among(self, trials: [Trial]) -> Convention? {
+  claim result == if trials.any(it => it.convention == @convention) { @convention } else { none }
+
+  trials.first_where(trial => trial.convention == @convention)?.convention
+}
+
 // The convention to read the sheet by. `trials` has those that could apply, the likeliest first.
 pub fn Intake.convention_among(self, trials: [Trial]) -> Convention {
-  if @convention is some(confirmed) { return confirmed }
+  claim trials.any(trial => trial.convention == result)
+  claim if @confirmed_among(trials) is some(confirmed) { result == confirmed }
+
+  if @confirmed_among(trials) is some(confirmed) { return confirmed }
   trials.first_where(trial => trial.convention == @picked)?.convention else trials[0].convention
 }
 

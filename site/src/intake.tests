@@ -1,6 +1,7 @@
 import ./books/money { Money, side_of }
 import ./reading/choice { Choice }
 import ./reading/entry { Stated }
+import ./reading/signs { try_conventions }
 
 fn confirmed() -> Intake {
   var intake = Intake { book: RuleBook {} }
@@ -11,7 +12,7 @@ fn confirmed() -> Intake {
     roles: [:name, :ignored, :balance],
   })
 
-  intake.convention = :negative_credits
+  intake.confirm(:negative_credits)
   intake
 }
 
@@ -47,6 +48,14 @@ test "whatever could change a balance takes back the confirmation" {
   }
 
   expect intake.convention is none
+}
+
+test "a saved confirmation of one column doesn't count for a sheet that's now read as two" {
+  saved = Intake { ..pasted("Name,Debit,Credit\nCash,5,\nSales,,5"), convention: :negative_credits }
+  entries = saved.source.sheet(saved.source.layout()).entries()
+  trials = try_conventions(entries, true, Map())
+  expect saved.confirmed_among(trials) is none
+  expect saved.convention_among(trials).accounts(entries, Map()).map(it => it.balance) == [5, -5]
 }
 
 fn pasted(text: Str) -> Intake { Intake { book: RuleBook {}, source: Source { text } } }

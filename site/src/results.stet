@@ -30,6 +30,7 @@ pub live obstacle: Text? = if @choice == :open {
 
 live sides = workspace.current.sides
 pub live trials = try_conventions(@entries, @layout.has_two_columns(), @sides)
+pub live confirmed = workspace.current.confirmed_among(@trials)
 pub live convention = workspace.current.convention_among(@trials)
 pub live accounts = @convention.accounts(@entries, @sides)
 pub live client_totals = Totals.of(@accounts.map(account => account.balance))
@@ -43,7 +44,7 @@ pub live waiting = @placements.filter(placement => placement.is_waiting())
 live origin = Origin {
   client: workspace.current.client,
   choice: @choice,
-  convention: workspace.current.convention,
+  convention: @confirmed,
   lines: @sheet.lines,
 }
 

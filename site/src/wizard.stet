@@ -2,7 +2,6 @@
 import json { Json }
 import storage
 import ./results
-import ./workspace
 
 pub table Step | label: Str {
   paste        | "Paste"
@@ -18,7 +17,7 @@ live wanted = storage.slot("step", Step.paste, area: :session)
 
 pub live furthest: Step = if results.obstacle is not none {
   :paste
-} else if workspace.current.convention is none {
+} else if results.confirmed is none {
   :signs
 } else if not results.waiting.is_empty() {
   :map

@@ -20,7 +20,7 @@ const undo_steps = 100
 // Undoing across another tab's change would erase that change.
 live saved = storage.slot(
   "workspace",
-  Workspace { intake: Intake { book: RuleBook.standard() } },
+  Workspace { intake: Intake(RuleBook.standard()) },
   on.outside_change: forget_history(),
 )
 
@@ -37,9 +37,7 @@ pub fn change(make_change: pure fn(edit Intake), typed_in: Field? = none) {
 }
 
 pub fn start_new_client() {
-  change_workspace(workspace => workspace.intake = Intake {
-    book: workspace.firm_book else RuleBook.standard(),
-  })
+  change_workspace(workspace => workspace.intake = Intake(workspace.firm_book else RuleBook.standard()))
 }
 
 pub fn keep_rules_for_new_clients() {

@@ -1,6 +1,6 @@
 // Made-up clients to try the page with. Each writes its credits in a different way.
 import ../books/chart { Category }
-import ../intake { Intake, Source }
+import ../intake { Intake }
 import ../mapping/rule_book { RuleBook }
 import ../mapping/rules { Treatment }
 import ../mapping/split { Percent, Share, Split }
@@ -30,7 +30,7 @@ pub fn Sample.intake(self) -> Intake {
     book.add(:keywords(["loan"]), 1, two_ways(80, :long_term_debt, :short_term_debt))
   }
 
-  var intake = Intake { book, client: @client, source: Source { text: @text() } }
+  var intake = Intake(book, client: @client, text: @text())
 
   // The studio's sheet has the prior year beside its closing balances.
   if self == :studio { intake.choose(:column(2)) }

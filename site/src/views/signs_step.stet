@@ -13,7 +13,7 @@ import ./imbalance_notice { ImbalanceNotice }
 
 fn confirm() {
   convention = results.convention
-  workspace.change(intake => intake.convention = convention)
+  workspace.change(intake => intake.confirm(convention))
   wizard.go_to(:map)
 }
 

@@ -2,7 +2,6 @@
 import icons { Icon }
 import ../results
 import ../wizard { Step }
-import ../workspace
 
 data Progress { is_done: Bool, note: Text }
 
@@ -16,7 +15,7 @@ fn progress_of(step: Step) -> Progress {
         results.entries.size.with_noun("account", "accounts")
       },
     }
-    :signs if workspace.current.convention is none => Progress {
+    :signs if results.confirmed is none => Progress {
       is_done: false,
       note: "How credits are written",
     }
