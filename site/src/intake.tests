@@ -1,5 +1,5 @@
 import ./books/money { Money, side_of }
-import ./reading/choice { Choice }
+import ./reading/choice { Choice, name_columns }
 import ./reading/entry { Stated }
 import ./reading/signs { try_conventions }
 
@@ -96,6 +96,19 @@ test "an answer outlasts a new title, but not new columns or headings" {
       "Cash,1,2,3",
     )
   )
+  expect choice_of(intake) == :open
+}
+
+test "the columns that are named are those that were chosen, with the debits first" {
+  var intake = pasted(two_years)
+  intake.choose(:pair(4, 1))
+  expect choice_of(intake) is :made(used)
+    and name_columns(used) == "column 5, 2025 Credit, and column 2, 2026 Debit"
+}
+
+test "an answer doesn't count if one of its columns isn't there" {
+  var intake = pasted("Account,2026,2025,\nCash,5,4,\nSales,-5,-4,")
+  intake.choose(:pair(1, 3))
   expect choice_of(intake) == :open
 }
 

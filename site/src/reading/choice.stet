@@ -1,7 +1,7 @@
 // A sheet can't always say which of its columns hold the balances, so the accountant is asked.
 import json { Json }
 import ./header { is_year }
-import ./layout { Balances, Layout }
+import ./layout { Balances, Layout, reads_just }
 import ./sheet { Sheet }
 import ./survey { ColumnId, SurveyedColumn }
 
@@ -10,7 +10,28 @@ pub data Answer { columns: List<ColumnId>, balances: Balances }
 pub Answer is Json
 
 pub fn Answer.fits(self, columns: [SurveyedColumn]) -> Bool {
+  claim result == (@columns.size == columns.size
+    and every i, column in columns { @columns[i] == column.id })
+
   @columns == columns.map(column => column.id)
+}
+
+// The columns that were chosen, with the debits first, or none if one wasn't there to choose.
+fn Answer.chosen(self) -> List<ColumnId>? {
+  match @balances {
+    :column(index) => [try @column_at(index)]
+    :pair(debit, credit) => [try @column_at(debit), try @column_at(credit)]
+  }
+}
+
+fn Answer.column_at(self, index: Size) -> ColumnId? { @columns.first_where(id => id.index == index) }
+
+spec fn has_columns(sheet: Sheet, balances: Balances) -> Bool {
+  match balances {
+    :column(index) => sheet.survey.any(it => it.id.index == index)
+    :pair(debit, credit) => sheet.survey.any(it => it.id.index == debit)
+      and sheet.survey.any(it => it.id.index == credit)
+  }
 }
 
 // A choice that's made has the columns that are used, with the debits first.
@@ -19,7 +40,19 @@ pub type Choice = needless | open | made(List<ColumnId>)
 pub fn Choice.of(sheet: Sheet, layout: Layout, answer: read Answer?) -> Choice {
   // Only the accountant makes a choice, for these very columns, and it's the one that's read.
   claim (result is :made(_))
-    == (answer is some(given) and given.fits(sheet.survey) and layout.balances() == given.balances)
+    == (answer is some(given)
+      and given.fits(sheet.survey)
+      and has_columns(sheet, given.balances)
+      and reads_just(layout, given.balances))
+
+  // The columns that the exports will name are the sheet's own, and are just those that are read.
+  claim if result is :made(used) {
+    used.all(id => sheet.survey.any(column => column.id == id)) and match used {
+      [only] => reads_just(layout, :column(only.index))
+      [debit, credit] => reads_just(layout, :pair(debit.index, credit.index))
+      else => false
+    }
+  }
 
   // Without one, no column of amounts is passed over for another.
   claim if result is :needless and layout.roles.any(role => role.is_amount) {
@@ -30,8 +63,7 @@ pub fn Choice.of(sheet: Sheet, layout: Layout, answer: read Answer?) -> Choice {
   }
 
   if answer is some(given) and given.fits(sheet.survey) and layout.balances() == given.balances {
-    used = given.balances.columns()
-    return :made(used.flat_map(index => given.columns.filter(id => id.index == index)))
+    if given.chosen() is some(used) { return :made(used) }
   }
 
   if may_be_two_balances(sheet, layout) { return :open }
