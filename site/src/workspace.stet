@@ -37,7 +37,9 @@ pub fn change(make_change: pure fn(edit Intake), typed_in: Field? = none) {
 }
 
 pub fn start_new_client() {
-  change_workspace(workspace => workspace.intake = Intake(workspace.firm_book else RuleBook.standard()))
+  change_workspace(
+    workspace => workspace.intake = Intake(workspace.firm_book else RuleBook.standard())
+  )
 }
 
 pub fn keep_rules_for_new_clients() {

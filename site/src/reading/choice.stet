@@ -10,8 +10,8 @@ pub data Answer { columns: List<ColumnId>, balances: Balances }
 pub Answer is Json
 
 pub fn Answer.fits(self, columns: [SurveyedColumn]) -> Bool {
-  claim result == (@columns.size == columns.size
-    and every i, column in columns { @columns[i] == column.id })
+  claim result
+    == (@columns.size == columns.size and every i, column in columns { @columns[i] == column.id })
 
   @columns == columns.map(column => column.id)
 }
@@ -24,13 +24,15 @@ fn Answer.chosen(self) -> List<ColumnId>? {
   }
 }
 
-fn Answer.column_at(self, index: Size) -> ColumnId? { @columns.first_where(id => id.index == index) }
+fn Answer.column_at(self, index: Size) -> ColumnId? {
+  @columns.first_where(id => id.index == index)
+}
 
 spec fn has_columns(sheet: Sheet, balances: Balances) -> Bool {
   match balances {
     :column(index) => sheet.survey.any(it => it.id.index == index)
-    :pair(debit, credit) => sheet.survey.any(it => it.id.index == debit)
-      and sheet.survey.any(it => it.id.index == credit)
+    :pair(debit, credit) =>
+      sheet.survey.any(it => it.id.index == debit) and sheet.survey.any(it => it.id.index == credit)
   }
 }
 

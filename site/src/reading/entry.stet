@@ -4,7 +4,7 @@ import ../books/account { AccountId }
 import ../books/money { Money, Side }
 import ./amounts { Written, read_amount, read_mark }
 import ./columns { is_account_number }
-import ./layout { Layout, Role }
+import ./layout { Layout, Role, reads_just }
 import ./rows { Row }
 
 // `amount` is from the balance column or the debit column, and `credit` from the credit column.
@@ -15,9 +15,30 @@ pub data Entry { id: AccountId, line: Int, stated: Stated, kind: Text = "" }
 
 pub data UnreadableCell { text: Text }
 
+// This column has the role, and no other does.
+spec fn is_alone(layout: Layout, role: Role, column: Size) -> Bool {
+  role != :ignored
+    and layout.role(column) == role
+    and every i, other in layout.roles { other != role or i == column }
+}
+
 pub fn text_in(row: Row, layout: Layout, role: Role) -> Text {
+  claim every only: Size {
+    if is_alone(layout, role, only) { result == row.cell(only) }
+  }
+
   var parts = List<Str>()
   for column, cell in row.cells {
+    invariant every only: Size {
+      if is_alone(layout, role, only) {
+        if only < column and not row.cell(only).is_empty() {
+          parts.size == 1 and parts[0] == row.cell(only)
+        } else {
+          parts.is_empty()
+        }
+      }
+    }
+
     if layout.role(column) == role and not cell.is_empty() { parts.push(cell) }
   }
 
@@ -40,8 +61,36 @@ pub fn read_id(row: Row, layout: Layout) -> AccountId {
   }
 }
 
+// The cell has this amount, or is blank and stands for zero.
+spec fn holds(cell: Str, layout: Layout, amount: Money) -> Bool {
+  if cell.is_empty() { return amount == 0 }
+  read_amount(cell, layout.decimal) is some(written) and written.amount == amount
+}
+
 // Returns none if the row's amounts are blank.
 pub fn read_stated(row: Row, layout: Layout) -> Stated? {
+  // The amounts are those in the layout's columns, each on its own side.
+  claim every column: Size {
+    if succeeds and reads_just(layout, :column(column)) {
+      match result {
+        some(stated) => holds(row.cell(column), layout, stated.amount) and stated.credit == 0
+        none => row.cell(column).is_empty()
+      }
+    }
+  }
+
+  claim every debit: Size {
+    every credit: Size {
+      if succeeds and reads_just(layout, :pair(debit, credit)) {
+        match result {
+          some(stated) => holds(row.cell(debit), layout, stated.amount)
+            and holds(row.cell(credit), layout, stated.credit)
+          none => row.cell(debit).is_empty() and row.cell(credit).is_empty()
+        }
+      }
+    }
+  }
+
   if layout.has_two_columns() { return read_pair(row, layout) }
 
   written = try amount_in(row, layout, :balance)

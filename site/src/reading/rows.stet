@@ -32,6 +32,13 @@ pub fn Row.looks_like_account(self) -> Bool {
 
 // There's a row for each line that isn't blank.
 pub fn cut_rows(lines: [Str], separator: Separator) -> List<Row> {
+  claim every row in result {
+    1 <= row.line <= lines.size and row.text == lines[row.line - 1]
+  }
+
+  claim every index, text in lines { text.is_blank() or result.any(row => row.line == index + 1) }
+  claim every i in 1..result.size { result[i - 1].line < result[i].line }
+
   columns = if separator == :aligned { aligned.find_columns(lines) } else { [] }
 
   var rows = List<Row>()

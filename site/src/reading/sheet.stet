@@ -26,6 +26,11 @@ pub data Line { id: LineId, row: Row, reading: Reading }
 pub data Sheet { columns: List<Column>, survey: List<SurveyedColumn>, lines: List<Line> }
 
 pub fn Sheet.entries(self) -> List<Entry> {
+  claim result.size == @lines.count(line => line.reading is :account(_))
+  claim every line in @lines {
+    if line.reading is :account(entry) { result.has(entry) }
+  }
+
   @lines.filter_map(line => if line.reading is :account(entry) { some(entry) } else { none })
 }
 
@@ -33,9 +38,29 @@ pub fn Sheet.doubtful_lines(self) -> List<Line> {
   @lines.filter(line => line.reading is :doubtful(_))
 }
 
+// A line is only left out by hand, and an account has the amounts that are on its own line.
+spec fn is_faithful(reading: Reading, row: Row, layout: Layout, verdict: Verdict?) -> Bool {
+  (reading is :left_out) == (verdict == :leave_out)
+    and if reading is :account(entry) {
+      entry.line == row.line
+        and read_stated(row, layout) returns some(stated)
+        and stated == entry.stated
+    }
+}
+
+// A line with an amount is only taken for a heading if it's the header again, or comes before it.
+spec fn may_be_skipped(row: Row, layout: Layout, header: Row?) -> Bool {
+  (header is some(found) and (row.cells == found.cells or row.line < found.line))
+    or read_stated(row, layout) returns none
+}
+
 pub fn read_sheet(rows: [Row], layout: Layout, verdicts: Map<LineId, Verdict>) -> Sheet {
   claim result.lines.size == rows.size
   claim every i in 0..rows.size { result.lines[i].row == rows[i] }
+  claim every line in result.lines {
+    is_faithful(line.reading, line.row, layout, verdicts.get(line.id))
+      and (line.reading != :no_amount or may_be_skipped(line.row, layout, find_header(rows)))
+  }
 
   var reader = Reader(rows, layout), lines = List<Line>(), repeats = Map<Text, Int>()
   for row in rows {
@@ -68,6 +93,9 @@ fn Reader.new(rows: [Row], layout: Layout) -> Reader {
 }
 
 fn Reader.read(edit self, row: Row, verdict: Verdict?) -> Reading {
+  claim is_faithful(result, row, @layout, verdict) and @layout == old @layout
+  claim (result != :no_amount or may_be_skipped(row, @layout, @header)) and @header == old @header
+
   if verdict == :leave_out { return :left_out }
   if @is_title(row) { return :no_amount }
 

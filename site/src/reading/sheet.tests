@@ -158,3 +158,8 @@ test "beside the heading of the names, a side with any short date is a heading" 
   sheet = sheet_of("{each("Account,Debit 2026", "Account name,Dr 26,Cr 26")}\nCash,5\nSales,-5")
   expect sheet.entries().map(entry => entry.line) == [2, 3]
 }
+
+test "a mark that contradicts its column, or the mark beside it, is doubted" {
+  expect reading("6000,Rent,,5.00 Dr") == :doubtful(:unreadable("5.00 Dr"))
+  expect last_reading("Cash\t5\tD\nSales\t4\tC\nRent\t1 Dr\tC") == :doubtful(:unreadable("C"))
+}
