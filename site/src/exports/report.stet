@@ -1,5 +1,5 @@
 // A finished intake. Every export is written from one of these.
-import ../books/account { plain_words }
+import ../books/account { Account, plain_words }
 import ../books/money { Totals, are_totals_of, show }
 import ../mapping/placement { Placement }
 import ../mapping/statement { Posting, Statement, are_figures_of }
@@ -18,6 +18,16 @@ spec fn is_settled(origin: Origin) -> Bool {
     and (any line in origin.lines { line.reading is :account(_) })
 }
 
+spec fn is_ascending(lines: [Line]) -> Bool {
+  every j in 0..lines.size {
+    every i in 0..j { lines[i].row.line < lines[j].row.line }
+  }
+}
+
+spec fn is_line_of(line: Line, account: Account) -> Bool {
+  line.row.line == account.line and line.reading is :account(entry) and entry.id == account.id
+}
+
 pub type Report {
   pub readonly origin: Origin,
   pub readonly statement: Statement,
@@ -29,8 +39,41 @@ pub type Report {
   claim @totals.debits - @totals.credits == @client_totals.debits - @client_totals.credits
   // No figure leaves while the columns, the signs, a line or an account waits for the accountant.
   claim is_settled(@origin) and @statement.waiting.is_empty()
+  // Each step of a trail leads to the one line that its account was read from.
+  claim is_ascending(@origin.lines)
+  claim every figure in @statement.figures {
+    every posting in figure.trail {
+      @origin.lines.any(line => is_line_of(line, posting.source.account))
+    }
+  }
+
+// There's one placement for each of the lines that were read as accounts, in the same order.
+fn are_placements_of(placements: [Placement], lines: [Line]) -> Bool {
+  claim if result {
+    is_ascending(lines)
+      and placements.size == lines.count(line => line.reading is :account(_))
+      and every placement in placements { lines.any(line => is_line_of(line, placement.account)) }
+  }
+
+  var at = 0
+  for i, line in lines {
+    invariant at == lines[..i].count(it => it.reading is :account(_)) and at <= placements.size
+    invariant is_ascending(lines[..i])
+    invariant every k in 0..at { lines.any(it => is_line_of(it, placements[k].account)) }
+
+    if i > 0 and lines[i - 1].row.line >= line.row.line { return false }
+    :account(entry) = line.reading else continue
+    account = placements.get(at)?.account else return false
+    if account.line != line.row.line or account.id != entry.id { return false }
+    at += 1
+  }
+
+  at == placements.size
+}
 
 pub fn Report.of(origin: Origin, placements: [Placement]) -> Report? {
+  // No proof reaches the live values that pass these in, so this is checked on every call.
+  require are_placements_of(placements, origin.lines)
   claim (result is none)
     == (not is_settled(origin)
       or placements.any(it => it.decision is :held_back(_, _) | :tied(_) | :unclaimed))
@@ -63,6 +106,10 @@ pub fn Report.file_name(self, ending: Str) -> Text {
 
 // The client's line that a posting came from, as it was pasted.
 pub fn Report.quote(self, posting: Posting) -> Str {
+  claim every line in @origin.lines {
+    line.row.line != posting.source.account.line or result == line.row.text
+  }
+
   lines = @origin.lines
   lines[lines.partition_point(line => line.row.line < posting.source.account.line)].row.text
 }

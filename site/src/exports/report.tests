@@ -43,6 +43,18 @@ test "a sheet with no accounts isn't reported as in balance" {
   expect report_for(each("", "Hello", "9,Memo,?", "Name,Debit,Credit\nBank,?,\nSales,,?")) is none
 }
 
+test "placements that miss an account, repeat one or add one aren't those of the lines" {
+  report = report_for("1000,Bank,5\n4000,Sales,-5") else panic("nothing waits")
+  (bank, sales) =
+    (report.statement.figures[0].trail[0].source, report.statement.figures[1].trail[0].source)
+  expect are_placements_of([bank, sales], report.origin.lines)
+
+  wrong: List<List<Placement>> = [[bank], [bank, bank], [sales, bank], [bank, sales, sales]]
+  for placements in wrong {
+    expect not are_placements_of(placements, report.origin.lines)
+  }
+}
+
 test "the balances report an imbalance of a cent, and have no entry for it" {
   expect spreadsheets.balances(uneven_report()).lines() == [
     "Code,Category,Section,Debit,Credit,Source",
