@@ -27,13 +27,26 @@ pub fn AccountId.range_number(self) -> Int? {
 }
 
 // A name's words without case, accents or punctuation, and with a space on both sides of each.
-pub type Words { spaced: Text }
+pub type Words { pub readonly spaced: Text }
 
-pub fn Words.of(name: Str) -> Words { Words { spaced: " {plain_words(name)} " } }
+pub fn Words.of(name: Str) -> Words {
+  claim result.spaced == " {plain_words(name)} "
+
+  Words { spaced: " {plain_words(name)} " }
+}
+
+// The phrase is there between two spaces, as it stands or with "s" or "es" added.
+pub spec fn has_phrase(words: Words, phrase: Str) -> Bool {
+  words.spaced.contains(" {phrase} ")
+    or words.spaced.contains(" {phrase}s ")
+    or words.spaced.contains(" {phrase}es ")
+}
 
 // Whether the name has this phrase or its plural, as whole words. So "rent" is in "Rents paid", and
 // isn't in "Current account". The phrase has to be spelled as `plain_words` would give it.
 pub fn Words.mention(self, phrase: Str) -> Bool {
+  claim result == has_phrase(self, phrase)
+
   @spaced.contains(phrase) and ["", "s", "es"].any(ending => @spaced.contains(" {phrase}{ending} "))
 }
 

@@ -12,3 +12,47 @@ test "a keyword matches whole words and their plurals, whatever their case or ac
   expect Words.of("Café – sales taxes").mention(each("cafe", "sales tax"))
   expect Words.of("Owner’s draw").mention(plain_words(" Owner's  DRAW "))
 }
+
+test "a range takes a drawn number without its letters or its sub-account" (main: u32, sub: u16) {
+  number = Int(main) + 100
+  expect range_number("{main}") == Int(main)
+  expect range_number("{each("", "GL", "A-")}{number}{each("-", ".", "/")}{sub}") == number
+}
+
+// Several of these begin or end with another, so that a match on part of a word would show.
+table Word | written: Str | plain: Str {
+  rent     | "Rent"       | "rent"
+  rents    | "RENTS"      | "rents"
+  rental   | "rental"     | "rental"
+  current  | "Current"    | "current"
+  tax      | "tax"        | "tax"
+  taxes    | "Taxes"      | "taxes"
+  cafe     | "CAFÉ"       | "cafe"
+  cafes    | "Café’s"     | "cafes"
+  year     | "2026"       | "2026"
+}
+
+table Gap | text: Str {
+  space   | " "
+  wide    | "  "
+  slash   | "/"
+  dash    | " – "
+  colon   | ":"
+  fixed   | "\u{a0}"
+}
+
+test "a name mentions a phrase just when its words are there in a row, the last perhaps plural" (
+  name: List<(Word, Gap)>,
+  first: Word?,
+  last: Word,
+) {
+  var is_there = false
+  for i, (word, _) in name {
+    is_last = ["", "s", "es"].any(ending => word.plain == "{last.plain}{ending}")
+    if is_last and (first is none or (i > 0 and name[i - 1].0 == first)) { is_there = true }
+  }
+
+  written = name.map(((word, gap)) => "{word.written}{gap.text}").join("")
+  typed = "{first?.written else ""} {last.written}"
+  expect Words.of(written).mention(plain_words(typed)) == is_there
+}

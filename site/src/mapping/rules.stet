@@ -1,6 +1,6 @@
 // The rules that claim accounts, and what they do with them.
 import json { Json }
-import ../books/account { AccountId, Words }
+import ../books/account { AccountId, Words, has_phrase }
 import ../books/chart { Category, Section }
 import ../books/money { Money, Side }
 import ./numbering { Suggestion, allows, suggested_by }
@@ -50,6 +50,10 @@ pub data Subject { number: Int?, suggestion: Suggestion?, words: Words }
 
 // With the check off, no number suggests anything.
 pub fn Subject.of(id: AccountId, checks_numbers: Bool = true) -> Subject {
+  // Ranges go by the number alone, and keywords by the name alone, whether the check is on or off.
+  claim result.number == id.range_number() and result.words == Words.of(id.name)
+  claim result.suggestion == if checks_numbers { suggested_by(id.number) } else { none }
+
   Subject {
     number: id.range_number(),
     suggestion: if checks_numbers { suggested_by(id.number) } else { none },
@@ -58,6 +62,17 @@ pub fn Subject.of(id: AccountId, checks_numbers: Bool = true) -> Subject {
 }
 
 pub fn Pattern.matches(self, subject: Subject) -> Bool {
+  claim if self is :range(first, last) {
+    match subject.number {
+      some(number) => result != (number < first or number > last)
+      none => not result
+    }
+  }
+
+  claim if self is :keywords(keywords) {
+    result == any keyword in keywords { has_phrase(subject.words, keyword) }
+  }
+
   match self {
     :range(first, last) => subject.number is some(number) and first <= number <= last
     :keywords(keywords) => subject.words.mention_any(keywords)
