@@ -2,6 +2,7 @@
 import json { Json }
 import ../books/chart { Category }
 import ../books/money { Money }
+import ./apportion { apportion }
 
 pub type Percent = Decimal(2)
 
@@ -36,13 +37,19 @@ pub fn Split.divide(self, balance: Money) -> List<Portion> {
   claim result.sum(portion => portion.amount) == balance
   claim result.size == @shares.size and not result.is_empty()
   claim every i in 0..result.size { is_fair(result[i], @shares[i], balance) }
+  claim are_odd_cents_in_order(result, balance)
 
-  amounts = balance.split_by_weights(@shares.map(share => share.percent.units))
-    else panic("a split's percentages are positive")
+  // Rounding never makes a credit out of part of a debit, or the reverse.
+  claim every portion in result {
+    if balance < 0 { portion.amount <= 0 } else { portion.amount >= 0 }
+  }
+
+  cents = apportion(balance.units.abs(), @shares.map(share => share.percent.units))
 
   var portions = List<Portion>()
   for i, share in @shares {
-    portions.push(Portion { category: share.category, percent: share.percent, amount: amounts[i] })
+    amount = Money.units(if balance < 0 { -cents[i] } else { cents[i] })
+    portions.push(Portion { category: share.category, percent: share.percent, amount })
   }
 
   portions
@@ -56,8 +63,35 @@ pub spec fn is_fair(portion: Portion, share: Share, balance: Money) -> Bool {
     and -100_00 < error < 100_00
 }
 
+// What rounding toward zero takes from a percentage of the balance, in ten-thousandths of a cent.
+spec fn loss(portion: Portion, balance: Money) -> Int {
+  balance.units.abs() * portion.percent.units % 100_00
+}
+
+spec fn is_rounded_up(portion: Portion, balance: Money) -> Bool {
+  portion.amount.units.abs() * 100_00 > balance.units.abs() * portion.percent.units
+}
+
+// No portion has an odd cent while another goes without that lost more, or as much and is earlier.
+spec fn are_odd_cents_in_order(portions: [Portion], balance: Money) -> Bool {
+  every i, served in portions {
+    every j, other in portions {
+      if is_rounded_up(served, balance) and not is_rounded_up(other, balance) {
+        loss(served, balance) > loss(other, balance)
+          or (loss(served, balance) == loss(other, balance) and i < j)
+      }
+    }
+  }
+}
+
 // Whether this portion of `balance` was given one of the cents that rounding left over.
 pub fn Portion.has_odd_cent(self, balance: Money) -> Bool {
+  claim every share: Share {
+    if 0 < share.percent <= 100 and is_fair(self, share, balance) {
+      result == is_rounded_up(self, balance)
+    }
+  }
+
   balance.mul_div(@percent.units, 100_00, :down) != @amount
 }
 

@@ -22,6 +22,20 @@ test "the largest balance splits exactly" {
   expect amounts(999_999_999_999.99, [0.01, 99.99]) == [100_000_000.00, 999_899_999_999.99]
 }
 
+test "so does the largest that a debit and a negative credit can make together" {
+  expect amounts(-1_999_999_999_999.98, [0.01, 99.99]) == [-200_000_000.00, -1_999_799_999_999.98]
+}
+
+type Cut = Int where 0 < it < 100_00
+
+test "any split gives what std's largest remainder method does" (cents: i32, cuts: List<Cut>) {
+  edges = Set.of([0, 100_00] + cuts.map(cut => Int(cut))).into_list().sorted()
+  weights = List.filled_by(edges.size - 1, i => edges[i + 1] - edges[i])
+  balance = Money.units(cents)
+  expect amounts(balance, weights.map(weight => Percent.units(weight)))
+    == balance.split_by_weights(weights)
+}
+
 test "the portion with the odd cent says so, on either side" {
   balance: Money = each(100.01, -100.01)
   shares: List<Share> = [
