@@ -84,6 +84,13 @@ pub fn place_all(
       )
   }
 
+  claim every placement in result {
+    if placement.decision.treatment() is some(treatment) {
+      placement.portions
+        == treatment.split_for(placement.account.balance).divide(placement.account.balance)
+    }
+  }
+
   // While the check is on, no keyword rule of rank 2 to 5 places an account against its number.
   // Nothing else is ever held back.
   claim every placement in result {
