@@ -192,6 +192,7 @@ test "two years aren't taken for one pair, or one of them for the account number
     ",2026,2025\nCash,130.00,100.00\nCapital,-130.00,-100.00",
     "Cash,130.00,100.00\nCapital,-130.00,-100.00",
     "Account,2026,2025\nCash,5,\nSales,-5,\nOld cash,,3\nOld sales,,-3",
+    "Cash,130.00 Dr,100.00 Dr\nCapital,130.00 Cr,100.00 Cr",
     "130.00,100.00,Cash\n-130.00,-100.00,Capital",
   )
   expect choice_of(pasted(text)) == :open

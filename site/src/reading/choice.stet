@@ -1,8 +1,10 @@
 // A sheet can't always say which of its columns hold the balances, so the accountant is asked.
 import json { Json }
+import ./amounts { read_amount }
+import ./entry { text_in }
 import ./header { is_year }
-import ./layout { Balances, Layout, reads_just }
-import ./sheet { Sheet }
+import ./layout { Balances, Layout, Role, reads_just }
+import ./sheet { Line, Sheet }
 import ./survey { ColumnId, SurveyedColumn }
 
 // An answer is filed under the columns that it was given for, and only counts for those.
@@ -94,6 +96,14 @@ fn may_be_two_balances(sheet: Sheet, layout: Layout) -> Bool {
   if unsided.is_empty() { return false }
   unsided.any(column => column.id.headings.last() is some(heading) and is_year(heading))
     or sheet.entries().any(entry => entry.stated.amount != 0 and entry.stated.credit != 0)
+    or sheet.lines.any(line => has_two_marked_balances(line, layout))
+}
+
+// A line such as "Cash, 5 Dr, 4 Dr" can't be read as a pair, but may be two years.
+fn has_two_marked_balances(line: Line, layout: Layout) -> Bool {
+  line.reading is :doubtful(:unreadable(_)) and [Role.debit, :credit].all(role => {
+    read_amount(text_in(line.row, layout, role), layout.decimal) is some(it) and it.amount != 0
+  })
 }
 
 // Names them by position and heading, as in "column 5, End Balance".

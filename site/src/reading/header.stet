@@ -1,7 +1,7 @@
 // Finding the row that names the columns, if there is one.
 import ../books/account { Words, plain_words }
 import ../books/money { Side }
-import ./amounts { is_amount }
+import ./amounts { is_amount, read_mark }
 import ./rows { Row }
 
 const vocabulary = """
@@ -54,7 +54,16 @@ fn is_header(row: Row) -> Bool {
   row.cells.count(cell => not cell.is_empty()) >= 2
     and not is_year(row.cell(0))
     and could_be_headings(row)
-    and (row.cells.any(cell => is_column_name(cell)) or has_dated_names(row))
+    and (names_columns(row) or has_dated_names(row))
+}
+
+// An amount can pass for a year, as in "Rent, 2000, Dr" or "Opening balance, 2000". So it takes more
+// than a mark for each, or that name, to make headings of them.
+fn names_columns(row: Row) -> Bool {
+  years = row.cells.count(cell => is_year(cell))
+  may_be_named = years > 0 and Words.of(row.cell(0)).mention("opening")
+  names = row.cells[if may_be_named { 1 } else { 0 }..].filter(cell => is_column_name(cell))
+  names.size > years or names.any(name => read_mark(name) is none)
 }
 
 fn is_column_name(cell: Str) -> Bool {

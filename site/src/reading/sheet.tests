@@ -145,6 +145,25 @@ test "an account whose marked amount could be a year is still an account" (year:
   expect sheet_of("Rent;Dr 2000;Cr 2010\nCash;5;\nSales;;5").entries().size == 3
 }
 
+test "an account isn't taken for the headings because its amount could be a year" (year: Year) {
+  line = each(
+    "Rent;{year};Dr",
+    "Rent;{year};Credit",
+    "Opening balance;{year};Cr",
+    "Opening balance;{year};",
+  )
+  above = each("", "Account;Balance;Dr/Cr\n", "Till;1.00;Dr\n")
+  sheet = sheet_of("{above}{line}\nCash;5.00;Dr\nSales;5.00;Cr")
+  expect sheet.doubtful_lines().is_empty()
+  expect sheet.entries().any(entry => entry.stated.amount == Money(year))
+}
+
+test "headings are still found beside a year" {
+  headings =
+    each("Account,2026,Dr", "Item,2026,Dr/Cr", "Item,2026,Debit,Credit", "Opening,2026,Name")
+  expect sheet_of("{headings}\nCash,5,Dr\nSales,5,Cr").lines[0].reading == :no_amount
+}
+
 test "any column's name can have a year, and may come first" {
   text = each(
     ",Balance 2026,Balance 2025\nCash,5,4\nSales,-5,-4",
