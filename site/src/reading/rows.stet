@@ -5,6 +5,7 @@ import json { Json }
 import unicode
 import ./aligned
 import ./amounts { is_amount, read_mark }
+import ./suspicion { is_dated_title }
 
 pub table Separator | label: Str {
   tab               | "Tabs"
@@ -67,7 +68,8 @@ pub fn guess_separator(lines: [Str]) -> Separator {
   sample = lines[..min(lines.size, lines_to_sample)]
   var best = Separator.tab, best_count = 0
   for separator in Separator.all {
-    count = cut_rows(sample, separator).count(row => row.looks_like_account())
+    count =
+      cut_rows(sample, separator).count(row => row.looks_like_account() and not is_dated_title(row))
 
     // A title such as "At March 31, 2026" can pass for an account, so a narrow lead isn't enough.
     if count * 2 > best_count * 3 { (best, best_count) = (separator, count) }

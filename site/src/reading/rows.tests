@@ -20,6 +20,12 @@ test "commas are the separator with or without spaces after them" {
   expect cut(each("1000,Petty cash,5.00", "1000, Petty cash, 5.00")) == ["1000/Petty cash/5.00"]
 }
 
+test "a dated title and dated headings don't make single spaces the separator of a short sheet" {
+  sheet = "Trial balance as at 31 March 2026\nAccount;Balance 2026\nMain bank;5.00\nSales;-5.00"
+  expect cut(sheet.replace(";", each("\t", ",", "      ")))[2..]
+    == ["Main bank/5.00", "Sales/-5.00"]
+}
+
 test "an aligned report keeps debits and credits in their own columns" {
   report = """
     Trial balance of a firm with a long name
