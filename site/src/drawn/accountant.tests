@@ -1,0 +1,82 @@
+// Takes a drawn sheet through the first two steps, as an accountant who knows the truth would. They
+// only answer what the page asks, and never correct its layout.
+import random { Rng }
+import ../books/account { Account }
+import ../intake { Intake }
+import ../mapping/rule_book { RuleBook }
+import ../reading/choice { Choice }
+import ../reading/layout { Balances }
+import ../reading/sheet { Sheet }
+import ../reading/signs { Trial, try_conventions }
+import ./books { Held, draw_accounts }
+import ./sheets { Style, Written, draw_style, write }
+
+pub data Client { accounts: List<Held>, style: Style, written: Written }
+
+pub fn draw_client(edit rng: Rng) -> Client {
+  accounts = draw_accounts(edit rng)
+  style = draw_style(edit rng)
+  written = write(accounts, style)
+  Client { accounts, style, written }
+}
+
+pub fn Client.title(self, held: Held) -> Text {
+  if @style.numbers == :absent { held.kind.name } else { "{held.kind.number} {held.kind.name}" }
+}
+
+fn Client.balances(self) -> Balances {
+  columns = @written.columns.map(column => Size(column))
+  if columns is [debit, credit] { :pair(debit, credit) } else { :column(columns[0]) }
+}
+
+// With no sign and no number, nothing on the sheet says that "Opening balance" is a credit.
+pub fn Client.leaves_unsaid(self, held: Held) -> Bool {
+  @style.signs == :natural and @style.numbers == :absent and held.kind == :capital
+}
+
+pub fn sheet_of(intake: Intake) -> Sheet { intake.source.sheet(intake.source.layout()) }
+
+pub fn choice_of(intake: Intake) -> Choice {
+  Choice.of(sheet_of(intake), intake.source.layout(), intake.source.answer)
+}
+
+pub fn trials_of(intake: Intake) -> List<Trial> {
+  try_conventions(sheet_of(intake).entries(), intake.source.layout().has_two_columns(), intake.sides)
+}
+
+pub fn accounts_of(intake: Intake) -> List<Account> {
+  intake.convention_among(trials_of(intake)).accounts(sheet_of(intake).entries(), intake.sides)
+}
+
+pub fn paste_and_answer(client: Client) -> Intake {
+  var intake = Intake(RuleBook {})
+  intake.set_text(client.written.text)
+  expect (choice_of(intake) == :open) == (client.style.last_year != :absent)
+  if client.style.last_year != :absent { intake.choose(client.balances()) }
+
+  // A title or a total may be asked about, but an ordinary account never is.
+  for line in sheet_of(intake).doubtful_lines() {
+    expect not client.written.lines.has(line.row.line)
+    intake.set_verdict(line.id, :leave_out)
+  }
+
+  intake
+}
+
+// The client's convention isn't offered if this sheet happens not to show it, as when no balance has
+// a minus. The nearest one then has to do.
+pub fn confirm_signs(edit intake: Intake, client: Client) {
+  for i, entry in sheet_of(intake).entries() {
+    held = client.accounts[i]
+    if client.leaves_unsaid(held) {
+      intake.set_side(entry.id, if held.cents < 0 { :credit } else { :debit })
+    }
+  }
+
+  offered = trials_of(intake).map(trial => trial.convention)
+  intake.confirm(match client.style.signs {
+    drawn if offered.has(drawn) => drawn
+    :marked_debits if not offered.has(:marked_credits) => :negative_debits
+    else => if offered.has(:marked_credits) { :marked_credits } else { :negative_credits }
+  })
+}
