@@ -1,6 +1,6 @@
 // What's written above each column, for the accountant to tell the columns apart by.
 import ../books/account { plain_words }
-import ./header { could_be_headings, find_header, side_named }
+import ./header { could_be_headings, find_header, is_year, side_named }
 import ./rows { Row }
 
 // `over` has each column's headings from the top down. The accounts start at row `body_start`.
@@ -44,7 +44,7 @@ fn reads_as_prose(row: Row) -> Bool {
 }
 
 fn is_run_of_years(row: Row) -> Bool {
-  years = Set.of(row.cells.filter_map(cell => cell.to_int()))
+  years = Set.of(row.cells.filter(cell => is_year(cell)).filter_map(cell => cell.to_int()))
   could_be_headings(row) and years.any(year => years.has(year - 1))
 }
 

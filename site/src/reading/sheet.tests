@@ -182,3 +182,7 @@ test "a mark that contradicts its column, or the mark beside it, is doubted" {
   expect reading("6000,Rent,,5.00 Dr") == :doubtful(:unreadable("5.00 Dr"))
   expect last_reading("Cash\t5\tD\nSales\t4\tC\nRent\t1 Dr\tC") == :doubtful(:unreadable("C"))
 }
+
+test "a number that's far too long is no year, and breaks nothing" {
+  expect sheet_of("-9223372036854775808,2026").lines.size == 1
+}
