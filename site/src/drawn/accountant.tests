@@ -41,7 +41,11 @@ pub fn choice_of(intake: Intake) -> Choice {
 }
 
 pub fn trials_of(intake: Intake) -> List<Trial> {
-  try_conventions(sheet_of(intake).entries(), intake.source.layout().has_two_columns(), intake.sides)
+  try_conventions(
+    sheet_of(intake).entries(),
+    intake.source.layout().has_two_columns(),
+    intake.sides,
+  )
 }
 
 pub fn accounts_of(intake: Intake) -> List<Account> {
@@ -63,8 +67,8 @@ pub fn paste_and_answer(client: Client) -> Intake {
   intake
 }
 
-// The client's convention isn't offered if this sheet happens not to show it, as when no balance has
-// a minus. The nearest one then has to do.
+// The client's convention isn't offered if this sheet happens not to show it, as when no balance
+// has a minus. The nearest one then has to do.
 pub fn confirm_signs(edit intake: Intake, client: Client) {
   for i, entry in sheet_of(intake).entries() {
     held = client.accounts[i]
@@ -79,4 +83,9 @@ pub fn confirm_signs(edit intake: Intake, client: Client) {
     :marked_debits if not offered.has(:marked_credits) => :negative_debits
     else => if offered.has(:marked_credits) { :marked_credits } else { :negative_credits }
   })
+}
+
+// The numbers of the lines that the accountant has left out.
+pub fn left_out_of(intake: Intake) -> List<Int> {
+  sheet_of(intake).lines.filter(line => intake.source.verdicts.has(line.id)).map(it => it.row.line)
 }

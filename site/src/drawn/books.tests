@@ -2,22 +2,22 @@
 import random { Rng }
 
 // `words` is the name as keywords see it. `sign` is 1 if the account is usually a debit.
-pub table Kind | number: Int | name: Str | words: Str | sign: Int {
-  bank | 1000 | "Main bank" | "main bank" | 1
-  petty_cash | 1050 | "Café cash" | "cafe cash" | 1
-  stock | 1300 | "Pipes 3\" & <rods>" | "pipes 3 rods" | 1
-  depreciation | 1590 | "Accumulated depreciation" | "accumulated depreciation" | -1
-  card | 2100 | "Visa 4417 payable" | "visa 4417 payable" | -1
-  tax | 2200 | "Sales taxes payable" | "sales taxes payable" | -1
-  loan | 2700 | "Smith, Jones bank loan" | "smith jones bank loan" | -1
-  capital | 3000 | "Opening balance" | "opening balance" | -1
-  draws | 3100 | "Owner's draws" | "owners draws" | 1
-  sales | 4000 | "Sales" | "sales" | -1
-  rents | 4999 | "Rents earned" | "rents earned" | -1
-  flour | 5000 | "Cost of sales" | "cost of sales" | 1
-  rent | 6100 | "RENT/rates" | "rent rates" | 1
-  repairs | 6300 | "Current repairs" | "current repairs" | 1
-  fees | 7100 | "Bank fees" | "bank fees" | 1
+pub table Kind | number: Int | name: Str                  | words: Str                 | sign: Int {
+  bank         | 1000        | "Main bank"                | "main bank"                | 1
+  petty_cash   | 1050        | "Café cash"                | "cafe cash"                | 1
+  stock        | 1300        | "Pipes 3\" & <rods>"       | "pipes 3 rods"             | 1
+  depreciation | 1590        | "Accumulated depreciation" | "accumulated depreciation" | -1
+  card         | 2100        | "Visa 4417 payable"        | "visa 4417 payable"        | -1
+  tax          | 2200        | "Sales taxes payable"      | "sales taxes payable"      | -1
+  loan         | 2700        | "Smith, Jones bank loan"   | "smith jones bank loan"    | -1
+  capital      | 3000        | "Opening balance"          | "opening balance"          | -1
+  draws        | 3100        | "Owner's draws"            | "owners draws"             | 1
+  sales        | 4000        | "Sales"                    | "sales"                    | -1
+  rents        | 4999        | "Rents earned"             | "rents earned"             | -1
+  flour        | 5000        | "Cost of sales"            | "cost of sales"            | 1
+  rent         | 6100        | "RENT/rates"               | "rent rates"               | 1
+  repairs      | 6300        | "Current repairs"          | "current repairs"          | 1
+  fees         | 7100        | "Bank fees"                | "bank fees"                | 1
 }
 
 // `last_year` is a balance that must never reach an export.

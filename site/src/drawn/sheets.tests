@@ -30,7 +30,8 @@ pub data Style {
   line_end: Text,
 }
 
-// Single spaces can't show an empty cell or a heading, and only allow one set of amounts with marks.
+// Single spaces can't show an empty cell or a heading, and only allow one set of amounts with
+// marks.
 pub fn draw_style(edit rng: Rng) -> Style {
   separator = pick(edit rng, Separator.all)
   has_cells = separator != :space
@@ -40,7 +41,11 @@ pub fn draw_style(edit rng: Rng) -> Style {
     separator,
     signs: pick(edit rng, Convention.all[..] + [Convention.columns, :columns]),
     numbers: pick(edit rng, [Numbers.apart, :apart, :in_name, :absent]),
-    last_year: if has_cells { pick(edit rng, [LastYear.absent, :absent, :before, :after]) } else { :absent },
+    last_year: if has_cells {
+      pick(edit rng, [LastYear.absent, :absent, :before, :after])
+    } else {
+      :absent
+    },
     has_title: rng.chance(0.5),
     has_header,
     has_total: rng.chance(0.5),
@@ -61,7 +66,9 @@ pub fn draw_style(edit rng: Rng) -> Style {
 
 fn Style.is_pair(self) -> Bool { @signs is :columns | :negative_column }
 
-fn Style.is_marked(self) -> Bool { @signs is :marked_credits | :marked_debits | :reversible_marks }
+fn Style.is_marked(self) -> Bool {
+  @signs is :marked_credits | :marked_debits | :reversible_marks
+}
 
 fn Style.amount(self, cents: Int) -> Text {
   full = "{@currency}{digits(cents, grouping: @grouping, point: @point)}"
@@ -136,7 +143,10 @@ pub fn write(accounts: [Held], style: Style) -> Written {
   )
 
   var rows = List<List<Text>>(), lines = List<Int>()
-  if style.has_title { rows.extend([["Acme Ltd"], ["Trial balance as at 31 March 2026"], []]) }
+  if style.has_title {
+    rows.extend([["Acme Ltd"], ["Trial balance as at 31 March 2026"], []])
+  }
+
   if style.has_header { rows.push(headings) }
   for i, held in accounts {
     kind = held.kind
@@ -174,7 +184,8 @@ fn joined(row: [Text], rows: [List<Text>], style: Style) -> Text {
     :bar => row.join(" | ")
     :space => row.join(" ").trim()
     :comma => row.map(quoted).join(",")
-    :aligned => aligned(row, rows.filter(it => it.size > 1), if style.numbers == :apart { 2 } else { 1 })
+    :aligned =>
+      aligned(row, rows.filter(it => it.size > 1), if style.numbers == :apart { 2 } else { 1 })
   }
 }
 

@@ -34,8 +34,15 @@ pub fn find_columns(lines: [Str]) -> List<Span> {
 
 pub fn cells(line: Str, columns: [Span]) -> List<Text> {
   var texts = List.filled(max(columns.size, 1), Text(""))
-  for chunk in chunks(line) {
-    column = nearest_column(chunk.span, columns)
+  found = chunks(line)
+
+  // A title may run on over other columns, but doesn't head them.
+  is_title = found is [only]
+    and not is_amount(only.text)
+    and columns.first() is some(first)
+    and only.span.start < first.end
+  for chunk in found {
+    column = if is_title { 0 } else { nearest_column(chunk.span, columns) }
 
     // With two spaces between them, amounts that share a cell can't be mistaken for one.
     if not texts[column].is_empty() { texts[column].add("  ") }

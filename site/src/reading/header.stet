@@ -57,8 +57,8 @@ fn is_header(row: Row) -> Bool {
     and (names_columns(row) or has_dated_names(row))
 }
 
-// An amount can pass for a year, as in "Rent, 2000, Dr" or "Opening balance, 2000". So it takes more
-// than a mark for each, or that name, to make headings of them.
+// An amount can pass for a year, as in "Rent, 2000, Dr" or "Opening balance, 2000". So it takes
+// more than a mark for each, or that name, to make headings of them.
 fn names_columns(row: Row) -> Bool {
   years = row.cells.count(cell => is_year(cell))
   may_be_named = years > 0 and Words.of(row.cell(0)).mention("opening")

@@ -39,6 +39,13 @@ test "an aligned report keeps debits and credits in their own columns" {
     == ["Account/Debit/Credit", "Café float/50.00/", "Sales//1,050.00", "Rent/1,000.00/"]
 }
 
+test "a long title stays in the first column of an aligned report" {
+  report = "Trial balance for the year\nCash     1,000,050.00\nSales   -1,000,050.00"
+  expect cut(report)[0] == "Trial balance for the year/"
+  expect cut("Petty cash  5,000.00\nSales      -5,000.00\n      $10,000,000.00")[2]
+    == "/$10,000,000.00"
+}
+
 test "single spaces leave a name's digits in the name" {
   expect cut("2100 Visa 4417 80.00 Cr\n1000 Till 2 15\n3000 Capital 0.00 9.00")
     == ["2100 Visa 4417/80.00 Cr", "1000 Till 2/15", "3000 Capital/0.00/9.00"]
