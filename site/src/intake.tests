@@ -245,6 +245,11 @@ fn written(balance: Money, arrangement: Arrangement) -> Text {
   }
 }
 
+test "a sheet's only column of amounts gets no question, even if the page won't use it" {
+  intake = pasted("Account,Opening balance\nCash,5\nSales,-5")
+  expect choice_of(intake) == :needless and amounts_of(intake).is_empty()
+}
+
 test "two columns that take turns, or are headed by their sides, are one pair" {
   text = each(
     "Cash,5.00,0.00\nSales,0.00,5.00\nTotal,5.00,5.00",

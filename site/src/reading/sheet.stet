@@ -96,6 +96,13 @@ fn Reader.read(edit self, row: Row, verdict: Verdict?) -> Reading {
   claim is_faithful(result, row, @layout, verdict) and @layout == old @layout
   claim (result != :no_amount or may_be_skipped(row, @layout, @header)) and @header == old @header
 
+  // A total is left out by itself only if it's the sum of the accounts just above it.
+  claim if result == :total {
+    read_stated(row, @layout) returns some(total) and is_sum_of_latest(old @counted, total)
+  }
+
+  claim @counted == old @counted + if result is :account(entry) { [entry.stated] } else { [] }
+
   if verdict == :leave_out { return :left_out }
   if @is_title(row) { return :no_amount }
 
@@ -147,13 +154,33 @@ table called_a_total(has_number: Bool, adds_up: Bool) -> Reading? {
   true  | false => none
 }
 
-// Whether some run of the latest accounts comes to this total, either column by column or net.
+// These amounts come to the total, either column by column or, if it's in one column, net.
+spec fn come_to(run: [Stated], total: Stated) -> Bool {
+  left = run.sum(stated => as_columns(stated).0.units) - as_columns(total).0.units
+  right = run.sum(stated => as_columns(stated).1.units) - as_columns(total).1.units
+  left == right and (left == 0 or as_columns(total).0 == 0 or as_columns(total).1 == 0)
+}
+
+spec fn is_sum_of_latest(counted: [Stated], total: Stated) -> Bool {
+  any first in 0..counted.size { come_to(counted[first..], total) }
+}
+
 fn Reader.adds_up_to(self, total: Stated) -> Bool {
+  claim result == is_sum_of_latest(@counted, total)
+
   (total_left, total_right) = as_columns(total)
   var left: Money = 0, right: Money = 0
-  for stated in reverse @counted {
+  for at, stated in reverse @counted {
+    invariant left.units == @counted[at..].sum(it => as_columns(it).0.units)
+    invariant right.units == @counted[at..].sum(it => as_columns(it).1.units)
+    invariant every first in at..@counted.size { not come_to(@counted[first..], total) }
+
     left += as_columns(stated).0
     right += as_columns(stated).1
+    prove come_to(@counted[at..], total)
+      == (left - right == total_left - total_right
+        and (left == total_left or total_left == 0 or total_right == 0))
+
     if (left, right) == (total_left, total_right) { return true }
     if (total_left == 0 or total_right == 0) and left - right == total_left - total_right {
       return true
