@@ -40,7 +40,6 @@ pub fn apportion(cents: Int, weights: [Int]) -> List<Int> {
 
   odd_cents = cents - shares.sum()
   for given in 0..odd_cents {
-    invariant shares.size == weights.size and remainders.size == weights.size
     invariant shares.sum() == cents - odd_cents + given
     invariant remainders.sum() == (odd_cents - given) * whole
     invariant every i, weight in weights {

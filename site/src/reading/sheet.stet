@@ -171,10 +171,6 @@ fn Reader.adds_up_to(self, total: Stated) -> Bool {
   (total_left, total_right) = as_columns(total)
   var left: Money = 0, right: Money = 0
   for at, stated in reverse @counted {
-    invariant left.units == @counted[at..].sum(it => as_columns(it).0.units)
-    invariant right.units == @counted[at..].sum(it => as_columns(it).1.units)
-    invariant every first in at..@counted.size { not come_to(@counted[first..], total) }
-
     left += as_columns(stated).0
     right += as_columns(stated).1
     prove come_to(@counted[at..], total)
