@@ -43,7 +43,7 @@ data Step { piece: Piece, line: Int, title: Text, balance: Int, why: Text }
 data Sum { category: Category, cents: Int, steps: List<Step> }
 
 // All that the files have to say.
-pub type Expected { sums: List<Sum>, remarks: List<Text>, pasted: List<Text> }
+pub type Expected { balances: List<Int>, sums: List<Sum>, remarks: List<Text>, pasted: List<Text> }
 
 pub fn Expected.new(client: Client, mappings: [Mapping], left_out: [Int]) -> Expected {
   var steps = List<Step>()
@@ -67,7 +67,7 @@ pub fn Expected.new(client: Client, mappings: [Mapping], left_out: [Int]) -> Exp
   pasted = client.written.text.lines().map(line => Text(line))
   remarks = remarks_on(client, sums)
     + left_out.map(line => "Line {line} was left out by hand: {squeezed(pasted[line - 1])}")
-  Expected { sums, remarks, pasted }
+  Expected { balances: client.accounts.map(held => held.cents), sums, remarks, pasted }
 }
 
 fn remarks_on(client: Client, sums: [Sum]) -> List<Text> {
@@ -198,7 +198,15 @@ pub fn Expected.check_workpaper(self, page: Str) {
   expect trail.map(
     row => (if row.size > 2 { row[..2] + [gist(row[2])] + row[3..] } else { row }).join("|")
   ) == rows
-  expect page.cut_text("</div>").0.split_text("<p>")[1..].map(it => plain(it)) == @remarks
+  @check_preamble(page.cut_text("<h2>").0)
+}
+
+fn Expected.check_preamble(self, html: Str) {
+  expect html.cut_text("</div>").0.split_text("<p>")[1..].map(it => plain(it)) == @remarks
+  expect html.contains("<div class=\"{if @balances.sum() == 0 { "even" } else { "uneven" }}\">")
+
+  (debits, credits) = (@balances.sum(it => max(it, 0)), @balances.sum(it => max(-it, 0)))
+  expect html.contains("come to {grouped(debits)},\nand the credits to {grouped(credits)}.")
 }
 
 fn rows_in(table: Str) -> List<List<Text>> {

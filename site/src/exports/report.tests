@@ -111,6 +111,7 @@ fn table_rows(page: Str) -> List<Text> {
 test "the workpaper has both totals, each trail's sum and the client's own lines" {
   page = workpaper(uneven_report()).text()
   expect page.contains("debits come to 1,199.99,\nand the credits to 1,200.00.")
+  expect page.contains("1,200.00. Credits are negative.</p>")
   expect table_rows(page).has(
     each(
       "L10|Bank overdraft|1,200.00",
