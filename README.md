@@ -33,6 +33,7 @@ Its limits:
 
 - The page can't tell whether a sheet's only set of amounts is the right one, or whether your answer is.
 - Which column has the account numbers is still a guess. Amounts with no negative among them can pass for numbers, if they come first or have a heading such as "Account".
+- An account that's named like a heading, such as "Ledger balance", can pass for the headings if its amount could be a year.
 - Without headings, a new sheet with the same columns looks like a correction, and keeps the answer.
 - Where single spaces part the cells, no headings are read, and only the last amount on a line may be bare digits. Any others are taken as part of the name.
 
@@ -51,16 +52,34 @@ Its limits:
 
 ## The rules that it keeps
 
-These are **proved** for any accounts and rules, whenever the calculation finishes. They start from accounts that have already been read and given their signs.
+### Proved
 
-- **Every cent lands in exactly one category.** A placed account's portions add up to its balance, and each is less than a cent from its exact percentage. Each figure is the sum of its trail, and of all that was placed in its category. A negative balance moves whole, and only if its mapping says where.
-- **A tie waits.** A decision by hand comes first. Otherwise a rule places an account just when no other matching rule is as strong, and the account's number doesn't hold it back. Nothing of a waiting account is placed, and there's a report just when no account waits and no question about columns is open. Whether a range or a keyword matches is only tested.
+These hold for any input, whenever the calculation finishes.
+
+- **Every cent lands in exactly one category.** A placed account's portions add up to its balance, each is less than a cent from its exact percentage, and none is on the other side. Odd cents go to the shares that rounding cost the most, and to the earlier of two equal ones. A negative balance moves whole, and only if its mapping says where.
+- **A report's figures are those of its accounts.** Each is the sum of its trail, and of all that was placed in its category. Every portion is in a trail, no category has two figures, and the totals are the figures' own.
+- **A tie waits.** A decision by hand comes first. Otherwise a rule places an account just when no other matching rule is as strong, and the account's number doesn't hold it back. Nothing of a waiting account is placed.
+- **A range matches just the numbers between its ends, and a keyword just a name that has it whole,** or with "s" or "es" added. Taking 4000 from 4000-10, and cutting a name into plain words, are only tested.
 - **While the check is on, no keyword rule of rank 2 to 5 places an account against its number.** No other rule is held back, and none is while the check is off.
-- **An imbalance is never hidden.** The report's debits and credits differ by exactly what the client's accounts do, and every step of a trail is a portion of one of those accounts.
+- **An imbalance is never hidden.** The report's debits and credits differ by exactly what the client's accounts do, and every step of a trail is a portion of one of those accounts. Its first remark says "In balance" just when they're equal. That each export prints the remarks is only tested.
+- **There's a report just when everything is settled.** That takes at least one account, confirmed signs, no doubtful line, no waiting account and no open question about columns. Which lines to doubt is only tested.
+- **Each account gets the side that the confirmed convention says,** and keeps its size. With two columns, both count. Each convention is offered with the totals that it gives. Which is the likeliest, and which side a kind of account is usually on, are only tested.
+- **Any change to the sheet, or to how it's read, takes back the confirmation of the signs.** Undo restores both together, which is only tested.
+- **The page doesn't pass over a column of amounts for another without an answer.** An answer only counts if it was given for the sheet's present columns and headings. The columns that a report names are then just those that its amounts are read from, each for its own side. Finding the columns of amounts, their headings and the account numbers is only tested, and so is telling one pair from two years.
+- **A line with an amount in those columns isn't dropped without cause.** It's an account, is doubted, was left out by hand, is the sum of the accounts just above it, or is taken for the headings or a title above them. Finding the headings, cutting a line into cells, and reading a cell's digits and marks are only tested.
+- **Each step of a trail quotes the line that its account was read from.** This rests on the check below.
 
-It's also proved that **the page doesn't pass over a column of amounts for another without an answer.** An answer only counts if it was given for the sheet's present columns and headings, and the page is set to read the columns that it chose. Finding the columns of amounts, their headings and the account numbers is only tested, and so is telling one pair from two years.
+### Checked on every call
 
-These are **only tested**: reading the pasted text, detecting and applying the signs, the forms, saving and undo, what the screen and the picture show, and what the exported files say. The layout and the signs are guesses that an odd sheet can fool, which is why the page shows them for checking. For one, a subtotal that isn't called a total is counted until you leave it out.
+A report is only made from one placement for each line that was read as an account, with that line's position, number and name. Anything else is a bug, and the page panics and gives no report.
+
+### Only tested
+
+Each proof covers one stage. **Passing one stage's answer to the next,** in `results.stet`, is only tested, and so are the forms, saving and undo, what the screen and the picture show, and what the exported files say.
+
+The tests in `site/src/drawn/` draw whole sheets, with every separator and convention, and with or without titles, headings, totals and last year's columns. They map each by drawn rules, and read every export back against a plain model. Twelve of those clients also go through the real page. Every page test checks that the Export step opens just when there's a report.
+
+The layout and the signs are guesses that an odd sheet can fool, which is why the page shows them for checking. For one, a subtotal that isn't called a total is counted until you leave it out.
 
 ## Smaller rules
 
@@ -70,16 +89,14 @@ These are **only tested**: reading the pasted text, detecting and applying the s
 - An imbalance is reported in every export, and doesn't stop one. A waiting account, a doubtful line or an open question about columns does.
 - Rank 1 is the strongest of five. Of the starting rules, phrases have rank 2, words 3 and ranges 4.
 - A keyword matches whole words, or those with "s" or "es" added, and ignores case and accents. A range includes its ends, and takes 4000-10 as 4000.
-- A split's odd cents go to the shares that rounding cost the most, and to the earlier of two equal ones.
 - Settling a tie, or accepting a rule that was held back, maps that account by hand, so later changes to the rules don't move it. Decisions by hand go by an account's number and name, and last until New client is pressed.
 - A total is left out by itself only if it's the sum of the lines above it. A line that's left out by hand is named in every export.
-- An amount with a fraction of a cent is refused, and never rounded. Amounts are under a trillion, and a sheet is UTF-8 text of at most 1 MB, with each account on one line. Currency signs are ignored.
-- Any change to the sheet, or to how it's read, means confirming the signs again.
+- An amount with a fraction of a cent is refused, and never rounded, though 5.001 may be guessed to mean 5,001. Amounts are under a trillion, and a sheet is UTF-8 text of at most 1 MB, with each account on one line. Currency signs are ignored.
 - The page holds one client at a time.
 
 ## The code
 
-In `site/src`, `books/` has money and the chart, `reading/` turns text into accounts, `mapping/` places them, and `exports/` writes the results. None of those has a var or a view. `intake.stet` is what the accountant has entered, `workspace.stet` saves it, `results.stet` works out the rest, and `views/` draws it.
+In `site/src`, `books/` has money and the chart, `reading/` turns text into accounts, `mapping/` places them, and `exports/` writes the results. None of those has a var or a view. `intake.stet` is what the accountant has entered, `workspace.stet` saves it, `results.stet` works out the rest, and `views/` draws it. `drawn/` has only tests.
 
 Of Stet's parts, it uses the look, data_table, code_view, undo, uploads, icons, dialog, toasts, tabs, menus, tooltips, shortcuts and combobox. It leaves these:
 
