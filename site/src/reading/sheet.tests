@@ -186,3 +186,19 @@ test "a mark that contradicts its column, or the mark beside it, is doubted" {
 test "a number that's far too long is no year, and breaks nothing" {
   expect sheet_of("-9223372036854775808,2026").lines.size == 1
 }
+
+test "two accounts that are side by side aren't netted into one" {
+  sheet =
+    sheet_of("Account,Debit,Account,Credit\nCash,500.00,Sales,700.00\nRent,300.00,Loan,100.00")
+  expect sheet.entries().is_empty() and sheet.doubtful_lines().size == 2
+}
+
+test "a name, a mark or a currency between the debit and the credit is no second account" {
+  text = each(
+    "Debit,Account,Credit\n5.00,Cash,\n,Sales,5.00",
+    "Account,Debit,,Credit,\nCash,5.00,USD,,\nSales,0.00,USD,5.00,USD",
+    "Account,Debit,,Credit,\nCash,5.00,Dr,,\nSales,0.00,Dr,5.00,Cr",
+    "Account,Debit,Credit,Note\nCash,7.00,2.00,Counted\nSales,,5.00,Agreed",
+  )
+  expect sheet_of(text).entries().size == 2
+}
