@@ -70,7 +70,7 @@ fn Style.is_marked(self) -> Bool {
   @signs is :marked_credits | :marked_debits | :reversible_marks
 }
 
-fn Style.amount(self, cents: Int) -> Text {
+pub fn Style.amount(self, cents: Int) -> Text {
   full = "{@currency}{digits(cents, grouping: @grouping, point: @point)}"
   plain = if @drops_zero_cents { full.trim_suffix("{@point}00") } else { full[..] }
   if cents >= 0 { return plain }
@@ -173,8 +173,11 @@ pub fn write(accounts: [Held], style: Style) -> Written {
     (true, true) => [at + 1, at]
   }
 
-  text = rows.map(row => joined(row, rows, style)).join(style.line_end)
-  Written { text, lines, columns, headings }
+  Written { text: lay_out(rows, style), lines, columns, headings }
+}
+
+pub fn lay_out(rows: [List<Text>], style: Style) -> Text {
+  rows.map(row => joined(row, rows, style)).join(style.line_end)
 }
 
 fn joined(row: [Text], rows: [List<Text>], style: Style) -> Text {

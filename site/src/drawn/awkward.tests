@@ -1,0 +1,64 @@
+// Sheets that the page may not be able to read. It may ask about those, but mustn't misread them.
+import random
+import ../intake { Intake }
+import ../mapping/rule_book { RuleBook }
+import ../reading/layout { Balances }
+import ../reading/rows { Separator }
+import ../reading/signs { Convention }
+import ./accountant { choice_of, sheet_of }
+import ./books { draw_accounts, pick }
+import ./sheets { Style, draw_style, lay_out }
+
+// `on_line` has the balances in cents that are really on each line, from the first line down.
+// `columns` is the answer, should the page ask which to use.
+data Truth { on_line: List<List<Int>>, signs: Convention, columns: Balances }
+
+fn expect_right_or_doubted(text: Str, truth: Truth) {
+  var intake = Intake(RuleBook {})
+  intake.set_text(text)
+  if choice_of(intake) == :open { intake.choose(truth.columns) }
+
+  for line in sheet_of(intake).lines {
+    if line.reading is :doubtful(_) { continue }
+    found: List<Int> = match line.reading {
+      :account(entry) => [truth.signs.balance(entry, none).units]
+      else => []
+    }
+
+    expect found.filter(cents => cents != 0)
+      == truth.on_line[line.row.line - 1].filter(cents => cents != 0)
+  }
+}
+
+const with_cells = Separator.all.filter(separator => separator != :space)
+
+test "accounts that are side by side are read apart, or doubted" (seed: u32) {
+  var rng = random.new(seed)
+  accounts = draw_accounts(edit rng)
+  style = Style { ..draw_style(edit rng), separator: pick(edit rng, with_cells), numbers: :absent }
+  names_first = rng.chance(0.7)
+  sides = [accounts.filter(held => held.cents > 0), accounts.filter(held => held.cents < 0)]
+  if sides.any(side => side.is_empty()) { return }
+
+  var rows: List<List<Text>> = [
+    if names_first {
+      ["Account", "Debit", "Account", "Credit"]
+    } else {
+      ["Debit", "Account", "Credit", "Account"]
+    },
+  ]
+
+  var on_line: List<List<Int>> = [[]]
+  for i in 0..max(sides[0].size, sides[1].size) {
+    rows.push(sides.flat_map(side => {
+      held = side.get(i) else return List.filled(2, Text(""))
+      cells: List<Text> = [held.kind.name, style.amount(held.cents.abs())]
+      if names_first { cells } else { cells.reversed() }
+    }))
+
+    on_line.push(sides.filter_map(side => side.get(i)?.cents))
+  }
+
+  columns: Balances = if names_first { :pair(1, 3) } else { :pair(0, 2) }
+  expect_right_or_doubted(lay_out(rows, style), Truth { on_line, signs: :columns, columns })
+}
