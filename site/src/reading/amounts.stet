@@ -39,6 +39,11 @@ pub fn is_amount(cell: Str) -> Bool {
     and DecimalMark.all.any(decimal => read_amount(cell, decimal) is not none)
 }
 
+// A mark or a currency may have a cell of its own, but neither is a name.
+pub fn is_wording(cell: Str) -> Bool {
+  simplified(cell).chars.any(unicode.is_letter) and not is_amount(cell) and read_mark(cell) is none
+}
+
 pub fn read_mark(word: Str) -> Side? {
   match word.trim().trim_suffix(".").lower_ascii() {
     "d" | "dr" | "db" | "debit" => :debit

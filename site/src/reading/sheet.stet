@@ -9,7 +9,9 @@ import ./header { could_be_headings, find_header }
 import ./layout { Layout }
 import ./rows { Row }
 import ./survey { SurveyedColumn, survey }
-import ./suspicion { is_dated_title, is_side_column, is_uncut_account, may_be_cut, usual_width }
+import ./suspicion {
+  is_dated_title, is_side_column, is_uncut_account, may_be_cut, may_have_two_accounts, usual_width,
+}
 
 pub type Reading = account(Entry) | no_amount | total | left_out | doubtful(Doubt)
 
@@ -138,6 +140,7 @@ fn Reader.has_stray_amount(self, row: Row) -> Bool {
 fn Reader.objection(self, row: Row, id: AccountId, stated: Stated) -> Reading? {
   if row.line < (@header?.line else 0) { return :doubtful(:above_header) }
   if may_be_cut(row, @layout.separator, @width) { return :doubtful(:cut_amount) }
+  if may_have_two_accounts(row, @layout) { return :doubtful(:two_accounts) }
   if is_dated_title(row) { return :doubtful(:dated_title) }
   if id.title().is_empty() {
     return if @adds_up_to(stated) { :total } else { :doubtful(:unnamed) }

@@ -1,7 +1,7 @@
 // Signs that a line isn't what it seems, so that a balance could be lost or made up by reading it.
 import unicode
 import ../books/account { Words }
-import ./amounts { is_amount }
+import ./amounts { is_amount, is_wording }
 import ./header { credit_names, debit_names, find_header, is_year }
 import ./layout { Layout }
 import ./rows { Row, Separator }
@@ -30,6 +30,15 @@ pub fn is_uncut_account(row: Row) -> Bool {
   numbers = pieces[min(1, pieces.size)..].filter(piece => piece != "-" and is_amount(piece))
   is_date = numbers.size > 1 and numbers.any(number => is_year(number))
   not numbers.is_empty() and not is_date
+}
+
+// Some sheets list the debit accounts on the left, and the credit accounts on the right. So there's
+// a name between the two amounts and another outside them, and they aren't both the account's.
+pub fn may_have_two_accounts(row: Row, layout: Layout) -> Bool {
+  some(:pair(debit, credit)) = layout.balances() else return false
+  worded = List.filled_by(row.cells.size, i => i).filter(column => is_wording(row.cells[column]))
+  between = worded.count(column => min(debit, credit) < column < max(debit, credit))
+  0 < between < worded.size and worded.any(column => layout.role(column) != :name)
 }
 
 // How many cells a line should have.
