@@ -261,3 +261,24 @@ test "two columns that take turns, or are headed by their sides, are one pair" {
 test "account numbers aren't taken for the balances when those have fractions of a cent" {
   expect choice_of(pasted("1000,Bank,5.0001\n4000,Sales,-5.0001")) == :open
 }
+
+test "a column that's headed as credits isn't read as the debits" {
+  intake = pasted(
+    each(
+      "Item,Credit USD,Debit USD\nCash,,5.00\nSales,5.00,",
+      "Account,Credit,Debit,Normal side\nPetty cash,,,Debit\nCash,,5.00,Debit\nSales,5.00,,Credit",
+    )
+  )
+  expect amounts_of(intake) == [Stated { amount: 5 }, Stated { amount: 0, credit: 5 }]
+  expect choice_of(intake) == :needless
+}
+
+test "there's a question if a column would be read against its heading" {
+  expect choice_of(pasted("Item,Credit USD,Other\nCash,,5.00\nSales,5.00,")) == :open
+
+  var intake = pasted("Account,Debit,Credit\nCash,5.00,\nSales,,5.00")
+  intake.set_layout(Layout { ..intake.source.layout(), roles: [:name, :credit, :debit] })
+  expect choice_of(intake) == :open
+  intake.choose(:pair(2, 1))
+  expect choice_of(intake) is :made(_)
+}
