@@ -1,5 +1,6 @@
 // A sheet can't always say which of its columns hold the balances, so the accountant is asked.
 import json { Json }
+import ../books/money { Side }
 import ./amounts { read_amount }
 import ./entry { text_in }
 import ./header { is_year }
@@ -63,6 +64,17 @@ pub fn Choice.of(sheet: Sheet, layout: Layout, answer: read Answer?) -> Choice {
     every column in sheet.survey {
       column.amounts.is_empty()
         or layout.role(column.id.index) is :number | :balance | :debit | :credit
+    }
+  }
+
+  // Nor is a column read for one side while its heading names the other.
+  claim if result is :needless {
+    every column in sheet.survey {
+      match layout.role(column.id.index) {
+        :debit => column.id.side() != Side.credit
+        :credit => column.id.side() != Side.debit
+        else => true
+      }
     }
   }
 
