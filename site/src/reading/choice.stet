@@ -82,6 +82,7 @@ pub fn Choice.of(sheet: Sheet, layout: Layout, answer: read Answer?) -> Choice {
     if given.chosen() is some(used) { return :made(used) }
   }
 
+  if sheet.survey.any(column => is_against_heading(column.id, layout)) { return :open }
   if may_be_two_balances(sheet, layout) { return :open }
   has_spare = sheet.survey.any(column => {
     role = layout.role(column.id.index)
@@ -97,6 +98,10 @@ pub fn Choice.of(sheet: Sheet, layout: Layout, answer: read Answer?) -> Choice {
     [some(left), some(right)] if left != right => :needless
     else => :open
   }
+}
+
+fn is_against_heading(column: ColumnId, layout: Layout) -> Bool {
+  (layout.role(column.index), column.side()) is (:debit, some(:credit)) | (:credit, some(:debit))
 }
 
 // Two columns that aren't headed by their sides have to take turns, and not be headed by years.

@@ -1,7 +1,9 @@
 // A first guess at a sheet's layout, from its headings and from what its columns hold.
 import ../books/account { Words }
+import ../books/money { Side }
 import ./amounts { DecimalMark, guess_decimal, is_amount, read_amount, read_mark }
 import ./header { credit_names, debit_names, find_header, side_named }
+import ./headings { find_headings, side_under }
 import ./layout { Balances, Layout, Role }
 import ./rows { Row, Separator, cut_rows }
 import ./usual_side { side_of_kind }
@@ -45,7 +47,8 @@ const number_names: List<Text> = [
 
 // If the accountant has chosen where the balances are, the rest is guessed to suit them.
 pub fn guess_layout(lines: [Str], separator: Separator, chosen: Balances? = none) -> Layout {
-  columns = columns_of(cut_rows(lines, separator))
+  rows = cut_rows(lines, separator)
+  columns = columns_of(rows)
   var roles = List.filled(columns.size, Role.ignored)
 
   marks = columns.filter(it => it.mostly(cell => read_mark(cell) is not none)).map(it => it.index)
@@ -58,7 +61,8 @@ pub fn guess_layout(lines: [Str], separator: Separator, chosen: Balances? = none
     roles[kinds.index] = :kind
   }
 
-  for (index, role) in chosen?.roles() else amount_columns(rest) { roles[index] = role }
+  sides = find_headings(rows).over.map(headings => side_under(headings))
+  for (index, role) in chosen?.roles() else amount_columns(rest, sides) { roles[index] = role }
   if roles.find(:balance) is some(balance) and mark_column(balance, marks, rest) is some(index) {
     roles[index] = :mark
   }
@@ -105,8 +109,9 @@ fn name_column(columns: [Column]) -> Size? {
   worded.min_by(column => (-Set.of(column.values).size, column.has_kinds()))?.index
 }
 
-// Beside a closing balance, debits and credits are only the period's movements.
-fn amount_columns(columns: [Column]) -> List<(Size, Role)> {
+// Beside a closing balance, debits and credits are only the period's movements. `sides` has the
+// side that's named above each column, even in a row that isn't the header.
+fn amount_columns(columns: [Column], sides: [Side?]) -> List<(Size, Role)> {
   current = columns.filter(column => not column.is_headed(earlier_names))
   filled = current.filter(column => column.has_amounts())
   unsided = filled.filter(column => side_named(column.heading) is none)
@@ -123,6 +128,12 @@ fn amount_columns(columns: [Column]) -> List<(Size, Role)> {
   row_count = columns.map(column => column.values.size).max() else 0
   match filled {
     [] => []
+    [left, right]
+      if sides.get(left.index) is some(some(:credit))
+        and sides.get(right.index) is some(some(:debit)) => [
+          (right.index, :debit),
+          (left.index, :credit),
+        ]
     [left, right]
       if left.heading.is_empty() or left.values.size + right.values.size <= row_count => [
         (left.index, :debit),

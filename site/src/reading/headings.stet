@@ -1,5 +1,6 @@
 // What's written above each column, for the accountant to tell the columns apart by.
 import ../books/account { plain_words }
+import ../books/money { Side }
 import ./header { could_be_headings, find_header, is_year, side_named }
 import ./rows { Row }
 
@@ -36,6 +37,11 @@ pub fn find_headings(rows: [Row]) -> Headings {
   }
 
   Headings { over, body_start }
+}
+
+// The side that the lowest of a column's headings names, among those that name one.
+pub fn side_under(headings: [Text]) -> Side? {
+  headings.filter_map(heading => side_named(heading)).last()
 }
 
 // Commas cut a title such as "At March 31, 2026" into cells that head nothing.

@@ -3,8 +3,7 @@ import json { Json }
 import ../books/money { Side }
 import ./amounts { is_amount }
 import ./doubt { LineId, Verdict }
-import ./header { side_named }
-import ./headings { find_headings }
+import ./headings { find_headings, side_under }
 import ./rows { Row, Separator }
 import ./suspicion { usual_width }
 
@@ -69,8 +68,4 @@ fn values_in(body: [Row], column: Size, is_whole: fn(Row) -> Bool) -> List<Text>
 // A column that was never rounded can't be read to the cent, but may be the one that's wanted.
 fn is_meant_as_amount(value: Str) -> Bool {
   is_amount(value) or value.replace(",", "").to_float() is not none
-}
-
-fn side_under(headings: [Text]) -> Side? {
-  headings.filter_map(heading => side_named(heading)).last()
 }
