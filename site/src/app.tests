@@ -59,6 +59,25 @@ test "a new client gets the last one's rules only if they were kept, and never i
   expect tab.is_visible("1 account waits for your decision")
 }
 
+test "a decision by hand doesn't pass to another account of the same name" {
+  set_time_limit(120s)
+  tab = confirm_signs(paste("Assets\nOther,5\nExpenses\nOther,7\nSales,-12"))
+  tab.click(css("tbody tr:nth-child(1) button"))
+  pick_category(tab, "Category 1", "other assets")
+  tab.click("Map by hand")
+  pick_category(tab, "Category for Other", "other expenses")
+
+  tab.click("Paste")
+  tab.click("Leave out line 2")
+  expect column(confirm_signs(tab), "Accounts", 4) == ["Other expenses", "Revenue"]
+
+  tab.click("Paste")
+  tab.type("Trial balance", "")
+  tab.reload()
+  tab.type("Trial balance", "Expenses\nOther,7\nSales,-7")
+  expect column(confirm_signs(tab), "Accounts", 4) == ["Other expenses", "Revenue"]
+}
+
 test "two tabs keep each other's decisions, and neither can undo the other's" {
   first = confirm_signs(paste("Riddle,5\nMystery,-5"))
   second = open_tab("/")
