@@ -8,6 +8,7 @@ import ./reading/choice { Answer }
 import ./reading/columns { guess_layout }
 import ./reading/doubt { LineId, Verdict }
 import ./reading/layout { Balances, Layout }
+import ./reading/refiling { FiledLine, Refiling, filed_lines }
 import ./reading/rows { cut_rows, guess_separator }
 import ./reading/sheet { Sheet, read_sheet }
 import ./reading/signs { Convention, Trial }
@@ -36,6 +37,11 @@ pub fn Source.sheet(self, layout: Layout) -> Sheet {
   read_sheet(cut_rows(@text.lines(), layout.separator), layout, @verdicts)
 }
 
+fn Source.filed_lines(self) -> List<FiledLine> {
+  layout = @layout()
+  filed_lines(@sheet(layout), layout)
+}
+
 fn guessed_layout(text: Str) -> Layout {
   lines = text.lines()
   guess_layout(lines, guess_separator(lines))
@@ -43,7 +49,8 @@ fn guessed_layout(text: Str) -> Layout {
 
 // `convention` is none until it's confirmed, and again whenever the source changes. `picked` is one
 // that the accountant prefers to the page's guess. `checks_numbers` is off for a client whose
-// account numbers don't suggest the usual sections.
+// account numbers don't suggest the usual sections. `departed` has lines that were decided about,
+// and are no longer on the sheet.
 pub type Intake {
   pub book: RuleBook,
   pub client: Text = "",
@@ -53,6 +60,7 @@ pub type Intake {
   pub readonly sides: Map<AccountId, Side> = Map(),
   pub by_hand: Map<AccountId, Treatment> = Map(),
   pub checks_numbers: Bool = true,
+  departed: List<FiledLine> = [],
 }
   // Any change to the sheet, or to how it's read, means confirming the signs again.
   claim every method except [confirm] {
@@ -68,31 +76,47 @@ pub fn Intake.new(take book: RuleBook, client: Str = "", text: Str = "") -> Inta
   Intake { book, client, source: Source { text } }
 }
 
+// Every change to the source comes through here, so that each decision follows its own account.
+fn Intake.set_source(edit self, take source: Source) {
+  claim @convention is none
+
+  decided = Set.of(@by_hand.keys() + @sides.keys())
+  if decided.size > 0 {
+    refiling = Refiling.of(@source.filed_lines(), @departed, source.filed_lines(), decided)
+    @by_hand = refiling.apply(@by_hand)
+    @sides = refiling.apply(@sides)
+    @departed = refiling.departed
+  }
+
+  @source = source
+  @convention = none
+}
+
 // A layout that was chosen by hand outlasts a correction, but not a sheet of another shape.
 pub fn Intake.set_text(edit self, text: Str) {
   plain = text.trim_prefix("\u{feff}").replace("\r\n", "\n").replace("\r", "\n")
   if plain == @source.text { return }
-  if @source.chosen_layout is not none and guessed_layout(plain) != guessed_layout(@source.text) {
-    @source.chosen_layout = none
+
+  var source = Source { ..@source, text: plain }
+  if source.chosen_layout is not none and guessed_layout(plain) != guessed_layout(@source.text) {
+    source.chosen_layout = none
   }
 
-  @source.text = plain
-  @convention = none
+  @set_source(source)
 }
 
 pub fn Intake.set_layout(edit self, layout: Layout) {
-  @source.chosen_layout = layout
-  @convention = none
+  @set_source(Source { ..@source, chosen_layout: layout })
 }
 
 // Answers which of the sheet's columns hold the balances.
 pub fn Intake.choose(edit self, balances: Balances) {
   layout = @source.layout()
-  @source.answer = Answer { columns: @source.sheet(layout).survey.map(it => it.id), balances }
-  @convention = none
+  answer = Answer { columns: @source.sheet(layout).survey.map(it => it.id), balances }
+  var source = Source { ..@source, answer }
 
   // A layout that was set by hand keeps all but its amounts and their marks.
-  if edit @source.chosen_layout is some(by_hand) and layout.balances() != balances {
+  if edit source.chosen_layout is some(by_hand) and layout.balances() != balances {
     for column, role in guess_layout(
       @source.text.lines(),
       layout.separator,
@@ -101,21 +125,27 @@ pub fn Intake.choose(edit self, balances: Balances) {
       if role.is_amount or role == :mark { by_hand.assign(column, role) }
     }
   }
+
+  @set_source(source)
 }
 
-pub fn Intake.withdraw_answer(edit self) {
-  @source.answer = none
-  @convention = none
-}
+pub fn Intake.withdraw_answer(edit self) { @set_source(Source { ..@source, answer: none }) }
 
 pub fn Intake.set_verdict(edit self, line: LineId, verdict: Verdict?) {
-  if verdict is some(given) {
-    @source.verdicts[line] = given
-  } else {
-    _ = @source.verdicts.swap_remove(line)
+  @set_verdicts([line], verdict)
+}
+
+pub fn Intake.set_verdicts(edit self, lines: [LineId], verdict: Verdict?) {
+  var source = @source
+  for line in lines {
+    if verdict is some(given) {
+      source.verdicts[line] = given
+    } else {
+      _ = source.verdicts.swap_remove(line)
+    }
   }
 
-  @convention = none
+  @set_source(source)
 }
 
 pub fn Intake.pick(edit self, convention: Convention) {

@@ -15,9 +15,8 @@ fn judge(line: LineId, verdict: Verdict?) {
 }
 
 fn leave_out_all(lines: [Line]) {
-  workspace.change(intake => {
-    for line in lines { intake.set_verdict(line.id, :leave_out) }
-  })
+  ids = lines.map(line => line.id)
+  workspace.change(intake => intake.set_verdicts(ids, :leave_out))
 }
 
 pub view DoubtfulLines(lines: [Line]) {
