@@ -202,3 +202,22 @@ test "a name, a mark or a currency between the debit and the credit is no second
   )
   expect sheet_of(text).entries().size == 2
 }
+
+test "with single spaces, a balance isn't left in the name while another number is counted" {
+  text = each(
+    "Cash 1500 1200\nSales -1500 -1200",
+    "Cash 500.00 Dr 450.00 Dr\nSales 500.00 Cr 450.00 Cr",
+    "Cash 5000 0\nSales 0 5000",
+  )
+  expect sheet_of(text).entries().is_empty()
+}
+
+test "with single spaces, a lone amount among pairs isn't taken for the debit" {
+  expect last_reading("Cash 500.00 -\nRent 200.00 -\nSales {each("- ", "")}700.00")
+    is some(:doubtful(_))
+}
+
+test "with single spaces, a name can still end in a number or a dash" {
+  expect sheet_of("Cash 5.00\nVisa 4417 -8.00\nRent 3.00").entries().size == 3
+  expect sheet_of("Cash - 5.00\nSales - 8.00\nRent - 3.00").entries().size == 3
+}
