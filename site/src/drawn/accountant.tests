@@ -5,7 +5,6 @@ import ../books/account { Account }
 import ../intake { Intake }
 import ../mapping/rule_book { RuleBook }
 import ../reading/choice { Choice }
-import ../reading/layout { Balances }
 import ../reading/sheet { Sheet }
 import ../reading/signs { Trial, try_conventions }
 import ./books { Held, draw_accounts }
@@ -22,11 +21,6 @@ pub fn draw_client(edit rng: Rng) -> Client {
 
 pub fn Client.title(self, held: Held) -> Text {
   if @style.numbers == :absent { held.kind.name } else { "{held.kind.number} {held.kind.name}" }
-}
-
-fn Client.balances(self) -> Balances {
-  columns = @written.columns.map(column => Size(column))
-  if columns is [debit, credit] { :pair(debit, credit) } else { :column(columns[0]) }
 }
 
 // With no sign and no number, nothing on the sheet says that "Opening balance" is a credit.
@@ -56,7 +50,7 @@ pub fn paste_and_answer(client: Client) -> Intake {
   var intake = Intake(RuleBook {})
   intake.set_text(client.written.text)
   expect (choice_of(intake) == :open) == (client.style.last_year != :absent)
-  if client.style.last_year != :absent { intake.choose(client.balances()) }
+  if client.style.last_year != :absent { intake.choose(client.written.balances()) }
 
   // A title or a total may be asked about, but an ordinary account never is.
   for line in sheet_of(intake).doubtful_lines() {

@@ -1,13 +1,13 @@
 // Sheets that the page may not be able to read. It may ask about those, but mustn't misread them.
-import random
+import random { Rng }
 import ../intake { Intake }
 import ../mapping/rule_book { RuleBook }
 import ../reading/layout { Balances }
 import ../reading/rows { Separator }
 import ../reading/signs { Convention }
 import ./accountant { choice_of, sheet_of }
-import ./books { draw_accounts, pick }
-import ./sheets { Style, draw_style, lay_out }
+import ./books { Held, draw_accounts, pick }
+import ./sheets { Numbers, Style, Written, draw_style, lay_out, write }
 
 // `on_line` has the balances in cents that are really on each line, from the first line down.
 // `columns` is the answer, should the page ask which to use.
@@ -28,6 +28,18 @@ fn expect_right_or_doubted(text: Str, truth: Truth) {
     expect found.filter(cents => cents != 0)
       == truth.on_line[line.row.line - 1].filter(cents => cents != 0)
   }
+}
+
+// The page can't know a side that only the kind of account gives, so that convention is left out.
+fn draw_signed_style(edit rng: Rng) -> Style {
+  style = draw_style(edit rng)
+  Style { ..style, signs: if style.signs == :natural { :negative_credits } else { style.signs } }
+}
+
+fn Truth.of(accounts: [Held], written: Written, style: Style) -> Truth {
+  var on_line = List.filled(written.text.lines().size, List<Int>())
+  for i, line in written.lines { on_line[line - 1].push(accounts[i].cents) }
+  Truth { on_line, signs: style.signs, columns: written.balances() }
 }
 
 const with_cells = Separator.all.filter(separator => separator != :space)
@@ -61,4 +73,22 @@ test "accounts that are side by side are read apart, or doubted" (seed: u32) {
 
   columns: Balances = if names_first { :pair(1, 3) } else { :pair(0, 2) }
   expect_right_or_doubted(lay_out(rows, style), Truth { on_line, signs: :columns, columns })
+}
+
+test "whatever single spaces leave unclear is doubted" (seed: u32) {
+  var rng = random.new(seed)
+  accounts = draw_accounts(edit rng)
+  style = Style {
+    ..draw_signed_style(edit rng),
+    separator: :space,
+    has_header: false,
+    has_mark_column: false,
+    puts_credits_first: false,
+    numbers: pick(edit rng, [Numbers.in_name, :absent]),
+    fills_short_rows: false,
+    blank: pick(edit rng, ["-", "0"]),
+  }
+
+  written = write(accounts, style)
+  expect_right_or_doubted(written.text, Truth.of(accounts, written, style))
 }

@@ -1,5 +1,6 @@
 // Writes drawn accounts as a client might, in a drawn layout, with none of the page's own code.
 import random { Rng }
+import ../reading/layout { Balances }
 import ../reading/rows { Separator }
 import ../reading/signs { Convention }
 import ./books { Held, digits, pick }
@@ -133,6 +134,11 @@ fn Style.row(self, number: Str, name: Str, now: [Text], before: [Text]) -> List<
 
 // `lines` has each account's line number, and `columns` this year's columns, with the debits first.
 pub data Written { text: Text, lines: List<Int>, columns: List<Int>, headings: List<Text> }
+
+pub fn Written.balances(self) -> Balances {
+  columns = @columns.map(column => Size(column))
+  if columns is [debit, credit] { :pair(debit, credit) } else { :column(columns[0]) }
+}
 
 pub fn write(accounts: [Held], style: Style) -> Written {
   headings = style.row(
