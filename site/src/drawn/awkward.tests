@@ -2,6 +2,7 @@
 import random { Rng }
 import ../intake { Intake }
 import ../mapping/rule_book { RuleBook }
+import ../reading/choice { on_offer }
 import ../reading/layout { Balances }
 import ../reading/rows { Separator }
 import ../reading/signs { Convention }
@@ -16,7 +17,12 @@ data Truth { on_line: List<List<Int>>, signs: Convention, columns: Balances }
 fn expect_right_or_doubted(text: Str, truth: Truth) {
   var intake = Intake(RuleBook {})
   intake.set_text(text)
-  if choice_of(intake) == :open { intake.choose(truth.columns) }
+  if choice_of(intake) == :open {
+    // If the right columns aren't on offer, the question stays open, and nothing can be exported.
+    offered = on_offer(sheet_of(intake), intake.source.layout()).map(column => column.id.index)
+    if not truth.columns.columns().all(column => offered.has(column)) { return }
+    intake.choose(truth.columns)
+  }
 
   for line in sheet_of(intake).lines {
     if line.reading is :doubtful(_) { continue }

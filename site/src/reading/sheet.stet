@@ -1,5 +1,5 @@
 // Deciding what each pasted line is. A line that might hold a balance is never dropped quietly.
-import ../books/account { AccountId, Words }
+import ../books/account { AccountId }
 import ../books/money { Money }
 import ./amounts { is_amount }
 import ./columns { Column, columns_of, is_account_number }
@@ -10,7 +10,8 @@ import ./layout { Layout }
 import ./rows { Row }
 import ./survey { SurveyedColumn, survey }
 import ./suspicion {
-  is_dated_title, is_side_column, is_uncut_account, may_be_cut, may_have_two_accounts, usual_width,
+  is_called_total, is_dated_title, is_side_column, is_uncut_account, may_be_cut,
+  may_have_two_accounts, unclear_spacing, usual_width,
 }
 
 pub type Reading = account(Entry) | no_amount | total | left_out | doubtful(Doubt)
@@ -82,6 +83,7 @@ type Reader {
   columns: List<Column>,
   side_columns: List<Size>,
   width: Int,
+  unclear_lines: Set<Int>,
   counted: List<Stated> = [],
   repeats: Map<AccountId, Int> = Map(),
 }
@@ -91,7 +93,8 @@ fn Reader.new(rows: [Row], layout: Layout) -> Reader {
   width = usual_width(rows)
   columns = columns_of(rows)
   side_columns = columns.map(it => it.index).filter(index => is_side_column(rows, layout, index))
-  Reader { layout, header, columns, side_columns, width }
+  unclear_lines = unclear_spacing(rows, layout.separator)
+  Reader { layout, header, columns, side_columns, width, unclear_lines }
 }
 
 fn Reader.read(edit self, row: Row, verdict: Verdict?) -> Reading {
@@ -133,7 +136,7 @@ fn Reader.has_stray_amount(self, row: Row) -> Bool {
     if is_amount(cell) and not is_accounted_for { return true }
   }
 
-  is_uncut_account(row)
+  is_uncut_account(row) or @unclear_lines.has(row.line)
 }
 
 // What a line with a readable amount is, if it isn't plainly an account.
@@ -142,11 +145,12 @@ fn Reader.objection(self, row: Row, id: AccountId, stated: Stated) -> Reading? {
   if may_be_cut(row, @layout.separator, @width) { return :doubtful(:cut_amount) }
   if may_have_two_accounts(row, @layout) { return :doubtful(:two_accounts) }
   if is_dated_title(row) { return :doubtful(:dated_title) }
+  if @unclear_lines.has(row.line) { return :doubtful(:unclear_spacing) }
   if id.title().is_empty() {
     return if @adds_up_to(stated) { :total } else { :doubtful(:unnamed) }
   }
 
-  if not Words.of(id.title()).mention_any(["total", "subtotal", "summe"]) { return none }
+  if not is_called_total(id.title()) { return none }
   called_a_total(is_account_number(id.number), @adds_up_to(stated))
 }
 

@@ -221,3 +221,8 @@ test "with single spaces, a name can still end in a number or a dash" {
   expect sheet_of("Cash 5.00\nVisa 4417 -8.00\nRent 3.00").entries().size == 3
   expect sheet_of("Cash - 5.00\nSales - 8.00\nRent - 3.00").entries().size == 3
 }
+
+test "with single spaces, a date or a total with two numbers casts no doubt on the accounts" {
+  sheet = sheet_of("Cash 5.00\nRent 3.00\nSales 8.00\n{each("March 31, 2026", "Total 8.00 8.00")}")
+  expect sheet.lines[..3].all(line => line.reading is :account(_))
+}

@@ -1,7 +1,7 @@
 // Signs that a line isn't what it seems, so that a balance could be lost or made up by reading it.
 import unicode
 import ../books/account { Words }
-import ./amounts { is_amount, is_wording }
+import ./amounts { is_amount, is_wording, read_mark }
 import ./header { credit_names, debit_names, find_header, is_year }
 import ./layout { Layout }
 import ./rows { Row, Separator }
@@ -56,6 +56,44 @@ pub fn may_be_cut(row: Row, separator: Separator, width: Int) -> Bool {
   end_of_name = row.cell(0).cut_last(' ').1 else return false
   (first_digits, _) = unicode.split_prefix_where(row.cell(1), unicode.is_digit)
   end_of_name.trim_prefix("(").to_int() is some(-999..=999) and first_digits.size == 3
+}
+
+// Single spaces can't show an empty cell, and leave any bare digits but the last in the name. So a
+// line with fewer amounts than another is unclear, and so is one with an amount left in its name.
+pub fn unclear_spacing(rows: [Row], separator: Separator) -> Set<Int> {
+  if separator != :space { return Set() }
+  accounts = rows.filter(row => row.looks_like_account() and not is_dated_title(row))
+
+  // A total, or a date such as "March 31, 2026", may be the only line with two numbers.
+  widest = accounts
+    .filter(row => not is_called_total(row.cell(0)) and not row.cell(1).ends_with(","))
+    .map(row => row.cells.size).max() else 0
+
+  // A name can end in digits or a dash, as "Visa 4417" does. If most do, they're a column.
+  endings = accounts.filter_map(row => amount_ending(row.cell(0)))
+  are_a_column = endings.size * 2 > accounts.size and endings.any(ending => ending != "-")
+
+  unclear = accounts.filter(row => {
+    if row.cells.size < widest { return true }
+    ending = amount_ending(row.cell(0)) else return false
+    if ending == "-" { return are_a_column or widest > 2 }
+    are_a_column or not ending.bytes.all(byte => byte.is_digit())
+  })
+
+  Set.of(unclear.map(row => row.line))
+}
+
+// The amount that follows a name's first word and ends it, with any mark.
+fn amount_ending(name: Str) -> Text? {
+  match name.words().list() {
+    [_, .., amount, mark] if is_amount(amount) and read_mark(mark) is not none => "{amount} {mark}"
+    [_, .., amount] if is_amount(amount) => amount
+    else => none
+  }
+}
+
+pub fn is_called_total(name: Str) -> Bool {
+  Words.of(name).mention_any(["total", "subtotal", "summe"])
 }
 
 const title_words: List<Text> = ["trial balance", "as at", "as of", "ended", "ending", "year end"]
