@@ -226,3 +226,14 @@ test "with single spaces, a date or a total with two numbers casts no doubt on t
   sheet = sheet_of("Cash 5.00\nRent 3.00\nSales 8.00\n{each("March 31, 2026", "Total 8.00 8.00")}")
   expect sheet.lines[..3].all(line => line.reading is :account(_))
 }
+
+test "an account isn't dropped as a heading or a date" {
+  (text, line) = each(
+    ("Account,Balance\nClosing balance,2000\nCash,500\nSales,-2500", 2),
+    ("Ledger balance,2000\nCash,500\nSales,-2500", 1),
+    ("Rent,2000\nAccount,Balance\nSales,-2000", 1),
+    ("Cash\t1,200.00\nSales\t-100.00\nRent\t5.00\nVan loan 2024 -1,105.00", 4),
+    ("1000\tCash\t5.00\n1200\tStock\t3.00\n2000\tTrade creditors -8.00", 3),
+  )
+  expect sheet_of(text).lines[line - 1].reading is :account(_) | :doubtful(_)
+}
