@@ -98,3 +98,50 @@ test "whatever single spaces leave unclear is doubted" (seed: u32) {
   written = write(accounts, style)
   expect_right_or_doubted(written.text, Truth.of(accounts, written, style))
 }
+
+const odd_names: List<Text> = [
+  "Closing balance", "Ledger balance", "Balance", "Credit account", "Debit balance",
+  "Van loan 2024", "Tax for 2025", "Rent",
+]
+
+test "an account isn't lost for its name, for where it is, or for a space before its amount" (
+  seed: u32,
+) {
+  var rng = random.new(seed)
+  style = Style { ..draw_style(edit rng), separator: pick(edit rng, with_cells) }
+  var rows = List<List<Text>>(), on_line = List<List<Int>>()
+  for held in draw_accounts(edit rng) + draw_accounts(edit rng) {
+    rows.push(["{held.kind.number}", held.kind.name, style.amount(held.cents)])
+    on_line.push([held.cents])
+  }
+
+  if style.has_header {
+    rows.insert(0, ["No", "Account", "Balance"])
+    on_line.insert(0, [])
+  }
+
+  // Bare digits after a space may be part of a name, so that slip is only made with cents.
+  name = pick(edit rng, odd_names)
+  is_uncut = rng.chance(0.5)
+  cents = if is_uncut { rng.between(1, 99_999) * 100 + 50 } else { rng.between(1990, 2030) * 100 }
+  at = pick(edit rng, [0, 1, rows.size])
+  rows.insert(
+    at,
+    if is_uncut {
+      ["3900", "{name} {style.amount(cents)}", ""]
+    } else {
+      ["3900", name, "{cents / 100}"]
+    },
+  )
+
+  on_line.insert(at, [cents])
+  has_numbers = style.numbers == :apart
+  if not has_numbers { rows = rows.map(row => row[1..].map(cell => copy cell)) }
+  truth = Truth {
+    on_line,
+    signs: :negative_credits,
+    columns: :column(if has_numbers { 2 } else { 1 }),
+  }
+
+  expect_right_or_doubted(lay_out(rows, style), truth)
+}
