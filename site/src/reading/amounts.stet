@@ -39,6 +39,11 @@ pub fn is_amount(cell: Str) -> Bool {
     and DecimalMark.all.any(decimal => read_amount(cell, decimal) is not none)
 }
 
+pub fn has_cents(cell: Str) -> Bool {
+  number = unicode.trim_where(cell, c => not c.is_digit())
+  is_amount(cell) and number.size > 3 and number[number.size - 3] is '.' | ','
+}
+
 // A mark or a currency may have a cell of its own, but neither is a name.
 pub fn is_wording(cell: Str) -> Bool {
   simplified(cell).chars.any(unicode.is_letter) and not is_amount(cell) and read_mark(cell) is none

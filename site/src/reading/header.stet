@@ -57,11 +57,13 @@ fn is_header(row: Row) -> Bool {
     and (names_columns(row) or has_dated_names(row))
 }
 
+const words_in_accounts: List<Text> = ["opening", "closing", "ending", "balance", "debit", "credit"]
+
 // An amount can pass for a year, as in "Rent, 2000, Dr" or "Opening balance, 2000". So it takes
-// more than a mark for each, or that name, to make headings of them.
+// more than a mark for each, or such a name, to make headings of them.
 fn names_columns(row: Row) -> Bool {
   years = row.cells.count(cell => is_year(cell))
-  may_be_named = years > 0 and Words.of(row.cell(0)).mention("opening")
+  may_be_named = years > 0 and Words.of(row.cell(0)).mention_any(words_in_accounts) and read_mark(row.cell(0)) is none
   names = row.cells[if may_be_named { 1 } else { 0 }..].filter(cell => is_column_name(cell))
   names.size > years or names.any(name => read_mark(name) is none)
 }

@@ -49,7 +49,7 @@ fn reads_as_prose(row: Row) -> Bool {
   row.cells.size > 1 and not row.cell(0).is_empty() and row.text.trim() == row.cells.join(", ")
 }
 
-fn is_run_of_years(row: Row) -> Bool {
+pub fn is_run_of_years(row: Row) -> Bool {
   years = Set.of(row.cells.filter(cell => is_year(cell)).filter_map(cell => cell.to_int()))
   could_be_headings(row) and years.any(year => years.has(year - 1))
 }

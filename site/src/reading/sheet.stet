@@ -10,7 +10,7 @@ import ./layout { Layout }
 import ./rows { Row }
 import ./survey { SurveyedColumn, survey }
 import ./suspicion {
-  is_called_total, is_dated_title, is_side_column, is_uncut_account, may_be_cut,
+  is_called_total, is_dated_title, is_side_column, is_uncut_account, may_be_account, may_be_cut,
   may_have_two_accounts, unclear_spacing, usual_width,
 }
 
@@ -127,7 +127,8 @@ fn Reader.read(edit self, row: Row, verdict: Verdict?) -> Reading {
 // A long report repeats its header on each page.
 fn Reader.is_title(self, row: Row) -> Bool {
   header = @header else return false
-  row.cells == header.cells or (row.line < header.line and could_be_headings(row))
+  row.cells == header.cells
+    or (row.line < header.line and could_be_headings(row) and not may_be_account(row, @layout))
 }
 
 fn Reader.has_stray_amount(self, row: Row) -> Bool {

@@ -1,8 +1,10 @@
 // Signs that a line isn't what it seems, so that a balance could be lost or made up by reading it.
 import unicode
 import ../books/account { Words }
-import ./amounts { is_amount, is_wording, read_mark }
+import ./amounts { has_cents, is_amount, is_wording, read_mark }
+import ./entry { read_id, text_in }
 import ./header { credit_names, debit_names, find_header, is_year }
+import ./headings { is_run_of_years }
 import ./layout { Layout }
 import ./rows { Row, Separator }
 
@@ -24,12 +26,32 @@ fn has_used_amount(row: Row, layout: Layout) -> Bool {
 
 // A line that was typed with another separator stays in one cell, and could pass for a heading.
 pub fn is_uncut_account(row: Row) -> Bool {
+  if has_uncut_cents(row) { return true }
+
   filled = row.cells.filter(cell => not cell.is_empty())
   [only] = filled else return false
   pieces = unicode.split_where(only, c => c is ' ' | ',' | ';' | '|' | '\t')
   numbers = pieces[min(1, pieces.size)..].filter(piece => piece != "-" and is_amount(piece))
-  is_date = numbers.size > 1 and numbers.any(number => is_year(number))
+  is_date = numbers.size > 1
+    and numbers.any(number => is_year(number))
+    and numbers.all(number => is_year(number) or is_day(number))
   not numbers.is_empty() and not is_date
+}
+
+fn has_uncut_cents(row: Row) -> Bool {
+  row.cells.any(cell => amount_ending(cell) is some(ending) and has_cents(ending))
+}
+
+fn is_day(word: Str) -> Bool { word.size <= 2 and word.to_int() is some(1..=31) }
+
+// Above the headings, a name and a year may be a title. But "Rent, 2000" is as likely an account.
+pub fn may_be_account(row: Row, layout: Layout) -> Bool {
+  if has_uncut_cents(row) { return true }
+
+  name = read_id(row, layout).title()
+  last_word = name.words().list().last() else return false
+  has_year = layout.roles.any(role => role.is_amount and is_year(text_in(row, layout, role)))
+  has_year and not is_day(last_word) and not is_dated_title(row) and not is_run_of_years(row)
 }
 
 // Some sheets list the debit accounts on the left, and the credit accounts on the right. So there's
