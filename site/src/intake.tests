@@ -323,3 +323,10 @@ test "a saved decision with no line is kept for when its account comes back" {
   intake.set_text("Cash,2\nOther,5")
   expect lines_mapped_by_hand(intake) == [2]
 }
+
+test "the row of years that heads the columns isn't counted as an account" {
+  var intake = pasted("Acme Sales Ltd,2026,2025\nCash,500,400\nSales,-500,-400")
+  intake.choose(:column(1))
+  expect choice_of(intake) is :made(used) and name_columns(used) == "column 2, 2026"
+  expect amounts_of(intake).map(stated => stated.amount) == [500, -500]
+}
