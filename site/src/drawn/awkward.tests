@@ -145,3 +145,25 @@ test "an account isn't lost for its name, for where it is, or for a space before
 
   expect_right_or_doubted(lay_out(rows, style), truth)
 }
+
+test "no line that's shown as a heading is counted, whatever is beside its years" (seed: u32) {
+  var rng = random.new(seed)
+  style = Style { ..draw_style(edit rng), separator: pick(edit rng, with_cells) }
+  year = rng.between(1991, 2099)
+  label = pick(edit rng, ["", "Item", "Acme Sales Ltd", "Cash basis", "Account", "Closing balance"])
+  years: List<Text> = if rng.chance(0.5) {
+    ["{year}", "{year - 1}"]
+  } else {
+    ["{year - 1}", "{year}"]
+  }
+
+  var rows = List<List<Text>>(), on_line: List<List<Int>> = [[]]
+  rows.push([Text(label)] + years)
+  for held in draw_accounts(edit rng) {
+    rows.push([held.kind.name, style.amount(held.cents), style.amount(held.last_year)])
+    on_line.push([held.cents])
+  }
+
+  truth = Truth { on_line, signs: :negative_credits, columns: :column(1) }
+  expect_right_or_doubted(lay_out(rows, style), truth)
+}
