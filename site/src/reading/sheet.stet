@@ -6,6 +6,7 @@ import ./columns { Column, columns_of, is_account_number }
 import ./doubt { Doubt, LineId, Verdict }
 import ./entry { Entry, Stated, read_id, read_stated, text_in }
 import ./header { could_be_headings, find_header }
+import ./headings { find_headings }
 import ./layout { Layout }
 import ./rows { Row }
 import ./survey { SurveyedColumn, survey }
@@ -80,6 +81,7 @@ pub fn read_sheet(rows: [Row], layout: Layout, verdicts: Map<LineId, Verdict>) -
 type Reader {
   layout: Layout,
   header: Row?,
+  last_heading_line: Int,
   columns: List<Column>,
   side_columns: List<Size>,
   width: Int,
@@ -90,11 +92,12 @@ type Reader {
 
 fn Reader.new(rows: [Row], layout: Layout) -> Reader {
   header = find_header(rows)
+  last_heading_line = rows[..find_headings(rows).body_start].last()?.line else 0
   width = usual_width(rows)
   columns = columns_of(rows)
   side_columns = columns.map(it => it.index).filter(index => is_side_column(rows, layout, index))
   unclear_lines = unclear_spacing(rows, layout.separator)
-  Reader { layout, header, columns, side_columns, width, unclear_lines }
+  Reader { layout, header, last_heading_line, columns, side_columns, width, unclear_lines }
 }
 
 fn Reader.read(edit self, row: Row, verdict: Verdict?) -> Reading {
@@ -145,7 +148,7 @@ fn Reader.objection(self, row: Row, id: AccountId, stated: Stated) -> Reading? {
   if row.line < (@header?.line else 0) { return :doubtful(:above_header) }
   if may_be_cut(row, @layout.separator, @width) { return :doubtful(:cut_amount) }
   if may_have_two_accounts(row, @layout) { return :doubtful(:two_accounts) }
-  if is_dated_title(row) { return :doubtful(:dated_title) }
+  if row.line <= @last_heading_line or is_dated_title(row) { return :doubtful(:dated_title) }
   if @unclear_lines.has(row.line) { return :doubtful(:unclear_spacing) }
   if id.title().is_empty() {
     return if @adds_up_to(stated) { :total } else { :doubtful(:unnamed) }
