@@ -28,3 +28,14 @@ test "a sheet with no amounts gets no roles" {
 }
 
 expect guess_layout(["Kasse;1.200,50"], :semicolon).decimal == :comma
+
+test "amounts with cents aren't taken for the account numbers" {
+  expect roles("1500.00||Cash\n|1700.00|Sales\n200.00||Rent") == "debit credit name"
+  expect not roles("1500.00|Cash|1450.00\n80.25|Rent|75.00").contains("number")
+  expect not roles("Account|Per GL|Budget\nCash|1500.00|1450.00\nRent|80.25|75.00")
+    .contains("number")
+}
+
+test "account numbers can still have a sub-account after a point" {
+  expect roles("1000|Cash|5.00\n1000.10|Till|2.00\n4000.25|Sales|7.00") == "number name balance"
+}
