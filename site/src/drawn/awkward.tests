@@ -7,7 +7,7 @@ import ../reading/layout { Balances }
 import ../reading/rows { Separator }
 import ../reading/signs { Convention }
 import ./accountant { choice_of, sheet_of }
-import ./books { Held, draw_accounts, pick }
+import ./books { Held, digits, draw_accounts, pick }
 import ./sheets { Numbers, Style, Written, draw_style, lay_out, write }
 
 // `on_line` has the balances in cents that are really on each line, from the first line down.
@@ -166,4 +166,30 @@ test "no line that's shown as a heading is counted, whatever is beside its years
 
   truth = Truth { on_line, signs: :negative_credits, columns: :column(1) }
   expect_right_or_doubted(lay_out(rows, style), truth)
+}
+
+test "amounts that come before the names, with no headings, are read as amounts" (seed: u32) {
+  var rng = random.new(seed)
+  accounts = draw_accounts(edit rng)
+  style = Style { ..draw_style(edit rng), separator: pick(edit rng, [Separator.tab, :comma, :bar]) }
+  is_pair = rng.chance(0.5)
+
+  // The first column's amounts have to differ in length, or they could be numbers such as 4000.10.
+  balances =
+    accounts.map(held => if is_pair { held.cents } else { held.cents.abs() }) + [5_00, 95_00]
+  rows = balances.map(cents => {
+    first = if cents >= 0 { digits(cents) } else { "" }
+    second = if cents < 0 { digits(cents) } else if is_pair { "" } else { "7.00" }
+    cells: List<Text> = [first, second, "Sundries"]
+    cells
+  })
+
+  (signs, columns): (Convention, Balances) = if is_pair {
+    (:columns, :pair(0, 1))
+  } else {
+    (:negative_credits, :column(0))
+  }
+
+  on_line: List<List<Int>> = balances.map(cents => [cents])
+  expect_right_or_doubted(lay_out(rows, style), Truth { on_line, signs, columns })
 }
