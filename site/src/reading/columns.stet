@@ -1,7 +1,7 @@
 // A first guess at a sheet's layout, from its headings and from what its columns hold.
 import ../books/account { Words }
 import ../books/money { Side }
-import ./amounts { DecimalMark, guess_decimal, is_amount, read_amount, read_mark }
+import ./amounts { DecimalMark, guess_decimal, has_cents, is_amount, read_amount, read_mark }
 import ./header { credit_names, debit_names, find_header, side_named }
 import ./headings { find_headings, side_under }
 import ./layout { Balances, Layout, Role }
@@ -86,8 +86,14 @@ fn number_column(columns: [Column]) -> Size? {
       and column.mostly(cell => is_account_number(cell))
       and not column.is_headed(amount_names)
       and not column.values.any(cell => is_negative(cell))
+      and not column.has_cents()
       and columns.any(other => other.index != column.index and other.has_amounts())
   })
+}
+
+// An account's number can look like 4000.10 too, but then the others have as many digits.
+fn Column.has_cents(self) -> Bool {
+  @mostly(cell => has_cents(cell)) and Set.of(@values.map(cell => cell.cut('.').0.size)).size > 1
 }
 
 fn is_negative(cell: Str) -> Bool {
