@@ -237,3 +237,9 @@ test "an account isn't dropped as a heading or a date" {
   )
   expect sheet_of(text).lines[line - 1].reading is :account(_) | :doubtful(_)
 }
+
+test "a debit that a comma has cut isn't read as a debit and a credit" {
+  expect reading(each("6000,Rent,1,200.00", "6000,Rent,$12,000")) == :doubtful(:cut_amount)
+  expect reading(each("6000,Rent,1.00,200.00", "6000,Rent,0,200.00", "6000,Rent,500,200"))
+    is :account(_)
+}
