@@ -193,3 +193,27 @@ test "amounts that come before the names, with no headings, are read as amounts"
   on_line: List<List<Int>> = balances.map(cents => [cents])
   expect_right_or_doubted(lay_out(rows, style), Truth { on_line, signs, columns })
 }
+
+test "an amount whose commas aren't quoted is read whole, or doubted" (seed: u32) {
+  var rng = random.new(seed)
+  accounts = draw_accounts(edit rng)
+  careless = rng.below(accounts.size)
+  var lines: List<Text> = ["Account,Debit,Credit"], on_line: List<List<Int>> = [[]]
+  for i, held in accounts {
+    amount = digits(held.cents, grouping: if i == careless { "," } else { "" })
+    lines.push(
+      if held.cents < 0 {
+        "Sundries,,{amount}"
+      } else {
+        "Sundries,{amount}{pick(edit rng, ["", ","])}"
+      }
+    )
+    on_line.push([held.cents])
+  }
+
+  expect_right_or_doubted(lines.join("\n"), Truth {
+    on_line,
+    signs: :columns,
+    columns: :pair(1, 2),
+  })
+}
