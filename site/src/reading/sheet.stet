@@ -146,7 +146,7 @@ fn Reader.has_stray_amount(self, row: Row) -> Bool {
 // What a line with a readable amount is, if it isn't plainly an account.
 fn Reader.objection(self, row: Row, id: AccountId, stated: Stated) -> Reading? {
   if row.line < (@header?.line else 0) { return :doubtful(:above_header) }
-  if may_be_cut(row, @layout.separator, @width) { return :doubtful(:cut_amount) }
+  if may_be_cut(row, @layout, @width) { return :doubtful(:cut_amount) }
   if may_have_two_accounts(row, @layout) { return :doubtful(:two_accounts) }
   if row.line <= @last_heading_line or is_dated_title(row) { return :doubtful(:dated_title) }
   if @unclear_lines.has(row.line) { return :doubtful(:unclear_spacing) }

@@ -1,7 +1,7 @@
 // Signs that a line isn't what it seems, so that a balance could be lost or made up by reading it.
 import unicode
 import ../books/account { Words }
-import ./amounts { has_cents, is_amount, is_wording, read_mark }
+import ./amounts { has_cents, is_amount, is_wording, read_amount, read_mark }
 import ./entry { read_id, text_in }
 import ./header { credit_names, debit_names, find_header, is_year }
 import ./headings { is_run_of_years }
@@ -71,13 +71,24 @@ pub fn usual_width(rows: [Row]) -> Int {
 
 // A thousands' separator that's also the cells' separator cuts an amount in two. `width` is how
 // many cells a line should have.
-pub fn may_be_cut(row: Row, separator: Separator, width: Int) -> Bool {
-  if separator == :comma { return row.cells.size > width }
-  if separator != :space { return false }
+pub fn may_be_cut(row: Row, layout: Layout, width: Int) -> Bool {
+  if layout.separator == :comma { return row.cells.size > width or has_cut_pair(row, layout) }
+  if layout.separator != :space { return false }
 
   end_of_name = row.cell(0).cut_last(' ').1 else return false
   (first_digits, _) = unicode.split_prefix_where(row.cell(1), unicode.is_digit)
   end_of_name.trim_prefix("(").to_int() is some(-999..=999) and first_digits.size == 3
+}
+
+// A line that ends at its first amount has no cell too many: "Cash,1,200.00" fills both columns.
+// "Cash,500,200" could well be a debit and a credit, so it takes cents or a leading zero.
+fn has_cut_pair(row: Row, layout: Layout) -> Bool {
+  some(:pair(debit, credit)) = layout.balances() else return false
+  second = row.cell(max(debit, credit))
+  whole = "{row.cell(min(debit, credit))},{second}"
+  row.text.contains(whole)
+    and read_amount(whole, :point) is not none
+    and (has_cents(second) or second.starts_with("0"))
 }
 
 // Single spaces can't show an empty cell, and leave any bare digits but the last in the name. So a
