@@ -19,6 +19,8 @@ test "a mark can come before or after the number" {
   expect read_amount("(5) Dr", :point) == Written { amount: -5, mark: :debit }
 }
 
+expect read_amount("12.30 C$", :point) == Written { amount: 12.3 }
+
 test "a dash is zero" {
   expect read_amount(each("-", "$ -", "—"), :point) == Written { amount: 0 }
 }
