@@ -21,6 +21,14 @@ test "a mark can come before or after the number" {
 
 expect read_amount("12.30 C$", :point) == Written { amount: 12.3 }
 
+test "no country's dollar changes an amount's side" {
+  country =
+    each("A", "AU", "B", "C", "CA", "CAD", "EC", "HK", "J", "NT", "NZ", "R", "RD", "S", "US")
+  if read_amount(each("12.30 {country}$", "{country}$12.30"), :point) is some(written) {
+    expect written == Written { amount: 12.3 }
+  }
+}
+
 test "a dash is zero" {
   expect read_amount(each("-", "$ -", "—"), :point) == Written { amount: 0 }
 }
