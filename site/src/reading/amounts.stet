@@ -17,7 +17,7 @@ pub data Written { amount: Money, mark: Side? = none }
 const max_whole_digits = 12
 
 const currencies: List<Text> = [
-  "us$", "$", "€", "£", "¥", "₹", "usd", "eur", "gbp", "cad", "aud", "chf",
+  "us$", "c$", "$", "€", "£", "¥", "₹", "usd", "eur", "gbp", "cad", "aud", "chf",
 ]
 
 const odd_spaces: List<Text> = ["\u{a0}", "\u{202f}", "\u{2009}"]
