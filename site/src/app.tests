@@ -40,6 +40,15 @@ test "typing is undone as one step, apart from the paste before it" {
   expect tab.value("Trial balance") == "" and tab.is_disabled("Undo") and tab.is_enabled("Redo")
 }
 
+test "undoing a paste of the same size brings back what was typed before it" {
+  tab = paste("Cash,5\nSales,-5")
+  for key in ["0", "0"] { tab.press(key) }
+  tab.press("ctrl+a")
+  tab.paste("Trial balance", "Bank,7\nRents,-7")
+  tab.click("Undo")
+  expect tab.value("Trial balance") == "Cash,5\nSales,-500"
+}
+
 test "a new client gets the last one's rules only if they were kept, and never its decisions" {
   set_time_limit(120s)
   keeps_rules = each(false, true)
