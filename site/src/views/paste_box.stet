@@ -4,6 +4,7 @@ import uploads
 import extra/code_view
 import widgets/toasts
 import ../results
+import ../typing { is_keystroke }
 import ../workspace
 
 // That's some 20,000 accounts, and too few for the largest amounts to overflow a total.
@@ -13,12 +14,10 @@ fn refuse_as_too_large() {
   toasts.show("That's over 1 MB, which is too large for a trial balance.", kind: :error)
 }
 
-// A character takes up to four bytes, so a larger change in size is a paste or a cut.
 fn set_text(text: Str) {
-  is_keystroke = (text.size - results.source.text.size).abs() <= 4
   workspace.change(
     intake => intake.set_text(text),
-    typed_in: if is_keystroke { :pasted_text } else { none },
+    typed_in: if is_keystroke(results.source.text, text) { :pasted_text } else { none },
   )
 }
 
