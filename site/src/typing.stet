@@ -3,7 +3,10 @@
 const max_char_bytes = 4
 
 pub fn is_keystroke(before: Str, after: Str) -> Bool {
-  (after.size - before.size).abs() <= max_char_bytes
+  start = before.common_prefix(after).size
+  (was, now) = (before.bytes[start..], after.bytes[start..])
+  unchanged = was.reversed().common_prefix(now.reversed()).size
+  max(was.size, now.size) - unchanged <= max_char_bytes
 }
 
 test "a change is a keystroke just if it removes and adds no more than a character" (
