@@ -1,5 +1,5 @@
 import test_tabs { css, open_tab }
-import ./helpers { column, paste }
+import ./helpers { column, confirm_signs, paste, pick_category }
 
 with test_tabs
 
@@ -8,6 +8,20 @@ test "a sample fills in the client and its lines" {
   tab.click("Try Nordlys Design Studio")
   expect tab.value("Client's name") == "Nordlys Design Studio"
   expect tab.value("Trial balance").starts_with("Code;Account;")
+}
+
+test "a sample doesn't erase a client's decisions without asking" {
+  set_time_limit(120s)
+  tab = confirm_signs(paste("Cash,5\nMystery,-5"))
+  pick_category(tab, "Category for Mystery", "revenue")
+  tab.click("Paste")
+  tab.type("Trial balance", "")
+  tab.click("Try Nordlys Design Studio")
+  expect tab.is_visible("Replace this client with the sample?")
+
+  tab.click("Cancel")
+  tab.type("Trial balance", "Cash,6\nMystery,-6")
+  expect column(confirm_signs(tab), "Accounts", 4) == ["Cash and equivalents", "Revenue"]
 }
 
 test "a dropped file is read, and one that isn't text leaves the lines alone" {
