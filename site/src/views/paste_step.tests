@@ -24,6 +24,32 @@ test "a sample doesn't erase a client's decisions without asking" {
   expect column(confirm_signs(tab), "Accounts", 4) == ["Cash and equivalents", "Revenue"]
 }
 
+test "whatever work is saved, it stays until the accountant agrees to a sample" {
+  set_time_limit(240s)
+  tab = confirm_signs(paste("Cash,5\nSales,-5"))
+  match each("name", "rules", "check", "line") {
+    "name" => tab.type("Client's name", "Acme")
+    "rules" => {
+      tab.click("More for the rules")
+      tab.click("Delete all the rules")
+    }
+    "check" => tab.click("Check keywords against account numbers")
+    else => {
+      tab.click("Paste")
+      tab.click("Leave out line 2")
+    }
+  }
+
+  tab.click("Paste")
+  tab.type("Trial balance", "")
+  saved = tab.stored(:local, "workspace")
+  tab.click("Try Nordlys Design Studio")
+  expect saved is not none and tab.stored(:local, "workspace") == saved
+
+  tab.click("Clear and try it")
+  expect tab.value("Client's name") == "Nordlys Design Studio"
+}
+
 test "a dropped file is read, and one that isn't text leaves the lines alone" {
   tab = open_tab("/")
   tab.add_file("books.csv", "text/csv", "Cash,5\r\nSales,-5".bytes)
