@@ -10,6 +10,8 @@ import ./wizard { Step }
 data Workspace { intake: Intake, firm_book: RuleBook? = none }
 Workspace is Json
 
+fn Workspace.fresh_intake(self) -> Intake { Intake(@firm_book else RuleBook.standard()) }
+
 // Undo returns to the step where a change was made, so that what it takes back can be seen.
 data Snapshot { workspace: Workspace, step: Step }
 
@@ -28,6 +30,7 @@ var history = History<Snapshot>.new(undo_steps)
 var last_typed_in: Field? = none
 
 pub live current = @saved.value.intake
+pub live has_work = @current != @saved.value.fresh_intake()
 pub live can_undo = @history.can_undo()
 pub live can_redo = @history.can_redo()
 
@@ -37,9 +40,7 @@ pub fn change(make_change: pure fn(edit Intake), typed_in: Field? = none) {
 }
 
 pub fn start_new_client() {
-  change_workspace(
-    workspace => workspace.intake = Intake(workspace.firm_book else RuleBook.standard())
-  )
+  change_workspace(workspace => workspace.intake = workspace.fresh_intake())
 }
 
 pub fn keep_rules_for_new_clients() {

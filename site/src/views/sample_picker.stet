@@ -1,5 +1,6 @@
 // What the first screen offers someone who has nothing to paste.
 import icons { Icon }
+import widgets/dialog
 import ../samples/samples { Sample }
 import ../workspace
 
@@ -9,6 +10,22 @@ const promises: List<Text> = [
   "An imbalance is reported, and is never plugged.",
 ]
 
+// The samples also show when the field has been emptied, to paste a corrected sheet.
+action try_sample(sample: Sample) {
+  skip if running
+
+  if workspace.has_work and not await dialog.confirm(
+    "Replace this client with the sample?",
+    "This client's name, rules and decisions will be cleared.",
+    accept: "Clear and try it",
+    is_destructive: true,
+  ) {
+    return
+  }
+
+  workspace.change(intake => intake = sample.intake())
+}
+
 pub view SamplePicker() {
   <section class="panel">
     <h2>"Or try a sample client"</h2>
@@ -17,7 +34,7 @@ pub view SamplePicker() {
         <button
           class="plain"
           aria-label="Try {sample.client}"
-          on.click={workspace.change(intake => intake = sample.intake())}
+          on.click={try_sample(sample)}
         >
           <span><strong>{sample.client}</strong><small class="muted">{sample.summary}</small></span>
           <Icon name={icons.arrow_right}/>
