@@ -7,9 +7,22 @@ A web page that turns a new client's trial balance into the firm's standard cate
     stet prove          # proves the claims
     stet release        # writes the site to site/dist
 
+## Questions for the owner
+
+The spec doesn't settle these. In each, the page can give a wrong figure without asking first.
+
+1. **Should a subtotal that isn't called a total be doubted?** "Cash and bank" under two bank accounts is counted until you leave it out. If every section has one, the figures double and still balance. Doubting each line that's the sum of those above would also stop some real accounts.
+2. **Should repeated lines be doubted?** A sheet that's pasted twice is counted twice, and balances.
+3. **Should every line called a total be doubted, unless it's plainly one?** "1999 Total assets" is counted if it has a number and doesn't add up. "Total Wine" is dropped if it has no number and equals the account above it.
+4. **Should a name's first digits be its number when few other names have any?** "1099 Contractors" is account 1099, which a starting rule puts in Cash. Ignoring such numbers would also turn off the check on keywords for those accounts.
+5. **Should one word be enough to place an account that has no number?** The starting rules put "Sales commissions" in Revenue and "Equipment rental" in Property and equipment. They move "Allowance for doubtful receivables" to Customer deposits, whatever its number. Such accounts could wait instead.
+6. **Should the page ask when a column that's headed as a balance has no amounts?** If this year's is all #REF!, last year's is the only set of amounts, and is used.
+7. **Should it ask what 5.001 means?** Where most amounts look like that, it's taken as 5,001.
+8. **Should pasting a very different sheet offer to start a new client?** It keeps the rules, the decisions and the swapped sides, even a sample's. Without headings, it keeps the choice of columns too. A swapped side also outlasts a minus that's added to the amount.
+
 ## Using it
 
-Three sample clients are on the first screen.
+Three sample clients are on the first screen. Trying one asks first, if it would replace any work.
 
 1. **Paste** the sheet as it came, or drop a CSV file. The page guesses its columns, shows what it took each line for, and asks about the lines that it doubts. If there's more than one set of amounts, it asks which to use.
 2. **Confirm the signs.** Each way of writing credits that could apply is shown with the totals that it gives: two columns, a minus or parentheses, Dr and Cr marks, or just the kind of account.
@@ -28,14 +41,16 @@ When a sheet has a column of amounts besides the account numbers and the column 
 - Where there was a choice, every export names the columns that were used, by position and heading.
 - A column is one of amounts if at least half of its first 100 different values are amounts, rounded or not.
 - Two columns are one pair if they're headed as debits and credits. Otherwise they could be two years, so the page asks if any account has an amount in both, or if a year heads either.
+- It also asks if a column would be read for one side while its heading names the other.
 
 Its limits:
 
 - The page can't tell whether a sheet's only set of amounts is the right one, or whether your answer is.
-- Which column has the account numbers is still a guess. Amounts with no negative among them can pass for numbers, if they come first or have a heading such as "Account".
-- An account that's named like a heading, such as "Ledger balance", can pass for the headings if its amount could be a year.
+- Which column has the account numbers is still a guess. Amounts with no negative among them can pass for numbers, if they come first or have a heading such as "Account", and are mostly whole or all of one length.
+- A line with a name and one year can be an account or the headings. "Ledger balance, 2026" and "Item, 2026" are taken as accounts, and "Ledger account, 2026" as the headings.
 - Without headings, a new sheet with the same columns looks like a correction, and keeps the answer.
-- Where single spaces part the cells, no headings are read, and only the last amount on a line may be bare digits. Any others are taken as part of the name.
+- Where single spaces part the cells, no headings are read, so the left of a pair is taken for the debits. A line is doubted if it has fewer amounts than others, or seems to have one left in its name.
+- Accounts that are side by side, with the debits on the left and the credits on the right, are doubted, and have to be given a line each.
 
 ## Keywords and account numbers
 
@@ -65,8 +80,8 @@ These hold for any input, whenever the calculation finishes.
 - **There's a report just when everything is settled.** That takes at least one account, confirmed signs, no doubtful line, no waiting account and no open question about columns. Which lines to doubt is only tested.
 - **Each account gets the side that the confirmed convention says,** and keeps its size. With two columns, both count. Each convention is offered with the totals that it gives. Which is the likeliest, and which side a kind of account is usually on, are only tested.
 - **Any change to the sheet, or to how it's read, takes back the confirmation of the signs.** Undo restores both together, which is only tested.
-- **The page doesn't pass over a column of amounts for another without an answer.** An answer only counts if it was given for the sheet's present columns and headings. The columns that a report names are then just those that its amounts are read from, each for its own side. Finding the columns of amounts, their headings and the account numbers is only tested, and so is telling one pair from two years.
-- **A line with an amount in those columns isn't dropped without cause.** It's an account, is doubted, was left out by hand, is the sum of the accounts just above it, or is taken for the headings or a title above them. Finding the headings, cutting a line into cells, and reading a cell's digits and marks are only tested.
+- **The page doesn't pass over a column of amounts for another without an answer,** or read one against its heading. An answer only counts if it was given for the sheet's present columns and headings. The columns that a report names are then just those that its amounts are read from, each for its own side. Finding the columns of amounts, their headings and the account numbers is only tested, and so is telling one pair from two years.
+- **A line with an amount in those columns isn't dropped without cause.** It's an account, is doubted, was left out by hand, is the sum of the accounts just above it, or is the headings or a line above them. Finding the headings, telling a title above them from an account, cutting a line into cells, and reading a cell's digits and marks are only tested.
 - **Each step of a trail quotes the line that its account was read from.** This rests on the check below.
 
 ### Checked on every call
@@ -77,9 +92,9 @@ A report is only made from one placement for each line that was read as an accou
 
 Each proof covers one stage. **Passing one stage's answer to the next,** in `results.stet`, is only tested, and so are the forms, saving and undo, what the screen and the picture show, and what the exported files say.
 
-The tests in `site/src/drawn/` draw whole sheets, with every separator and convention, and with or without titles, headings, totals and last year's columns. They map each by drawn rules, and read every export back against a plain model. Twelve of those clients also go through the real page. Every page test checks that the Export step opens just when there's a report.
+The tests in `site/src/drawn/` draw whole sheets, with every separator and convention, and with or without titles, headings, totals and last year's columns. They map each by drawn rules, and read every export back against a plain model. Twelve of those clients also go through the real page. Others draw awkward sheets, in which each line has to be read right or doubted, and runs of edits, in which each account has to keep its own decisions. Every page test checks that the Export step opens just when there's a report.
 
-The layout and the signs are guesses that an odd sheet can fool, which is why the page shows them for checking. For one, a subtotal that isn't called a total is counted until you leave it out.
+The layout and the signs are guesses that an odd sheet can fool, which is why the page shows them for checking.
 
 ## Smaller rules
 
@@ -89,9 +104,10 @@ The layout and the signs are guesses that an odd sheet can fool, which is why th
 - An imbalance is reported in every export, and doesn't stop one. A waiting account, a doubtful line or an open question about columns does.
 - Rank 1 is the strongest of five. Of the starting rules, phrases have rank 2, words 3 and ranges 4.
 - A keyword matches whole words, or those with "s" or "es" added, and ignores case and accents. A range includes its ends, and takes 4000-10 as 4000.
-- Settling a tie, or accepting a rule that was held back, maps that account by hand, so later changes to the rules don't move it. Decisions by hand go by an account's number and name, and last until New client is pressed.
+- Settling a tie, or accepting a rule that was held back, maps that account by hand, so later changes to the rules don't move it. Decisions by hand go by an account's number and name, and last until the client is cleared.
+- Accounts of the same number and name each keep their own decisions as the sheet changes, and lines of the very same text go by their order. If one change both corrects such an account and adds or removes another, it goes back to the rules until its old line returns.
 - A total is left out by itself only if it's the sum of the lines above it. A line that's left out by hand is named in every export.
-- An amount with a fraction of a cent is refused, and never rounded, though 5.001 may be guessed to mean 5,001. Amounts are under a trillion, and a sheet is UTF-8 text of at most 1 MB, with each account on one line. Currency signs are ignored.
+- An amount with a fraction of a cent is refused, and never rounded. Amounts are under a trillion, and a sheet is UTF-8 text of at most 1 MB, with each account on one line. Currency signs are ignored, so amounts in two currencies are added as if they were in one.
 - The page holds one client at a time.
 
 ## The code
