@@ -317,6 +317,15 @@ test "a decision goes to no account that may be another, and comes back with its
   expect lines_mapped_by_hand(intake) == [3]
 }
 
+test "an account that's being retyped doesn't take the decision of one that was deleted" {
+  var intake = decided_about("Cash,1\nOther,5\nOther,7")
+  for rest in ["Other,\nOther,7", "Other,7", "Other,", "Other,12"] {
+    intake.set_text("Cash,1\n{rest}")
+  }
+
+  expect lines_mapped_by_hand(intake) == []
+}
+
 test "a saved decision with no line is kept for when its account comes back" {
   var intake = decided_about("Cash,1")
   intake.set_text("Cash,2")
