@@ -76,31 +76,45 @@ fn by_name(lines: [FiledLine], names: Set<AccountId>) -> Map<AccountId, List<Fil
 }
 
 // Pairs one name's old lines with its new ones, and returns the old ones that are left. A line is
-// known by its text. The rest are taken as corrections, but only if there are as many as there were.
+// more likely a correction of one that was just there than the return of one that had gone.
 fn Refiling.follow(
   edit self,
   shown: [FiledLine],
   gone: [FiledLine],
   now: [FiledLine],
 ) -> List<FiledLine> {
-  var by_text = Map<Text, List<AccountId>>()
-  for line in reverse shown + gone { by_text.get_or_insert(line.text, []).push(line.id) }
+  var unknown = @pair_by_text(shown, now)
+  if @pair_as_corrections(shown, unknown) { unknown = [] }
+  unknown = @pair_by_text(gone, unknown)
+  if shown.is_empty() { _ = @pair_as_corrections(gone, unknown) }
+  @unpaired(shown + gone)
+}
 
-  var unknown = List<AccountId>()
+// Returns the new lines that are left.
+fn Refiling.pair_by_text(edit self, earlier: [FiledLine], now: [FiledLine]) -> List<FiledLine> {
+  var by_text = Map<Text, List<AccountId>>(), unknown = List<FiledLine>()
+  for line in reverse earlier { by_text.get_or_insert(line.text, []).push(line.id) }
   for line in now {
     if by_text.get_or_insert(line.text, []).pop() is some(id) {
       @new_ids[id] = line.id
     } else {
-      unknown.push(line.id)
+      unknown.push(line)
     }
   }
 
-  changed = (if shown.is_empty() { gone } else { shown }).filter(line => not @new_ids.has(line.id))
-  if changed.size == unknown.size {
-    for i, line in changed { @new_ids[line.id] = unknown[i] }
-  }
+  unknown
+}
 
-  (shown + gone).filter(line => not @new_ids.has(line.id))
+// Lines only pass for corrections if there are as many as there were.
+fn Refiling.pair_as_corrections(edit self, earlier: [FiledLine], now: [FiledLine]) -> Bool {
+  changed = @unpaired(earlier)
+  if changed.size != now.size { return false }
+  for i, line in changed { @new_ids[line.id] = now[i].id }
+  true
+}
+
+fn Refiling.unpaired(self, lines: [FiledLine]) -> List<FiledLine> {
+  lines.filter(line => not @new_ids.has(line.id))
 }
 
 // A decision that an earlier version of the page saved may have no line. That stays where it is,
