@@ -15,10 +15,11 @@ The spec doesn't settle these. In each, the page can give a wrong figure without
 2. **Should repeated lines be doubted?** A sheet that's pasted twice is counted twice, and balances.
 3. **Should every line called a total be doubted, unless it's plainly one?** "1999 Total assets" is counted if it has a number and doesn't add up. "Total Wine" is dropped if it has no number and equals the account above it.
 4. **Should a name's first digits be its number when few other names have any?** "1099 Contractors" is account 1099, which a starting rule puts in Cash. Ignoring such numbers would also turn off the check on keywords for those accounts.
-5. **Should one word be enough to place an account that has no number?** The starting rules put "Sales commissions" in Revenue and "Equipment rental" in Property and equipment. They move "Allowance for doubtful receivables" to Customer deposits, whatever its number. Such accounts could wait instead.
+5. **Should one word be enough to place an account that has no number?** The starting rules put "Sales commissions" in Revenue and "Equipment rental" in Property and equipment. They move "Allowance for doubtful receivables" to Customer deposits, even if it has a number. Such accounts could wait instead.
 6. **Should the page ask when a column that's headed as a balance has no amounts?** If this year's is all #REF!, last year's is the only set of amounts, and is used.
 7. **Should it ask what 5.001 means?** Where most amounts look like that, it's taken as 5,001.
 8. **Should pasting a very different sheet offer to start a new client?** It keeps the rules, the decisions and the swapped sides, even a sample's. Without headings, it keeps the choice of columns too. A swapped side also outlasts a minus that's added to the amount.
+9. **Should a quoted cell be allowed to run over two lines?** Each line is cut by itself, so that a stray quote can't swallow accounts. The amounts after such a cell can then shift a column, which can turn a credit into a debit.
 
 ## Using it
 
@@ -105,7 +106,7 @@ The layout and the signs are guesses that an odd sheet can fool, which is why th
 - Rank 1 is the strongest of five. Of the starting rules, phrases have rank 2, words 3 and ranges 4.
 - A keyword matches whole words, or those with "s" or "es" added, and ignores case and accents. A range includes its ends, and takes 4000-10 as 4000.
 - Settling a tie, or accepting a rule that was held back, maps that account by hand, so later changes to the rules don't move it. Decisions by hand go by an account's number and name, and last until the client is cleared.
-- Accounts of the same number and name each keep their own decisions as the sheet changes, and lines of the very same text go by their order. If one change both corrects such an account and adds or removes another, it goes back to the rules until its old line returns.
+- Accounts of the same number and name each keep their own decisions as the sheet changes, and lines of the very same text go by their order. If one change both corrects such an account and adds or removes another, it goes back to the rules, and Undo brings its decision back.
 - A total is left out by itself only if it's the sum of the lines above it. A line that's left out by hand is named in every export.
 - An amount with a fraction of a cent is refused, and never rounded. Amounts are under a trillion, and a sheet is UTF-8 text of at most 1 MB, with each account on one line. Currency signs are ignored, so amounts in two currencies are added as if they were in one.
 - The page holds one client at a time.
