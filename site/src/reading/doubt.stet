@@ -18,7 +18,8 @@ pub fn Doubt.explain(self) -> Text {
     :unreadable(text) => "“{text}” can't be read as a debit or a credit, to the cent."
     :cut_amount => "Its amount may have been cut in two, where the thousands are marked."
     :two_accounts => "It may have two accounts side by side. Give each a line of its own."
-    :unclear_spacing => "Single spaces don't show which column its amount is in. Use tabs or commas."
+    :unclear_spacing =>
+      "Single spaces don't show which column its amount is in. Use tabs or commas."
     :dated_title => "It looks like a title, with a year or a page number for its amount."
     :stray_amount => "It has an amount outside the amount columns."
     :above_header => "It has an amount, but comes before the column headings."

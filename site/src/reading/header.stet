@@ -63,7 +63,9 @@ const words_in_accounts: List<Text> = ["opening", "closing", "ending", "balance"
 // more than a mark for each, or such a name, to make headings of them.
 fn names_columns(row: Row) -> Bool {
   years = row.cells.count(cell => is_year(cell))
-  may_be_named = years > 0 and Words.of(row.cell(0)).mention_any(words_in_accounts) and read_mark(row.cell(0)) is none
+  may_be_named = years > 0
+    and Words.of(row.cell(0)).mention_any(words_in_accounts)
+    and read_mark(row.cell(0)) is none
   names = row.cells[if may_be_named { 1 } else { 0 }..].filter(cell => is_column_name(cell))
   names.size > years or names.any(name => read_mark(name) is none)
 }

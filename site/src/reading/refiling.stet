@@ -16,7 +16,11 @@ fn name_of(id: AccountId) -> AccountId { AccountId { ..id, repeat: 0 } }
 pub fn filed_lines(sheet: Sheet, layout: Layout) -> List<FiledLine> {
   var ids = SpareIds.after(sheet.entries().map(entry => entry.id))
   sheet.lines.map(line => FiledLine {
-    id: if line.reading is :account(entry) { entry.id } else { ids.next(read_id(line.row, layout)) },
+    id: if line.reading is :account(entry) {
+      entry.id
+    } else {
+      ids.next(read_id(line.row, layout))
+    },
     text: line.row.text,
   })
 }

@@ -99,8 +99,10 @@ pub fn unclear_spacing(rows: [Row], separator: Separator) -> Set<Int> {
 
   // A total, or a date such as "March 31, 2026", may be the only line with two numbers.
   widest = accounts
-    .filter(row => not is_called_total(row.cell(0)) and not row.cell(1).ends_with(","))
-    .map(row => row.cells.size).max() else 0
+      .filter(row => not is_called_total(row.cell(0)) and not row.cell(1).ends_with(","))
+      .map(row => row.cells.size)
+      .max()
+    else 0
 
   // A name can end in digits or a dash, as "Visa 4417" does. If most do, they're a column.
   endings = accounts.filter_map(row => amount_ending(row.cell(0)))

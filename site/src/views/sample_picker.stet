@@ -14,12 +14,13 @@ const promises: List<Text> = [
 action try_sample(sample: Sample) {
   skip if running
 
-  if workspace.has_work and not await dialog.confirm(
-    "Replace this client with the sample?",
-    "This client's name, rules and decisions will be cleared.",
-    accept: "Clear and try it",
-    is_destructive: true,
-  ) {
+  if workspace.has_work
+      and not await dialog.confirm(
+        "Replace this client with the sample?",
+        "This client's name, rules and decisions will be cleared.",
+        accept: "Clear and try it",
+        is_destructive: true,
+      ) {
     return
   }
 
@@ -31,11 +32,7 @@ pub view SamplePicker() {
     <h2>"Or try a sample client"</h2>
     <div class="samples">
       for sample in Sample.all {
-        <button
-          class="plain"
-          aria-label="Try {sample.client}"
-          on.click={try_sample(sample)}
-        >
+        <button class="plain" aria-label="Try {sample.client}" on.click={try_sample(sample)}>
           <span><strong>{sample.client}</strong><small class="muted">{sample.summary}</small></span>
           <Icon name={icons.arrow_right}/>
         </button>
