@@ -35,3 +35,12 @@ pub fn pick_category(tab: BrowserTab, field: Str, typed: Str) {
   tab.type(field, typed)
   tab.press("enter")
 }
+
+// Goes from the mapping to the export, and returns each figure and then the totals, as in
+// "Revenue /50.00".
+pub fn see_balances(tab: BrowserTab) -> List<Text> {
+  tab.click("See the balances")
+  names = tab.texts(css(".balances .category"))
+  (debits, credits) = (column(tab, "Balances", 2), column(tab, "Balances", 3))
+  List.filled_by(debits.size, i => "{names.get(i) else "Total"} {debits[i]}/{credits[i]}")
+}

@@ -1,0 +1,28 @@
+import test_tabs { BrowserTab, css }
+import ./helpers { confirm_signs, paste, see_balances }
+
+with test_tabs
+
+// The questions about lines, which keep the later steps closed.
+fn doubts(tab: BrowserTab) -> List<Text> {
+  expect tab.is_disabled("Signs") and tab.is_disabled("Export")
+  tab.texts(css(".questions p"))
+}
+
+test "a numbered total that's a cent off its sum isn't counted as revenue" {
+  set_time_limit(120s)
+  tab = paste("""
+    No,Account,Debit,Credit
+    1000,Cash,500.00,
+    4000,Sales,,300.00
+    4100,Services,,200.00
+    4999,Total income,,500.01
+    """)
+  expect doubts(tab) == ["Line 5. It's called a total, but isn't the sum of the lines above it."]
+  expect tab.is_visible("Count line 5")
+
+  tab.click("Leave out line 5")
+  expect see_balances(confirm_signs(tab))
+    == ["Cash and equivalents 500.00/", "Revenue /500.00", "Total 500.00/500.00"]
+  expect tab.texts(css(".verdict")) == ["In balance: debits equal credits"]
+}
