@@ -58,12 +58,20 @@ spec fn may_be_skipped(row: Row, layout: Layout, header: Row?) -> Bool {
     or read_stated(row, layout) returns none
 }
 
+// Nothing about this account says that its balance is in the sheet already.
+spec fn is_plainly_new(entry: Entry) -> Bool { not is_called_total(entry.id.title()) }
+
 pub fn read_sheet(rows: [Row], layout: Layout, verdicts: Map<LineId, Verdict>) -> Sheet {
   claim result.lines.size == rows.size
   claim every i in 0..rows.size { result.lines[i].row == rows[i] }
   claim every line in result.lines {
     is_faithful(line.reading, line.row, layout, verdicts.get(line.id))
       and (line.reading != :no_amount or may_be_skipped(line.row, layout, find_header(rows)))
+  }
+
+  // Only the accountant counts a line that could count a balance twice.
+  claim every line in result.lines {
+    if line.reading is :account(entry) { verdicts.get(line.id) == :count or is_plainly_new(entry) }
   }
 
   var reader = Reader(rows, layout), lines = List<Line>(), repeats = Map<Text, Int>()
@@ -109,6 +117,7 @@ fn Reader.read(edit self, row: Row, verdict: Verdict?) -> Reading {
     read_stated(row, @layout) returns some(total) and is_sum_of_latest(old @counted, total)
   }
 
+  claim if result is :account(entry) { verdict == :count or is_plainly_new(entry) }
   claim @counted == old @counted + if result is :account(entry) { [entry.stated] } else { [] }
 
   if verdict == :leave_out { return :left_out }
