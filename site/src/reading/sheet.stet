@@ -167,11 +167,10 @@ fn Reader.objection(self, row: Row, id: AccountId, stated: Stated) -> Reading? {
   called_a_total(is_account_number(id.number), @adds_up_to(stated))
 }
 
-table called_a_total(has_number: Bool, adds_up: Bool) -> Reading? {
+table called_a_total(has_number: Bool, adds_up: Bool) -> Reading {
   false | true  => :total
-  false | false => :doubtful(:wrong_total)
   true  | true  => :doubtful(:numbered_total)
-  true  | false => none
+  _     | false => :doubtful(:wrong_total)
 }
 
 // These amounts come to the total, either column by column or, if it's in one column, net.

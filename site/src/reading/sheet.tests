@@ -32,7 +32,7 @@ test "a total is only left out by itself if it adds up" {
   expect reading(each(",Total,70,70", ",Total,80,60", ",Total Wine,12,")) == :doubtful(:wrong_total)
   expect reading(",,3,") == :doubtful(:unnamed)
   expect reading("4999,Total sales,,50") == :doubtful(:numbered_total)
-  expect reading("2100,Total fuel card,,20") is :account(_)
+  expect reading(each("2100,Total fuel card,,20", "4999,Subtotal,0,0")) == :doubtful(:wrong_total)
 }
 
 test "a line that may hide a balance is doubted" {
