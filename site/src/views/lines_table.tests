@@ -26,3 +26,18 @@ test "a numbered total that's a cent off its sum isn't counted as revenue" {
     == ["Cash and equivalents 500.00/", "Revenue /500.00", "Total 500.00/500.00"]
   expect tab.texts(css(".verdict")) == ["In balance: debits equal credits"]
 }
+
+test "a sheet that's pasted twice is only counted twice if the accountant says so" {
+  set_time_limit(120s)
+  tab = paste("Account,Debit,Credit\nCash,500.00,\nSales,,500.00\nCash,500.00,\nSales,,500.00")
+  expect doubts(tab) == [
+    "Line 4. It has the same number, name and amounts as line 2.",
+    "Line 5. It has the same number, name and amounts as line 3.",
+  ]
+
+  (answer, total) = each(("Leave out", "500.00"), ("Count", "1,000.00"))
+  tab.click("{answer} line 5")
+  expect doubts(tab).size == 1
+  tab.click("{answer} line 4")
+  expect see_balances(confirm_signs(tab)).last() == "Total {total}/{total}"
+}
