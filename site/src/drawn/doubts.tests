@@ -1,0 +1,103 @@
+// Draws sheets from so few names and amounts that lines often repeat or add up, and works out what
+// each line is by README.md's words alone. This must share no code with reading/.
+import random { Rng }
+import ../intake { Intake }
+import ../mapping/rule_book { RuleBook }
+import ../reading/doubt { Verdict }
+import ../reading/layout { Layout }
+import ../reading/sheet { Reading }
+import ./accountant { sheet_of }
+import ./books { pick }
+
+data Drawn { line: Int, number: Text, name: Text, debit: Int, credit: Int, verdict: Verdict? }
+
+fn draw_line(edit rng: Rng, line: Int) -> Drawn {
+  Drawn {
+    line,
+    number: pick(edit rng, ["", "", "", "1000", "4000"]),
+    name: pick(edit rng, ["Cash", "Cash", "Bank", "Sales", "Rent", "Total", ""]),
+    debit: pick(edit rng, [0, 0, 1, 1, 2, 3, -1]),
+    credit: pick(edit rng, [0, 0, 0, 0, 1, 2]),
+    verdict: pick(edit rng, [none, none, none, none, some(Verdict.count), some(Verdict.leave_out)]),
+  }
+}
+
+// A zero is written in several ways, so that the same amounts needn't be the same text.
+fn Drawn.text(self, edit rng: Rng) -> Text {
+  credit = if @credit == 0 { pick(edit rng, ["", "-", "0.00"]) } else { "{@credit}" }
+  "{@number};{@name};{@debit};{credit}"
+}
+
+fn Drawn.is_zero(self) -> Bool { @debit == 0 and @credit == 0 }
+
+fn Drawn.repeats(self, other: Drawn) -> Bool {
+  (@number, @name, @debit, @credit) == (other.number, other.name, other.debit, other.credit)
+}
+
+fn Drawn.is_sum_of(self, run: [Drawn]) -> Bool {
+  (debits, credits) = (run.sum(it => it.debit), run.sum(it => it.credit))
+  if @debit != 0 and @credit != 0 { return (debits, credits) == (@debit, @credit) }
+  debits - credits == @debit - @credit
+}
+
+type Taken = account | total | left_out | repeat_of(Int) | doubted
+
+// What a line is taken for, below these accounts.
+fn Drawn.taken_for(self, accounts: [Drawn]) -> Taken {
+  if @verdict is some(given) {
+    return if given == :count { :account } else { :left_out }
+  }
+
+  if not @is_zero() and accounts.first_where(it => @repeats(it)) is some(first) {
+    return :repeat_of(first.line)
+  }
+
+  firsts = List.filled_by(accounts.size, i => i).filter(first => @is_sum_of(accounts[first..]))
+  if @name == "Total" or (@name.is_empty() and @number.is_empty()) {
+    return if @number.is_empty() and not firsts.is_empty() { :total } else { :doubted }
+  }
+
+  :account
+}
+
+// This goes by what the page would say.
+fn as_taken(reading: Reading) -> Taken? {
+  match reading {
+    :account(_) => :account
+    :total => :total
+    :left_out => :left_out
+    :no_amount => none
+    :doubtful(doubt) => {
+      expect doubt.can_count()
+      line = doubt.explain().cut_text(" as line ").1 else return :doubted
+      :repeat_of(try line.trim_suffix(".").to_int())
+    }
+  }
+}
+
+test "a line is doubted just when it could count a balance twice, until it has a verdict" (
+  seed: u32,
+) {
+  var rng = random.new(seed), drawn = List<Drawn>(), text = "No;Account;Debit;Credit"
+  for line in 2..rng.between(3, 30) {
+    one = draw_line(edit rng, line)
+    text.add("\n{one.text(edit rng)}")
+    drawn.push(one)
+  }
+
+  var intake = Intake(RuleBook {}, text: text)
+  intake.set_layout(Layout {
+    separator: :semicolon,
+    decimal: :point,
+    roles: [:number, :name, :debit, :credit],
+  })
+
+  for i, line in sheet_of(intake).lines[1..] { intake.set_verdict(line.id, drawn[i].verdict) }
+
+  var accounts = List<Drawn>()
+  for i, line in sheet_of(intake).lines[1..] {
+    taken = drawn[i].taken_for(accounts)
+    expect as_taken(line.reading) == taken
+    if taken == :account { accounts.push(drawn[i]) }
+  }
+}
