@@ -102,7 +102,8 @@ test "two tabs keep each other's decisions, and neither can undo the other's" {
 
 test "two thousand accounts of the largest size are all counted" {
   set_time_limit(120s)
-  tab = confirm_signs(paste("Cash\t999,999,999,999.99\nSales\t-999,999,999,999.98\n".repeat(1000)))
+  pairs = List.filled_by(1000, i => "Cash {i}\t999,999,999,999.99\nSales {i}\t-999,999,999,999.98")
+  tab = confirm_signs(paste(pairs.join("\n")))
   tab.click("See the balances")
   expect column(tab, "Balances", 2) == ["999,999,999,999,990.00", "", "999,999,999,999,990.00"]
   expect tab.texts(css(".verdict")) == ["Out of balance: debits exceed credits by 10.00"]

@@ -28,6 +28,14 @@ pub fn Client.leaves_unsaid(self, held: Held) -> Bool {
   @style.signs == :natural and @style.numbers == :absent and held.kind == :capital
 }
 
+// By chance, an account can look as if its balance were on the sheet already.
+fn Client.looks_counted_twice(self, position: Int) -> Bool {
+  held = @accounts[position]
+  held.cents != 0 and @accounts[..position].any(other => {
+    other.kind == held.kind and other.cents == held.cents
+  })
+}
+
 pub fn sheet_of(intake: Intake) -> Sheet { intake.source.sheet(intake.source.layout()) }
 
 pub fn choice_of(intake: Intake) -> Choice {
@@ -52,7 +60,14 @@ pub fn paste_and_answer(client: Client) -> Intake {
   expect (choice_of(intake) == :open) == (client.style.last_year != :absent)
   if client.style.last_year != :absent { intake.choose(client.written.balances()) }
 
-  // A title or a total may be asked about, but an ordinary account never is.
+  for i, number in client.written.lines {
+    if not client.looks_counted_twice(i) { continue }
+    line = sheet_of(intake).lines.first_where(it => it.row.line == number) else panic("it's there")
+    expect line.reading is :doubtful(:repeat(_))
+    intake.set_verdict(line.id, :count)
+  }
+
+  // A title or a total may be asked about, but no other account ever is.
   for line in sheet_of(intake).doubtful_lines() {
     expect not client.written.lines.has(line.row.line)
     intake.set_verdict(line.id, :leave_out)
@@ -81,5 +96,7 @@ pub fn confirm_signs(edit intake: Intake, client: Client) {
 
 // The numbers of the lines that the accountant has left out.
 pub fn left_out_of(intake: Intake) -> List<Int> {
-  sheet_of(intake).lines.filter(line => intake.source.verdicts.has(line.id)).map(it => it.row.line)
+  sheet_of(intake).lines
+    .filter(line => intake.source.verdicts.get(line.id) == :leave_out)
+    .map(it => it.row.line)
 }

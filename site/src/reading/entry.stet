@@ -10,6 +10,9 @@ import ./rows { Row }
 // `amount` is from the balance column or the debit column, and `credit` from the credit column.
 pub data Stated { amount: Money, credit: Money = 0, mark: Side? = none }
 
+// Equal debits and credits aren't zero here, since only the signs can say that they cancel.
+pub fn Stated.is_zero(self) -> Bool { @amount == 0 and @credit == 0 }
+
 // `kind` is the client's word for the type of account, such as "Liability", if it gives one.
 pub data Entry { id: AccountId, line: Int, stated: Stated, kind: Text = "" }
 

@@ -58,8 +58,19 @@ spec fn may_be_skipped(row: Row, layout: Layout, header: Row?) -> Bool {
     or read_stated(row, layout) returns none
 }
 
-// Nothing about this account says that its balance is in the sheet already.
-spec fn is_plainly_new(entry: Entry) -> Bool { not is_called_total(entry.id.title()) }
+spec fn accounts_in(lines: [Line]) -> [Entry] {
+  lines.filter_map(line => if line.reading is :account(entry) { some(entry) } else { none })
+}
+
+spec fn are_alike(a: Entry, b: Entry) -> Bool {
+  a.id.number == b.id.number and a.id.name == b.id.name and a.stated == b.stated
+}
+
+// Nothing about this account says that its balance is among those above it already.
+spec fn is_plainly_new(entry: Entry, above: [Entry]) -> Bool {
+  not is_called_total(entry.id.title())
+    and (entry.stated.is_zero() or every other in above { not are_alike(entry, other) })
+}
 
 pub fn read_sheet(rows: [Row], layout: Layout, verdicts: Map<LineId, Verdict>) -> Sheet {
   claim result.lines.size == rows.size
@@ -70,12 +81,21 @@ pub fn read_sheet(rows: [Row], layout: Layout, verdicts: Map<LineId, Verdict>) -
   }
 
   // Only the accountant counts a line that could count a balance twice.
-  claim every line in result.lines {
-    if line.reading is :account(entry) { verdicts.get(line.id) == :count or is_plainly_new(entry) }
+  claim every i, line in result.lines {
+    if line.reading is :account(entry) and verdicts.get(line.id) != :count {
+      is_plainly_new(entry, accounts_in(result.lines[..i]))
+    }
   }
 
   var reader = Reader(rows, layout), lines = List<Line>(), repeats = Map<Text, Int>()
   for row in rows {
+    invariant identical(reader.counted, accounts_in(lines))
+    invariant every i, line in lines {
+      if line.reading is :account(entry) and verdicts.get(line.id) != :count {
+        is_plainly_new(entry, accounts_in(lines[..i]))
+      }
+    }
+
     id = LineId { text: row.text, repeat: repeats.get(row.text) else 0 }
     repeats[row.text] = id.repeat + 1
     reading = reader.read(row, verdicts.get(id))
@@ -85,7 +105,8 @@ pub fn read_sheet(rows: [Row], layout: Layout, verdicts: Map<LineId, Verdict>) -
   Sheet { columns: reader.columns, survey: survey(rows, layout.separator, verdicts), lines }
 }
 
-// `width` is how many cells a line should have, and `counted` has the accounts' amounts so far.
+// `width` is how many cells a line should have, and `counted` has the accounts so far.
+// `first_lines` has where each was first seen, by its number, name and amounts.
 type Reader {
   layout: Layout,
   header: Row?,
@@ -94,9 +115,13 @@ type Reader {
   side_columns: List<Size>,
   width: Int,
   unclear_lines: Set<Int>,
-  counted: List<Stated> = [],
+  counted: List<Entry> = [],
   repeats: Map<AccountId, Int> = Map(),
+  first_lines: Map<(Text, Text, Stated), Int> = Map(),
 }
+  claim every entry in @counted {
+    @first_lines.has((entry.id.number, entry.id.name, entry.stated))
+  }
 
 fn Reader.new(rows: [Row], layout: Layout) -> Reader {
   header = find_header(rows)
@@ -117,8 +142,8 @@ fn Reader.read(edit self, row: Row, verdict: Verdict?) -> Reading {
     read_stated(row, @layout) returns some(total) and is_sum_of_latest(old @counted, total)
   }
 
-  claim if result is :account(entry) { verdict == :count or is_plainly_new(entry) }
-  claim @counted == old @counted + if result is :account(entry) { [entry.stated] } else { [] }
+  claim if result is :account(entry) { verdict == :count or is_plainly_new(entry, old @counted) }
+  claim identical(@counted, old @counted + if result is :account(entry) { [entry] } else { [] })
 
   if verdict == :leave_out { return :left_out }
   if @is_title(row) { return :no_amount }
@@ -131,9 +156,11 @@ fn Reader.read(edit self, row: Row, verdict: Verdict?) -> Reading {
 
   repeat = @repeats.get(id) else 0
   @repeats[id] = repeat + 1
-  @counted.push(stated)
+  _ = @first_lines.get_or_insert((id.number, id.name, stated), row.line)
   kind = text_in(row, @layout, :kind)
-  :account(Entry { id: AccountId { ..id, repeat }, line: row.line, stated, kind })
+  entry = Entry { id: AccountId { ..id, repeat }, line: row.line, stated, kind }
+  @counted.push(entry)
+  :account(entry)
 }
 
 // A long report repeats its header on each page.
@@ -159,6 +186,10 @@ fn Reader.objection(self, row: Row, id: AccountId, stated: Stated) -> Reading? {
   if may_have_two_accounts(row, @layout) { return :doubtful(:two_accounts) }
   if row.line <= @last_heading_line or is_dated_title(row) { return :doubtful(:dated_title) }
   if @unclear_lines.has(row.line) { return :doubtful(:unclear_spacing) }
+  if not stated.is_zero() and @first_lines.get((id.number, id.name, stated)) is some(line) {
+    return :doubtful(:repeat(line))
+  }
+
   if id.title().is_empty() {
     return if @adds_up_to(stated) { :total } else { :doubtful(:unnamed) }
   }
@@ -174,13 +205,13 @@ table called_a_total(has_number: Bool, adds_up: Bool) -> Reading {
 }
 
 // These amounts come to the total, either column by column or, if it's in one column, net.
-spec fn come_to(run: [Stated], total: Stated) -> Bool {
-  left = run.sum(stated => as_columns(stated).0.units) - as_columns(total).0.units
-  right = run.sum(stated => as_columns(stated).1.units) - as_columns(total).1.units
+spec fn come_to(run: [Entry], total: Stated) -> Bool {
+  left = run.sum(entry => as_columns(entry.stated).0.units) - as_columns(total).0.units
+  right = run.sum(entry => as_columns(entry.stated).1.units) - as_columns(total).1.units
   left == right and (left == 0 or as_columns(total).0 == 0 or as_columns(total).1 == 0)
 }
 
-spec fn is_sum_of_latest(counted: [Stated], total: Stated) -> Bool {
+spec fn is_sum_of_latest(counted: [Entry], total: Stated) -> Bool {
   any first in 0..counted.size { come_to(counted[first..], total) }
 }
 
@@ -189,9 +220,9 @@ fn Reader.adds_up_to(self, total: Stated) -> Bool {
 
   (total_left, total_right) = as_columns(total)
   var left: Money = 0, right: Money = 0
-  for at, stated in reverse @counted {
-    left += as_columns(stated).0
-    right += as_columns(stated).1
+  for at, entry in reverse @counted {
+    left += as_columns(entry.stated).0
+    right += as_columns(entry.stated).1
     prove come_to(@counted[at..], total)
       == (left - right == total_left - total_right
         and (left == total_left or total_left == 0 or total_right == 0))

@@ -51,8 +51,11 @@ test "the accountant's verdict decides, but can't count what can't be read" {
 
 test "two lines that are the same are told apart" {
   twin = "4000,Sales,,50.00"
-  expect reading(twin) is :account(entry) and entry.id.repeat == 1
-  verdicts = Map.of([twin], text => (LineId { text, repeat: 1 }, Verdict.leave_out))
+  expect reading(twin) == :doubtful(:repeat(3))
+
+  var verdicts = Map.of([twin], text => (LineId { text, repeat: 1 }, Verdict.count))
+  expect reading(twin, verdicts) is :account(entry) and entry.id.repeat == 1
+  verdicts[LineId { text: twin, repeat: 1 }] = :leave_out
   expect reading(twin, verdicts) == :left_out
 }
 
