@@ -246,3 +246,18 @@ test "a debit that a comma has cut isn't read as a debit and a credit" {
   expect reading(each("6000,Rent,1.00,200.00", "6000,Rent,0,200.00", "6000,Rent,500,200"))
     is :account(_)
 }
+
+test "a line isn't a subtotal of one balance and some empty accounts" {
+  sheet =
+    sheet_of("Account,Debit,Credit\nRent,500.00,\nPostage,0.00,\nInsurance,500.00,\nSales,,1000.00")
+  expect sheet.doubtful_lines().is_empty()
+  expect sheet.entries().sum(entry => entry.stated.amount) == 1000
+  expect sheet.entries().sum(entry => entry.stated.credit) == 1000
+}
+
+test "a subtotal is doubted in both copies of a sheet that's pasted twice" {
+  text = "Account,Balance\nChecking,5\nSavings,3\nCash and bank,8\nSales,-8\n".repeat(2)
+  var verdicts = Map<LineId, Verdict>()
+  if each(false, true) { verdicts[LineId { text: "Cash and bank,8" }] = :leave_out }
+  expect sheet_of(text, verdicts).entries().map(entry => entry.line) == [2, 3, 5]
+}

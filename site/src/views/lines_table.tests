@@ -41,3 +41,40 @@ test "a sheet that's pasted twice is only counted twice if the accountant says s
   tab.click("{answer} line 4")
   expect see_balances(confirm_signs(tab)).last() == "Total {total}/{total}"
 }
+
+test "subtotals that aren't called totals don't double the figures" {
+  set_time_limit(120s)
+  tab = paste("""
+    Account,Debit,Credit
+    Checking,500.00,
+    Savings,300.00,
+    Cash and bank,800.00,
+    Sales,,600.00
+    Other income,,200.00
+    All revenue,,800.00
+    """)
+  why = "It's the sum of the accounts just above it, so it may be a subtotal."
+  expect doubts(tab) == ["Line 4. {why}", "Line 7. {why}"] and tab.is_visible("Count line 4")
+
+  tab.click("Leave out line 7")
+  tab.click("Leave out line 4")
+  expect see_balances(confirm_signs(tab)) == [
+    "Cash and equivalents 800.00/",
+    "Revenue /600.00",
+    "Other income /200.00",
+    "Total 800.00/800.00",
+  ]
+
+  for button in ["Balances CSV", "Trail CSV", "Workpaper", "Copy the balances"] {
+    tab.click(button)
+  }
+
+  exports = tab.downloads().map(file => Text(file.text())) + [tab.copied() else ""]
+  for remark in [
+    "In balance",
+    "Line 4 was left out by hand: Cash and bank,800.00,",
+    "Line 7 was left out by hand: All revenue,,800.00",
+  ] {
+    expect exports.count(text => text.contains(remark)) == 4
+  }
+}
