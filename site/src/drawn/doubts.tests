@@ -40,15 +40,12 @@ fn Drawn.is_sum_of(self, run: [Drawn]) -> Bool {
   debits - credits == @debit - @credit
 }
 
-type Taken = account | total | left_out | repeat_of(Int) | doubted
+type Taken = account | total | left_out | repeat_of(Int) | subtotal | doubted
 
-// What a line is taken for, below these accounts.
-fn Drawn.taken_for(self, accounts: [Drawn]) -> Taken {
-  if @verdict is some(given) {
-    return if given == :count { :account } else { :left_out }
-  }
-
-  if not @is_zero() and accounts.first_where(it => @repeats(it)) is some(first) {
+// What a line with no verdict is taken for. `originals` has the accounts and the subtotals above
+// it.
+fn Drawn.taken_for(self, accounts: [Drawn], originals: [Drawn]) -> Taken {
+  if not @is_zero() and originals.first_where(it => @repeats(it)) is some(first) {
     return :repeat_of(first.line)
   }
 
@@ -57,7 +54,8 @@ fn Drawn.taken_for(self, accounts: [Drawn]) -> Taken {
     return if @number.is_empty() and not firsts.is_empty() { :total } else { :doubted }
   }
 
-  :account
+  has_two = firsts.any(first => accounts[first..].count(it => not it.is_zero()) >= 2)
+  if @number.is_empty() and not @is_zero() and has_two { :subtotal } else { :account }
 }
 
 // This goes by what the page would say.
@@ -69,6 +67,7 @@ fn as_taken(reading: Reading) -> Taken? {
     :no_amount => none
     :doubtful(doubt) => {
       expect doubt.can_count()
+      if doubt.explain().contains("subtotal") { return :subtotal }
       line = doubt.explain().cut_text(" as line ").1 else return :doubted
       :repeat_of(try line.trim_suffix(".").to_int())
     }
@@ -94,10 +93,17 @@ test "a line is doubted just when it could count a balance twice, until it has a
 
   for i, line in sheet_of(intake).lines[1..] { intake.set_verdict(line.id, drawn[i].verdict) }
 
-  var accounts = List<Drawn>()
+  var accounts = List<Drawn>(), originals = List<Drawn>()
   for i, line in sheet_of(intake).lines[1..] {
-    taken = drawn[i].taken_for(accounts)
+    unjudged = drawn[i].taken_for(accounts, originals)
+    taken: Taken = match drawn[i].verdict {
+      some(:count) => :account
+      some(:leave_out) => :left_out
+      none => unjudged
+    }
+
     expect as_taken(line.reading) == taken
     if taken == :account { accounts.push(drawn[i]) }
+    if taken == :account or unjudged == :subtotal { originals.push(drawn[i]) }
   }
 }
