@@ -108,7 +108,8 @@ The layout and the signs are guesses that an odd sheet can fool, which is why th
 - Settling a tie, or accepting a rule that was held back, maps that account by hand, so later changes to the rules don't move it. Decisions by hand go by an account's number and name, and last until the client is cleared.
 - Accounts of the same number and name each keep their own decisions as the sheet changes, and lines of the very same text go by their order. If one change both corrects such an account and adds or removes another, it goes back to the rules, and Undo brings its decision back.
 - A total is left out by itself only if it has no account number and is the sum of the lines above it. Any other line that's called a total is doubted. A line that's left out by hand is named in every export.
-- A line that isn't zero is doubted if an earlier account has the same number, name and amounts. The doubt names that account's line. A line is zero only if all its amounts are.
+- A line that has no account number and isn't zero is doubted if it's the sum of the accounts just above it, and at least two of those aren't zero. As for a total, that's column by column, or net if the line has just one amount.
+- A line that isn't zero is doubted if an earlier account or subtotal has the same number, name and amounts. The doubt names the first such line. A line is zero only if all its amounts are.
 - An amount with a fraction of a cent is refused, and never rounded. Amounts are under a trillion, and a sheet is UTF-8 text of at most 1 MB, with each account on one line. Currency signs are ignored, so amounts in two currencies are added as if they were in one.
 - The page holds one client at a time.
 

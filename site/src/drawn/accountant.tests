@@ -30,10 +30,12 @@ pub fn Client.leaves_unsaid(self, held: Held) -> Bool {
 
 // By chance, an account can look as if its balance were on the sheet already.
 fn Client.looks_counted_twice(self, position: Int) -> Bool {
-  held = @accounts[position]
-  held.cents != 0 and @accounts[..position].any(other => {
-    other.kind == held.kind and other.cents == held.cents
-  })
+  (held, above) = (@accounts[position], @accounts[..position].filter(other => other.cents != 0))
+  if held.cents == 0 { return false }
+  if above.any(other => other.kind == held.kind and other.cents == held.cents) { return true }
+
+  sums = List.filled_by(max(above.size - 1, 0), i => above[i..].sum(it => @style.face_value(it)))
+  @style.numbers == :absent and sums.has(@style.face_value(held))
 }
 
 pub fn sheet_of(intake: Intake) -> Sheet { intake.source.sheet(intake.source.layout()) }
@@ -63,7 +65,7 @@ pub fn paste_and_answer(client: Client) -> Intake {
   for i, number in client.written.lines {
     if not client.looks_counted_twice(i) { continue }
     line = sheet_of(intake).lines.first_where(it => it.row.line == number) else panic("it's there")
-    expect line.reading is :doubtful(:repeat(_))
+    expect line.reading is :doubtful(:repeat(_) | :subtotal)
     intake.set_verdict(line.id, :count)
   }
 

@@ -106,6 +106,16 @@ fn Style.cells(self, cents: Int, usual: Int) -> List<Text> {
   }
 }
 
+// What a balance adds to a running sum of the sheet, before anyone has said what its signs mean.
+pub fn Style.face_value(self, held: Held) -> Int {
+  match @signs {
+    :columns | :marked_credits | :reversible_marks | :negative_credits => held.cents
+    :negative_column | :marked_debits => held.cents.abs()
+    :negative_debits => -held.cents
+    :natural => held.cents * held.kind.sign
+  }
+}
+
 fn Style.total(self, balances: [Int]) -> List<Text> {
   (debits, credits) = (balances.sum(it => max(it, 0)), balances.sum(it => max(-it, 0)))
   if not @is_pair() { return @cells(debits - credits, 1) }

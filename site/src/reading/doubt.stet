@@ -12,6 +12,7 @@ pub type Doubt =
   | unnamed
   | wrong_total
   | numbered_total
+  | subtotal
   | repeat(line: Int)
 
 pub fn Doubt.explain(self) -> Text {
@@ -27,6 +28,7 @@ pub fn Doubt.explain(self) -> Text {
     :unnamed => "It has an amount but no name, and isn't the sum of the lines above it."
     :wrong_total => "It's called a total, but isn't the sum of the lines above it."
     :numbered_total => "It's the sum of the lines above it, but has an account number."
+    :subtotal => "It's the sum of the accounts just above it, so it may be a subtotal."
     :repeat(line) => "It has the same number, name and amounts as line {line}."
   }
 }

@@ -1,6 +1,5 @@
 // Deciding what each pasted line is. A line that might hold a balance is never dropped quietly.
 import ../books/account { AccountId }
-import ../books/money { Money }
 import ./amounts { is_amount }
 import ./columns { Column, columns_of, is_account_number }
 import ./doubt { Doubt, LineId, Verdict }
@@ -14,6 +13,7 @@ import ./suspicion {
   is_called_total, is_dated_title, is_side_column, is_uncut_account, may_be_account, may_be_cut,
   may_have_two_accounts, unclear_spacing, usual_width,
 }
+import ./tally { Tally, is_subtotal_of_latest, is_sum_of_latest }
 
 pub type Reading = account(Entry) | no_amount | total | left_out | doubtful(Doubt)
 
@@ -68,8 +68,10 @@ spec fn are_alike(a: Entry, b: Entry) -> Bool {
 
 // Nothing about this account says that its balance is among those above it already.
 spec fn is_plainly_new(entry: Entry, above: [Entry]) -> Bool {
-  not is_called_total(entry.id.title())
-    and (entry.stated.is_zero() or every other in above { not are_alike(entry, other) })
+  if is_called_total(entry.id.title()) { return false }
+  if entry.stated.is_zero() { return true }
+  (every other in above { not are_alike(entry, other) })
+    and (is_account_number(entry.id.number) or not is_subtotal_of_latest(above, entry.stated))
 }
 
 pub fn read_sheet(rows: [Row], layout: Layout, verdicts: Map<LineId, Verdict>) -> Sheet {
@@ -89,7 +91,7 @@ pub fn read_sheet(rows: [Row], layout: Layout, verdicts: Map<LineId, Verdict>) -
 
   var reader = Reader(rows, layout), lines = List<Line>(), repeats = Map<Text, Int>()
   for row in rows {
-    invariant identical(reader.counted, accounts_in(lines))
+    invariant identical(reader.counted.entries, accounts_in(lines))
     invariant every i, line in lines {
       if line.reading is :account(entry) and verdicts.get(line.id) != :count {
         is_plainly_new(entry, accounts_in(lines[..i]))
@@ -106,7 +108,8 @@ pub fn read_sheet(rows: [Row], layout: Layout, verdicts: Map<LineId, Verdict>) -
 }
 
 // `width` is how many cells a line should have, and `counted` has the accounts so far.
-// `first_lines` has where each was first seen, by its number, name and amounts.
+// `first_lines` has where each of those and each subtotal was first seen, by its number, name and
+// amounts.
 type Reader {
   layout: Layout,
   header: Row?,
@@ -115,11 +118,11 @@ type Reader {
   side_columns: List<Size>,
   width: Int,
   unclear_lines: Set<Int>,
-  counted: List<Entry> = [],
+  counted: Tally = Tally(),
   repeats: Map<AccountId, Int> = Map(),
   first_lines: Map<(Text, Text, Stated), Int> = Map(),
 }
-  claim every entry in @counted {
+  claim every entry in @counted.entries {
     @first_lines.has((entry.id.number, entry.id.name, entry.stated))
   }
 
@@ -139,28 +142,52 @@ fn Reader.read(edit self, row: Row, verdict: Verdict?) -> Reading {
 
   // A total is left out by itself only if it's the sum of the accounts just above it.
   claim if result == :total {
-    read_stated(row, @layout) returns some(total) and is_sum_of_latest(old @counted, total)
+    read_stated(row, @layout) returns some(total) and is_sum_of_latest(old @counted.entries, total)
   }
 
-  claim if result is :account(entry) { verdict == :count or is_plainly_new(entry, old @counted) }
-  claim identical(@counted, old @counted + if result is :account(entry) { [entry] } else { [] })
+  claim if result is :account(entry) {
+    verdict == :count or is_plainly_new(entry, old @counted.entries)
+  }
 
-  if verdict == :leave_out { return :left_out }
+  claim identical(
+    @counted.entries,
+    old @counted.entries + if result is :account(entry) { [entry] } else { [] },
+  )
+
+  if verdict == :leave_out {
+    @note_if_subtotal(row)
+    return :left_out
+  }
+
   if @is_title(row) { return :no_amount }
 
   found = read_stated(row, @layout) catch cell { return :doubtful(:unreadable(cell.text)) }
   stated = found
     else return if @has_stray_amount(row) { :doubtful(:stray_amount) } else { :no_amount }
   id = read_id(row, @layout)
-  if verdict != :count and @objection(row, id, stated) is some(reading) { return reading }
+  if verdict != :count and @objection(row, id, stated) is some(reading) {
+    if reading == :doubtful(:subtotal) { @note_if_subtotal(row) }
+    return reading
+  }
 
   repeat = @repeats.get(id) else 0
   @repeats[id] = repeat + 1
   _ = @first_lines.get_or_insert((id.number, id.name, stated), row.line)
   kind = text_in(row, @layout, :kind)
   entry = Entry { id: AccountId { ..id, repeat }, line: row.line, stated, kind }
-  @counted.push(entry)
+  @counted.add(entry)
   :account(entry)
+}
+
+// In a sheet that's pasted twice, the accounts above the second copy of a subtotal aren't counted,
+// so it can only be known as a repeat.
+fn Reader.note_if_subtotal(edit self, row: Row) {
+  found = read_stated(row, @layout) catch _ { none }
+  stated = found else return
+  id = read_id(row, @layout)
+  if @objection(row, id, stated) == :doubtful(:subtotal) {
+    @first_lines[(id.number, id.name, stated)] = row.line
+  }
 }
 
 // A long report repeats its header on each page.
@@ -191,51 +218,20 @@ fn Reader.objection(self, row: Row, id: AccountId, stated: Stated) -> Reading? {
   }
 
   if id.title().is_empty() {
-    return if @adds_up_to(stated) { :total } else { :doubtful(:unnamed) }
+    return if @counted.adds_up_to(stated) { :total } else { :doubtful(:unnamed) }
   }
 
-  if not is_called_total(id.title()) { return none }
-  called_a_total(is_account_number(id.number), @adds_up_to(stated))
+  has_number = is_account_number(id.number)
+  if is_called_total(id.title()) {
+    return called_a_total(has_number, @counted.adds_up_to(stated))
+  }
+
+  if has_number or stated.is_zero() { return none }
+  if @counted.has_subtotal(stated) { :doubtful(:subtotal) } else { none }
 }
 
 table called_a_total(has_number: Bool, adds_up: Bool) -> Reading {
   false | true  => :total
   true  | true  => :doubtful(:numbered_total)
   _     | false => :doubtful(:wrong_total)
-}
-
-// These amounts come to the total, either column by column or, if it's in one column, net.
-spec fn come_to(run: [Entry], total: Stated) -> Bool {
-  left = run.sum(entry => as_columns(entry.stated).0.units) - as_columns(total).0.units
-  right = run.sum(entry => as_columns(entry.stated).1.units) - as_columns(total).1.units
-  left == right and (left == 0 or as_columns(total).0 == 0 or as_columns(total).1 == 0)
-}
-
-spec fn is_sum_of_latest(counted: [Entry], total: Stated) -> Bool {
-  any first in 0..counted.size { come_to(counted[first..], total) }
-}
-
-fn Reader.adds_up_to(self, total: Stated) -> Bool {
-  claim result == is_sum_of_latest(@counted, total)
-
-  (total_left, total_right) = as_columns(total)
-  var left: Money = 0, right: Money = 0
-  for at, entry in reverse @counted {
-    left += as_columns(entry.stated).0
-    right += as_columns(entry.stated).1
-    prove come_to(@counted[at..], total)
-      == (left - right == total_left - total_right
-        and (left == total_left or total_left == 0 or total_right == 0))
-
-    if (left, right) == (total_left, total_right) { return true }
-    if (total_left == 0 or total_right == 0) and left - right == total_left - total_right {
-      return true
-    }
-  }
-
-  false
-}
-
-fn as_columns(stated: Stated) -> (Money, Money) {
-  if stated.mark == :credit { (0, stated.amount) } else { (stated.amount, stated.credit) }
 }

@@ -1,5 +1,6 @@
 import ./columns { guess_layout }
 import ./rows { cut_rows, guess_separator }
+import ../books/money { Money }
 
 fn sheet_of(text: Str, verdicts: Map<LineId, Verdict> = Map()) -> Sheet {
   lines = text.lines()
@@ -145,7 +146,7 @@ test "an account whose marked amount could be a year is still an account" (year:
   name = each("Rent", "Opening balance", "Opening balance 2025")
   expect sheet_of("{name};{each("Dr {year}", "{year} Credit")}\nCash;5 Dr").entries().size == 2
   expect sheet_of("Rent;Dr {year};Cr 1989\nCash;5;\nSales;;5").entries().size == 3
-  expect sheet_of("Rent;Dr 2000;Cr 2010\nCash;5;\nSales;;5").entries().size == 3
+  expect sheet_of("Rent;Dr 2000;Cr 2010\nCash;5;\nSales;;6").entries().size == 3
 }
 
 test "an account isn't taken for the headings because its amount could be a year" (year: Year) {
@@ -226,7 +227,7 @@ test "with single spaces, a name can still end in a number or a dash" {
 }
 
 test "with single spaces, a date or a total with two numbers casts no doubt on the accounts" {
-  sheet = sheet_of("Cash 5.00\nRent 3.00\nSales 8.00\n{each("March 31, 2026", "Total 8.00 8.00")}")
+  sheet = sheet_of("Cash 5.00\nRent 3.00\nSales 9.00\n{each("March 31, 2026", "Total 8.00 9.00")}")
   expect sheet.lines[..3].all(line => line.reading is :account(_))
 }
 
