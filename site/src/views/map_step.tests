@@ -154,3 +154,19 @@ test "the check stays off through a reload, and is on again for a new client" {
   tab.paste("Trial balance", everyday_expenses)
   expect confirm_signs(tab).is_checked(number_check) and tab.is_disabled("Export")
 }
+
+test "digits that begin one name among many are no account number" {
+  set_time_limit(120s)
+  text =
+    "Account,Debit,Credit\nChecking,500.00,\n1099 Contractors,300.00,\nRent,150.00,\nSales,,950.00"
+  tab = confirm_signs(paste(text))
+  expect column(tab, "Accounts", 2)[1] == "1099 Contractors"
+  expect column(tab, "Accounts", 4)
+    == ["Cash and equivalents", "Waiting", "Rent and utilities", "Revenue"]
+  expect column(tab, "Accounts", 5)[1] == "No rule claims it"
+
+  tab.click("Paste")
+  tab.type("Trial balance", text.replace("Checking", "1000 Checking"))
+  expect column(confirm_signs(tab), "Accounts", 5)[..2]
+    == ["Rule 13: “checking”", "Rule 36: numbers 1000–1099"]
+}
