@@ -48,16 +48,18 @@ pub fn text_in(row: Row, layout: Layout, role: Role) -> Text {
   parts.join(" ")
 }
 
-// If no column has the number, it may be at the start of the name, as in "1000 · Checking".
-pub fn read_id(row: Row, layout: Layout) -> AccountId {
+// `names_are_numbered` is for a sheet that has its numbers in its names, and no column for them.
+pub fn read_id(row: Row, layout: Layout, names_are_numbered: Bool) -> AccountId {
   name = text_in(row, layout, :name)
-  if layout.roles.has(:number) {
-    return AccountId { number: text_in(row, layout, :number), name }
-  }
+  if names_are_numbered and cut_number(name) is some(id) { return id }
+  AccountId { number: text_in(row, layout, :number), name }
+}
 
+// Parts a name such as "1000 · Checking" from what could be its number.
+pub fn cut_number(name: Str) -> AccountId? {
   (first_word, rest) = name.cut(' ')
   number = first_word.trim_suffix(":")
-  if number.size < 3 or not is_account_number(number) { return AccountId { number: "", name } }
+  if number.size < 3 or not is_account_number(number) { return none }
   AccountId {
     number,
     name: unicode.trim_where(rest else "", c => c is ' ' | '-' | '–' | '·' | ':'),

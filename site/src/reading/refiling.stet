@@ -19,7 +19,7 @@ pub fn filed_lines(sheet: Sheet, layout: Layout) -> List<FiledLine> {
     id: if line.reading is :account(entry) {
       entry.id
     } else {
-      ids.next(read_id(line.row, layout))
+      ids.next(read_id(line.row, layout, sheet.names_are_numbered))
     },
     text: line.row.text,
   })

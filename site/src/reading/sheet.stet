@@ -7,6 +7,7 @@ import ./entry { Entry, Stated, read_id, read_stated, text_in }
 import ./header { could_be_headings, find_header }
 import ./headings { find_headings }
 import ./layout { Layout }
+import ./names { are_names_numbered }
 import ./rows { Row }
 import ./survey { SurveyedColumn, survey }
 import ./suspicion {
@@ -27,7 +28,7 @@ pub table describe(reading: Reading) -> Str {
 
 pub data Line { id: LineId, row: Row, reading: Reading }
 
-pub data Sheet { columns: List<Column>, survey: List<SurveyedColumn>, lines: List<Line> }
+pub data Sheet { columns: List<Column>, survey: List<SurveyedColumn>, names_are_numbered: Bool, lines: List<Line> }
 
 pub fn Sheet.entries(self) -> List<Entry> {
   claim result.size == @lines.count(line => line.reading is :account(_))
@@ -104,7 +105,7 @@ pub fn read_sheet(rows: [Row], layout: Layout, verdicts: Map<LineId, Verdict>) -
     lines.push(Line { id, row, reading })
   }
 
-  Sheet { columns: reader.columns, survey: survey(rows, layout.separator, verdicts), lines }
+  Sheet { columns: reader.columns, survey: survey(rows, layout.separator, verdicts), names_are_numbered: reader.names_are_numbered, lines }
 }
 
 // `width` is how many cells a line should have, and `counted` has the accounts so far.
@@ -118,6 +119,7 @@ type Reader {
   side_columns: List<Size>,
   width: Int,
   unclear_lines: Set<Int>,
+  names_are_numbered: Bool,
   counted: Tally = Tally(),
   repeats: Map<AccountId, Int> = Map(),
   first_lines: Map<(Text, Text, Stated), Int> = Map(),
@@ -128,12 +130,14 @@ type Reader {
 
 fn Reader.new(rows: [Row], layout: Layout) -> Reader {
   header = find_header(rows)
-  last_heading_line = rows[..find_headings(rows).body_start].last()?.line else 0
+  body_start = find_headings(rows).body_start
+  last_heading_line = rows[..body_start].last()?.line else 0
   width = usual_width(rows)
   columns = columns_of(rows)
   side_columns = columns.map(it => it.index).filter(index => is_side_column(rows, layout, index))
   unclear_lines = unclear_spacing(rows, layout.separator)
-  Reader { layout, header, last_heading_line, columns, side_columns, width, unclear_lines }
+  names_are_numbered = are_names_numbered(rows[body_start..], layout, header)
+  Reader { layout, header, last_heading_line, columns, side_columns, width, unclear_lines, names_are_numbered }
 }
 
 fn Reader.read(edit self, row: Row, verdict: Verdict?) -> Reading {
@@ -164,7 +168,7 @@ fn Reader.read(edit self, row: Row, verdict: Verdict?) -> Reading {
   found = read_stated(row, @layout) catch cell { return :doubtful(:unreadable(cell.text)) }
   stated = found
     else return if @has_stray_amount(row) { :doubtful(:stray_amount) } else { :no_amount }
-  id = read_id(row, @layout)
+  id = read_id(row, @layout, @names_are_numbered)
   if verdict != :count and @objection(row, id, stated) is some(reading) {
     if reading == :doubtful(:subtotal) { @note_if_subtotal(row) }
     return reading
@@ -184,7 +188,7 @@ fn Reader.read(edit self, row: Row, verdict: Verdict?) -> Reading {
 fn Reader.note_if_subtotal(edit self, row: Row) {
   found = read_stated(row, @layout) catch _ { none }
   stated = found else return
-  id = read_id(row, @layout)
+  id = read_id(row, @layout, @names_are_numbered)
   if @objection(row, id, stated) == :doubtful(:subtotal) {
     @first_lines[(id.number, id.name, stated)] = row.line
   }

@@ -48,7 +48,7 @@ fn is_day(word: Str) -> Bool { word.size <= 2 and word.to_int() is some(1..=31) 
 pub fn may_be_account(row: Row, layout: Layout) -> Bool {
   if has_uncut_cents(row) { return true }
 
-  name = read_id(row, layout).title()
+  name = read_id(row, layout, false).title()
   last_word = name.words().list().last() else return false
   has_year = layout.roles.any(role => role.is_amount and is_year(text_in(row, layout, role)))
   has_year and not is_day(last_word) and not is_dated_title(row) and not is_run_of_years(row)

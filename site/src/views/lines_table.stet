@@ -69,8 +69,8 @@ data LineRow {
 
 pub LineRow is fields.Fields
 
-fn line_row(line: Line, layout: Layout) -> LineRow {
-  account = read_id(line.row, layout)
+fn line_row(line: Line, layout: Layout, names_are_numbered: Bool) -> LineRow {
+  account = read_id(line.row, layout, names_are_numbered)
   LineRow {
     line: line.row.line,
     name: account.title(),
@@ -102,7 +102,7 @@ fn columns(has_two_columns: Bool) -> List<data_table.Column> {
 }
 
 pub view LinesTable() {
-  live rows = results.sheet.lines.map(line => line_row(line, results.layout))
+  live rows = results.sheet.lines.map(line => line_row(line, results.layout, results.sheet.names_are_numbered))
   live table = data_table.table(
     @rows,
     row => "{row.line}",
