@@ -339,3 +339,13 @@ test "the row of years that heads the columns isn't counted as an account" {
   expect choice_of(intake) is :made(used) and name_columns(used) == "column 2, 2026"
   expect amounts_of(intake).map(stated => stated.amount) == [500, -500]
 }
+
+test "a decision outlasts a change to whether its name's digits are a number" {
+  var intake = pasted("Cash,1\n1099 Office help,5\nRent,9")
+  id = AccountId { number: "", name: "1099 Office help" }
+  intake.map_by_hand([id], Treatment.all_to(:payroll))
+  for first in ["1000 Cash", "Cash"] {
+    intake.set_text("{first},1\n1099 Office help,5\nRent,9")
+    expect lines_mapped_by_hand(intake) == [2]
+  }
+}

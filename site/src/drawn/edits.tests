@@ -25,6 +25,9 @@ fn text_of(accounts: [Followed]) -> Text {
 
 const first_line = 3
 
+// The digits are an account number just while enough of the other names begin with them too.
+const names: List<Text> = ["Other", "1099 - Interest"]
+
 test "however a sheet is edited, each account keeps its own decisions, and gets no other's" (
   seed: u32,
 ) {
@@ -39,7 +42,7 @@ test "however a sheet is edited, each account keeps its own decisions, and gets 
     }
 
     match edit_made {
-      :add => accounts.insert(at, Followed { name: pick(edit rng, ["Other", "Interest"]), amount })
+      :add => accounts.insert(at, Followed { name: pick(edit rng, names), amount })
 
       // The last account of a name leaves its decisions to that name, so it isn't deleted here.
       :delete => if accounts.count(it => it.name == accounts[at].name) > 1 {

@@ -2,7 +2,7 @@
 // upset. This follows each through the change, so that its decisions don't pass to a namesake.
 import json { Json }
 import ../books/account { AccountId }
-import ./entry { read_id }
+import ./entry { cut_number, read_id }
 import ./layout { Layout }
 import ./sheet { Sheet }
 
@@ -10,7 +10,11 @@ import ./sheet { Sheet }
 pub data FiledLine { id: AccountId, text: Text }
 pub FiledLine is Json
 
-fn name_of(id: AccountId) -> AccountId { AccountId { ..id, repeat: 0 } }
+// A change to other lines can make a name's first digits its number, so it's one name either way.
+fn name_of(id: AccountId) -> AccountId {
+  if id.number.is_empty() and cut_number(id.name) is some(numbered) { return numbered }
+  AccountId { ..id, repeat: 0 }
+}
 
 // A line that's blank, doubted or left out may be an account again, so it gets a spare id.
 pub fn filed_lines(sheet: Sheet, layout: Layout) -> List<FiledLine> {
