@@ -107,6 +107,7 @@ The layout and the signs are guesses that an odd sheet can fool, which is why th
 - Where no column holds the numbers, a name's first digits are its number only if at least half of the names that have amounts begin with one. Headings and lines called totals don't count, and lines that are doubted or left out do. Otherwise the digits stay in the name, as in "1099 Contractors".
 - A keyword matches whole words, or those with "s" or "es" added, and ignores case and accents. A range includes its ends, and takes 4000-10 as 4000.
 - Settling a tie, or accepting a rule that was held back, maps that account by hand, so later changes to the rules don't move it. Decisions by hand go by an account's number and name, and last until the client is cleared.
+- A decision stays with its account when a name's digits become its number, or stop being one. If that happens as saved work is opened, the signs have to be confirmed again.
 - Accounts of the same number and name each keep their own decisions as the sheet changes, and lines of the very same text go by their order. If one change both corrects such an account and adds or removes another, it goes back to the rules, and Undo brings its decision back.
 - A total is left out by itself only if it has no account number and is the sum of the lines above it. Any other line that's called a total is doubted. A line that's left out by hand is named in every export.
 - A line that has no account number and isn't zero is doubted if it's the sum of the accounts just above it, and at least two of those aren't zero. As for a total, that's column by column, or net if the line has just one amount.

@@ -92,6 +92,17 @@ fn Intake.set_source(edit self, take source: Source) {
   @convention = none
 }
 
+// For a client that an earlier version of the page saved. A number can decide a side, so if an
+// account has lost its number, the signs have to be confirmed again.
+pub fn Intake.refile_old_ids(edit self) {
+  layout = @source.layout()
+  refiling = Refiling.of_old_ids(@source.sheet(layout), layout)
+  if refiling.new_ids.all((old_id, id) => old_id == id) { return }
+  @by_hand = refiling.apply(@by_hand)
+  @sides = refiling.apply(@sides)
+  @convention = none
+}
+
 // A layout that was chosen by hand outlasts a correction, but not a sheet of another shape.
 pub fn Intake.set_text(edit self, text: Str) {
   plain = text.trim_prefix("\u{feff}").replace("\r\n", "\n").replace("\r", "\n")

@@ -349,3 +349,14 @@ test "a decision outlasts a change to whether its name's digits are a number" {
     expect lines_mapped_by_hand(intake) == [2]
   }
 }
+
+test "an old client keeps its swapped sides, and its confirmation unless an account's id changes" {
+  first = each("Cash", "1000 Cash")
+  var intake = pasted("{first},1\n1099 Office help,5\nRent,9")
+  intake.set_side(AccountId { number: "1099", name: "Office help" }, :credit)
+  intake.confirm(:natural)
+  intake.refile_old_ids()
+  entries = intake.source.sheet(intake.source.layout()).entries()
+  expect entries.map(entry => intake.sides.get(entry.id)) == [none, some(:credit), none]
+  expect (intake.convention is none) == (first == "Cash")
+}

@@ -7,8 +7,15 @@ import ./mapping/rule_book { RuleBook }
 import ./wizard { Step }
 
 // `firm_book` has the rules that a new client starts with, if they aren't the standard ones.
-data Workspace { intake: Intake, firm_book: RuleBook? = none }
+// `has_old_ids` is missing from what earlier versions saved, which filed some accounts another way.
+data Workspace { intake: Intake, firm_book: RuleBook? = none, has_old_ids: Bool = true }
 Workspace is Json
+
+fn read_workspace(text: Str) -> Workspace? {
+  var workspace = try json.try_decode<Workspace>(text)
+  if workspace.has_old_ids { workspace.intake.refile_old_ids() }
+  Workspace { ..workspace, has_old_ids: false }
+}
 
 fn Workspace.fresh_intake(self) -> Intake { Intake(@firm_book else RuleBook.standard()) }
 
@@ -22,7 +29,8 @@ const undo_steps = 100
 // Undoing across another tab's change would erase that change.
 live saved = storage.slot(
   "workspace",
-  Workspace { intake: Intake(RuleBook.standard()) },
+  Workspace { intake: Intake(RuleBook.standard()), has_old_ids: false },
+  from_text: read_workspace,
   on.outside_change: forget_history(),
 )
 

@@ -12,7 +12,11 @@ pub fn are_names_numbered(body: [Row], layout: Layout, header: Row?) -> Bool {
   var numbered = List<read Row>(), plain = List<read Row>()
   for row in body {
     if row.cells == header?.cells { continue }
-    if cut_number(text_in(row, layout, :name)) is none { plain.push(row) } else { numbered.push(row) }
+    if cut_number(text_in(row, layout, :name)) is none {
+      plain.push(row)
+    } else {
+      numbered.push(row)
+    }
   }
 
   // Reading amounts is slow, so the larger kind is only counted until it's sure to be ahead.

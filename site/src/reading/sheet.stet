@@ -28,7 +28,12 @@ pub table describe(reading: Reading) -> Str {
 
 pub data Line { id: LineId, row: Row, reading: Reading }
 
-pub data Sheet { columns: List<Column>, survey: List<SurveyedColumn>, names_are_numbered: Bool, lines: List<Line> }
+pub data Sheet {
+  columns: List<Column>,
+  survey: List<SurveyedColumn>,
+  names_are_numbered: Bool,
+  lines: List<Line>,
+}
 
 pub fn Sheet.entries(self) -> List<Entry> {
   claim result.size == @lines.count(line => line.reading is :account(_))
@@ -105,7 +110,12 @@ pub fn read_sheet(rows: [Row], layout: Layout, verdicts: Map<LineId, Verdict>) -
     lines.push(Line { id, row, reading })
   }
 
-  Sheet { columns: reader.columns, survey: survey(rows, layout.separator, verdicts), names_are_numbered: reader.names_are_numbered, lines }
+  Sheet {
+    columns: reader.columns,
+    survey: survey(rows, layout.separator, verdicts),
+    names_are_numbered: reader.names_are_numbered,
+    lines,
+  }
 }
 
 // `width` is how many cells a line should have, and `counted` has the accounts so far.
@@ -137,7 +147,16 @@ fn Reader.new(rows: [Row], layout: Layout) -> Reader {
   side_columns = columns.map(it => it.index).filter(index => is_side_column(rows, layout, index))
   unclear_lines = unclear_spacing(rows, layout.separator)
   names_are_numbered = are_names_numbered(rows[body_start..], layout, header)
-  Reader { layout, header, last_heading_line, columns, side_columns, width, unclear_lines, names_are_numbered }
+  Reader {
+    layout,
+    header,
+    last_heading_line,
+    columns,
+    side_columns,
+    width,
+    unclear_lines,
+    names_are_numbered,
+  }
 }
 
 fn Reader.read(edit self, row: Row, verdict: Verdict?) -> Reading {

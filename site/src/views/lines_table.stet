@@ -102,7 +102,9 @@ fn columns(has_two_columns: Bool) -> List<data_table.Column> {
 }
 
 pub view LinesTable() {
-  live rows = results.sheet.lines.map(line => line_row(line, results.layout, results.sheet.names_are_numbered))
+  live rows = results.sheet.lines.map(
+    line => line_row(line, results.layout, results.sheet.names_are_numbered)
+  )
   live table = data_table.table(
     @rows,
     row => "{row.line}",
