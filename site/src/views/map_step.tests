@@ -1,5 +1,5 @@
 import test_tabs { css }
-import ./helpers { column, confirm_signs, paste, pick_category }
+import ./helpers { column, confirm_signs, paste, pick_category, see_balances }
 
 with test_tabs
 
@@ -169,4 +169,52 @@ test "digits that begin one name among many are no account number" {
   tab.type("Trial balance", text.replace("Checking", "1000 Checking"))
   expect column(confirm_signs(tab), "Accounts", 5)[..2]
     == ["Rule 13: “checking”", "Rule 36: numbers 1000–1099"]
+}
+
+test "a keyword that would leave a balance on the wrong side waits, with the check on or off" {
+  set_time_limit(120s)
+  tab = confirm_signs(paste("""
+    Account,Debit,Credit
+    Checking,,40.00
+    Sales commissions,100.00,
+    Rent income,,250.00
+    Wages,1070.00,
+    Retained earnings,70.00,
+    Sales,,950.00
+    """))
+  if each(false, true) { tab.click(number_check) }
+  expect column(tab, "Accounts", 4) == [
+    "Bank overdraft Negative",
+    "Waiting",
+    "Waiting",
+    "Payroll and benefits",
+    "Retained earnings",
+    "Revenue",
+  ]
+  expect tab.is_disabled("Export")
+    and tab.texts(css(".questions div:first-child > small")) == [
+      "It's a debit, but rule 23 is for Revenue, which is normally a credit",
+      "It's a credit, but rule 26 is for Rent and utilities, which is normally a debit",
+    ]
+
+  tab.click("Edit Rent income")
+  expect tab.texts(css(".claims .badge")) == ["Rank 3 · Against its balance"]
+  tab.click("Cancel")
+  tab.click("Send Rent income to Rent and utilities, as rule 26 would")
+
+  tab.click("Add a rule")
+  tab.type("Keywords", "commission")
+  pick_category(tab, "Category 1", "revenue")
+  tab.type("Rule's rank", "Rank 2")
+  expect tab.texts(css(".summary .badge")) == ["Against its balance, so it will wait"]
+  tab.type("Rule's rank", "Rank 1 (strongest)")
+  tab.click("Save rule")
+  expect see_balances(tab) == [
+    "Bank overdraft /40.00",
+    "Retained earnings 70.00/",
+    "Revenue /850.00",
+    "Payroll and benefits 1,070.00/",
+    "Rent and utilities /250.00",
+    "Total 1,140.00/1,140.00",
+  ]
 }
