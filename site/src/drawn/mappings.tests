@@ -76,19 +76,23 @@ fn has_keyword(name: Str, keyword: Str) -> Bool {
 const letters_by_thousand: List<Text> = ["", "A", "L", "Q", "R", "X", "X", "RX", "RX", "RX"]
 
 // The rule that places the account, or none if it waits.
-pub fn winner(drawn: [Rule], name: Str, number: Int?, checks_numbers: Bool) -> Rule? {
+pub fn winner(drawn: [Rule], name: Str, number: Int?, cents: Int, checks_numbers: Bool) -> Rule? {
   matching = drawn.filter(rule => match rule.pattern {
     :range(first, last) => number is some(it) and it >= first and it <= last
     :keywords(listed) => listed.any(keyword => has_keyword(name, keyword))
   })
 
   [rule] = matching.filter(one => matching.all(other => one.rank <= other.rank)) else return none
-  if checks_numbers and rule.pattern is :keywords(_) and rule.rank != 1 and number is some(it) {
-    letter = rule.treatment.split.shares[0].category.code[0]
-    if not letters_by_thousand[it / 1000].has(letter) { return none }
+  if rule.pattern is :range(_, _) or rule.rank == 1 { return rule }
+
+  first = rule.treatment.split.shares[0].category
+  letter = first.code[0]
+  if checks_numbers and number is some(it) and not letters_by_thousand[it / 1000].has(letter) {
+    return none
   }
 
-  rule
+  is_negative = cents * (if first.side == :debit { 1 } else { -1 }) < 0
+  if is_negative and letter != 'Q' and rule.treatment.when_negative is none { none } else { rule }
 }
 
 pub data Piece {

@@ -20,7 +20,7 @@ pub fn draw_mappings(edit rng: Rng, edit intake: Intake, client: Client) -> List
   var mappings = List<Mapping>()
   for held in client.accounts {
     number: Int? = if client.style.numbers == :absent { none } else { held.kind.number }
-    won = winner(intake.book.rules, held.kind.words, number, intake.checks_numbers)
+    won = winner(intake.book.rules, held.kind.words, number, held.cents, intake.checks_numbers)
     mappings.push(
       if won is some(rule) and rng.chance(0.9) {
         Mapping { treatment: rule.treatment, rule: rule.id, waited: false }

@@ -1,6 +1,7 @@
 // Where one account's balance has landed.
 import ../books/account { Account, AccountId }
 import ../books/chart { Section }
+import ../books/money { Money }
 import ./decision { Decision, decide }
 import ./rules { Rule, Subject, Treatment }
 import ./split { Portion }
@@ -68,6 +69,15 @@ spec fn is_against_number(rule: Rule, number: Str) -> Bool {
     and contradicts(number, rule.treatment.split.shares[0].category.section)
 }
 
+spec fn is_against_balance(rule: Rule, balance: Money) -> Bool {
+  first = rule.treatment.split.shares[0].category
+  rule.pattern is :keywords(_)
+    and 2 <= rule.rank <= 5
+    and first.section != :equity
+    and rule.treatment.when_negative is none
+    and if first.side == :debit { balance < 0 } else { balance > 0 }
+}
+
 pub fn place_all(
   accounts: [Account],
   rules: [Rule],
@@ -99,6 +109,13 @@ pub fn place_all(
         not (checks_numbers and is_against_number(rule, placement.account.id.number))
       :held_back(rule, _) => checks_numbers and is_against_number(rule, placement.account.id.number)
       else => true
+    }
+  }
+
+  // Outside equity, no such rule leaves a balance on the wrong side of its first category.
+  claim every placement in result {
+    if placement.decision is :by_rule(rule) {
+      not is_against_balance(rule, placement.account.balance)
     }
   }
 
