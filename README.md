@@ -66,6 +66,12 @@ Its limits:
 - It doesn't look at a split's later categories, or at where a negative balance would move.
 - Rules of rank 1, ranges, ties and decisions by hand aren't checked.
 
+## Keywords and negative balances
+
+A keyword rule of rank 2 to 5 is also held back when the balance is negative for its first category, that category isn't equity, and the rule doesn't say where a negative balance goes. So a debit in "Sales commissions" waits, and isn't netted against Revenue. This holds with any number or none, and whether the number check is on or off. Zero isn't negative.
+
+The account waits as it does for its number. If both are against the rule, the page names the number. Rules of rank 1, ranges, ties and decisions by hand aren't checked.
+
 ## The rules that it keeps
 
 ### Proved
@@ -74,9 +80,10 @@ These hold for any input, whenever the calculation finishes.
 
 - **Every cent lands in exactly one category.** A placed account's portions add up to its balance, each is less than a cent from its exact percentage, and none is on the other side. Odd cents go to the shares that rounding cost the most, and to the earlier of two equal ones. A negative balance moves whole, and only if its mapping says where.
 - **A report's figures are those of its accounts.** Each is the sum of its trail, and of all that was placed in its category. Every portion is in a trail, no category has two figures, and the totals are the figures' own.
-- **A tie waits.** A decision by hand comes first. Otherwise a rule places an account just when no other matching rule is as strong, and the account's number doesn't hold it back. Nothing of a waiting account is placed.
+- **A tie waits.** A decision by hand comes first. Otherwise a rule places an account just when no other matching rule is as strong, and neither the account's number nor its balance holds it back. Nothing of a waiting account is placed.
 - **A range matches just the numbers between its ends, and a keyword just a name that has it whole,** or with "s" or "es" added. Taking 4000 from 4000-10, and cutting a name into plain words, are only tested.
-- **While the check is on, no keyword rule of rank 2 to 5 places an account against its number.** No other rule is held back, and none is while the check is off.
+- **While the check is on, no keyword rule of rank 2 to 5 places an account against its number.** No number holds back any other rule, or any rule while the check is off.
+- **No keyword rule of rank 2 to 5 leaves a balance on the wrong side of its first category,** outside equity, unless you accept it or the rule says where negatives go. No balance holds back any other rule.
 - **An imbalance is never hidden.** The report's debits and credits differ by exactly what the client's accounts do, and every step of a trail is a portion of one of those accounts. Its first remark says "In balance" just when they're equal. That each export prints the remarks is only tested.
 - **There's a report just when everything is settled.** That takes at least one account, confirmed signs, no doubtful line, no waiting account and no open question about columns. Which lines to doubt is only tested.
 - **Each account gets the side that the confirmed convention says,** and keeps its size. With two columns, both count. Each convention is offered with the totals that it gives. Which is the likeliest, and which side a kind of account is usually on, are only tested.

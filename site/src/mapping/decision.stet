@@ -1,12 +1,12 @@
 // Who decides where an account goes: the accountant, one rule, or nobody yet.
-import ./numbering { Suggestion }
-import ./rules { Rule, Subject, Treatment }
+import ../books/money { Money }
+import ./rules { Objection, Rule, Subject, Treatment }
 
-// A rule is held back if it would win, but goes against what the account's number suggests.
+// A rule is held back if it would win, but goes against the account's number or its balance.
 pub type Decision =
   | by_hand(Treatment)
   | by_rule(Rule)
-  | held_back(Rule, Suggestion)
+  | held_back(Rule, Objection)
   | tied(List<Rule>)
   | unclaimed
 
@@ -34,17 +34,20 @@ spec fn leads(rule: Rule, rules: [Rule], subject: Subject) -> Bool {
   }
 }
 
-pub fn decide(subject: Subject, rules: [Rule], by_hand: read Treatment?) -> Decision {
+pub fn decide(
+  subject: Subject,
+  balance: Money,
+  rules: [Rule],
+  by_hand: read Treatment?,
+) -> Decision {
   spec leaders = rules.filter(rule => leads(rule, rules, subject))
   claim match result {
     :by_hand(treatment) => by_hand == treatment
-    :by_rule(rule) => by_hand is none
+    :by_rule(rule) =>
+      by_hand is none and leaders == [rule] and rule.objection(subject.suggestion, balance) is none
+    :held_back(rule, objection) => by_hand is none
       and leaders == [rule]
-      and not (subject.suggestion is some(suggestion) and rule.goes_against(suggestion))
-    :held_back(rule, suggestion) => by_hand is none
-      and leaders == [rule]
-      and subject.suggestion == suggestion
-      and rule.goes_against(suggestion)
+      and rule.objection(subject.suggestion, balance) == objection
     :tied(rivals) => by_hand is none and leaders == rivals and rivals.size >= 2
     :unclaimed => by_hand is none and every rule in rules { not rule.pattern.matches(subject) }
   }
@@ -59,8 +62,8 @@ pub fn decide(subject: Subject, rules: [Rule], by_hand: read Treatment?) -> Deci
   rivals = rules.filter(rule => rule.rank == strongest and rule.pattern.matches(subject))
   prove identical(rivals, leaders)
   if rivals.size > 1 { return :tied(rivals) }
-  if subject.suggestion is some(suggestion) and rivals[0].goes_against(suggestion) {
-    return :held_back(rivals[0], suggestion)
+  if rivals[0].objection(subject.suggestion, balance) is some(objection) {
+    return :held_back(rivals[0], objection)
   }
 
   :by_rule(rivals[0])

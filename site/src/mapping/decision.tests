@@ -10,31 +10,31 @@ fn shop_rent() -> Subject { Subject.of(AccountId { number: "6100", name: "Shop r
 
 test "the strongest rule wins, wherever it is in the list" {
   (strong, weak) = (rule(1, 2, :keywords(["rent"])), rule(2, 3, :range(6000, 6999)))
-  expect decide(shop_rent(), [strong, weak], none) == :by_rule(strong)
-  expect decide(shop_rent(), [weak, weak, strong], none) == :by_rule(strong)
+  expect decide(shop_rent(), 0, [strong, weak], none) == :by_rule(strong)
+  expect decide(shop_rent(), 0, [weak, weak, strong], none) == :by_rule(strong)
 }
 
 test "equally ranked rules tie even if they agree, and a weaker rule doesn't step in" {
   (first, second) = (rule(1, 2, :keywords(["rent"])), rule(2, 2, :range(6100, 6100)))
   weak = rule(3, 4, :keywords(["shop"]))
-  expect decide(shop_rent(), [first, weak, second], none) == :tied([first, second])
+  expect decide(shop_rent(), 0, [first, weak, second], none) == :tied([first, second])
 }
 
 test "two keywords of one rule are no tie" {
   both = rule(1, 2, :keywords(["shop", "lease", "rent"]))
-  expect decide(shop_rent(), [both], none) == :by_rule(both)
+  expect decide(shop_rent(), 0, [both], none) == :by_rule(both)
   expect both.cite(AccountId { number: "", name: "Shop rent" }) == "Rule 1: “shop”, “rent”"
 }
 
 test "a decision by hand beats every rule" {
   chosen = Treatment.all_to(:office)
-  expect decide(shop_rent(), [rule(1, 1, :keywords(["rent"]))], chosen) == :by_hand(chosen)
+  expect decide(shop_rent(), 0, [rule(1, 1, :keywords(["rent"]))], chosen) == :by_hand(chosen)
 }
 
 test "an account that's just outside every range is unclaimed" {
   rules = [rule(1, 1, :range(6000, 6099)), rule(2, 1, :range(6101, 6999))]
-  expect decide(shop_rent(), rules, none) == :unclaimed
-  expect decide(shop_rent(), [], none) == :unclaimed
+  expect decide(shop_rent(), 0, rules, none) == :unclaimed
+  expect decide(shop_rent(), 0, [], none) == :unclaimed
 }
 
 fn rent_income() -> Subject {
@@ -43,24 +43,51 @@ fn rent_income() -> Subject {
 
 test "a keyword of rank 2 to 5 is held back by a number of another section" {
   held = rule(1, each(2, 3, 4, 5), :keywords(["rent"]))
-  expect decide(rent_income(), [held], none) == :held_back(held, :income)
+  expect decide(rent_income(), 0, [held], none) == :held_back(held, :number(:income))
 }
 
 test "rank 1, ranges, ties and decisions by hand pay no heed to the section" {
   only = each(rule(1, 1, :keywords(["rent"])), rule(1, 3, :range(4000, 4999)))
-  expect decide(rent_income(), [only], none) == :by_rule(only)
+  expect decide(rent_income(), 0, [only], none) == :by_rule(only)
 
   (first, second) = (rule(1, 3, :keywords(["rent"])), rule(2, 3, :keywords(["income"])))
-  expect decide(rent_income(), [first, second], none) == :tied([first, second])
-  expect decide(rent_income(), [first], first.treatment) == :by_hand(first.treatment)
+  expect decide(rent_income(), 0, [first, second], none) == :tied([first, second])
+  expect decide(rent_income(), 0, [first], first.treatment) == :by_hand(first.treatment)
 }
 
 test "only a split's first category is checked" {
   shares = [Share { category: :revenue, percent: 10 }, Share { category: :cash, percent: 90 }]
   rent = rule(1, 3, :keywords(["rent"]))
   fitting = Rule { ..rent, treatment: Treatment { split: Split { shares }, when_negative: :cash } }
-  expect decide(rent_income(), [fitting], none) == :by_rule(fitting)
+  expect decide(rent_income(), 0, [fitting], none) == :by_rule(fitting)
 
   other = Treatment { split: Split { shares: shares.reversed() }, when_negative: :revenue }
-  expect decide(rent_income(), [Rule { ..rent, treatment: other }], none) is :held_back(_, _)
+  expect decide(rent_income(), 0, [Rule { ..rent, treatment: other }], none) is :held_back(_, _)
+}
+
+test "a keyword of rank 2 to 5 is held back by a negative balance, and no weaker rule steps in" {
+  subject = Subject.of(
+    AccountId { number: each("", "200", "6100"), name: "Shop rent" },
+    checks_numbers: each(true, false),
+  )
+  (held, weak) = (rule(1, each(2, 3, 4), :keywords(["rent"])), rule(2, 5, :range(0, 9999)))
+  expect decide(subject, -0.01, [held, weak], none) == :held_back(held, :balance)
+  expect decide(subject, each(0, 0.01), [held, weak], none) == :by_rule(held)
+}
+
+test "a negative balance holds back no rank 1, range, equity, or rule that says where it goes" {
+  rent = rule(1, 3, :keywords(["rent"]))
+  only = each(
+    Rule { ..rent, rank: 1 },
+    Rule { ..rent, pattern: :range(200, 200) },
+    Rule { ..rent, treatment: Treatment.all_to(:distributions) },
+    Rule { ..rent, treatment: Treatment { ..rent.treatment, when_negative: :occupancy } },
+  )
+  subject = Subject.of(AccountId { number: "200", name: "Rent" })
+  expect decide(subject, -5, [only], none) == :by_rule(only)
+}
+
+test "if a rule goes against both the number and the balance, the number is named" {
+  held = rule(1, 3, :keywords(["rent"]))
+  expect decide(rent_income(), -5, [held], none) == :held_back(held, :number(:income))
 }

@@ -41,9 +41,14 @@ pub fn Placement.reason(self) -> Text {
   match @decision {
     :by_hand(_) => "By hand"
     :by_rule(rule) => rule.cite(@account.id)
-    :held_back(rule, suggestion) => {
+    :held_back(rule, :number(suggestion)) => {
       section = rule.treatment.section().label.lower_ascii()
       "Its number suggests {suggestion.label}, but rule {rule.id} is for {section}"
+    }
+    :held_back(rule, :balance) => {
+      first = rule.treatment.split.shares[0].category
+      usual = "{first.label}, which is normally a {first.side.label}"
+      "It's a {first.side.opposite().label}, but rule {rule.id} is for {usual}"
     }
     :tied(rivals) => "{rivals.size} rules of rank {rivals[0].rank} claim it"
     :unclaimed => "No rule claims it"
@@ -89,6 +94,7 @@ pub fn place_all(
     result[i].account == accounts[i]
       and result[i].decision == decide(
         Subject.of(accounts[i].id, checks_numbers: checks_numbers),
+        accounts[i].balance,
         rules,
         by_hand.get(accounts[i].id),
       )
@@ -101,26 +107,21 @@ pub fn place_all(
     }
   }
 
-  // While the check is on, no keyword rule of rank 2 to 5 places an account against its number.
-  // Nothing else is ever held back.
+  // No keyword rule of rank 2 to 5 places an account against its number while the check is on, or
+  // ever leaves its balance on the wrong side outside equity. Nothing else is held back.
   claim every placement in result {
+    (number, balance) = (placement.account.id.number, placement.account.balance)
     match placement.decision {
-      :by_rule(rule) =>
-        not (checks_numbers and is_against_number(rule, placement.account.id.number))
-      :held_back(rule, _) => checks_numbers and is_against_number(rule, placement.account.id.number)
+      :by_rule(rule) => not (checks_numbers and is_against_number(rule, number))
+        and not is_against_balance(rule, balance)
+      :held_back(rule, :number(_)) => checks_numbers and is_against_number(rule, number)
+      :held_back(rule, :balance) => is_against_balance(rule, balance)
       else => true
-    }
-  }
-
-  // Outside equity, no such rule leaves a balance on the wrong side of its first category.
-  claim every placement in result {
-    if placement.decision is :by_rule(rule) {
-      not is_against_balance(rule, placement.account.balance)
     }
   }
 
   accounts.map(account => {
     subject = Subject.of(account.id, checks_numbers: checks_numbers)
-    Placement(account, decide(subject, rules, by_hand.get(account.id)))
+    Placement(account, decide(subject, account.balance, rules, by_hand.get(account.id)))
   })
 }

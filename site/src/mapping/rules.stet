@@ -19,6 +19,8 @@ pub fn Treatment.normal_side(self) -> Side { @split.shares[0].category.side }
 
 pub fn Treatment.section(self) -> Section { @split.shares[0].category.section }
 
+fn Treatment.is_negative(self, balance: Money) -> Bool { @normal_side().balance(balance) < 0 }
+
 // The category that takes this balance because it's negative, if any.
 pub fn Treatment.moved_to(self, balance: Money) -> Category? {
   spec is_negative = if @split.shares[0].category.side == :debit {
@@ -29,7 +31,7 @@ pub fn Treatment.moved_to(self, balance: Money) -> Category? {
 
   claim if is_negative { result == @when_negative } else { result is none }
 
-  if @normal_side().balance(balance) < 0 { @when_negative } else { none }
+  if @is_negative(balance) { @when_negative } else { none }
 }
 
 pub fn Treatment.split_for(self, balance: Money) -> Split {
@@ -94,9 +96,22 @@ pub type Rank = Int where 1 <= it <= weakest_rank
 pub data Rule { key id: Int, pattern: Pattern, rank: Rank, treatment: Treatment }
 pub Rule is Json
 
-// Words are weak evidence, so they give way to a number. Rank 1 is for rules that know better.
-pub fn Rule.goes_against(self, suggestion: Suggestion) -> Bool {
-  @pattern is :keywords(_) and @rank > 1 and not allows(suggestion, @treatment.section())
+// What a rule goes against in an account.
+pub type Objection = number(Suggestion) | balance
+
+pub table against(objection: Objection) -> Str {
+  :number(_) => "Against its number"
+  :balance   => "Against its balance"
+}
+
+// Words are weak evidence, so they give way to a number, or to a balance on the wrong side. Equity
+// is often on either side, and rank 1 is for rules that know better.
+pub fn Rule.objection(self, suggestion: Suggestion?, balance: Money) -> Objection? {
+  if @pattern is not :keywords(_) or @rank == 1 { return none }
+  section = @treatment.section()
+  if suggestion is some(suggested) and not allows(suggested, section) { return :number(suggested) }
+  stays_negative = @treatment.is_negative(balance) and @treatment.when_negative is none
+  if stays_negative and section != :equity { :balance } else { none }
 }
 
 // Names the rule for a trail, with just the keywords that this account has.

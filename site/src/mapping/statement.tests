@@ -46,8 +46,8 @@ test "splits, negative balances and ties each land where they should" {
 
 test "accounts that cancel out still have a figure and a trail" {
   accounts = [account(1, "Fees", 5), account(2, "Fees refunded", -5)]
-  statement =
-    Statement.of(place_all(accounts, [keyword_rule("fee", Treatment.all_to(:office))], Map()))
+  rule = Rule { ..keyword_rule("fee", Treatment.all_to(:office)), rank: 1 }
+  statement = Statement.of(place_all(accounts, [rule], Map()))
   expect statement.figures.map(it => "{it.balance} from {it.trail.size}") == ["0.00 from 2"]
 }
 

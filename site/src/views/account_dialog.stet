@@ -4,7 +4,7 @@ import ../books/account { Account }
 import ../books/money { Money, show_balance }
 import ../mapping/decision { Decision, claimants }
 import ../mapping/placement { Placement }
-import ../mapping/rules { Rule, Subject, Treatment }
+import ../mapping/rules { Rule, Subject, Treatment, against }
 import ../mapping/treatment_draft { TreatmentDraft }
 import ../results
 import ../workspace
@@ -47,7 +47,7 @@ fn standing(rule: Rule, decision: Decision) -> Str {
   match decision {
     :by_hand(_) => "Overruled"
     :by_rule(winner) if winner == rule => "Decides"
-    :held_back(held, _) if held == rule => "Against its number"
+    :held_back(held, objection) if held == rule => against(objection)
     :tied(rivals) if rivals.has(rule) => "Tied"
     else => "Outranked"
   }

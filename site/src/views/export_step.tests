@@ -24,9 +24,11 @@ test "the bakery can't be exported until it's decided, and its figures lead back
 }
 
 const uneven = "Cash,70.00\nRent,30.00\nRent rebate,-45.00\nSales,-55.01"
+const accept_rebate = "Send Rent rebate to Rent and utilities, as rule 26 would"
 
 test "an imbalance shows in the totals, and has no row of its own" {
   tab = confirm_signs(paste(uneven))
+  tab.click(accept_rebate)
   tab.click("See the balances")
   expect tab.texts(css(".balances .category"))
     == ["Cash and equivalents", "Revenue", "Rent and utilities"]
@@ -41,6 +43,7 @@ test "an imbalance shows in the totals, and has no row of its own" {
 
 test "every export reports an imbalance" {
   tab = confirm_signs(paste(uneven))
+  tab.click(accept_rebate)
   tab.click("See the balances")
   tab.type("Client's name", "A B")
   for button in ["Balances CSV", "Trail CSV", "Workpaper", "Copy the balances"] {

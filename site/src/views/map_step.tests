@@ -123,14 +123,18 @@ test "a rule that's held back doesn't give way to a range, and can be accepted i
 
 const number_check = "Check keywords against account numbers"
 
+// This one is against its balance too, which the switch has no say in.
+const accept_commissions = "Send 6000 Sales Commissions to Revenue, as rule 23 would"
+
 test "the check can be turned off and undone, and a rule of rank 1 gets past it" {
   set_time_limit(120s)
   tab = confirm_signs(paste(everyday_expenses))
   tab.click(number_check)
+  tab.click(accept_commissions)
   expect tab.count(css(".attention")) == 0
   tab.click("See the balances")
   expect column(tab, "Balances", 2)[0] == "1,500.00"
-  tab.click("Undo")
+  for _ in 0..2 { tab.click("Undo") }
   expect tab.is_checked(number_check) and tab.is_visible("3 accounts wait for your decision")
 
   tab.click("Add a rule")
@@ -144,6 +148,7 @@ test "the check stays off through a reload, and is on again for a new client" {
   set_time_limit(120s)
   tab = confirm_signs(paste(everyday_expenses))
   tab.click(number_check)
+  tab.click(accept_commissions)
   tab.reload()
   expect not tab.is_checked(number_check) and tab.is_enabled("Export")
 
@@ -153,6 +158,7 @@ test "the check stays off through a reload, and is on again for a new client" {
   tab.click("Clear and start")
   tab.paste("Trial balance", everyday_expenses)
   expect confirm_signs(tab).is_checked(number_check) and tab.is_disabled("Export")
+  expect tab.is_visible("3 accounts wait for your decision")
 }
 
 test "digits that begin one name among many are no account number" {

@@ -4,7 +4,7 @@ import widgets/dialog
 import ../mapping/decision { claimants }
 import ../mapping/placement { Placement }
 import ../mapping/rule_draft { RuleDraft }
-import ../mapping/rules { Rule, Subject, weakest_rank }
+import ../mapping/rules { Rule, Subject, against, weakest_rank }
 import ../results
 import ../workspace
 import ./treatment_editor { TreatmentEditor }
@@ -94,7 +94,7 @@ view PatternFields(edit draft: RuleDraft) {
 }
 
 // How this rule would fare against the others for one account.
-fn prospect(placement: Placement, draft: RuleDraft, others: [Rule]) -> Str {
+fn prospect(placement: Placement, draft: RuleDraft, others: [Rule]) -> Text {
   if placement.decision is :by_hand(_) { return "Stays as mapped by hand" }
   subject = Subject.of(placement.account.id, checks_numbers: results.checks_numbers)
   if claimants(others, subject).map(rule => rule.rank).min() is some(strongest) {
@@ -102,9 +102,9 @@ fn prospect(placement: Placement, draft: RuleDraft, others: [Rule]) -> Str {
     if draft.rank > strongest { return "Outranked" }
   }
 
-  suggestion = subject.suggestion else return "Decides"
-  is_held_back = draft.finish(0).goes_against(suggestion) catch _ { false }
-  if is_held_back { "Against its number, so it will wait" } else { "Decides" }
+  rule = draft.finish(0) catch _ { return "Decides" }
+  objection = rule.objection(subject.suggestion, placement.account.balance) else return "Decides"
+  "{against(objection)}, so it will wait"
 }
 
 fn claimed_by(draft: RuleDraft) -> List<Placement> {

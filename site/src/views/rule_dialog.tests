@@ -4,7 +4,7 @@ import ./helpers { column, confirm_signs, paste, pick_category }
 with test_tabs
 
 fn start_rule() -> BrowserTab {
-  tab = confirm_signs(paste("6100,Shop rent,10\n6199,Window cleaning,20\n6200,Flowers,-30"))
+  tab = confirm_signs(paste("6100,Shop rent,10\n6199,Window cleaning,20\n6200,Flowers,30"))
   tab.click("Add a rule")
   tab
 }
@@ -66,7 +66,7 @@ test "a rule that makes no sense says why, and can't be saved" {
 
 test "the preview says when a number would hold the rule back" {
   is_checking = each(true, false)
-  tab = confirm_signs(paste("6200,Flowers,30\n1200,Flower stock,-30"))
+  tab = confirm_signs(paste("6200,Flowers,30\n1200,Flower stock,30"))
   if not is_checking { tab.click("Check keywords against account numbers") }
   tab.click("Add a rule")
   tab.type("Keywords", "flower")
