@@ -224,3 +224,17 @@ test "a keyword that would leave a balance on the wrong side waits, with the che
     "Total 1,140.00/1,140.00",
   ]
 }
+
+test "an allowance for doubtful receivables is offered Accounts receivable" {
+  set_time_limit(120s)
+  tab = confirm_signs(paste("""
+    No,Account,Debit,Credit
+    1200,Receivables,300.00,
+    1210,Allowance for doubtful receivables,,30.00
+    4000,Sales,,270.00
+    """))
+  expect column(tab, "Accounts", 4) == ["Accounts receivable", "Waiting", "Revenue"]
+  tab.click("Send 1210 Allowance for doubtful receivables to Accounts receivable, as rule 40 would")
+  expect see_balances(tab)
+    == ["Accounts receivable 270.00/", "Revenue /270.00", "Total 270.00/270.00"]
+}
