@@ -112,6 +112,7 @@ The layout and the signs are guesses that an odd sheet can fool, which is why th
 - An imbalance is reported in every export, and doesn't stop one. A waiting account, a doubtful line or an open question about columns does.
 - Rank 1 is the strongest of five. Of the starting rules, phrases have rank 2, words 3 and ranges 4.
 - Where no column holds the numbers, a name's first digits are its number only if at least half of the names that have amounts begin with one. Headings and lines called totals don't count, and lines that are doubted or left out do. Otherwise the digits stay in the name, as in "1099 Contractors".
+- The starting rule for "allowance for doubtful" and "allowance for bad debt" doesn't move a credit, so such an account waits, and is offered Accounts receivable. Rules that were saved without it stay as they are, until you go back to the standard rules.
 - A keyword matches whole words, or those with "s" or "es" added, and ignores case and accents. A range includes its ends, and takes 4000-10 as 4000.
 - Settling a tie, or accepting a rule that was held back, maps that account by hand, so later changes to the rules don't move it. Decisions by hand go by an account's number and name, and last until the client is cleared.
 - A decision stays with its account when a name's digits become its number, or stop being one. If that happens as saved work is opened, the signs have to be confirmed again.

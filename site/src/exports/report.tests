@@ -71,9 +71,9 @@ test "the trail leads from each figure to the client's lines" {
   rows = csv.rows(spreadsheets.trail(uneven_report()), ',')
   expect rows[1..].map(row => row.join("|")) == [
     "L10|Bank overdraft||1200.00|1|1000 Bank|100%|Rule 13: “bank”, moved because it's negative|1000,Bank,-1200.00",
-    "X10|Cost of sales|700.01||3|6100 Rent|70%|Rule 40: numbers 6100–6199, with an odd cent|6100,Rent,1000.01",
+    "X10|Cost of sales|700.01||3|6100 Rent|70%|Rule 41: numbers 6100–6199, with an odd cent|6100,Rent,1000.01",
     "X10|Cost of sales|199.98||4|5000 Flour|100%|Rule 39: numbers 5000–5999|5000,Flour,199.98",
-    "X30|Rent and utilities|300.00||3|6100 Rent|30%|Rule 40: numbers 6100–6199|6100,Rent,1000.01",
+    "X30|Rent and utilities|300.00||3|6100 Rent|30%|Rule 41: numbers 6100–6199|6100,Rent,1000.01",
     "|Out of balance: credits exceed debits by 0.01|||||||",
     "|Line 5 was left out by hand: 9,Memo,?|||||||",
   ]

@@ -34,6 +34,10 @@ pub fn RuleBook.standard() -> RuleBook {
   book.add(:range(1500, 1799), 4, usual_treatment(:fixed_assets))
   book.add(:range(4000, 4999), 4, usual_treatment(:revenue))
   book.add(:range(5000, 5999), 4, usual_treatment(:cost_of_sales))
+
+  // An allowance is a credit that offsets the receivables, so it doesn't move as they would.
+  allowances: Pattern = :keywords(["allowance for doubtful", "allowance for bad debt"])
+  book.add(allowances, 2, Treatment.all_to(:receivables))
   book
 }
 

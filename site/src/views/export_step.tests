@@ -19,7 +19,7 @@ test "the bakery can't be exported until it's decided, and its figures lead back
   tab.click("Trail of Long-term debt")
   expect tab.texts(css("#trail .amount")) == ["50,000.01 Cr", "50,000.01 Cr"]
   expect tab.texts(css("#trail small"))
-    == ["80% of 62,500.01 Cr · Rule 41: “loan”, with an odd cent"]
+    == ["80% of 62,500.01 Cr · Rule 42: “loan”, with an odd cent"]
   expect tab.texts(css(".source span")) == ["Line 16", "2700 Harbor Credit Union loan 62,500.01"]
 }
 

@@ -36,7 +36,7 @@ test "a keyword rule is added, changed and deleted" {
   expect column(tab, "Rules", 3)[0] == "“flower”, “rent”"
   expect column(tab, "Rules", 6).filter(placed => placed != "0") == ["2"]
 
-  tab.click("Edit rule 40")
+  tab.click("Edit rule 41")
   expect tab.texts(css(".summary .badge")) == ["Decides", "Decides"]
   tab.type("Rule's rank", "Rank 5 (weakest)")
   tab.click("Save rule")
@@ -44,7 +44,7 @@ test "a keyword rule is added, changed and deleted" {
   expect column(tab, "Accounts", 4) == ["Rent and utilities", "Waiting", "Marketing"]
 
   tab.click("Rules")
-  tab.click("Edit rule 40")
+  tab.click("Edit rule 41")
   tab.click("Delete rule")
   expect tab.is_visible("2 accounts wait for your decision")
 }
