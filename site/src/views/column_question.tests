@@ -1,6 +1,6 @@
 import test_tabs
 import test_tabs { BrowserTab, css, open_blank_tab }
-import ./helpers { column, confirm_signs, paste }
+import ./helpers { column, confirm_signs, paste, see_balances }
 
 with test_tabs
 
@@ -158,4 +158,26 @@ test "every export names the columns that were chosen" {
   remark = "The balances were read from {names}"
   expect tab.downloads().count(file => file.text().contains(remark)) == 3
   expect (tab.copied() else "").contains(remark) and tab.is_visible(remark)
+}
+
+test "last year's column isn't used without asking when this year's is all #REF!" {
+  set_time_limit(120s)
+  tab = paste("Account,2026,2025\nCash,#REF!,400.00\nSales,#REF!,-400.00")
+  expect tab.is_visible(question) and tab.is_disabled("Signs")
+  expect tab.texts(css(".offer .title")) == ["Column 2", "Column 3"]
+
+  why = "“#REF!” can't be read as a debit or a credit, to the cent."
+  expect choose(tab, [2]).texts(css(".questions p")) == ["Line 2. {why}", "Line 3. {why}"]
+  expect tab.is_disabled("Export") and not tab.is_visible("Count line 2")
+
+  tab.click("Choose other columns")
+  expect see_balances(confirm_signs(choose(tab, [3])))
+    == ["Cash and equivalents 400.00/", "Revenue /400.00", "Total 400.00/400.00"]
+  for button in ["Balances CSV", "Trail CSV", "Workpaper", "Copy the balances"] {
+    tab.click(button)
+  }
+
+  remark = "The balances were read from column 3, 2025"
+  expect tab.downloads().count(file => file.text().contains(remark)) == 3
+  expect (tab.copied() else "").contains(remark)
 }
