@@ -8,7 +8,7 @@ import ../reading/rows { Separator }
 import ../reading/signs { Convention }
 import ./accountant { choice_of, sheet_of }
 import ./books { Held, digits, draw_accounts, pick }
-import ./sheets { Numbers, Style, Written, draw_style, lay_out, write }
+import ./sheets { LastYear, Numbers, Style, Written, draw_style, lay_out, write }
 
 // `on_line` has the balances in cents that are really on each line, from the first line down.
 // `columns` is the answer, should the page ask which to use.
@@ -216,4 +216,29 @@ test "an amount whose commas aren't quoted is read whole, or doubted" (seed: u32
     signs: :columns,
     columns: :pair(1, 2),
   })
+}
+
+test "if this year's formulas are broken, the page asks, and none is read as an amount" (
+  seed: u32,
+) {
+  var rng = random.new(seed)
+  accounts = draw_accounts(edit rng)
+  style = Style { ..draw_style(edit rng), last_year: pick(edit rng, [LastYear.before, :after]) }
+  error = pick(edit rng, ["#REF!", "#VALUE!", "#N/A", "#NAME?", "#DIV/0!"])
+  written = write(accounts, style, error: error)
+  var intake = Intake(RuleBook {}, text: written.text)
+
+  // Single spaces may not show the columns at all, and then every line has to be doubted.
+  if style.separator != :space {
+    expect choice_of(intake) == :open
+    intake.choose(written.balances())
+    expect choice_of(intake) is :made(_)
+  } else if choice_of(intake) == :open {
+    return
+  }
+
+  for line in sheet_of(intake).lines.filter(line => written.lines.has(line.row.line)) {
+    expect line.reading is :doubtful(doubt)
+      and (style.separator == :space or doubt == :unreadable(error))
+  }
 }

@@ -150,7 +150,8 @@ pub fn Written.balances(self) -> Balances {
   if columns is [debit, credit] { :pair(debit, credit) } else { :column(columns[0]) }
 }
 
-pub fn write(accounts: [Held], style: Style) -> Written {
+// With `error`, that's shown in place of each of this year's amounts.
+pub fn write(accounts: [Held], style: Style, error: Str? = none) -> Written {
   headings = style.row(
     if style.numbers == :apart { "No" } else { "" },
     "Account",
@@ -168,13 +169,13 @@ pub fn write(accounts: [Held], style: Style) -> Written {
     kind = held.kind
     if style.has_sections and i % 4 == 0 { rows.extend([[], ["More accounts"]]) }
     (now, before) = (style.cells(held.cents, kind.sign), style.cells(held.last_year, kind.sign))
-    rows.push(style.row("{kind.number}", kind.name, now, before))
+    rows.push(style.row("{kind.number}", kind.name, broken(now, error), before))
     lines.push(rows.size)
   }
 
   if style.has_total {
     (now, before) = (accounts.map(held => held.cents), accounts.map(held => held.last_year))
-    rows.push(style.row("", "Total", style.total(now), style.total(before)))
+    rows.push(style.row("", "Total", broken(style.total(now), error), style.total(before)))
   }
 
   if style.fills_short_rows {
@@ -190,6 +191,10 @@ pub fn write(accounts: [Held], style: Style) -> Written {
   }
 
   Written { text: lay_out(rows, style), lines, columns, headings }
+}
+
+fn broken(cells: [Text], error: Str?) -> List<Text> {
+  cells.map(cell => if error is some(shown) and cell.bytes.any(it => it.is_digit()) { Text(shown) } else { copy cell })
 }
 
 pub fn lay_out(rows: [List<Text>], style: Style) -> Text {
