@@ -41,6 +41,7 @@ When a sheet has a column of amounts besides the account numbers and the column 
 - Giving the amounts to other columns under How it's laid out opens the question again, with those ticked.
 - Where there was a choice, every export names the columns that were used, by position and heading.
 - A column is one of amounts if at least half of its first 100 different values are amounts, rounded or not.
+- In finding the columns, #REF!, #VALUE!, #N/A, #NAME? and #DIV/0! count as amounts. In a column that's used they're unreadable, and never zero.
 - Two columns are one pair if they're headed as debits and credits. Otherwise they could be two years, so the page asks if any account has an amount in both, or if a year heads either.
 - It also asks if a column would be read for one side while its heading names the other.
 

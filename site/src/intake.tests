@@ -360,3 +360,18 @@ test "an old client keeps its swapped sides, and its confirmation unless an acco
   expect entries.map(entry => intake.sides.get(entry.id)) == [none, some(:credit), none]
   expect (intake.convention is none) == (first == "Cash")
 }
+
+test "a column of broken formulas is asked about, even where it's all that its lines have" {
+  text = each(
+    "Account,2026,2025\nCash,#REF!,\nSales,#N/A,\nOld cash,,4\nOld sales,,-4",
+    "Cash,#REF!,4\nSales,#REF!,-4",
+    "Cash #REF! 4.00\nSales #REF! -4.00",
+    "Cash 4.00 #VALUE!\nSales -4.00 #VALUE!",
+  )
+  expect choice_of(pasted(text)) == :open
+}
+
+test "a sheet's only pair gets no question for having broken formulas" {
+  intake = pasted("Account,Debit,Credit\nCash,#REF!,#REF!\nSales,,#DIV/0!")
+  expect choice_of(intake) == :needless and amounts_of(intake).is_empty()
+}

@@ -194,7 +194,11 @@ pub fn write(accounts: [Held], style: Style, error: Str? = none) -> Written {
 }
 
 fn broken(cells: [Text], error: Str?) -> List<Text> {
-  cells.map(cell => if error is some(shown) and cell.bytes.any(it => it.is_digit()) { Text(shown) } else { copy cell })
+  cells.map(cell => if error is some(shown) and cell.bytes.any(it => it.is_digit()) {
+    Text(shown)
+  } else {
+    copy cell
+  })
 }
 
 pub fn lay_out(rows: [List<Text>], style: Style) -> Text {

@@ -1,6 +1,6 @@
 // Columns that are lined up with spaces, as in a printed report. Only an amount's position says
 // whether it's a debit or a credit there, so an empty cell has to be kept in its place.
-import ./amounts { is_amount }
+import ./amounts { stands_for_amount }
 import ./header { is_year }
 
 // A run of character positions. `end` is just past the last.
@@ -14,7 +14,7 @@ pub fn find_columns(lines: [Str]) -> List<Span> {
   for line in lines {
     found = chunks(line)
     if found.all(chunk => is_year(chunk.text)) { continue }
-    if found.size > 1 and found[1..].any(chunk => is_amount(chunk.text)) {
+    if found.size > 1 and found[1..].any(chunk => stands_for_amount(chunk.text)) {
       spans.append(found.map(chunk => chunk.span))
     }
   }
@@ -38,7 +38,7 @@ pub fn cells(line: Str, columns: [Span]) -> List<Text> {
 
   // A title may run on over other columns, but doesn't head them.
   is_title = found is [only]
-    and not is_amount(only.text)
+    and not stands_for_amount(only.text)
     and columns.first() is some(first)
     and only.span.start < first.end
   for chunk in found {

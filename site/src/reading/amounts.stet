@@ -39,6 +39,14 @@ pub fn is_amount(cell: Str) -> Bool {
     and DecimalMark.all.any(decimal => read_amount(cell, decimal) is not none)
 }
 
+// What a spreadsheet shows for a formula that's broken. It can never be read.
+pub fn is_formula_error(cell: Str) -> Bool {
+  cell is "#REF!" | "#VALUE!" | "#N/A" | "#NAME?" | "#DIV/0!"
+}
+
+// Columns are found by this, so that a broken one isn't passed over for another.
+pub fn stands_for_amount(cell: Str) -> Bool { is_formula_error(cell) or is_amount(cell) }
+
 pub fn has_cents(cell: Str) -> Bool {
   number = unicode.trim_where(cell, c => not c.is_digit())
   is_amount(cell) and number.size > 3 and number[number.size - 3] is '.' | ','
@@ -46,7 +54,9 @@ pub fn has_cents(cell: Str) -> Bool {
 
 // A mark or a currency may have a cell of its own, but neither is a name.
 pub fn is_wording(cell: Str) -> Bool {
-  simplified(cell).chars.any(unicode.is_letter) and not is_amount(cell) and read_mark(cell) is none
+  simplified(cell).chars.any(unicode.is_letter)
+    and not stands_for_amount(cell)
+    and read_mark(cell) is none
 }
 
 pub fn read_mark(word: Str) -> Side? {

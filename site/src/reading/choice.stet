@@ -1,7 +1,7 @@
 // A sheet can't always say which of its columns hold the balances, so the accountant is asked.
 import json { Json }
 import ../books/money { Side }
-import ./amounts { read_amount }
+import ./amounts { is_formula_error, read_amount }
 import ./entry { text_in }
 import ./header { is_year }
 import ./layout { Balances, Layout, Role, reads_just }
@@ -113,13 +113,15 @@ fn may_be_two_balances(sheet: Sheet, layout: Layout) -> Bool {
   if unsided.is_empty() { return false }
   unsided.any(column => column.id.headings.last() is some(heading) and is_year(heading))
     or sheet.entries().any(entry => entry.stated.amount != 0 and entry.stated.credit != 0)
-    or sheet.lines.any(line => has_two_marked_balances(line, layout))
+    or sheet.lines.any(line => has_two_unread_balances(line, layout))
 }
 
-// A line such as "Cash, 5 Dr, 4 Dr" can't be read as a pair, but may be two years.
-fn has_two_marked_balances(line: Line, layout: Layout) -> Bool {
+// A line such as "Cash, 5 Dr, 4 Dr" or "Cash, #REF!, 4" can't be read as a pair, but may be two
+// years.
+fn has_two_unread_balances(line: Line, layout: Layout) -> Bool {
   line.reading is :doubtful(:unreadable(_)) and [Role.debit, :credit].all(role => {
-    read_amount(text_in(line.row, layout, role), layout.decimal) is some(it) and it.amount != 0
+    cell = text_in(line.row, layout, role)
+    is_formula_error(cell) or (read_amount(cell, layout.decimal) is some(it) and it.amount != 0)
   })
 }
 

@@ -1,7 +1,9 @@
 // A first guess at a sheet's layout, from its headings and from what its columns hold.
 import ../books/account { Words }
 import ../books/money { Side }
-import ./amounts { DecimalMark, guess_decimal, has_cents, is_amount, read_amount, read_mark }
+import ./amounts {
+  DecimalMark, guess_decimal, has_cents, read_amount, read_mark, stands_for_amount,
+}
 import ./header { credit_names, debit_names, find_header, side_named }
 import ./headings { find_headings, side_under }
 import ./layout { Balances, Layout, Role }
@@ -26,7 +28,7 @@ pub fn columns_of(rows: [Row]) -> List<Column> {
   })
 }
 
-pub fn Column.has_amounts(self) -> Bool { @mostly(cell => is_amount(cell)) }
+pub fn Column.has_amounts(self) -> Bool { @mostly(cell => stands_for_amount(cell)) }
 
 fn Column.has_kinds(self) -> Bool { @mostly(cell => side_of_kind(cell) is not none) }
 

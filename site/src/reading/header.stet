@@ -1,7 +1,7 @@
 // Finding the row that names the columns, if there is one.
 import ../books/account { Words, plain_words }
 import ../books/money { Side }
-import ./amounts { is_amount, read_mark }
+import ./amounts { is_amount, is_formula_error, read_mark }
 import ./rows { Row }
 
 const vocabulary = """
@@ -60,9 +60,10 @@ fn is_header(row: Row) -> Bool {
 const words_in_accounts: List<Text> = ["opening", "closing", "ending", "balance", "debit", "credit"]
 
 // An amount can pass for a year, as in "Rent, 2000, Dr" or "Opening balance, 2000". So it takes
-// more than a mark for each, or such a name, to make headings of them.
+// more than a mark for each, or such a name, to make headings of them. A broken formula can be
+// either as well.
 fn names_columns(row: Row) -> Bool {
-  years = row.cells.count(cell => is_year(cell))
+  years = row.cells.count(cell => is_year(cell) or is_formula_error(cell))
   may_be_named = years > 0
     and Words.of(row.cell(0)).mention_any(words_in_accounts)
     and read_mark(row.cell(0)) is none
@@ -71,6 +72,7 @@ fn names_columns(row: Row) -> Bool {
 }
 
 fn is_column_name(cell: Str) -> Bool {
+  if is_formula_error(cell) { return false }
   plain = plain_words(cell)
   known = vocabulary.words().list()
   not plain.is_empty() and plain.words().list().all(word => known.has(word))
@@ -83,8 +85,12 @@ fn has_dated_names(row: Row) -> Bool {
   if dated.any(((side, year)) => dated.has((side.opposite(), year))) { return true }
   if row.cells.any(cell => is_amount(cell)) { return false }
 
+  // Beside a broken formula, a bare "Dr" may be an account's mark.
+  needs_year = row.cells.any(cell => is_formula_error(cell))
   row.cells[1..].any(cell => {
-    is_column_name(plain_words(cell).words().list().filter(word => not is_year(word)).join(" "))
+    words = plain_words(cell).words().list()
+    is_column_name(words.filter(word => not is_year(word)).join(" "))
+      and (not needs_year or words.any(word => is_year(word)))
   })
 }
 

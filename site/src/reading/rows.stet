@@ -4,7 +4,7 @@ import csv
 import json { Json }
 import unicode
 import ./aligned
-import ./amounts { is_amount, read_mark }
+import ./amounts { is_formula_error, read_mark, stands_for_amount }
 import ./suspicion { is_dated_title }
 
 pub table Separator | label: Str {
@@ -27,8 +27,8 @@ pub fn Row.cell(self, column: Int) -> Str { @cells.get(column) else "" }
 pub fn Row.looks_like_account(self) -> Bool {
   first = @cells.find_where(cell => not cell.is_empty()) else return false
   others = @cells[first + 1..]
-  others.any(cell => is_amount(cell))
-    or (is_amount(@cells[first]) and others.any(cell => not cell.is_empty()))
+  others.any(cell => stands_for_amount(cell))
+    or (stands_for_amount(@cells[first]) and others.any(cell => not cell.is_empty()))
 }
 
 // There's a row for each line that isn't blank.
@@ -93,13 +93,16 @@ fn quoted_cells(text: Str, separator: csv.Separator) -> List<Text>? {
 // Takes the amounts off the end of a line such as "1000 Petty cash 250.00 Dr".
 fn spaced_cells(text: Str) -> List<Text> {
   var words = text.words().list(), cells = List<Text>()
-  if words is [.., amount, mark] and is_amount(amount) and read_mark(mark) is not none {
+  if words is [.., amount, mark] and stands_for_amount(amount) and read_mark(mark) is not none {
     return [words[..words.size - 2].join(" "), "{amount} {mark}"]
   }
 
-  while words.size > 1 and words.last() is some(word) and is_amount(word) {
+  while words.size > 1 and words.last() is some(word) and stands_for_amount(word) {
     // Only the last amount may be bare digits, since a name can end in them: "Visa 4417 80.00".
-    if not cells.is_empty() and not (word.has('.') or word.has(',')) { break }
+    if not cells.is_empty() and not (word.has('.') or word.has(',') or is_formula_error(word)) {
+      break
+    }
+
     cells.insert(0, word)
     _ = words.pop()
   }

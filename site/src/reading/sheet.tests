@@ -262,3 +262,14 @@ test "a subtotal is doubted in both copies of a sheet that's pasted twice" {
   if each(false, true) { verdicts[LineId { text: "Cash and bank,8" }] = :leave_out }
   expect sheet_of(text, verdicts).entries().map(entry => entry.line) == [2, 3, 5]
 }
+
+test "an account isn't taken for the headings because its formula is broken" {
+  line = each("Rent,#NAME?,", "Opening balance,#REF!,", "Rent,#N/A,Dr")
+  expect sheet_of("{line}\nCash,5.00,Dr\nTill,2.00,Dr\nSales,9.00,Cr").lines[0].reading
+    is :doubtful(:unreadable(_))
+}
+
+test "headings are still found if one of them is a broken formula" {
+  headings = each("Account,#REF!,2025", "Item,#REF!,Balance 2025")
+  expect sheet_of("{headings}\nCash,#REF!,4\nSales,#REF!,-4").lines[0].reading == :no_amount
+}

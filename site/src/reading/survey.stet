@@ -1,7 +1,7 @@
 // Which columns a sheet has, and which of them hold amounts, whatever its layout says to use.
 import json { Json }
 import ../books/money { Side }
-import ./amounts { is_amount }
+import ./amounts { stands_for_amount }
 import ./doubt { LineId, Verdict }
 import ./headings { find_headings, side_under }
 import ./rows { Row, Separator }
@@ -67,5 +67,5 @@ fn values_in(body: [Row], column: Size, is_whole: fn(Row) -> Bool) -> List<Text>
 
 // A column that was never rounded can't be read to the cent, but may be the one that's wanted.
 fn is_meant_as_amount(value: Str) -> Bool {
-  is_amount(value) or value.replace(",", "").to_float() is not none
+  stands_for_amount(value) or value.replace(",", "").to_float() is not none
 }

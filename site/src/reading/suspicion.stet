@@ -1,7 +1,7 @@
 // Signs that a line isn't what it seems, so that a balance could be lost or made up by reading it.
 import unicode
 import ../books/account { Words }
-import ./amounts { has_cents, is_amount, is_wording, read_amount, read_mark }
+import ./amounts { has_cents, is_amount, is_wording, read_amount, read_mark, stands_for_amount }
 import ./entry { read_id, text_in }
 import ./header { credit_names, debit_names, find_header, is_year }
 import ./headings { is_run_of_years }
@@ -121,8 +121,9 @@ pub fn unclear_spacing(rows: [Row], separator: Separator) -> Set<Int> {
 // The amount that follows a name's first word and ends it, with any mark.
 fn amount_ending(name: Str) -> Text? {
   match name.words().list() {
-    [_, .., amount, mark] if is_amount(amount) and read_mark(mark) is not none => "{amount} {mark}"
-    [_, .., amount] if is_amount(amount) => amount
+    [_, .., amount, mark] if stands_for_amount(amount) and read_mark(mark) is not none =>
+      "{amount} {mark}"
+    [_, .., amount] if stands_for_amount(amount) => amount
     else => none
   }
 }
