@@ -68,16 +68,19 @@ spec fn accounts_in(lines: [Line]) -> [Entry] {
   lines.filter_map(line => if line.reading is :account(entry) { some(entry) } else { none })
 }
 
-spec fn are_alike(a: Entry, b: Entry) -> Bool {
-  a.id.number == b.id.number and a.id.name == b.id.name and a.stated == b.stated
+spec fn is_no_repeat(id: AccountId, stated: Stated, above: [Entry]) -> Bool {
+  stated.is_zero() or every other in above {
+    other.id.number != id.number or other.id.name != id.name or other.stated != stated
+  }
 }
 
 // Nothing about this account says that its balance is among those above it already.
 spec fn is_plainly_new(entry: Entry, above: [Entry]) -> Bool {
-  if is_called_total(entry.id.title()) { return false }
-  if entry.stated.is_zero() { return true }
-  (every other in above { not are_alike(entry, other) })
-    and (is_account_number(entry.id.number) or not is_subtotal_of_latest(above, entry.stated))
+  not is_called_total(entry.id.title())
+    and is_no_repeat(entry.id, entry.stated, above)
+    and (is_account_number(entry.id.number)
+      or entry.stated.is_zero()
+      or not is_subtotal_of_latest(above, entry.stated))
 }
 
 pub fn read_sheet(rows: [Row], layout: Layout, verdicts: Map<LineId, Verdict>) -> Sheet {
@@ -166,6 +169,14 @@ fn Reader.read(edit self, row: Row, verdict: Verdict?) -> Reading {
   // A total is left out by itself only if it's the sum of the accounts just above it.
   claim if result == :total {
     read_stated(row, @layout) returns some(total) and is_sum_of_latest(old @counted.entries, total)
+  }
+
+  // A subtotal, a repeat or a numbered total never is.
+  claim if result == :total {
+    id = read_id(row, @layout, old @names_are_numbered)
+    (id.title().is_empty() or (is_called_total(id.title()) and not is_account_number(id.number)))
+      and read_stated(row, @layout) returns some(total)
+      and is_no_repeat(id, total, old @counted.entries)
   }
 
   claim if result is :account(entry) {
