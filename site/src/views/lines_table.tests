@@ -78,3 +78,11 @@ test "subtotals that aren't called totals don't double the figures" {
     expect exports.count(text => text.contains(remark)) == 4
   }
 }
+
+test "a megabyte of large accounts with no numbers is read, and its one subtotal is found" {
+  set_time_limit(240s)
+  accounts = List.filled_by(24_000, i => "Cash in till number {i},{900_000_000_000 + i}.01")
+  text = "{accounts.join("\n")}\nRent,0.01\nFees,0.02\nOverheads,0.03\nInsurance,0.04"
+  expect 990_000 < text.size <= 1_000_000
+  expect doubts(paste(text)).map(doubt => Text(doubt.cut('.').0)) == ["Line 24003"]
+}
