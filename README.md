@@ -7,20 +7,6 @@ A web page that turns a new client's trial balance into the firm's standard cate
     stet prove          # proves the claims
     stet release        # writes the site to site/dist
 
-## Questions for the owner
-
-The spec doesn't settle these. In each, the page can give a wrong figure without asking first.
-
-1. **Should a subtotal that isn't called a total be doubted?** "Cash and bank" under two bank accounts is counted until you leave it out. If every section has one, the figures double and still balance. Doubting each line that's the sum of those above would also stop some real accounts.
-2. **Should repeated lines be doubted?** A sheet that's pasted twice is counted twice, and balances.
-3. **Should every line called a total be doubted, unless it's plainly one?** "1999 Total assets" is counted if it has a number and doesn't add up. "Total Wine" is dropped if it has no number and equals the account above it.
-4. **Should a name's first digits be its number when few other names have any?** "1099 Contractors" is account 1099, which a starting rule puts in Cash. Ignoring such numbers would also turn off the check on keywords for those accounts.
-5. **Should one word be enough to place an account that has no number?** The starting rules put "Sales commissions" in Revenue and "Equipment rental" in Property and equipment. They move "Allowance for doubtful receivables" to Customer deposits, even if it has a number. Such accounts could wait instead.
-6. **Should the page ask when a column that's headed as a balance has no amounts?** If this year's is all #REF!, last year's is the only set of amounts, and is used.
-7. **Should it ask what 5.001 means?** Where most amounts look like that, it's taken as 5,001.
-8. **Should pasting a very different sheet offer to start a new client?** It keeps the rules, the decisions and the swapped sides, even a sample's. Without headings, it keeps the choice of columns too. A swapped side also outlasts a minus that's added to the amount.
-9. **Should a quoted cell be allowed to run over two lines?** Each line is cut by itself, so that a stray quote can't swallow accounts. The amounts after such a cell can then shift a column, which can turn a credit into a debit.
-
 ## Using it
 
 Three sample clients are on the first screen. Trying one asks first, if it would replace any work.
@@ -54,6 +40,23 @@ Its limits:
 - Where single spaces part the cells, no headings are read, so the left of a pair is taken for the debits. A line is doubted if it has fewer amounts than others, or seems to have one left in its name.
 - Accounts that are side by side, with the debits on the left and the credits on the right, are doubted, and have to be given a line each.
 
+## Lines that could count a balance twice
+
+These lines are doubted. Each says why, and is neither counted nor dropped until you count it or leave it out. A line that's left out by hand is named in every export.
+
+- **A subtotal:** a line that has no account number, isn't zero, and is the sum of the accounts just above it, at least two of which aren't zero. Lines with no name, and those called totals, have the last rule here instead.
+- **A repeat:** a line that isn't zero, and has the same number, name and amounts as an earlier account. The doubt names the first such line. A subtotal's copy is a repeat too, even once the subtotal is left out.
+- **A line that's called a total, or has no name or number.** It's left out by itself only if it has no account number, is no repeat, and is the sum of the accounts just above it.
+
+A sum is taken column by column, or net if the line has an amount in just one. The signs aren't confirmed yet, so amounts are added as they're written, and a line is zero only if all its amounts are.
+
+Its limits:
+
+- An unnumbered "Total Wine" that equals the account above it is taken for a total.
+- A subtotal of just one account is counted, unless it's called a total. So is one that has a number, or is a cent off.
+- Only the accounts that are counted are added up. If you leave one out, a subtotal that included it is no longer doubted, and nor is that account's first repeat.
+- If a sheet is pasted twice and the copies differ, the lines that differ are counted from both.
+
 ## Keywords and account numbers
 
 A number that begins with four or more digits suggests a section by its first digit: 1 is assets, 2 liabilities, 3 equity, 4 income, 5 and 6 expenses, and 7 to 9 either income or expenses. When a keyword rule of rank 2 to 5 would win an account, and its first category is outside that section, the account waits. It doesn't fall to a weaker rule. The page says why, and offers that rule's mapping in one press.
@@ -73,6 +76,15 @@ A keyword rule of rank 2 to 5 is also held back when the balance is negative for
 
 The account waits as it does for its number. If both are against the rule, the page names the number. Rules of rank 1, ranges, ties and decisions by hand aren't checked.
 
+## Other limits
+
+In each of these, the page can give a wrong figure without asking first.
+
+- One word can place an account that has no number, so "Equipment rental" can land in the assets.
+- Where most amounts look like 5.001, that's read as 5,001. You can change it under How it's laid out.
+- Pasting another sheet doesn't start a new client. It keeps the rules, the decisions and the swapped sides, even a sample's. A swapped side also outlasts a minus that's added to the amount.
+- Each account has to be on one line. After a quoted cell that runs over two, the amounts can shift a column, which can turn a credit into a debit.
+
 ## The rules that it keeps
 
 ### Proved
@@ -86,7 +98,8 @@ These hold for any input, whenever the calculation finishes.
 - **While the check is on, no keyword rule of rank 2 to 5 places an account against its number.** No number holds back any other rule, or any rule while the check is off.
 - **No keyword rule of rank 2 to 5 leaves a balance on the wrong side of its first category,** outside equity, unless you accept it or the rule says where negatives go. No balance holds back any other rule.
 - **An imbalance is never hidden.** The report's debits and credits differ by exactly what the client's accounts do, and every step of a trail is a portion of one of those accounts. Its first remark says "In balance" just when they're equal. That each export prints the remarks is only tested.
-- **There's a report just when everything is settled.** That takes at least one account, confirmed signs, no doubtful line, no waiting account and no open question about columns. Which lines to doubt is only tested.
+- **There's a report just when everything is settled.** That takes at least one account, confirmed signs, no doubtful line, no waiting account and no open question about columns. Apart from the next rule, which lines to doubt is only tested.
+- **Below the headings, a subtotal, a repeat or a numbered total is neither counted nor dropped until you say so.** No line that's called a total is counted until then either. Reading a line's number and name, telling that it's zero or called a total, adding an amount that's marked Cr to the credits, and finding a subtotal's copy are only tested. So is that other lines aren't doubted, and that a doubt names the right line.
 - **Each account gets the side that the confirmed convention says,** and keeps its size. With two columns, both count. Each convention is offered with the totals that it gives. Which is the likeliest, and which side a kind of account is usually on, are only tested.
 - **Any change to the sheet, or to how it's read, takes back the confirmation of the signs.** Undo restores both together, which is only tested.
 - **The page doesn't pass over a column of amounts for another without an answer,** or read one against its heading. An answer only counts if it was given for the sheet's present columns and headings. The columns that a report names are then just those that its amounts are read from, each for its own side. Finding the columns of amounts, their headings and the account numbers is only tested, and so is telling one pair from two years.
@@ -101,7 +114,7 @@ A report is only made from one placement for each line that was read as an accou
 
 Each proof covers one stage. **Passing one stage's answer to the next,** in `results.stet`, is only tested, and so are the forms, saving and undo, what the screen and the picture show, and what the exported files say.
 
-The tests in `site/src/drawn/` draw whole sheets, with every separator and convention, and with or without titles, headings, totals and last year's columns. They map each by drawn rules, and read every export back against a plain model. Twelve of those clients also go through the real page. Others draw awkward sheets, in which each line has to be read right or doubted, and runs of edits, in which each account has to keep its own decisions. Every page test checks that the Export step opens just when there's a report.
+The tests in `site/src/drawn/` draw whole sheets, with every separator and convention, and with or without titles, headings, totals and last year's columns. They map each by drawn rules, and read every export back against a plain model. Twelve of those clients also go through the real page. Others draw awkward sheets, in which each line has to be read right or doubted, runs of edits, in which each account has to keep its own decisions, and sheets full of repeats and sums, in which each line has to be taken as a plain model says. Every page test checks that the Export step opens just when there's a report.
 
 The layout and the signs are guesses that an odd sheet can fool, which is why the page shows them for checking.
 
@@ -118,9 +131,6 @@ The layout and the signs are guesses that an odd sheet can fool, which is why th
 - Settling a tie, or accepting a rule that was held back, maps that account by hand, so later changes to the rules don't move it. Decisions by hand go by an account's number and name, and last until the client is cleared.
 - A decision stays with its account when a name's digits become its number, or stop being one. If that happens as saved work is opened, the signs have to be confirmed again.
 - Accounts of the same number and name each keep their own decisions as the sheet changes, and lines of the very same text go by their order. If one change both corrects such an account and adds or removes another, it goes back to the rules, and Undo brings its decision back.
-- A total is left out by itself only if it has no account number and is the sum of the lines above it. Any other line that's called a total is doubted. A line that's left out by hand is named in every export.
-- A line that has no account number and isn't zero is doubted if it's the sum of the accounts just above it, and at least two of those aren't zero. As for a total, that's column by column, or net if the line has just one amount.
-- A line that isn't zero is doubted if an earlier account or subtotal has the same number, name and amounts. The doubt names the first such line. A line is zero only if all its amounts are.
 - An amount with a fraction of a cent is refused, and never rounded. Amounts are under a trillion, and a sheet is UTF-8 text of at most 1 MB, with each account on one line. Currency signs are ignored, so amounts in two currencies are added as if they were in one.
 - The page holds one client at a time.
 
