@@ -57,7 +57,6 @@ fn are_placements_of(placements: [Placement], lines: [Line]) -> Bool {
 
   var at = 0
   for i, line in lines {
-    invariant is_ascending(lines[..i])
     invariant every k in 0..at { lines.any(it => is_line_of(it, placements[k].account)) }
 
     if i > 0 and lines[i - 1].row.line >= line.row.line { return false }

@@ -101,11 +101,6 @@ pub fn read_sheet(rows: [Row], layout: Layout, verdicts: Map<LineId, Verdict>) -
   var reader = Reader(rows, layout), lines = List<Line>(), repeats = Map<Text, Int>()
   for row in rows {
     invariant identical(reader.counted.entries, accounts_in(lines))
-    invariant every i, line in lines {
-      if line.reading is :account(entry) and verdicts.get(line.id) != :count {
-        is_plainly_new(entry, accounts_in(lines[..i]))
-      }
-    }
 
     id = LineId { text: row.text, repeat: repeats.get(row.text) else 0 }
     repeats[row.text] = id.repeat + 1

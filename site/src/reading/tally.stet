@@ -110,6 +110,5 @@ pub fn Tally.has_subtotal(self, total: Stated) -> Bool {
   claim result == is_subtotal_of_latest(@entries, total)
 
   first = @start_of_run(total) else return false
-  prove has_balances(@entries[first..], 2) == (first <= @second_last)
   first <= @second_last
 }
