@@ -64,3 +64,8 @@ test "each line that isn't blank gives one row, with its own number" (
   expect rows.size == lines.count(line => not line.is_blank())
   expect rows.all(row => lines[row.line - 1] == row.text)
 }
+
+test "a total with no name doesn't make its decimal comma the separator of a short sheet" {
+  sheet = "Account;Balance\nContractors;2,00\n;2,00".replace(";", each(";", "\t", "|"))
+  expect cut(sheet) == ["Account/Balance", "Contractors/2,00", "/2,00"]
+}
