@@ -68,14 +68,19 @@ pub fn guess_separator(lines: [Str]) -> Separator {
   sample = lines[..min(lines.size, lines_to_sample)]
   var best = Separator.tab, best_count = 0
   for separator in Separator.all {
-    count =
-      cut_rows(sample, separator).count(row => row.looks_like_account() and not is_dated_title(row))
+    count = cut_rows(sample, separator).count(row => is_well_cut(row))
 
     // A title such as "At March 31, 2026" can pass for an account, so a narrow lead isn't enough.
     if count * 2 > best_count * 3 { (best, best_count) = (separator, count) }
   }
 
   best
+}
+
+// A total may have no name, and then an empty cell comes before its amount.
+fn is_well_cut(row: Row) -> Bool {
+  if row.looks_like_account() { return not is_dated_title(row) }
+  row.cell(0).is_empty() and row.cells.any(cell => stands_for_amount(cell))
 }
 
 fn delimited_cells(text: Str, separator: csv.Separator) -> List<Text> {
