@@ -18,6 +18,30 @@ Three sample clients are on the first screen. Trying one asks first, if it would
 
 Changes can be undone until the page is reloaded, or another tab changes the client.
 
+## The firm's chart
+
+The Chart button opens the chart from any step. It starts with 36 standard categories, and you can add, edit and remove one, or replace them all. The chart outlasts reloads and New client. Each change to it is one step of Undo, with its successors, and leaves the signs confirmed.
+
+- A chart has 1 to 500 categories, in five sections that may be empty. A code has 1 to 20 characters and a name 1 to 80, once outer spaces are dropped. No two categories share either, ignoring case.
+- Pickers, figures, the picture and the exports go by section, and then as listed. A category that's added, or moved to another section, goes last there.
+- Editing a category keeps its mappings. Negative balances and both keyword checks go by its present section and side.
+- A table that replaces the chart has commas or tabs, and is headed Code, Category, Section, Side, in that order. A blank side is a debit for assets and expenses, and otherwise a credit. Headings, sections and sides ignore case, and lines with nothing in any cell are skipped. A bad table is refused whole, with line numbers and reasons. The chart downloads in this form.
+- In a CSV file, a code or a name that a spreadsheet would run as a formula gets an apostrophe before it, which opening the chart takes off again. A spreadsheet may show the code 0150 as 150, though the file has it as typed.
+
+### Successors
+
+Before a replacement or a removal, the page asks where each old category goes, and shows how many of this client's rules and decisions name it, and how many of the rules that were kept for new clients. It suggests only a category of the same name, ignoring case.
+
+- The answers apply to every share, and to where negatives go, in this client's rules and decisions, the rules kept for new clients, the standard rules and the samples.
+- Shares of a split that meet become one, in the first's place, and odd cents are worked out afresh.
+- A category with no successor is missing. A mapping that names one anywhere is kept and marked, places nothing, and can't be accepted in one press. Its rule still matches, outranks and ties. An account that it would place waits, even if it's mapped by hand, and the page names the missing category ahead of any keyword check.
+- A form can't be saved while it names a missing category.
+- The Chart screen lists the missing categories that any of those mappings names, and takes a successor for each. A new category of the same code or name doesn't take over by itself, and a later replacement doesn't ask about them again.
+
+### The firm file
+
+The firm file has the chart, the rules that new clients start with and the successors, and none of the client's name, lines or decisions. Opening one asks first, replaces those and starts a new client, as one step of Undo. A file that's damaged, or breaks a rule of charts or mappings, is refused and changes nothing. It has no checksum, so a change that leaves it valid isn't noticed.
+
 ## Which columns hold the balances
 
 When a sheet has a column of amounts besides the account numbers and the column or pair that the page would use, the page asks which holds the balances. The signs stay closed until you tick one column, or a debit and a credit, and press Use these columns. A sheet with just one balance column, or one pair, gets no question.
@@ -120,7 +144,7 @@ The layout and the signs are guesses that an odd sheet can fool, which is why th
 
 ## Smaller rules
 
-- There are 36 categories, in `site/src/books/chart.stet`, and the page can't edit them. It can edit the starting rules, and keep them for new clients.
+- The page can edit the starting rules, and keep them for new clients.
 - Equally ranked rules tie even if they agree.
 - Negative means on the wrong side for the category, such as a credit in cash or a debit in payables. A split goes by its first category, and the whole balance moves.
 - An imbalance is reported in every export, and doesn't stop one. A waiting account, a doubtful line or an open question about columns does.
