@@ -35,10 +35,14 @@ pub live convention = workspace.current.convention_among(@trials)
 pub live accounts = @convention.accounts(@entries, @sides)
 pub live client_totals = Totals.of(@accounts.map(account => account.balance))
 
+pub live chart = workspace.chart
 pub live rules = workspace.current.book.rules
 pub live by_hand = workspace.current.by_hand
 pub live checks_numbers = workspace.current.checks_numbers
-pub live placements = place_all(@accounts, @rules, @by_hand, checks_numbers: @checks_numbers)
+
+pub live placements =
+  place_all(@accounts, @rules, @by_hand, @chart, checks_numbers: @checks_numbers)
+
 pub live waiting = @placements.filter(placement => placement.is_waiting())
 
 live origin = Origin {
@@ -48,4 +52,4 @@ live origin = Origin {
   lines: @sheet.lines,
 }
 
-pub live finished = Report.of(@origin, @placements)
+pub live finished = Report.of(@origin, @placements, @chart)

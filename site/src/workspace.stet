@@ -2,6 +2,7 @@
 import json { Json }
 import storage
 import extra/undo { History }
+import ./books/chart { Chart }
 import ./intake { Intake }
 import ./mapping/rule_book { RuleBook }
 import ./wizard { Step }
@@ -38,6 +39,7 @@ var history = History<Snapshot>.new(undo_steps)
 var last_typed_in: Field? = none
 
 pub live current = @saved.value.intake
+pub live chart = Chart.standard()
 pub live has_work = @current != @saved.value.fresh_intake()
 pub live can_undo = @history.can_undo()
 pub live can_redo = @history.can_redo()

@@ -1,6 +1,6 @@
 // Edits a sheet whose accounts share names, and follows each account with none of the page's code.
 import random
-import ../books/chart { Category }
+import ../books/category { CategoryId, standard_categories }
 import ../books/money { Side }
 import ../intake { Intake }
 import ../mapping/rule_book { RuleBook }
@@ -14,7 +14,7 @@ data Followed {
   amount: Text,
   is_left_out: Bool = false,
   side: Side? = none,
-  category: Category? = none,
+  category: CategoryId? = none,
 }
 
 type Edit = add | delete | correct | blank | mistype | leave_out | reorder | paste_again | decide
@@ -61,7 +61,7 @@ test "however a sheet is edited, each account keeps its own decisions, and gets 
         intake.set_verdict(line, if accounts[at].is_left_out { :leave_out } else { none })
       }
       :decide => if sheet_of(intake).lines[first_line - 1 + at].reading is :account(entry) {
-        (side, category) = (pick(edit rng, Side.all), pick(edit rng, Category.all))
+        (side, category) = (pick(edit rng, Side.all), pick(edit rng, standard_categories).id)
         (accounts[at].side, accounts[at].category) = (side, category)
         intake.set_side(entry.id, side)
         intake.map_by_hand([entry.id], Treatment.all_to(category))

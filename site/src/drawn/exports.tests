@@ -1,4 +1,5 @@
 import random
+import ../books/chart { Chart }
 import ../exports/report { Origin, Report }
 import ../exports/spreadsheets
 import ../exports/workpaper { workpaper }
@@ -14,6 +15,7 @@ fn placements_of(intake: Intake) -> List<Placement> {
     accounts_of(intake),
     intake.book.rules,
     intake.by_hand,
+    Chart.standard(),
     checks_numbers: intake.checks_numbers,
   )
 }
@@ -21,7 +23,7 @@ fn placements_of(intake: Intake) -> List<Placement> {
 fn report_of(intake: Intake) -> Report? {
   lines = sheet_of(intake).lines
   origin = Origin { client: "", choice: choice_of(intake), convention: intake.convention, lines }
-  Report.of(origin, placements_of(intake))
+  Report.of(origin, placements_of(intake), Chart.standard())
 }
 
 test "every export of a drawn sheet, under drawn rules, reads back as the plain model says" (

@@ -1,13 +1,13 @@
 // Draws rules, and works out where they put an account by README.md's words alone. This is slow and
 // plain, and must share no code with mapping/.
 import random { Rng }
-import ../books/chart { Category }
+import ../books/category { Category, CategoryId, standard_categories }
 import ../mapping/rules { Pattern, Rank, Rule, Treatment }
 import ../mapping/split { Percent, Share, Split }
 import ./books { Held, Kind, pick }
 
 // There are few, so that accounts often meet in one. Each section has one, and both sides are here.
-const categories: List<Category> = [
+const categories: List<CategoryId> = [
   :cash, :accumulated_depreciation, :overdraft, :capital, :revenue, :cost_of_sales, :occupancy,
 ]
 
@@ -34,7 +34,7 @@ pub fn draw_treatment(edit rng: Rng) -> Treatment {
     percent: Percent.units(weights[i]),
   })
 
-  when_negative: Category? = if rng.chance(0.5) { pick(edit rng, categories) } else { none }
+  when_negative: CategoryId? = if rng.chance(0.5) { pick(edit rng, categories) } else { none }
   Treatment { split: Split { shares }, when_negative }
 }
 
@@ -72,6 +72,10 @@ fn has_keyword(name: Str, keyword: Str) -> Bool {
   false
 }
 
+fn listed(id: CategoryId) -> Category {
+  standard_categories.first_where(category => category.id == id) else panic("it's listed")
+}
+
 // A category's code begins with a letter for its section.
 const letters_by_thousand: List<Text> = ["", "A", "L", "Q", "R", "X", "X", "RX", "RX", "RX"]
 
@@ -79,13 +83,13 @@ const letters_by_thousand: List<Text> = ["", "A", "L", "Q", "R", "X", "X", "RX",
 pub fn winner(drawn: [Rule], name: Str, number: Int?, cents: Int, checks_numbers: Bool) -> Rule? {
   matching = drawn.filter(rule => match rule.pattern {
     :range(first, last) => number is some(it) and it >= first and it <= last
-    :keywords(listed) => listed.any(keyword => has_keyword(name, keyword))
+    :keywords(words) => words.any(keyword => has_keyword(name, keyword))
   })
 
   [rule] = matching.filter(one => matching.all(other => one.rank <= other.rank)) else return none
   if rule.pattern is :range(_, _) or rule.rank == 1 { return rule }
 
-  first = rule.treatment.split.shares[0].category
+  first = listed(rule.treatment.split.shares[0].category)
   letter = first.code[0]
   if checks_numbers and number is some(it) and not letters_by_thousand[it / 1000].has(letter) {
     return none
@@ -96,7 +100,7 @@ pub fn winner(drawn: [Rule], name: Str, number: Int?, cents: Int, checks_numbers
 }
 
 pub data Piece {
-  category: Category,
+  category: CategoryId,
   weight: Int,
   cents: Int,
   is_moved: Bool = false,
@@ -105,7 +109,7 @@ pub data Piece {
 
 pub fn pieces(treatment: Treatment, cents: Int) -> List<Piece> {
   shares = treatment.split.shares
-  is_negative = if shares[0].category.side == :debit { cents < 0 } else { cents > 0 }
+  is_negative = if listed(shares[0].category).side == :debit { cents < 0 } else { cents > 0 }
   if is_negative and treatment.when_negative is some(category) {
     return [Piece { category, weight: 100_00, cents, is_moved: true }]
   }

@@ -1,7 +1,7 @@
 // Maps a drawn client by drawn rules, and reads the exported files back against what was drawn.
 import csv
 import random { Rng }
-import ../books/chart { Category }
+import ../books/category { Category, standard_categories }
 import ../intake { Intake }
 import ../mapping/rules { Treatment }
 import ./accountant { Client, sheet_of }
@@ -57,8 +57,8 @@ pub fn Expected.new(client: Client, mappings: [Mapping], left_out: [Int]) -> Exp
   }
 
   var sums = List<Sum>()
-  for category in Category.all {
-    own = steps.filter(step => step.piece.category == category)
+  for category in standard_categories {
+    own = steps.filter(step => step.piece.category == category.id)
     if not own.is_empty() {
       sums.push(Sum { category, cents: own.sum(it => it.piece.cents), steps: own })
     }

@@ -1,6 +1,6 @@
 // The geometry of the picture that has the client's accounts on the left, the firm's categories on
 // the right, and a ribbon for each portion. Heights are in proportion to amounts.
-import ../books/chart { Category }
+import ../books/category { Category, CategoryId }
 import ../books/money { Money }
 import ../mapping/statement { Figure, Posting }
 
@@ -14,7 +14,7 @@ pub fn Band.middle(self) -> F64 { @top + @height / 2.0 }
 
 pub data AccountBand { key line: Int, title: Text, band: Band }
 pub data CategoryBand { key category: Category, band: Band }
-pub data Ribbon { line: Int, category: Category, from: Band, to: Band }
+pub data Ribbon { line: Int, category: CategoryId, from: Band, to: Band }
 
 pub data Flow {
   height: F64,
@@ -49,7 +49,7 @@ pub fn Flow.of(figures: [Figure]) -> Flow {
 // Each ribbon starts where the one before it ended, at its account and at its category.
 fn Flow.add_ribbons(edit self, postings: [Posting], scale: F64) {
   var left_tops = Map.of(@accounts, it => (it.line, it.band.top))
-  var right_tops = Map.of(@categories, it => (it.category, it.band.top))
+  var right_tops = Map.of(@categories, it => (it.category.id, it.band.top))
   for posting in postings {
     (line, category) = (posting.source.account.line, posting.portion.category)
     height = height_of(posting.portion.amount, scale)

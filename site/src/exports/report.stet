@@ -1,8 +1,9 @@
 // A finished intake. Every export is written from one of these.
 import ../books/account { Account, plain_words }
+import ../books/chart { Chart }
 import ../books/money { Totals, are_totals_of, show }
 import ../mapping/placement { Placement }
-import ../mapping/statement { Posting, Statement, are_figures_of }
+import ../mapping/statement { Posting, Statement, are_figures_of, are_in_order, are_placed_in }
 import ../reading/choice { Choice, name_columns }
 import ../reading/sheet { Line }
 import ../reading/signs { Convention }
@@ -30,11 +31,13 @@ spec fn is_line_of(line: Line, account: Account) -> Bool {
 
 pub type Report {
   pub readonly origin: Origin,
+  pub readonly chart: Chart,
   pub readonly statement: Statement,
   pub readonly totals: Totals,
   pub readonly client_totals: Totals,
 }
   claim are_totals_of(@totals, @statement.figures.map(figure => figure.balance))
+  claim are_in_order(@statement.figures, @chart)
   // An imbalance is carried through to the cent, and none is made where the client had none.
   claim @totals.debits - @totals.credits == @client_totals.debits - @client_totals.credits
   // No figure leaves while the columns, the signs, a line or an account waits for the accountant.
@@ -69,15 +72,18 @@ fn are_placements_of(placements: [Placement], lines: [Line]) -> Bool {
   at == placements.size
 }
 
-pub fn Report.of(origin: Origin, placements: [Placement]) -> Report? {
+pub fn Report.of(origin: Origin, placements: [Placement], chart: Chart) -> Report? {
   // No proof reaches the live values that pass these in, so this is checked on every call.
-  require are_placements_of(placements, origin.lines)
+  require are_placements_of(placements, origin.lines) and are_placed_in(placements, chart)
   claim (result is none)
     == (not is_settled(origin)
-      or placements.any(it => it.decision is :held_back(_, _) | :tied(_) | :unclaimed))
+      or placements.any(
+        it => it.decision is :stranded(_) | :held_back(_, _) | :tied(_) | :unclaimed
+      ))
   claim if result is some(report) {
     identical(report.origin, origin)
-      and are_figures_of(report.statement.figures, placements)
+      and identical(report.chart, chart)
+      and are_figures_of(report.statement.figures, placements, chart)
       and are_totals_of(report.client_totals, placements.map(it => it.account.balance))
       and report.totals.debits - report.totals.credits == placements.sum(it => it.account.balance)
   }
@@ -86,12 +92,12 @@ pub fn Report.of(origin: Origin, placements: [Placement]) -> Report? {
   if origin.lines.any(line => line.reading is :doubtful(_)) { return none }
   if not origin.lines.any(line => line.reading is :account(_)) { return none }
 
-  statement = Statement.of(placements)
+  statement = Statement.of(placements, chart)
   if not statement.waiting.is_empty() { return none }
 
   totals = statement.totals()
   client_totals = Totals.of(placements.map(it => it.account.balance))
-  Report { origin, statement, totals, client_totals }
+  Report { origin, chart, statement, totals, client_totals }
 }
 
 pub fn Report.convention(self) -> Convention {

@@ -16,10 +16,11 @@ fn report_for(
   source.verdicts[LineId { text: "9,Memo,?" }] = :leave_out
   sheet = source.sheet(source.layout())
   accounts = Convention.negative_credits.accounts(sheet.entries(), Map())
-  placements = place_all(accounts, Sample.bakery.intake().book.rules, Map())
+  placements = place_all(accounts, Sample.bakery.intake().book.rules, Map(), Chart.standard())
   Report.of(
     Origin { client: "Tom & Zoë / Co.", choice, convention: confirmed, lines: sheet.lines },
     placements,
+    Chart.standard(),
   )
 }
 

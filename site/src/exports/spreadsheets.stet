@@ -38,7 +38,7 @@ pub fn trail(report: Report) -> Text {
         "{account.line}",
         account.id.title(),
         show_percent(portion.percent),
-        posting.explain(),
+        posting.explain(report.chart),
         report.quote(posting),
       ])
     }

@@ -1,6 +1,7 @@
 // The report as one page to file or print. Each figure links to its trail, and each step of that to
 // the client's line.
 import markup
+import ../books/chart { Chart }
 import ../books/money { Money, Side, show, show_balance }
 import ../mapping/split { show_percent }
 import ../mapping/statement { Figure, Posting }
@@ -26,7 +27,7 @@ pub fn workpaper(report: Report) -> Html {
     <h2>Standardized trial balance</h2>
     {balances(report)}
     <h2>Trail</h2>
-    <table>{report.statement.figures.map(trail)}</table>
+    <table>{report.statement.figures.map(figure => trail(figure, report.chart))}</table>
     <h2>The client's lines</h2>
     <table>{origin.lines.map(line_row)}</table>
     </html>
@@ -60,21 +61,21 @@ fn amount_cell(side: Side, balance: Money) -> Html {
   "<td class='amount'>{side.part_of(balance).map(show) else ""}</td>"
 }
 
-fn trail(figure: Figure) -> Html {
+fn trail(figure: Figure, chart: Chart) -> Html {
   """
     <tbody id="trail-{figure.category.code}">
     <tr><th colspan="4">{figure.category.code} {figure.category.label}</th>
     <th class="amount">{show_balance(figure.balance)}</th></tr>
-    {figure.trail.map(posting_row)}
+    {figure.trail.map(posting => posting_row(posting, chart))}
     </tbody>
     """
 }
 
-fn posting_row(posting: Posting) -> Html {
+fn posting_row(posting: Posting, chart: Chart) -> Html {
   account = posting.source.account
   """
     <tr><td><a href="#line-{account.line}">Line&nbsp;{account.line}</a></td>
-    <td>{account.id.title()}</td><td>{posting.explain()}</td>
+    <td>{account.id.title()}</td><td>{posting.explain(chart)}</td>
     <td class="amount">{show_percent(posting.portion.percent)} of {show_balance(account.balance)}</td>
     <td class="amount">{show_balance(posting.portion.amount)}</td></tr>
     """

@@ -1,10 +1,13 @@
 // Who decides where an account goes: the accountant, one rule, or nobody yet.
+import ../books/chart { Chart }
 import ../books/money { Money }
 import ./rules { Objection, Rule, Subject, Treatment }
 
-// A rule is held back if it would win, but goes against the account's number or its balance.
+// A rule is held back if it would win, but goes against the account's number or its balance, or
+// names a missing category. A mapping by hand that names one is stranded.
 pub type Decision =
   | by_hand(Treatment)
+  | stranded(Treatment)
   | by_rule(Rule)
   | held_back(Rule, Objection)
   | tied(List<Rule>)
@@ -12,14 +15,14 @@ pub type Decision =
 
 // This is none while the account waits.
 pub fn Decision.treatment(self) -> Treatment? {
-  claim (result is none) == (self is :held_back(_, _) | :tied(_) | :unclaimed)
+  claim (result is none) == (self is :stranded(_) | :held_back(_, _) | :tied(_) | :unclaimed)
   claim if self is :by_hand(treatment) { result == treatment }
   claim if self is :by_rule(rule) { result == rule.treatment }
 
   match self {
     :by_hand(treatment) => treatment
     :by_rule(rule) => rule.treatment
-    :held_back(_, _) | :tied(_) | :unclaimed => none
+    :stranded(_) | :held_back(_, _) | :tied(_) | :unclaimed => none
   }
 }
 
@@ -39,15 +42,18 @@ pub fn decide(
   balance: Money,
   rules: [Rule],
   by_hand: read Treatment?,
+  chart: Chart,
 ) -> Decision {
   spec leaders = rules.filter(rule => leads(rule, rules, subject))
   claim match result {
-    :by_hand(treatment) => by_hand == treatment
-    :by_rule(rule) =>
-      by_hand is none and leaders == [rule] and rule.objection(subject.suggestion, balance) is none
+    :by_hand(treatment) => by_hand == treatment and treatment.is_charted(chart)
+    :stranded(treatment) => by_hand == treatment and not treatment.is_charted(chart)
+    :by_rule(rule) => by_hand is none
+      and leaders == [rule]
+      and rule.objection(subject.suggestion, balance, chart) is none
     :held_back(rule, objection) => by_hand is none
       and leaders == [rule]
-      and rule.objection(subject.suggestion, balance) == objection
+      and rule.objection(subject.suggestion, balance, chart) == objection
     :tied(rivals) => by_hand is none and leaders == rivals and rivals.size >= 2
     :unclaimed => by_hand is none and every rule in rules { not rule.pattern.matches(subject) }
   }
@@ -57,12 +63,15 @@ pub fn decide(
     rules.count(rule => rule.pattern.matches(subject) and rule.rank <= winner.rank) == 1
   }
 
-  if by_hand is some(treatment) { return :by_hand(treatment) }
+  if by_hand is some(treatment) {
+    return if treatment.is_charted(chart) { :by_hand(treatment) } else { :stranded(treatment) }
+  }
+
   strongest = claimants(rules, subject).min_by(rule => rule.rank)?.rank else return :unclaimed
   rivals = rules.filter(rule => rule.rank == strongest and rule.pattern.matches(subject))
   prove identical(rivals, leaders)
   if rivals.size > 1 { return :tied(rivals) }
-  if rivals[0].objection(subject.suggestion, balance) is some(objection) {
+  if rivals[0].objection(subject.suggestion, balance, chart) is some(objection) {
     return :held_back(rivals[0], objection)
   }
 

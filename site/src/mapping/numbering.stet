@@ -1,5 +1,5 @@
 // What an account's number suggests, in the way that most clients number their accounts.
-import ../books/chart { Section }
+import ../books/category { Section }
 
 pub table Suggestion | label: Str {
   assets             | "assets"

@@ -1,7 +1,7 @@
 // A list of rules, and the one that a firm starts with.
 import json { Json }
 import ../books/account { plain_words }
-import ../books/chart { Category }
+import ../books/category { CategoryId, standard_categories }
 import ./rules { Pattern, Rank, Rule, Treatment }
 
 // A trail cites a rule by its id, so a deleted rule's id isn't given out again.
@@ -28,8 +28,9 @@ pub fn RuleBook.remove(edit self, id: Int) { @rules.retain(rule => rule.id != id
 // accounts in its own way. Rank 1 is left free for the rules that are written for one client.
 pub fn RuleBook.standard() -> RuleBook {
   var book = RuleBook {}
-  for category in Category.all { book.add_keywords(phrases(category), 2, category) }
-  for category in Category.all { book.add_keywords(words(category), 3, category) }
+  ids = standard_categories.map(category => category.id)
+  for category in ids { book.add_keywords(phrases(category), 2, category) }
+  for category in ids { book.add_keywords(words(category), 3, category) }
   book.add(:range(1000, 1099), 4, usual_treatment(:cash))
   book.add(:range(1500, 1799), 4, usual_treatment(:fixed_assets))
   book.add(:range(4000, 4999), 4, usual_treatment(:revenue))
@@ -41,17 +42,17 @@ pub fn RuleBook.standard() -> RuleBook {
   book
 }
 
-fn RuleBook.add_keywords(edit self, listed: Str, rank: Rank, category: Category) {
+fn RuleBook.add_keywords(edit self, listed: Str, rank: Rank, category: CategoryId) {
   if listed.is_empty() { return }
   @add(:keywords(listed.split(',').list().map(plain_words)), rank, usual_treatment(category))
 }
 
-fn usual_treatment(category: Category) -> Treatment {
+fn usual_treatment(category: CategoryId) -> Treatment {
   Treatment { ..Treatment.all_to(category), when_negative: counterpart(category) }
 }
 
 // Where a negative balance in this category usually belongs.
-table counterpart(category: Category) -> Category? {
+table counterpart(category: CategoryId) -> CategoryId? {
   :cash           => :overdraft
   :receivables    => :customer_deposits
   :payables       => :prepaid
@@ -60,7 +61,7 @@ table counterpart(category: Category) -> Category? {
   else            => none
 }
 
-table phrases(category: Category) -> Str {
+table phrases(category: CategoryId) -> Str {
   :prepaid                  => "prepaid, prepayment"
   :tax_receivable           => "tax receivable, taxes receivable"
   :accumulated_depreciation => "accumulated depreciation, accumulated amortization"
@@ -76,7 +77,7 @@ table phrases(category: Category) -> Str {
   else                      => ""
 }
 
-table words(category: Category) -> Str {
+table words(category: CategoryId) -> Str {
   :cash              => "cash, checking, savings, bank"
   :receivables       => "receivable, debtor"
   :inventory         => "inventory"

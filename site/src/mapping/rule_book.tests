@@ -1,4 +1,5 @@
 import ../books/account { Account, AccountId }
+import ../books/chart { Chart }
 import ../books/money { Money }
 import ./placement { place_all }
 
@@ -11,7 +12,12 @@ test "the starting rules offer any allowance for bad debts to the receivables, w
   )
   id = AccountId { number: each("", "121", "1210"), name }
   balance = Money.units(cents)
-  placement = place_all([Account { id, line: 1, balance }], RuleBook.standard().rules, Map())[0]
+  placement = place_all(
+    [Account { id, line: 1, balance }],
+    RuleBook.standard().rules,
+    Map(),
+    Chart.standard(),
+  )[0]
   expect placement.is_waiting() == (balance < 0)
   expect placement.decision is :by_rule(rule) | :held_back(rule, _)
     and rule.rank == 2

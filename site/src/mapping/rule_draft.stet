@@ -1,5 +1,6 @@
 // A rule while it's being filled in.
 import ../books/account { plain_words }
+import ../books/chart { Chart }
 import ./rules { Pattern, Rank, Rule }
 import ./treatment_draft { Mistake, TreatmentDraft }
 
@@ -44,9 +45,9 @@ pub fn RuleDraft.finish(self, id: Int) -> Rule {
   Rule { id, pattern: @pattern(), rank: @rank, treatment: @treatment.finish() }
 }
 
-pub fn RuleDraft.mistake(self) -> Text? {
+pub fn RuleDraft.mistake(self, chart: Chart) -> Text? {
   _ = @pattern() catch mistake { return mistake.message }
-  @treatment.mistake()
+  @treatment.mistake(chart)
 }
 
 fn read_number(typed: Str) -> Int {

@@ -1,46 +1,72 @@
 // The rules that claim accounts, and what they do with them.
 import json { Json }
 import ../books/account { AccountId, Words, has_phrase }
-import ../books/chart { Category, Section }
-import ../books/money { Money, Side }
+import ../books/category { Category, CategoryId }
+import ../books/chart { Chart }
+import ../books/money { Money }
 import ./numbering { Suggestion, allows, suggested_by }
 import ./split { Split }
 
 // Where an account's balance goes. With `when_negative`, a balance that's on the wrong side for the
 // split's first category goes there whole, as an overdrawn bank account goes to the liabilities.
-pub data Treatment { split: Split, when_negative: Category? = none }
+pub data Treatment { split: Split, when_negative: CategoryId? = none }
 pub Treatment is Json
 
-pub fn Treatment.all_to(category: Category) -> Treatment {
+pub fn Treatment.all_to(category: CategoryId) -> Treatment {
   Treatment { split: Split.all_to(category) }
 }
 
-pub fn Treatment.normal_side(self) -> Side { @split.shares[0].category.side }
+// Every category that this names, in a share or for negative balances, is one of the chart's.
+pub fn Treatment.is_charted(self, chart: Chart) -> Bool {
+  claim result
+    == ((every share in @split.shares { chart.has(share.category) })
+      and (if @when_negative is some(category) { chart.has(category) }))
 
-pub fn Treatment.section(self) -> Section { @split.shares[0].category.section }
+  if @when_negative is some(category) and not chart.has(category) { return false }
+  @split.shares.all(share => chart.has(share.category))
+}
 
-fn Treatment.is_negative(self, balance: Money) -> Bool { @normal_side().balance(balance) < 0 }
+// Each category that this names, once.
+pub fn Treatment.categories(self) -> List<CategoryId> {
+  var named = @split.shares.map(share => share.category)
+  if @when_negative is some(category) and not named.has(category) { named.push(category) }
+  named
+}
+
+// Reads as in "Marketing, which is missing from the chart".
+pub fn Treatment.name_missing(self, chart: Chart) -> Text {
+  names = @categories().filter(id => not chart.has(id)).map(id => chart.name_of(id))
+  "{names.join(" and ")}, which {if names.size == 1 { "is" } else { "are" }} missing from the chart"
+}
+
+pub fn Treatment.first(self, chart: Chart) -> read Category? {
+  chart.get(@split.shares[0].category)
+}
 
 // The category that takes this balance because it's negative, if any.
-pub fn Treatment.moved_to(self, balance: Money) -> Category? {
-  spec is_negative = if @split.shares[0].category.side == :debit {
-    balance < 0
-  } else {
-    balance > 0
-  }
+pub fn Treatment.moved_to(self, balance: Money, chart: Chart) -> CategoryId? {
+  spec is_negative = chart.get(@split.shares[0].category) is some(first)
+    and if first.side == :debit { balance < 0 } else { balance > 0 }
 
   claim if is_negative { result == @when_negative } else { result is none }
 
-  if @is_negative(balance) { @when_negative } else { none }
+  if @first(chart) is some(first) and first.is_negative(balance) { @when_negative } else { none }
 }
 
-pub fn Treatment.split_for(self, balance: Money) -> Split {
-  claim match @moved_to(balance) {
+pub fn Treatment.split_for(self, balance: Money, chart: Chart) -> Split {
+  claim match @moved_to(balance, chart) {
     some(category) => result.shares.size == 1 and result.shares[0].category == category
     none => result == @split
   }
 
-  if @moved_to(balance) is some(category) { Split.all_to(category) } else { @split }
+  if @moved_to(balance, chart) is some(category) { Split.all_to(category) } else { @split }
+}
+
+// Where this balance would go. If a category is missing it goes nowhere, so all are named.
+pub fn Treatment.describe_for(self, balance: Money, chart: Chart) -> Text {
+  if @is_charted(chart) { return @split_for(balance, chart).describe(chart) }
+  negatives = @when_negative else return @split.describe(chart)
+  "{@split.describe(chart)}, or {chart.marked_name_of(negatives)} when negative"
 }
 
 // A range includes both of its ends, and any one of the keywords is enough.
@@ -96,21 +122,26 @@ pub type Rank = Int where 1 <= it <= weakest_rank
 pub data Rule { key id: Int, pattern: Pattern, rank: Rank, treatment: Treatment }
 pub Rule is Json
 
-// What a rule goes against in an account.
-pub type Objection = number(Suggestion) | balance
+// What a rule goes against in an account, or that it names a category that the chart lacks.
+pub type Objection = number(Suggestion) | balance | missing
 
 pub table against(objection: Objection) -> Str {
   :number(_) => "Against its number"
   :balance   => "Against its balance"
+  :missing   => "Names a missing category"
 }
 
 // Words are weak evidence, so they give way to a number, or to a balance on the wrong side. Equity
 // is often on either side, and rank 1 is for rules that know better.
-pub fn Rule.objection(self, suggestion: Suggestion?, balance: Money) -> Objection? {
+pub fn Rule.objection(self, suggestion: Suggestion?, balance: Money, chart: Chart) -> Objection? {
+  claim (result == :missing) == not @treatment.is_charted(chart)
+
+  if not @treatment.is_charted(chart) { return :missing }
   if @pattern is not :keywords(_) or @rank == 1 { return none }
-  section = @treatment.section()
+  first = @treatment.first(chart) else panic("it's charted")
+  section = first.section
   if suggestion is some(suggested) and not allows(suggested, section) { return :number(suggested) }
-  stays_negative = @treatment.is_negative(balance) and @treatment.when_negative is none
+  stays_negative = first.is_negative(balance) and @treatment.when_negative is none
   if stays_negative and section != :equity { :balance } else { none }
 }
 

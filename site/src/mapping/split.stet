@@ -1,12 +1,13 @@
 // Dividing a balance among categories by percentage, to the cent.
 import json { Json }
-import ../books/chart { Category }
+import ../books/category { CategoryId }
+import ../books/chart { Chart }
 import ../books/money { Money }
 import ./apportion { apportion }
 
 pub type Percent = Decimal(2)
 
-pub data Share { category: Category, percent: Percent }
+pub data Share { category: CategoryId, percent: Percent }
 pub Share is Json
 
 // A split that doesn't come to 100% can't be made, or read from what's saved.
@@ -19,17 +20,19 @@ pub fn is_whole(shares: [Share]) -> Bool {
     and shares.sum(share => share.percent.units) == 100_00
 }
 
-pub fn Split.all_to(category: Category) -> Split {
+pub fn Split.all_to(category: CategoryId) -> Split {
   Split { shares: [Share { category, percent: 100 }] }
 }
 
-pub fn Split.describe(self) -> Text {
-  if @shares is [only] { return only.category.label }
-  @shares.map(share => "{show_percent(share.percent)} {share.category.label}").join(", ")
+pub fn Split.describe(self, chart: Chart) -> Text {
+  if @shares is [only] { return chart.marked_name_of(only.category) }
+  @shares
+    .map(share => "{show_percent(share.percent)} {chart.marked_name_of(share.category)}")
+    .join(", ")
 }
 
 // The part of one account's balance that lands in one category.
-pub data Portion { category: Category, percent: Percent, amount: Money }
+pub data Portion { category: CategoryId, percent: Percent, amount: Money }
 
 // Each portion is rounded toward zero, and the odd cents go to those that lost the most by it.
 pub fn Split.divide(self, balance: Money) -> List<Portion> {

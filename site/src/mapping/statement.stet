@@ -1,5 +1,6 @@
 // The standardized balances, each with its trail back to the client's lines.
-import ../books/chart { Category, Section }
+import ../books/category { Category, CategoryId, Section }
+import ../books/chart { Chart }
 import ../books/money { Money, Totals }
 import ./placement { Placement }
 import ./split { Portion }
@@ -7,9 +8,9 @@ import ./split { Portion }
 // One step of a trail: a portion, and the placed account that it came from.
 pub data Posting { source: Placement, portion: Portion }
 
-pub fn Posting.explain(self) -> Text {
-  reason = @source.reason()
-  if @source.was_moved() { return "{reason}, moved because it's negative" }
+pub fn Posting.explain(self, chart: Chart) -> Text {
+  reason = @source.reason(chart)
+  if @source.was_moved(chart) { return "{reason}, moved because it's negative" }
   if @portion.has_odd_cent(@source.account.balance) { return "{reason}, with an odd cent" }
   reason
 }
@@ -20,10 +21,10 @@ pub type Figure {
   pub readonly trail: List<Posting>,
 }
   claim @balance.units == cents_in(@trail)
-  claim every posting in @trail { posting.portion.category == @category }
+  claim every posting in @trail { posting.portion.category == @category.id }
 
 // Whether the balance is on the side that its category doesn't normally have.
-pub fn Figure.is_unusual(self) -> Bool { @category.side.balance(@balance) < 0 }
+pub fn Figure.is_unusual(self) -> Bool { @category.is_negative(@balance) }
 
 pub fn Figure.cite_lines(self) -> Text {
   numbers = @trail.map(posting => "{posting.source.account.line}").join(", ")
@@ -32,16 +33,21 @@ pub fn Figure.cite_lines(self) -> Text {
 
 pub type Statement { pub readonly figures: List<Figure>, pub readonly waiting: List<Placement> }
 
-// These are the figures of just these placements, and each has its whole trail.
-pub spec fn are_figures_of(figures: [Figure], placements: [Placement]) -> Bool {
-  // No category has two figures, and they're in the chart's order.
-  is_charted = every i in 1..figures.size {
-    Int(figures[i - 1].category) < Int(figures[i].category)
-  }
+// Each figure is for one of the chart's categories. None has two, and they're in the chart's order.
+pub spec fn are_in_order(figures: [Figure], chart: Chart) -> Bool {
+  (every figure in figures { chart.categories.has(figure.category) })
+    and every i in 1..figures.size {
+      chart.position(figures[i - 1].category.id) is some(earlier)
+        and chart.position(figures[i].category.id) is some(later)
+        and earlier < later
+    }
+}
 
+// These are the figures of just these placements, and each has its whole trail.
+pub spec fn are_figures_of(figures: [Figure], placements: [Placement], chart: Chart) -> Bool {
   // Each figure is all that was placed in its category, and nothing else.
   is_exact = every figure in figures {
-    figure.balance.units == placements.sum(it => cents_placed(it, figure.category))
+    figure.balance.units == placements.sum(it => cents_placed(it, figure.category.id))
   }
 
   // No entry is invented: each figure has a trail, and all that's in it is one of the portions.
@@ -58,11 +64,16 @@ pub spec fn are_figures_of(figures: [Figure], placements: [Placement]) -> Bool {
     }
   }
 
-  is_charted and is_exact and is_genuine and is_complete
+  are_in_order(figures, chart) and is_exact and is_genuine and is_complete
 }
 
-pub fn Statement.of(placements: [Placement]) -> Statement {
-  claim are_figures_of(result.figures, placements)
+pub fn are_placed_in(placements: [Placement], chart: Chart) -> Bool {
+  placements.all(placement => placement.portions.all(portion => chart.has(portion.category)))
+}
+
+pub fn Statement.of(placements: [Placement], chart: Chart) -> Statement {
+  require are_placed_in(placements, chart)
+  claim are_figures_of(result.figures, placements, chart)
   claim result.waiting == placements.filter(placement => placement.is_waiting())
 
   // The figures and the accounts that wait are out of balance by just as much as the client is.
@@ -70,7 +81,7 @@ pub fn Statement.of(placements: [Placement]) -> Statement {
     == placements.sum(it => it.account.balance)
 
   Statement {
-    figures: gather(postings_of(placements)),
+    figures: gather(postings_of(placements), chart),
     waiting: placements.filter(placement => placement.is_waiting()),
   }
 }
@@ -84,18 +95,18 @@ pub fn Statement.balance_of(self, section: Section) -> Money {
 spec fn cents_in(postings: [Posting]) -> Int { postings.sum(it => it.portion.amount.units) }
 
 // How much of this account was placed in this category.
-spec fn cents_placed(placement: Placement, category: Category) -> Int {
+spec fn cents_placed(placement: Placement, category: CategoryId) -> Int {
   placement.portions.sum(it => if it.category == category { it.amount.units } else { 0 })
 }
 
-spec fn cents_posted(postings: [Posting], category: Category) -> Int {
+spec fn cents_posted(postings: [Posting], category: CategoryId) -> Int {
   postings.sum(it => if it.portion.category == category { it.portion.amount.units } else { 0 })
 }
 
 fn postings_of(placements: [Placement]) -> List<Posting> {
   claim cents_in(result)
     == placements.sum(it => if it.is_waiting() { 0 } else { it.account.balance.units })
-  claim every category: Category {
+  claim every category: CategoryId {
     cents_posted(result, category) == placements.sum(it => cents_placed(it, category))
   }
 
@@ -118,47 +129,46 @@ fn postings_of(placements: [Placement]) -> List<Posting> {
   postings
 }
 
-fn gather(postings: [Posting]) -> List<Figure> {
+// This sorts the postings in one pass, so that a long chart takes no longer.
+fn trails_by_position(postings: [Posting], chart: Chart) -> List<List<Posting>> {
+  proved require every posting in postings { chart.has(posting.portion.category) }
+  claim result.size == chart.categories.size
+  claim result.sum(trail => cents_in(trail)) == cents_in(postings)
+  claim every i, category in chart.categories {
+    result[i] == postings.filter(posting => posting.portion.category == category.id)
+  }
+
+  var trails = List.filled(chart.categories.size, List<Posting>())
+  for posting in postings {
+    trails[chart.position(posting.portion.category) else panic("it's charted")].push(posting)
+  }
+
+  trails
+}
+
+fn gather(postings: [Posting], chart: Chart) -> List<Figure> {
+  proved require every posting in postings { chart.has(posting.portion.category) }
   claim result.sum(figure => figure.balance.units) == cents_in(postings)
   claim every figure in result {
-    figure.trail == postings.filter(posting => posting.portion.category == figure.category)
+    figure.trail == postings.filter(posting => posting.portion.category == figure.category.id)
       and not figure.trail.is_empty()
-      and figure.balance.units == cents_posted(postings, figure.category)
+      and figure.balance.units == cents_posted(postings, figure.category.id)
   }
 
   // Each posting's category has one figure, and no more.
   claim every posting in postings {
-    result.any(figure => figure.category == posting.portion.category)
+    result.any(figure => figure.category.id == posting.portion.category)
   }
 
-  claim every i in 1..result.size { Int(result[i - 1].category) < Int(result[i].category) }
+  claim are_in_order(result, chart)
 
   var figures = List<Figure>()
-  for done, category in Category.all {
-    invariant figures.sum(figure => figure.balance.units) == total_before(postings, done)
-    invariant every figure in figures { Int(figure.category) < done }
-    invariant every posting in postings {
-      Int(posting.portion.category) >= done
-        or figures.any(figure => figure.category == posting.portion.category)
-    }
-
-    proof adds_one_category(postings, category)
-    trail = postings.filter(posting => posting.portion.category == category)
+  for i, trail in take trails_by_position(postings, chart) {
     balance = trail.sum(posting => posting.portion.amount)
-    if not trail.is_empty() { figures.push(Figure { category, balance, trail }) }
+    if not trail.is_empty() {
+      figures.push(Figure { category: chart.categories[i], balance, trail })
+    }
   }
 
   figures
-}
-
-// What's posted to the chart's first `count` categories.
-spec fn total_before(postings: [Posting], count: Int) -> Int {
-  postings.sum(it => if Int(it.portion.category) < count { it.portion.amount.units } else { 0 })
-}
-
-proof fn adds_one_category(postings: [Posting], category: Category) {
-  claim total_before(postings, Int(category) + 1)
-    == total_before(postings, Int(category)) + cents_posted(postings, category)
-
-  if postings.size > 0 { adds_one_category(postings[1..], category) }
 }

@@ -1,4 +1,5 @@
 import ../books/account { Account, AccountId }
+import ../books/category { standard_categories }
 import ./placement { place_all }
 import ./rules { Rank, Rule, Treatment }
 import ./split { Share, Split }
@@ -11,7 +12,7 @@ fn keyword_rule(keyword: Str, treatment: Treatment) -> Rule {
   Rule { id: 1, rank: 2, pattern: :keywords([keyword]), treatment }
 }
 
-fn two_ways(first: Category, percent: Int, second: Category) -> Split {
+fn two_ways(first: CategoryId, percent: Int, second: CategoryId) -> Split {
   Split {
     shares: [
       Share { category: first, percent: split.Percent(percent) },
@@ -35,9 +36,9 @@ test "splits, negative balances and ties each land where they should" {
     keyword_rule("flour", Treatment.all_to(:cost_of_sales)),
   ]
 
-  statement = Statement.of(place_all(accounts, book, Map()))
-  expect statement.figures.map(it => "{it.category.name} {it.balance}")
-    == ["cash 900.00", "overdraft -40.00", "cost_of_sales 75.01", "occupancy 30.00"]
+  statement = Statement.of(place_all(accounts, book, Map(), Chart.standard()), Chart.standard())
+  expect statement.figures.map(it => "{it.category.code} {it.balance}")
+    == ["A10 900.00", "L10 -40.00", "X10 75.01", "X30 30.00"]
   expect statement.figures[2].trail.map(it => it.source.account.line) == [3, 4]
   expect statement.waiting.map(it => it.account.line) == [5, 6]
   expect statement.totals() == Totals { debits: 1005.01, credits: 40 }
@@ -47,22 +48,25 @@ test "splits, negative balances and ties each land where they should" {
 test "accounts that cancel out still have a figure and a trail" {
   accounts = [account(1, "Fees", 5), account(2, "Fees refunded", -5)]
   rule = Rule { ..keyword_rule("fee", Treatment.all_to(:office)), rank: 1 }
-  statement = Statement.of(place_all(accounts, [rule], Map()))
+  statement = Statement.of(place_all(accounts, [rule], Map(), Chart.standard()), Chart.standard())
   expect statement.figures.map(it => "{it.balance} from {it.trail.size}") == ["0.00 from 2"]
 }
 
-expect Statement.of([]).figures.is_empty()
+expect Statement.of([], Chart.standard()).figures.is_empty()
 
 type Number = Int where 0 <= it <= 7
+type Place = Int where 0 <= it < 36
 type Part = Int where 1 <= it <= 99
+
+fn id_at(place: Place) -> CategoryId { standard_categories[place].id }
 
 data DrawnRule {
   first: Number,
   last: Number,
   rank: Rank,
   part: Part,
-  to: (Category, Category),
-  when_negative: Category?,
+  to: (Place, Place),
+  when_negative: Place?,
 }
 
 test "each account is in the trails in full, or is waiting" (
@@ -79,12 +83,12 @@ test "each account is in the trails in full, or is waiting" (
     rank: it.rank,
     pattern: :range(it.first, it.last),
     treatment: Treatment {
-      split: two_ways(it.to.0, it.part, it.to.1),
-      when_negative: it.when_negative,
+      split: two_ways(id_at(it.to.0), it.part, id_at(it.to.1)),
+      when_negative: it.when_negative.map(place => id_at(place)),
     },
   })
 
-  statement = Statement.of(place_all(accounts, book, Map()))
+  statement = Statement.of(place_all(accounts, book, Map(), Chart.standard()), Chart.standard())
   postings = statement.figures.flat_map(figure => figure.trail)
   for line, (number, cents) in lines {
     ranks = drawn.filter(it => it.first <= number <= it.last).map(it => it.rank).sorted()

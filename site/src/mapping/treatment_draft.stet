@@ -1,17 +1,18 @@
 // A treatment while it's being filled in, when it may not make sense yet.
-import ../books/chart { Category }
+import ../books/category { CategoryId }
+import ../books/chart { Chart }
 import ./rules { Treatment }
 import ./split { Percent, Share, Split, is_whole, show_percent }
 
 // What's wrong with a form, in words for the accountant.
 pub data Mistake { message: Text }
 
-pub data ShareDraft { category: Category? = none, percent: Text = "100" }
+pub data ShareDraft { category: CategoryId? = none, percent: Text = "100" }
 
 pub data TreatmentDraft {
   shares: List<ShareDraft> = [ShareDraft {}],
   moves_when_negative: Bool = false,
-  when_negative: Category? = none,
+  when_negative: CategoryId? = none,
 }
 
 pub fn TreatmentDraft.of(treatment: Treatment) -> TreatmentDraft {
@@ -66,9 +67,9 @@ pub fn TreatmentDraft.finish(self) -> Treatment {
   Treatment { split: Split { shares }, when_negative: @when_negative }
 }
 
-pub fn TreatmentDraft.mistake(self) -> Text? {
-  _ = @finish() catch mistake { return mistake.message }
-  none
+pub fn TreatmentDraft.mistake(self, chart: Chart) -> Text? {
+  treatment = @finish() catch mistake { return mistake.message }
+  if treatment.is_charted(chart) { none } else { "This names {treatment.name_missing(chart)}." }
 }
 
 fn read_percent(typed: Str) -> Percent? {

@@ -1,5 +1,5 @@
 // Made-up clients to try the page with. Each writes its credits in a different way.
-import ../books/chart { Category }
+import ../books/category { CategoryId }
 import ../intake { Intake }
 import ../mapping/rule_book { RuleBook }
 import ../mapping/rules { Treatment }
@@ -37,7 +37,7 @@ pub fn Sample.intake(self) -> Intake {
   intake
 }
 
-fn two_ways(percent: Percent, category: Category, rest: Category) -> Treatment {
+fn two_ways(percent: Percent, category: CategoryId, rest: CategoryId) -> Treatment {
   Treatment {
     split: Split {
       shares: [Share { category, percent }, Share { category: rest, percent: 100 - percent }],

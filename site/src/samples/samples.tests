@@ -1,3 +1,4 @@
+import ../books/chart { Chart }
 import ../mapping/placement { place_all }
 import ../mapping/statement { Statement }
 import ../reading/choice { Choice }
@@ -13,7 +14,8 @@ fn outcome(sample: Sample) -> List<Text> {
 
   best = try_conventions(sheet.entries(), layout.has_two_columns(), Map())[0]
   accounts = best.convention.accounts(sheet.entries(), Map())
-  statement = Statement.of(place_all(accounts, intake.book.rules, Map()))
+  statement =
+    Statement.of(place_all(accounts, intake.book.rules, Map(), Chart.standard()), Chart.standard())
   ["{best.convention.name} {best.totals.difference()}"]
     + statement.waiting.map(it => it.account.id.name)
 }

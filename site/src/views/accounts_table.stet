@@ -10,6 +10,7 @@ import ../mapping/split { show_percent }
 import ../results
 import ../workspace
 import ./account_dialog { AccountDialog }
+import ./category_name { CategoryName }
 import ./category_picker { CategoryPicker }
 
 // `position` is the account's place among the placements.
@@ -31,13 +32,15 @@ fn account_row(position: Int, placement: Placement) -> AccountRow {
     id: placement.account.id,
     title: placement.account.id.title(),
     balance: placement.account.balance,
-    categories: placement.portions.map(portion => portion.category.label).join(", "),
+    categories: placement.portions
+      .map(portion => results.chart.name_of(portion.category))
+      .join(", "),
     status: match placement.decision {
       :by_hand(_) => "By hand"
       :by_rule(_) => "By a rule"
-      :held_back(_, _) | :tied(_) | :unclaimed => "Waiting"
+      :stranded(_) | :held_back(_, _) | :tied(_) | :unclaimed => "Waiting"
     },
-    reason: placement.reason(),
+    reason: placement.reason(results.chart),
   }
 }
 
@@ -108,15 +111,13 @@ view Portions(placement: Placement) {
     if placement.is_waiting() { <span class="badge warning">"Waiting"</span> }
     for i, portion in placement.portions key i {
       <div>
-        <span class="category section-{portion.category.section.name}">
-          {portion.category.label}
-        </span>
+        <CategoryName id={portion.category}/>
         if placement.portions.size > 1 {
           <span class="muted amount">
             " {show_percent(portion.percent)} · {show_balance(portion.amount)}"
           </span>
         }
-        if placement.was_moved() { " "<span class="badge">"Negative"</span> }
+        if placement.was_moved(results.chart) { " "<span class="badge">"Negative"</span> }
       </div>
     }
   </div>

@@ -2,7 +2,7 @@
 import fields
 import icons { Icon }
 import extra/data_table
-import ../books/chart { Category }
+import ../books/category { Category, CategoryId }
 import ../books/money { Money, Side, show }
 import ../exports/report { Report }
 import ../mapping/statement { Figure }
@@ -43,7 +43,7 @@ fn rows_of(report: Report) -> List<BalanceRow> {
   report.statement.figures.map(figure_row) + [foot]
 }
 
-pub view BalancesTable(report: Report, open: Category, on.open: Category) {
+pub view BalancesTable(report: Report, open: CategoryId, on.open: CategoryId) {
   live columns = [
     data_table.column("label", "Category", sortable: false, cell_class: "wrap"),
     data_table.column("debit", "Debit", sortable: false),
@@ -62,8 +62,8 @@ pub view BalancesTable(report: Report, open: Category, on.open: Category) {
           <button
             class="plain row-link"
             aria-label="Trail of {row.label}"
-            aria-current={if category == open { "true" }}
-            on.click={on.open(category)}
+            aria-current={if category.id == open { "true" }}
+            on.click={on.open(category.id)}
           >
             <span class="code muted wide-only">{row.code}</span>
             <span class="category section-{category.section.name}">{row.label}</span>

@@ -1,10 +1,11 @@
 // A field that finds one of the firm's categories from a few letters of its name.
 import text_search
 import widgets/combobox { Combobox }
-import ../books/chart { Category }
+import ../books/category { Category, CategoryId }
+import ../results
 
 fn matching(typed: Str) -> List<Category> {
-  Category.all.filter(
+  results.chart.categories.filter(
     category => text_search.contains("{category.code} {category.label}", typed.trim())
   )
 }
@@ -13,21 +14,22 @@ fn matching(typed: Str) -> List<Category> {
 // chosen.
 pub view CategoryPicker(
   label: Str,
-  chosen: Category? = none,
+  chosen: CategoryId? = none,
   prompt: Str = "Choose a category…",
-  on.choose: Category,
+  on.choose: CategoryId,
 ) {
   var typed: Text? = none
   live options = matching(@typed else "")
+  live name = chosen.map(id => results.chart.marked_name_of(id))
 
   <Combobox
     aria-label={label}
-    placeholder={chosen?.label else prompt}
+    placeholder={@name else prompt}
     class="category-picker"
     class.chosen={chosen is not none}
     popup_class="category-options"
     mode={:auto_highlight}
-    text={@typed else Text(chosen?.label else "")}
+    text={@typed else @name else ""}
     options={@options}
     on.input={@typed = value}
     on.focusin={@typed = ""}
@@ -35,7 +37,7 @@ pub view CategoryPicker(
     on.focusout={@typed = none}
     on.pick={
       @typed = none
-      on.choose(value)
+      on.choose(value.id)
     }
   >
     view heading(category, index) {

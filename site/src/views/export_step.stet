@@ -3,7 +3,7 @@ import browser
 import icons { Icon }
 import widgets/tabs
 import widgets/toasts
-import ../books/chart { Category }
+import ../books/category { CategoryId }
 import ../books/money { show }
 import ../exports/report { Report }
 import ../exports/spreadsheets
@@ -53,8 +53,8 @@ view Highlights(statement: Statement) {
 }
 
 // Until a figure is chosen, the one with the longest trail is open.
-fn open_figure(figures: [Figure], chosen: Category?) -> Figure? {
-  figures.min_by(figure => (figure.category != chosen, -figure.trail.size))
+fn open_figure(figures: [Figure], chosen: CategoryId?) -> Figure? {
+  figures.min_by(figure => (figure.category.id != chosen, -figure.trail.size))
 }
 
 table Display | label: Str {
@@ -64,9 +64,9 @@ table Display | label: Str {
 
 view Figures(report: Report) {
   var display = Display.balances
-  var chosen: Category? = none
+  var chosen: CategoryId? = none
 
-  fn open(category: Category) {
+  fn open(category: CategoryId) {
     @chosen = category
     Window.scroll_into_view("trail")
   }
@@ -86,11 +86,11 @@ view Figures(report: Report) {
       </tabs.Tabs>
       <tabs.Panel id="display">
         if @display == :balances {
-          <BalancesTable report={report} open={figure.category} on.open={open(value)}/>
+          <BalancesTable report={report} open={figure.category.id} on.open={open(value)}/>
         } else {
           <FlowPicture
             figures={report.statement.figures}
-            open={figure.category}
+            open={figure.category.id}
             on.open={open(value)}
           />
         }

@@ -1,6 +1,6 @@
 // The picture of how the client's accounts flow into the firm's categories.
 import unicode
-import ../books/chart { Category }
+import ../books/category { CategoryId }
 import ../exports/flow { Band, Flow, Ribbon }
 import ../mapping/statement { Figure }
 
@@ -22,7 +22,7 @@ fn outline(ribbon: Ribbon) -> Text {
   "{upper} v {height} {lower} Z"
 }
 
-pub view FlowPicture(figures: [Figure], open: Category, on.open: Category) {
+pub view FlowPicture(figures: [Figure], open: CategoryId, on.open: CategoryId) {
   live picture = Flow.of(figures)
 
   if @picture.ribbons.size > most_ribbons {
@@ -59,15 +59,15 @@ pub view FlowPicture(figures: [Figure], open: Category, on.open: Category) {
         category = target.category
         <g
           class="target section-{category.section.name}"
-          class.open={category == open}
+          class.open={category.id == open}
           role="button"
           tabindex="0"
           aria-label="Trail of {category.label}"
-          on.click={on.open(category)}
-          on.keydown.enter={on.open(category)}
-          on.keydown.space.prevent={on.open(category)}
+          on.click={on.open(category.id)}
+          on.keydown.enter={on.open(category.id)}
+          on.keydown.space.prevent={on.open(category.id)}
         >
-          for i, ribbon in @picture.ribbons.filter(it => it.category == category) key i {
+          for i, ribbon in @picture.ribbons.filter(it => it.category == category.id) key i {
             <path d={outline(ribbon)}/>
           }
           <rect

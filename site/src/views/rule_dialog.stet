@@ -40,7 +40,9 @@ pub view RuleDialog(rule: Rule?, on.close) {
           </button>
         }
         <button type="button" on.click={on.close()}>"Cancel"</button>
-        <button class="primary" disabled={@draft.mistake() is not none}>"Save rule"</button>
+        <button class="primary" disabled={@draft.mistake(results.chart) is not none}>
+          "Save rule"
+        </button>
       </footer>
     </form>
   </dialog.Dialog>
@@ -95,7 +97,7 @@ view PatternFields(edit draft: RuleDraft) {
 
 // How this rule would fare against the others for one account.
 fn prospect(placement: Placement, draft: RuleDraft, others: [Rule]) -> Text {
-  if placement.decision is :by_hand(_) { return "Stays as mapped by hand" }
+  if placement.decision is :by_hand(_) | :stranded(_) { return "Stays as mapped by hand" }
   subject = Subject.of(placement.account.id, checks_numbers: results.checks_numbers)
   if claimants(others, subject).map(rule => rule.rank).min() is some(strongest) {
     if draft.rank == strongest { return "Tied, so it will wait" }
@@ -103,7 +105,8 @@ fn prospect(placement: Placement, draft: RuleDraft, others: [Rule]) -> Text {
   }
 
   rule = draft.finish(0) catch _ { return "Decides" }
-  objection = rule.objection(subject.suggestion, placement.account.balance) else return "Decides"
+  objection = rule.objection(subject.suggestion, placement.account.balance, results.chart)
+    else return "Decides"
   "{against(objection)}, so it will wait"
 }
 
@@ -119,7 +122,7 @@ view Preview(draft: RuleDraft, id: Int?) {
   <ul class="summary" aria-live="polite">
     <li>
       <strong>"Claims {claimed.size.with_noun("account", "accounts")}"</strong>
-      <span class="warning">{draft.mistake() else ""}</span>
+      <span class="warning">{draft.mistake(results.chart) else ""}</span>
     </li>
     for placement in claimed[..min(claimed.size, accounts_to_preview)] key placement.account.line {
       <li>

@@ -5,6 +5,7 @@ import extra/data_table { DataTable }
 import ../mapping/rules { Rule }
 import ../mapping/split { show_percent }
 import ../results
+import ./category_name { CategoryName }
 
 data RuleRow { id: Int, rank: Int, claims: Text, lands_in: Text, when_negative: Text, placed: Int }
 pub RuleRow is fields.Fields
@@ -14,8 +15,8 @@ fn rule_row(rule: Rule) -> RuleRow {
     id: rule.id,
     rank: rule.rank,
     claims: rule.pattern.describe(),
-    lands_in: rule.treatment.split.describe(),
-    when_negative: rule.treatment.when_negative?.label else "",
+    lands_in: rule.treatment.split.describe(results.chart),
+    when_negative: rule.treatment.when_negative.map(id => results.chart.marked_name_of(id)) else "",
     placed: results.placements.count(
       it => it.decision is :by_rule(winner) and winner.id == rule.id
     ),
@@ -68,8 +69,8 @@ pub view RulesTable(on.open: Rule) {
 view Shares(rule: Rule) {
   <div>
     for i, share in rule.treatment.split.shares key i {
-      <div class="category section-{share.category.section.name}">
-        {share.category.label}
+      <div>
+        <CategoryName id={share.category}/>
         if share.percent < 100 { <span class="muted">" {show_percent(share.percent)}"</span> }
       </div>
     }

@@ -17,13 +17,17 @@ pub view TrailPanel(report: Report, figure: Figure) {
     }
     <ol>
       for i, posting in figure.trail key i {
-        <TrailStep posting={posting} quote={report.quote(posting)}/>
+        <TrailStep
+          posting={posting}
+          why={posting.explain(report.chart)}
+          quote={report.quote(posting)}
+        />
       }
     </ol>
   </aside>
 }
 
-view TrailStep(posting: Posting, quote: Str) {
+view TrailStep(posting: Posting, why: Str, quote: Str) {
   (account, portion) = (posting.source.account, posting.portion)
 
   <li>
@@ -35,7 +39,7 @@ view TrailStep(posting: Posting, quote: Str) {
       if portion.percent < 100 {
         "{show_percent(portion.percent)} of {show_balance(account.balance)} · "
       }
-      {posting.explain()}
+      {why}
     </small>
     <div class="source quoted">
       <span class="muted">"Line {account.line}"</span><span>{quote.trim()}</span>

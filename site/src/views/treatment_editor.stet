@@ -1,6 +1,7 @@
 // The fields for where a balance goes, which the dialogs for an account and for a rule share.
 import icons { Icon }
 import ../mapping/treatment_draft { TreatmentDraft }
+import ../results
 import ./category_picker { CategoryPicker }
 
 pub view TreatmentEditor(edit draft: TreatmentDraft) {
@@ -50,7 +51,7 @@ pub view TreatmentEditor(edit draft: TreatmentDraft) {
           on.choose={@draft.when_negative = value}
         />
       </div>
-      if @draft.shares[0].category is some(usual) {
+      if @draft.shares[0].category is some(id) and results.chart.get(id) is some(usual) {
         <small class="muted">
           "For {usual.label}, negative means a {usual.side.opposite().label} balance. All of it moves."
         </small>

@@ -4,6 +4,7 @@ import ../books/money { show_balance }
 import ../mapping/decision { Decision }
 import ../mapping/placement { Placement }
 import ../mapping/rules { Rule, Treatment }
+import ../results
 import ../workspace
 import ./category_picker { CategoryPicker }
 
@@ -17,7 +18,7 @@ fn rules_on_offer(decision: Decision) -> List<Rule> {
   match decision {
     :held_back(rule, _) => [rule]
     :tied(rivals) => rivals
-    :by_hand(_) | :by_rule(_) | :unclaimed => []
+    :by_hand(_) | :stranded(_) | :by_rule(_) | :unclaimed => []
   }
 }
 
@@ -46,11 +47,18 @@ view Question(placement: Placement) {
       <p>
         <strong>{title}</strong>" · "<span class="amount">{show_balance(account.balance)}</span>
       </p>
-      <small class="muted">{placement.reason()}</small>
+      <small class="muted">{placement.reason(results.chart)}</small>
     </div>
     <div class="row">
       for rule in rules_on_offer(placement.decision) {
-        destination = rule.treatment.split_for(account.balance).describe()
+        destination = rule.treatment.describe_for(account.balance, results.chart)
+        if not rule.treatment.is_charted(results.chart) {
+          <div class="rival">
+            <span class="warning">{destination}</span>
+            <small class="muted">{rule.cite(account.id)}</small>
+          </div>
+          continue
+        }
         <button
           class="rival"
           aria-label="Send {title} to {destination}, as rule {rule.id} would"
