@@ -3,6 +3,7 @@ import widgets/shortcuts
 import widgets/toasts
 import widgets/tooltips
 import ./results
+import ./views/chart_screen { ChartScreen }
 import ./views/export_step { ExportStep }
 import ./views/map_step { MapStep }
 import ./views/masthead { Masthead }
@@ -35,6 +36,7 @@ view Page() {
     <Stepper/>
     <main id="step" tabindex="-1">
       match wizard.step {
+        _ if wizard.screen.has_chart => <ChartScreen/>
         :paste => <PasteStep/>
         :signs => <SignsStep/>
         :map => <MapStep/>

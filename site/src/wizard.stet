@@ -1,4 +1,4 @@
-// Which step is showing. A step only opens once those before it are settled.
+// Which step is showing, unless the chart is. A step only opens once those before it are settled.
 import json { Json }
 import storage
 import ./results
@@ -32,8 +32,22 @@ pub live step = if is_open(@wanted.value) { @wanted.value } else { @furthest }
 
 pub fn is_open(target: Step) -> Bool { Int(target) <= Int(@furthest) }
 
-pub fn go_to(target: Step) {
-  @wanted.set(target)
+// The chart opens over a step, and closes back to it.
+pub data Screen { step: Step, has_chart: Bool }
+
+var has_chart = false
+
+pub live screen = Screen { step: @step, has_chart: @has_chart }
+
+pub fn go_to(target: Step) { show(Screen { step: target, has_chart: false }) }
+
+pub fn open_chart() { show(Screen { step: @step, has_chart: true }) }
+
+pub fn close_chart() { go_to(@step) }
+
+pub fn show(target: Screen) {
+  @wanted.set(target.step)
+  @has_chart = target.has_chart
   Window.focus("step")
   Window.scroll_to("top")
 }

@@ -2,14 +2,21 @@
 import json { Json }
 import storage
 import extra/undo { History }
+import ./books/category { Category }
 import ./books/chart { Chart }
 import ./intake { Intake }
 import ./mapping/rule_book { RuleBook }
-import ./wizard { Step }
+import ./wizard { Screen }
 
 // `firm_book` has the rules that a new client starts with, if they aren't the standard ones.
 // `has_old_ids` is missing from what earlier versions saved, which filed some accounts another way.
-data Workspace { intake: Intake, firm_book: RuleBook? = none, has_old_ids: Bool = true }
+data Workspace {
+  intake: Intake,
+  firm_book: RuleBook? = none,
+  has_old_ids: Bool = true,
+  chart: Chart = Chart.standard(),
+}
+
 Workspace is Json
 
 fn read_workspace(text: Str) -> Workspace? {
@@ -20,8 +27,8 @@ fn read_workspace(text: Str) -> Workspace? {
 
 fn Workspace.fresh_intake(self) -> Intake { Intake(@firm_book else RuleBook.standard()) }
 
-// Undo returns to the step where a change was made, so that what it takes back can be seen.
-data Snapshot { workspace: Workspace, step: Step }
+// Undo returns to the screen where a change was made, so that what it takes back can be seen.
+data Snapshot { workspace: Workspace, screen: Screen }
 
 pub type Field = client_name | pasted_text
 
@@ -39,7 +46,7 @@ var history = History<Snapshot>.new(undo_steps)
 var last_typed_in: Field? = none
 
 pub live current = @saved.value.intake
-pub live chart = Chart.standard()
+pub live chart = @saved.value.chart
 pub live has_work = @current != @saved.value.fresh_intake()
 pub live can_undo = @history.can_undo()
 pub live can_redo = @history.can_redo()
@@ -57,12 +64,18 @@ pub fn keep_rules_for_new_clients() {
   change_workspace(workspace => workspace.firm_book = workspace.intake.book)
 }
 
+// A change that was worked out for one chart isn't made to another, which a second tab just saved.
+pub fn change_chart(categories: [Category]) {
+  seen = copy @chart
+  change_workspace(workspace => if workspace.chart == seen { workspace.chart.change(categories) })
+}
+
 pub fn undo_change() { travel((steps, snapshot) => steps.undo(edit snapshot)) }
 
 pub fn redo_change() { travel((steps, snapshot) => steps.redo(edit snapshot)) }
 
 fn change_workspace(make_change: pure fn(edit Workspace), typed_in: Field? = none) {
-  before = Snapshot { workspace: @saved.value, step: wizard.step }
+  before = Snapshot { workspace: @saved.value, screen: wizard.screen }
   @saved.change(workspace => make_change(edit workspace))
   if @saved.value == before.workspace { return }
   if typed_in is none or typed_in != @last_typed_in { @history.record(before) }
@@ -70,11 +83,11 @@ fn change_workspace(make_change: pure fn(edit Workspace), typed_in: Field? = non
 }
 
 fn travel(move: pure fn(edit History<Snapshot>, edit Snapshot) -> Bool) {
-  var snapshot = Snapshot { workspace: @saved.value, step: wizard.step }
+  var snapshot = Snapshot { workspace: @saved.value, screen: wizard.screen }
   if not move(edit @history, edit snapshot) { return }
   @saved.set(snapshot.workspace)
   @last_typed_in = none
-  if snapshot.step != wizard.step { wizard.go_to(snapshot.step) }
+  if snapshot.screen != wizard.screen { wizard.show(snapshot.screen) }
 }
 
 fn forget_history() {

@@ -10,6 +10,8 @@ pub table Section | label: Str    | usual_side: Side {
   expenses        | "Expenses"    | :debit
 }
 
+pub Section is Json
+
 // What a mapping calls a category. It outlasts any edit, and is never given to another category.
 pub type CategoryId =
   | cash
@@ -54,6 +56,7 @@ pub CategoryId is Json
 
 // `side` is where a category's balance normally is.
 pub data Category { key id: CategoryId, code: Text, label: Text, section: Section, side: Side }
+pub Category is Json
 
 pub fn Category.is_negative(self, balance: Money) -> Bool { @side.balance(balance) < 0 }
 

@@ -1,10 +1,13 @@
 // The firm's categories, in the order that its statements list them.
+import json { Json }
 import ./category { Category, CategoryId, standard_categories }
+import ./faults { faults_in }
 
 // `missing` has categories that have left the chart with no successor, so that they can be named.
 pub type Chart {
   pub readonly categories: List<Category>,
   pub readonly missing: List<Category>,
+  next_id: u32,
   positions: Map<CategoryId, Size>,
 }
   claim are_positions_in(@positions, @categories)
@@ -14,8 +17,28 @@ spec fn are_positions_in(positions: Map<CategoryId, Size>, categories: [Category
     and (every id, i in positions { i < categories.size and categories[i].id == id })
 }
 
-// This is none if two categories have one id.
-pub fn Chart.of(categories: [Category], missing: [Category] = []) -> Chart? {
+// A chart as it's saved. `next_id` is the number of the firm's next category.
+pub data Listing { categories: List<Category>, missing: List<Category> = [], next_id: u32 = 1 }
+pub Listing is Json
+
+pub Chart is StandIn {
+  fn stand_in(self) -> Listing { @listing() }
+  rejection = "breaks a rule of charts"
+  fn from_stand_in(take listing: Listing) -> Chart? { Chart.of(listing) }
+}
+
+fn Chart.listing(self) -> Listing {
+  Listing { categories: @categories, missing: @missing, next_id: @next_id }
+}
+
+// Every chart is made here. This is none if the listing breaks a rule of charts.
+pub fn Chart.of(listing: Listing) -> Chart? {
+  if listing.categories.is_empty() or not faults_in(listing.categories).is_empty() { return none }
+  ids = (listing.categories + listing.missing).map(category => category.id)
+  if Set.of(ids).size < ids.size { return none }
+  if ids.any(id => id is :own(number) and number >= listing.next_id) { return none }
+
+  categories = listing.categories.sorted_by(category => Int(category.section))
   var positions = Map<CategoryId, Size>()
   for i, category in categories {
     invariant are_positions_in(positions, categories[..i])
@@ -24,11 +47,46 @@ pub fn Chart.of(categories: [Category], missing: [Category] = []) -> Chart? {
     positions[category.id] = i
   }
 
-  Chart { categories, missing, positions }
+  Chart { categories, missing: listing.missing, next_id: listing.next_id, positions }
 }
 
 pub fn Chart.standard() -> Chart {
-  Chart.of(standard_categories) else panic("the standard categories make a chart")
+  Chart.of(Listing { categories: standard_categories })
+    else panic("the standard categories make a chart")
+}
+
+// An id that no category has had. For several, count `offset` up from 0.
+pub fn Chart.new_id(self, offset: Size = 0) -> CategoryId { :own(Int(@next_id) + offset) }
+
+// The categories with this one added, or in the place of the one that has its id.
+pub fn Chart.categories_with(self, category: Category) -> List<Category> {
+  if @get(category.id)?.section == category.section {
+    return @categories.map(other => copy if other.id == category.id { category } else { other })
+  }
+
+  @categories_without(category.id) + [category]
+}
+
+pub fn Chart.categories_without(self, id: CategoryId) -> List<Category> {
+  @categories.filter(category => category.id != id)
+}
+
+// Why this category can't be added, or take the place of the one that has its id.
+pub fn Chart.mistake_in(self, category: Category) -> Text? {
+  others = @categories_without(category.id)
+  fault = try faults_in(others + [category]).first()
+  fault.flaw.explain(position => "{others[position].code} {others[position].label}")
+}
+
+pub fn Chart.change(edit self, categories: [Category]) {
+  var listing = Listing { ..@listing(), categories }
+  for category in categories {
+    if category.id is :own(number) and number >= listing.next_id {
+      listing.next_id = u32(number + 1)
+    }
+  }
+
+  self = Chart.of(listing) else panic("a change is checked before it's made")
 }
 
 pub fn Chart.position(self, id: CategoryId) -> Size? {

@@ -2,9 +2,9 @@
 
 pub type Money = Decimal(2)
 
-pub table Side | label: Str | mark: Str {
-  debit        | "debit"    | "Dr"
-  credit       | "credit"   | "Cr"
+pub table Side | label: Str | title: Str | mark: Str {
+  debit        | "debit"    | "Debit"    | "Dr"
+  credit       | "credit"   | "Credit"   | "Cr"
 }
 
 pub fn Side.opposite(self) -> Side {

@@ -1,5 +1,6 @@
 import ../books/account { AccountId }
 import ../books/category { CategoryId }
+import ../books/chart { Listing }
 import ./rules { Pattern, Rank }
 import ./split { Share, Split }
 
@@ -98,7 +99,7 @@ test "if a rule goes against both the number and the balance, the number is name
 }
 
 fn without(id: CategoryId) -> Chart {
-  Chart.of(standard.categories.filter(category => category.id != id)) else panic("35 are left")
+  Chart.of(Listing { categories: standard.categories_without(id) }) else panic("35 are left")
 }
 
 test "a mapping that names a missing category anywhere places nothing, and no other rule steps in" {

@@ -28,6 +28,6 @@ input {
 input::placeholder { color: #b9c9c1 }
 
 button { flex: none; color: inherit }
-button:hover:enabled { background: #ffffff20 }
+button:hover:enabled, button[aria-current] { background: #ffffff20 }
 button:disabled { background: none; opacity: 0.35 }
 :focus-visible { outline-color: #f3f0e4 }

@@ -1,6 +1,7 @@
-// The bar across the top: the client's name, undo and redo, and starting over.
+// The bar across the top: the client's name, undo and redo, the chart, and starting over.
 import icons { Icon }
 import widgets/dialog
+import ../wizard
 import ../workspace
 
 action ask_to_start_over() {
@@ -15,6 +16,7 @@ action ask_to_start_over() {
     is_destructive: true,
   ) {
     workspace.start_new_client()
+    if wizard.screen.has_chart { wizard.close_chart() }
   }
 }
 
@@ -46,6 +48,13 @@ pub view Masthead() {
       on.click={workspace.redo_change()}
     >
       <Icon name={icons.redo_2}/>
+    </button>
+    <button
+      class="ghost"
+      aria-current={if wizard.screen.has_chart { "page" }}
+      on.click={wizard.open_chart()}
+    >
+      "Chart"
     </button>
     <button class="ghost" on.click={ask_to_start_over()}>"New client"</button>
   </header>

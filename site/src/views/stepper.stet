@@ -40,7 +40,7 @@ pub view Stepper() {
         class="plain"
         class.done={progress.is_done}
         aria-label={step.label}
-        aria-current={if step == wizard.step { "step" }}
+        aria-current={if step == wizard.step and not wizard.screen.has_chart { "step" }}
         disabled={not wizard.is_open(step)}
         on.click={wizard.go_to(step)}
       >
