@@ -1,6 +1,7 @@
 // All that the accountant has entered for one client. Everything else is worked out from this.
 import json { Json }
 import ./books/account { AccountId }
+import ./books/category { Successors }
 import ./books/money { Side }
 import ./mapping/rule_book { RuleBook }
 import ./mapping/rules { Treatment }
@@ -197,4 +198,20 @@ pub fn Intake.map_by_hand(edit self, ids: [AccountId], treatment: read Treatment
   for id in ids {
     if treatment is some(chosen) { @by_hand[id] = chosen } else { _ = @by_hand.swap_remove(id) }
   }
+}
+
+// Only the mappings change, so the signs stay confirmed.
+pub fn Intake.follow(edit self, successors: Successors) {
+  claim identical(self, Intake {
+    ..old self,
+    book: old @book.following(successors),
+    by_hand: @by_hand,
+  })
+
+  claim every id: AccountId {
+    @by_hand.get(id) == (old @by_hand).get(id).map(treatment => treatment.following(successors))
+  }
+
+  @book = @book.following(successors)
+  for _, edit treatment in @by_hand { treatment = treatment.following(successors) }
 }

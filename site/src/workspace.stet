@@ -2,8 +2,8 @@
 import json { Json }
 import storage
 import extra/undo { History }
-import ./books/category { Category }
 import ./books/chart { Chart }
+import ./firm/chart_change { ChartChange }
 import ./intake { Intake }
 import ./mapping/rule_book { RuleBook }
 import ./wizard { Screen }
@@ -25,7 +25,11 @@ fn read_workspace(text: Str) -> Workspace? {
   Workspace { ..workspace, has_old_ids: false }
 }
 
-fn Workspace.fresh_intake(self) -> Intake { Intake(@firm_book else RuleBook.standard()) }
+fn Workspace.starting_book(self) -> RuleBook {
+  @firm_book else RuleBook.standard().following(@chart.successors)
+}
+
+fn Workspace.fresh_intake(self) -> Intake { Intake(@starting_book()) }
 
 // Undo returns to the screen where a change was made, so that what it takes back can be seen.
 data Snapshot { workspace: Workspace, screen: Screen }
@@ -65,9 +69,11 @@ pub fn keep_rules_for_new_clients() {
 }
 
 // A change that was worked out for one chart isn't made to another, which a second tab just saved.
-pub fn change_chart(categories: [Category]) {
+pub fn change_chart(wanted: ChartChange) {
   seen = copy @chart
-  change_workspace(workspace => if workspace.chart == seen { workspace.chart.change(categories) })
+  change_workspace(workspace => if workspace.chart == seen {
+    wanted.apply(edit workspace.chart, edit workspace.intake, edit workspace.firm_book)
+  })
 }
 
 pub fn undo_change() { travel((steps, snapshot) => steps.undo(edit snapshot)) }

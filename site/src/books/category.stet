@@ -54,6 +54,15 @@ pub type CategoryId =
 
 pub CategoryId is Json
 
+// Where categories that have left the chart went.
+pub type Successors = Map<CategoryId, CategoryId>
+
+pub fn CategoryId.following(self, successors: Successors) -> CategoryId {
+  claim if successors.has(self) { successors.get(self) == result } else { result == self }
+
+  successors.get(self) else self
+}
+
 // `side` is where a category's balance normally is.
 pub data Category { key id: CategoryId, code: Text, label: Text, section: Section, side: Side }
 pub Category is Json

@@ -1,12 +1,14 @@
 // The firm's categories, in the order that its statements list them.
 import json { Json }
-import ./category { Category, CategoryId, standard_categories }
+import ./category { Category, CategoryId, Successors, standard_categories }
 import ./faults { faults_in }
 
 // `missing` has categories that have left the chart with no successor, so that they can be named.
+// `successors` says where the standard categories are now, for the standard rules and the samples.
 pub type Chart {
   pub readonly categories: List<Category>,
   pub readonly missing: List<Category>,
+  pub readonly successors: Successors,
   next_id: u32,
   positions: Map<CategoryId, Size>,
 }
@@ -18,7 +20,13 @@ spec fn are_positions_in(positions: Map<CategoryId, Size>, categories: [Category
 }
 
 // A chart as it's saved. `next_id` is the number of the firm's next category.
-pub data Listing { categories: List<Category>, missing: List<Category> = [], next_id: u32 = 1 }
+pub data Listing {
+  categories: List<Category>,
+  missing: List<Category> = [],
+  successors: Successors = Map(),
+  next_id: u32 = 1,
+}
+
 pub Listing is Json
 
 pub Chart is StandIn {
@@ -28,15 +36,23 @@ pub Chart is StandIn {
 }
 
 fn Chart.listing(self) -> Listing {
-  Listing { categories: @categories, missing: @missing, next_id: @next_id }
+  Listing { categories: @categories, missing: @missing, successors: @successors, next_id: @next_id }
+}
+
+// No id is or will be given twice. Each standard category is still known, or else its successor is.
+fn Listing.has_sound_ids(self) -> Bool {
+  ids = (@categories + @missing).map(category => category.id)
+  known = Set.of(ids)
+  known.size == ids.size
+    and not ids.any(id => id is :own(number) and number >= @next_id)
+    and @successors.all((id, _) => id is not :own(_) and not known.has(id))
+    and standard_categories.all(category => known.has(category.id.following(@successors)))
 }
 
 // Every chart is made here. This is none if the listing breaks a rule of charts.
 pub fn Chart.of(listing: Listing) -> Chart? {
   if listing.categories.is_empty() or not faults_in(listing.categories).is_empty() { return none }
-  ids = (listing.categories + listing.missing).map(category => category.id)
-  if Set.of(ids).size < ids.size { return none }
-  if ids.any(id => id is :own(number) and number >= listing.next_id) { return none }
+  if not listing.has_sound_ids() { return none }
 
   categories = listing.categories.sorted_by(category => Int(category.section))
   var positions = Map<CategoryId, Size>()
@@ -47,7 +63,13 @@ pub fn Chart.of(listing: Listing) -> Chart? {
     positions[category.id] = i
   }
 
-  Chart { categories, missing: listing.missing, next_id: listing.next_id, positions }
+  Chart {
+    categories,
+    missing: listing.missing,
+    successors: listing.successors,
+    next_id: listing.next_id,
+    positions,
+  }
 }
 
 pub fn Chart.standard() -> Chart {
@@ -78,8 +100,21 @@ pub fn Chart.mistake_in(self, category: Category) -> Text? {
   fault.flaw.explain(position => "{others[position].code} {others[position].label}")
 }
 
-pub fn Chart.change(edit self, categories: [Category]) {
+// A category that isn't among `categories` goes where `answers` says, or else is missing.
+pub fn Chart.change(edit self, categories: [Category], answers: Successors = Map()) {
+  require answers.all((gone, successor) => {
+    categories.all(it => it.id != gone) and categories.any(it => it.id == successor)
+  })
+
+  present = Set.of(categories.map(category => category.id))
   var listing = Listing { ..@listing(), categories }
+  listing.missing =
+    (@missing + @categories).filter(it => not present.has(it.id) and not answers.has(it.id))
+  for category in standard_categories {
+    successor = category.id.following(@successors).following(answers)
+    if successor != category.id { listing.successors[category.id] = successor }
+  }
+
   for category in categories {
     if category.id is :own(number) and number >= listing.next_id {
       listing.next_id = u32(number + 1)
@@ -87,6 +122,12 @@ pub fn Chart.change(edit self, categories: [Category]) {
   }
 
   self = Chart.of(listing) else panic("a change is checked before it's made")
+}
+
+// A missing category is only kept while a mapping names it, or a standard category leads to it.
+pub fn Chart.forget_missing(edit self, is_named: fn(CategoryId) -> Bool) {
+  standard = standard_categories.map(category => category.id.following(@successors))
+  @missing.retain(category => standard.has(category.id) or is_named(category.id))
 }
 
 pub fn Chart.position(self, id: CategoryId) -> Size? {

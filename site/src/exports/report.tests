@@ -16,7 +16,8 @@ fn report_for(
   source.verdicts[LineId { text: "9,Memo,?" }] = :leave_out
   sheet = source.sheet(source.layout())
   accounts = Convention.negative_credits.accounts(sheet.entries(), Map())
-  placements = place_all(accounts, Sample.bakery.intake().book.rules, Map(), Chart.standard())
+  placements =
+    place_all(accounts, Sample.bakery.book(Chart.standard()).rules, Map(), Chart.standard())
   Report.of(
     Origin { client: "Tom & Zoë / Co.", choice, convention: confirmed, lines: sheet.lines },
     placements,

@@ -1,6 +1,5 @@
 import ../books/account { AccountId }
 import ../books/category { CategoryId }
-import ../books/chart { Listing }
 import ./rules { Pattern, Rank }
 import ./split { Share, Split }
 
@@ -99,7 +98,9 @@ test "if a rule goes against both the number and the balance, the number is name
 }
 
 fn without(id: CategoryId) -> Chart {
-  Chart.of(Listing { categories: standard.categories_without(id) }) else panic("35 are left")
+  var chart = standard
+  chart.change(chart.categories_without(id))
+  chart
 }
 
 test "a mapping that names a missing category anywhere places nothing, and no other rule steps in" {

@@ -1,7 +1,7 @@
 // A list of rules, and the one that a firm starts with.
 import json { Json }
 import ../books/account { plain_words }
-import ../books/category { CategoryId, standard_categories }
+import ../books/category { CategoryId, Successors, standard_categories }
 import ./rules { Pattern, Rank, Rule, Treatment }
 
 // A trail cites a rule by its id, so a deleted rule's id isn't given out again.
@@ -23,6 +23,18 @@ pub fn RuleBook.save(edit self, rule: Rule) {
 }
 
 pub fn RuleBook.remove(edit self, id: Int) { @rules.retain(rule => rule.id != id) }
+
+pub fn RuleBook.following(self, successors: Successors) -> RuleBook {
+  claim result.next_id == @next_id and result.rules.size == @rules.size
+  claim every i, rule in @rules {
+    result.rules[i] == Rule { ..rule, treatment: rule.treatment.following(successors) }
+  }
+
+  RuleBook {
+    ..self,
+    rules: @rules.map(rule => Rule { ..rule, treatment: rule.treatment.following(successors) }),
+  }
+}
 
 // Phrases outrank single words, which outrank number ranges, since every client numbers its
 // accounts in its own way. Rank 1 is left free for the rules that are written for one client.

@@ -1,7 +1,7 @@
 // The rules that claim accounts, and what they do with them.
 import json { Json }
 import ../books/account { AccountId, Words, has_phrase }
-import ../books/category { Category, CategoryId }
+import ../books/category { Category, CategoryId, Successors }
 import ../books/chart { Chart }
 import ../books/money { Money }
 import ./numbering { Suggestion, allows, suggested_by }
@@ -14,6 +14,19 @@ pub Treatment is Json
 
 pub fn Treatment.all_to(category: CategoryId) -> Treatment {
   Treatment { split: Split.all_to(category) }
+}
+
+pub fn Treatment.following(self, successors: Successors) -> Treatment {
+  claim result.split == @split.following(successors)
+  claim match @when_negative {
+    some(category) => result.when_negative == category.following(successors)
+    none => result.when_negative is none
+  }
+
+  Treatment {
+    split: @split.following(successors),
+    when_negative: @when_negative.map(category => category.following(successors)),
+  }
 }
 
 // Every category that this names, in a share or for negative balances, is one of the chart's.

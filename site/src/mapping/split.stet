@@ -1,6 +1,6 @@
 // Dividing a balance among categories by percentage, to the cent.
 import json { Json }
-import ../books/category { CategoryId }
+import ../books/category { CategoryId, Successors }
 import ../books/chart { Chart }
 import ../books/money { Money }
 import ./apportion { apportion }
@@ -22,6 +22,40 @@ pub fn is_whole(shares: [Share]) -> Bool {
 
 pub fn Split.all_to(category: CategoryId) -> Split {
   Split { shares: [Share { category, percent: 100 }] }
+}
+
+// The hundredths of a percent that these shares give to a category, once they follow `successors`.
+pub spec fn weight_for(category: CategoryId, shares: [Share], successors: Successors) -> Int {
+  shares.sum(it => if it.category.following(successors) == category { it.percent.units } else { 0 })
+}
+
+// Shares that meet become one, in the first's place.
+pub fn Split.following(self, successors: Successors) -> Split {
+  claim result.shares[0].category == @shares[0].category.following(successors)
+  claim every share in result.shares {
+    share.percent.units == weight_for(share.category, @shares, successors)
+  }
+
+  // No category comes in but a successor, none is dropped, and none has two shares.
+  claim every share in result.shares {
+    @shares.any(it => it.category.following(successors) == share.category)
+  }
+
+  claim every share in @shares {
+    result.shares.count(it => it.category == share.category.following(successors)) == 1
+  }
+
+  var shares = List<Share>()
+  for share in @shares {
+    category = share.category.following(successors)
+    if shares.find_where(it => it.category == category) is some(at) {
+      shares[at].percent += share.percent
+    } else {
+      shares.push(Share { category, percent: share.percent })
+    }
+  }
+
+  Split { shares }
 }
 
 pub fn Split.describe(self, chart: Chart) -> Text {

@@ -52,3 +52,19 @@ test "a saved split that doesn't come to 100% isn't read" {
 }
 
 expect show_percent(100) == "100%" and show_percent(12.5) == "12.5%"
+
+test "shares that meet become one in the first's place, and odd cents are worked out afresh" {
+  split = Split {
+    shares: [
+      Share { category: :occupancy, percent: 33.33 },
+      Share { category: :insurance, percent: 33.34 },
+      Share { category: :payroll, percent: 33.33 },
+    ],
+  }
+
+  merged = split.following(Map.of([CategoryId.occupancy], id => (id, CategoryId.payroll)))
+  expect merged.divide(100.01) == [
+    Portion { category: :payroll, percent: 66.66, amount: 66.67 },
+    Portion { category: :insurance, percent: 33.34, amount: 33.34 },
+  ]
+}

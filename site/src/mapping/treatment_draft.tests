@@ -1,5 +1,3 @@
-import ../books/chart { Listing }
-
 fn two_shares(first: Str, second: Str, category: CategoryId? = :travel) -> TreatmentDraft {
   TreatmentDraft {
     shares: [
@@ -37,12 +35,8 @@ test "a new share keeps the total at 100%, and so does going back to one share" 
 }
 
 test "a draft that names a missing category says which" {
-  all = Chart.standard().categories
-  chart = Chart.of(Listing {
-    categories: all.filter(it => it.id != :travel),
-    missing: all.filter(it => it.id == :travel),
-  }) else panic("35 are left")
-
+  var chart = Chart.standard()
+  chart.change(chart.categories_without(:travel))
   expect two_shares("60", "40").mistake(chart)
     == "This names Travel and vehicles, which is missing from the chart."
 }

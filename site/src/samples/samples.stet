@@ -1,5 +1,6 @@
 // Made-up clients to try the page with. Each writes its credits in a different way.
 import ../books/category { CategoryId }
+import ../books/chart { Chart }
 import ../intake { Intake }
 import ../mapping/rule_book { RuleBook }
 import ../mapping/rules { Treatment }
@@ -23,14 +24,18 @@ pub fn Sample.text(self) -> Str {
   }
 }
 
-pub fn Sample.intake(self) -> Intake {
+pub fn Sample.book(self, chart: Chart) -> RuleBook {
   var book = RuleBook.standard()
   if self == :bakery {
     book.add(:range(6100, 6199), 1, two_ways(70, :cost_of_sales, :occupancy))
     book.add(:keywords(["loan"]), 1, two_ways(80, :long_term_debt, :short_term_debt))
   }
 
-  var intake = Intake(book, client: @client, text: @text())
+  book.following(chart.successors)
+}
+
+pub fn Sample.intake(self, chart: Chart) -> Intake {
+  var intake = Intake(@book(chart), client: @client, text: @text())
 
   // The studio's sheet has the prior year beside its closing balances.
   if self == :studio { intake.choose(:column(2)) }

@@ -1,4 +1,3 @@
-import ../books/chart { Chart }
 import ../mapping/placement { place_all }
 import ../mapping/statement { Statement }
 import ../reading/choice { Choice }
@@ -6,7 +5,7 @@ import ../reading/signs { try_conventions }
 
 // Takes every guess as it comes, and returns the convention, the imbalance and who's left waiting.
 fn outcome(sample: Sample) -> List<Text> {
-  intake = sample.intake()
+  intake = sample.intake(Chart.standard())
   layout = intake.source.layout()
   sheet = intake.source.sheet(layout)
   expect sheet.doubtful_lines().is_empty()

@@ -3,6 +3,7 @@ import unicode
 import widgets/dialog
 import ../books/category { Category, Section }
 import ../books/money { Side }
+import ../firm/chart_change { ChartChange }
 import ../results
 import ../workspace
 
@@ -26,7 +27,7 @@ pub view CategoryDialog(category: Category?, on.close) {
 
   fn save() {
     if @mistake is not none { return }
-    workspace.change_chart(results.chart.categories_with(@draft))
+    workspace.change_chart(ChartChange { categories: results.chart.categories_with(@draft) })
     on.close()
   }
 

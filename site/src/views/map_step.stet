@@ -104,7 +104,8 @@ fn keep_rules() {
 }
 
 fn restore_rules() {
-  workspace.change(intake => intake.book = RuleBook.standard())
+  book = RuleBook.standard().following(results.chart.successors)
+  workspace.change(intake => intake.book = copy book)
   toasts.show("This client has the standard rules again.")
 }
 

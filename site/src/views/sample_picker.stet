@@ -24,7 +24,8 @@ action try_sample(sample: Sample) {
     return
   }
 
-  workspace.change(intake => intake = sample.intake())
+  client = sample.intake(workspace.chart)
+  workspace.change(intake => intake = copy client)
 }
 
 pub view SamplePicker() {
