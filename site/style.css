@@ -88,6 +88,7 @@ h2 { margin: 0; font: 600 1.3rem var(--font-heading) }
 }
 
 dialog.editing { width: min(36rem, 100vw - 1.5rem); max-width: none }
+dialog.editing.roomy { width: min(56rem, 100vw - 1.5rem) }
 dialog.editing .apart { margin-right: auto }
 
 /* A short list in a dialog, with a name and a figure on each line. */

@@ -51,6 +51,7 @@ var last_typed_in: Field? = none
 
 pub live current = @saved.value.intake
 pub live chart = @saved.value.chart
+pub live firm_book = @saved.value.firm_book
 pub live has_work = @current != @saved.value.fresh_intake()
 pub live can_undo = @history.can_undo()
 pub live can_redo = @history.can_redo()

@@ -76,6 +76,7 @@ pub view AccountsTable() {
     view buttons() {
       if not @table.selected.is_empty() {
         <CategoryPicker
+          chart={results.chart}
           label="Category for the selected accounts"
           prompt="Map {@table.selected.size} selected to…"
           on.choose={map_selected(Treatment.all_to(value))}

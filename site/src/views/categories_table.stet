@@ -19,7 +19,7 @@ fn category_row(category: Category) -> CategoryRow {
   }
 }
 
-pub view CategoriesTable(on.open: CategoryId) {
+pub view CategoriesTable(on.open: CategoryId, on.remove: CategoryId) {
   live columns = [
     data_table.column("code", "Code", sortable: false),
     data_table.column("label", "Category", sortable: false, cell_class: "wrap"),
@@ -35,13 +35,18 @@ pub view CategoriesTable(on.open: CategoryId) {
     view cell(row, field) {
       match field {
         "label" => <CategoryName id={row.id}/>
-        "actions" => <button
-          class="ghost icon small"
-          aria-label="Edit {row.label}"
-          on.click={on.open(row.id)}
-        >
-          <Icon name={icons.pencil}/>
-        </button>
+        "actions" => {
+          <button class="ghost icon small" aria-label="Edit {row.label}" on.click={on.open(row.id)}>
+            <Icon name={icons.pencil}/>
+          </button>
+          <button
+            class="ghost icon small"
+            aria-label="Remove {row.label}"
+            on.click={on.remove(row.id)}
+          >
+            <Icon name={icons.trash}/>
+          </button>
+        }
         else => "{@table.cell_text(row, field)}"
       }
     }

@@ -2,10 +2,10 @@
 import text_search
 import widgets/combobox { Combobox }
 import ../books/category { Category, CategoryId }
-import ../results
+import ../books/chart { Chart }
 
-fn matching(typed: Str) -> List<Category> {
-  results.chart.categories.filter(
+fn matching(chart: Chart, typed: Str) -> List<Category> {
+  chart.categories.filter(
     category => text_search.contains("{category.code} {category.label}", typed.trim())
   )
 }
@@ -13,14 +13,15 @@ fn matching(typed: Str) -> List<Category> {
 // Text that's left without a pick is dropped, so the field never shows a category that isn't
 // chosen.
 pub view CategoryPicker(
+  chart: Chart,
   label: Str,
   chosen: CategoryId? = none,
   prompt: Str = "Choose a category…",
   on.choose: CategoryId,
 ) {
   var typed: Text? = none
-  live options = matching(@typed else "")
-  live name = chosen.map(id => results.chart.marked_name_of(id))
+  live options = matching(chart, @typed else "")
+  live name = chosen.map(id => chart.marked_name_of(id))
 
   <Combobox
     aria-label={label}

@@ -10,6 +10,7 @@ pub view TreatmentEditor(edit draft: TreatmentDraft) {
     for i, share in @draft.shares key i {
       <div class="share">
         <CategoryPicker
+          chart={results.chart}
           label="Category {i + 1}"
           chosen={share.category}
           on.choose={@draft.shares[i].category = value}
@@ -46,6 +47,7 @@ pub view TreatmentEditor(edit draft: TreatmentDraft) {
     if @draft.moves_when_negative {
       <div class="share">
         <CategoryPicker
+          chart={results.chart}
           label="Category when negative"
           chosen={@draft.when_negative}
           on.choose={@draft.when_negative = value}

@@ -69,6 +69,7 @@ view Question(placement: Placement) {
         </button>
       }
       <CategoryPicker
+        chart={results.chart}
         label="Category for {title}"
         on.choose={settle(account.id, Treatment.all_to(value))}
       />

@@ -1,0 +1,1 @@
+.rows { max-height: 55dvh; overflow-y: auto }
