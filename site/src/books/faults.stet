@@ -14,7 +14,7 @@ fn Part.of(self, category: Category) -> Str {
 }
 
 // `shared` has the position of the first category with the same code or name.
-pub type Flaw = blank(Part) | too_long(Part) | shared(Part, Size) | one_too_many
+pub type Flaw = blank(Part) | too_long(Part) | broken(Part) | shared(Part, Size) | one_too_many
 pub data Fault { position: Size, flaw: Flaw }
 
 // `other` is what to call the category that a code or a name is shared with.
@@ -22,6 +22,7 @@ pub fn Flaw.explain(self, other: fn(Size) -> Text) -> Text {
   match self {
     :blank(part) => "The {part.word} is blank."
     :too_long(part) => "The {part.word} is over {part.max_chars} characters."
+    :broken(part) => "The {part.word} runs over two lines."
     :shared(part, position) => "The {part.word} is the same as that of {other(position)}."
     :one_too_many => "A chart can have at most {max_categories} categories."
   }
@@ -45,6 +46,8 @@ fn faults_of(part: Part, categories: [Category]) -> List<Fault> {
       faults.push(Fault { position, flaw: :blank(part) })
     } else if text.char_count() > part.max_chars {
       faults.push(Fault { position, flaw: :too_long(part) })
+    } else if text.has('\n') or text.has('\r') {
+      faults.push(Fault { position, flaw: :broken(part) })
     } else if firsts.get(name_key) is some(first) {
       faults.push(Fault { position, flaw: :shared(part, first) })
     } else {
