@@ -3,6 +3,7 @@ import icons { Icon }
 import widgets/toasts
 import ../books/category { CategoryId }
 import ../firm/chart_change { ChartChange }
+import ../firm/chart_table { write_table }
 import ../firm/succession { Succession }
 import ../firm/usage { Usage, usages }
 import ../results
@@ -10,11 +11,19 @@ import ../wizard
 import ../workspace
 import ./categories_table { CategoriesTable }
 import ./category_dialog { CategoryDialog }
+import ./downloads { download_csv }
 import ./footer_bar { FooterBar }
 import ./succession_dialog { SuccessionDialog }
 import ./successors_table { SuccessorsTable }
+import ./table_dialog { TableDialog }
 
-type Form = closed | adding | editing(CategoryId) | removing(Succession)
+type Form =
+  | closed
+  | adding
+  | editing(CategoryId)
+  | removing(Succession)
+  | pasting
+  | replacing(Succession)
 
 pub view ChartScreen() {
   var form = Form.closed
@@ -46,6 +55,10 @@ pub view ChartScreen() {
       <h2>{results.chart.categories.size.with_noun("category", "categories")}</h2>
       <div class="row">
         <button on.click={@form = :adding}><Icon name={icons.plus}/>"Add a category"</button>
+        <button on.click={@form = :pasting}>"Replace the chart…"</button>
+        <button on.click={download_csv(write_table(results.chart), "chart.csv")}>
+          <Icon name={icons.download}/>"Download the chart"
+        </button>
       </div>
     </header>
     <CategoriesTable on.open={@form = :editing(value)} on.remove={ask_to_remove(value)}/>
@@ -65,6 +78,17 @@ pub view ChartScreen() {
       asked={asked}
       named={@named}
       accept="Remove the category"
+      on.close={@form = :closed}
+    />
+    :pasting => <TableDialog
+      on.read={@form = :replacing(Succession.of(results.chart, value))}
+      on.close={@form = :closed}
+    />
+    :replacing(asked) => <SuccessionDialog
+      key="replacement"
+      asked={asked}
+      named={@named}
+      accept="Replace the chart"
       on.close={@form = :closed}
     />
   }

@@ -10,6 +10,7 @@ import ../exports/spreadsheets
 import ../exports/workpaper { workpaper }
 import ../mapping/statement { Figure, Statement }
 import ./balances_table { BalancesTable }
+import ./downloads { download_csv }
 import ./flow_picture { FlowPicture }
 import ./footer_bar { ClientTotals, FooterBar }
 import ./imbalance_notice { ImbalanceNotice }
@@ -106,9 +107,6 @@ view Footnotes(report: Report) {
     for remark in report.remarks() { <small class="muted">{remark}</small> }
   </div>
 }
-
-// Excel needs the byte order mark to know that a file is UTF-8.
-fn download_csv(text: Str, name: Str) { Files.download(File(["\u{feff}{text}"], name)) }
 
 action copy_balances(text: Text) {
   skip if running

@@ -44,3 +44,63 @@ pub fn see_balances(tab: BrowserTab) -> List<Text> {
   (debits, credits) = (column(tab, "Balances", 2), column(tab, "Balances", 3))
   List.filled_by(debits.size, i => "{names.get(i) else "Total"} {debits[i]}/{credits[i]}")
 }
+
+pub const our_sheet = """
+  Account,Debit,Credit
+  Checking,900.00,
+  Savings,,40.00
+  Rent,200.00,
+  Wages,310.00,
+  Insurance,50.00,
+  Sales,,1420.00
+  """
+
+pub const our_chart = """
+  Code,Category,Section,Side
+  0400,Turnover,Income,
+  0100,Bank,Assets,
+  0200,Overdraft,Liabilities,
+  X50,Insurance,expenses,debit
+  X20,Overheads,Expenses,
+  """
+
+// Our sheet, on our chart.
+pub const our_balances: List<Text> = [
+  "Bank 900.00/",
+  "Overdraft /40.00",
+  "Turnover /1,420.00",
+  "Insurance 50.00/",
+  "Overheads 510.00/",
+  "Total 1,460.00/1,460.00",
+]
+
+const our_answers: List<(Text, Text)> = [
+  ("Cash and equivalents", "Bank"),
+  ("Bank overdraft", "Overdraft"),
+  ("Revenue", "Turnover"),
+  ("Cost of sales", "Overheads"),
+  ("Payroll and benefits", "Overheads"),
+  ("Rent and utilities", "Overheads"),
+]
+
+pub fn offer_chart(tab: BrowserTab, table: Str) {
+  tab.click("Chart")
+  tab.click("Replace the chart…")
+  tab.paste("Chart table", table)
+  tab.click("Choose successors")
+}
+
+// Insurance is left as it's suggested.
+pub fn give_our_answers(tab: BrowserTab, except: Str = "") {
+  for (name, successor) in our_answers {
+    if name != except { pick_category(tab, "Successor of {name}", successor) }
+  }
+
+  tab.click("Replace the chart")
+}
+
+pub fn use_our_chart(tab: BrowserTab, except: Str = "") -> ignorable BrowserTab {
+  offer_chart(tab, our_chart)
+  give_our_answers(tab, except: except)
+  tab
+}
