@@ -4,6 +4,7 @@ import storage
 import extra/undo { History }
 import ./books/chart { Chart }
 import ./firm/chart_change { ChartChange }
+import ./firm/firm_file { FirmFile }
 import ./intake { Intake }
 import ./mapping/rule_book { RuleBook }
 import ./wizard { Screen }
@@ -74,6 +75,17 @@ pub fn change_chart(wanted: ChartChange) {
   seen = copy @chart
   change_workspace(workspace => if workspace.chart == seen {
     wanted.apply(edit workspace.chart, edit workspace.intake, edit workspace.firm_book)
+  })
+}
+
+pub fn firm_file() -> FirmFile {
+  FirmFile { chart: @chart, book: @saved.value.starting_book() }
+}
+
+pub fn open_firm_file(file: FirmFile) {
+  change_workspace(workspace => {
+    (workspace.chart, workspace.firm_book) = (file.chart, file.book)
+    workspace.intake = workspace.fresh_intake()
   })
 }
 

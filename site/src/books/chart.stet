@@ -39,11 +39,15 @@ fn Chart.listing(self) -> Listing {
   Listing { categories: @categories, missing: @missing, successors: @successors, next_id: @next_id }
 }
 
+// No page gives out this many ids, and a counter that's near its end would soon overflow.
+pub const damaged_count = 1_000_000_000
+
 // No id is or will be given twice. Each standard category is still known, or else its successor is.
 fn Listing.has_sound_ids(self) -> Bool {
   ids = (@categories + @missing).map(category => category.id)
   known = Set.of(ids)
   known.size == ids.size
+    and @next_id < damaged_count
     and not ids.any(id => id is :own(number) and number >= @next_id)
     and @successors.all((id, _) => id is not :own(_) and not known.has(id))
     and standard_categories.all(category => known.has(category.id.following(@successors)))
@@ -52,6 +56,7 @@ fn Listing.has_sound_ids(self) -> Bool {
 // Every chart is made here. This is none if the listing breaks a rule of charts.
 pub fn Chart.of(listing: Listing) -> Chart? {
   if listing.categories.is_empty() or not faults_in(listing.categories).is_empty() { return none }
+  if listing.missing.any(category => not faults_in([category]).is_empty()) { return none }
   if not listing.has_sound_ids() { return none }
 
   categories = listing.categories.sorted_by(category => Int(category.section))

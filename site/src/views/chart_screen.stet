@@ -12,6 +12,7 @@ import ../workspace
 import ./categories_table { CategoriesTable }
 import ./category_dialog { CategoryDialog }
 import ./downloads { download_csv }
+import ./firm_panel { FirmPanel }
 import ./footer_bar { FooterBar }
 import ./succession_dialog { SuccessionDialog }
 import ./successors_table { SuccessorsTable }
@@ -49,6 +50,7 @@ pub view ChartScreen() {
     <h1>"The firm's chart"</h1>
     <p>"Every client is mapped to these categories, and exported in this order."</p>
   </hgroup>
+  <FirmPanel/>
   <MissingCategories named={@named}/>
   <section class="panel">
     <header>

@@ -76,7 +76,7 @@ test "work that was saved before there were charts opens with the 36 categories 
   tab.store(:local, "workspace", saved_before_charts)
   tab.visit("/")
   tab.click("Chart")
-  expect tab.texts(css("h2")) == ["36 categories"]
+  expect tab.texts(css("h2")).has("36 categories")
   tab.click("Map")
   expect see_balances(tab) == [
     "Bank overdraft /100.00",

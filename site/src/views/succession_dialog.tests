@@ -22,7 +22,7 @@ test "a removal asks first, shows what names the category, and can be canceled" 
   tab.click("Leave Cash and equivalents with no successor")
   expect tab.is_visible("0 of 1 answered")
   tab.click("Cancel")
-  expect tab.texts(css("h2")) == ["36 categories"] and tab.is_enabled("Export")
+  expect tab.texts(css("h2")) == ["For colleagues", "36 categories"] and tab.is_enabled("Export")
 }
 
 test "mappings that name a missing category are marked and wait, until it has a successor" {
@@ -51,7 +51,7 @@ test "mappings that name a missing category are marked and wait, until it has a 
 
   tab.click("Chart")
   pick_category(tab, "Successor of Marketing", "other exp")
-  expect tab.texts(css("h2")) == ["35 categories"]
+  expect tab.texts(css("h2")) == ["For colleagues", "35 categories"]
   tab.click("Map")
   expect see_balances(tab) == ["Revenue /7.00", "Other expenses 7.00/", "Total 7.00/7.00"]
 }
@@ -65,5 +65,6 @@ test "a question about successors closes when another tab changes the chart" {
   expect first.is_visible("Where does Marketing go?")
   remove(second, "Insurance", successor: "other exp")
   expect not first.is_visible("Where does Marketing go?")
-  expect first.texts(css("h2")) == ["35 categories"] and first.is_enabled("Edit Marketing")
+  expect first.texts(css("h2")) == ["For colleagues", "35 categories"]
+    and first.is_enabled("Edit Marketing")
 }

@@ -17,7 +17,7 @@ test "a replacement suggests only a namesake, keeps the signs, and is one step o
   expect tab.texts(css(".balances .code")) == ["0100", "0200", "0400", "X50", "X20"]
 
   tab.click("Undo")
-  expect tab.texts(css("h2")) == ["36 categories"]
+  expect tab.texts(css("h2")).has("36 categories")
   tab.click("Map")
   expect see_balances(tab)[3..5] == ["Payroll and benefits 310.00/", "Rent and utilities 200.00/"]
 }
@@ -143,7 +143,7 @@ test "a bad table is refused with its lines, and so is removing the last categor
   expect tab.texts(css(".problems li")).map(it => Text(it.cut(':').0))
     == ["Line 3", "Line 4", "Line 5", "Line 6"]
   tab.click("Cancel")
-  expect tab.texts(css("h2")) == ["36 categories"] and tab.is_disabled("Undo")
+  expect tab.texts(css("h2")).has("36 categories") and tab.is_disabled("Undo")
 
   offer_chart(tab, "Code,Category,Section,Side\n1,Bank,Assets,")
   tab.click("Replace the chart")
