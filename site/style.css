@@ -77,6 +77,8 @@ h2 { margin: 0; font: 600 1.3rem var(--font-heading) }
 .section-income { --section: light-dark(#3479b8, #6aa9e0) }
 .section-expenses { --section: light-dark(#b38a1f, #d8b24e) }
 
+.category { overflow-wrap: anywhere }
+
 .category::before {
   content: "";
   display: inline-block;

@@ -1,4 +1,5 @@
 import csv
+import ../books/category { Category }
 import ../intake { Source }
 import ../mapping/placement { place_all }
 import ../reading/doubt { LineId }
@@ -11,17 +12,17 @@ fn report_for(
   text: Str,
   choice: Choice = :needless,
   confirmed: Convention? = :negative_credits,
+  chart: Chart = Chart.standard(),
 ) -> Report? {
   var source = Source { text }
   source.verdicts[LineId { text: "9,Memo,?" }] = :leave_out
   sheet = source.sheet(source.layout())
   accounts = Convention.negative_credits.accounts(sheet.entries(), Map())
-  placements =
-    place_all(accounts, Sample.bakery.book(Chart.standard()).rules, Map(), Chart.standard())
+  placements = place_all(accounts, Sample.bakery.book(chart).rules, Map(), chart)
   Report.of(
     Origin { client: "Tom & Zoë / Co.", choice, convention: confirmed, lines: sheet.lines },
     placements,
-    Chart.standard(),
+    chart,
   )
 }
 
@@ -123,4 +124,18 @@ test "the workpaper has both totals, each trail's sum and the client's own lines
       "5|9,Memo,?|Left out by hand",
     )
   )
+}
+
+test "whatever the codes are, each figure links to its own trail, and none runs as a formula" {
+  var chart = Chart.standard()
+  for (at, code) in [(0, "a b"), (20, "a%20b"), (25, "=a_20\"b")] {
+    chart.change(chart.categories_with(Category { ..chart.categories[at], code }))
+  }
+
+  report = report_for("Bank,5\nSales,-7\nRent,2", chart: chart) else panic("nothing waits")
+  page = workpaper(report).text()
+  targets = page.split_text(`href="#trail-`)[1..].map(rest => Text(rest.cut('"').0))
+  expect targets == ["a_20b", "a_2520b", "_3da_5f20_22b"]
+  expect targets.all(target => page.contains("id=\"trail-{target}\""))
+  expect csv.rows(spreadsheets.balances(report), ',')[3][0] == "'=a_20\"b"
 }

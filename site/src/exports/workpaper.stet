@@ -49,10 +49,15 @@ fn balances(report: Report) -> Html {
     """
 }
 
+// A code may have spaces or a %, which a link's address would read another way.
+fn anchor(code: Str) -> Text {
+  code.bytes.map(byte => if byte is 'a'..='z' | 'A'..='Z' | '0'..='9' { "{Char(byte)}" } else { "_{Int(byte).hex(2)}" }).join("")
+}
+
 fn figure_row(figure: Figure) -> Html {
   category = figure.category
   """
-    <tr><td>{category.code}</td><td><a href="#trail-{category.code}">{category.label}</a></td>
+    <tr><td>{category.code}</td><td><a href="#trail-{anchor(category.code)}">{category.label}</a></td>
     {amount_cell(:debit, figure.balance)}{amount_cell(:credit, figure.balance)}</tr>
     """
 }
@@ -63,7 +68,7 @@ fn amount_cell(side: Side, balance: Money) -> Html {
 
 fn trail(figure: Figure, chart: Chart) -> Html {
   """
-    <tbody id="trail-{figure.category.code}">
+    <tbody id="trail-{anchor(figure.category.code)}">
     <tr><th colspan="4">{figure.category.code} {figure.category.label}</th>
     <th class="amount">{show_balance(figure.balance)}</th></tr>
     {figure.trail.map(posting => posting_row(posting, chart))}

@@ -6,7 +6,7 @@ button {
   white-space: normal;
 }
 
-.code { width: 2.4rem; font: 0.75rem var(--font-ledger) }
+.code { flex: none; min-width: 2.4rem; font: 0.75rem var(--font-ledger) }
 
 /* An accountant rules a total once above and twice below. */
 .balances :global(tr:has(.total) td) {

@@ -3,11 +3,12 @@ import fields
 import icons { Icon }
 import extra/data_table
 import ../books/category { Category, CategoryId }
+import ../books/faults { max_categories }
 import ../books/money { Money, Side, show }
 import ../exports/report { Report }
 import ../mapping/statement { Figure }
 
-// The last row has the totals, and no category.
+// The last row has the totals, and no category or code.
 data BalanceRow {
   category: Category?,
   code: Text,
@@ -49,8 +50,8 @@ pub view BalancesTable(report: Report, open: CategoryId, on.open: CategoryId) {
     data_table.column("debit", "Debit", sortable: false),
     data_table.column("credit", "Credit", sortable: false),
   ]
-  live table = data_table.table(rows_of(report), row => row.label, @columns, data_table.Query {
-    page_size: 50,
+  live table = data_table.table(rows_of(report), row => row.code, @columns, data_table.Query {
+    page_size: max_categories + 1,
   })
 
   <data_table.Table table={@table} label="Balances" cards={false} class="balances">

@@ -1,5 +1,12 @@
-import test_tabs { css }
-import ./helpers { column, confirm_signs, paste, pick_category, try_sample }
+import json
+import test_tabs { css, open_blank_tab }
+import ../books/account { AccountId }
+import ../books/category { Category }
+import ../books/chart { Chart }
+import ../intake { Intake }
+import ../mapping/rule_book { RuleBook }
+import ../mapping/rules { Treatment }
+import ./helpers { column, confirm_signs, paste, pick_category, see_balances, try_sample }
 
 with test_tabs
 
@@ -63,4 +70,33 @@ test "a loss is called a loss" {
   tab.click("See the balances")
   expect tab.is_visible("Net loss")
   expect tab.texts(css(".highlights dd")) == ["0.00", "3.00", "0.00", "3.00"]
+}
+
+test "all 500 categories get a row above the totals, even one that's called Total" {
+  set_time_limit(240s)
+  var chart = Chart.standard()
+  categories = List.filled_by(500, i => Category {
+    id: chart.new_id(offset: i),
+    code: "{i}",
+    label: if i == 7 { "Total" } else { "Own {i}" },
+    section: :assets,
+    side: :debit,
+  })
+
+  chart.change(categories)
+
+  var intake =
+    Intake(RuleBook {}, text: List.filled_by(500, i => "{1000 + i},Item,{i + 1}.00").join("\n"))
+  for i, category in categories {
+    intake.map_by_hand(
+      [AccountId { number: "{1000 + i}", name: "Item" }],
+      Treatment.all_to(category.id),
+    )
+  }
+
+  tab = open_blank_tab()
+  tab.store(:local, "workspace", json.object().put("intake", intake).put("chart", chart).finish())
+  tab.visit("/")
+  expect see_balances(confirm_signs(tab))
+    == List.filled_by(500, i => "{categories[i].label} {i + 1}.00/") + ["Total 125,250.00/0.00"]
 }

@@ -67,6 +67,7 @@ pub view FlowPicture(figures: [Figure], open: CategoryId, on.open: CategoryId) {
           on.keydown.enter={on.open(category.id)}
           on.keydown.space.prevent={on.open(category.id)}
         >
+          <title>{category.label}</title>
           for i, ribbon in @picture.ribbons.filter(it => it.category == category.id) key i {
             <path d={outline(ribbon)}/>
           }
@@ -76,7 +77,9 @@ pub view FlowPicture(figures: [Figure], open: CategoryId, on.open: CategoryId) {
             width={bar_width}
             height={drawn_height(target.band)}
           />
-          <text x={right_edge + bar_width * 2.0} y={target.band.middle()}>{category.label}</text>
+          <text x={right_edge + bar_width * 2.0} y={target.band.middle()}>
+            {unicode.truncate(category.label, 26)}
+          </text>
         </g>
       }
     </svg>

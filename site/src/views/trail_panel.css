@@ -7,6 +7,7 @@ aside.panel {
   border-top: 4px solid var(--section);
 }
 
+h2 { overflow-wrap: anywhere }
 .figure { font-size: 1.15rem }
 p { margin: 0 }
 
