@@ -136,7 +136,9 @@ test "every step fits a phone" {
   set_time_limit(120s)
   tab = try_sample("Nordlys Design Studio")
   tab.resize(390, 800)
-  for button in ["Check the signs", "Confirm signs", "Rules", "See the balances", "Flow", "Paste"] {
+  for button in [
+    "Check the signs", "Confirm signs", "Rules", "See the balances", "Flow", "Paste", "Chart",
+  ] {
     tab.click(button)
     expect not tab.overflows_horizontally(css("html"))
   }

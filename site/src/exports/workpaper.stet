@@ -51,7 +51,13 @@ fn balances(report: Report) -> Html {
 
 // A code may have spaces or a %, which a link's address would read another way.
 fn anchor(code: Str) -> Text {
-  code.bytes.map(byte => if byte is 'a'..='z' | 'A'..='Z' | '0'..='9' { "{Char(byte)}" } else { "_{Int(byte).hex(2)}" }).join("")
+  code.bytes
+    .map(byte => if byte is 'a'..='z' | 'A'..='Z' | '0'..='9' {
+      "{Char(byte)}"
+    } else {
+      "_{Int(byte).hex(2)}"
+    })
+    .join("")
 }
 
 fn figure_row(figure: Figure) -> Html {

@@ -25,7 +25,7 @@ pub view CategoriesTable(on.open: CategoryId, on.remove: CategoryId) {
     data_table.column("label", "Category", sortable: false, cell_class: "wrap"),
     data_table.column("section", "Section", sortable: false, filter: true),
     data_table.column("side", "Normal side", sortable: false),
-    data_table.actions_column("Change"),
+    data_table.actions_column("Change", width: 88),
   ]
   var query = data_table.Query { page_size: 50 }
   live rows = results.chart.categories.map(category => category_row(category))

@@ -114,13 +114,15 @@ view MissingCategories(named: Map<CategoryId, Usage>) {
         "A mapping that names one places nothing, until it has a successor."
       </span>
     </header>
-    <SuccessorsTable
-      label="Missing categories"
-      leaving={@missing}
-      named={named}
-      chart={results.chart}
-      answers={Map()}
-      on.answer={give_successor(value.0, value.1)}
-    />
+    <div class="rows">
+      <SuccessorsTable
+        label="Missing categories"
+        leaving={@missing}
+        named={named}
+        chart={results.chart}
+        answers={Map()}
+        on.answer={give_successor(value.0, value.1)}
+      />
+    </div>
   </section>
 }

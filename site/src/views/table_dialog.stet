@@ -33,7 +33,7 @@ pub view TableDialog(on.read: List<Category>, on.close) {
     <form on.submit={if read() is some(categories) { on.read(categories) }}>
       <hgroup>
         <h2>"Replace the chart"</h2>
-        <p>"Paste or open a table with commas or tabs. A blank side goes by the section."</p>
+        <p>"Paste or open a table with commas or tabs, headed Code, Category, Section, Side."</p>
       </hgroup>
       <uploads.DropZone on.files={open_first(value)}>
         <textarea
