@@ -10,20 +10,20 @@ import ./accountant {
 }
 import ./read_back { Expected, decide_by_hand, draw_mappings }
 
-fn placements_of(intake: Intake) -> List<Placement> {
+pub fn placements_of(intake: Intake, chart: Chart = Chart.standard()) -> List<Placement> {
   place_all(
     accounts_of(intake),
     intake.book.rules,
     intake.by_hand,
-    Chart.standard(),
+    chart,
     checks_numbers: intake.checks_numbers,
   )
 }
 
-fn report_of(intake: Intake) -> Report? {
+pub fn report_of(intake: Intake, chart: Chart = Chart.standard()) -> Report? {
   lines = sheet_of(intake).lines
   origin = Origin { client: "", choice: choice_of(intake), convention: intake.convention, lines }
-  Report.of(origin, placements_of(intake), Chart.standard())
+  Report.of(origin, placements_of(intake, chart: chart), chart)
 }
 
 test "every export of a drawn sheet, under drawn rules, reads back as the plain model says" (

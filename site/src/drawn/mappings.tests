@@ -1,7 +1,7 @@
 // Draws rules, and works out where they put an account by README.md's words alone. This is slow and
 // plain, and must share no code with mapping/.
 import random { Rng }
-import ../books/category { Category, CategoryId, standard_categories }
+import ../books/category { Category, CategoryId }
 import ../mapping/rules { Pattern, Rank, Rule, Treatment }
 import ../mapping/split { Percent, Share, Split }
 import ./books { Held, Kind, pick }
@@ -72,25 +72,32 @@ fn has_keyword(name: Str, keyword: Str) -> Bool {
   false
 }
 
-fn listed(id: CategoryId) -> Category {
-  standard_categories.first_where(category => category.id == id) else panic("it's listed")
+fn find(listed: [Category], id: CategoryId) -> Category {
+  listed.first_where(category => category.id == id) else panic("it's listed")
 }
 
-// A category's code begins with a letter for its section.
+pub fn names_only(listed: [Category], treatment: Treatment) -> Bool {
+  ids = listed.map(category => category.id)
+  treatment.split.shares.all(share => ids.has(share.category))
+    and ids.has(treatment.when_negative else ids[0])
+}
+
+// Each section has a letter.
 const letters_by_thousand: List<Text> = ["", "A", "L", "Q", "R", "X", "X", "RX", "RX", "RX"]
 
 // The rule that places the account, or none if it waits.
-pub fn winner(drawn: [Rule], name: Str, number: Int?, cents: Int, checks_numbers: Bool) -> Rule? {
+pub fn winner(drawn: [Rule], name: Str, number: Int?, cents: Int, checks_numbers: Bool, listed: [Category]) -> Rule? {
   matching = drawn.filter(rule => match rule.pattern {
     :range(first, last) => number is some(it) and it >= first and it <= last
     :keywords(words) => words.any(keyword => has_keyword(name, keyword))
   })
 
   [rule] = matching.filter(one => matching.all(other => one.rank <= other.rank)) else return none
+  if not names_only(listed, rule.treatment) { return none }
   if rule.pattern is :range(_, _) or rule.rank == 1 { return rule }
 
-  first = listed(rule.treatment.split.shares[0].category)
-  letter = first.code[0]
+  first = find(listed, rule.treatment.split.shares[0].category)
+  letter = "ALQRX"[Int(first.section)]
   if checks_numbers and number is some(it) and not letters_by_thousand[it / 1000].has(letter) {
     return none
   }
@@ -107,9 +114,9 @@ pub data Piece {
   is_odd: Bool = false,
 }
 
-pub fn pieces(treatment: Treatment, cents: Int) -> List<Piece> {
+pub fn pieces(treatment: Treatment, cents: Int, listed: [Category]) -> List<Piece> {
   shares = treatment.split.shares
-  is_negative = if listed(shares[0].category).side == :debit { cents < 0 } else { cents > 0 }
+  is_negative = if find(listed, shares[0].category).side == :debit { cents < 0 } else { cents > 0 }
   if is_negative and treatment.when_negative is some(category) {
     return [Piece { category, weight: 100_00, cents, is_moved: true }]
   }
