@@ -1,7 +1,7 @@
 // The firm's categories, in the order that its statements list them.
 import json { Json }
 import ./category { Category, CategoryId, Successors, standard_categories }
-import ./faults { faults_in }
+import ./faults { faults_in, make_a_chart }
 
 // `missing` has categories that have left the chart with no successor, so that they can be named.
 // `successors` says where the standard categories are now, for the standard rules and the samples.
@@ -53,8 +53,19 @@ fn Listing.has_sound_ids(self) -> Bool {
     and standard_categories.all(category => known.has(category.id.following(@successors)))
 }
 
+spec fn is_by_section(categories: [Category]) -> Bool {
+  every i in 1..categories.size { Int(categories[i - 1].section) <= Int(categories[i].section) }
+}
+
 // Every chart is made here. This is none if the listing breaks a rule of charts.
 pub fn Chart.of(listing: Listing) -> Chart? {
+  claim if result is some(chart) {
+    make_a_chart(listing.categories)
+      and is_permutation(chart.categories, listing.categories)
+      and is_by_section(chart.categories)
+      and chart.successors == listing.successors
+  }
+
   if listing.categories.is_empty() or not faults_in(listing.categories).is_empty() { return none }
   if listing.missing.any(category => not faults_in([category]).is_empty()) { return none }
   if not listing.has_sound_ids() { return none }
@@ -110,6 +121,9 @@ pub fn Chart.change(edit self, categories: [Category], answers: Successors = Map
   require answers.all((gone, successor) => {
     categories.all(it => it.id != gone) and categories.any(it => it.id == successor)
   })
+
+  claim make_a_chart(categories)
+  claim is_permutation(@categories, categories) and is_by_section(@categories)
 
   present = Set.of(categories.map(category => category.id))
   var listing = Listing { ..@listing(), categories }

@@ -28,7 +28,25 @@ pub fn Flaw.explain(self, other: fn(Size) -> Text) -> Text {
   }
 }
 
+spec fn is_sound(part: Part, categories: [Category]) -> Bool {
+  every j, category in categories {
+    text = part.of(category)
+    not unicode.name_key(text).is_empty()
+      and text.char_count() <= part.max_chars
+      and not (text.has('\n') or text.has('\r'))
+      and every i in 0..j {
+        unicode.name_key(part.of(categories[i])) != unicode.name_key(text)
+      }
+  }
+}
+
+pub spec fn make_a_chart(categories: [Category]) -> Bool {
+  1 <= categories.size <= 500 and is_sound(:code, categories) and is_sound(:name, categories)
+}
+
 pub fn faults_in(categories: [Category]) -> List<Fault> {
+  claim categories.is_empty() or result.is_empty() == make_a_chart(categories)
+
   var faults = faults_of(:code, categories) + faults_of(:name, categories)
   if categories.size > max_categories {
     faults.push(Fault { position: max_categories, flaw: :one_too_many })
@@ -38,8 +56,18 @@ pub fn faults_in(categories: [Category]) -> List<Fault> {
 }
 
 fn faults_of(part: Part, categories: [Category]) -> List<Fault> {
+  claim result.is_empty() == is_sound(part, categories)
+
   var faults = List<Fault>(), firsts = Map<Text, Size>()
   for position, category in categories {
+    invariant faults.is_empty() == is_sound(part, categories[..position])
+    invariant if faults.is_empty() {
+      (every i in 0..position { firsts.has(unicode.name_key(part.of(categories[i]))) })
+        and every taken, i in firsts {
+          i < position and unicode.name_key(part.of(categories[i])) == taken
+        }
+    }
+
     text = part.of(category)
     name_key = unicode.name_key(text)
     if name_key.is_empty() {

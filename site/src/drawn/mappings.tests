@@ -86,7 +86,14 @@ pub fn names_only(listed: [Category], treatment: Treatment) -> Bool {
 const letters_by_thousand: List<Text> = ["", "A", "L", "Q", "R", "X", "X", "RX", "RX", "RX"]
 
 // The rule that places the account, or none if it waits.
-pub fn winner(drawn: [Rule], name: Str, number: Int?, cents: Int, checks_numbers: Bool, listed: [Category]) -> Rule? {
+pub fn winner(
+  drawn: [Rule],
+  name: Str,
+  number: Int?,
+  cents: Int,
+  checks_numbers: Bool,
+  listed: [Category],
+) -> Rule? {
   matching = drawn.filter(rule => match rule.pattern {
     :range(first, last) => number is some(it) and it >= first and it <= last
     :keywords(words) => words.any(keyword => has_keyword(name, keyword))

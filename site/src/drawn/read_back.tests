@@ -20,7 +20,10 @@ pub fn draw_mappings(edit rng: Rng, edit intake: Intake, client: Client) -> List
   var mappings = List<Mapping>()
   for held in client.accounts {
     number: Int? = if client.style.numbers == :absent { none } else { held.kind.number }
-    won = winner(intake.book.rules, held.kind.words, number, held.cents, intake.checks_numbers, standard_categories)
+    won = winner(
+      intake.book.rules, held.kind.words, number, held.cents, intake.checks_numbers,
+      standard_categories,
+    )
     mappings.push(
       if won is some(rule) and rng.chance(0.9) {
         Mapping { treatment: rule.treatment, rule: rule.id, waited: false }
@@ -45,7 +48,12 @@ data Sum { category: Category, cents: Int, steps: List<Step> }
 // All that the files have to say.
 pub type Expected { balances: List<Int>, sums: List<Sum>, remarks: List<Text>, pasted: List<Text> }
 
-pub fn Expected.new(client: Client, mappings: [Mapping], left_out: [Int], listed: [Category] = standard_categories) -> Expected {
+pub fn Expected.new(
+  client: Client,
+  mappings: [Mapping],
+  left_out: [Int],
+  listed: [Category] = standard_categories,
+) -> Expected {
   var steps = List<Step>()
   for i, held in client.accounts {
     who = if mappings[i].rule is some(id) { "Rule {id}" } else { "By hand" }

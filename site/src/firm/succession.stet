@@ -17,6 +17,14 @@ pub fn Succession.of(chart: Chart, categories: [Category]) -> Succession {
 
 // A code may now mean something else, so only a name suggests a successor.
 fn namesakes(leaving: [Category], categories: [Category]) -> Successors {
+  claim every id, successor in result {
+    any category in leaving {
+      category.id == id and any other in categories {
+        other.id == successor and unicode.name_key(other.label) == unicode.name_key(category.label)
+      }
+    }
+  }
+
   by_name = Map.of(categories, category => (unicode.name_key(category.label), category.id))
   var found = Successors()
   for category in leaving {

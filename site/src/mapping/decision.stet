@@ -1,6 +1,8 @@
 // Who decides where an account goes: the accountant, one rule, or nobody yet.
+import ../books/category { Successors }
 import ../books/chart { Chart }
 import ../books/money { Money }
+import ./rule_book { RuleBook }
 import ./rules { Objection, Rule, Subject, Treatment }
 
 // A rule is held back if it would win, but goes against the account's number or its balance, or
@@ -76,4 +78,47 @@ pub fn decide(
   }
 
   :by_rule(rivals[0])
+}
+
+spec fn following(rule: Rule, successors: Successors) -> Rule {
+  Rule { ..rule, treatment: rule.treatment.following(successors) }
+}
+
+// Changing the chart never hands an account to another rule, or takes it out of a tie or the
+// accountant's hands. It follows its own mapping, or waits.
+pub proof fn keeps_its_mapping(
+  subject: Subject,
+  balance: Money,
+  book: RuleBook,
+  by_hand: Treatment?,
+  charts: (Chart, Chart),
+  successors: Successors,
+) {
+  spec was = decide(subject, balance, book.rules, by_hand, charts.0)
+  spec now = decide(
+    subject,
+    balance,
+    book.following(successors).rules,
+    by_hand.map(it => it.following(successors)),
+    charts.1,
+  )
+  claim match now {
+    :by_hand(treatment) =>
+      was is :by_hand(own) | :stranded(own) and treatment == own.following(successors)
+    :by_rule(rule) => was is :by_rule(own) | :held_back(own, _)
+      and rule.id == own.id
+      and rule.treatment == own.treatment.following(successors)
+    else => true
+  }
+
+  spec moved = book.following(successors).rules
+  prove moved == book.rules.map(rule => following(rule, successors))
+  prove every rule in book.rules {
+    leads(following(rule, successors), moved, subject) == leads(rule, book.rules, subject)
+  }
+
+  prove moved.filter(rule => leads(rule, moved, subject))
+    == book.rules
+      .filter(rule => leads(rule, book.rules, subject))
+      .map(rule => following(rule, successors))
 }

@@ -29,6 +29,12 @@ pub spec fn weight_for(category: CategoryId, shares: [Share], successors: Succes
   shares.sum(it => if it.category.following(successors) == category { it.percent.units } else { 0 })
 }
 
+spec fn are_distinct(shares: [Share]) -> Bool {
+  every j in 0..shares.size {
+    every i in 0..j { shares[i].category != shares[j].category }
+  }
+}
+
 // Shares that meet become one, in the first's place.
 pub fn Split.following(self, successors: Successors) -> Split {
   claim result.shares[0].category == @shares[0].category.following(successors)
@@ -42,11 +48,26 @@ pub fn Split.following(self, successors: Successors) -> Split {
   }
 
   claim every share in @shares {
-    result.shares.count(it => it.category == share.category.following(successors)) == 1
+    result.shares.any(it => it.category == share.category.following(successors))
   }
 
+  claim are_distinct(result.shares)
+
   var shares = List<Share>()
-  for share in @shares {
+  for done, share in @shares {
+    invariant are_distinct(shares)
+    invariant done == 0
+      or (shares.size > 0 and shares[0].category == @shares[0].category.following(successors))
+    invariant shares.size <= done and shares.all(it => 0 < it.percent <= 100)
+    invariant shares.sum(it => it.percent.units) == @shares[..done].sum(it => it.percent.units)
+    invariant every merged in shares {
+      merged.percent.units == weight_for(merged.category, @shares[..done], successors)
+    }
+
+    invariant every earlier in @shares[..done] {
+      shares.any(it => it.category == earlier.category.following(successors))
+    }
+
     category = share.category.following(successors)
     if shares.find_where(it => it.category == category) is some(at) {
       shares[at].percent += share.percent

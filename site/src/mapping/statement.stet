@@ -72,7 +72,7 @@ pub fn are_placed_in(placements: [Placement], chart: Chart) -> Bool {
 }
 
 pub fn Statement.of(placements: [Placement], chart: Chart) -> Statement {
-  require are_placed_in(placements, chart)
+  proved require are_placed_in(placements, chart)
   claim are_figures_of(result.figures, placements, chart)
   claim result.waiting == placements.filter(placement => placement.is_waiting())
 
@@ -164,6 +164,13 @@ fn gather(postings: [Posting], chart: Chart) -> List<Figure> {
 
   var figures = List<Figure>()
   for i, trail in take trails_by_position(postings, chart) {
+    invariant every posting in postings {
+      (chart.position(posting.portion.category) is some(at) and at >= i)
+        or figures.any(figure => figure.category.id == posting.portion.category)
+    }
+
+    invariant every figure in figures { chart.position(figure.category.id) is some(at) and at < i }
+
     balance = trail.sum(posting => posting.portion.amount)
     if not trail.is_empty() {
       figures.push(Figure { category: chart.categories[i], balance, trail })
