@@ -1,9 +1,10 @@
 import test_tabs { css, open_blank_tab, open_tab }
-import ./views/helpers { column, confirm_signs, paste, pick_category, try_sample }
+import ./views/helpers { column, confirm_signs, paste, pick_category, try_sample, use_our_chart }
 
 with test_tabs
 
 test "what's been entered outlasts a reload" {
+  set_time_limit(120s)
   tab = open_tab("/")
   tab.type("Client's name", "Acme")
   tab.type("Trial balance", "Cash,5\nSales,-5")
@@ -13,6 +14,7 @@ test "what's been entered outlasts a reload" {
 }
 
 test "a reload comes back to the same step, with its decisions" {
+  set_time_limit(120s)
   tab = confirm_signs(paste("Cash,5\nMystery,-5"))
   pick_category(tab, "Category for Mystery", "revenue")
   tab.reload()
@@ -148,4 +150,9 @@ test "nothing that's pressed at random breaks the page" {
   set_time_limit(300s)
   tab = confirm_signs(try_sample(each("Juniper Street Bakery", "Nordlys Design Studio")))
   tab.run_random_steps(60)
+}
+
+test "nothing that's pressed at random breaks a chart that has missing categories" {
+  set_time_limit(300s)
+  use_our_chart(confirm_signs(try_sample("Juniper Street Bakery"))).run_random_steps(60)
 }

@@ -1,6 +1,7 @@
 // Takes a table to replace the chart with, and says what's wrong with a bad one.
 import icons { Icon }
 import uploads
+import extra/code_view
 import widgets/dialog
 import ../books/category { Category }
 import ../firm/chart_table { Problem, read_table }
@@ -36,12 +37,14 @@ pub view TableDialog(on.read: List<Category>, on.close) {
         <p>"Paste or open a table with commas or tabs, headed Code, Category, Section, Side."</p>
       </hgroup>
       <uploads.DropZone on.files={open_first(value)}>
-        <textarea
-          aria-label="Chart table"
-          placeholder="Code,Category,Section,Side\n0100,Bank,Assets,Debit"
-          spellcheck="false"
-          value={edit @text}
-        ></textarea>
+        <div class="field">
+          <code_view.CodeField
+            aria-label="Chart table"
+            placeholder="Paste cells, or drop a CSV file."
+            indent="\t"
+            value={edit @text}
+          />
+        </div>
       </uploads.DropZone>
       if not @problems.is_empty() {
         <div role="alert">
