@@ -1,8 +1,7 @@
 /* A firm may leave many missing for good, and they mustn't push its chart out of sight. */
 .rows {
-  max-height: 16rem;
+  --rows-height: 16rem;
   padding: 0 1rem;
-  overflow-y: auto;
   border-radius: 0.5rem;
   background: var(--background);
 }

@@ -1,1 +1,1 @@
-.rows { max-height: 55dvh; overflow-y: auto }
+.rows { --rows-height: 50dvh; display: grid; grid-template-columns: minmax(0, 1fr); gap: 0.5rem }

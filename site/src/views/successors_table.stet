@@ -13,6 +13,7 @@ const page_size = 50
 data SuccessorRow { id: CategoryId, code: Text, label: Text, named_by: Text }
 pub SuccessorRow is fields.Fields
 
+// The page around it sets --rows-height, so that the buttons for more pages stay in sight.
 pub view SuccessorsTable(
   label: Str,
   leaving: [Category],
@@ -38,7 +39,7 @@ pub view SuccessorsTable(
   live table =
     data_table.table(@rows, row => json.encode(row.id), @columns, @query, on.query: @query = value)
 
-  <data_table.Table table={@table} label={label}>
+  <data_table.Table table={@table} label={label} style.max-height="var(--rows-height)">
     view cell(row, field) {
       if field != "successor" {
         "{@table.cell_text(row, field)}"
@@ -64,5 +65,5 @@ pub view SuccessorsTable(
       </div>
     }
   </data_table.Table>
-  if leaving.size > page_size { <data_table.Footer table={@table}/> }
+  if leaving.size > page_size or @table.page_count > 1 { <data_table.Footer table={@table}/> }
 }

@@ -151,3 +151,20 @@ test "a bad table is refused with its lines, and so is removing the last categor
   expect tab.is_visible("A chart has to have at least one category.")
   expect column(tab, "Categories", 2) == ["Bank"]
 }
+
+test "a long chart's successors are in pages, and an answer on any of them counts" {
+  set_time_limit(180s)
+  table = "Code,Category,Section,Side\n{List.filled_by(60, i => "{i},Own {i},Assets,").join("\n")}"
+  tab = confirm_signs(paste("Inventory,5"))
+  offer_chart(tab, table)
+  pick_category(tab, "Successor of Inventory", "Own 59")
+  tab.click("Replace the chart")
+
+  offer_chart(tab, table)
+  expect tab.is_visible("60 of 60 answered")
+  tab.click(css("dialog [aria-label='Next page']"))
+  pick_category(tab, "Successor of Own 59", "Own 7")
+  tab.click("Replace the chart")
+  tab.click("Map")
+  expect column(tab, "Accounts", 4) == ["Own 7"]
+}
