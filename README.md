@@ -22,10 +22,11 @@ Changes can be undone until the page is reloaded, or another tab changes the cli
 
 The Chart button opens the chart from any step. It starts with 36 standard categories, and you can add, edit and remove one, or replace them all. The chart outlasts reloads and New client. Each change to it is one step of Undo, with its successors, and leaves the signs confirmed.
 
-- A chart has 1 to 500 categories, in five sections that may be empty. A code has 1 to 20 characters and a name 1 to 80, once outer spaces are dropped. No two categories share either, ignoring case.
+- A chart has 1 to 500 categories, in five sections that may be empty. A code has 1 to 20 characters and a name 1 to 80, once outer spaces are dropped, and neither has a line break. No two categories share either, ignoring case.
 - Pickers, figures, the picture and the exports go by section, and then as listed. A category that's added, or moved to another section, goes last there.
 - Editing a category keeps its mappings. Negative balances and both keyword checks go by its present section and side.
-- A table that replaces the chart has commas or tabs, and is headed Code, Category, Section, Side, in that order. A blank side is a debit for assets and expenses, and otherwise a credit. Headings, sections and sides ignore case, and lines with nothing in any cell are skipped. A bad table is refused whole, with line numbers and reasons. The chart downloads in this form.
+- A table that replaces the chart has commas or tabs, has each category on one line, and is headed Code, Category, Section, Side, in that order. A blank side is a debit for assets and expenses, and otherwise a credit. Headings, sections and sides ignore case, and lines with nothing in any cell are skipped. A bad table is refused whole, with line numbers and reasons. The chart downloads in this form.
+- The picture cuts a long name short, and shows it whole under the pointer.
 - In a CSV file, a code or a name that a spreadsheet would run as a formula gets an apostrophe before it, which opening the chart takes off again. A spreadsheet may show the code 0150 as 150, though the file has it as typed.
 
 ### Successors
@@ -35,7 +36,7 @@ Before a replacement or a removal, the page asks where each old category goes, a
 - The answers apply to every share, and to where negatives go, in this client's rules and decisions, the rules kept for new clients, the standard rules and the samples.
 - Shares of a split that meet become one, in the first's place, and odd cents are worked out afresh.
 - A category with no successor is missing. A mapping that names one anywhere is kept and marked, places nothing, and can't be accepted in one press. Its rule still matches, outranks and ties. An account that it would place waits, even if it's mapped by hand, and the page names the missing category ahead of any keyword check.
-- A form can't be saved while it names a missing category.
+- The form for a rule or an account can't be saved while it names a missing category. A form on the Chart screen closes if another tab changes the chart.
 - The Chart screen lists the missing categories that any of those mappings names, and takes a successor for each. A new category of the same code or name doesn't take over by itself, and a later replacement doesn't ask about them again.
 
 ### The firm file
@@ -113,11 +114,13 @@ In each of these, the page can give a wrong figure without asking first.
 
 ### Proved
 
-These hold for any input, whenever the calculation finishes.
+These hold for any input and any chart, whenever the calculation finishes.
 
 - **Every cent lands in exactly one category.** A placed account's portions add up to its balance, each is less than a cent from its exact percentage, and none is on the other side. Odd cents go to the shares that rounding cost the most, and to the earlier of two equal ones. A negative balance moves whole, and only if its mapping says where.
-- **A report's figures are those of its accounts.** Each is the sum of its trail, and of all that was placed in its category. Every portion is in a trail, no category has two figures, and the totals are the figures' own.
-- **A tie waits.** A decision by hand comes first. Otherwise a rule places an account just when no other matching rule is as strong, and neither the account's number nor its balance holds it back. Nothing of a waiting account is placed.
+- **A report's figures are those of its accounts.** Each is the sum of its trail, and of all that was placed in its category. Every portion is in a trail, and the totals are the figures' own. Each figure is for a category of the present chart, none has two, and they're in the chart's order.
+- **A tie waits.** A decision by hand comes first. Otherwise a rule places an account just when no other matching rule is as strong, and neither the account's number, its balance nor a missing category holds it back. Nothing of a waiting account is placed.
+- **A mapping that names a missing category anywhere places nothing,** whether it's a rule's or by hand, and no weaker rule steps in.
+- **Changing the chart never hands an account to another rule.** If it's placed afterward, that's by the rule or the decision that it had before, with just your answers applied. Each category of a split gets the sum of the shares that lead to it, no other comes in, and the first stays first. The answers reach this client's rules and decisions and the rules kept for new clients, and the signs stay confirmed. Only a category of the same name is suggested. That the standard rules and the samples follow, that a new category can't be taken for a missing one, and the order of a split's later shares are only tested.
 - **A range matches just the numbers between its ends, and a keyword just a name that has it whole,** or with "s" or "es" added. Taking 4000 from 4000-10, and cutting a name into plain words, are only tested.
 - **While the check is on, no keyword rule of rank 2 to 5 places an account against its number.** No number holds back any other rule, or any rule while the check is off.
 - **No keyword rule of rank 2 to 5 leaves a balance on the wrong side of its first category,** outside equity, unless you accept it or the rule says where negatives go. No balance holds back any other rule.
@@ -132,13 +135,15 @@ These hold for any input, whenever the calculation finishes.
 
 ### Checked on every call
 
-A report is only made from one placement for each line that was read as an account, with that line's position, number and name. Anything else is a bug, and the page panics and gives no report.
+A report is only made from one placement for each line that was read as an account, with that line's position, number and name, and with every portion in the present chart. Anything else is a bug, and the page panics and gives no report.
+
+Every chart that's made, changed or opened is checked for its size, and for the lengths of its codes and names and any that are shared. That check is proved to pass just the charts that keep those rules. A change that fails it is a bug, since the forms ask first, and the page panics and changes nothing.
 
 ### Only tested
 
-Each proof covers one stage. **Passing one stage's answer to the next,** in `results.stet`, is only tested, and so are the forms, saving and undo, what the screen and the picture show, and what the exported files say.
+Each proof covers one stage. **Passing one stage's answer to the next,** in `results.stet`, is only tested, and so are the forms, saving and undo, reading a chart's table or a firm file, what the screen and the picture show, and what the exported files say.
 
-The tests in `site/src/drawn/` draw whole sheets, with every separator and convention, and with or without titles, headings, totals and last year's columns. They map each by drawn rules, and read every export back against a plain model. Twelve of those clients also go through the real page. Others draw awkward sheets, in which each line has to be read right or doubted, runs of edits, in which each account has to keep its own decisions, and sheets full of repeats and sums, in which each line has to be taken as a plain model says. Every page test checks that the Export step opens just when there's a report.
+The tests in `site/src/drawn/` draw whole sheets, with every separator and convention, and with or without titles, headings, totals and last year's columns. They map each by drawn rules, and read every export back against a plain model. Twelve of those clients also go through the real page. Others draw awkward sheets, in which each line has to be read right or doubted, runs of edits, in which each account has to keep its own decisions, and sheets full of repeats and sums, in which each line has to be taken as a plain model says. One changes the chart at random under a drawn client, and follows each mapping into the exports. Every page test checks that the Export step opens just when there's a report.
 
 The layout and the signs are guesses that an odd sheet can fool, which is why the page shows them for checking.
 
@@ -160,10 +165,10 @@ The layout and the signs are guesses that an odd sheet can fool, which is why th
 
 ## The code
 
-In `site/src`, `books/` has money and the chart, `reading/` turns text into accounts, `mapping/` places them, and `exports/` writes the results. None of those has a var or a view. `intake.stet` is what the accountant has entered, `workspace.stet` saves it, `results.stet` works out the rest, and `views/` draws it. `drawn/` has only tests.
+In `site/src`, `books/` has money and the chart, `reading/` turns text into accounts, `mapping/` places them, `firm/` changes the chart and has its files, and `exports/` writes the results. None of those has a var or a view. `intake.stet` is what the accountant has entered, `workspace.stet` saves it, `results.stet` works out the rest, and `views/` draws it. `drawn/` has only tests.
 
 Of Stet's parts, it uses the look, data_table, code_view, undo, uploads, icons, dialog, toasts, tabs, menus, tooltips, shortcuts and combobox. It leaves these:
 
-- **sortable,** since rules in a dragged order could never be equally ranked.
+- **sortable,** since rules in a dragged order could never be equally ranked, and the chart takes its order from its table.
 - **data_table's grid,** since corrections belong in the pasted text, which the trail quotes. The workpaper's tables are plain HTML, because that file has no script.
 - **tree_view, panes and zoomable,** since a trail is one level deep, and it and the picture can be read at the size that they're drawn.
