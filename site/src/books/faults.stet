@@ -10,6 +10,11 @@ pub table Part | word: Str | max_chars: Int {
 }
 
 fn Part.of(self, category: Category) -> Str {
+  claim result == match self {
+    :code => category.code
+    :name => category.label
+  }
+
   if self == :code { category.code } else { category.label }
 }
 
@@ -32,7 +37,7 @@ spec fn is_sound(part: Part, categories: [Category]) -> Bool {
   every j, category in categories {
     text = part.of(category)
     not unicode.name_key(text).is_empty()
-      and text.char_count() <= part.max_chars
+      and text.char_count() <= (if part == :code { 20 } else { 80 })
       and not (text.has('\n') or text.has('\r'))
       and every i in 0..j {
         unicode.name_key(part.of(categories[i])) != unicode.name_key(text)
