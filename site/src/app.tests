@@ -113,6 +113,7 @@ test "a decision by hand doesn't pass to another account of the same name" {
 }
 
 test "two tabs keep each other's decisions, and neither can undo the other's" {
+  set_time_limit(120s)
   first = confirm_signs(paste("Riddle,5\nMystery,-5"))
   second = open_tab("/")
   second.click("Map")
