@@ -18,12 +18,23 @@ Three sample clients are on the first screen. Trying one asks first, if it would
 
 Changes can be undone until the page is reloaded, or another tab changes the client.
 
+## Whole units
+
+The Whole units switch on the Export step rounds the Figures table, the Balances CSV and the copied balances. It starts off, is saved with the client, can be undone, and is off again for a new client. It changes no mapping, and leaves the signs confirmed.
+
+- Each category's balance is rounded once, to the nearest unit, and a half goes up in size on either side. Accounts and shares aren't rounded first. A figure that rounds to 0 keeps its row, its column and its source lines.
+- The Total row adds up the rounded figures. The first remark says whether those totals balance, or by how many units they're out, so it can say "Out of balance" for a client who balances to the cent. The other remarks follow, and the last says "Rounded to whole units".
+- **Rounding never hides the client's own imbalance.** If the rounded totals are out by another amount, the second remark gives the client's, to the cent. If they're equal, the first remark doesn't say "In balance", but "Out of balance: debits exceed credits by 0.25 before rounding, though the rounded totals are equal".
+- The CSV's name ends in "balances-whole-units.csv".
+- Everything else stays in cents: the amounts in the other remarks, the sums above the table, the client's totals, the trail, the workpaper, and the picture with the remarks under it.
+
 ## The firm's chart
 
 The Chart button opens the chart from any step. It starts with 36 standard categories, and you can add, edit and remove one, or replace them all. The chart outlasts reloads and New client. Each change to it is one step of Undo, with its successors, and leaves the signs confirmed.
 
 - A chart has 1 to 500 categories, in five sections that may be empty. A code has 1 to 20 characters and a name 1 to 80, once outer spaces are dropped, and neither has a line break. No two categories share either, ignoring case.
 - Pickers, figures, the picture and the exports go by section, and then as listed. A category that's added, or moved to another section, goes last there.
+- A picker lists each category with its code. If you type a whole code or a whole name, ignoring case and outer spaces, that category goes to the top of the list, so Enter chooses it. A code wins over a name.
 - Editing a category keeps its mappings. Negative balances and both keyword checks go by its present section and side.
 - A table that replaces the chart has commas or tabs, has each category on one line, and is headed Code, Category, Section, Side, in that order. A blank side is a debit for assets and expenses, and otherwise a credit. Headings, sections and sides ignore case, and lines with nothing in any cell are skipped. A bad table is refused whole, with line numbers and reasons. The chart downloads in this form.
 - The picture cuts a long name short, and shows it whole under the pointer.
