@@ -40,6 +40,24 @@ pub fn show_balance(balance: Money) -> Text {
   if balance == 0 { "0.00" } else { "{show(balance.abs())} {side_of(balance).mark}" }
 }
 
+// How finely the balances are given.
+pub type Precision = cents | whole_units
+
+// A half goes up in size, for debits and credits alike.
+pub fn Precision.round(self, amount: Money) -> Money {
+  if self == :cents { return amount }
+  amount.round(0, :half_up) else panic("no sheet adds up to the largest amount")
+}
+
+// Writes an amount that's been rounded to this precision, with no commas.
+pub fn Precision.write(self, amount: Money) -> Text {
+  require self == :cents or amount.units % 100 == 0
+
+  if self == :cents { "{amount}" } else { "{amount.units / 100}" }
+}
+
+pub fn Precision.show(self, amount: Money) -> Text { @write(amount).with_commas() }
+
 // The foot of a trial balance.
 pub data Totals { debits: Money, credits: Money }
 
@@ -65,10 +83,10 @@ pub fn Totals.difference(self) -> Money { @debits - @credits }
 
 pub fn Totals.is_balanced(self) -> Bool { @debits == @credits }
 
-pub fn Totals.verdict(self) -> Text {
+pub fn Totals.verdict(self, precision: Precision = :cents) -> Text {
   claim result.starts_with(if @debits == @credits { "In balance" } else { "Out of balance" })
 
-  gap = show(@difference().abs())
+  gap = precision.show(@difference().abs())
   if @debits > @credits { return "Out of balance: debits exceed credits by {gap}" }
   if @credits > @debits { return "Out of balance: credits exceed debits by {gap}" }
   "In balance: debits equal credits"

@@ -1,7 +1,7 @@
 // A finished intake. Every export is written from one of these.
 import ../books/account { Account, plain_words }
 import ../books/chart { Chart }
-import ../books/money { Totals, are_totals_of, show }
+import ../books/money { Precision, Totals, are_totals_of, show }
 import ../mapping/placement { Placement }
 import ../mapping/statement { Posting, Statement, are_figures_of, are_in_order, are_placed_in }
 import ../reading/choice { Choice, name_columns }
@@ -140,4 +140,25 @@ pub fn Report.remarks(self) -> List<Text> {
   }
 
   remarks
+}
+
+// The foot of the balances, which adds up the figures as they're given.
+pub fn Report.totals_in(self, precision: Precision) -> Totals {
+  Totals.of(@statement.figures.map(figure => precision.round(figure.balance)))
+}
+
+// The remarks that go under the balances.
+pub fn Report.remarks_in(self, precision: Precision) -> List<Text> {
+  if precision == :cents { return @remarks() }
+  rounded_verdicts(@totals, @totals_in(precision)) + @remarks()[1..] + ["Rounded to whole units"]
+}
+
+// Rounding can shrink the client's imbalance, turn it round or cancel it, and mustn't hide it.
+fn rounded_verdicts(exact: Totals, rounded: Totals) -> List<Text> {
+  verdict = rounded.verdict(precision: :whole_units)
+  if exact.is_balanced() or exact.difference() == rounded.difference() { return [verdict] }
+
+  before = "{exact.verdict()} before rounding"
+  if rounded.is_balanced() { return ["{before}, though the rounded totals are equal"] }
+  [verdict, before]
 }

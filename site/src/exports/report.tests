@@ -139,3 +139,66 @@ test "whatever the codes are, each figure links to its own trail, and none runs 
   expect targets.all(target => page.contains("id=\"trail-{target}\""))
   expect csv.rows(spreadsheets.balances(report), ',')[3][0] == "'=a_20\"b"
 }
+
+fn in_whole_units(text: Str) -> List<Text> {
+  report = report_for(text) else panic("nothing waits")
+  spreadsheets.balances(report, precision: :whole_units).lines()[1..].map(line => Text(line))
+}
+
+test "whole units round each category once, and not its accounts or shares" {
+  // The rent is split, so Cost of sales has 0.70 twice, and Rent and utilities has 0.30 twice.
+  expect in_whole_units("6100,Rent,1.00\n5000,Flour,0.70\n7000,Utilities,0.30\n4000,Sales,-2.00")
+    == [
+      "R10,Revenue,Income,,2,line 4",
+      `X10,Cost of sales,Expenses,1,,"lines 1, 2"`,
+      `X30,Rent and utilities,Expenses,1,,"lines 1, 3"`,
+      ",Total,,2,2,",
+      ",In balance: debits equal credits,,,,",
+      ",Rounded to whole units,,,,",
+    ]
+}
+
+test "a figure that rounds to 0 keeps its column, and the totals add up what's shown" {
+  expect in_whole_units("Bank,0.80\nAccounts payable,0.00\nSales,-0.40\nInterest income,-0.40") == [
+    "A10,Cash and equivalents,Assets,1,,line 1",
+    "L20,Accounts payable,Liabilities,0,,line 2",
+    "R10,Revenue,Income,,0,line 3",
+    "R90,Other income,Income,,0,line 4",
+    ",Total,,1,0,",
+    ",Out of balance: debits exceed credits by 1,,,,",
+    ",Rounded to whole units,,,,",
+  ]
+}
+
+fn rounded_remarks(text: Str) -> List<Text> {
+  (report_for(text) else panic("nothing waits")).remarks_in(:whole_units)
+}
+
+test "rounding doesn't hide the client's imbalance by canceling it, shrinking it or turning it" {
+  expect rounded_remarks("Bank,500.25\nSales,-500.00") == [
+    "Out of balance: debits exceed credits by 0.25 before rounding, though the rounded totals are equal",
+    "Rounded to whole units",
+  ]
+  expect rounded_remarks("Bank,500.00\nSales,-1520.40") == [
+    "Out of balance: credits exceed debits by 1,020",
+    "Out of balance: credits exceed debits by 1,020.40 before rounding",
+    "Rounded to whole units",
+  ]
+  expect rounded_remarks("Bank,0.40\nPostage,0.40\nSales,-0.50") == [
+    "Out of balance: credits exceed debits by 1",
+    "Out of balance: debits exceed credits by 0.30 before rounding",
+    "Rounded to whole units",
+  ]
+}
+
+test "the other remarks stay as they are, between the verdict and the one about rounding" {
+  expect rounded_remarks(
+    "1000,Bank,9.25\n5000,Flour,2.00\n5010,Sugar,-1.25\n4000,Sales,-10.00\n9,Memo,?"
+  )
+    == [
+      "In balance: debits equal credits",
+      "Each total is 1.25 below the client's, because debits and credits in one category are netted",
+      "Line 5 was left out by hand: 9,Memo,?",
+      "Rounded to whole units",
+    ]
+}

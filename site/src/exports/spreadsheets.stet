@@ -1,22 +1,26 @@
 // The report as CSV. Remarks go below the figures as words, so that none can pass for an entry.
 import csv
-import ../books/money { Money, Side }
+import ../books/money { Money, Precision, Side }
 import ../mapping/split { show_percent }
 import ./report { Report }
 
-pub fn balances(report: Report, separator: csv.Separator = ',') -> Text {
+pub fn balances(report: Report, separator: csv.Separator = ',', precision: Precision = :cents) -> Text {
   var sheet = csv.Writer.for_people(separator)
   sheet.write_row(["Code", "Category", "Section", "Debit", "Credit", "Source"])
   for figure in report.statement.figures {
     category = figure.category
     sheet.write_row([
       category.code, category.label, category.section.label,
-      cell(:debit, figure.balance), cell(:credit, figure.balance), figure.cite_lines(),
+      cell(figure.amount_on(:debit, precision), precision),
+      cell(figure.amount_on(:credit, precision), precision),
+      figure.cite_lines(),
     ])
   }
 
-  sheet.write_row(["", "Total", "", "{report.totals.debits}", "{report.totals.credits}", ""])
-  for remark in report.remarks() { sheet.write_row(["", remark, "", "", "", ""]) }
+  totals = report.totals_in(precision)
+  (debits, credits) = (precision.write(totals.debits), precision.write(totals.credits))
+  sheet.write_row(["", "Total", "", debits, credits, ""])
+  for remark in report.remarks_in(precision) { sheet.write_row(["", remark, "", "", "", ""]) }
   sheet.take_text()
 }
 
@@ -33,8 +37,8 @@ pub fn trail(report: Report) -> Text {
       sheet.write_row([
         figure.category.code,
         figure.category.label,
-        cell(:debit, portion.amount),
-        cell(:credit, portion.amount),
+        cell(Side.debit.part_of(portion.amount), :cents),
+        cell(Side.credit.part_of(portion.amount), :cents),
         "{account.line}",
         account.id.title(),
         show_percent(portion.percent),
@@ -55,6 +59,6 @@ pub fn trail(report: Report) -> Text {
   sheet.take_text()
 }
 
-fn cell(side: Side, balance: Money) -> Text {
-  if side.part_of(balance) is some(amount) { "{amount}" } else { "" }
+fn cell(amount: Money?, precision: Precision) -> Text {
+  if amount is some(given) { precision.write(given) } else { "" }
 }

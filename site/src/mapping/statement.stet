@@ -1,7 +1,7 @@
 // The standardized balances, each with its trail back to the client's lines.
 import ../books/category { Category, CategoryId, Section }
 import ../books/chart { Chart }
-import ../books/money { Money, Totals }
+import ../books/money { Money, Precision, Side, Totals }
 import ./placement { Placement }
 import ./split { Portion }
 
@@ -25,6 +25,11 @@ pub type Figure {
 
 // Whether the balance is on the side that its category doesn't normally have.
 pub fn Figure.is_unusual(self) -> Bool { @category.is_negative(@balance) }
+
+// What the figure has in this side's column. One that rounds to 0 stays in its own.
+pub fn Figure.amount_on(self, side: Side, precision: Precision) -> Money? {
+  precision.round(try side.part_of(@balance))
+}
 
 pub fn Figure.cite_lines(self) -> Text {
   numbers = @trail.map(posting => "{posting.source.account.line}").join(", ")
