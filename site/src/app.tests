@@ -133,6 +133,8 @@ test "two thousand accounts of the largest size are all counted" {
   tab.click("See the balances")
   expect column(tab, "Balances", 2) == ["999,999,999,999,990.00", "", "999,999,999,999,990.00"]
   expect tab.texts(css(".verdict")) == ["Out of balance: debits exceed credits by 10.00"]
+  tab.click("Whole units")
+  expect column(tab, "Balances", 3) == ["", "999,999,999,999,980", "999,999,999,999,980"]
 }
 
 test "every step fits a phone" {

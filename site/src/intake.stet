@@ -50,8 +50,8 @@ fn guessed_layout(text: Str) -> Layout {
 
 // `convention` is none until it's confirmed, and again whenever the source changes. `picked` is one
 // that the accountant prefers to the page's guess. `checks_numbers` is off for a client whose
-// account numbers don't suggest the usual sections. `departed` has lines that were decided about,
-// and are no longer on the sheet.
+// account numbers don't suggest the usual sections. `in_whole_units` is on if the balances are to
+// be rounded. `departed` has lines that were decided about, and are no longer on the sheet.
 pub type Intake {
   pub book: RuleBook,
   pub client: Text = "",
@@ -61,6 +61,7 @@ pub type Intake {
   pub readonly sides: Map<AccountId, Side> = Map(),
   pub by_hand: Map<AccountId, Treatment> = Map(),
   pub checks_numbers: Bool = true,
+  pub readonly in_whole_units: Bool = false,
   departed: List<FiledLine> = [],
 }
   // Any change to the sheet, or to how it's read, means confirming the signs again.
@@ -73,6 +74,7 @@ pub Intake is Json
 
 pub fn Intake.new(take book: RuleBook, client: Str = "", text: Str = "") -> Intake {
   claim result.convention is none and result.checks_numbers and result.by_hand.is_empty()
+  claim not result.in_whole_units
 
   Intake { book, client, source: Source { text } }
 }
@@ -198,6 +200,13 @@ pub fn Intake.map_by_hand(edit self, ids: [AccountId], treatment: read Treatment
   for id in ids {
     if treatment is some(chosen) { @by_hand[id] = chosen } else { _ = @by_hand.swap_remove(id) }
   }
+}
+
+// No mapping changes, and the signs stay confirmed.
+pub fn Intake.set_whole_units(edit self, is_on: Bool) {
+  claim identical(self, Intake { ..old self, in_whole_units: is_on })
+
+  @in_whole_units = is_on
 }
 
 // Only the mappings change, so the signs stay confirmed.

@@ -1,6 +1,6 @@
 // What follows from the current intake. Each stage reads only the part that it needs, so that
 // changing a rule doesn't read the sheet again.
-import ./books/money { Totals }
+import ./books/money { Precision, Totals }
 import ./exports/report { Origin, Report }
 import ./mapping/placement { place_all }
 import ./reading/choice { Choice }
@@ -53,3 +53,4 @@ live origin = Origin {
 }
 
 pub live finished = Report.of(@origin, @placements, @chart)
+pub live precision: Precision = if workspace.current.in_whole_units { :whole_units } else { :cents }

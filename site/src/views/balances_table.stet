@@ -4,7 +4,7 @@ import icons { Icon }
 import extra/data_table
 import ../books/category { Category, CategoryId }
 import ../books/faults { max_categories }
-import ../books/money { Money, Side, show }
+import ../books/money { Money, Precision }
 import ../exports/report { Report }
 import ../mapping/statement { Figure }
 
@@ -20,19 +20,19 @@ data BalanceRow {
 
 pub BalanceRow is fields.Fields
 
-fn figure_row(figure: Figure) -> BalanceRow {
+fn figure_row(figure: Figure, precision: Precision) -> BalanceRow {
   BalanceRow {
     category: figure.category,
     code: figure.category.code,
     label: figure.category.label,
-    debit: Side.debit.part_of(figure.balance),
-    credit: Side.credit.part_of(figure.balance),
+    debit: figure.amount_on(:debit, precision),
+    credit: figure.amount_on(:credit, precision),
     is_unusual: figure.is_unusual(),
   }
 }
 
-fn rows_of(report: Report) -> List<BalanceRow> {
-  totals = report.totals
+fn rows_of(report: Report, precision: Precision) -> List<BalanceRow> {
+  totals = report.totals_in(precision)
   foot = BalanceRow {
     category: none,
     code: "",
@@ -41,24 +41,24 @@ fn rows_of(report: Report) -> List<BalanceRow> {
     credit: totals.credits,
   }
 
-  report.statement.figures.map(figure_row) + [foot]
+  report.statement.figures.map(figure => figure_row(figure, precision)) + [foot]
 }
 
-pub view BalancesTable(report: Report, open: CategoryId, on.open: CategoryId) {
+pub view BalancesTable(report: Report, precision: Precision, open: CategoryId, on.open: CategoryId) {
   live columns = [
     data_table.column("label", "Category", sortable: false, cell_class: "wrap"),
     data_table.column("debit", "Debit", sortable: false),
     data_table.column("credit", "Credit", sortable: false),
   ]
-  live table = data_table.table(rows_of(report), row => row.code, @columns, data_table.Query {
+  live table = data_table.table(rows_of(report, precision), row => row.code, @columns, data_table.Query {
     page_size: max_categories + 1,
   })
 
   <data_table.Table table={@table} label="Balances" cards={false} class="balances">
     view cell(row, field) {
       match field {
-        "debit" => "{row.debit.map(show) else ""}"
-        "credit" => "{row.credit.map(show) else ""}"
+        "debit" => "{row.debit.map(it => precision.show(it)) else ""}"
+        "credit" => "{row.credit.map(it => precision.show(it)) else ""}"
         else => if row.category is some(category) {
           <button
             class="plain row-link"

@@ -4,11 +4,13 @@ import icons { Icon }
 import widgets/tabs
 import widgets/toasts
 import ../books/category { CategoryId }
-import ../books/money { show }
+import ../books/money { Precision, show }
 import ../exports/report { Report }
 import ../exports/spreadsheets
 import ../exports/workpaper { workpaper }
 import ../mapping/statement { Figure, Statement }
+import ../results
+import ../workspace
 import ./balances_table { BalancesTable }
 import ./downloads { download_csv }
 import ./flow_picture { FlowPicture }
@@ -23,10 +25,11 @@ pub view ExportStep(report: Report) {
   </hgroup>
   <ImbalanceNotice/>
   <Highlights statement={report.statement}/>
-  <Figures report={report}/>
+  <WholeUnits/>
+  <Figures report={report} precision={results.precision}/>
   <FooterBar>
     <ClientTotals/>
-    <Downloads report={report}/>
+    <Downloads report={report} precision={results.precision}/>
   </FooterBar>
 }
 
@@ -53,6 +56,25 @@ view Highlights(statement: Statement) {
   </dl>
 }
 
+fn set_whole_units(is_on: Bool) { workspace.change(intake => intake.set_whole_units(is_on)) }
+
+view WholeUnits() {
+  <div>
+    <label>
+      <input
+        type="checkbox"
+        role="switch"
+        checked={results.precision == :whole_units}
+        on.change={set_whole_units(checked)}
+      />
+      "Whole units"
+    </label>
+    <small class="muted">
+      "Rounds the Figures table, the Balances CSV and the copied balances. The rest stays in cents."
+    </small>
+  </div>
+}
+
 // Until a figure is chosen, the one with the longest trail is open.
 fn open_figure(figures: [Figure], chosen: CategoryId?) -> Figure? {
   figures.min_by(figure => (figure.category.id != chosen, -figure.trail.size))
@@ -63,7 +85,7 @@ table Display | label: Str {
   flow        | "Flow"
 }
 
-view Figures(report: Report) {
+view Figures(report: Report, precision: Precision) {
   var display = Display.balances
   var chosen: CategoryId? = none
 
@@ -87,7 +109,12 @@ view Figures(report: Report) {
       </tabs.Tabs>
       <tabs.Panel id="display">
         if @display == :balances {
-          <BalancesTable report={report} open={figure.category.id} on.open={open(value)}/>
+          <BalancesTable
+            report={report}
+            precision={precision}
+            open={figure.category.id}
+            on.open={open(value)}
+          />
         } else {
           <FlowPicture
             figures={report.statement.figures}
@@ -96,15 +123,16 @@ view Figures(report: Report) {
           />
         }
       </tabs.Panel>
-      <Footnotes report={report}/>
+      // The picture is always in cents, and so are the remarks under it.
+      <Footnotes report={report} precision={if @display == :flow { :cents } else { precision }}/>
     </section>
     <TrailPanel report={report} figure={figure}/>
   </div>
 }
 
-view Footnotes(report: Report) {
+view Footnotes(report: Report, precision: Precision) {
   <div class="footnotes">
-    for remark in report.remarks() { <small class="muted">{remark}</small> }
+    for remark in report.remarks_in(precision) { <small class="muted">{remark}</small> }
   </div>
 }
 
@@ -118,18 +146,23 @@ action copy_balances(text: Text) {
   }
 }
 
-view Downloads(report: Report) {
+view Downloads(report: Report, precision: Precision) {
+  ending = if precision == :cents { "balances.csv" } else { "balances-whole-units.csv" }
+
   <div class="row">
     <button
       class="ghost icon wide-only"
       aria-label="Copy the balances"
       data-tip="Copy the balances"
-      on.click={copy_balances(spreadsheets.balances(report, separator: '\t'))}
+      on.click={copy_balances(spreadsheets.balances(report, separator: '\t', precision: precision))}
     >
       <Icon name={icons.files}/>
     </button>
     <button
-      on.click={download_csv(spreadsheets.balances(report), report.file_name("balances.csv"))}
+      on.click={download_csv(
+        spreadsheets.balances(report, precision: precision),
+        report.file_name(ending),
+      )}
     >
       "Balances CSV"
     </button>

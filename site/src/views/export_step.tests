@@ -1,12 +1,12 @@
 import json
-import test_tabs { css, open_blank_tab }
+import test_tabs { BrowserTab, css, open_blank_tab }
 import ../books/account { AccountId }
 import ../books/category { Category }
 import ../books/chart { Chart }
 import ../intake { Intake }
 import ../mapping/rule_book { RuleBook }
 import ../mapping/rules { Treatment }
-import ./helpers { column, confirm_signs, paste, pick_category, see_balances, try_sample }
+import ./helpers { balances, column, confirm_signs, paste, pick_category, see_balances, try_sample }
 
 with test_tabs
 
@@ -99,4 +99,104 @@ test "all 500 categories get a row above the totals, even one that's called Tota
   tab.visit("/")
   expect see_balances(confirm_signs(tab))
     == List.filled_by(500, i => "{categories[i].label} {i + 1}.00/") + ["Total 125,250.00/0.00"]
+}
+
+fn export_of(lines: Str) -> BrowserTab {
+  tab = confirm_signs(paste("Account,Debit,Credit\n{lines}"))
+  tab.click("See the balances")
+  tab
+}
+
+fn in_whole_units(lines: Str) -> BrowserTab {
+  tab = export_of(lines)
+  tab.click("Whole units")
+  tab
+}
+
+fn footnotes(tab: BrowserTab) -> List<Text> { tab.texts(css(".footnotes small")) }
+
+const with_cents = "Checking,900.50,\nRent,199.49,\nSales,,1099.99"
+
+test "whole units round the table, the CSV and the copy, and leave the other exports alone" {
+  set_time_limit(120s)
+  tab = export_of(with_cents)
+  buttons = ["Balances CSV", "Trail CSV", "Workpaper"]
+  for button in buttons { tab.click(button) }
+  tab.click("Whole units")
+  expect balances(tab) == [
+    "Cash and equivalents 901/",
+    "Revenue /1,100",
+    "Rent and utilities 199/",
+    "Total 1,100/1,100",
+  ]
+  expect footnotes(tab) == ["In balance: debits equal credits", "Rounded to whole units"]
+
+  for button in buttons { tab.click(button) }
+  tab.click("Copy the balances")
+  files = tab.downloads()
+  rows: List<Text> = [
+    "Code,Category,Section,Debit,Credit,Source",
+    "A10,Cash and equivalents,Assets,901,,line 2",
+    "R10,Revenue,Income,,1100,line 4",
+    "X30,Rent and utilities,Expenses,199,,line 3",
+    ",Total,,1100,1100,",
+    ",In balance: debits equal credits,,,,",
+    ",Rounded to whole units,,,,",
+  ]
+  expect files[3..].map(file => file.name)
+    == ["balances-whole-units.csv", "trail.csv", "workpaper.html"]
+  expect files[3].text().trim_prefix("\u{feff}").lines().map(line => Text(line)) == rows
+  expect (tab.copied() else "").lines().map(line => line.replace("\t", ",")) == rows
+  expect files[4].text() == files[1].text() and files[5].text() == files[2].text()
+
+  tab.click("Whole units")
+  tab.click("Balances CSV")
+  again = tab.downloads()[6]
+  expect again.name == "balances.csv" and again.text() == files[0].text()
+}
+
+test "a category is rounded once, and its trail, the sums above and the picture stay in cents" {
+  tab = in_whole_units("Checking,10.40,\nSavings,10.40,\nSales,,20.80")
+  expect balances(tab) == ["Cash and equivalents 21/", "Revenue /21", "Total 21/21"]
+  expect tab.texts(css("#trail .amount")) == ["20.80 Dr", "10.40 Dr", "10.40 Dr"]
+  expect tab.texts(css(".highlights dd")) == ["20.80", "0.00", "0.00", "20.80"]
+  expect tab.texts(css(".totals dd")) == ["20.80", "20.80"]
+  tab.click("Flow")
+  expect footnotes(tab) == ["In balance: debits equal credits"]
+}
+
+test "halves go up on both sides, and a figure that rounds to 0 keeps its row and its column" {
+  tab = in_whole_units("Checking,2.50,\nPostage,0.40,\nSales,,2.50\nInterest income,,0.40")
+  expect balances(tab) == [
+    "Cash and equivalents 3/",
+    "Revenue /3",
+    "Other income /0",
+    "Office and administration 0/",
+    "Total 3/3",
+  ]
+}
+
+test "the first remark gives an imbalance in whole units" {
+  tab = in_whole_units("Checking,500.25,\nSales,,480.25")
+  expect balances(tab).last() == "Total 500/480"
+  expect footnotes(tab) == ["Out of balance: debits exceed credits by 20", "Rounded to whole units"]
+}
+
+test "the switch is undone in one step, outlasts a reload, and is off for a new client" {
+  set_time_limit(120s)
+  tab = in_whole_units(with_cents)
+  tab.click("Undo")
+  expect not tab.is_checked("Whole units")
+  expect balances(tab)[0] == "Cash and equivalents 900.50/"
+
+  tab.click("Whole units")
+  tab.reload()
+  expect tab.is_checked("Whole units")
+  expect balances(tab)[0] == "Cash and equivalents 901/"
+
+  tab.click("New client")
+  tab.click("Clear and start")
+  tab.paste("Trial balance", "Account,Debit,Credit\n{with_cents}")
+  expect see_balances(confirm_signs(tab))[0] == "Cash and equivalents 900.50/"
+  expect not tab.is_checked("Whole units")
 }

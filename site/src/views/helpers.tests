@@ -36,10 +36,14 @@ pub fn pick_category(tab: BrowserTab, field: Str, typed: Str) {
   tab.press("enter")
 }
 
-// Goes from the mapping to the export, and returns each figure and then the totals, as in
-// "Revenue /50.00".
+// Goes from the mapping to the export, and returns its balances.
 pub fn see_balances(tab: BrowserTab) -> List<Text> {
   tab.click("See the balances")
+  balances(tab)
+}
+
+// Each figure and then the totals, as in "Revenue /50.00".
+pub fn balances(tab: BrowserTab) -> List<Text> {
   names = tab.texts(css(".balances .category"))
   (debits, credits) = (column(tab, "Balances", 2), column(tab, "Balances", 3))
   List.filled_by(debits.size, i => "{names.get(i) else "Total"} {debits[i]}/{credits[i]}")
