@@ -42,6 +42,7 @@ test "every export of a drawn sheet, under drawn rules, reads back as the plain 
   expected = Expected(client, mappings, left_out_of(intake))
   expected.check_balances(spreadsheets.balances(finished))
   expected.check_balances(spreadsheets.balances(finished, separator: '\t'), separator: '\t')
+  expected.check_whole_units(spreadsheets.balances(finished, precision: :whole_units))
   expected.check_trail(spreadsheets.trail(finished))
   expected.check_workpaper(workpaper(finished).text())
 }

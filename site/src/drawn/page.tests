@@ -36,4 +36,13 @@ test "the page's own downloads for a saved client read back as the plain model s
   expected.check_trail(files[1])
   expected.check_workpaper(files[2])
   expected.check_balances(tab.copied() else "", separator: '\t')
+
+  for button in ["Whole units", "Balances CSV", "Trail CSV", "Workpaper", "Copy the balances"] {
+    tab.click(button)
+  }
+
+  rounded = tab.downloads()[3..].map(file => Text(file.text().trim_prefix("\u{feff}")))
+  expected.check_whole_units(rounded[0])
+  expected.check_whole_units(tab.copied() else "", separator: '\t')
+  expect rounded[1..] == files[1..]
 }

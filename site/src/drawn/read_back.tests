@@ -151,20 +151,48 @@ fn cells_in(file: Str, separator: csv.Separator) -> List<List<Text>> {
   csv.rows(file, separator).map(row => row.map(cell => Text(csv.unescape_formula(cell))))
 }
 
+fn Sum.row(self, amounts: Str) -> Text {
+  source = "{if @steps.size == 1 { "line" } else { "lines" }} {@steps.map(it => "{it.line}").join(", ")}"
+  "{@category.code}|{@category.label}|{@category.section.label}|{amounts}|{source}"
+}
+
 pub fn Expected.check_balances(self, file: Str, separator: csv.Separator = ',') {
   var rows: List<Text> = ["Code|Category|Section|Debit|Credit|Source"]
-  for sum in @sums {
-    category = sum.category
-    source = "{if sum.steps.size == 1 { "line" } else { "lines" }} {sum.steps.map(it => "{it.line}").join(", ")}"
-    rows.push(
-      "{category.code}|{category.label}|{category.section.label}|{sided(sum.cents)}|{source}"
-    )
-  }
+  for sum in @sums { rows.push(sum.row(sided(sum.cents))) }
 
   (debits, credits) = @totals()
   rows.push("|Total||{digits(debits)}|{digits(credits)}|")
   expect cells_in(file, separator).map(row => row.join("|"))
     == rows + @remarks.map(it => "|{it}||||")
+}
+
+// A size in cents, to the nearest unit. A half goes up.
+fn nearest_unit(size: Int) -> Int { size / 100 + (if size % 100 >= 50 { 1 } else { 0 }) }
+
+pub fn Expected.check_whole_units(self, file: Str, separator: csv.Separator = ',') {
+  var rows: List<Text> = ["Code|Category|Section|Debit|Credit|Source"], debits = 0, credits = 0
+  for sum in @sums {
+    units = nearest_unit(sum.cents.abs())
+    if sum.cents < 0 { credits += units } else { debits += units }
+    rows.push(sum.row(if sum.cents < 0 { "|{units}" } else { "{units}|" }))
+  }
+
+  rows.push("|Total||{debits}|{credits}|")
+  remarks = @verdicts_on(debits - credits) + @remarks[1..] + ["Rounded to whole units"]
+  expect cells_in(file, separator).map(row => row.join("|")) == rows + remarks.map(it => "|{it}||||")
+}
+
+// `gap` is the rounded debits less the rounded credits.
+fn Expected.verdicts_on(self, gap: Int) -> List<Text> {
+  larger = if gap > 0 { "debits exceed credits" } else { "credits exceed debits" }
+  out = "Out of balance: {larger} by {gap.abs().with_commas()}"
+  match (@balances.sum(), gap) {
+    (0, 0) => ["In balance: debits equal credits"]
+    (0, _) => [out]
+    (_, 0) => ["{@remarks[0]} before rounding, though the rounded totals are equal"]
+    (cents, _) if cents == gap * 100 => [out]
+    else => [out, "{@remarks[0]} before rounding"]
+  }
 }
 
 pub fn Expected.check_trail(self, file: Str) {
