@@ -11,3 +11,6 @@
   letter-spacing: 0.06em;
   text-transform: uppercase;
 }
+
+.option { white-space: normal; overflow-wrap: anywhere }
+.code { display: inline-block; min-width: 2.2rem; font: 0.75rem var(--font-ledger) }

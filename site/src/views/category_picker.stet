@@ -1,14 +1,8 @@
-// A field that finds one of the firm's categories from a few letters of its name.
-import text_search
+// A field that finds one of the firm's categories from a few letters of its code or name.
 import widgets/combobox { Combobox }
-import ../books/category { Category, CategoryId }
+import ../books/category { CategoryId }
 import ../books/chart { Chart }
-
-fn matching(chart: Chart, typed: Str) -> List<Category> {
-  chart.categories.filter(
-    category => text_search.contains("{category.code} {category.label}", typed.trim())
-  )
-}
+import ../books/lookup { look_up }
 
 // Text that's left without a pick is dropped, so the field never shows a category that isn't
 // chosen.
@@ -20,7 +14,7 @@ pub view CategoryPicker(
   on.choose: CategoryId,
 ) {
   var typed: Text? = none
-  live options = matching(chart, @typed else "")
+  live options = look_up(chart.categories, @typed else "")
   live name = chosen.map(id => chart.marked_name_of(id))
 
   <Combobox
@@ -46,6 +40,8 @@ pub view CategoryPicker(
         <div class="section">{category.section.label}</div>
       }
     }
-    view row(category) { {category.label} }
+    view row(category) {
+      <span class="option"><span class="code muted">{category.code}</span>" {category.label}"</span>
+    }
   </Combobox>
 }
