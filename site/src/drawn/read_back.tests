@@ -152,7 +152,8 @@ fn cells_in(file: Str, separator: csv.Separator) -> List<List<Text>> {
 }
 
 fn Sum.row(self, amounts: Str) -> Text {
-  source = "{if @steps.size == 1 { "line" } else { "lines" }} {@steps.map(it => "{it.line}").join(", ")}"
+  source =
+    "{if @steps.size == 1 { "line" } else { "lines" }} {@steps.map(it => "{it.line}").join(", ")}"
   "{@category.code}|{@category.label}|{@category.section.label}|{amounts}|{source}"
 }
 
@@ -167,7 +168,9 @@ pub fn Expected.check_balances(self, file: Str, separator: csv.Separator = ',') 
 }
 
 // A size in cents, to the nearest unit. A half goes up.
-fn nearest_unit(size: Int) -> Int { size / 100 + (if size % 100 >= 50 { 1 } else { 0 }) }
+fn nearest_unit(size: Int) -> Int {
+  size / 100 + (if size % 100 >= 50 { 1 } else { 0 })
+}
 
 pub fn Expected.check_whole_units(self, file: Str, separator: csv.Separator = ',') {
   var rows: List<Text> = ["Code|Category|Section|Debit|Credit|Source"], debits = 0, credits = 0
@@ -179,7 +182,8 @@ pub fn Expected.check_whole_units(self, file: Str, separator: csv.Separator = ',
 
   rows.push("|Total||{debits}|{credits}|")
   remarks = @verdicts_on(debits - credits) + @remarks[1..] + ["Rounded to whole units"]
-  expect cells_in(file, separator).map(row => row.join("|")) == rows + remarks.map(it => "|{it}||||")
+  expect cells_in(file, separator).map(row => row.join("|"))
+    == rows + remarks.map(it => "|{it}||||")
 }
 
 // `gap` is the rounded debits less the rounded credits.

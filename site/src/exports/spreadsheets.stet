@@ -4,13 +4,19 @@ import ../books/money { Money, Precision, Side }
 import ../mapping/split { show_percent }
 import ./report { Report }
 
-pub fn balances(report: Report, separator: csv.Separator = ',', precision: Precision = :cents) -> Text {
+pub fn balances(
+  report: Report,
+  separator: csv.Separator = ',',
+  precision: Precision = :cents,
+) -> Text {
   var sheet = csv.Writer.for_people(separator)
   sheet.write_row(["Code", "Category", "Section", "Debit", "Credit", "Source"])
   for figure in report.statement.figures {
     category = figure.category
     sheet.write_row([
-      category.code, category.label, category.section.label,
+      category.code,
+      category.label,
+      category.section.label,
       cell(figure.amount_on(:debit, precision), precision),
       cell(figure.amount_on(:credit, precision), precision),
       figure.cite_lines(),

@@ -44,15 +44,23 @@ fn rows_of(report: Report, precision: Precision) -> List<BalanceRow> {
   report.statement.figures.map(figure => figure_row(figure, precision)) + [foot]
 }
 
-pub view BalancesTable(report: Report, precision: Precision, open: CategoryId, on.open: CategoryId) {
+pub view BalancesTable(
+  report: Report,
+  precision: Precision,
+  open: CategoryId,
+  on.open: CategoryId,
+) {
   live columns = [
     data_table.column("label", "Category", sortable: false, cell_class: "wrap"),
     data_table.column("debit", "Debit", sortable: false),
     data_table.column("credit", "Credit", sortable: false),
   ]
-  live table = data_table.table(rows_of(report, precision), row => row.code, @columns, data_table.Query {
-    page_size: max_categories + 1,
-  })
+  live table = data_table.table(
+    rows_of(report, precision),
+    row => row.code,
+    @columns,
+    data_table.Query { page_size: max_categories + 1 },
+  )
 
   <data_table.Table table={@table} label="Balances" cards={false} class="balances">
     view cell(row, field) {
