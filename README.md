@@ -136,6 +136,9 @@ These hold for any input and any chart, whenever the calculation finishes.
 - **While the check is on, no keyword rule of rank 2 to 5 places an account against its number.** No number holds back any other rule, or any rule while the check is off.
 - **No keyword rule of rank 2 to 5 leaves a balance on the wrong side of its first category,** outside equity, unless you accept it or the rule says where negatives go. No balance holds back any other rule.
 - **An imbalance is never hidden.** The report's debits and credits differ by exactly what the client's accounts do, and every step of a trail is a portion of one of those accounts. Its first remark says "In balance" just when they're equal. That each export prints the remarks is only tested.
+- **Each figure in whole units is within half a unit of its exact balance.** It's the nearest unit, with a half going up in size, and is in the exact balance's column. The totals add up the rounded figures. The first remark says "In balance" just when both they and the client's are equal. If the client is out, and they aren't out by just the same, a remark gives the client's imbalance. Writing the digits, in a figure or a remark, is only tested.
+- **The Whole units switch changes nothing else about the client,** so no mapping, and the signs stay confirmed. In cents, the figures, the totals and the remarks are the report's own. That the files are then as they were is only tested.
+- **A whole code comes first in a picker's matches, or else a whole name.** That Enter chooses the first, and which others are listed, are only tested.
 - **There's a report just when everything is settled.** That takes at least one account, confirmed signs, no doubtful line, no waiting account and no open question about columns. Apart from the next rule, which lines to doubt is only tested.
 - **Below the headings, a subtotal, a repeat or a numbered total is neither counted nor dropped until you say so.** No line that's called a total is counted until then either. Reading a line's number and name, telling that it's zero or called a total, adding an amount that's marked Cr to the credits, and finding a subtotal's copy are only tested. So is that other lines aren't doubted, and that a doubt names the right line.
 - **Each account gets the side that the confirmed convention says,** and keeps its size. With two columns, both count. Each convention is offered with the totals that it gives. Which is the likeliest, and which side a kind of account is usually on, are only tested.
@@ -154,7 +157,7 @@ Every chart that's made, changed or opened is checked for its size, and for the 
 
 Each proof covers one stage. **Passing one stage's answer to the next,** in `results.stet`, is only tested, and so are the forms, saving and undo, reading a chart's table or a firm file, what the screen and the picture show, and what the exported files say.
 
-The tests in `site/src/drawn/` draw whole sheets, with every separator and convention, and with or without titles, headings, totals and last year's columns. They map each by drawn rules, and read every export back against a plain model. Twelve of those clients also go through the real page. Others draw awkward sheets, in which each line has to be read right or doubted, runs of edits, in which each account has to keep its own decisions, and sheets full of repeats and sums, in which each line has to be taken as a plain model says. One changes the chart at random under a drawn client, and follows each mapping into the exports. Every page test checks that the Export step opens just when there's a report.
+The tests in `site/src/drawn/` draw whole sheets, with every separator and convention, and with or without titles, headings, totals and last year's columns. They map each by drawn rules, and read every export back against a plain model, with the balances in whole units too. Twelve of those clients also go through the real page. Others draw awkward sheets, in which each line has to be read right or doubted, runs of edits, in which each account has to keep its own decisions, and sheets full of repeats and sums, in which each line has to be taken as a plain model says. One changes the chart at random under a drawn client, and follows each mapping into the exports. Every page test checks that the Export step opens just when there's a report.
 
 The layout and the signs are guesses that an odd sheet can fool, which is why the page shows them for checking.
 
@@ -171,7 +174,7 @@ The layout and the signs are guesses that an odd sheet can fool, which is why th
 - Settling a tie, or accepting a rule that was held back, maps that account by hand, so later changes to the rules don't move it. Decisions by hand go by an account's number and name, and last until the client is cleared.
 - A decision stays with its account when a name's digits become its number, or stop being one. If that happens as saved work is opened, the signs have to be confirmed again.
 - Accounts of the same number and name each keep their own decisions as the sheet changes, and lines of the very same text go by their order. If one change both corrects such an account and adds or removes another, it goes back to the rules, and Undo brings its decision back.
-- An amount with a fraction of a cent is refused, and never rounded. Amounts are under a trillion, and a sheet is UTF-8 text of at most 1 MB, with each account on one line. Currency signs are ignored, so amounts in two currencies are added as if they were in one.
+- An amount with a fraction of a cent is refused, and never rounded as it's read. Amounts are under a trillion, and a sheet is UTF-8 text of at most 1 MB, with each account on one line. Currency signs are ignored, so amounts in two currencies are added as if they were in one.
 - The page holds one client at a time.
 
 ## The code

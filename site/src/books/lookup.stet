@@ -6,6 +6,16 @@ import ./category { Category }
 // The categories whose code and name have this text in them, as they're listed. But one that has it
 // as its whole code, or else as its whole name, comes first.
 pub fn look_up(categories: [Category], typed: Str) -> List<Category> {
+  spec wanted = unicode.name_key(typed)
+  claim every category in result { categories.has(category) }
+  claim if not wanted.is_empty() {
+    if categories.any(it => unicode.name_key(it.code) == wanted) {
+      result.first() is some(first) and unicode.name_key(first.code) == wanted
+    } else if categories.any(it => unicode.name_key(it.label) == wanted) {
+      result.first() is some(first) and unicode.name_key(first.label) == wanted
+    }
+  }
+
   found = categories.filter(
     category => text_search.contains("{category.code} {category.label}", typed.trim())
   )

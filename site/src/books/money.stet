@@ -43,8 +43,16 @@ pub fn show_balance(balance: Money) -> Text {
 // How finely the balances are given.
 pub type Precision = cents | whole_units
 
+pub spec fn rounded_cents(precision: Precision, amount: Money) -> Int {
+  size = (amount.units.abs() + 50) / 100 * 100
+  if precision == :cents { amount.units } else if amount < 0 { -size } else { size }
+}
+
 // A half goes up in size, for debits and credits alike.
 pub fn Precision.round(self, amount: Money) -> Money {
+  claim result.units == rounded_cents(self, amount)
+  claim (result.units - amount.units).abs() <= 50
+
   if self == :cents { return amount }
   amount.round(0, :half_up) else panic("no sheet adds up to the largest amount")
 }

@@ -1,9 +1,11 @@
 // A finished intake. Every export is written from one of these.
 import ../books/account { Account, plain_words }
 import ../books/chart { Chart }
-import ../books/money { Precision, Totals, are_totals_of, show }
+import ../books/money { Precision, Side, Totals, are_totals_of, rounded_cents, show, side_of }
 import ../mapping/placement { Placement }
-import ../mapping/statement { Posting, Statement, are_figures_of, are_in_order, are_placed_in }
+import ../mapping/statement {
+  Figure, Posting, Statement, are_figures_of, are_in_order, are_placed_in,
+}
 import ../reading/choice { Choice, name_columns }
 import ../reading/sheet { Line }
 import ../reading/signs { Convention }
@@ -142,13 +144,42 @@ pub fn Report.remarks(self) -> List<Text> {
   remarks
 }
 
+spec fn column_sum(figures: [Figure], side: Side, precision: Precision) -> Int {
+  figures.sum(figure => if side_of(figure.balance) == side {
+    rounded_cents(precision, figure.balance).abs()
+  } else {
+    0
+  })
+}
+
 // The foot of the balances, which adds up the figures as they're given.
 pub fn Report.totals_in(self, precision: Precision) -> Totals {
+  claim result.debits.units == column_sum(@statement.figures, :debit, precision)
+  claim result.credits.units == column_sum(@statement.figures, :credit, precision)
+  claim if precision == :cents { result == @totals }
+
   Totals.of(@statement.figures.map(figure => precision.round(figure.balance)))
 }
 
 // The remarks that go under the balances.
 pub fn Report.remarks_in(self, precision: Precision) -> List<Text> {
+  claim if precision == :cents {
+    result == @remarks()
+  } else {
+    result.last() == "Rounded to whole units"
+  }
+
+  spec gap = column_sum(@statement.figures, :debit, precision)
+    - column_sum(@statement.figures, :credit, precision)
+  claim result[0].starts_with(
+    if gap == 0 and @client_totals.is_balanced() { "In balance" } else { "Out of balance" }
+  )
+
+  // Unless the rounded totals are out by just what the client is, a remark has the exact verdict.
+  claim @client_totals.is_balanced()
+    or gap == @client_totals.debits.units - @client_totals.credits.units
+    or result.any(remark => remark.starts_with(@totals.verdict()))
+
   if precision == :cents { return @remarks() }
   rounded_verdicts(@totals, @totals_in(precision)) + @remarks()[1..] + ["Rounded to whole units"]
 }

@@ -1,7 +1,7 @@
 // The standardized balances, each with its trail back to the client's lines.
 import ../books/category { Category, CategoryId, Section }
 import ../books/chart { Chart }
-import ../books/money { Money, Precision, Side, Totals }
+import ../books/money { Money, Precision, Side, Totals, rounded_cents }
 import ./placement { Placement }
 import ./split { Portion }
 
@@ -28,6 +28,12 @@ pub fn Figure.is_unusual(self) -> Bool { @category.is_negative(@balance) }
 
 // What the figure has in this side's column. One that rounds to 0 stays in its own.
 pub fn Figure.amount_on(self, side: Side, precision: Precision) -> Money? {
+  claim (result is none) == ((side == :credit) != (@balance < 0))
+  claim if result is some(amount) {
+    amount.units == rounded_cents(precision, @balance).abs()
+      and (amount.units - cents_in(@trail).abs()).abs() <= 50
+  }
+
   precision.round(try side.part_of(@balance))
 }
 
