@@ -89,7 +89,7 @@ A sum is taken column by column, or net if the line has an amount in just one. T
 Its limits:
 
 - An unnumbered "Total Wine" that equals the account above it is taken for a total.
-- A subtotal of just one account is counted, unless it's called a total. So is one that has a number, or is a cent off.
+- A subtotal of just one account is counted, unless it's called a total. So is one that has a number, is a cent off, or comes above its accounts.
 - Only the accounts that are counted are added up. If you leave one out, a subtotal that included it is no longer doubted, and nor is that account's first repeat.
 - If a sheet is pasted twice and the copies differ, the lines that differ are counted from both.
 
@@ -125,27 +125,37 @@ In each of these, the page can give a wrong figure without asking first.
 
 ### Proved
 
-These hold for any input and any chart, whenever the calculation finishes.
+These hold for any input and any chart, whenever the calculation finishes. They share one gap: **they start from the sheet as the page has read it, and that reading is only tested.** That means cutting lines into cells, finding the headings, the columns of amounts and the account numbers, and making out each amount, mark, number and name. If a line is misread, or taken for a heading, a wrong figure can keep every rule here and be marked "In balance". So check How each line was read.
+
+From lines to accounts:
+
+- **A line with an amount in the columns that are used isn't dropped without cause.** It's an account, is doubted, was left out by hand, is the sum of the accounts just above it, or was taken for the headings or a title above them.
+- **A subtotal, a repeat or a numbered total is neither counted nor dropped until you say so,** unless it's taken for the headings or a title. A subtotal here is an unnumbered line that's the sum of two or more accounts just above it. One that has no name, or is called a total, can be left out without asking, but nothing that's called a total is counted without asking. Telling that a line is zero or called a total, adding a Cr amount to the credits, finding a subtotal's copy, which line a doubt names, and all the other doubts are only tested.
+- **Unless you've chosen the columns, the page passes over no column of amounts,** and reads neither of a pair against its heading. Your choice only counts for the columns and headings that you made it for. The report then names just the columns that its amounts are read from, each for its own side. Telling one pair from two years is only tested.
+- **Each account gets the side that the confirmed convention says,** and keeps its size. With two columns, both count. Each convention is offered with the totals that it gives. Which is the likeliest, and which side a kind of account is usually on, are only tested.
+- **Any change to the sheet, or to how it's read, means confirming the signs again.**
+
+From accounts to categories:
 
 - **Every cent lands in exactly one category.** A placed account's portions add up to its balance, each is less than a cent from its exact percentage, and none is on the other side. Odd cents go to the shares that rounding cost the most, and to the earlier of two equal ones. A negative balance moves whole, and only if its mapping says where.
-- **A report's figures are those of its accounts.** Each is the sum of its trail, and of all that was placed in its category. Every portion is in a trail, and the totals are the figures' own. Each figure is for a category of the present chart, none has two, and they're in the chart's order.
 - **A tie waits.** A decision by hand comes first. Otherwise a rule places an account just when no other matching rule is as strong, and neither the account's number, its balance nor a missing category holds it back. Nothing of a waiting account is placed.
-- **A mapping that names a missing category anywhere places nothing,** whether it's a rule's or by hand, and no weaker rule steps in.
-- **Changing the chart never hands an account to another rule.** If it's placed afterward, that's by the rule or the decision that it had before, with just your answers applied. Each category of a split gets the sum of the shares that lead to it, no other comes in, and the first stays first. The answers reach this client's rules and decisions and the rules kept for new clients, and the signs stay confirmed. Only a category of the same name is suggested. That the standard rules and the samples follow, that a new category can't be taken for a missing one, and the order of a split's later shares are only tested.
 - **A range matches just the numbers between its ends, and a keyword just a name that has it whole,** or with "s" or "es" added. Taking 4000 from 4000-10, and cutting a name into plain words, are only tested.
 - **While the check is on, no keyword rule of rank 2 to 5 places an account against its number.** No number holds back any other rule, or any rule while the check is off.
 - **No keyword rule of rank 2 to 5 leaves a balance on the wrong side of its first category,** outside equity, unless you accept it or the rule says where negatives go. No balance holds back any other rule.
-- **An imbalance is never hidden.** The report's debits and credits differ by exactly what the client's accounts do, and every step of a trail is a portion of one of those accounts. Its first remark says "In balance" just when they're equal. That each export prints the remarks is only tested.
-- **Each figure in whole units is within half a unit of its exact balance.** It's the nearest unit, with a half going up in size, and is in the exact balance's column. The totals add up the rounded figures. The first remark says "In balance" just when both they and the client's are equal. If the client is out, and they aren't out by just the same, a remark gives the client's imbalance. Writing the digits, in a figure or a remark, is only tested.
-- **The Whole units switch changes nothing else about the client,** so no mapping, and the signs stay confirmed. In cents, the figures, the totals and the remarks are the report's own. That the files are then as they were is only tested.
+- **A mapping that names a missing category anywhere places nothing,** whether it's a rule's or by hand, and no weaker rule steps in.
+- **Changing the chart never hands an account to another rule.** If it's placed afterward, that's by the rule or the decision that it had before, with just the successors that you chose. The signs stay confirmed.
+- **Successors reach this client's rules and decisions, and the rules kept for new clients.** Only a category of the same name is suggested. In a split, each successor gets the sum of the shares that lead to it, no other category comes in, and the first stays first. That the standard rules and the samples follow, that a new category can't be taken for a missing one, and the order of a split's later shares are only tested.
 - **A whole code comes first in a picker's matches, or else a whole name.** That Enter chooses the first, and which others are listed, are only tested.
-- **There's a report just when everything is settled.** That takes at least one account, confirmed signs, no doubtful line, no waiting account and no open question about columns. Apart from the next rule, which lines to doubt is only tested.
-- **Below the headings, a subtotal, a repeat or a numbered total is neither counted nor dropped until you say so.** No line that's called a total is counted until then either. Reading a line's number and name, telling that it's zero or called a total, adding an amount that's marked Cr to the credits, and finding a subtotal's copy are only tested. So is that other lines aren't doubted, and that a doubt names the right line.
-- **Each account gets the side that the confirmed convention says,** and keeps its size. With two columns, both count. Each convention is offered with the totals that it gives. Which is the likeliest, and which side a kind of account is usually on, are only tested.
-- **Any change to the sheet, or to how it's read, takes back the confirmation of the signs.** Undo restores both together, which is only tested.
-- **The page doesn't pass over a column of amounts for another without an answer,** or read one against its heading. An answer only counts if it was given for the sheet's present columns and headings. The columns that a report names are then just those that its amounts are read from, each for its own side. Finding the columns of amounts, their headings and the account numbers is only tested, and so is telling one pair from two years.
-- **A line with an amount in those columns isn't dropped without cause.** It's an account, is doubted, was left out by hand, is the sum of the accounts just above it, or is the headings or a line above them. Finding the headings, telling a title above them from an account, cutting a line into cells, and reading a cell's digits and marks are only tested.
-- **Each step of a trail quotes the line that its account was read from.** This rests on the check below.
+
+In the report, which the Export step and every export are written from:
+
+- **There's a report just when everything is settled.** That takes at least one account, confirmed signs, no doubtful line, no waiting account and no open question about columns.
+- **Its figures are those of its accounts.** Each is the sum of its trail, and of all that was placed in its category. Every portion is in a trail, and the totals add up the figures. Each figure is for a category of the present chart, none has two, and they're in the chart's order.
+- **Each step of a trail is a portion of one of the client's accounts, and quotes the line that it was read from.** The quote rests on the first check below.
+- **An imbalance is never hidden.** The report's debits and credits differ by exactly what the client's accounts do. Its first remark says "In balance" if they're equal, and otherwise "Out of balance". The rest of that remark, which says which side is larger and by how much, is only tested.
+- **Each figure in whole units is within half a unit of its exact balance.** It's the nearest unit, with a half going up in size, and stays in the same column. The totals add up the rounded figures.
+- **Rounding doesn't hide an imbalance either.** The first remark says "In balance" just when the client balances and the rounded totals do too. If the client is out, and the rounded totals aren't out by the same amount, the remark on the exact imbalance is kept.
+- **The Whole units switch changes nothing else about the client.** Every mapping stays, and so does the confirmation of the signs. With it off, the figures, the totals and the remarks are the exact ones.
 
 ### Checked on every call
 
@@ -155,7 +165,11 @@ Every chart that's made, changed or opened is checked for its size, and for the 
 
 ### Only tested
 
-Each proof covers one stage. **Passing one stage's answer to the next,** in `results.stet`, is only tested, and so are the forms, saving and undo, reading a chart's table or a firm file, what the screen and the picture show, and what the exported files say.
+Each proof covers one stage. **Passing one stage's answer to the next,** in `results.stet`, is only tested, and so are these:
+
+- What the screen, the picture and the exported files say, including their digits and remarks.
+- That each of your answers and decisions stays with its own line or account as the sheet changes.
+- The forms, saving and Undo, and reading a chart's table or a firm file.
 
 The tests in `site/src/drawn/` draw whole sheets, with every separator and convention, and with or without titles, headings, totals and last year's columns. They map each by drawn rules, and read every export back against a plain model, with the balances in whole units too. Twelve of those clients also go through the real page. Others draw awkward sheets, in which each line has to be read right or doubted, runs of edits, in which each account has to keep its own decisions, and sheets full of repeats and sums, in which each line has to be taken as a plain model says. One changes the chart at random under a drawn client, and follows each mapping into the exports. Every page test checks that the Export step opens just when there's a report.
 
