@@ -1,5 +1,5 @@
 import test_tabs { css, open_tab }
-import ./helpers { column, confirm_signs, paste, pick_category }
+import ./helpers { column, confirm_signs, paste, pick_category, see_balances }
 
 with test_tabs
 
@@ -119,4 +119,34 @@ test "debits and credits show in their own columns" {
   tab = paste("1000\tCash\t5\n4000\tSales\t\t6")
   expect column(tab, "Lines", 2) == ["1000 Cash", "4000 Sales"]
   expect column(tab, "Lines", 3) == ["5", ""] and column(tab, "Lines", 4) == ["", "6"]
+}
+
+const with_periods = """
+  Account,Debit,Credit,Period
+  Checking,900.00,,Dec 2026
+  Rent,100.00,,Dec 2026
+  Sales,,600.00,Dec 2026
+  Capital,,400.00,Dec 2026
+  """
+
+test "a sheet that's headed with commas is cut at commas, whatever its cells end in" {
+  set_time_limit(120s)
+  (text, figures) = each(
+    (
+      with_periods,
+      "Cash and equivalents 900.00/; Contributed capital /400.00; Revenue /600.00; Rent and utilities 100.00/; Total 1,000.00/1,000.00",
+    ),
+    (
+      "Account,Balance\nChecking,1 900.00\nSales,-1 900.00",
+      "Cash and equivalents 1,900.00/; Revenue /1,900.00; Total 1,900.00/1,900.00",
+    ),
+    (
+      "Account,Balance\nChecking,Dr 900.00\nSavings,Cr 100.00\nSales,Cr 800.00",
+      "Cash and equivalents 900.00/; Bank overdraft /100.00; Revenue /800.00; Total 900.00/900.00",
+    ),
+  )
+  tab = paste(text)
+  expect tab.count(css(".attention")) == 0
+  expect see_balances(confirm_signs(tab)).join("; ") == figures
+  expect tab.texts(css(".verdict")) == ["In balance: debits equal credits"]
 }
