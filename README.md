@@ -54,6 +54,15 @@ Before a replacement or a removal, the page asks where each old category goes, a
 
 The firm file has the chart, the rules that new clients start with and the successors, and none of the client's name, lines or decisions. Opening one asks first, replaces those and starts a new client, as one step of Undo. A file that's damaged, or breaks a rule of charts or mappings, is refused and changes nothing. It has no checksum, so a change that leaves it valid isn't noticed.
 
+## How a sheet is laid out
+
+Where commas part the headings, and give most of the lines below them an amount, the sheet is cut at commas, whatever its cells end in. Lines with no digit don't count.
+
+Its limits:
+
+- A comma sheet with no headings, or with amounts on half of its lines or fewer, can still be cut at spaces. A last column of "Dec 2026" then gives balances of 2,026.00.
+- So can one whose lines are mostly like `Till 1,200.00`, if its headings could be a title. That's when they have a space after each comma, or no word that the page knows.
+
 ## Which columns hold the balances
 
 When a sheet has a column of amounts besides the account numbers and the column or pair that the page would use, the page asks which holds the balances. The signs stay closed until you tick one column, or a debit and a credit, and press Use these columns. A sheet with just one balance column, or one pair, gets no question.

@@ -45,7 +45,7 @@ pub fn side_under(headings: [Text]) -> Side? {
 }
 
 // Commas cut a title such as "At March 31, 2026" into cells that head nothing.
-fn reads_as_prose(row: Row) -> Bool {
+pub fn reads_as_prose(row: Row) -> Bool {
   row.cells.size > 1 and not row.cell(0).is_empty() and row.text.trim() == row.cells.join(", ")
 }
 
