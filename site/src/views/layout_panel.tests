@@ -1,0 +1,39 @@
+import test_tabs { BrowserTab }
+import ./helpers { confirm_signs, paste, see_balances }
+
+with test_tabs
+
+const in_mills = "Account,Debit,Credit\nChecking,100.000,\nRent,50.500,\nSales,,150.500"
+
+const as_set: List<Text> = [
+  "Cash and equivalents 100.00/",
+  "Revenue /150.50",
+  "Rent and utilities 50.50/",
+  "Total 150.50/150.50",
+]
+
+fn set_by_hand() -> BrowserTab {
+  tab = paste(in_mills)
+  tab.type("Amounts look like", "1,234.56")
+  tab
+}
+
+test "a layout that's set by hand outlasts retyping a digit" {
+  set_time_limit(120s)
+  tab = set_by_hand()
+  tab.focus("Trial balance")
+  for key in ["ctrl+end", "up", "end", "left", "backspace"] { tab.press(key) }
+  expect tab.value("Trial balance") == in_mills.replace(",50.500", ",50.50")
+  tab.press("0")
+  expect tab.value("Trial balance") == in_mills
+  expect see_balances(confirm_signs(tab)) == as_set
+}
+
+test "a layout that's set by hand outlasts an empty field and a reload" {
+  set_time_limit(120s)
+  tab = set_by_hand()
+  tab.type("Trial balance", "")
+  tab.reload()
+  tab.paste("Trial balance", in_mills)
+  expect see_balances(confirm_signs(tab)) == as_set
+}
