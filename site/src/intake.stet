@@ -69,6 +69,10 @@ pub type Intake {
     @convention is none
       or (@source, @picked, @convention, @sides) == old (@source, @picked, @convention, @sides)
   }
+  // Only the accountant changes a layout that was set by hand, and no edit of the sheet does.
+  claim every pub method except [set_layout, choose] {
+    @source.chosen_layout == old @source.chosen_layout
+  }
 
 pub Intake is Json
 
