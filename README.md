@@ -58,8 +58,11 @@ The firm file has the chart, the rules that new clients start with and the succe
 
 Where commas part the headings, and give most of the lines below them an amount, the sheet is cut at commas, whatever its cells end in. Lines with no digit don't count.
 
+Once you change anything under How it's laid out, that whole layout lasts through every edit and reload, even if you empty the field or paste another sheet. The panel then says "Set by hand". Its Guess again button goes back to the page's guess, can be undone, and means confirming the signs again. It keeps your answer about which columns hold the balances. A new client starts from the guess.
+
 Its limits:
 
+- A layout that was set by hand can misread a sheet that it wasn't set for.
 - A comma sheet with no headings, or with amounts on half of its lines or fewer, can still be cut at spaces. A last column of "Dec 2026" then gives balances of 2,026.00.
 - So can one whose lines are mostly like `Till 1,200.00`, if its headings could be a title. That's when they have a space after each comma, or no word that the page knows.
 
@@ -127,7 +130,7 @@ In each of these, the page can give a wrong figure without asking first.
 
 - One word can place an account that has no number, so "Equipment rental" can land in the assets.
 - Where most amounts look like 5.001, that's read as 5,001. You can change it under How it's laid out.
-- Pasting another sheet doesn't start a new client. It keeps the rules, the decisions and the swapped sides, even a sample's. A swapped side also outlasts a minus that's added to the amount.
+- Pasting another sheet doesn't start a new client. It keeps the rules, the decisions, a layout that was set by hand and the swapped sides, even a sample's. A swapped side also outlasts a minus that's added to the amount.
 - Each account has to be on one line. After a quoted cell that runs over two, the amounts can shift a column, which can turn a credit into a debit.
 
 ## The rules that it keeps
@@ -143,6 +146,7 @@ From lines to accounts:
 - **Unless you've chosen the columns, the page passes over no column of amounts,** and reads neither of a pair against its heading. Your choice only counts for the columns and headings that you made it for. The report then names just the columns that its amounts are read from, each for its own side. Telling one pair from two years is only tested.
 - **Each account gets the side that the confirmed convention says,** and keeps its size. With two columns, both count. Each convention is offered with the totals that it gives. Which is the likeliest, and which side a kind of account is usually on, are only tested.
 - **Any change to the sheet, or to how it's read, means confirming the signs again.**
+- **No edit of the sheet changes a layout that you set by hand.** Only setting it again, Guess again and answering which columns hold the balances do. That it outlasts a reload is only tested.
 
 From accounts to categories:
 

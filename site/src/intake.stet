@@ -27,9 +27,9 @@ pub Source is Json
 
 pub fn Source.layout(self) -> Layout {
   if @chosen_layout is some(chosen) { return chosen }
-  answer = @answer else return guessed_layout(@text)
   lines = @text.lines()
   separator = guess_separator(lines)
+  answer = @answer else return guess_layout(lines, separator)
   fits = answer.fits(survey(cut_rows(lines, separator), separator, @verdicts))
   guess_layout(lines, separator, chosen: if fits { answer.balances } else { none })
 }
@@ -41,11 +41,6 @@ pub fn Source.sheet(self, layout: Layout) -> Sheet {
 fn Source.filed_lines(self) -> List<FiledLine> {
   layout = @layout()
   filed_lines(@sheet(layout), layout)
-}
-
-fn guessed_layout(text: Str) -> Layout {
-  lines = text.lines()
-  guess_layout(lines, guess_separator(lines))
 }
 
 // `convention` is none until it's confirmed, and again whenever the source changes. `picked` is one
@@ -70,7 +65,7 @@ pub type Intake {
       or (@source, @picked, @convention, @sides) == old (@source, @picked, @convention, @sides)
   }
   // Only the accountant changes a layout that was set by hand, and no edit of the sheet does.
-  claim every pub method except [set_layout, choose] {
+  claim every pub method except [set_layout, guess_again, choose] {
     @source.chosen_layout == old @source.chosen_layout
   }
 
@@ -78,7 +73,7 @@ pub Intake is Json
 
 pub fn Intake.new(take book: RuleBook, client: Str = "", text: Str = "") -> Intake {
   claim result.convention is none and result.checks_numbers and result.by_hand.is_empty()
-  claim not result.in_whole_units
+  claim not result.in_whole_units and result.source.chosen_layout is none
 
   Intake { book, client, source: Source { text } }
 }
@@ -110,22 +105,16 @@ pub fn Intake.refile_old_ids(edit self) {
   @convention = none
 }
 
-// A layout that was chosen by hand outlasts a correction, but not a sheet of another shape.
 pub fn Intake.set_text(edit self, text: Str) {
   plain = text.trim_prefix("\u{feff}").replace("\r\n", "\n").replace("\r", "\n")
-  if plain == @source.text { return }
-
-  var source = Source { ..@source, text: plain }
-  if source.chosen_layout is not none and guessed_layout(plain) != guessed_layout(@source.text) {
-    source.chosen_layout = none
-  }
-
-  @set_source(source)
+  if plain != @source.text { @set_source(Source { ..@source, text: plain }) }
 }
 
 pub fn Intake.set_layout(edit self, layout: Layout) {
   @set_source(Source { ..@source, chosen_layout: layout })
 }
+
+pub fn Intake.guess_again(edit self) { @set_source(Source { ..@source, chosen_layout: none }) }
 
 // Answers which of the sheet's columns hold the balances.
 pub fn Intake.choose(edit self, balances: Balances) {

@@ -23,9 +23,11 @@ test "a correction keeps the chosen columns, but the signs have to be confirmed 
   expect intake.convention is none
 }
 
-test "a sheet of another shape has its columns guessed afresh" {
+test "a sheet of another shape keeps the chosen layout, until the page is told to guess again" {
   var intake = confirmed()
   intake.set_text("1000\tCash\t5")
+  expect intake.source.layout() == confirmed().source.layout()
+  intake.guess_again()
   expect intake.source.layout().roles == [:number, :name, :balance]
 }
 
@@ -37,9 +39,10 @@ test "the same text with other line endings changes nothing" {
 
 test "whatever could change a balance takes back the confirmation" {
   var intake = confirmed()
-  match each("layout", "answer", "no answer", "verdict", "convention", "side") {
+  match each("layout", "guess", "answer", "no answer", "verdict", "convention", "side") {
     "answer" => intake.choose(:column(1))
     "no answer" => intake.withdraw_answer()
+    "guess" => intake.guess_again()
     "layout" =>
       intake.set_layout(Layout { separator: :comma, decimal: :point, roles: [:name, :balance] })
     "verdict" => intake.set_verdict(LineId { text: "Cash,4,5" }, :leave_out)
@@ -128,6 +131,23 @@ test "a layout that's set by hand is no answer, and keeps the rest once there is
   layout.assign(3, :debit)
   intake.set_layout(layout)
   expect choice_of(intake) == :open
+}
+
+test "guessing again keeps the answer about columns" {
+  var intake = pasted(two_years)
+  intake.choose(:pair(1, 2))
+  answered = copy intake
+  intake.set_layout(Layout { ..intake.source.layout(), decimal: :comma })
+  intake.guess_again()
+  expect intake == answered
+}
+
+test "any sheet can be read by a layout that was set for another" (layout: Layout) {
+  var intake = pasted("")
+  intake.set_layout(layout)
+  intake.set_text(each(two_years, "Cash\t5", "1000;Cash;5;Dr\n4000;Sales;5;Cr", "Cash   5   4"))
+  _ = choice_of(intake)
+  expect intake.source.layout() == layout
 }
 
 test "the decimal mark and the Dr/Cr marks are guessed for the column that's chosen" {

@@ -15,12 +15,25 @@ fn assign(column: Size, role: Role) {
 }
 
 pub view LayoutPanel() {
+  is_blank = results.source.text.is_blank()
+
   <section class="panel">
-    <h2>"How it's laid out"</h2>
+    <header>
+      <h2>"How it's laid out"</h2>
+      if results.source.chosen_layout is not none {
+        <div class="row">
+          <span class="status warning">"Set by hand"</span>
+          <button class="small" on.click={workspace.change(intake => intake.guess_again())}>
+            "Guess again"
+          </button>
+        </div>
+      }
+    </header>
     <div class="pair">
       <label>
         "Cells are separated by"
         <select
+          disabled={is_blank}
           value={results.layout.separator}
           on.change={choose(guess_layout(results.source.text.lines(), value))}
         >
@@ -32,6 +45,7 @@ pub view LayoutPanel() {
       <label>
         "Amounts look like"
         <select
+          disabled={is_blank}
           value={results.layout.decimal}
           on.change={choose(Layout { ..results.layout, decimal: value })}
         >

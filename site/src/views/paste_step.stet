@@ -17,7 +17,10 @@ pub view PasteStep() {
   <ColumnQuestion/>
   <div class="sides">
     <PasteBox/>
-    if results.source.text.is_blank() { <SamplePicker/> } else { <LayoutPanel/> }
+    if results.source.text.is_blank() { <SamplePicker/> }
+    if not results.source.text.is_blank() or results.source.chosen_layout is not none {
+      <LayoutPanel/>
+    }
   </div>
   if not results.doubtful_lines.is_empty() { <DoubtfulLines lines={results.doubtful_lines}/> }
   if not results.sheet.lines.is_empty() { <LinesTable/> }
