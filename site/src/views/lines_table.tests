@@ -86,3 +86,43 @@ test "a megabyte of large accounts with no numbers is read, and its one subtotal
   expect 990_000 < text.size <= 1_000_000
   expect doubts(paste(text)).map(doubt => Text(doubt.cut('.').0)) == ["Line 24003"]
 }
+
+const with_notes = """
+  Account,Balance,Notes
+  Checking,1,200.00
+  Savings,300.00,per statement
+  Rent,100.00,monthly
+  Sales,-1,200.00
+  Capital,-400.00,from owner
+  """
+
+const cut_in_two = "Its amount may have been cut in two, where the thousands are marked."
+
+test "an amount that runs over into a column of notes is doubted" {
+  set_time_limit(120s)
+  tab = paste(with_notes.replace("1,200.00", each("1,200.00", "1,200")))
+  expect doubts(tab) == ["Line 2. {cut_in_two}", "Line 5. {cut_in_two}"]
+}
+
+test "a credit that runs over into a column of notes is doubted" {
+  set_time_limit(120s)
+  tab = paste("""
+    Account,Debit,Credit,Notes
+    Checking,900.00,,per statement
+    Rent,400.00,,monthly
+    Sales,,1,300.00
+    """)
+  expect doubts(tab) == ["Line 4. {cut_in_two}"]
+}
+
+test "an amount in quotes is read whole beside a column of notes" {
+  set_time_limit(120s)
+  tab = paste(with_notes.replace(",1,200.00", `,"1,200.00"`).replace("-1,200.00", `"-1,200.00"`))
+  expect see_balances(confirm_signs(tab)) == [
+    "Cash and equivalents 1,500.00/",
+    "Contributed capital /400.00",
+    "Revenue /1,200.00",
+    "Rent and utilities 100.00/",
+    "Total 1,600.00/1,600.00",
+  ]
+}
