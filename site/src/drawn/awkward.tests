@@ -242,3 +242,39 @@ test "if this year's formulas are broken, the page asks, and none is read as an 
       and (style.separator == :space or doubt == :unreadable(error))
   }
 }
+
+test "an amount whose commas aren't quoted is read whole or doubted, whatever columns follow it" (
+  seed: u32,
+) {
+  var rng = random.new(seed)
+  is_pair = rng.chance(0.5)
+  has_last_year = rng.chance(0.3)
+  (grouping, point) = pick(edit rng, [(",", "."), (",", "."), ("", ","), (".", ",")])
+  after = if has_last_year { "Last year,Notes" } else { pick(edit rng, ["Notes", "Notes,By"]) }
+  var lines: List<Text> = ["Account,{if is_pair { "Debit,Credit" } else { "Balance" }},{after}"]
+  var on_line: List<List<Int>> = [[]]
+
+  accounts = draw_accounts(edit rng) + draw_accounts(edit rng)
+  careless = rng.below(accounts.size)
+  for i, held in accounts {
+    minus = if held.cents < 0 and not is_pair { "-" } else { "" }
+    var amount = "{minus}{digits(held.cents, grouping: grouping, point: point)}"
+    before = if is_pair and held.cents < 0 { "," } else { "" }
+    is_last = not is_pair or held.cents < 0
+
+    // Before a column of amounts, 1,200 with no cents can't be told from two amounts.
+    is_before_amounts = has_last_year or not is_last
+    if not is_before_amounts and rng.chance(0.5) { amount = amount.trim_suffix("{point}00") }
+    rest = "{if is_last { "" } else { "," }}{if has_last_year { ",{i}" } else { "" }},see note {i}"
+    lines.push("Sundries,{before}{if i == careless { amount } else { "\"{amount}\"{rest}" }}")
+    on_line.push([held.cents])
+  }
+
+  (signs, columns): (Convention, Balances) = if is_pair {
+    (:columns, :pair(1, 2))
+  } else {
+    (:negative_credits, :column(1))
+  }
+
+  expect_right_or_doubted(lines.join("\n"), Truth { on_line, signs, columns })
+}
