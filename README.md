@@ -88,6 +88,15 @@ Its limits:
 - Where single spaces part the cells, no headings are read, so the left of a pair is taken for the debits. A line is doubted if it has fewer amounts than others, or seems to have one left in its name.
 - Accounts that are side by side, with the debits on the left and the credits on the right, are doubted, and have to be given a line each.
 
+## Lines that could lose part of a balance
+
+In a comma sheet, a line is doubted as **cut in two** if an amount that's used and the next cell spell one amount, and either that has cents or the next column isn't one of amounts. So `Checking,1,200.00` is doubted, unless its amount is in quotes. The same goes for an amount that runs over more cells, for 12,50 beside a column of words, and for a line with a cell too many.
+
+Its limits:
+
+- With no cents, 1,200 is read as 1 and 200 where the next column is one of amounts, such as Credit. A column of notes is one of amounts too if such halves are at least half of its values, and then the page only asks which column to use.
+- A space after the comma hides the cut. A cut in an earlier column that isn't used shifts the cells after it, and is only noticed if the line has a cell too many.
+
 ## Lines that could count a balance twice
 
 These lines are doubted. Each says why, and is neither counted nor dropped until you count it or leave it out. A line that's left out by hand is named in every export.

@@ -1,5 +1,6 @@
 // Takes a drawn sheet through the first two steps, as an accountant who knows the truth would. They
 // only answer what the page asks, and never correct its layout.
+import csv
 import random { Rng }
 import ../books/account { Account }
 import ../intake { Intake }
@@ -38,6 +39,20 @@ fn Client.looks_counted_twice(self, position: Int) -> Bool {
   @style.numbers == :absent and sums.has(@style.face_value(held))
 }
 
+// By chance, a whole amount and last year's beside it can spell one amount that has cents.
+fn Client.looks_cut(self, line: Int) -> Bool {
+  if @style.separator != :comma or @style.last_year != :after { return false }
+  cells = csv.rows(@written.text.lines()[line - 1], ',')[0]
+  column = @written.columns.max() else panic("this year has a column")
+  (now, before) = (cells[column], cells[column + 1])
+  if now.contains(@style.point) or now.bytes.last() is not some('0'..='9') { return false }
+
+  number = before.cut(' ').0.trim_suffix("-")
+  if @style.point == "," { return number.size == 2 and number.to_int() is not none }
+  groups = number.cut('.').0.split('\'').list()
+  number.has('.') and number[0].is_digit() and groups.last()?.size == 3
+}
+
 pub fn sheet_of(intake: Intake) -> Sheet { intake.source.sheet(intake.source.layout()) }
 
 pub fn choice_of(intake: Intake) -> Choice {
@@ -63,9 +78,16 @@ pub fn paste_and_answer(client: Client) -> Intake {
   if client.style.last_year != :absent { intake.choose(client.written.balances()) }
 
   for i, number in client.written.lines {
-    if not client.looks_counted_twice(i) { continue }
+    if not client.looks_counted_twice(i) and not client.looks_cut(number) { continue }
     line = sheet_of(intake).lines.first_where(it => it.row.line == number) else panic("it's there")
-    expect line.reading is :doubtful(:repeat(_) | :subtotal)
+    if line.reading == :doubtful(:cut_amount) {
+      expect client.looks_cut(number)
+    } else if client.looks_counted_twice(i) {
+      expect line.reading is :doubtful(:repeat(_) | :subtotal)
+    } else {
+      continue
+    }
+
     intake.set_verdict(line.id, :count)
   }
 

@@ -98,7 +98,8 @@ pub fn read_sheet(rows: [Row], layout: Layout, verdicts: Map<LineId, Verdict>) -
     }
   }
 
-  var reader = Reader(rows, layout), lines = List<Line>(), repeats = Map<Text, Int>()
+  surveyed = survey(rows, layout.separator, verdicts)
+  var reader = Reader(rows, layout, surveyed), lines = List<Line>(), repeats = Map<Text, Int>()
   for row in rows {
     invariant identical(reader.counted.entries, accounts_in(lines))
 
@@ -110,7 +111,7 @@ pub fn read_sheet(rows: [Row], layout: Layout, verdicts: Map<LineId, Verdict>) -
 
   Sheet {
     columns: reader.columns,
-    survey: survey(rows, layout.separator, verdicts),
+    survey: surveyed,
     names_are_numbered: reader.names_are_numbered,
     lines,
   }
@@ -124,6 +125,7 @@ type Reader {
   header: Row?,
   last_heading_line: Int,
   columns: List<Column>,
+  amount_columns: Set<Int>,
   side_columns: List<Size>,
   width: Int,
   unclear_lines: Set<Int>,
@@ -136,12 +138,13 @@ type Reader {
     @first_lines.has((entry.id.number, entry.id.name, entry.stated))
   }
 
-fn Reader.new(rows: [Row], layout: Layout) -> Reader {
+fn Reader.new(rows: [Row], layout: Layout, surveyed: [SurveyedColumn]) -> Reader {
   header = find_header(rows)
   body_start = find_headings(rows).body_start
   last_heading_line = rows[..body_start].last()?.line else 0
   width = usual_width(rows)
   columns = columns_of(rows)
+  amount_columns = Set.of(surveyed.filter(it => it.id.is_for_amounts).map(it => Int(it.id.index)))
   side_columns = columns.map(it => it.index).filter(index => is_side_column(rows, layout, index))
   unclear_lines = unclear_spacing(rows, layout.separator)
   names_are_numbered = are_names_numbered(rows[body_start..], layout, header)
@@ -150,6 +153,7 @@ fn Reader.new(rows: [Row], layout: Layout) -> Reader {
     header,
     last_heading_line,
     columns,
+    amount_columns,
     side_columns,
     width,
     unclear_lines,
@@ -238,7 +242,7 @@ fn Reader.has_stray_amount(self, row: Row) -> Bool {
 // What a line with a readable amount is, if it isn't plainly an account.
 fn Reader.objection(self, row: Row, id: AccountId, stated: Stated) -> Reading? {
   if row.line < (@header?.line else 0) { return :doubtful(:above_header) }
-  if may_be_cut(row, @layout, @width) { return :doubtful(:cut_amount) }
+  if may_be_cut(row, @layout, @width, @amount_columns) { return :doubtful(:cut_amount) }
   if may_have_two_accounts(row, @layout) { return :doubtful(:two_accounts) }
   if row.line <= @last_heading_line or is_dated_title(row) { return :doubtful(:dated_title) }
   if @unclear_lines.has(row.line) { return :doubtful(:unclear_spacing) }

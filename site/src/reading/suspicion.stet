@@ -70,9 +70,16 @@ pub fn usual_width(rows: [Row]) -> Int {
 }
 
 // A thousands' separator that's also the cells' separator cuts an amount in two. `width` is how
-// many cells a line should have.
-pub fn may_be_cut(row: Row, layout: Layout, width: Int) -> Bool {
-  if layout.separator == :comma { return row.cells.size > width or has_cut_pair(row, layout) }
+// many cells a line should have, and `amount_columns` has those of amounts, used or not.
+pub fn may_be_cut(row: Row, layout: Layout, width: Int, amount_columns: Set<Int>) -> Bool {
+  if layout.separator == :comma {
+    for column, role in layout.roles {
+      if role.is_amount and runs_over(row, layout, column, amount_columns) { return true }
+    }
+
+    return row.cells.size > width
+  }
+
   if layout.separator != :space { return false }
 
   end_of_name = row.cell(0).cut_last(' ').1 else return false
@@ -80,15 +87,25 @@ pub fn may_be_cut(row: Row, layout: Layout, width: Int) -> Bool {
   end_of_name.trim_prefix("(").to_int() is some(-999..=999) and first_digits.size == 3
 }
 
-// A line that ends at its first amount has no cell too many: "Cash,1,200.00" fills both columns.
-// "Cash,500,200" could well be a debit and a credit, so it takes cents or a leading zero.
-fn has_cut_pair(row: Row, layout: Layout) -> Bool {
-  some(:pair(debit, credit)) = layout.balances() else return false
-  second = row.cell(max(debit, credit))
-  whole = "{row.cell(min(debit, credit))},{second}"
-  row.text.contains(whole)
-    and read_amount(whole, :point) is not none
-    and (has_cents(second) or second.starts_with("0"))
+// A line that ends at its amount may have no cell too many: "Cash,1,200.00" fills the next column,
+// and millions fill two.
+fn runs_over(row: Row, layout: Layout, column: Int, amount_columns: Set<Int>) -> Bool {
+  var whole = Text(row.cell(column))
+  if whole.is_empty() { return false }
+  for next in column + 1..row.cells.size {
+    piece = row.cells[next]
+    whole.add(",{piece}")
+    if piece.get(0) is not some('0'..='9') or not row.text.contains(whole) { break }
+
+    has_thousands = read_amount(whole, :point) is not none
+    if not amount_columns.has(next) { return has_thousands or has_cents(whole) }
+
+    // "Cash,500,200" could well be two amounts, so it takes cents, or a leading zero within a pair.
+    if not has_thousands { return layout.decimal == :comma and has_cents(whole) }
+    if piece.has('.') or (layout.role(next).is_amount and piece.starts_with("0")) { return true }
+  }
+
+  false
 }
 
 // Single spaces can't show an empty cell, and leave any bare digits but the last in the name. So a
