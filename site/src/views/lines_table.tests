@@ -1,5 +1,5 @@
 import test_tabs { BrowserTab, css }
-import ./helpers { confirm_signs, paste, see_balances }
+import ./helpers { column, confirm_signs, paste, pick_category, see_balances }
 
 with test_tabs
 
@@ -125,4 +125,27 @@ test "an amount in quotes is read whole beside a column of notes" {
     "Rent and utilities 100.00/",
     "Total 1,600.00/1,600.00",
   ]
+}
+
+fn with_sub_account(name: Str) -> Text {
+  "Account,Sub-account,Debit,Credit\nChecking,,500.00,\n,{name},500.00,\nSales,,,500.00"
+}
+
+test "an account whose name is in the next column isn't dropped as a total" {
+  set_time_limit(120s)
+  tab = paste(with_sub_account("Payroll checking"))
+  expect doubts(tab)
+    == ["Line 3. It's the sum of the lines above it, but may have its name in another column."]
+
+  tab.click("Count line 3")
+  pick_category(confirm_signs(tab), "Category for", "Cash and equivalents")
+  expect see_balances(tab)
+    == ["Cash and equivalents 1,000.00/", "Revenue /500.00", "Total 1,000.00/500.00"]
+  expect tab.texts(css(".verdict")) == ["Out of balance: debits exceed credits by 500.00"]
+}
+
+test "a total that's called one in the next column is left out unasked" {
+  set_time_limit(120s)
+  tab = paste(with_sub_account("Total"))
+  expect column(tab, "Lines", 5)[2] == "Total, which adds up" and tab.is_enabled("Signs")
 }
