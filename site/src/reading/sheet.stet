@@ -1,6 +1,6 @@
 // Deciding what each pasted line is. A line that might hold a balance is never dropped quietly.
 import ../books/account { AccountId }
-import ./amounts { is_amount }
+import ./amounts { is_amount, is_wording }
 import ./columns { Column, columns_of, is_account_number }
 import ./doubt { Doubt, LineId, Verdict }
 import ./entry { Entry, Stated, read_id, read_stated, text_in }
@@ -62,6 +62,13 @@ spec fn is_faithful(reading: Reading, row: Row, layout: Layout, verdict: Verdict
 spec fn may_be_skipped(row: Row, layout: Layout, header: Row?) -> Bool {
   (header is some(found) and (row.cells == found.cells or row.line < found.line))
     or read_stated(row, layout) returns none
+}
+
+// The line is called a total, or has no words in any column.
+spec fn may_be_total(row: Row, id: AccountId) -> Bool {
+  is_called_total(id.title())
+    or row.cells.any(cell => is_called_total(cell))
+    or not row.cells.any(cell => is_wording(cell))
 }
 
 spec fn accounts_in(lines: [Line]) -> [Entry] {
@@ -177,6 +184,9 @@ fn Reader.read(edit self, row: Row, verdict: Verdict?) -> Reading {
       and read_stated(row, @layout) returns some(total)
       and is_no_repeat(id, total, old @counted.entries)
   }
+
+  // Nor is a line that has words, unless they call it a total.
+  claim result != :total or may_be_total(row, read_id(row, @layout, old @names_are_numbered))
 
   claim if result is :account(entry) {
     verdict == :count or is_plainly_new(entry, old @counted.entries)
