@@ -59,6 +59,10 @@ pub fn is_wording(cell: Str) -> Bool {
     and read_mark(cell) is none
 }
 
+pub fn is_mark_or_currency(cell: Str) -> Bool {
+  cell.chars.any(unicode.is_letter) and not stands_for_amount(cell) and not is_wording(cell)
+}
+
 pub fn read_mark(word: Str) -> Side? {
   match word.trim().trim_suffix(".").lower_ascii() {
     "d" | "dr" | "db" | "debit" => :debit

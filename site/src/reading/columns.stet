@@ -2,7 +2,8 @@
 import ../books/account { Words }
 import ../books/money { Side }
 import ./amounts {
-  DecimalMark, guess_decimal, has_cents, read_amount, read_mark, stands_for_amount,
+  DecimalMark, guess_decimal, has_cents, is_mark_or_currency, read_amount, read_mark,
+  stands_for_amount,
 }
 import ./header { credit_names, debit_names, find_header, side_named }
 import ./headings { find_headings, side_under }
@@ -29,6 +30,16 @@ pub fn columns_of(rows: [Row]) -> List<Column> {
 }
 
 pub fn Column.has_amounts(self) -> Bool { @mostly(cell => stands_for_amount(cell)) }
+
+// The columns in which most accounts have a mark or a currency, and none has anything else.
+pub fn marks_and_currencies(columns: [Column]) -> List<Size> {
+  row_count = columns.map(column => column.values.size).max() else 0
+  columns
+    .filter(
+      it => it.values.size * 2 > row_count and it.values.all(cell => is_mark_or_currency(cell))
+    )
+    .map(it => it.index)
+}
 
 fn Column.has_kinds(self) -> Bool { @mostly(cell => side_of_kind(cell) is not none) }
 

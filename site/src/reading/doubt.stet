@@ -10,6 +10,7 @@ pub type Doubt =
   | stray_amount
   | above_header
   | unnamed
+  | name_elsewhere
   | wrong_total
   | numbered_total
   | subtotal
@@ -26,6 +27,7 @@ pub fn Doubt.explain(self) -> Text {
     :stray_amount => "It has an amount outside the amount columns."
     :above_header => "It has an amount, but comes before the column headings."
     :unnamed => "It has an amount but no name, and isn't the sum of the lines above it."
+    :name_elsewhere => "It's the sum of the lines above it, but may have its name in another column."
     :wrong_total => "It's called a total, but isn't the sum of the lines above it."
     :numbered_total => "It's the sum of the lines above it, but has an account number."
     :subtotal => "It's the sum of the accounts just above it, so it may be a subtotal."

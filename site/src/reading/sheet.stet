@@ -1,7 +1,7 @@
 // Deciding what each pasted line is. A line that might hold a balance is never dropped quietly.
 import ../books/account { AccountId }
-import ./amounts { is_amount, is_wording }
-import ./columns { Column, columns_of, is_account_number }
+import ./amounts { is_amount, is_mark_or_currency, is_wording }
+import ./columns { Column, columns_of, is_account_number, marks_and_currencies }
 import ./doubt { Doubt, LineId, Verdict }
 import ./entry { Entry, Stated, read_id, read_stated, text_in }
 import ./header { could_be_headings, find_header }
@@ -134,6 +134,7 @@ type Reader {
   columns: List<Column>,
   amount_columns: Set<Int>,
   side_columns: List<Size>,
+  mark_columns: List<Size>,
   width: Int,
   unclear_lines: Set<Int>,
   names_are_numbered: Bool,
@@ -153,6 +154,7 @@ fn Reader.new(rows: [Row], layout: Layout, surveyed: [SurveyedColumn]) -> Reader
   columns = columns_of(rows)
   amount_columns = Set.of(surveyed.filter(it => it.id.is_for_amounts).map(it => Int(it.id.index)))
   side_columns = columns.map(it => it.index).filter(index => is_side_column(rows, layout, index))
+  mark_columns = marks_and_currencies(columns)
   unclear_lines = unclear_spacing(rows, layout.separator)
   names_are_numbered = are_names_numbered(rows[body_start..], layout, header)
   Reader {
@@ -162,6 +164,7 @@ fn Reader.new(rows: [Row], layout: Layout, surveyed: [SurveyedColumn]) -> Reader
     columns,
     amount_columns,
     side_columns,
+    mark_columns,
     width,
     unclear_lines,
     names_are_numbered,
@@ -249,6 +252,17 @@ fn Reader.has_stray_amount(self, row: Row) -> Bool {
   is_uncut_account(row) or @unclear_lines.has(row.line)
 }
 
+// An account can be called "Credit" or "USD", so those are words too, outside their own columns.
+fn Reader.has_words(self, row: Row) -> Bool {
+  if row.cells.any(cell => is_wording(cell)) { return true }
+  for column, cell in row.cells {
+    is_in_place = @layout.role(column) == :mark or @mark_columns.has(column)
+    if is_mark_or_currency(cell) and not is_in_place { return true }
+  }
+
+  false
+}
+
 // What a line with a readable amount is, if it isn't plainly an account.
 fn Reader.objection(self, row: Row, id: AccountId, stated: Stated) -> Reading? {
   if row.line < (@header?.line else 0) { return :doubtful(:above_header) }
@@ -261,7 +275,9 @@ fn Reader.objection(self, row: Row, id: AccountId, stated: Stated) -> Reading? {
   }
 
   if id.title().is_empty() {
-    return if @counted.adds_up_to(stated) { :total } else { :doubtful(:unnamed) }
+    if not @counted.adds_up_to(stated) { return :doubtful(:unnamed) }
+    is_named = @has_words(row) and not row.cells.any(cell => is_called_total(cell))
+    return if is_named { :doubtful(:name_elsewhere) } else { :total }
   }
 
   has_number = is_account_number(id.number)

@@ -301,3 +301,18 @@ test "an amount that runs over several columns is doubted" {
   sheet = "Account,Debit,Credit,Last year,Notes\nTill,5.00,,4.00,agreed\nSales,,5.00,4.00,billed"
   expect last_reading("{sheet}\nCash,30,862,684,529.92") == :doubtful(:cut_amount)
 }
+
+test "a line that adds up is asked about if it has words in any column, unless they say total" {
+  (before, after) = each(("WORDS", ""), ("", "WORDS"))
+  sheet =
+    "Account;Sub;Balance;Notes\nCash;Till;5;Counted\nSales;;-8;\nRent;;3;\n;{before};3;{after}"
+  expect last_reading(sheet.replace("WORDS", each("Van", "401k", "Dec 2026", "Credit", "USD")))
+    == :doubtful(:name_elsewhere)
+  expect last_reading(sheet.replace("WORDS", each("", "Total", "Subtotal rent", "$", "---")))
+    == :total
+}
+
+test "a nameless total can have the marks and the currency that the accounts have" {
+  sheet = "Account;Balance;Dr/Cr;Currency\nCash;5;;USD\nSales;8;Cr;USD\nRent;2;;USD\n;1;Cr;USD"
+  expect last_reading(sheet) == :total
+}
