@@ -149,3 +149,19 @@ test "a total that's called one in the next column is left out unasked" {
   tab = paste(with_sub_account("Total"))
   expect column(tab, "Lines", 5)[2] == "Total, which adds up" and tab.is_enabled("Signs")
 }
+
+test "a first account of 2000 isn't taken for more headings because of its memo" {
+  set_time_limit(120s)
+  tab = paste("""
+    Account,Memo,Debit,Credit
+    Petty cash,Opening balance,2000,
+    Checking,Per bank,500,
+    Sales,January,,500
+    """)
+  expect doubts(tab) == ["Line 2. It could be an account, or more headings."]
+
+  tab.click("Count line 2")
+  expect see_balances(confirm_signs(tab))
+    == ["Cash and equivalents 2,500.00/", "Revenue /500.00", "Total 2,500.00/500.00"]
+  expect tab.texts(css(".verdict")) == ["Out of balance: debits exceed credits by 2,000.00"]
+}
