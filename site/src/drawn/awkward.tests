@@ -278,3 +278,49 @@ test "an amount whose commas aren't quoted is read whole or doubted, whatever co
 
   expect_right_or_doubted(lines.join("\n"), Truth { on_line, signs, columns })
 }
+
+const heading_words: List<Text> = [
+  "Opening balance",
+  "Ledger account",
+  "Balance",
+  "Account",
+  "Description",
+  "Closing balance 2025",
+]
+
+test "below the headings, an account isn't lost for sounding like more of them" (seed: u32) {
+  var rng = random.new(seed)
+  style = Style { ..draw_style(edit rng), separator: pick(edit rng, [Separator.tab, :comma, :bar]) }
+  are_known = rng.chance(0.7)
+  var rows: List<List<Text>> = [
+    if are_known {
+      ["Account", "Memo", "Balance", "Prior"]
+    } else {
+      ["Item", "Memo", "Now", "Then"]
+    },
+  ]
+
+  var on_line: List<List<Int>> = [[]]
+  for held in draw_accounts(edit rng) + draw_accounts(edit rng) {
+    rows.push([held.kind.name, "Agreed", style.amount(held.cents), style.amount(held.last_year)])
+    on_line.push([held.cents])
+  }
+
+  // Under words that the page doesn't know, a line that's just "Account" is the real headings.
+  names = heading_words.filter(it => are_known or it is not "Account" | "Description")
+  for _ in 0..rng.between(1, 3) {
+    units = rng.between(1991, 2030)
+    at = pick(edit rng, [1, 1, 2, 3, rows.size])
+    rows.insert(at, [
+      pick(edit rng, names + ["Petty cash", "Till 2"]),
+      pick(edit rng, names + [""]),
+      "{units}",
+      pick(edit rng, ["", "{units - 1}", "{units}"]),
+    ])
+
+    on_line.insert(at, [units * 100])
+  }
+
+  truth = Truth { on_line, signs: :negative_credits, columns: :column(2) }
+  expect_right_or_doubted(lay_out(rows, style), truth)
+}
