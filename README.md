@@ -83,17 +83,20 @@ Its limits:
 
 - The page can't tell whether a sheet's only set of amounts is the right one, or whether your answer is.
 - Which column has the account numbers is still a guess. Amounts with no negative among them can pass for numbers, if they come first or have a heading such as "Account", and are mostly whole or all of one length.
-- A line with a name and one year can be an account or the headings. "Ledger balance, 2026" and "Item, 2026" are taken as accounts, and "Ledger account, 2026" as the headings.
+- A line with a name and one year can be an account or the headings. "Ledger balance, 2026" and "Item, 2026" are taken as accounts, and "Ledger account, 2026" as the headings, unless it's below some.
 - Without headings, a new sheet with the same columns looks like a correction, and keeps the answer.
 - Where single spaces part the cells, no headings are read, so the left of a pair is taken for the debits. A line is doubted if it has fewer amounts than others, or seems to have one left in its name.
 - Accounts that are side by side, with the debits on the left and the credits on the right, are doubted, and have to be given a line each.
 
-## Lines that could lose part of a balance
+## Lines that could lose a balance, or part of one
 
 In a comma sheet, a line is doubted as **cut in two** if an amount that's used and the next cell spell one amount, and either that has cents or the next column isn't one of amounts. So `Checking,1,200.00` is doubted, unless its amount is in quotes. The same goes for an amount that runs over more cells, for 12,50 beside a column of words, and for a line with a cell too many.
 
+Below a line of headings, a line with a name and an amount is never taken for **more headings** without asking. So `Petty cash,Opening balance,2000,` is doubted there. An exact copy of the headings isn't, and nor is the first line to say just "Account", "Account name", "Name" or "Description" over the names.
+
 Its limits:
 
+- With no headings above it, such a line can still be taken for the headings. Words that the page doesn't know only count as headings if they're over each of its amounts, and no later line passes for the real ones.
 - With no cents, 1,200 is read as 1 and 200 where the next column is one of amounts, such as Credit. A column of notes is one of amounts too if such halves are at least half of its values, and then the page only asks which column to use.
 - A space after the comma hides the cut. A cut in an earlier column that isn't used shifts the cells after it, and is only noticed if the line has a cell too many.
 

@@ -9,6 +9,7 @@ pub type Doubt =
   | dated_title
   | stray_amount
   | above_header
+  | more_headings
   | unnamed
   | name_elsewhere
   | wrong_total
@@ -26,6 +27,7 @@ pub fn Doubt.explain(self) -> Text {
     :dated_title => "It looks like a title, with a year or a page number for its amount."
     :stray_amount => "It has an amount outside the amount columns."
     :above_header => "It has an amount, but comes before the column headings."
+    :more_headings => "It could be an account, or more headings."
     :unnamed => "It has an amount but no name, and isn't the sum of the lines above it."
     :name_elsewhere => "It's the sum of the lines above it, but may have its name in another column."
     :wrong_total => "It's called a total, but isn't the sum of the lines above it."

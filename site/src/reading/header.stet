@@ -1,7 +1,10 @@
 // Finding the row that names the columns, if there is one.
 import ../books/account { Words, plain_words }
 import ../books/money { Side }
-import ./amounts { is_amount, is_formula_error, read_mark }
+import ./amounts {
+  is_amount, is_formula_error, is_mark_or_currency, is_wording, read_mark, stands_for_amount,
+}
+import ./headings { is_run_of_years, reads_as_prose }
 import ./rows { Row }
 
 const vocabulary = """
@@ -17,9 +20,61 @@ const rows_to_search = 20
 
 // Of two header rows that come together, the lower one names the columns.
 pub fn find_header(rows: [Row]) -> Row? {
-  var at = try rows[..min(rows.size, rows_to_search)].find_where(is_header)
-  while at + 1 < rows.size and is_header(rows[at + 1]) { at += 1 }
+  var at = try List.filled_by(min(rows.size, rows_to_search), i => i).first_where(i => {
+    is_header(rows[i]) and not may_be_headed_account(rows, i)
+  })
+
+  while rows.get(at + 1) is some(next) and is_header(next) {
+    is_dated = is_run_of_years(next) or has_dated_names(next)
+    if not is_dated and may_be_headed_account(rows, at + 1) { break }
+    at += 1
+  }
+
   rows[at]
+}
+
+// The cells of the rows that could be more headings, or accounts whose amounts look like years.
+// They go by their cells, since a long report repeats its headings on each page.
+pub fn unclear_headings(rows: [Row], header: Row?) -> Set<List<Text>> {
+  end = rows.find_where(row => row.line == header?.line).map(at => at + 2) else rows_to_search
+  var unclear = Set<List<Text>>()
+  for at, row in rows[..min(rows.size, end)] {
+    if is_header(row) and may_be_headed_account(rows, at) { unclear.add(row.cells) }
+  }
+
+  unclear
+}
+
+// The row has a name and an amount, and there's a line of headings above it.
+fn may_be_headed_account(rows: [Row], at: Int) -> Bool {
+  row = rows[at]
+  row.cells.any(cell => stands_for_amount(cell))
+    and row.cells.any(cell => is_wording(cell) or is_mark_or_currency(cell))
+    and rows[..min(at, rows_to_search)].any(above => heads(above, row))
+}
+
+// A row that's the first to say "Account" over the names is the header, whatever is above it.
+fn heads(above: Row, row: Row) -> Bool {
+  if above.cells == row.cells { return false }
+  names_at = heading_of_names(row)
+  if is_header(above) { return names_at.map(at => not above.cell(at).is_empty()) else true }
+
+  // Words that the page doesn't know are headings if they're over each amount, and aren't a title.
+  is_title = reads_as_prose(above) and not row.text.contains(", ")
+  if names_at is not none or is_title or not could_be_headings(above) { return false }
+  for column, cell in row.cells {
+    if stands_for_amount(cell) and above.cell(column).is_empty() { return false }
+  }
+
+  above.cells.size > 1
+}
+
+fn heading_of_names(row: Row) -> Size? {
+  at = try row.cells.find_where(cell => {
+    plain_words(cell) is "account" | "account name" | "name" | "description"
+  })
+
+  if row.cells[..at].all(cell => is_column_name(cell) or not is_wording(cell)) { at } else { none }
 }
 
 // A year reads as an amount, but can head a column or end a title.

@@ -4,7 +4,7 @@ import ./amounts { is_amount, is_mark_or_currency, is_wording }
 import ./columns { Column, columns_of, is_account_number, marks_and_currencies }
 import ./doubt { Doubt, LineId, Verdict }
 import ./entry { Entry, Stated, read_id, read_stated, text_in }
-import ./header { could_be_headings, find_header }
+import ./header { could_be_headings, find_header, unclear_headings }
 import ./headings { find_headings }
 import ./layout { Layout }
 import ./names { are_names_numbered }
@@ -130,6 +130,7 @@ pub fn read_sheet(rows: [Row], layout: Layout, verdicts: Map<LineId, Verdict>) -
 type Reader {
   layout: Layout,
   header: Row?,
+  unclear_headings: Set<List<Text>>,
   last_heading_line: Int,
   columns: List<Column>,
   amount_columns: Set<Int>,
@@ -160,6 +161,7 @@ fn Reader.new(rows: [Row], layout: Layout, surveyed: [SurveyedColumn]) -> Reader
   Reader {
     layout,
     header,
+    unclear_headings: unclear_headings(rows, header),
     last_heading_line,
     columns,
     amount_columns,
@@ -239,6 +241,7 @@ fn Reader.note_if_subtotal(edit self, row: Row) {
 // A long report repeats its header on each page.
 fn Reader.is_title(self, row: Row) -> Bool {
   header = @header else return false
+  if @unclear_headings.has(row.cells) { return false }
   row.cells == header.cells
     or (row.line < header.line and could_be_headings(row) and not may_be_account(row, @layout))
 }
@@ -265,6 +268,7 @@ fn Reader.has_words(self, row: Row) -> Bool {
 
 // What a line with a readable amount is, if it isn't plainly an account.
 fn Reader.objection(self, row: Row, id: AccountId, stated: Stated) -> Reading? {
+  if @unclear_headings.has(row.cells) { return :doubtful(:more_headings) }
   if row.line < (@header?.line else 0) { return :doubtful(:above_header) }
   if may_be_cut(row, @layout, @width, @amount_columns) { return :doubtful(:cut_amount) }
   if may_have_two_accounts(row, @layout) { return :doubtful(:two_accounts) }
