@@ -200,3 +200,33 @@ test "the switch is undone in one step, outlasts a reload, and is off for a new 
   expect see_balances(confirm_signs(tab))[0] == "Cash and equivalents 900.50/"
   expect not tab.is_checked("Whole units")
 }
+
+test "in whole units, a client who balances to the cent is told from one who's out by 1.00" {
+  set_time_limit(120s)
+  out_by_one = "Out of balance: debits exceed credits by 1"
+  tab = confirm_signs(paste("""
+    No,Account,Debit,Credit
+    1000,Bank,9.65,
+    5000,Flour,2.00,
+    5010,Sugar,,1.25
+    4000,Sales,,10.40
+    """))
+  tab.click("See the balances")
+  netted = "1.25 below the client's, because debits and credits in one category are netted"
+  expect footnotes(tab) == ["In balance: debits equal credits", "Each total is {netted}"]
+
+  tab.click("Whole units")
+  expect balances(tab)
+    == ["Cash and equivalents 10/", "Revenue /10", "Cost of sales 1/", "Total 11/10"]
+  expect footnotes(tab) == [
+    out_by_one,
+    "In balance: debits equal credits before rounding",
+    "Before rounding, each total is {netted}",
+    "Rounded to whole units",
+  ]
+
+  tab.click("Paste")
+  tab.type("Trial balance", "Account,Debit,Credit\nChecking,22.00,\nSales,,21.00")
+  confirm_signs(tab).click("See the balances")
+  expect footnotes(tab) == [out_by_one, "Rounded to whole units"]
+}
