@@ -180,6 +180,9 @@ pub fn Report.remarks_in(self, precision: Precision) -> List<Text> {
     or gap == @client_totals.debits.units - @client_totals.credits.units
     or result.any(remark => remark.starts_with(@totals.verdict()))
 
+  // However the totals round, the remarks tell a client who balances from one who doesn't.
+  claim result.any(remark => remark.starts_with("In balance")) == @client_totals.is_balanced()
+
   if precision == :cents { return @remarks() }
   rounded_verdicts(@totals, @totals_in(precision)) + @remarks()[1..] + ["Rounded to whole units"]
 }
