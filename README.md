@@ -23,7 +23,7 @@ Changes can be undone until the page is reloaded, or another tab changes the cli
 The Whole units switch on the Export step rounds the Figures table, the Balances CSV and the copied balances. It starts off, is saved with the client, can be undone, and is off again for a new client. It changes no mapping, and leaves the signs confirmed.
 
 - Each category's balance is rounded once, to the nearest unit, and a half goes up in size on either side. Accounts and shares aren't rounded first. A figure that rounds to 0 keeps its row, its column and its source lines.
-- The Total row adds up the rounded figures. The first remark says whether those totals balance, or by how many units they're out, so it can say "Out of balance" for a client who balances to the cent. The other remarks follow, and the last says "Rounded to whole units".
+- The Total row adds up the rounded figures. The first remark says whether those totals balance, or by how many units they're out, so it can say "Out of balance" for a client who balances to the cent. The second then says "In balance: debits equal credits before rounding". The other remarks follow, with the one on netting begun "Before rounding, each total is", and the last says "Rounded to whole units".
 - **Rounding never hides the client's own imbalance.** If the rounded totals are out by another amount, the second remark gives the client's, to the cent. If they're equal, the first remark doesn't say "In balance", but "Out of balance: debits exceed credits by 0.25 before rounding, though the rounded totals are equal".
 - The CSV's name ends in "balances-whole-units.csv".
 - Everything else stays in cents: the amounts in the other remarks, the sums above the table, the client's totals, the trail, the workpaper, and the picture with the remarks under it.
@@ -181,6 +181,7 @@ In the report, which the Export step and every export are written from:
 - **An imbalance is never hidden.** The report's debits and credits differ by exactly what the client's accounts do. Its first remark says "In balance" if they're equal, and otherwise "Out of balance". The rest of that remark, which says which side is larger and by how much, is only tested.
 - **Each figure in whole units is within half a unit of its exact balance.** It's the nearest unit, with a half going up in size, and stays in the same column. The totals add up the rounded figures.
 - **Rounding doesn't hide an imbalance either.** The first remark says "In balance" just when the client balances and the rounded totals do too. If the client is out, and the rounded totals aren't out by the same amount, the remark on the exact imbalance is kept.
+- **The remarks always tell a client who balances to the cent from one who doesn't.** In cents or in whole units, one of them begins "In balance" just when the client does.
 - **The Whole units switch changes nothing else about the client.** Every mapping stays, and so does the confirmation of the signs. With it off, the figures, the totals and the remarks are the exact ones.
 
 ### Checked on every call

@@ -181,7 +181,8 @@ pub fn Expected.check_whole_units(self, file: Str, separator: csv.Separator = ',
   }
 
   rows.push("|Total||{debits}|{credits}|")
-  remarks = @verdicts_on(debits - credits) + @remarks[1..] + ["Rounded to whole units"]
+  others = @remarks[1..].map(it => it.replace("Each total is", "Before rounding, each total is"))
+  remarks = @verdicts_on(debits - credits) + others + ["Rounded to whole units"]
   expect cells_in(file, separator).map(row => row.join("|"))
     == rows + remarks.map(it => "|{it}||||")
 }
@@ -192,7 +193,7 @@ fn Expected.verdicts_on(self, gap: Int) -> List<Text> {
   out = "Out of balance: {larger} by {gap.abs().with_commas()}"
   match (@balances.sum(), gap) {
     (0, 0) => ["In balance: debits equal credits"]
-    (0, _) => [out]
+    (0, _) => [out, "In balance: debits equal credits before rounding"]
     (_, 0) => ["{@remarks[0]} before rounding, though the rounded totals are equal"]
     (cents, _) if cents == gap * 100 => [out]
     else => [out, "{@remarks[0]} before rounding"]

@@ -124,7 +124,14 @@ pub fn Report.quote(self, posting: Posting) -> Str {
 pub fn Report.remarks(self) -> List<Text> {
   claim result.first() == @totals.verdict()
 
-  var remarks: List<Text> = [@totals.verdict()]
+  [@totals.verdict()] + @other_remarks(:cents)
+}
+
+// The remarks that follow the verdict. Their amounts are in cents at either precision.
+fn Report.other_remarks(self, precision: Precision) -> List<Text> {
+  claim every remark in result { not remark.starts_with("In balance") }
+
+  var remarks = List<Text>()
   if @origin.choice is :made(used) {
     remarks.push("The balances were read from {name_columns(used)}")
   }
@@ -132,7 +139,8 @@ pub fn Report.remarks(self) -> List<Text> {
   netted = @client_totals.debits - @totals.debits
   if netted != 0 {
     why = "because debits and credits in one category are netted"
-    remarks.push("Each total is {show(netted)} below the client's, {why}")
+    totals = if precision == :cents { "Each total" } else { "Before rounding, each total" }
+    remarks.push("{totals} is {show(netted)} below the client's, {why}")
   }
 
   for line in @origin.lines {
@@ -184,13 +192,15 @@ pub fn Report.remarks_in(self, precision: Precision) -> List<Text> {
   claim result.any(remark => remark.starts_with("In balance")) == @client_totals.is_balanced()
 
   if precision == :cents { return @remarks() }
-  rounded_verdicts(@totals, @totals_in(precision)) + @remarks()[1..] + ["Rounded to whole units"]
+  verdicts = rounded_verdicts(@totals, @totals_in(precision))
+  verdicts + @other_remarks(precision) + ["Rounded to whole units"]
 }
 
-// Rounding can shrink the client's imbalance, turn it round or cancel it, and mustn't hide it.
+// Rounding can make an imbalance, shrink one, turn it round or cancel it. Whichever it does, the
+// client's own verdict is given too.
 fn rounded_verdicts(exact: Totals, rounded: Totals) -> List<Text> {
   verdict = rounded.verdict(precision: :whole_units)
-  if exact.is_balanced() or exact.difference() == rounded.difference() { return [verdict] }
+  if exact.difference() == rounded.difference() { return [verdict] }
 
   before = "{exact.verdict()} before rounding"
   if rounded.is_balanced() { return ["{before}, though the rounded totals are equal"] }

@@ -166,6 +166,7 @@ test "a figure that rounds to 0 keeps its column, and the totals add up what's s
     "R90,Other income,Income,,0,line 4",
     ",Total,,1,0,",
     ",Out of balance: debits exceed credits by 1,,,,",
+    ",In balance: debits equal credits before rounding,,,,",
     ",Rounded to whole units,,,,",
   ]
 }
@@ -191,13 +192,13 @@ test "rounding doesn't hide the client's imbalance by canceling it, shrinking it
   ]
 }
 
-test "the other remarks stay as they are, between the verdict and the one about rounding" {
+test "the other remarks stay in cents, between the verdict and the one about rounding" {
   expect rounded_remarks(
     "1000,Bank,9.25\n5000,Flour,2.00\n5010,Sugar,-1.25\n4000,Sales,-10.00\n9,Memo,?"
   )
     == [
       "In balance: debits equal credits",
-      "Each total is 1.25 below the client's, because debits and credits in one category are netted",
+      "Before rounding, each total is 1.25 below the client's, because debits and credits in one category are netted",
       "Line 5 was left out by hand: 9,Memo,?",
       "Rounded to whole units",
     ]
