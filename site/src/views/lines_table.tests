@@ -165,3 +165,30 @@ test "a first account of 2000 isn't taken for more headings because of its memo"
     == ["Cash and equivalents 2,500.00/", "Revenue /500.00", "Total 2,500.00/500.00"]
   expect tab.texts(css(".verdict")) == ["Out of balance: debits exceed credits by 2,000.00"]
 }
+
+test "a subtotal stays doubted when one of its accounts is left out" {
+  set_time_limit(120s)
+  tab = paste("""
+    Account,Debit,Credit
+    Checking,500.00,
+    Savings,300.00,
+    Suspense,50.00,
+    Cash and bank,850.00,
+    Sales,,800.00
+    """)
+  why = "Line 5. It's the sum of the accounts just above it, so it may be a subtotal."
+  expect doubts(tab) == [why]
+  tab.click("Leave out line 4")
+  expect doubts(tab) == [why]
+  tab.reload()
+  expect doubts(tab) == [why]
+
+  tab.click("Leave out line 5")
+  expect see_balances(confirm_signs(tab))
+    == ["Cash and equivalents 800.00/", "Revenue /800.00", "Total 800.00/800.00"]
+  expect tab.texts(css(".footnotes small")) == [
+    "In balance: debits equal credits",
+    "Line 4 was left out by hand: Suspense,50.00,",
+    "Line 5 was left out by hand: Cash and bank,850.00,",
+  ]
+}
