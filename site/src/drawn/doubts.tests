@@ -74,10 +74,9 @@ fn as_taken(reading: Reading) -> Taken? {
   }
 }
 
-test "a line is doubted just when it could count a balance twice, until it has a verdict" (
-  seed: u32,
-) {
-  var rng = random.new(seed), drawn = List<Drawn>(), text = "No;Account;Debit;Credit"
+// The sheet's lines, and an intake that has it with no verdict yet.
+fn draw_sheet(edit rng: Rng) -> (List<Drawn>, Intake) {
+  var drawn = List<Drawn>(), text = "No;Account;Debit;Credit"
   for line in 2..rng.between(3, 30) {
     one = draw_line(edit rng, line)
     text.add("\n{one.text(edit rng)}")
@@ -91,6 +90,15 @@ test "a line is doubted just when it could count a balance twice, until it has a
     roles: [:number, :name, :debit, :credit],
   })
 
+  (drawn, intake)
+}
+
+test "a line is doubted just when it could count a balance twice, until it has a verdict" (
+  seed: u32,
+) {
+  var rng = random.new(seed)
+  (drawn, pasted) = draw_sheet(edit rng)
+  var intake = pasted
   for i, line in sheet_of(intake).lines[1..] { intake.set_verdict(line.id, drawn[i].verdict) }
 
   var accounts = List<Drawn>(), originals = List<Drawn>()
@@ -105,5 +113,22 @@ test "a line is doubted just when it could count a balance twice, until it has a
     expect as_taken(line.reading) == taken
     if taken == :account { accounts.push(drawn[i]) }
     if taken == :account or unjudged == :subtotal { originals.push(drawn[i]) }
+  }
+}
+
+test "whichever accounts are left out, in any order, no subtotal's question goes unanswered" (
+  seed: u32,
+) {
+  var rng = random.new(seed), intake = draw_sheet(edit rng).1, subtotals = Set<Int>()
+  loop {
+    lines = sheet_of(intake).lines
+    for line in lines {
+      if as_taken(line.reading) == :subtotal { subtotals.add(line.row.line) }
+      if subtotals.has(line.row.line) { expect line.reading is :doubtful(_) }
+    }
+
+    accounts = lines.filter(line => line.reading is :account(_))
+    if accounts.is_empty() { break }
+    intake.set_verdict(pick(edit rng, accounts).id, :leave_out)
   }
 }
