@@ -104,7 +104,7 @@ Its limits:
 
 These lines are doubted. Each says why, and is neither counted nor dropped until you count it or leave it out. A line that's left out by hand is named in every export.
 
-- **A subtotal:** a line that has no account number, isn't zero, and is the sum of the accounts just above it, at least two of which aren't zero. Lines with no name, and those called totals, have the last rule here instead.
+- **A subtotal:** a line that has no account number, isn't zero, and is the sum of the accounts just above it, at least two of which aren't zero. It stays doubted when you leave out accounts above it that weren't doubted themselves. Lines with no name, and those called totals, have the last rule here instead.
 - **A repeat:** a line that isn't zero, and has the same number, name and amounts as an earlier account. The doubt names the first such line. A subtotal's copy is a repeat too, even once the subtotal is left out.
 - **A line that's called a total, or has no name or number.** It's left out by itself only if it has no account number, is no repeat, and is the sum of the accounts just above it. A line with words in any other column is doubted even then, unless they call it a total. A mark or a currency is no word in the column of marks, or in one where most accounts have such a thing.
 
@@ -115,7 +115,8 @@ Its limits:
 - An unnumbered "Total Wine" that equals the account above it is taken for a total. So is a line that equals it, and has only a number in a column that isn't used.
 - A line whose name is in another column has no name once you count it, so it waits to be mapped by hand. Making that column an Account name too gives it its name.
 - A subtotal of just one account is counted, unless it's called a total. So is one that has a number, is a cent off, or comes above its accounts.
-- Only the accounts that are counted are added up. If you leave one out, a subtotal that included it is no longer doubted, and nor is that account's first repeat.
+- A line that's doubted isn't added up, even once it's left out, so a subtotal that includes it is counted. If you leave out an account, its first repeat is no longer doubted.
+- A subtotal that skips one account that you left out, and includes another, is only doubted if you left them out in that order. It then stays doubted until you answer, edit that line or reset every line that's left out.
 - If a sheet is pasted twice and the copies differ, the lines that differ are counted from both.
 
 ## Keywords and account numbers
@@ -155,7 +156,7 @@ These hold for any input and any chart, whenever the calculation finishes. They 
 From lines to accounts:
 
 - **A line with an amount in the columns that are used isn't dropped without cause.** It's an account, is doubted, was left out by hand, is the sum of the accounts just above it, or was taken for the headings or a title above them.
-- **A subtotal, a repeat or a numbered total is neither counted nor dropped until you say so,** unless it's taken for the headings or a title. A subtotal here is an unnumbered line that's the sum of two or more accounts just above it. One that has no words in any column, or is called a total, can be left out without asking, but nothing that's called a total is counted without asking. Telling that a line is zero, has words or is called a total, adding a Cr amount to the credits, finding a subtotal's copy, which line a doubt names, and all the other doubts are only tested.
+- **A subtotal, a repeat or a numbered total is neither counted nor dropped until you say so,** unless it's taken for the headings or a title. A subtotal here is an unnumbered line that's the sum of two or more accounts just above it. One that has no words in any column, or is called a total, can be left out without asking, but nothing that's called a total is counted without asking. Telling that a line is zero, has words or is called a total, adding a Cr amount to the credits, finding a subtotal's copy, keeping a subtotal doubted as accounts are left out, which line a doubt names, and all the other doubts are only tested.
 - **Unless you've chosen the columns, the page passes over no column of amounts,** and reads neither of a pair against its heading. Your choice only counts for the columns and headings that you made it for. The report then names just the columns that its amounts are read from, each for its own side. Telling one pair from two years is only tested.
 - **Each account gets the side that the confirmed convention says,** and keeps its size. With two columns, both count. Each convention is offered with the totals that it gives. Which is the likeliest, and which side a kind of account is usually on, are only tested.
 - **Any change to the sheet, or to how it's read, means confirming the signs again.**

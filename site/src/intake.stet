@@ -15,12 +15,14 @@ import ./reading/sheet { Sheet, read_sheet }
 import ./reading/signs { Convention, Trial }
 import ./reading/survey { survey }
 
-// The pasted text, and how the accountant has said to read it.
+// The pasted text, and how the accountant has said to read it. `kept_subtotals` has lines that came
+// to be doubted as accounts were left out, so that leaving out more can't end their doubt.
 pub data Source {
   text: Text = "",
   chosen_layout: Layout? = none,
   verdicts: Map<LineId, Verdict> = Map(),
   answer: Answer? = none,
+  kept_subtotals: Set<LineId> = Set(),
 }
 
 pub Source is Json
@@ -35,8 +37,11 @@ pub fn Source.layout(self) -> Layout {
 }
 
 pub fn Source.sheet(self, layout: Layout) -> Sheet {
-  read_sheet(cut_rows(@text.lines(), layout.separator), layout, @verdicts)
+  rows = cut_rows(@text.lines(), layout.separator)
+  read_sheet(rows, layout, @verdicts, kept_subtotals: @kept_subtotals)
 }
+
+fn Source.has_left_out(self) -> Bool { @verdicts.any((_, verdict) => verdict == :leave_out) }
 
 fn Source.filed_lines(self) -> List<FiledLine> {
   layout = @layout()
@@ -144,6 +149,10 @@ pub fn Intake.set_verdict(edit self, line: LineId, verdict: Verdict?) {
 
 pub fn Intake.set_verdicts(edit self, lines: [LineId], verdict: Verdict?) {
   var source = @source
+  if verdict == :leave_out and source.has_left_out() {
+    for id in @source.sheet(@source.layout()).uncovered_subtotals { source.kept_subtotals.add(id) }
+  }
+
   for line in lines {
     if verdict is some(given) {
       source.verdicts[line] = given
@@ -152,6 +161,7 @@ pub fn Intake.set_verdicts(edit self, lines: [LineId], verdict: Verdict?) {
     }
   }
 
+  if not source.has_left_out() { source.kept_subtotals.clear() }
   @set_source(source)
 }
 

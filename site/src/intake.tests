@@ -1,3 +1,4 @@
+import json
 import ./books/money { Money, side_of }
 import ./reading/choice { Choice, name_columns }
 import ./reading/entry { Stated }
@@ -394,4 +395,31 @@ test "a column of broken formulas is asked about, even where it's all that its l
 test "a sheet's only pair gets no question for having broken formulas" {
   intake = pasted("Account,Debit,Credit\nCash,#REF!,#REF!\nSales,,#DIV/0!")
   expect choice_of(intake) == :needless and amounts_of(intake).is_empty()
+}
+
+fn doubted_lines(intake: Intake) -> List<Int> {
+  intake.source.sheet(intake.source.layout()).doubtful_lines().map(line => line.row.line)
+}
+
+test "a subtotal of an account that's left out is doubted while it adds up, however it's edited" {
+  var intake = pasted("Checking,500\nSavings,300\nSuspense,50\nCash and bank,850")
+  for text in ["Suspense,50", "Savings,300"] { intake.set_verdict(LineId { text }, :leave_out) }
+  intake.set_text("Checking,510\nSavings,300\nSuspense,50\nCash and bank,860")
+  expect doubted_lines(intake) == [4]
+  intake.set_text("Checking,510\nSavings,300\nSuspense,50\nCash and bank,850")
+  expect doubted_lines(intake) == []
+}
+
+test "a subtotal that only shows once a line is left out stays doubted until all are back" {
+  var intake = pasted("Checking,500\nMemo,20\nSavings,300\nSuspense,50\nCash and bank,850")
+  left_out = [LineId { text: "Memo,20" }, LineId { text: "Suspense,50" }]
+  expect doubted_lines(intake) == []
+  for line in left_out {
+    intake.set_verdict(line, :leave_out)
+    expect doubted_lines(intake) == [5]
+  }
+
+  expect doubted_lines(json.decode<Intake>(json.encode(intake))) == [5]
+  intake.set_verdicts(left_out, none)
+  expect doubted_lines(intake) == []
 }

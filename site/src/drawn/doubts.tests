@@ -1,9 +1,9 @@
 // Draws sheets from so few names and amounts that lines often repeat or add up, and works out what
 // each line is by README.md's words alone. This must share no code with reading/.
 import random { Rng }
-import ../intake { Intake }
+import ../intake { Intake, Source }
 import ../mapping/rule_book { RuleBook }
-import ../reading/doubt { Verdict }
+import ../reading/doubt { LineId, Verdict }
 import ../reading/layout { Layout }
 import ../reading/sheet { Reading }
 import ./accountant { sheet_of }
@@ -58,6 +58,26 @@ fn Drawn.taken_for(self, accounts: [Drawn], originals: [Drawn]) -> Taken {
   if @number.is_empty() and not @is_zero() and has_two { :subtotal } else { :account }
 }
 
+// `before` has what each line was taken for with none left out, if any is.
+fn take_lines(drawn: [Drawn], before: [Taken]) -> List<Taken> {
+  var found = List<Taken>(), accounts = List<Drawn>(), originals = List<Drawn>()
+  for i, one in drawn {
+    var unjudged = one.taken_for(accounts, originals)
+    if unjudged == :account and before.get(i) == :subtotal { unjudged = :subtotal }
+    taken: Taken = match one.verdict {
+      some(:count) => :account
+      some(:leave_out) => :left_out
+      none => unjudged
+    }
+
+    found.push(taken)
+    if taken == :account { accounts.push(one) }
+    if taken == :account or unjudged == :subtotal { originals.push(one) }
+  }
+
+  found
+}
+
 // This goes by what the page would say.
 fn as_taken(reading: Reading) -> Taken? {
   match reading {
@@ -98,22 +118,19 @@ test "a line is doubted just when it could count a balance twice, until it has a
 ) {
   var rng = random.new(seed)
   (drawn, pasted) = draw_sheet(edit rng)
-  var intake = pasted
-  for i, line in sheet_of(intake).lines[1..] { intake.set_verdict(line.id, drawn[i].verdict) }
-
-  var accounts = List<Drawn>(), originals = List<Drawn>()
-  for i, line in sheet_of(intake).lines[1..] {
-    unjudged = drawn[i].taken_for(accounts, originals)
-    taken: Taken = match drawn[i].verdict {
-      some(:count) => :account
-      some(:leave_out) => :left_out
-      none => unjudged
-    }
-
-    expect as_taken(line.reading) == taken
-    if taken == :account { accounts.push(drawn[i]) }
-    if taken == :account or unjudged == :subtotal { originals.push(drawn[i]) }
+  var verdicts = Map<LineId, Verdict>()
+  for i, line in sheet_of(pasted).lines[1..] {
+    if drawn[i].verdict is some(verdict) { verdicts[line.id] = verdict }
   }
+
+  sheet = Source { ..pasted.source, verdicts }.sheet(pasted.source.layout())
+  with_none_left_out = drawn.map(it => Drawn {
+    ..it,
+    verdict: if it.verdict == :leave_out { none } else { it.verdict },
+  })
+
+  expect sheet.lines[1..].map(line => as_taken(line.reading))
+    == take_lines(drawn, take_lines(with_none_left_out, [])).map(taken => some(taken))
 }
 
 test "whichever accounts are left out, in any order, no subtotal's question goes unanswered" (

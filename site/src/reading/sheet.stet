@@ -28,11 +28,14 @@ pub table describe(reading: Reading) -> Str {
 
 pub data Line { id: LineId, row: Row, reading: Reading }
 
+// `uncovered_subtotals` has the lines that are only doubted as subtotals since others were left
+// out.
 pub data Sheet {
   columns: List<Column>,
   survey: List<SurveyedColumn>,
   names_are_numbered: Bool,
   lines: List<Line>,
+  uncovered_subtotals: List<LineId>,
 }
 
 pub fn Sheet.entries(self) -> List<Entry> {
@@ -90,7 +93,13 @@ spec fn is_plainly_new(entry: Entry, above: [Entry]) -> Bool {
       or not is_subtotal_of_latest(above, entry.stated))
 }
 
-pub fn read_sheet(rows: [Row], layout: Layout, verdicts: Map<LineId, Verdict>) -> Sheet {
+// `kept_subtotals` has lines that stay doubted, though they may no longer add up.
+pub fn read_sheet(
+  rows: [Row],
+  layout: Layout,
+  verdicts: Map<LineId, Verdict>,
+  kept_subtotals: Set<LineId> = Set(),
+) -> Sheet {
   claim result.lines.size == rows.size
   claim every i in 0..rows.size { result.lines[i].row == rows[i] }
   claim every line in result.lines {
@@ -106,13 +115,29 @@ pub fn read_sheet(rows: [Row], layout: Layout, verdicts: Map<LineId, Verdict>) -
   }
 
   surveyed = survey(rows, layout.separator, verdicts)
-  var reader = Reader(rows, layout, surveyed), lines = List<Line>(), repeats = Map<Text, Int>()
+  var reader = Reader(rows, layout, surveyed), lines = List<Line>(), uncovered = List<LineId>()
+  var repeats = Map<Text, Int>()
+
+  // From the first line that's left out, a second reader goes on as if none were.
+  var as_pasted: Reader? = none
   for row in rows {
     invariant identical(reader.counted.entries, accounts_in(lines))
 
     id = LineId { text: row.text, repeat: repeats.get(row.text) else 0 }
     repeats[row.text] = id.repeat + 1
-    reading = reader.read(row, verdicts.get(id))
+    verdict = verdicts.get(id)
+    if verdict == :leave_out and as_pasted is none { as_pasted = copy reader }
+    was_subtotal = if edit as_pasted is some(other) {
+      other.read(row, if verdict == :count { verdict } else { none }) == :doubtful(:subtotal)
+    } else {
+      false
+    }
+
+    reading = reader.read(row, verdict, is_known_subtotal: was_subtotal or kept_subtotals.has(id))
+    if reading == :doubtful(:subtotal) and as_pasted is not none and not was_subtotal {
+      uncovered.push(id)
+    }
+
     lines.push(Line { id, row, reading })
   }
 
@@ -121,6 +146,7 @@ pub fn read_sheet(rows: [Row], layout: Layout, verdicts: Map<LineId, Verdict>) -
     survey: surveyed,
     names_are_numbered: reader.names_are_numbered,
     lines,
+    uncovered_subtotals: uncovered,
   }
 }
 
@@ -173,7 +199,7 @@ fn Reader.new(rows: [Row], layout: Layout, surveyed: [SurveyedColumn]) -> Reader
   }
 }
 
-fn Reader.read(edit self, row: Row, verdict: Verdict?) -> Reading {
+fn Reader.read(edit self, row: Row, verdict: Verdict?, is_known_subtotal: Bool = false) -> Reading {
   claim is_faithful(result, row, @layout, verdict) and @layout == old @layout
   claim (result != :no_amount or may_be_skipped(row, @layout, @header)) and @header == old @header
 
@@ -203,7 +229,7 @@ fn Reader.read(edit self, row: Row, verdict: Verdict?) -> Reading {
   )
 
   if verdict == :leave_out {
-    @note_if_subtotal(row)
+    @note_if_subtotal(row, is_known_subtotal)
     return :left_out
   }
 
@@ -213,8 +239,8 @@ fn Reader.read(edit self, row: Row, verdict: Verdict?) -> Reading {
   stated = found
     else return if @has_stray_amount(row) { :doubtful(:stray_amount) } else { :no_amount }
   id = read_id(row, @layout, @names_are_numbered)
-  if verdict != :count and @objection(row, id, stated) is some(reading) {
-    if reading == :doubtful(:subtotal) { @note_if_subtotal(row) }
+  if verdict != :count and @objection(row, id, stated, is_known_subtotal) is some(reading) {
+    if reading == :doubtful(:subtotal) { @note_if_subtotal(row, is_known_subtotal) }
     return reading
   }
 
@@ -229,11 +255,11 @@ fn Reader.read(edit self, row: Row, verdict: Verdict?) -> Reading {
 
 // In a sheet that's pasted twice, the accounts above the second copy of a subtotal aren't counted,
 // so it can only be known as a repeat.
-fn Reader.note_if_subtotal(edit self, row: Row) {
+fn Reader.note_if_subtotal(edit self, row: Row, is_known_subtotal: Bool) {
   found = read_stated(row, @layout) catch _ { none }
   stated = found else return
   id = read_id(row, @layout, @names_are_numbered)
-  if @objection(row, id, stated) == :doubtful(:subtotal) {
+  if @objection(row, id, stated, is_known_subtotal) == :doubtful(:subtotal) {
     @first_lines[(id.number, id.name, stated)] = row.line
   }
 }
@@ -267,7 +293,13 @@ fn Reader.has_words(self, row: Row) -> Bool {
 }
 
 // What a line with a readable amount is, if it isn't plainly an account.
-fn Reader.objection(self, row: Row, id: AccountId, stated: Stated) -> Reading? {
+fn Reader.objection(
+  self,
+  row: Row,
+  id: AccountId,
+  stated: Stated,
+  is_known_subtotal: Bool,
+) -> Reading? {
   if @unclear_headings.has(row.cells) { return :doubtful(:more_headings) }
   if row.line < (@header?.line else 0) { return :doubtful(:above_header) }
   if may_be_cut(row, @layout, @width, @amount_columns) { return :doubtful(:cut_amount) }
@@ -290,7 +322,7 @@ fn Reader.objection(self, row: Row, id: AccountId, stated: Stated) -> Reading? {
   }
 
   if has_number or stated.is_zero() { return none }
-  if @counted.has_subtotal(stated) { :doubtful(:subtotal) } else { none }
+  if is_known_subtotal or @counted.has_subtotal(stated) { :doubtful(:subtotal) } else { none }
 }
 
 table called_a_total(has_number: Bool, adds_up: Bool) -> Reading {
