@@ -41,8 +41,6 @@ pub fn Source.sheet(self, layout: Layout) -> Sheet {
   read_sheet(rows, layout, @verdicts, kept_subtotals: @kept_subtotals)
 }
 
-fn Source.has_left_out(self) -> Bool { @verdicts.any((_, verdict) => verdict == :leave_out) }
-
 fn Source.filed_lines(self) -> List<FiledLine> {
   layout = @layout()
   filed_lines(@sheet(layout), layout)
@@ -143,16 +141,20 @@ pub fn Intake.choose(edit self, balances: Balances) {
 
 pub fn Intake.withdraw_answer(edit self) { @set_source(Source { ..@source, answer: none }) }
 
+// For a line that isn't doubted. `sheet` is how the source reads now, which is slow to work out.
+pub fn Intake.leave_out_account(edit self, line: LineId, sheet: Sheet) {
+  var source = @source
+  source.verdicts[line] = :leave_out
+  for id in sheet.uncovered_subtotals { source.kept_subtotals.add(id) }
+  @set_source(source)
+}
+
 pub fn Intake.set_verdict(edit self, line: LineId, verdict: Verdict?) {
   @set_verdicts([line], verdict)
 }
 
 pub fn Intake.set_verdicts(edit self, lines: [LineId], verdict: Verdict?) {
   var source = @source
-  if verdict == :leave_out and source.has_left_out() {
-    for id in @source.sheet(@source.layout()).uncovered_subtotals { source.kept_subtotals.add(id) }
-  }
-
   for line in lines {
     if verdict is some(given) {
       source.verdicts[line] = given
@@ -161,7 +163,7 @@ pub fn Intake.set_verdicts(edit self, lines: [LineId], verdict: Verdict?) {
     }
   }
 
-  if not source.has_left_out() { source.kept_subtotals.clear() }
+  if not source.verdicts.any((_, given) => given == :leave_out) { source.kept_subtotals.clear() }
   @set_source(source)
 }
 

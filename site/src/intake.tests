@@ -1,4 +1,3 @@
-import json
 import ./books/money { Money, side_of }
 import ./reading/choice { Choice, name_columns }
 import ./reading/entry { Stated }
@@ -415,11 +414,10 @@ test "a subtotal that only shows once a line is left out stays doubted until all
   left_out = [LineId { text: "Memo,20" }, LineId { text: "Suspense,50" }]
   expect doubted_lines(intake) == []
   for line in left_out {
-    intake.set_verdict(line, :leave_out)
+    intake.leave_out_account(line, intake.source.sheet(intake.source.layout()))
     expect doubted_lines(intake) == [5]
   }
 
-  expect doubted_lines(json.decode<Intake>(json.encode(intake))) == [5]
   intake.set_verdicts(left_out, none)
   expect doubted_lines(intake) == []
 }

@@ -138,14 +138,14 @@ test "whichever accounts are left out, in any order, no subtotal's question goes
 ) {
   var rng = random.new(seed), intake = draw_sheet(edit rng).1, subtotals = Set<Int>()
   loop {
-    lines = sheet_of(intake).lines
-    for line in lines {
+    sheet = sheet_of(intake)
+    for line in sheet.lines {
       if as_taken(line.reading) == :subtotal { subtotals.add(line.row.line) }
       if subtotals.has(line.row.line) { expect line.reading is :doubtful(_) }
     }
 
-    accounts = lines.filter(line => line.reading is :account(_))
+    accounts = sheet.lines.filter(line => line.reading is :account(_))
     if accounts.is_empty() { break }
-    intake.set_verdict(pick(edit rng, accounts).id, :leave_out)
+    intake.leave_out_account(pick(edit rng, accounts).id, sheet)
   }
 }

@@ -1,6 +1,7 @@
 // Deciding what each pasted line is. A line that might hold a balance is never dropped quietly.
 import ../books/account { AccountId }
 import ./amounts { is_amount, is_mark_or_currency, is_wording }
+import ./as_pasted { AsPasted }
 import ./columns { Column, columns_of, is_account_number, marks_and_currencies }
 import ./doubt { Doubt, LineId, Verdict }
 import ./entry { Entry, Stated, read_id, read_stated, text_in }
@@ -28,8 +29,7 @@ pub table describe(reading: Reading) -> Str {
 
 pub data Line { id: LineId, row: Row, reading: Reading }
 
-// `uncovered_subtotals` has the lines that are only doubted as subtotals since others were left
-// out.
+// `uncovered_subtotals` has the lines that only add up because others were left out.
 pub data Sheet {
   columns: List<Column>,
   survey: List<SurveyedColumn>,
@@ -115,32 +115,17 @@ pub fn read_sheet(
   }
 
   surveyed = survey(rows, layout.separator, verdicts)
-  var reader = Reader(rows, layout, surveyed), lines = List<Line>(), uncovered = List<LineId>()
-  var repeats = Map<Text, Int>()
-
-  // From the first line that's left out, a second reader goes on as if none were.
-  var as_pasted: Reader? = none
+  var reader = Reader(rows, layout, surveyed), lines = List<Line>(), repeats = Map<Text, Int>()
   for row in rows {
     invariant identical(reader.counted.entries, accounts_in(lines))
 
     id = LineId { text: row.text, repeat: repeats.get(row.text) else 0 }
     repeats[row.text] = id.repeat + 1
-    verdict = verdicts.get(id)
-    if verdict == :leave_out and as_pasted is none { as_pasted = copy reader }
-    was_subtotal = if edit as_pasted is some(other) {
-      other.read(row, if verdict == :count { verdict } else { none }) == :doubtful(:subtotal)
-    } else {
-      false
-    }
-
-    reading = reader.read(row, verdict, is_known_subtotal: was_subtotal or kept_subtotals.has(id))
-    if reading == :doubtful(:subtotal) and as_pasted is not none and not was_subtotal {
-      uncovered.push(id)
-    }
-
+    reading = reader.read(row, verdicts.get(id), kept_subtotals.has(id))
     lines.push(Line { id, row, reading })
   }
 
+  uncovered = lines.filter(line => reader.uncovered_lines.has(line.row.line)).map(line => line.id)
   Sheet {
     columns: reader.columns,
     survey: surveyed,
@@ -152,7 +137,7 @@ pub fn read_sheet(
 
 // `width` is how many cells a line should have, and `counted` has the accounts so far.
 // `first_lines` has where each of those and each subtotal was first seen, by its number, name and
-// amounts.
+// amounts. `as_pasted` is none for as long as it would be the same as `counted`.
 type Reader {
   layout: Layout,
   header: Row?,
@@ -168,6 +153,8 @@ type Reader {
   counted: Tally = Tally(),
   repeats: Map<AccountId, Int> = Map(),
   first_lines: Map<(Text, Text, Stated), Int> = Map(),
+  as_pasted: AsPasted? = none,
+  uncovered_lines: Set<Int> = Set(),
 }
   claim every entry in @counted.entries {
     @first_lines.has((entry.id.number, entry.id.name, entry.stated))
@@ -199,7 +186,7 @@ fn Reader.new(rows: [Row], layout: Layout, surveyed: [SurveyedColumn]) -> Reader
   }
 }
 
-fn Reader.read(edit self, row: Row, verdict: Verdict?, is_known_subtotal: Bool = false) -> Reading {
+fn Reader.read(edit self, row: Row, verdict: Verdict?, is_kept_subtotal: Bool) -> Reading {
   claim is_faithful(result, row, @layout, verdict) and @layout == old @layout
   claim (result != :no_amount or may_be_skipped(row, @layout, @header)) and @header == old @header
 
@@ -229,7 +216,7 @@ fn Reader.read(edit self, row: Row, verdict: Verdict?, is_known_subtotal: Bool =
   )
 
   if verdict == :leave_out {
-    @note_if_subtotal(row, is_known_subtotal)
+    @note_left_out(row, is_kept_subtotal)
     return :left_out
   }
 
@@ -239,10 +226,12 @@ fn Reader.read(edit self, row: Row, verdict: Verdict?, is_known_subtotal: Bool =
   stated = found
     else return if @has_stray_amount(row) { :doubtful(:stray_amount) } else { :no_amount }
   id = read_id(row, @layout, @names_are_numbered)
-  if verdict != :count and @objection(row, id, stated, is_known_subtotal) is some(reading) {
-    if reading == :doubtful(:subtotal) { @note_if_subtotal(row, is_known_subtotal) }
-    return reading
+  objection = if verdict == :count { none } else { @objection(row, id, stated) }
+  if @note_subtotal(Entry { id, line: row.line, stated }, objection, verdict, is_kept_subtotal) {
+    return :doubtful(:subtotal)
   }
+
+  if objection is some(reading) { return reading }
 
   repeat = @repeats.get(id) else 0
   @repeats[id] = repeat + 1
@@ -253,15 +242,45 @@ fn Reader.read(edit self, row: Row, verdict: Verdict?, is_known_subtotal: Bool =
   :account(entry)
 }
 
-// In a sheet that's pasted twice, the accounts above the second copy of a subtotal aren't counted,
-// so it can only be known as a repeat.
-fn Reader.note_if_subtotal(edit self, row: Row, is_known_subtotal: Bool) {
+fn Reader.note_left_out(edit self, row: Row, is_kept_subtotal: Bool) {
   found = read_stated(row, @layout) catch _ { none }
   stated = found else return
+  if @is_title(row) { return }
   id = read_id(row, @layout, @names_are_numbered)
-  if @objection(row, id, stated, is_known_subtotal) == :doubtful(:subtotal) {
-    @first_lines[(id.number, id.name, stated)] = row.line
+  entry = Entry { id, line: row.line, stated }
+  _ = @note_subtotal(entry, @objection(row, id, stated), :leave_out, is_kept_subtotal)
+}
+
+// Returns true for a subtotal, whether of the accounts that are counted or of those as pasted.
+fn Reader.note_subtotal(
+  edit self,
+  entry: Entry,
+  objection: Reading?,
+  verdict: Verdict?,
+  is_kept: Bool,
+) -> Bool {
+  if objection is some(reading) and reading is not :doubtful(:subtotal | :repeat(_)) {
+    return false
   }
+
+  if @as_pasted is none and (verdict == :leave_out or is_kept) {
+    @as_pasted = AsPasted { counted: @counted, seen: Set.of(@first_lines.keys()) }
+  }
+
+  was_subtotal = if edit @as_pasted is some(all) {
+    all.add(entry, verdict == :count)
+  } else {
+    false
+  }
+
+  if verdict == :count or objection is some(:doubtful(:repeat(_))) { return false }
+  if objection is none and not was_subtotal and not is_kept { return false }
+  if @as_pasted is not none and not was_subtotal { @uncovered_lines.add(entry.line) }
+
+  // In a sheet that's pasted twice, the accounts above the second copy of a subtotal aren't
+  // counted, so it can only be known as a repeat.
+  @first_lines[(entry.id.number, entry.id.name, entry.stated)] = entry.line
+  true
 }
 
 // A long report repeats its header on each page.
@@ -293,13 +312,7 @@ fn Reader.has_words(self, row: Row) -> Bool {
 }
 
 // What a line with a readable amount is, if it isn't plainly an account.
-fn Reader.objection(
-  self,
-  row: Row,
-  id: AccountId,
-  stated: Stated,
-  is_known_subtotal: Bool,
-) -> Reading? {
+fn Reader.objection(self, row: Row, id: AccountId, stated: Stated) -> Reading? {
   if @unclear_headings.has(row.cells) { return :doubtful(:more_headings) }
   if row.line < (@header?.line else 0) { return :doubtful(:above_header) }
   if may_be_cut(row, @layout, @width, @amount_columns) { return :doubtful(:cut_amount) }
@@ -322,7 +335,7 @@ fn Reader.objection(
   }
 
   if has_number or stated.is_zero() { return none }
-  if is_known_subtotal or @counted.has_subtotal(stated) { :doubtful(:subtotal) } else { none }
+  if @counted.has_subtotal(stated) { :doubtful(:subtotal) } else { none }
 }
 
 table called_a_total(has_number: Bool, adds_up: Bool) -> Reading {

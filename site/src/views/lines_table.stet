@@ -14,6 +14,11 @@ fn judge(line: LineId, verdict: Verdict?) {
   workspace.change(intake => intake.set_verdict(line, verdict))
 }
 
+fn leave_out_account(line: LineId) {
+  sheet = results.sheet
+  workspace.change(intake => intake.leave_out_account(line, sheet))
+}
+
 fn leave_out_all(lines: [Line]) {
   ids = lines.map(line => line.id)
   workspace.change(intake => intake.set_verdicts(ids, :leave_out))
@@ -130,7 +135,7 @@ pub view LinesTable() {
           <button
             class="ghost small"
             aria-label="Leave out line {row.line}"
-            on.click={judge(row.id, :leave_out)}
+            on.click={leave_out_account(row.id)}
           >
             "Leave out"
           </button>

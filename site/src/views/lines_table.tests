@@ -192,3 +192,12 @@ test "a subtotal stays doubted when one of its accounts is left out" {
     "Line 5 was left out by hand: Cash and bank,850.00,",
   ]
 }
+
+test "a subtotal stays doubted even if it only added up once another line was left out" {
+  set_time_limit(120s)
+  tab = paste("Checking,500\nMemo,20\nSavings,300\nSuspense,50\nCash and bank,850")
+  tab.click("Leave out line 2")
+  tab.click("Leave out line 4")
+  tab.reload()
+  expect doubts(tab).map(doubt => Text(doubt.cut('.').0)) == ["Line 5"]
+}
