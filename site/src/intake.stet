@@ -28,6 +28,8 @@ pub data Source {
 pub Source is Json
 
 pub fn Source.layout(self) -> Layout {
+  claim @chosen_layout is none or @chosen_layout == result
+
   if @chosen_layout is some(chosen) { return chosen }
   lines = @text.lines()
   separator = guess_separator(lines)

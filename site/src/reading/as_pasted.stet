@@ -11,7 +11,9 @@ pub fn AsPasted.add(edit self, take entry: Entry, is_counted_by_hand: Bool) -> B
   is_new = @seen.add((entry.id.number, entry.id.name, entry.stated))
   if not is_counted_by_hand and not entry.stated.is_zero() {
     if not is_new { return false }
-    if not is_account_number(entry.id.number) and @counted.has_subtotal(entry.stated) { return true }
+    if not is_account_number(entry.id.number) and @counted.has_subtotal(entry.stated) {
+      return true
+    }
   }
 
   @counted.add(entry)

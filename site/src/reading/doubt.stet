@@ -29,7 +29,8 @@ pub fn Doubt.explain(self) -> Text {
     :above_header => "It has an amount, but comes before the column headings."
     :more_headings => "It could be an account, or more headings."
     :unnamed => "It has an amount but no name, and isn't the sum of the lines above it."
-    :name_elsewhere => "It's the sum of the lines above it, but may have its name in another column."
+    :name_elsewhere =>
+      "It's the sum of the lines above it, but may have its name in another column."
     :wrong_total => "It's called a total, but isn't the sum of the lines above it."
     :numbered_total => "It's the sum of the lines above it, but has an account number."
     :subtotal => "It's the sum of the accounts just above it, so it may be a subtotal."

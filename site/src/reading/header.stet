@@ -20,9 +20,9 @@ const rows_to_search = 20
 
 // Of two header rows that come together, the lower one names the columns.
 pub fn find_header(rows: [Row]) -> Row? {
-  var at = try List.filled_by(min(rows.size, rows_to_search), i => i).first_where(i => {
-    is_header(rows[i]) and not may_be_headed_account(rows, i)
-  })
+  var at = try List
+    .filled_by(min(rows.size, rows_to_search), i => i)
+    .first_where(i => { is_header(rows[i]) and not may_be_headed_account(rows, i) })
 
   while rows.get(at + 1) is some(next) and is_header(next) {
     is_dated = is_run_of_years(next) or has_dated_names(next)
@@ -57,7 +57,9 @@ fn may_be_headed_account(rows: [Row], at: Int) -> Bool {
 fn heads(above: Row, row: Row) -> Bool {
   if above.cells == row.cells { return false }
   names_at = heading_of_names(row)
-  if is_header(above) { return names_at.map(at => not above.cell(at).is_empty()) else true }
+  if is_header(above) {
+    return names_at.map(at => not above.cell(at).is_empty()) else true
+  }
 
   // Words that the page doesn't know are headings if they're over each amount, and aren't a title.
   is_title = reads_as_prose(above) and not row.text.contains(", ")
