@@ -16,7 +16,7 @@ Three sample clients are on the first screen. Trying one asks first, if it would
 3. **Map** the accounts by number range, by keyword or by hand. Any mapping can split a balance by percentage, or send it elsewhere when it's negative.
 4. **Export** the balances and the trail as CSV, or as one HTML workpaper whose figures link to the client's lines. The Flow tab draws where each account went.
 
-Changes can be undone until the page is reloaded, or another tab changes the client.
+The last 100 changes can be undone, until the page is reloaded, or another tab changes the client.
 
 ## Whole units
 
@@ -90,6 +90,8 @@ Its limits:
 
 ## Lines that could lose a balance, or part of one
 
+Below the headings, a line that has words, and an amount in a column that's used, is never dropped without asking, unless it's called a total and adds up, or is the headings again.
+
 In a comma sheet, a line is doubted as **cut in two** if an amount that's used and the next cell spell one amount, and either that has cents or the next column isn't one of amounts. So `Checking,1,200.00` is doubted, unless its amount is in quotes. The same goes for an amount that runs over more cells, for 12,50 beside a column of words, and for a line with a cell too many.
 
 Below a line of headings, a line with a name and an amount is never taken for **more headings** without asking. So `Petty cash,Opening balance,2000,` is doubted there. An exact copy of the headings isn't, and nor is the first line to say just "Account", "Account name", "Name" or "Description" over the names.
@@ -143,9 +145,19 @@ The account waits as it does for its number. If both are against the rule, the p
 In each of these, the page can give a wrong figure without asking first.
 
 - One word can place an account that has no number, so "Equipment rental" can land in the assets.
-- Where most amounts look like 5.001, that's read as 5,001. You can change it under How it's laid out.
+- The starting ranges place an account against its name or its balance, so `1001,Stock` lands in Cash. A keyword rule that moves negatives is never held back, so a credit in "Cash tips received" lands in Bank overdraft.
+- An amount such as 5.001 can be read as 5,001, even if it's the only one like it, and one slip such as 12,50 can turn 12,000 into 12.00 across a sheet. You can change that under How it's laid out.
+- A dash in place of the cents, as in 1.200,- or 1'200.–, is read as a minus. A sign that's set apart from its amount can be lost, as in `Savings Cr 100.00` with single spaces, or `-£   100.00` in aligned columns.
+- A column of dates or of company codes can be taken for the account numbers, and one of memos or types for the names, even beside a column headed Account. You can change those too.
+- A title that says "(in thousands)" is ignored.
+- A numbered line with a slip in its separator, such as `6000,Rent;100.00`, is taken for a heading.
+- "Net sales" can be counted with the lines that it nets, and the client's own plug for an imbalance is counted like any account.
+- A line that you left out is counted again once its text changes, even by a space. If you leave out the first of two equal lines and delete one, the other is left out.
+- A picker in a form keeps its old category if you mistype and press Enter, or leave it with Tab.
 - Pasting another sheet doesn't start a new client. It keeps the rules, the decisions, a layout that was set by hand and the swapped sides, even a sample's. A swapped side also outlasts a minus that's added to the amount.
 - Each account has to be on one line. After a quoted cell that runs over two, the amounts can shift a column, which can turn a credit into a debit.
+- Saved work is read afresh by a newer page, and its signs can stay confirmed. If that doubts one of two accounts with the same number and name, their decisions by hand can change places.
+- Saved work that's damaged opens as a blank page with the standard chart, and no notice.
 
 ## The rules that it keeps
 
@@ -199,7 +211,7 @@ Each proof covers one stage. **Passing one stage's answer to the next,** in `res
 - That each of your answers and decisions stays with its own line or account as the sheet changes.
 - The forms, saving and Undo, and reading a chart's table or a firm file.
 
-The tests in `site/src/drawn/` draw whole sheets, with every separator and convention, and with or without titles, headings, totals and last year's columns. They map each by drawn rules, and read every export back against a plain model, with the balances in whole units too. Twelve of those clients also go through the real page. Others draw awkward sheets, in which each line has to be read right or doubted, runs of edits, in which each account has to keep its own decisions, and sheets full of repeats and sums, in which each line has to be taken as a plain model says. One changes the chart at random under a drawn client, and follows each mapping into the exports. Every page test checks that the Export step opens just when there's a report.
+The tests in `site/src/drawn/` draw whole sheets, with every separator and convention, and with or without titles, headings, totals and last year's columns. They map each by drawn rules, and read every export back against a plain model, with the balances in whole units too. Twelve of those clients also go through the real page. Others draw sheets that have to be cut where they were joined, awkward sheets, in which each line has to be read right or doubted, runs of edits, in which each account has to keep its own decisions, and sheets full of repeats and sums, in which each line has to be taken as a plain model says, and no subtotal may stop being doubted as accounts are left out. One changes the chart at random under a drawn client, and follows each mapping into the exports. Every page test checks that the Export step opens just when there's a report.
 
 The layout and the signs are guesses that an odd sheet can fool, which is why the page shows them for checking.
 
