@@ -1,5 +1,7 @@
-import test_tabs { css, open_blank_tab, open_tab }
-import ./views/helpers { column, confirm_signs, paste, pick_category, try_sample, use_our_chart }
+import test_tabs { css, open_tab }
+import ./views/helpers {
+  column, confirm_signs, open_saved, paste, pick_category, try_sample, use_our_chart,
+}
 
 with test_tabs
 
@@ -34,10 +36,7 @@ const saved_with_old_ids = `
 
 test "decisions that an earlier version saved stay with their own accounts" {
   set_time_limit(120s)
-  tab = open_blank_tab()
-  tab.store(:local, "workspace", saved_with_old_ids)
-  tab.resize(1360, 2800)
-  tab.visit("/")
+  tab = open_saved(saved_with_old_ids)
   tab.click("Count line 3")
   tab.reload()
   expect column(confirm_signs(tab), "Accounts", 4)[2..]

@@ -1,5 +1,5 @@
-import test_tabs { BrowserTab, css, open_blank_tab, open_tab }
-import ./helpers { column, confirm_signs, paste, see_balances }
+import test_tabs { BrowserTab, css, open_tab }
+import ./helpers { column, confirm_signs, open_saved, paste, see_balances }
 
 with test_tabs
 
@@ -72,9 +72,7 @@ const saved_before_charts = `
 
 test "work that was saved before there were charts opens with the 36 categories and its figures" {
   set_time_limit(120s)
-  tab = open_blank_tab()
-  tab.store(:local, "workspace", saved_before_charts)
-  tab.visit("/")
+  tab = open_saved(saved_before_charts)
   tab.click("Chart")
   expect tab.texts(css("h2")).has("36 categories")
   tab.click("Map")

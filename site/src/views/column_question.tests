@@ -1,6 +1,6 @@
 import test_tabs
-import test_tabs { BrowserTab, css, open_blank_tab }
-import ./helpers { column, confirm_signs, paste, see_balances }
+import test_tabs { BrowserTab, css }
+import ./helpers { column, confirm_signs, export_all, open_saved, paste, see_balances }
 
 with test_tabs
 
@@ -44,16 +44,14 @@ fn choose(tab: BrowserTab, positions: [Int]) -> ignorable BrowserTab {
   tab
 }
 
-// Goes on to the export, and returns each figure and then the totals, as "debit/credit".
-fn figures(tab: BrowserTab) -> List<Text> {
-  confirm_signs(tab).click("See the balances")
-  expect tab.texts(css(".balances .category"))
-    == ["Cash and equivalents", "Contributed capital", "Revenue", "Rent and utilities"]
-  (debits, credits) = (column(tab, "Balances", 2), column(tab, "Balances", 3))
-  List.filled_by(debits.size, i => "{debits[i]}/{credits[i]}")
-}
+const this_year: List<Text> = [
+  "Cash and equivalents 130.00/",
+  "Contributed capital /100.00",
+  "Revenue /50.00",
+  "Rent and utilities 20.00/",
+  "Total 150.00/150.00",
+]
 
-const this_year: List<Text> = ["130.00/", "/100.00", "/50.00", "20.00/", "150.00/150.00"]
 const question = "Which columns hold the balances?"
 
 test "the end balance is exported once it's chosen, and not the movements" {
@@ -62,7 +60,7 @@ test "the end balance is exported once it's chosen, and not the movements" {
   expect tab.is_visible(question) and tab.is_disabled("Use these columns")
   expect tab.texts(css(".offer strong")) == ["Initial Balance", "Debit", "Credit", "End Balance"]
   expect tab.texts(css(".offer small"))[3] == "130.00 · -100.00 · -50.00"
-  expect figures(choose(tab, [5])) == this_year
+  expect see_balances(confirm_signs(choose(tab, [5]))) == this_year
   expect tab.texts(css("nav small"))[1] == "Credits are negative"
 }
 
@@ -72,12 +70,18 @@ test "each pair is shown under its year, and the answer can be changed and undon
   expect tab.texts(css(".offer .title")) == ["Column 2", "Column 3", "Column 4", "Column 5"]
   expect tab.texts(css(".offer strong"))
     == ["2026 Debit", "2026 Credit", "2025 Debit", "2025 Credit"]
-  expect figures(choose(tab, [2, 3])) == this_year
+  expect see_balances(confirm_signs(choose(tab, [2, 3]))) == this_year
 
   tab.click("Paste")
   tab.click("Choose other columns")
   expect tab.is_disabled("Signs") and tab.is_disabled("Export")
-  expect figures(choose(tab, [5, 4])) == ["100.00/", "/60.00", "/70.00", "30.00/", "130.00/130.00"]
+  expect see_balances(confirm_signs(choose(tab, [5, 4]))) == [
+    "Cash and equivalents 100.00/",
+    "Contributed capital /60.00",
+    "Revenue /70.00",
+    "Rent and utilities 30.00/",
+    "Total 130.00/130.00",
+  ]
 
   for _ in 0..2 { tab.click("Undo") }
   expect tab.is_visible(question) and tab.is_disabled("Signs")
@@ -90,7 +94,7 @@ test "dated headings are no account" {
   tab = paste(years_beside)
   expect column(tab, "Lines", 5)[0] == "Heading, or no balance"
   expect choose(tab, [3, 4]).is_visible("Found 4 accounts.") and tab.count(css(".attention")) == 0
-  expect figures(tab) == this_year
+  expect see_balances(confirm_signs(tab)) == this_year
 }
 
 test "the answer outlasts a reload and a correction, but not a change to the headings" {
@@ -132,13 +136,9 @@ test "one balance column or one pair gets no question" {
 }
 
 test "a client that was saved with its signs confirmed and no answer is asked" {
-  tab = open_blank_tab()
-  tab.store(
-    :local,
-    "workspace",
-    `{"intake":{"book":{},"convention":"negative_credits","source":{"text":"Account,2026,2025\nCash,5,4"}}}`,
+  tab = open_saved(
+    `{"intake":{"book":{},"convention":"negative_credits","source":{"text":"Account,2026,2025\nCash,5,4"}}}`
   )
-  tab.visit("/")
   expect tab.is_visible(question) and tab.is_disabled("Map")
 }
 
@@ -151,13 +151,8 @@ test "every export names the columns that were chosen" {
   )
   tab = confirm_signs(choose(paste(text), positions))
   tab.click("See the balances")
-  for button in ["Balances CSV", "Trail CSV", "Workpaper", "Copy the balances"] {
-    tab.click(button)
-  }
-
   remark = "The balances were read from {names}"
-  expect tab.downloads().count(file => file.text().contains(remark)) == 3
-  expect (tab.copied() else "").contains(remark) and tab.is_visible(remark)
+  expect export_all(tab).all_say(remark) and tab.is_visible(remark)
 }
 
 test "last year's column isn't used without asking when this year's is all #REF!" {
@@ -173,11 +168,5 @@ test "last year's column isn't used without asking when this year's is all #REF!
   tab.click("Choose other columns")
   expect see_balances(confirm_signs(choose(tab, [3])))
     == ["Cash and equivalents 400.00/", "Revenue /400.00", "Total 400.00/400.00"]
-  for button in ["Balances CSV", "Trail CSV", "Workpaper", "Copy the balances"] {
-    tab.click(button)
-  }
-
-  remark = "The balances were read from column 3, 2025"
-  expect tab.downloads().count(file => file.text().contains(remark)) == 3
-  expect (tab.copied() else "").contains(remark)
+  expect export_all(tab).all_say("The balances were read from column 3, 2025")
 }

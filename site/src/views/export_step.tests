@@ -1,12 +1,15 @@
 import json
-import test_tabs { BrowserTab, css, open_blank_tab }
+import test_tabs { BrowserTab, css }
 import ../books/account { AccountId }
 import ../books/category { Category }
 import ../books/chart { Chart }
 import ../intake { Intake }
 import ../mapping/rule_book { RuleBook }
 import ../mapping/rules { Treatment }
-import ./helpers { balances, column, confirm_signs, paste, pick_category, see_balances, try_sample }
+import ./helpers {
+  balances, column, confirm_signs, export_all, open_saved, paste, pick_category, see_balances,
+  try_sample,
+}
 
 with test_tabs
 
@@ -53,16 +56,12 @@ test "every export reports an imbalance" {
   tab.click(accept_rebate)
   tab.click("See the balances")
   tab.type("Client's name", "A B")
-  for button in ["Balances CSV", "Trail CSV", "Workpaper", "Copy the balances"] {
-    tab.click(button)
-  }
-
-  files = tab.downloads()
-  expect files.map(file => file.name) == ["a-b-balances.csv", "a-b-trail.csv", "a-b-workpaper.html"]
-  expect files[0].text().contains("R10,Revenue,Income,,55.01,line 4")
-  expect files[1].text().contains(`"R10","Revenue","","55.01","4","Sales","100%"`)
-  expect files.all(file => file.text().contains("credits exceed debits by 0.01"))
-  expect (tab.copied() else "").contains("\tOut of balance: credits exceed debits by 0.01\t")
+  exports = export_all(tab)
+  expect exports.file_names == ["a-b-balances.csv", "a-b-trail.csv", "a-b-workpaper.html"]
+  expect exports.balances.contains("R10,Revenue,Income,,55.01,line 4")
+  expect exports.trail.contains(`"R10","Revenue","","55.01","4","Sales","100%"`)
+  expect exports.all_say("credits exceed debits by 0.01")
+  expect exports.copied.contains("\tOut of balance: credits exceed debits by 0.01\t")
 }
 
 test "a loss is called a loss" {
@@ -94,9 +93,7 @@ test "all 500 categories get a row above the totals, even one that's called Tota
     )
   }
 
-  tab = open_blank_tab()
-  tab.store(:local, "workspace", json.object().put("intake", intake).put("chart", chart).finish())
-  tab.visit("/")
+  tab = open_saved(json.object().put("intake", intake).put("chart", chart).finish())
   expect see_balances(confirm_signs(tab))
     == List.filled_by(500, i => "{categories[i].label} {i + 1}.00/") + ["Total 125,250.00/0.00"]
 }
@@ -120,8 +117,7 @@ const with_cents = "Checking,900.50,\nRent,199.49,\nSales,,1099.99"
 test "whole units round the table, the CSV and the copy, and leave the other exports alone" {
   set_time_limit(120s)
   tab = export_of(with_cents)
-  buttons = ["Balances CSV", "Trail CSV", "Workpaper"]
-  for button in buttons { tab.click(button) }
+  exact = export_all(tab)
   tab.click("Whole units")
   expect balances(tab) == [
     "Cash and equivalents 901/",
@@ -131,9 +127,7 @@ test "whole units round the table, the CSV and the copy, and leave the other exp
   ]
   expect footnotes(tab) == ["In balance: debits equal credits", "Rounded to whole units"]
 
-  for button in buttons { tab.click(button) }
-  tab.click("Copy the balances")
-  files = tab.downloads()
+  rounded = export_all(tab)
   rows: List<Text> = [
     "Code,Category,Section,Debit,Credit,Source",
     "A10,Cash and equivalents,Assets,901,,line 2",
@@ -143,16 +137,13 @@ test "whole units round the table, the CSV and the copy, and leave the other exp
     ",In balance: debits equal credits,,,,",
     ",Rounded to whole units,,,,",
   ]
-  expect files[3..].map(file => file.name)
-    == ["balances-whole-units.csv", "trail.csv", "workpaper.html"]
-  expect files[3].text().trim_prefix("\u{feff}").lines().map(line => Text(line)) == rows
-  expect (tab.copied() else "").lines().map(line => line.replace("\t", ",")) == rows
-  expect files[4].text() == files[1].text() and files[5].text() == files[2].text()
+  expect rounded.file_names == ["balances-whole-units.csv", "trail.csv", "workpaper.html"]
+  expect rounded.balances.lines().map(line => Text(line)) == rows
+  expect rounded.copied.lines().map(line => line.replace("\t", ",")) == rows
+  expect rounded.trail == exact.trail and rounded.workpaper == exact.workpaper
 
   tab.click("Whole units")
-  tab.click("Balances CSV")
-  again = tab.downloads()[6]
-  expect again.name == "balances.csv" and again.text() == files[0].text()
+  expect export_all(tab) == exact and exact.file_names[0] == "balances.csv"
 }
 
 test "a category is rounded once, and its trail, the sums above and the picture stay in cents" {

@@ -1,7 +1,7 @@
-import test_tabs { BrowserTab, css, open_tab }
+import test_tabs { BrowserTab, css, open_blank_tab, open_tab }
 
 pub fn paste(text: Str) -> BrowserTab {
-  tab = open_tall_tab()
+  tab = make_tall(open_tab("/"))
   tab.paste("Trial balance", text)
   tab
 }
@@ -12,14 +12,21 @@ pub fn column(tab: BrowserTab, table: Str, position: Int) -> List<Text> {
 }
 
 pub fn try_sample(client: Str) -> BrowserTab {
-  tab = open_tall_tab()
+  tab = make_tall(open_tab("/"))
   tab.click("Try {client}")
   tab
 }
 
+// Opens the page in a browser that has this saved as its work.
+pub fn open_saved(workspace: Str) -> BrowserTab {
+  tab = open_blank_tab()
+  tab.store(:local, "workspace", workspace)
+  make_tall(tab).visit("/")
+  tab
+}
+
 // A table only draws the rows that are in view, so the tests use a window that has room for them.
-fn open_tall_tab() -> BrowserTab {
-  tab = open_tab("/")
+fn make_tall(tab: BrowserTab) -> BrowserTab {
   tab.resize(1360, 2800)
   tab
 }
@@ -47,6 +54,38 @@ pub fn balances(tab: BrowserTab) -> List<Text> {
   names = tab.texts(css(".balances .category"))
   (debits, credits) = (column(tab, "Balances", 2), column(tab, "Balances", 3))
   List.filled_by(debits.size, i => "{names.get(i) else "Total"} {debits[i]}/{credits[i]}")
+}
+
+// `file_names` has the names of the first three.
+pub data Exports {
+  balances: Text,
+  trail: Text,
+  workpaper: Text,
+  copied: Text,
+  file_names: List<Text>,
+}
+
+// Presses each of the Export step's buttons, and returns what they gave.
+pub fn export_all(tab: BrowserTab) -> Exports {
+  earlier = tab.downloads().size
+  for button in ["Balances CSV", "Trail CSV", "Workpaper", "Copy the balances"] {
+    tab.click(button)
+  }
+
+  files = tab.downloads()[earlier..]
+  expect files.size == 3
+  texts = files.map(file => Text(file.text().trim_prefix("\u{feff}")))
+  Exports {
+    balances: texts[0],
+    trail: texts[1],
+    workpaper: texts[2],
+    copied: tab.copied() else "",
+    file_names: files.map(file => copy file.name),
+  }
+}
+
+pub fn Exports.all_say(self, remark: Str) -> Bool {
+  [@balances, @trail, @workpaper, @copied].all(text => text.contains(remark))
 }
 
 pub const our_sheet = """

@@ -1,5 +1,5 @@
 import test_tabs { BrowserTab, css }
-import ./helpers { column, confirm_signs, paste, pick_category, see_balances }
+import ./helpers { column, confirm_signs, export_all, paste, pick_category, see_balances }
 
 with test_tabs
 
@@ -65,17 +65,13 @@ test "subtotals that aren't called totals don't double the figures" {
     "Total 800.00/800.00",
   ]
 
-  for button in ["Balances CSV", "Trail CSV", "Workpaper", "Copy the balances"] {
-    tab.click(button)
-  }
-
-  exports = tab.downloads().map(file => Text(file.text())) + [tab.copied() else ""]
+  exports = export_all(tab)
   for remark in [
     "In balance",
     "Line 4 was left out by hand: Cash and bank,800.00,",
     "Line 7 was left out by hand: All revenue,,800.00",
   ] {
-    expect exports.count(text => text.contains(remark)) == 4
+    expect exports.all_say(remark)
   }
 }
 

@@ -1,7 +1,7 @@
 import test_tabs { css, open_tab }
 import ./helpers {
-  column, confirm_signs, give_our_answers, offer_chart, our_balances, our_chart, our_sheet, paste,
-  pick_category, see_balances, use_our_chart,
+  column, confirm_signs, export_all, give_our_answers, offer_chart, our_balances, our_chart,
+  our_sheet, paste, pick_category, see_balances, use_our_chart,
 }
 
 with test_tabs
@@ -110,27 +110,23 @@ test "a removal and an edit reach the exports, and the downloaded chart opens as
   tab.click("Edit Property and equipment")
   tab.type("Code", "0150")
   tab.type("Name", `Plant, "net" <b>`)
-  for button in [
-    "Save category", "Download the chart", "Export", "Balances CSV", "Trail CSV", "Workpaper",
-  ] {
-    tab.click(button)
-  }
-
-  files = tab.downloads().map(file => Text(file.text()))
-  expect files[1].contains(`0150,"Plant, ""net"" <b>",Assets,700.00,,`)
-  expect files[2].contains(`0150,"Plant, ""net"" <b>",1000.00,,2,`)
-  expect files[3].contains(
+  for button in ["Save category", "Download the chart", "Export"] { tab.click(button) }
+  chart_file = tab.downloads()[0]
+  exports = export_all(tab)
+  expect exports.balances.contains(`0150,"Plant, ""net"" <b>",Assets,700.00,,`)
+  expect exports.trail.contains(`0150,"Plant, ""net"" <b>",1000.00,,2,`)
+  expect exports.workpaper.contains(
     ">0150 Plant, &quot;net&quot; &lt;b&gt;</th>\n<th class=\"amount\">700.00 Dr<"
   )
 
   tab.click("Chart")
   tab.click("Replace the chart…")
-  tab.add_file("chart.csv", "text/csv", files[0].bytes)
+  tab.add_file("chart.csv", "text/csv", chart_file.text().bytes)
   tab.drop_files("Chart table", ["chart.csv"])
   expect tab.is_visible("35 of 35 answered")
   for name in column(tab, "Successors", 2) { expect tab.value("Successor of {name}") == name }
-  for button in ["Replace the chart", "Export", "Balances CSV"] { tab.click(button) }
-  expect tab.downloads()[4].text() == files[1]
+  for button in ["Replace the chart", "Export"] { tab.click(button) }
+  expect export_all(tab).balances == exports.balances
 }
 
 test "a bad table is refused with its lines, and so is removing the last category" {
