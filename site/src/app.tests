@@ -1,6 +1,6 @@
 import test_tabs { css, open_tab }
 import ./views/helpers {
-  column, confirm_signs, open_saved, paste, pick_category, try_sample, use_our_chart,
+  column, confirm_signs, export_all, open_saved, paste, pick_category, try_sample, use_our_chart,
 }
 
 with test_tabs
@@ -52,6 +52,15 @@ test "undo goes back to where a change was made, and redo makes it again" {
   expect tab.is_disabled("Export")
   tab.click("Redo")
   expect tab.is_enabled("Export") and tab.is_disabled("Redo")
+}
+
+test "only the last 100 changes can be undone" {
+  set_time_limit(240s)
+  tab = confirm_signs(paste("Checking,5.50\nSales,-5.50"))
+  tab.click("See the balances")
+  for _ in 0..101 { tab.click("Whole units") }
+  for _ in 0..100 { tab.click("Undo") }
+  expect tab.is_disabled("Undo") and tab.is_checked("Whole units")
 }
 
 test "typing is undone as one step, apart from the paste before it" {
@@ -157,4 +166,31 @@ test "nothing that's pressed at random breaks the page" {
 test "nothing that's pressed at random breaks a chart that has missing categories" {
   set_time_limit(300s)
   use_our_chart(confirm_signs(try_sample("Juniper Street Bakery"))).run_random_steps(60)
+}
+
+test "README.md's example gives the Balances CSV that it shows" {
+  set_time_limit(120s)
+  tab = confirm_signs(paste("""
+    No,Account,Debit,Credit
+    1000,Checking,900.00,
+    1010,Savings,,40.00
+    4000,Sales,,1260.00
+    6100,Rent,300.00,
+    6400,Van insurance,100.00,
+    ,Total,1300.00,1300.00
+    """))
+  expect tab.is_visible("1 account waits for your decision")
+  expect tab.is_visible("2 rules of rank 3 claim it")
+  tab.click("Send 6400 Van insurance to Insurance, as rule 29 would")
+  tab.click("See the balances")
+  expect export_all(tab).balances.lines() == [
+    "Code,Category,Section,Debit,Credit,Source",
+    "A10,Cash and equivalents,Assets,900.00,,line 2",
+    "L10,Bank overdraft,Liabilities,,40.00,line 3",
+    "R10,Revenue,Income,,1260.00,line 4",
+    "X30,Rent and utilities,Expenses,300.00,,line 5",
+    "X45,Insurance,Expenses,100.00,,line 6",
+    ",Total,,1300.00,1300.00,",
+    ",In balance: debits equal credits,,,,",
+  ]
 }

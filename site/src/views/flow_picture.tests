@@ -41,3 +41,12 @@ test "a sheet of zeros can still be drawn" {
   show_flow(tab)
   expect percentages(tab, ".target rect") == [50.0, 50.0]
 }
+
+test "400 accounts are drawn, and 401 are too many" {
+  set_time_limit(120s)
+  count = each(400, 401)
+  tab = confirm_signs(paste(List.filled_by(count, i => "{1000 + i},Cash,{i + 1}.00").join("\n")))
+  show_flow(tab)
+  expect tab.count(css(".account rect")) == if count == 400 { 400 } else { 0 }
+  expect tab.is_visible("This client has too many accounts to draw.") == (count == 401)
+}

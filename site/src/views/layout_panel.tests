@@ -1,4 +1,4 @@
-import test_tabs { BrowserTab }
+import test_tabs { BrowserTab, css }
 import ./helpers { balances, confirm_signs, paste, see_balances }
 
 with test_tabs
@@ -66,4 +66,35 @@ test "another sheet keeps the layout, and a new client starts from the guess" {
   tab.click("Clear and start")
   tab.paste("Trial balance", in_mills)
   expect not tab.is_visible("Set by hand") and tab.value("Amounts look like") == "comma"
+}
+
+fn listed(tab: BrowserTab) -> List<Text> { tab.texts(css("li.pair strong")) }
+
+fn offered(tab: BrowserTab) -> List<Text> { tab.texts(css(".offer strong")) }
+
+// The lines that are doubted, as in "Line 3.".
+fn doubted(tab: BrowserTab) -> List<Text> { tab.texts(css(".questions p strong")) }
+
+const unheaded: List<Text> = ["Column 1", "Column 2", "Column 3"]
+const two_years = "Checking,130.00,100.00\nSales,-130.00,-100.00"
+
+test "headings in unknown words are in the question about columns, and not in the panel" {
+  tab = paste("Item,Now,Before\n{two_years}")
+  expect offered(tab) == ["Now", "Before"]
+  expect listed(tab) == unheaded and doubted(tab) == ["Line 1."]
+}
+
+test "the question shows three rows of headings, and the panel just the header" {
+  above = ",Acme UK,Acme US\n,Audited,Draft\n,December,November"
+  tab = paste("{above}\nAccount,Closing,Closing\n{two_years}")
+  expect offered(tab) == ["Audited December Closing", "Draft November Closing"]
+  expect listed(tab) == ["Account", "Closing", "Closing"] and doubted(tab) == []
+}
+
+test "the header is only looked for in the first 20 lines" {
+  sheet = "Account,Credit,Debit\nChecking,,130.00\nSales,130.00,"
+  tab = paste("Memo\n".repeat(19) + sheet)
+  expect listed(tab) == ["Account", "Credit", "Debit"] and doubted(tab) == []
+  tab.type("Trial balance", "Memo\n".repeat(20) + sheet)
+  expect listed(tab) == unheaded and doubted(tab) == ["Line 21."]
 }

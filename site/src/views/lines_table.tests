@@ -140,6 +140,16 @@ test "an account whose name is in the next column isn't dropped as a total" {
   expect tab.texts(css(".verdict")) == ["Out of balance: debits exceed credits by 500.00"]
 }
 
+test "a line has its name once the next column is an Account name too" {
+  set_time_limit(120s)
+  tab = paste(with_sub_account("Payroll checking"))
+  tab.type("Column 2", "Account name")
+  expect column(tab, "Lines", 2)[2] == "Payroll checking" and tab.count(css(".attention")) == 0
+  expect see_balances(confirm_signs(tab))
+    == ["Cash and equivalents 1,000.00/", "Revenue /500.00", "Total 1,000.00/500.00"]
+  expect tab.texts(css(".verdict")) == ["Out of balance: debits exceed credits by 500.00"]
+}
+
 test "a total that's called one in the next column is left out unasked" {
   set_time_limit(120s)
   tab = paste(with_sub_account("Total"))
@@ -189,11 +199,35 @@ test "a subtotal stays doubted when one of its accounts is left out" {
   ]
 }
 
-test "a subtotal stays doubted even if it only added up once another line was left out" {
-  set_time_limit(120s)
-  tab = paste("Checking,500\nMemo,20\nSavings,300\nSuspense,50\nCash and bank,850")
+const with_memo = "Checking,500\nMemo,20\nSavings,300\nSuspense,50\nCash and bank,850"
+
+// Line 5 only adds up between these two presses.
+fn uncover_subtotal() -> BrowserTab {
+  tab = paste(with_memo)
   tab.click("Leave out line 2")
   tab.click("Leave out line 4")
+  tab
+}
+
+test "a subtotal stays doubted even if it only added up once another line was left out" {
+  set_time_limit(120s)
+  tab = uncover_subtotal()
   tab.reload()
   expect doubts(tab).map(doubt => Text(doubt.cut('.').0)) == ["Line 5"]
+}
+
+test "an uncovered subtotal is an account again once every line that's left out is reset" {
+  set_time_limit(120s)
+  tab = uncover_subtotal()
+  tab.click("Reset line 2")
+  expect column(tab, "Lines", 4)[4] == "Needs a look"
+  tab.click("Reset line 4")
+  expect column(tab, "Lines", 4)[4] == "Account"
+}
+
+test "an uncovered subtotal is an account again once it's edited" {
+  set_time_limit(120s)
+  tab = uncover_subtotal()
+  tab.type("Trial balance", with_memo.replace("850", "851"))
+  expect column(tab, "Lines", 4)[4] == "Account"
 }

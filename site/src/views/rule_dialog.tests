@@ -80,3 +80,20 @@ test "the preview says when a number would hold the rule back" {
   expect column(tab, "Accounts", 4)
     == [if is_checking { "Waiting" } else { "Inventory" }, "Inventory"]
 }
+
+test "the preview lists four accounts, and marks one that's mapped by hand" {
+  set_time_limit(120s)
+  tab = confirm_signs(
+    paste("6100,Aaa,1\n6110,Bbb,2\n6120,Ccc,4\n6130,Ddd,8\n6140,Eee,16\n6150,Rent,32")
+  )
+  pick_category(tab, "Category for 6100 Aaa", "marketing")
+  tab.click("Add a rule")
+  tab.click("By number range")
+  tab.type("From number", "6100")
+  tab.type("To number", "6199")
+  pick_category(tab, "Category 1", "Office and administration")
+  expect tab.is_visible("Claims 6 accounts")
+  expect tab.texts(css(".summary .badge"))
+    == ["Stays as mapped by hand", "Decides", "Decides", "Decides"]
+  expect tab.texts(css(".summary li")).last() == "and 2 more"
+}
