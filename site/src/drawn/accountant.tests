@@ -4,9 +4,7 @@ import csv
 import random { Rng }
 import ../books/account { Account }
 import ../intake { Intake }
-import ../mapping/rule_book { RuleBook }
-import ../reading/choice { Choice }
-import ../reading/sheet { Sheet }
+import ../reading/helpers { choice_of, pasted, sheet_of }
 import ../reading/signs { Trial, try_conventions }
 import ./books { Held, draw_accounts }
 import ./sheets { Style, Written, draw_style, write }
@@ -53,12 +51,6 @@ fn Client.looks_cut(self, line: Int) -> Bool {
   number.has('.') and number[0].is_digit() and groups.last()?.size == 3
 }
 
-pub fn sheet_of(intake: Intake) -> Sheet { intake.source.sheet(intake.source.layout()) }
-
-pub fn choice_of(intake: Intake) -> Choice {
-  Choice.of(sheet_of(intake), intake.source.layout(), intake.source.answer)
-}
-
 pub fn trials_of(intake: Intake) -> List<Trial> {
   try_conventions(
     sheet_of(intake).entries(),
@@ -72,7 +64,7 @@ pub fn accounts_of(intake: Intake) -> List<Account> {
 }
 
 pub fn paste_and_answer(client: Client) -> Intake {
-  var intake = Intake(RuleBook {})
+  var intake = pasted("")
   intake.set_text(client.written.text)
   expect (choice_of(intake) == :open) == (client.style.last_year != :absent)
   if client.style.last_year != :absent { intake.choose(client.written.balances()) }

@@ -1,12 +1,10 @@
 // Sheets that the page may not be able to read. It may ask about those, but mustn't misread them.
 import random { Rng }
-import ../intake { Intake }
-import ../mapping/rule_book { RuleBook }
 import ../reading/choice { on_offer }
+import ../reading/helpers { choice_of, pasted, sheet_of }
 import ../reading/layout { Balances }
 import ../reading/rows { Separator }
 import ../reading/signs { Convention }
-import ./accountant { choice_of, sheet_of }
 import ./books { Held, digits, draw_accounts, pick }
 import ./sheets { LastYear, Numbers, Style, Written, draw_style, lay_out, write }
 
@@ -15,7 +13,7 @@ import ./sheets { LastYear, Numbers, Style, Written, draw_style, lay_out, write 
 data Truth { on_line: List<List<Int>>, signs: Convention, columns: Balances }
 
 fn expect_right_or_doubted(text: Str, truth: Truth) {
-  var intake = Intake(RuleBook {})
+  var intake = pasted("")
   intake.set_text(text)
   if choice_of(intake) == :open {
     // If the right columns aren't on offer, the question stays open, and nothing can be exported.
@@ -226,7 +224,7 @@ test "if this year's formulas are broken, the page asks, and none is read as an 
   style = Style { ..draw_style(edit rng), last_year: pick(edit rng, [LastYear.before, :after]) }
   error = pick(edit rng, ["#REF!", "#VALUE!", "#N/A", "#NAME?", "#DIV/0!"])
   written = write(accounts, style, error: error)
-  var intake = Intake(RuleBook {}, text: written.text)
+  var intake = pasted(written.text)
 
   // Single spaces may not show the columns at all, and then every line has to be doubted.
   if style.separator != :space {

@@ -13,7 +13,8 @@ import ../intake { Intake }
 import ../mapping/rule_book { RuleBook }
 import ../mapping/rules { Rule, Treatment }
 import ../mapping/split { Share, Split }
-import ./accountant { Client, confirm_signs, draw_client, left_out_of, paste_and_answer, sheet_of }
+import ../reading/helpers { sheet_of }
+import ./accountant { Client, confirm_signs, draw_client, left_out_of, paste_and_answer }
 import ./books { pick }
 import ./exports { placements_of, report_of }
 import ./mappings { names_only, winner }

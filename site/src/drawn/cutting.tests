@@ -1,16 +1,14 @@
 // However a sheet's cells end, and whatever commas are in its words, it's cut where it was joined.
 import random { Rng }
-import ../intake { Intake }
-import ../mapping/rule_book { RuleBook }
+import ../reading/helpers { pasted, sheet_of }
 import ../reading/rows { Separator }
-import ./accountant { sheet_of }
 import ./books { digits, draw_accounts, pick }
 import ./sheets { Style, draw_style, lay_out }
 
 const titles: List<Text> = ["Acme, Inc.", "At March 31, 2026", "Ledger balance, March 2026"]
 
 fn expect_cut_into(text: Str, accounts: [List<Text>]) {
-  lines = sheet_of(Intake(RuleBook {}, text: text)).lines
+  lines = sheet_of(pasted(text)).lines
   expect lines[lines.size - accounts.size..].map(line => copy line.row.cells) == accounts
 }
 

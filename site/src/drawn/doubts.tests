@@ -2,11 +2,10 @@
 // each line is by README.md's words alone. This must share no code with reading/.
 import random { Rng }
 import ../intake { Intake, Source }
-import ../mapping/rule_book { RuleBook }
 import ../reading/doubt { LineId, Verdict }
+import ../reading/helpers { pasted, sheet_of }
 import ../reading/layout { Layout }
 import ../reading/sheet { Reading }
-import ./accountant { sheet_of }
 import ./books { pick }
 
 data Drawn { line: Int, number: Text, name: Text, debit: Int, credit: Int, verdict: Verdict? }
@@ -103,7 +102,7 @@ fn draw_sheet(edit rng: Rng) -> (List<Drawn>, Intake) {
     drawn.push(one)
   }
 
-  var intake = Intake(RuleBook {}, text: text)
+  var intake = pasted(text)
   intake.set_layout(Layout {
     separator: :semicolon,
     decimal: :point,
@@ -117,13 +116,13 @@ test "a line is doubted just when it could count a balance twice, until it has a
   seed: u32,
 ) {
   var rng = random.new(seed)
-  (drawn, pasted) = draw_sheet(edit rng)
+  (drawn, intake) = draw_sheet(edit rng)
   var verdicts = Map<LineId, Verdict>()
-  for i, line in sheet_of(pasted).lines[1..] {
+  for i, line in sheet_of(intake).lines[1..] {
     if drawn[i].verdict is some(verdict) { verdicts[line.id] = verdict }
   }
 
-  sheet = Source { ..pasted.source, verdicts }.sheet(pasted.source.layout())
+  sheet = Source { ..intake.source, verdicts }.sheet(intake.source.layout())
   with_none_left_out = drawn.map(it => Drawn {
     ..it,
     verdict: if it.verdict == :leave_out { none } else { it.verdict },

@@ -2,10 +2,8 @@
 import random
 import ../books/category { CategoryId, standard_categories }
 import ../books/money { Side }
-import ../intake { Intake }
-import ../mapping/rule_book { RuleBook }
 import ../mapping/rules { Treatment }
-import ./accountant { sheet_of }
+import ../reading/helpers { pasted, sheet_of }
 import ./books { pick }
 
 // `side` and `category` are what the accountant has said about this very account.
@@ -31,7 +29,7 @@ const names: List<Text> = ["Other", "1099 - Interest"]
 test "however a sheet is edited, each account keeps its own decisions, and gets no other's" (
   seed: u32,
 ) {
-  var rng = random.new(seed), accounts = List<Followed>(), intake = Intake(RuleBook {})
+  var rng = random.new(seed), accounts = List<Followed>(), intake = pasted("")
   for step in 0..30 {
     at = rng.below(max(accounts.size, 1))
     amount = "{step + 2}.00"

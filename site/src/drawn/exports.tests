@@ -5,9 +5,8 @@ import ../exports/spreadsheets
 import ../exports/workpaper { workpaper }
 import ../intake { Intake }
 import ../mapping/placement { Placement, place_all }
-import ./accountant {
-  accounts_of, choice_of, confirm_signs, draw_client, left_out_of, paste_and_answer, sheet_of,
-}
+import ../reading/helpers { choice_of, sheet_of }
+import ./accountant { accounts_of, confirm_signs, draw_client, left_out_of, paste_and_answer }
 import ./read_back { Expected, decide_by_hand, draw_mappings }
 
 pub fn placements_of(intake: Intake, chart: Chart = Chart.standard()) -> List<Placement> {

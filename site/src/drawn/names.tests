@@ -1,9 +1,7 @@
 // Draws sheets on which only some of the names begin with digits.
 import random
-import ../intake { Intake }
-import ../mapping/rule_book { RuleBook }
+import ../reading/helpers { pasted, sheet_of }
 import ../reading/rows { Separator }
-import ./accountant { sheet_of }
 import ./books { pick }
 import ./sheets { Style, draw_style, lay_out }
 
@@ -34,7 +32,7 @@ test "digits are account numbers just when half of the names with amounts begin 
   }
 
   are_numbers = drawn.count(((number, _)) => not number.is_empty()) * 2 >= drawn.size
-  entries = sheet_of(Intake(RuleBook {}, text: lay_out(rows, style))).entries()
+  entries = sheet_of(pasted(lay_out(rows, style))).entries()
   expect entries.map(entry => (entry.id.number, entry.id.name)) == drawn.map(((number, name)) => {
     if are_numbers { (number, name) } else { (Text(""), Text("{number} {name}".trim())) }
   })

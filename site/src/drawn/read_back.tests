@@ -4,7 +4,8 @@ import random { Rng }
 import ../books/category { Category, standard_categories }
 import ../intake { Intake }
 import ../mapping/rules { Treatment }
-import ./accountant { Client, sheet_of }
+import ../reading/helpers { sheet_of }
+import ./accountant { Client }
 import ./books { digits }
 import ./mappings { Piece, draw_rules, draw_treatment, pieces, winner }
 

@@ -1,24 +1,11 @@
-import ./columns { guess_layout }
-import ./rows { cut_rows, guess_separator }
 import ../books/money { Money }
-
-fn sheet_of(text: Str, verdicts: Map<LineId, Verdict> = Map()) -> Sheet {
-  lines = text.lines()
-  layout = guess_layout(lines, guess_separator(lines))
-  read_sheet(cut_rows(lines, layout.separator), layout, verdicts)
-}
-
-// How a line is read when it follows two ordinary accounts.
-fn reading(line: Str, verdicts: Map<LineId, Verdict> = Map()) -> Reading {
-  sheet_of(
-    "No,Name,Debit,Credit\n1000,Cash,70.00,\n4000,Sales,,50.00\n{line}",
-    verdicts,
-  ).lines[3].reading
+import ./helpers {
+  account_lines, after_two_accounts, last_reading, ordinary_sheet, pasted, readings, sheet_of,
 }
 
 test "titles, headings and totals aren't accounts" {
   text = "At March 31, 2026\nAccount,Balance\nAssets,\n1000 · Cash,5\nStock,2\nTotal assets,7\nAccount,Balance"
-  sheet = sheet_of(text)
+  sheet = sheet_of(pasted(text))
   expect sheet.entries() == [
     Entry { id: AccountId { number: "1000", name: "Cash" }, line: 4, stated: Stated { amount: 5 } },
     Entry { id: AccountId { number: "", name: "Stock" }, line: 5, stated: Stated { amount: 2 } },
@@ -27,41 +14,49 @@ test "titles, headings and totals aren't accounts" {
 }
 
 test "a total is only left out by itself if it adds up" {
-  expect reading(
+  expect after_two_accounts(
     each("Total,,70,50", ",Totals,70,50", ",,70,50", ",Net total,20,", ",Total sales,,50")
   ) == :total
-  expect reading(each(",Total,70,70", ",Total,80,60", ",Total Wine,12,")) == :doubtful(:wrong_total)
-  expect reading(",,3,") == :doubtful(:unnamed)
-  expect reading("4999,Total sales,,50") == :doubtful(:numbered_total)
-  expect reading(each("2100,Total fuel card,,20", "4999,Subtotal,0,0")) == :doubtful(:wrong_total)
+  expect after_two_accounts(each(",Total,70,70", ",Total,80,60", ",Total Wine,12,"))
+    == :doubtful(:wrong_total)
+  expect after_two_accounts(",,3,") == :doubtful(:unnamed)
+  expect after_two_accounts("4999,Total sales,,50") == :doubtful(:numbered_total)
+  expect after_two_accounts(each("2100,Total fuel card,,20", "4999,Subtotal,0,0"))
+    == :doubtful(:wrong_total)
 }
 
 test "a line that may hide a balance is doubted" {
-  expect reading("6000,Rent,#REF!,") == :doubtful(:unreadable("#REF!"))
-  expect reading("6000,Rent,5.00 Cr,") == :doubtful(:unreadable("5.00 Cr"))
-  expect reading("6000,Rent,1,200.00,") == :doubtful(:cut_amount)
-  expect reading("Rent,20.00") == :doubtful(:stray_amount)
-  expect sheet_of("Cash,5\nAccount,Balance\nSales,-5").lines[0].reading == :doubtful(:above_header)
+  expect after_two_accounts("6000,Rent,#REF!,") == :doubtful(:unreadable("#REF!"))
+  expect after_two_accounts("6000,Rent,5.00 Cr,") == :doubtful(:unreadable("5.00 Cr"))
+  expect after_two_accounts("6000,Rent,1,200.00,") == :doubtful(:cut_amount)
+  expect after_two_accounts("Rent,20.00") == :doubtful(:stray_amount)
+  expect readings("Cash,5\nAccount,Balance\nSales,-5")[0] == :doubtful(:above_header)
+}
+
+fn once_counted(text: Str) -> Reading {
+  var intake = pasted("{ordinary_sheet}\n{text}")
+  intake.set_verdict(LineId { text }, :count)
+  sheet_of(intake).lines[3].reading
 }
 
 test "the accountant's verdict decides, but can't count what can't be read" {
-  verdicts = Map.of([",Total Wine,12,", "6000,Rent,?,"], text => (LineId { text }, Verdict.count))
-  expect reading(",Total Wine,12,", verdicts) is :account(_)
-  expect reading("6000,Rent,?,", verdicts) is :doubtful(_)
+  expect once_counted(",Total Wine,12,") is :account(_)
+  expect once_counted("6000,Rent,?,") is :doubtful(_)
 }
 
 test "two lines that are the same are told apart" {
   twin = "4000,Sales,,50.00"
-  expect reading(twin) == :doubtful(:repeat(3))
+  expect after_two_accounts(twin) == :doubtful(:repeat(3))
 
-  var verdicts = Map.of([twin], text => (LineId { text, repeat: 1 }, Verdict.count))
-  expect reading(twin, verdicts) is :account(entry) and entry.id.repeat == 1
-  verdicts[LineId { text: twin, repeat: 1 }] = :leave_out
-  expect reading(twin, verdicts) == :left_out
+  var intake = pasted("{ordinary_sheet}\n{twin}")
+  intake.set_verdict(LineId { text: twin, repeat: 1 }, :count)
+  expect sheet_of(intake).lines[3].reading is :account(entry) and entry.id.repeat == 1
+  intake.set_verdict(LineId { text: twin, repeat: 1 }, :leave_out)
+  expect sheet_of(intake).lines[3].reading == :left_out
 }
 
 test "a mark can have a column of its own" {
-  sheet = sheet_of("Cash\t5\tD\nSales\t4\tC\nRent\t1\tX")
+  sheet = sheet_of(pasted("Cash\t5\tD\nSales\t4\tC\nRent\t1\tX"))
   expect sheet.entries().map(entry => entry.stated.mark) == [:debit, :credit]
   expect sheet.lines[2].reading == :doubtful(:unreadable("X"))
 }
@@ -82,22 +77,21 @@ table Piece | text: Str {
 }
 
 test "any jumble can be read, and gives each account an id of its own" (pieces: List<Piece>) {
-  ids = sheet_of(pieces.map(piece => piece.text).join("")).entries().map(entry => entry.id)
+  ids = sheet_of(pasted(pieces.map(piece => piece.text).join(""))).entries().map(entry => entry.id)
   expect Set.of(ids).size == ids.size
 }
-
-fn last_reading(text: Str) -> Reading? { sheet_of(text).lines.last()?.reading }
 
 test "a balance isn't lost for being in the wrong column, or cut by the wrong separator" {
   expect last_reading("Name,Debit,Credit,Note\nCash,5,,\nSales,,2,\nLoan,,,3")
     == :doubtful(:stray_amount)
-  expect reading(each("Loan -12.00", "Loan 2000", "2500\tLoan\t12")) == :doubtful(:stray_amount)
-  expect sheet_of("1000,Cash,5\n2000,Account,2000\n3000,Capital,-2005").entries().size == 3
+  expect after_two_accounts(each("Loan -12.00", "Loan 2000", "2500\tLoan\t12"))
+    == :doubtful(:stray_amount)
+  expect account_lines("1000,Cash,5\n2000,Account,2000\n3000,Capital,-2005").size == 3
 }
 
 test "last year's balance and a printed date are no cause for doubt" {
   expect last_reading("Account,2026,2025\nCash,5,4\nSales,-5,-3\nOld loan,,-1") == :no_amount
-  expect reading("\"Friday, Jan 08, 2027 - Accrual Basis\",,,") == :no_amount
+  expect after_two_accounts("\"Friday, Jan 08, 2027 - Accrual Basis\",,,") == :no_amount
 }
 
 test "with single spaces, a year or half an amount isn't taken for a balance" {
@@ -109,8 +103,9 @@ test "with single spaces, a year or half an amount isn't taken for a balance" {
 }
 
 test "a heading with a year in it is a heading" {
-  sheet =
-    sheet_of("No,Account,Debit 2026,Credit 2026,Debit 2025,Credit 2025\n1000,Cash,130.00,,100.00,")
+  sheet = sheet_of(
+    pasted("No,Account,Debit 2026,Credit 2026,Debit 2025,Credit 2025\n1000,Cash,130.00,,100.00,")
+  )
   expect sheet.lines[0].reading == :no_amount
   expect sheet.entries().map(entry => entry.id.title()) == ["1000 Cash"]
 }
@@ -136,7 +131,7 @@ test "however its headings are dated, a sheet's accounts are just the lines belo
   first_heading = each("Account", "Cost centre", "")
   headings = "{dating.debit};{dating.credit}".replace("YEAR", "{year}")
   amount = Money.units(first_cents)
-  sheet = sheet_of("{first_heading};{headings}\nCash;{amount};\nSales;;{year}")
+  sheet = sheet_of(pasted("{first_heading};{headings}\nCash;{amount};\nSales;;{year}"))
   expect sheet.doubtful_lines().is_empty()
   expect sheet.entries().map(entry => (entry.line, entry.stated))
     == [(2, Stated { amount }), (3, Stated { amount: 0, credit: Money(year) })]
@@ -144,9 +139,9 @@ test "however its headings are dated, a sheet's accounts are just the lines belo
 
 test "an account whose marked amount could be a year is still an account" (year: Year) {
   name = each("Rent", "Opening balance", "Opening balance 2025")
-  expect sheet_of("{name};{each("Dr {year}", "{year} Credit")}\nCash;5 Dr").entries().size == 2
-  expect sheet_of("Rent;Dr {year};Cr 1989\nCash;5;\nSales;;5").entries().size == 3
-  expect sheet_of("Rent;Dr 2000;Cr 2010\nCash;5;\nSales;;6").entries().size == 3
+  expect account_lines("{name};{each("Dr {year}", "{year} Credit")}\nCash;5 Dr").size == 2
+  expect account_lines("Rent;Dr {year};Cr 1989\nCash;5;\nSales;;5").size == 3
+  expect account_lines("Rent;Dr 2000;Cr 2010\nCash;5;\nSales;;6").size == 3
 }
 
 test "an account isn't taken for the headings because its amount could be a year" (year: Year) {
@@ -157,7 +152,7 @@ test "an account isn't taken for the headings because its amount could be a year
     "Opening balance;{year};",
   )
   above = each("", "Account;Balance;Dr/Cr\n", "Till;1.00;Dr\n")
-  sheet = sheet_of("{above}{line}\nCash;5.00;Dr\nSales;5.00;Cr")
+  sheet = sheet_of(pasted("{above}{line}\nCash;5.00;Dr\nSales;5.00;Cr"))
   expect sheet.doubtful_lines().is_empty()
   expect sheet.entries().any(entry => entry.stated.amount == Money(year))
 }
@@ -165,7 +160,7 @@ test "an account isn't taken for the headings because its amount could be a year
 test "headings are still found beside a year" {
   headings =
     each("Account,2026,Dr", "Item,2026,Dr/Cr", "Item,2026,Debit,Credit", "Opening,2026,Name")
-  expect sheet_of("{headings}\nCash,5,Dr\nSales,5,Cr").lines[0].reading == :no_amount
+  expect readings("{headings}\nCash,5,Dr\nSales,5,Cr")[0] == :no_amount
 }
 
 test "any column's name can have a year, and may come first" {
@@ -173,27 +168,29 @@ test "any column's name can have a year, and may come first" {
     ",Balance 2026,Balance 2025\nCash,5,4\nSales,-5,-4",
     "Dr 2026,Cr 2026,Account\n5,,Cash\n,5,Sales",
   )
-  expect sheet_of(text).lines.map(line => describe(line.reading))
+  expect sheet_of(pasted(text)).lines.map(line => describe(line.reading))
     == ["Heading, or no balance", "Account", "Account"]
 }
 
 test "beside the heading of the names, a side with any short date is a heading" {
-  sheet = sheet_of("{each("Account,Debit 2026", "Account name,Dr 26,Cr 26")}\nCash,5\nSales,-5")
+  sheet =
+    sheet_of(pasted("{each("Account,Debit 2026", "Account name,Dr 26,Cr 26")}\nCash,5\nSales,-5"))
   expect sheet.entries().map(entry => entry.line) == [2, 3]
 }
 
 test "a mark that contradicts its column, or the mark beside it, is doubted" {
-  expect reading("6000,Rent,,5.00 Dr") == :doubtful(:unreadable("5.00 Dr"))
+  expect after_two_accounts("6000,Rent,,5.00 Dr") == :doubtful(:unreadable("5.00 Dr"))
   expect last_reading("Cash\t5\tD\nSales\t4\tC\nRent\t1 Dr\tC") == :doubtful(:unreadable("C"))
 }
 
 test "a number that's far too long is no year, and breaks nothing" {
-  expect sheet_of("-9223372036854775808,2026").lines.size == 1
+  expect sheet_of(pasted("-9223372036854775808,2026")).lines.size == 1
 }
 
 test "two accounts that are side by side aren't netted into one" {
-  sheet =
-    sheet_of("Account,Debit,Account,Credit\nCash,500.00,Sales,700.00\nRent,300.00,Loan,100.00")
+  sheet = sheet_of(
+    pasted("Account,Debit,Account,Credit\nCash,500.00,Sales,700.00\nRent,300.00,Loan,100.00")
+  )
   expect sheet.entries().is_empty() and sheet.doubtful_lines().size == 2
 }
 
@@ -204,7 +201,7 @@ test "a name, a mark or a currency between the debit and the credit is no second
     "Account,Debit,,Credit,\nCash,5.00,Dr,,\nSales,0.00,Dr,5.00,Cr",
     "Account,Debit,Credit,Note\nCash,7.00,2.00,Counted\nSales,,5.00,Agreed",
   )
-  expect sheet_of(text).entries().size == 2
+  expect account_lines(text).size == 2
 }
 
 test "with single spaces, a balance isn't left in the name while another number is counted" {
@@ -213,7 +210,7 @@ test "with single spaces, a balance isn't left in the name while another number 
     "Cash 500.00 Dr 450.00 Dr\nSales 500.00 Cr 450.00 Cr",
     "Cash 5000 0\nSales 0 5000",
   )
-  expect sheet_of(text).entries().is_empty()
+  expect sheet_of(pasted(text)).entries().is_empty()
 }
 
 test "with single spaces, a lone amount among pairs isn't taken for the debit" {
@@ -222,12 +219,14 @@ test "with single spaces, a lone amount among pairs isn't taken for the debit" {
 }
 
 test "with single spaces, a name can still end in a number or a dash" {
-  expect sheet_of("Cash 5.00\nVisa 4417 -8.00\nRent 3.00").entries().size == 3
-  expect sheet_of("Cash - 5.00\nSales - 8.00\nRent - 3.00").entries().size == 3
+  expect account_lines("Cash 5.00\nVisa 4417 -8.00\nRent 3.00").size == 3
+  expect account_lines("Cash - 5.00\nSales - 8.00\nRent - 3.00").size == 3
 }
 
 test "with single spaces, a date or a total with two numbers casts no doubt on the accounts" {
-  sheet = sheet_of("Cash 5.00\nRent 3.00\nSales 9.00\n{each("March 31, 2026", "Total 8.00 9.00")}")
+  sheet = sheet_of(
+    pasted("Cash 5.00\nRent 3.00\nSales 9.00\n{each("March 31, 2026", "Total 8.00 9.00")}")
+  )
   expect sheet.lines[..3].all(line => line.reading is :account(_))
 }
 
@@ -239,18 +238,21 @@ test "an account isn't dropped as a heading or a date" {
     ("Cash\t1,200.00\nSales\t-100.00\nRent\t5.00\nVan loan 2024 -1,105.00", 4),
     ("1000\tCash\t5.00\n1200\tStock\t3.00\n2000\tTrade creditors -8.00", 3),
   )
-  expect sheet_of(text).lines[line - 1].reading is :account(_) | :doubtful(_)
+  expect readings(text)[line - 1] is :account(_) | :doubtful(_)
 }
 
 test "a debit that a comma has cut isn't read as a debit and a credit" {
-  expect reading(each("6000,Rent,1,200.00", "6000,Rent,$12,000")) == :doubtful(:cut_amount)
-  expect reading(each("6000,Rent,1.00,200.00", "6000,Rent,0,200.00", "6000,Rent,500,200"))
-    is :account(_)
+  expect after_two_accounts(each("6000,Rent,1,200.00", "6000,Rent,$12,000"))
+    == :doubtful(:cut_amount)
+  expect after_two_accounts(
+    each("6000,Rent,1.00,200.00", "6000,Rent,0,200.00", "6000,Rent,500,200")
+  ) is :account(_)
 }
 
 test "a line isn't a subtotal of one balance and some empty accounts" {
-  sheet =
-    sheet_of("Account,Debit,Credit\nRent,500.00,\nPostage,0.00,\nInsurance,500.00,\nSales,,1000.00")
+  sheet = sheet_of(
+    pasted("Account,Debit,Credit\nRent,500.00,\nPostage,0.00,\nInsurance,500.00,\nSales,,1000.00")
+  )
   expect sheet.doubtful_lines().is_empty()
   expect sheet.entries().sum(entry => entry.stated.amount) == 1000
   expect sheet.entries().sum(entry => entry.stated.credit) == 1000
@@ -258,20 +260,23 @@ test "a line isn't a subtotal of one balance and some empty accounts" {
 
 test "a subtotal is doubted in both copies of a sheet that's pasted twice" {
   text = "Account,Balance\nChecking,5\nSavings,3\nCash and bank,8\nSales,-8\n".repeat(2)
-  var verdicts = Map<LineId, Verdict>()
-  if each(false, true) { verdicts[LineId { text: "Cash and bank,8" }] = :leave_out }
-  expect sheet_of(text, verdicts).entries().map(entry => entry.line) == [2, 3, 5]
+  var intake = pasted(text)
+  if each(false, true) {
+    intake.set_verdict(LineId { text: "Cash and bank,8" }, :leave_out)
+  }
+
+  expect sheet_of(intake).entries().map(entry => entry.line) == [2, 3, 5]
 }
 
 test "an account isn't taken for the headings because its formula is broken" {
   line = each("Rent,#NAME?,", "Opening balance,#REF!,", "Rent,#N/A,Dr")
-  expect sheet_of("{line}\nCash,5.00,Dr\nTill,2.00,Dr\nSales,9.00,Cr").lines[0].reading
+  expect readings("{line}\nCash,5.00,Dr\nTill,2.00,Dr\nSales,9.00,Cr")[0]
     is :doubtful(:unreadable(_))
 }
 
 test "headings are still found if one of them is a broken formula" {
   headings = each("Account,#REF!,2025", "Item,#REF!,Balance 2025")
-  expect sheet_of("{headings}\nCash,#REF!,4\nSales,#REF!,-4").lines[0].reading == :no_amount
+  expect readings("{headings}\nCash,#REF!,4\nSales,#REF!,-4")[0] == :no_amount
 }
 
 // How a line is read under these headings, below three accounts that have the next column filled.
@@ -317,25 +322,24 @@ test "a nameless total can have the marks and the currency that the accounts hav
   expect last_reading(sheet) == :total
 }
 
-fn readings(text: Str) -> List<Reading> { sheet_of(text).lines.map(line => copy line.reading) }
-
 test "a line with a name and a year is asked about below any headings" {
   headings = each("Account,Memo,Debit,Credit", ",,Debit,Credit", "Item,Memo,In,Out")
   line = each("Petty cash,Opening balance,2000,", "Ledger account,,2000,", "Till,Account,,2000")
   text = "{headings}\n{line}\nChecking,,500,\nBank,,7,\nSales,,,500".replace(",", each(",", ", "))
   expect readings(text)[1] == :doubtful(:more_headings)
-  expect sheet_of(text).entries().map(entry => entry.stated.credit) == [0, 0, 500]
+  expect sheet_of(pasted(text)).entries().map(entry => entry.stated.credit) == [0, 0, 500]
 }
 
 test "a first account that could be more headings doesn't head the columns" {
-  sheet = sheet_of("Account,Memo,Debit,Credit\nTill,Opening balance,2000,\nSales,May,,500")
+  sheet = sheet_of(pasted("Account,Memo,Debit,Credit\nTill,Opening balance,2000,\nSales,May,,500"))
   expect sheet.columns.map(it => copy it.heading) == ["Account", "Memo", "Debit", "Credit"]
 }
 
 test "a second line of headings that could be an account is asked about on every page" {
   page = "Account,Balance,Balance\nName,2026,2025\nCash,5,4\n"
   expect readings(page.repeat(2)).count(it => it == :doubtful(:more_headings)) == 2
-  expect sheet_of(page).survey.map(it => it.id.heading())[1..] == ["Balance 2026", "Balance 2025"]
+  expect sheet_of(pasted(page)).survey.map(it => it.id.heading())[1..]
+    == ["Balance 2026", "Balance 2025"]
 }
 
 test "headings with years aren't asked about for having a title or a label above them" {
@@ -348,6 +352,7 @@ test "headings with years aren't asked about for having a title or a label above
     "Account,Debit,Credit\n,Debit 2026,Credit 2026",
     "Account,2026\nAccount,2026",
   )
-  expect sheet_of("{top}\nCash,5\nRent,2\nSales,-9").lines.count(it => it.reading != :no_amount)
+  expect sheet_of(pasted("{top}\nCash,5\nRent,2\nSales,-9")).lines
+      .count(it => it.reading != :no_amount)
     == 3
 }

@@ -1,17 +1,16 @@
 import ../mapping/placement { place_all }
 import ../mapping/statement { Statement }
-import ../reading/choice { Choice }
+import ../reading/helpers { choice_of, sheet_of }
 import ../reading/signs { try_conventions }
 
 // Takes every guess as it comes, and returns the convention, the imbalance and who's left waiting.
 fn outcome(sample: Sample) -> List<Text> {
   intake = sample.intake(Chart.standard())
-  layout = intake.source.layout()
-  sheet = intake.source.sheet(layout)
+  sheet = sheet_of(intake)
   expect sheet.doubtful_lines().is_empty()
-  expect Choice.of(sheet, layout, intake.source.answer) != :open
+  expect choice_of(intake) != :open
 
-  best = try_conventions(sheet.entries(), layout.has_two_columns(), Map())[0]
+  best = try_conventions(sheet.entries(), intake.source.layout().has_two_columns(), Map())[0]
   accounts = best.convention.accounts(sheet.entries(), Map())
   statement =
     Statement.of(place_all(accounts, intake.book.rules, Map(), Chart.standard()), Chart.standard())
