@@ -10,7 +10,8 @@ import ./reading/columns { guess_layout }
 import ./reading/doubt { LineId, Verdict }
 import ./reading/layout { Balances, Layout }
 import ./reading/refiling { FiledLine, Refiling, filed_lines }
-import ./reading/rows { cut_rows, guess_separator }
+import ./reading/rows { cut_rows }
+import ./reading/separator_guess { guess_separator }
 import ./reading/sheet { Sheet, read_sheet }
 import ./reading/signs { Convention, Trial }
 import ./reading/survey { survey }

@@ -1,7 +1,7 @@
 // Columns that are lined up with spaces, as in a printed report. Only an amount's position says
 // whether it's a debit or a credit there, so an empty cell has to be kept in its place.
 import ./amounts { stands_for_amount }
-import ./header { is_year }
+import ./numbers { is_year }
 
 // A run of character positions. `end` is just past the last.
 pub data Span { start: Int, end: Int }

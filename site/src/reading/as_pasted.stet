@@ -1,6 +1,6 @@
 // The accounts as they'd be counted if no line were left out, which a subtotal may be the sum of.
-import ./columns { is_account_number }
 import ./entry { Entry, Stated }
+import ./numbers { is_account_number }
 import ./tally { Tally }
 
 // `seen` has the number, name and amounts of each account and subtotal so far.

@@ -3,8 +3,8 @@ import json { Json }
 import ../books/money { Side }
 import ./amounts { is_formula_error, read_amount }
 import ./entry { text_in }
-import ./header { is_year }
 import ./layout { Balances, Layout, Role, reads_just }
+import ./numbers { is_year }
 import ./sheet { Line, Sheet }
 import ./survey { ColumnId, SurveyedColumn }
 

@@ -8,6 +8,7 @@ import ./amounts {
 import ./header { credit_names, debit_names, find_header, side_named }
 import ./headings { find_headings, side_under }
 import ./layout { Balances, Layout, Role }
+import ./numbers { is_account_number }
 import ./rows { Row, Separator, cut_rows }
 import ./usual_side { side_of_kind }
 
@@ -111,11 +112,6 @@ fn Column.has_cents(self) -> Bool {
 
 fn is_negative(cell: Str) -> Bool {
   DecimalMark.all.any(mark => read_amount(cell, mark) is some(written) and written.amount < 0)
-}
-
-pub fn is_account_number(word: Str) -> Bool {
-  word.bytes.count(byte => byte.is_digit()) * 2 > word.size
-    and word.bytes.all(byte => byte is '0'..='9' | 'A'..='Z' | '-' | '.' | '/')
 }
 
 // Without a heading to go by, names are told from a column of types by how much they vary.

@@ -3,8 +3,8 @@ import unicode
 import ../books/account { AccountId }
 import ../books/money { Money, Side }
 import ./amounts { Written, read_amount, read_mark }
-import ./columns { is_account_number }
 import ./layout { Layout, Role, reads_just }
+import ./numbers { is_account_number }
 import ./rows { Row }
 
 // `amount` is from the balance column or the debit column, and `credit` from the credit column.

@@ -1,10 +1,9 @@
 // Finding the row that names the columns, if there is one.
 import ../books/account { Words, plain_words }
 import ../books/money { Side }
-import ./amounts {
-  is_amount, is_formula_error, is_mark_or_currency, is_wording, read_mark, stands_for_amount,
-}
+import ./amounts { is_amount, is_formula_error, is_mark_or_currency, is_wording, read_mark, stands_for_amount }
 import ./headings { is_run_of_years, reads_as_prose }
+import ./numbers { is_year }
 import ./rows { Row }
 
 const vocabulary = """
@@ -78,9 +77,6 @@ fn heading_of_names(row: Row) -> Size? {
 
   if row.cells[..at].all(cell => is_column_name(cell) or not is_wording(cell)) { at } else { none }
 }
-
-// A year reads as an amount, but can head a column or end a title.
-pub fn is_year(cell: Str) -> Bool { cell.to_int() is some(year) and 1990 <= year <= 2099 }
 
 // This is none for a heading that names both sides, as "Dr (Cr)" does.
 pub fn side_named(heading: Str) -> Side? {

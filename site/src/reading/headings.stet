@@ -1,7 +1,8 @@
 // What's written above each column, for the accountant to tell the columns apart by.
 import ../books/account { plain_words }
 import ../books/money { Side }
-import ./header { could_be_headings, find_header, is_year, side_named }
+import ./header { could_be_headings, find_header, side_named }
+import ./numbers { is_year }
 import ./rows { Row }
 
 // `over` has each column's headings from the top down. The accounts start at row `body_start`.

@@ -1,4 +1,5 @@
-import ./rows { cut_rows, guess_separator }
+import ./rows { cut_rows }
+import ./separator_guess { guess_separator }
 
 // The headings of each column but the first, with bars between the columns.
 fn headings(text: Str) -> Text {

@@ -3,9 +3,17 @@ import ../intake { Intake }
 import ../mapping/rule_book { RuleBook }
 import ./choice { Choice }
 import ./entry { Stated }
+import ./rows { cut_rows }
+import ./separator_guess { guess_separator }
 import ./sheet { Reading, Sheet }
 
 pub fn pasted(text: Str) -> Intake { Intake(RuleBook {}, text: text) }
+
+// Cuts the text by the separator that's guessed, and joins each row's cells with slashes.
+pub fn cut(text: Str) -> List<Text> {
+  lines = text.lines()
+  cut_rows(lines, guess_separator(lines)).map(row => row.cells.join("/"))
+}
 
 pub fn sheet_of(intake: Intake) -> Sheet { intake.source.sheet(intake.source.layout()) }
 

@@ -2,9 +2,9 @@
 // upset. This follows each through the change, so that its decisions don't pass to a namesake.
 import json { Json }
 import ../books/account { AccountId }
-import ./columns { is_account_number }
 import ./entry { cut_number, read_id }
 import ./layout { Layout }
+import ./numbers { is_account_number }
 import ./sheet { Reading, Sheet }
 
 // A line, and the id that any decisions about it are filed under.

@@ -2,13 +2,14 @@
 import ../books/account { AccountId }
 import ./amounts { is_amount, is_mark_or_currency, is_wording }
 import ./as_pasted { AsPasted }
-import ./columns { Column, columns_of, is_account_number, marks_and_currencies }
+import ./columns { Column, columns_of, marks_and_currencies }
 import ./doubt { Doubt, LineId, Verdict }
 import ./entry { Entry, Stated, read_id, read_stated, text_in }
 import ./header { could_be_headings, find_header, unclear_headings }
 import ./headings { find_headings }
 import ./layout { Layout }
 import ./names { are_names_numbered }
+import ./numbers { is_account_number }
 import ./rows { Row }
 import ./survey { SurveyedColumn, survey }
 import ./suspicion {

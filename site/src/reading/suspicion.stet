@@ -1,12 +1,14 @@
 // Signs that a line isn't what it seems, so that a balance could be lost or made up by reading it.
 import unicode
 import ../books/account { Words }
-import ./amounts { has_cents, is_amount, is_wording, read_amount, read_mark, stands_for_amount }
+import ./amounts { has_cents, is_amount, is_wording, read_amount }
 import ./entry { read_id, text_in }
-import ./header { credit_names, debit_names, find_header, is_year }
+import ./header { credit_names, debit_names, find_header }
 import ./headings { is_run_of_years }
 import ./layout { Layout }
+import ./numbers { is_day, is_year }
 import ./rows { Row, Separator }
+import ./spaced { amount_in_name }
 
 // A column such as last year's mostly has its amounts beside those that are used. One whose amounts
 // stand alone is more likely to hold balances that would be lost.
@@ -39,10 +41,8 @@ pub fn is_uncut_account(row: Row) -> Bool {
 }
 
 fn has_uncut_cents(row: Row) -> Bool {
-  row.cells.any(cell => amount_ending(cell) is some(ending) and has_cents(ending))
+  row.cells.any(cell => amount_in_name(cell) is some(ending) and has_cents(ending))
 }
-
-fn is_day(word: Str) -> Bool { word.size <= 2 and word.to_int() is some(1..=31) }
 
 // Above the headings, a name and a year may be a title. But "Rent, 2000" is as likely an account.
 pub fn may_be_account(row: Row, layout: Layout) -> Bool {
@@ -122,27 +122,17 @@ pub fn unclear_spacing(rows: [Row], separator: Separator) -> Set<Int> {
     else 0
 
   // A name can end in digits or a dash, as "Visa 4417" does. If most do, they're a column.
-  endings = accounts.filter_map(row => amount_ending(row.cell(0)))
+  endings = accounts.filter_map(row => amount_in_name(row.cell(0)))
   are_a_column = endings.size * 2 > accounts.size and endings.any(ending => ending != "-")
 
   unclear = accounts.filter(row => {
     if row.cells.size < widest { return true }
-    ending = amount_ending(row.cell(0)) else return false
+    ending = amount_in_name(row.cell(0)) else return false
     if ending == "-" { return are_a_column or widest > 2 }
     are_a_column or not ending.bytes.all(byte => byte.is_digit())
   })
 
   Set.of(unclear.map(row => row.line))
-}
-
-// The amount that follows a name's first word and ends it, with any mark.
-fn amount_ending(name: Str) -> Text? {
-  match name.words().list() {
-    [_, .., amount, mark] if stands_for_amount(amount) and read_mark(mark) is not none =>
-      "{amount} {mark}"
-    [_, .., amount] if stands_for_amount(amount) => amount
-    else => none
-  }
 }
 
 pub fn is_called_total(name: Str) -> Bool {
