@@ -8,9 +8,10 @@ import ./mapping/rules { Treatment }
 import ./reading/choice { Answer }
 import ./reading/columns { guess_layout }
 import ./reading/doubt { LineId, Verdict }
+import ./reading/grid { Grid }
 import ./reading/layout { Balances, Layout }
 import ./reading/refiling { FiledLine, Refiling, filed_lines }
-import ./reading/rows { cut_rows }
+import ./reading/rows { Separator }
 import ./reading/separator_guess { guess_separator }
 import ./reading/sheet { Sheet, read_sheet }
 import ./reading/signs { Convention, Trial }
@@ -33,15 +34,16 @@ pub fn Source.layout(self) -> Layout {
 
   if @chosen_layout is some(chosen) { return chosen }
   lines = @text.lines()
-  separator = guess_separator(lines)
-  answer = @answer else return guess_layout(lines, separator)
-  fits = answer.fits(survey(cut_rows(lines, separator), separator, @verdicts))
-  guess_layout(lines, separator, chosen: if fits { answer.balances } else { none })
+  grid = Grid(lines, guess_separator(lines))
+  answer = @answer else return guess_layout(grid)
+  fits = answer.fits(survey(grid, @verdicts))
+  guess_layout(grid, chosen: if fits { answer.balances } else { none })
 }
 
+pub fn Source.grid(self, separator: Separator) -> Grid { Grid(@text.lines(), separator) }
+
 pub fn Source.sheet(self, layout: Layout) -> Sheet {
-  rows = cut_rows(@text.lines(), layout.separator)
-  read_sheet(rows, layout, @verdicts, kept_subtotals: @kept_subtotals)
+  read_sheet(@grid(layout.separator), layout, @verdicts, kept_subtotals: @kept_subtotals)
 }
 
 fn Source.filed_lines(self) -> List<FiledLine> {
@@ -130,11 +132,7 @@ pub fn Intake.choose(edit self, balances: Balances) {
 
   // A layout that was set by hand keeps all but its amounts and their marks.
   if edit source.chosen_layout is some(by_hand) and layout.balances() != balances {
-    for column, role in guess_layout(
-      @source.text.lines(),
-      layout.separator,
-      chosen: balances,
-    ).roles {
+    for column, role in guess_layout(@source.grid(layout.separator), chosen: balances).roles {
       if role.is_amount or role == :mark { by_hand.assign(column, role) }
     }
   }

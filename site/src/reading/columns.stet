@@ -5,11 +5,10 @@ import ./amounts {
   DecimalMark, guess_decimal, has_cents, is_mark_or_currency, read_amount, read_mark,
   stands_for_amount,
 }
-import ./header { credit_names, debit_names, find_header, side_named }
-import ./headings { find_headings, side_under }
+import ./grid { Grid }
+import ./heading_words { credit_names, debit_names, side_named, side_under }
 import ./layout { Balances, Layout, Role }
 import ./numbers { is_account_number }
-import ./rows { Row, Separator, cut_rows }
 import ./usual_side { side_of_kind }
 
 // `values` has the column's cells that aren't empty, from the rows that look like accounts.
@@ -17,15 +16,13 @@ pub data Column { key index: Size, heading: Text, values: List<Text> }
 
 const rows_to_sample = 300
 
-pub fn columns_of(rows: [Row]) -> List<Column> {
-  header = find_header(rows)
-  body = rows[..min(rows.size, rows_to_sample)].filter(
-    row => row.line > (header?.line else 0) and row.looks_like_account()
+pub fn columns_of(grid: Grid) -> List<Column> {
+  body = grid.rows[..min(grid.rows.size, rows_to_sample)].filter(
+    row => row.line > grid.headings.header_line() and row.looks_like_account()
   )
-  width = rows.map(row => row.cells.size).max() else 0
-  List.filled_by(width, index => Column {
+  List.filled_by(grid.widest(), index => Column {
     index,
-    heading: if header is some(row) { row.cell(index) } else { "" },
+    heading: if grid.headings.header is some(row) { row.cell(index) } else { "" },
     values: body.map(row => Text(row.cell(index))).filter(cell => not cell.is_empty()),
   })
 }
@@ -60,9 +57,8 @@ const number_names: List<Text> = [
 ]
 
 // If the accountant has chosen where the balances are, the rest is guessed to suit them.
-pub fn guess_layout(lines: [Str], separator: Separator, chosen: Balances? = none) -> Layout {
-  rows = cut_rows(lines, separator)
-  columns = columns_of(rows)
+pub fn guess_layout(grid: Grid, chosen: Balances? = none) -> Layout {
+  columns = columns_of(grid)
   var roles = List.filled(columns.size, Role.ignored)
 
   marks = columns.filter(it => it.mostly(cell => read_mark(cell) is not none)).map(it => it.index)
@@ -75,14 +71,14 @@ pub fn guess_layout(lines: [Str], separator: Separator, chosen: Balances? = none
     roles[kinds.index] = :kind
   }
 
-  sides = find_headings(rows).over.map(headings => side_under(headings))
+  sides = grid.headings.over.map(headings => side_under(headings))
   for (index, role) in chosen?.roles() else amount_columns(rest, sides) { roles[index] = role }
   if roles.find(:balance) is some(balance) and mark_column(balance, marks, rest) is some(index) {
     roles[index] = :mark
   }
 
   cells = columns.filter(column => roles[column.index].is_amount).flat_map(column => column.values)
-  Layout { separator, decimal: guess_decimal(cells), roles }
+  Layout { separator: grid.separator, decimal: guess_decimal(cells), roles }
 }
 
 // Each balance may have its own marks. A sheet writes them all before its amounts, or all after.

@@ -1,5 +1,5 @@
 fn roles(text: Str) -> Text {
-  guess_layout(text.lines(), :bar).roles.map(role => role.name).join(" ")
+  guess_layout(Grid(text.lines(), :bar)).roles.map(role => role.name).join(" ")
 }
 
 test "headings name the columns, in any order" {
@@ -27,7 +27,7 @@ test "a sheet with no amounts gets no roles" {
   expect roles("") == "" and roles("Dear Sam|here it is") == "ignored ignored"
 }
 
-expect guess_layout(["Kasse;1.200,50"], :semicolon).decimal == :comma
+expect guess_layout(Grid(["Kasse;1.200,50"], :semicolon)).decimal == :comma
 
 test "amounts with cents aren't taken for the account numbers" {
   expect roles("1500.00||Cash\n|1700.00|Sales\n200.00||Rent") == "debit credit name"

@@ -1,10 +1,11 @@
-import ./rows { cut_rows }
+import ./grid { Grid }
+import ./helpers { pasted, readings, sheet_of }
 import ./separator_guess { guess_separator }
 
 // The headings of each column but the first, with bars between the columns.
 fn headings(text: Str) -> Text {
   lines = text.lines()
-  over = find_headings(cut_rows(lines, guess_separator(lines))).over
+  over = Grid(lines, guess_separator(lines)).headings.over
   over[min(1, over.size)..].map(labels => labels.join(" ")).join("|")
 }
 
@@ -54,4 +55,39 @@ test "a title or an account is no heading" {
     == "Before|Now"
   expect headings(each("At March 31, 2026\n{years}", "Till,2000,2010\n{years}", "Dear Sam", ""))
     == ""
+}
+
+test "a line with a name and a year is asked about below any headings" {
+  headings = each("Account,Memo,Debit,Credit", ",,Debit,Credit", "Item,Memo,In,Out")
+  line = each("Petty cash,Opening balance,2000,", "Ledger account,,2000,", "Till,Account,,2000")
+  text = "{headings}\n{line}\nChecking,,500,\nBank,,7,\nSales,,,500".replace(",", each(",", ", "))
+  expect readings(text)[1] == :doubtful(:more_headings)
+  expect sheet_of(pasted(text)).entries().map(entry => entry.stated.credit) == [0, 0, 500]
+}
+
+test "a first account that could be more headings doesn't head the columns" {
+  sheet = sheet_of(pasted("Account,Memo,Debit,Credit\nTill,Opening balance,2000,\nSales,May,,500"))
+  expect sheet.columns.map(it => copy it.heading) == ["Account", "Memo", "Debit", "Credit"]
+}
+
+test "a second line of headings that could be an account is asked about on every page" {
+  page = "Account,Balance,Balance\nName,2026,2025\nCash,5,4\n"
+  expect readings(page.repeat(2)).count(it => it == :doubtful(:more_headings)) == 2
+  expect sheet_of(pasted(page)).survey.map(it => it.id.heading())[1..]
+    == ["Balance 2026", "Balance 2025"]
+}
+
+test "headings with years aren't asked about for having a title or a label above them" {
+  top = each(
+    "At March 31, 2026\nKonto,2026",
+    "Acme, Inc.\nAs at March 31, 2026\n,Debit,Credit",
+    "Client,Acme\nYear ended,2026\nAccount,2026",
+    ",Audited,Draft\nAccount,2025,2026",
+    ",Closing,Opening\nAccount,2026,2025",
+    "Account,Debit,Credit\n,Debit 2026,Credit 2026",
+    "Account,2026\nAccount,2026",
+  )
+  expect sheet_of(pasted("{top}\nCash,5\nRent,2\nSales,-9")).lines
+      .count(it => it.reading != :no_amount)
+    == 3
 }

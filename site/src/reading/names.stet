@@ -1,17 +1,19 @@
 // Whether a sheet has its account numbers in its names. "1099 Contractors" can't say so by itself.
 import ./amounts { is_amount }
 import ./entry { cut_number, text_in }
+import ./grid { Grid }
 import ./layout { Layout }
 import ./rows { Row }
-import ./suspicion { is_called_total, is_dated_title }
+import ./suspicion { is_called_total }
+import ./titles { is_dated_title }
 
 // At least half of the names that have amounts begin with a number, not counting totals.
-pub fn are_names_numbered(body: [Row], layout: Layout, header: Row?) -> Bool {
+pub fn are_names_numbered(grid: Grid, layout: Layout) -> Bool {
   if layout.roles.has(:number) { return false }
 
   var numbered = List<read Row>(), plain = List<read Row>()
-  for row in body {
-    if row.cells == header?.cells { continue }
+  for row in grid.body() {
+    if row.cells == grid.headings.header?.cells { continue }
     if cut_number(text_in(row, layout, :name)) is none {
       plain.push(row)
     } else {

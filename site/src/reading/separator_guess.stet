@@ -1,16 +1,15 @@
 // A guess at what parts a sheet's cells. The lines vote, and the headings can overrule them.
 import ./amounts { stands_for_amount }
-import ./header { find_header }
-import ./headings { find_headings, reads_as_prose }
+import ./grid { Grid }
 import ./rows { Row, Separator, cut_rows }
-import ./suspicion { is_dated_title }
+import ./titles { is_dated_title, reads_as_prose }
 
 const lines_to_sample = 200
 
 pub fn guess_separator(lines: [Str]) -> Separator {
   sample = lines[..min(lines.size, lines_to_sample)]
   winner = vote(sample)
-  challengers(winner).first_where(it => overrules(cut_rows(sample, it), it, winner)) else winner
+  challengers(winner).first_where(it => overrules(Grid(sample, it), winner)) else winner
 }
 
 // Picks the first separator that makes most lines look like accounts. Commas come last, because
@@ -46,19 +45,18 @@ fn challengers(winner: Separator) -> List<Separator> {
 
 // Cut by the challenger, the sheet has headings, and the lines below them have amounts. That takes
 // most of the lines for commas, and all of them otherwise. Lines with no digit don't count.
-fn overrules(rows: [Row], challenger: Separator, winner: Separator) -> Bool {
-  found = find_headings(rows)
-  if found.over.is_empty() { return false }
-  body = rows[found.body_start..].filter(row => row.text.bytes.any(byte => byte.is_digit()))
-  if challenger != :comma { return body.all(row => has_amount(row)) }
+fn overrules(challenger: Grid, winner: Separator) -> Bool {
+  if challenger.headings.over.is_empty() { return false }
+  body = challenger.body().filter(row => row.text.bytes.any(byte => byte.is_digit()))
+  if challenger.separator != :comma { return body.all(row => has_amount(row)) }
 
   // The comma in "Account;Balance, EUR" is only part of a heading.
-  if winner != :space and rows[..found.body_start].any(row => has_stronger_separator(row)) {
+  if winner != :space and challenger.above_body().any(row => has_stronger_separator(row)) {
     return false
   }
 
   // Under what could be a title, the comma in "Cash 1,200.00" is more likely the amount's own.
-  may_be_title = find_header(rows).map(header => reads_as_prose(header)) else true
+  may_be_title = challenger.headings.header.map(header => reads_as_prose(header)) else true
   with_amounts = body.count(row => {
     has_amount(row) and (not may_be_title or has_comma_outside_numbers(row.text))
   })

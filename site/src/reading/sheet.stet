@@ -5,18 +5,19 @@ import ./as_pasted { AsPasted }
 import ./columns { Column, columns_of, marks_and_currencies }
 import ./doubt { Doubt, LineId, Verdict }
 import ./entry { Entry, Stated, read_id, read_stated, text_in }
-import ./header { could_be_headings, find_header, unclear_headings }
-import ./headings { find_headings }
+import ./grid { Grid }
+import ./heading_words { could_be_headings }
 import ./layout { Layout }
 import ./names { are_names_numbered }
 import ./numbers { is_account_number }
 import ./rows { Row }
 import ./survey { SurveyedColumn, survey }
 import ./suspicion {
-  is_called_total, is_dated_title, is_side_column, is_uncut_account, may_be_account, may_be_cut,
-  may_have_two_accounts, unclear_spacing, usual_width,
+  is_called_total, is_side_column, is_uncut_account, may_be_account, may_be_cut,
+  may_have_two_accounts, unclear_spacing,
 }
 import ./tally { Tally, is_subtotal_of_latest, is_sum_of_latest }
+import ./titles { is_dated_title }
 
 pub type Reading = account(Entry) | no_amount | total | left_out | doubtful(Doubt)
 
@@ -96,16 +97,16 @@ spec fn is_plainly_new(entry: Entry, above: [Entry]) -> Bool {
 
 // `kept_subtotals` has lines that stay doubted, though they may no longer add up.
 pub fn read_sheet(
-  rows: [Row],
+  grid: Grid,
   layout: Layout,
   verdicts: Map<LineId, Verdict>,
   kept_subtotals: Set<LineId> = Set(),
 ) -> Sheet {
-  claim result.lines.size == rows.size
-  claim every i in 0..rows.size { result.lines[i].row == rows[i] }
+  claim result.lines.size == grid.rows.size
+  claim every i in 0..grid.rows.size { result.lines[i].row == grid.rows[i] }
   claim every line in result.lines {
     is_faithful(line.reading, line.row, layout, verdicts.get(line.id))
-      and (line.reading != :no_amount or may_be_skipped(line.row, layout, find_header(rows)))
+      and (line.reading != :no_amount or may_be_skipped(line.row, layout, grid.headings.header))
   }
 
   // Only the accountant counts a line that could count a balance twice.
@@ -115,9 +116,9 @@ pub fn read_sheet(
     }
   }
 
-  surveyed = survey(rows, layout.separator, verdicts)
-  var reader = Reader(rows, layout, surveyed), lines = List<Line>(), repeats = Map<Text, Int>()
-  for row in rows {
+  surveyed = survey(grid, verdicts)
+  var reader = Reader(grid, layout, surveyed), lines = List<Line>(), repeats = Map<Text, Int>()
+  for row in grid.rows {
     invariant identical(reader.counted.entries, accounts_in(lines))
 
     id = LineId { text: row.text, repeat: repeats.get(row.text) else 0 }
@@ -161,21 +162,20 @@ type Reader {
     @first_lines.has((entry.id.number, entry.id.name, entry.stated))
   }
 
-fn Reader.new(rows: [Row], layout: Layout, surveyed: [SurveyedColumn]) -> Reader {
-  header = find_header(rows)
-  body_start = find_headings(rows).body_start
-  last_heading_line = rows[..body_start].last()?.line else 0
-  width = usual_width(rows)
-  columns = columns_of(rows)
+fn Reader.new(grid: Grid, layout: Layout, surveyed: [SurveyedColumn]) -> Reader {
+  last_heading_line = grid.above_body().last()?.line else 0
+  width = grid.usual_width()
+  columns = columns_of(grid)
   amount_columns = Set.of(surveyed.filter(it => it.id.is_for_amounts).map(it => Int(it.id.index)))
-  side_columns = columns.map(it => it.index).filter(index => is_side_column(rows, layout, index))
+  side_columns =
+    columns.map(it => it.index).filter(index => is_side_column(grid.rows, layout, index))
   mark_columns = marks_and_currencies(columns)
-  unclear_lines = unclear_spacing(rows, layout.separator)
-  names_are_numbered = are_names_numbered(rows[body_start..], layout, header)
+  unclear_lines = unclear_spacing(grid.rows, layout.separator)
+  names_are_numbered = are_names_numbered(grid, layout)
   Reader {
     layout,
-    header,
-    unclear_headings: unclear_headings(rows, header),
+    header: grid.headings.header,
+    unclear_headings: grid.headings.unclear,
     last_heading_line,
     columns,
     amount_columns,
@@ -221,7 +221,7 @@ fn Reader.read(edit self, row: Row, verdict: Verdict?, is_kept_subtotal: Bool) -
     return :left_out
   }
 
-  if @is_title(row) { return :no_amount }
+  if @is_header_or_title(row) { return :no_amount }
 
   found = read_stated(row, @layout) catch cell { return :doubtful(:unreadable(cell.text)) }
   stated = found
@@ -246,7 +246,7 @@ fn Reader.read(edit self, row: Row, verdict: Verdict?, is_kept_subtotal: Bool) -
 fn Reader.note_left_out(edit self, row: Row, is_kept_subtotal: Bool) {
   found = read_stated(row, @layout) catch _ { none }
   stated = found else return
-  if @is_title(row) { return }
+  if @is_header_or_title(row) { return }
   id = read_id(row, @layout, @names_are_numbered)
   entry = Entry { id, line: row.line, stated }
   _ = @note_subtotal(entry, @objection(row, id, stated), :leave_out, is_kept_subtotal)
@@ -285,7 +285,7 @@ fn Reader.note_subtotal(
 }
 
 // A long report repeats its header on each page.
-fn Reader.is_title(self, row: Row) -> Bool {
+fn Reader.is_header_or_title(self, row: Row) -> Bool {
   header = @header else return false
   if @unclear_headings.has(row.cells) { return false }
   row.cells == header.cells

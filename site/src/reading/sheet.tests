@@ -1,4 +1,3 @@
-import ../books/money { Money }
 import ./helpers {
   account_lines, after_two_accounts, last_reading, ordinary_sheet, pasted, readings, sheet_of,
 }
@@ -102,89 +101,9 @@ test "with single spaces, a year or half an amount isn't taken for a balance" {
   expect last_reading("Cash 5.00\nRent 2026") is some(:account(_))
 }
 
-test "a heading with a year in it is a heading" {
-  sheet = sheet_of(
-    pasted("No,Account,Debit 2026,Credit 2026,Debit 2025,Credit 2025\n1000,Cash,130.00,,100.00,")
-  )
-  expect sheet.lines[0].reading == :no_amount
-  expect sheet.entries().map(entry => entry.id.title()) == ["1000 Cash"]
-}
-
-table Dating | debit: Str     | credit: Str {
-  after      | "Debit YEAR"   | "Credit YEAR"
-  before     | "YEAR Debit"   | "YEAR Credit"
-  short      | "Dr YEAR"      | "Cr. YEAR"
-  bracketed  | "DEBIT (YEAR)" | "CREDIT (YEAR)"
-  dashed     | "Debit - YEAR" | "Credit - YEAR"
-  currency   | "Dr YEAR $"    | "Cr YEAR $"
-  plural     | "Debits YEAR"  | "Credits YEAR"
-  fiscal     | "Dr FY YEAR"   | "Cr FY YEAR"
-}
-
-type Year = Int where 1990 <= it <= 2099
-
-test "however its headings are dated, a sheet's accounts are just the lines below them" (
-  dating: Dating,
-  year: Year,
-  first_cents: u16,
-) {
-  first_heading = each("Account", "Cost centre", "")
-  headings = "{dating.debit};{dating.credit}".replace("YEAR", "{year}")
-  amount = Money.units(first_cents)
-  sheet = sheet_of(pasted("{first_heading};{headings}\nCash;{amount};\nSales;;{year}"))
-  expect sheet.doubtful_lines().is_empty()
-  expect sheet.entries().map(entry => (entry.line, entry.stated))
-    == [(2, Stated { amount }), (3, Stated { amount: 0, credit: Money(year) })]
-}
-
-test "an account whose marked amount could be a year is still an account" (year: Year) {
-  name = each("Rent", "Opening balance", "Opening balance 2025")
-  expect account_lines("{name};{each("Dr {year}", "{year} Credit")}\nCash;5 Dr").size == 2
-  expect account_lines("Rent;Dr {year};Cr 1989\nCash;5;\nSales;;5").size == 3
-  expect account_lines("Rent;Dr 2000;Cr 2010\nCash;5;\nSales;;6").size == 3
-}
-
-test "an account isn't taken for the headings because its amount could be a year" (year: Year) {
-  line = each(
-    "Rent;{year};Dr",
-    "Rent;{year};Credit",
-    "Opening balance;{year};Cr",
-    "Opening balance;{year};",
-  )
-  above = each("", "Account;Balance;Dr/Cr\n", "Till;1.00;Dr\n")
-  sheet = sheet_of(pasted("{above}{line}\nCash;5.00;Dr\nSales;5.00;Cr"))
-  expect sheet.doubtful_lines().is_empty()
-  expect sheet.entries().any(entry => entry.stated.amount == Money(year))
-}
-
-test "headings are still found beside a year" {
-  headings =
-    each("Account,2026,Dr", "Item,2026,Dr/Cr", "Item,2026,Debit,Credit", "Opening,2026,Name")
-  expect readings("{headings}\nCash,5,Dr\nSales,5,Cr")[0] == :no_amount
-}
-
-test "any column's name can have a year, and may come first" {
-  text = each(
-    ",Balance 2026,Balance 2025\nCash,5,4\nSales,-5,-4",
-    "Dr 2026,Cr 2026,Account\n5,,Cash\n,5,Sales",
-  )
-  expect sheet_of(pasted(text)).lines.map(line => describe(line.reading))
-    == ["Heading, or no balance", "Account", "Account"]
-}
-
-test "beside the heading of the names, a side with any short date is a heading" {
-  sheet =
-    sheet_of(pasted("{each("Account,Debit 2026", "Account name,Dr 26,Cr 26")}\nCash,5\nSales,-5"))
-  expect sheet.entries().map(entry => entry.line) == [2, 3]
-}
-
 test "a mark that contradicts its column, or the mark beside it, is doubted" {
   expect after_two_accounts("6000,Rent,,5.00 Dr") == :doubtful(:unreadable("5.00 Dr"))
   expect last_reading("Cash\t5\tD\nSales\t4\tC\nRent\t1 Dr\tC") == :doubtful(:unreadable("C"))
-}
-
-test "a number that's far too long is no year, and breaks nothing" {
-  expect sheet_of(pasted("-9223372036854775808,2026")).lines.size == 1
 }
 
 test "two accounts that are side by side aren't netted into one" {
@@ -268,17 +187,6 @@ test "a subtotal is doubted in both copies of a sheet that's pasted twice" {
   expect sheet_of(intake).entries().map(entry => entry.line) == [2, 3, 5]
 }
 
-test "an account isn't taken for the headings because its formula is broken" {
-  line = each("Rent,#NAME?,", "Opening balance,#REF!,", "Rent,#N/A,Dr")
-  expect readings("{line}\nCash,5.00,Dr\nTill,2.00,Dr\nSales,9.00,Cr")[0]
-    is :doubtful(:unreadable(_))
-}
-
-test "headings are still found if one of them is a broken formula" {
-  headings = each("Account,#REF!,2025", "Item,#REF!,Balance 2025")
-  expect readings("{headings}\nCash,#REF!,4\nSales,#REF!,-4")[0] == :no_amount
-}
-
 // How a line is read under these headings, below three accounts that have the next column filled.
 fn reading_before(heading: Str, values: [Str], line: Str) -> Reading? {
   accounts = values.map(value => "Till {value} a,7.50,{value}").join("\n")
@@ -320,39 +228,4 @@ test "a line that adds up is asked about if it has words in any column, unless t
 test "a nameless total can have the marks and the currency that the accounts have" {
   sheet = "Account;Balance;Dr/Cr;Currency\nCash;5;;USD\nSales;8;Cr;USD\nRent;2;;USD\n;1;Cr;USD"
   expect last_reading(sheet) == :total
-}
-
-test "a line with a name and a year is asked about below any headings" {
-  headings = each("Account,Memo,Debit,Credit", ",,Debit,Credit", "Item,Memo,In,Out")
-  line = each("Petty cash,Opening balance,2000,", "Ledger account,,2000,", "Till,Account,,2000")
-  text = "{headings}\n{line}\nChecking,,500,\nBank,,7,\nSales,,,500".replace(",", each(",", ", "))
-  expect readings(text)[1] == :doubtful(:more_headings)
-  expect sheet_of(pasted(text)).entries().map(entry => entry.stated.credit) == [0, 0, 500]
-}
-
-test "a first account that could be more headings doesn't head the columns" {
-  sheet = sheet_of(pasted("Account,Memo,Debit,Credit\nTill,Opening balance,2000,\nSales,May,,500"))
-  expect sheet.columns.map(it => copy it.heading) == ["Account", "Memo", "Debit", "Credit"]
-}
-
-test "a second line of headings that could be an account is asked about on every page" {
-  page = "Account,Balance,Balance\nName,2026,2025\nCash,5,4\n"
-  expect readings(page.repeat(2)).count(it => it == :doubtful(:more_headings)) == 2
-  expect sheet_of(pasted(page)).survey.map(it => it.id.heading())[1..]
-    == ["Balance 2026", "Balance 2025"]
-}
-
-test "headings with years aren't asked about for having a title or a label above them" {
-  top = each(
-    "At March 31, 2026\nKonto,2026",
-    "Acme, Inc.\nAs at March 31, 2026\n,Debit,Credit",
-    "Client,Acme\nYear ended,2026\nAccount,2026",
-    ",Audited,Draft\nAccount,2025,2026",
-    ",Closing,Opening\nAccount,2026,2025",
-    "Account,Debit,Credit\n,Debit 2026,Credit 2026",
-    "Account,2026\nAccount,2026",
-  )
-  expect sheet_of(pasted("{top}\nCash,5\nRent,2\nSales,-9")).lines
-      .count(it => it.reading != :no_amount)
-    == 3
 }

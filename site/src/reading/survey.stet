@@ -3,9 +3,9 @@ import json { Json }
 import ../books/money { Side }
 import ./amounts { stands_for_amount }
 import ./doubt { LineId, Verdict }
-import ./headings { find_headings, side_under }
-import ./rows { Row, Separator }
-import ./suspicion { usual_width }
+import ./grid { Grid }
+import ./heading_words { side_under }
+import ./rows { Row }
 
 // All that's known of a column and doesn't change when an amount is corrected. A column of debits
 // or credits is for amounts even while it has none.
@@ -22,24 +22,19 @@ pub data SurveyedColumn { id: ColumnId, amounts: List<Text> }
 const amounts_to_show = 3
 const values_to_sample = 100
 
-pub fn survey(
-  rows: [Row],
-  separator: Separator,
-  verdicts: Map<LineId, Verdict>,
-) -> List<SurveyedColumn> {
-  found = find_headings(rows)
-  body = rows[found.body_start..]
+pub fn survey(grid: Grid, verdicts: Map<LineId, Verdict>) -> List<SurveyedColumn> {
+  body = grid.body()
 
   // Half of an amount that a comma has cut makes no column, unless its line is counted as it is.
-  widest = rows.map(row => row.cells.size).max() else 0
-  is_ragged = separator == :comma and body.any(row => row.cells.size < widest)
-  width = if is_ragged { usual_width(rows) } else { widest }
+  widest = grid.widest()
+  is_ragged = grid.separator == :comma and body.any(row => row.cells.size < widest)
+  width = if is_ragged { grid.usual_width() } else { widest }
   counted = Set.of(verdicts.filter((_, verdict) => verdict == :count).keys().map(id => id.text))
 
   var columns = List<SurveyedColumn>()
   for index in 0..widest {
     // Single spaces cut a line of headings in the wrong places.
-    headings = if separator == :space { [] } else { found.over.get(index) else [] }
+    headings = if grid.separator == :space { [] } else { grid.headings.over.get(index) else [] }
     values = values_in(body, index, row => row.cells.size <= width or counted.has(row.text))
     if headings.is_empty() and values.is_empty() { continue }
 

@@ -1,7 +1,5 @@
-import ./rows { cut_rows }
-
 fn surveyed(text: Str, verdicts: Map<LineId, Verdict> = Map()) -> List<SurveyedColumn> {
-  survey(cut_rows(text.lines(), :comma), :comma, verdicts)
+  survey(Grid(text.lines(), :comma), verdicts)
 }
 
 // Each column that's for amounts, by its position and with its first amounts.
@@ -31,8 +29,8 @@ test "an amount that's cut in two makes no column until its line is counted" {
 }
 
 test "headings that single spaces have cut aren't put over the wrong column" {
-  rows = cut_rows("2026 2025\nCash 5.00 4.00".lines(), :space)
-  expect survey(rows, :space, Map()).map(column => column.id.heading()) == ["", "", ""]
+  grid = Grid("2026 2025\nCash 5.00 4.00".lines(), :space)
+  expect survey(grid, Map()).map(column => column.id.heading()) == ["", "", ""]
 }
 
 expect amounts("Cash,1.00499,4\nSales,-1.00499,-4") == ["2: 1.00499 -1.00499", "3: 4 -4"]

@@ -3,12 +3,12 @@ import unicode
 import ../books/account { Words }
 import ./amounts { has_cents, is_amount, is_wording, read_amount }
 import ./entry { read_id, text_in }
-import ./header { credit_names, debit_names, find_header }
-import ./headings { is_run_of_years }
+import ./heading_words { is_run_of_years }
 import ./layout { Layout }
 import ./numbers { is_day, is_year }
 import ./rows { Row, Separator }
 import ./spaced { amount_in_name }
+import ./titles { is_dated_title }
 
 // A column such as last year's mostly has its amounts beside those that are used. One whose amounts
 // stand alone is more likely to hold balances that would be lost.
@@ -61,12 +61,6 @@ pub fn may_have_two_accounts(row: Row, layout: Layout) -> Bool {
   worded = List.filled_by(row.cells.size, i => i).filter(column => is_wording(row.cells[column]))
   between = worded.count(column => min(debit, credit) < column < max(debit, credit))
   0 < between < worded.size and worded.any(column => layout.role(column) != :name)
-}
-
-// How many cells a line should have.
-pub fn usual_width(rows: [Row]) -> Int {
-  widths = rows.filter(row => row.looks_like_account()).map(row => row.cells.size).sorted()
-  max(find_header(rows)?.cells.size else 0, widths.get((widths.size - 1) / 2) else 0)
 }
 
 // A thousands' separator that's also the cells' separator cuts an amount in two. `width` is how
@@ -137,16 +131,4 @@ pub fn unclear_spacing(rows: [Row], separator: Separator) -> Set<Int> {
 
 pub fn is_called_total(name: Str) -> Bool {
   Words.of(name).mention_any(["total", "subtotal", "summe"])
-}
-
-const title_words: List<Text> = ["trial balance", "as at", "as of", "ended", "ending", "year end"]
-
-// The number in "As at 31 March 2026" or "Page 2" reads as an amount. So does the last one in
-// "Account Debit 2026 Credit 2026", since single spaces can't part its headings.
-pub fn is_dated_title(row: Row) -> Bool {
-  if row.cell(0).equals_no_case_ascii("page") { return true }
-  if not is_year(row.cells.last() else "") { return false }
-  name = Words.of(row.cell(0))
-  Words.of(row.text).mention_any(title_words)
-    or (name.mention_any(debit_names) and name.mention_any(credit_names))
 }

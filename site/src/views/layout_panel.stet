@@ -35,7 +35,7 @@ pub view LayoutPanel() {
         <select
           disabled={is_blank}
           value={results.layout.separator}
-          on.change={choose(guess_layout(results.source.text.lines(), value))}
+          on.change={choose(guess_layout(results.source.grid(value)))}
         >
           for separator in Separator.all {
             <option value={separator.name}>{separator.label}</option>
