@@ -6,16 +6,16 @@ import ./books/money { Side }
 import ./mapping/rule_book { RuleBook }
 import ./mapping/rules { Treatment }
 import ./reading/choice { Answer }
-import ./reading/columns { guess_layout }
+import ./reading/columns { whole_columns }
 import ./reading/doubt { LineId, Verdict }
 import ./reading/grid { Grid }
 import ./reading/layout { Balances, Layout }
+import ./reading/layout_guess { guess_layout }
 import ./reading/refiling { FiledLine, Refiling, filed_lines }
 import ./reading/rows { Separator }
 import ./reading/separator_guess { guess_separator }
 import ./reading/sheet { Sheet, read_sheet }
 import ./reading/signs { Convention, Trial }
-import ./reading/survey { survey }
 
 // The pasted text, and how the accountant has said to read it. `kept_subtotals` has lines that came
 // to be doubted as accounts were left out, so that leaving out more can't end their doubt.
@@ -36,7 +36,7 @@ pub fn Source.layout(self) -> Layout {
   lines = @text.lines()
   grid = Grid(lines, guess_separator(lines))
   answer = @answer else return guess_layout(grid)
-  fits = answer.fits(survey(grid, @verdicts))
+  fits = answer.fits(whole_columns(grid, @verdicts))
   guess_layout(grid, chosen: if fits { answer.balances } else { none })
 }
 
@@ -127,7 +127,7 @@ pub fn Intake.guess_again(edit self) { @set_source(Source { ..@source, chosen_la
 // Answers which of the sheet's columns hold the balances.
 pub fn Intake.choose(edit self, balances: Balances) {
   layout = @source.layout()
-  answer = Answer { columns: @source.sheet(layout).survey.map(it => it.id), balances }
+  answer = Answer { columns: @source.sheet(layout).whole_columns.map(it => it.id), balances }
   var source = Source { ..@source, answer }
 
   // A layout that was set by hand keeps all but its amounts and their marks.

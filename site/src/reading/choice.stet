@@ -2,17 +2,17 @@
 import json { Json }
 import ../books/money { Side }
 import ./amounts { is_formula_error, read_amount }
+import ./columns { ColumnId, WholeColumn }
 import ./entry { text_in }
 import ./layout { Balances, Layout, Role, reads_just }
 import ./numbers { is_year }
 import ./sheet { Line, Sheet }
-import ./survey { ColumnId, SurveyedColumn }
 
 // An answer is filed under the columns that it was given for, and only counts for those.
 pub data Answer { columns: List<ColumnId>, balances: Balances }
 pub Answer is Json
 
-pub fn Answer.fits(self, columns: [SurveyedColumn]) -> Bool {
+pub fn Answer.fits(self, columns: [WholeColumn]) -> Bool {
   claim result
     == (@columns.size == columns.size and every i, column in columns { @columns[i] == column.id })
 
@@ -33,9 +33,9 @@ fn Answer.column_at(self, index: Size) -> ColumnId? {
 
 spec fn has_columns(sheet: Sheet, balances: Balances) -> Bool {
   match balances {
-    :column(index) => sheet.survey.any(it => it.id.index == index)
-    :pair(debit, credit) =>
-      sheet.survey.any(it => it.id.index == debit) and sheet.survey.any(it => it.id.index == credit)
+    :column(index) => sheet.whole_columns.any(it => it.id.index == index)
+    :pair(debit, credit) => sheet.whole_columns.any(it => it.id.index == debit)
+      and sheet.whole_columns.any(it => it.id.index == credit)
   }
 }
 
@@ -46,13 +46,13 @@ pub fn Choice.of(sheet: Sheet, layout: Layout, answer: read Answer?) -> Choice {
   // Only the accountant makes a choice, for these very columns, and it's the one that's read.
   claim (result is :made(_))
     == (answer is some(given)
-      and given.fits(sheet.survey)
+      and given.fits(sheet.whole_columns)
       and has_columns(sheet, given.balances)
       and reads_just(layout, given.balances))
 
   // The columns that the exports will name are the sheet's own, and are just those that are read.
   claim if result is :made(used) {
-    used.all(id => sheet.survey.any(column => column.id == id)) and match used {
+    used.all(id => sheet.whole_columns.any(column => column.id == id)) and match used {
       [only] => reads_just(layout, :column(only.index))
       [debit, credit] => reads_just(layout, :pair(debit.index, credit.index))
       else => false
@@ -61,7 +61,7 @@ pub fn Choice.of(sheet: Sheet, layout: Layout, answer: read Answer?) -> Choice {
 
   // Without one, no column of amounts is passed over for another.
   claim if result is :needless and layout.roles.any(role => role.is_amount) {
-    every column in sheet.survey {
+    every column in sheet.whole_columns {
       column.amounts.is_empty()
         or layout.role(column.id.index) is :number | :balance | :debit | :credit
     }
@@ -69,7 +69,7 @@ pub fn Choice.of(sheet: Sheet, layout: Layout, answer: read Answer?) -> Choice {
 
   // Nor is a column read for one side while its heading names the other.
   claim if result is :needless {
-    every column in sheet.survey {
+    every column in sheet.whole_columns {
       match layout.role(column.id.index) {
         :debit => column.id.side() != Side.credit
         :credit => column.id.side() != Side.debit
@@ -78,13 +78,15 @@ pub fn Choice.of(sheet: Sheet, layout: Layout, answer: read Answer?) -> Choice {
     }
   }
 
-  if answer is some(given) and given.fits(sheet.survey) and layout.balances() == given.balances {
+  if answer is some(given)
+      and given.fits(sheet.whole_columns)
+      and layout.balances() == given.balances {
     if given.chosen() is some(used) { return :made(used) }
   }
 
-  if sheet.survey.any(column => is_against_heading(column.id, layout)) { return :open }
+  if sheet.whole_columns.any(column => is_against_heading(column.id, layout)) { return :open }
   if may_be_two_balances(sheet, layout) { return :open }
-  has_spare = sheet.survey.any(column => {
+  has_spare = sheet.whole_columns.any(column => {
     role = layout.role(column.id.index)
     not column.amounts.is_empty() and role != :number and not role.is_amount
   })
@@ -106,7 +108,7 @@ fn is_against_heading(column: ColumnId, layout: Layout) -> Bool {
 
 // Two columns that aren't headed by their sides have to take turns, and not be headed by years.
 fn may_be_two_balances(sheet: Sheet, layout: Layout) -> Bool {
-  unsided = sheet.survey.filter(column => {
+  unsided = sheet.whole_columns.filter(column => {
     layout.role(column.id.index) is :debit | :credit and column.id.side() is none
   })
 
@@ -135,8 +137,8 @@ pub fn name_columns(columns: [ColumnId]) -> Text {
 }
 
 // The columns to choose from.
-pub fn on_offer(sheet: Sheet, layout: Layout) -> List<SurveyedColumn> {
-  sheet.survey.filter(column => {
+pub fn on_offer(sheet: Sheet, layout: Layout) -> List<WholeColumn> {
+  sheet.whole_columns.filter(column => {
     role = layout.role(column.id.index)
     role.is_amount or (column.id.is_for_amounts and role != :number)
   })

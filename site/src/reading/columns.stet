@@ -1,36 +1,57 @@
-// A first guess at a sheet's layout, from its headings and from what its columns hold.
+// What's in a sheet's columns, whatever its layout says to use. There are two views of a column,
+// and neither can do the other's job.
+//
+// A `ColumnTop` is what the layout is guessed from, and what How it's laid out shows. A guess
+// should follow what's typical, so it takes the first rows as they come, and only the header's own
+// cell. A word in a label above the header, such as "Opening", doesn't decide a column's role.
+//
+// A `WholeColumn` is what the question about columns goes by. That mustn't pass over any amounts,
+// so it looks down the whole sheet, takes each value once, and has every label above the column.
+import json { Json }
 import ../books/account { Words }
 import ../books/money { Side }
-import ./amounts {
-  DecimalMark, guess_decimal, has_cents, is_mark_or_currency, read_amount, read_mark,
-  stands_for_amount,
-}
+import ./amounts { has_cents, is_mark_or_currency, stands_for_amount }
+import ./doubt { LineId, Verdict }
 import ./grid { Grid }
-import ./heading_words { credit_names, debit_names, side_named, side_under }
-import ./layout { Balances, Layout, Role }
-import ./numbers { is_account_number }
+import ./heading_words { side_under }
+import ./rows { Row }
 import ./usual_side { side_of_kind }
 
 // `values` has the column's cells that aren't empty, from the rows that look like accounts.
-pub data Column { key index: Size, heading: Text, values: List<Text> }
+pub data ColumnTop { key index: Size, header_cell: Text, values: List<Text> }
 
-const rows_to_sample = 300
+const rows_in_top = 300
 
-pub fn columns_of(grid: Grid) -> List<Column> {
-  body = grid.rows[..min(grid.rows.size, rows_to_sample)].filter(
+pub fn column_tops(grid: Grid) -> List<ColumnTop> {
+  body = grid.rows[..min(grid.rows.size, rows_in_top)].filter(
     row => row.line > grid.headings.header_line() and row.looks_like_account()
   )
-  List.filled_by(grid.widest(), index => Column {
+  List.filled_by(grid.widest(), index => ColumnTop {
     index,
-    heading: if grid.headings.header is some(row) { row.cell(index) } else { "" },
+    header_cell: if grid.headings.header is some(row) { row.cell(index) } else { "" },
     values: body.map(row => Text(row.cell(index))).filter(cell => not cell.is_empty()),
   })
 }
 
-pub fn Column.has_amounts(self) -> Bool { @mostly(cell => stands_for_amount(cell)) }
+pub fn ColumnTop.is_mostly_amounts(self) -> Bool { @mostly(cell => stands_for_amount(cell)) }
+
+pub fn ColumnTop.mostly(self, holds: fn(Str) -> Bool) -> Bool {
+  @values.count(cell => holds(cell)) * 2 > @values.size
+}
+
+pub fn ColumnTop.is_headed(self, names: [Text]) -> Bool {
+  Words.of(@header_cell).mention_any(names)
+}
+
+pub fn ColumnTop.has_kinds(self) -> Bool { @mostly(cell => side_of_kind(cell) is not none) }
+
+// An account's number can look like 4000.10 too, but then the others have as many digits.
+pub fn ColumnTop.has_cents(self) -> Bool {
+  @mostly(cell => has_cents(cell)) and Set.of(@values.map(cell => cell.cut('.').0.size)).size > 1
+}
 
 // The columns in which most accounts have a mark or a currency, and none has anything else.
-pub fn marks_and_currencies(columns: [Column]) -> List<Size> {
+pub fn marks_and_currencies(columns: [ColumnTop]) -> List<Size> {
   row_count = columns.map(column => column.values.size).max() else 0
   columns
     .filter(
@@ -39,124 +60,60 @@ pub fn marks_and_currencies(columns: [Column]) -> List<Size> {
     .map(it => it.index)
 }
 
-fn Column.has_kinds(self) -> Bool { @mostly(cell => side_of_kind(cell) is not none) }
+// All that's known of a column and doesn't change when an amount is corrected. A column of debits
+// or credits is for amounts even while it has none.
+pub data ColumnId { index: Size, headings: List<Text>, is_for_amounts: Bool }
+pub ColumnId is Json
 
-fn Column.mostly(self, holds: fn(Str) -> Bool) -> Bool {
-  @values.count(cell => holds(cell)) * 2 > @values.size
-}
+pub fn ColumnId.side(self) -> Side? { side_under(@headings) }
 
-fn Column.is_headed(self, names: [Text]) -> Bool { Words.of(@heading).mention_any(names) }
+pub fn ColumnId.heading(self) -> Text { @headings.join(" ") }
 
-const closing_names: List<Text> = ["closing", "ending", "final"]
-const balance_names: List<Text> = ["balance", "amount", "net", "saldo", "solde"]
-const amount_names = debit_names + credit_names + balance_names
-const earlier_names: List<Text> = ["opening", "beginning", "prior", "previous", "last year"]
+// `amounts` has the first few, and is empty unless this is a column of amounts.
+pub data WholeColumn { id: ColumnId, amounts: List<Text> }
 
-const number_names: List<Text> = [
-  "number", "num", "no", "nr", "code", "id", "acct", "account", "gl",
-]
+const amounts_to_show = 3
+const values_to_sample = 100
 
-// If the accountant has chosen where the balances are, the rest is guessed to suit them.
-pub fn guess_layout(grid: Grid, chosen: Balances? = none) -> Layout {
-  columns = columns_of(grid)
-  var roles = List.filled(columns.size, Role.ignored)
+pub fn whole_columns(grid: Grid, verdicts: Map<LineId, Verdict>) -> List<WholeColumn> {
+  body = grid.body()
 
-  marks = columns.filter(it => it.mostly(cell => read_mark(cell) is not none)).map(it => it.index)
-  number = number_column(columns)
-  rest = columns.filter(column => not marks.has(column.index) and column.index != number)
-  if number is some(index) { roles[index] = :number }
-  name = name_column(rest)
-  if name is some(index) { roles[index] = :name }
-  if rest.first_where(column => column.index != name and column.has_kinds()) is some(kinds) {
-    roles[kinds.index] = :kind
+  // Half of an amount that a comma has cut makes no column, unless its line is counted as it is.
+  widest = grid.widest()
+  is_ragged = grid.separator == :comma and body.any(row => row.cells.size < widest)
+  width = if is_ragged { grid.usual_width() } else { widest }
+  counted = Set.of(verdicts.filter((_, verdict) => verdict == :count).keys().map(id => id.text))
+
+  var columns = List<WholeColumn>()
+  for index in 0..widest {
+    // Single spaces cut a line of headings in the wrong places.
+    headings = if grid.separator == :space { [] } else { grid.headings.over.get(index) else [] }
+    values = values_in(body, index, row => row.cells.size <= width or counted.has(row.text))
+    if headings.is_empty() and values.is_empty() { continue }
+
+    var amounts = values.filter(value => is_meant_as_amount(value))
+    amounts.truncate(if amounts.size * 2 >= values.size { amounts_to_show } else { 0 })
+    is_for_amounts = not amounts.is_empty() or side_under(headings) is not none
+    columns.push(WholeColumn { id: ColumnId { index, headings, is_for_amounts }, amounts })
   }
 
-  sides = grid.headings.over.map(headings => side_under(headings))
-  for (index, role) in chosen?.roles() else amount_columns(rest, sides) { roles[index] = role }
-  if roles.find(:balance) is some(balance) and mark_column(balance, marks, rest) is some(index) {
-    roles[index] = :mark
+  columns
+}
+
+// Each value is taken once, so that a long run of blanks or of "n/a" can't hide a column's amounts.
+fn values_in(body: [Row], column: Size, is_whole: fn(Row) -> Bool) -> List<Text> {
+  var values = Set<Text>()
+  for row in body {
+    cell = row.cell(column)
+    if cell.is_empty() or values.has(cell) { continue }
+    if is_whole(row) and row.looks_like_account() { values.add(cell) }
+    if values.size == values_to_sample { break }
   }
 
-  cells = columns.filter(column => roles[column.index].is_amount).flat_map(column => column.values)
-  Layout { separator: grid.separator, decimal: guess_decimal(cells), roles }
+  values.into_list()
 }
 
-// Each balance may have its own marks. A sheet writes them all before its amounts, or all after.
-fn mark_column(balance: Int, marks: [Size], others: [Column]) -> Size? {
-  last_mark = try marks.last()
-  come_first = others.any(column => column.index > last_mark and column.has_amounts())
-  marks.min_by(index => ((index - balance).abs(), (index < balance) != come_first))
-}
-
-// Account numbers can pass for amounts, so they have to come first or be headed as numbers.
-fn number_column(columns: [Column]) -> Size? {
-  first = try columns.find_where(column => not column.values.is_empty())
-  columns.find_where(column => {
-    (column.index == first or column.is_headed(number_names))
-      and column.mostly(cell => is_account_number(cell))
-      and not column.is_headed(amount_names)
-      and not column.values.any(cell => is_negative(cell))
-      and not column.has_cents()
-      and columns.any(other => other.index != column.index and other.has_amounts())
-  })
-}
-
-// An account's number can look like 4000.10 too, but then the others have as many digits.
-fn Column.has_cents(self) -> Bool {
-  @mostly(cell => has_cents(cell)) and Set.of(@values.map(cell => cell.cut('.').0.size)).size > 1
-}
-
-fn is_negative(cell: Str) -> Bool {
-  DecimalMark.all.any(mark => read_amount(cell, mark) is some(written) and written.amount < 0)
-}
-
-// Without a heading to go by, names are told from a column of types by how much they vary.
-fn name_column(columns: [Column]) -> Size? {
-  worded = columns.filter(column => not column.values.is_empty() and not column.has_amounts())
-  if worded.first_where(column => column.is_headed(["name", "title"])) is some(named) {
-    return named.index
-  }
-
-  worded.min_by(column => (-Set.of(column.values).size, column.has_kinds()))?.index
-}
-
-// Beside a closing balance, debits and credits are only the period's movements. `sides` has the
-// side that's named above each column, even in a row that isn't the header.
-fn amount_columns(columns: [Column], sides: [Side?]) -> List<(Size, Role)> {
-  current = columns.filter(column => not column.is_headed(earlier_names))
-  filled = current.filter(column => column.has_amounts())
-  unsided = filled.filter(column => side_named(column.heading) is none)
-  if unsided.last_where(column => column.is_headed(closing_names)) is some(closing) {
-    return [(closing.index, :balance)]
-  }
-
-  if headed_pair(current) is some((debit, credit)) { return [(debit, :debit), (credit, :credit)] }
-  if filled.first_where(column => column.is_headed(balance_names)) is some(balance) {
-    return [(balance.index, :balance)]
-  }
-
-  // Two columns that take turns are debits and credits, whatever they're called.
-  row_count = columns.map(column => column.values.size).max() else 0
-  match filled {
-    [] => []
-    [left, right]
-      if sides.get(left.index) is some(some(:credit))
-        and sides.get(right.index) is some(some(:debit)) => [
-          (right.index, :debit),
-          (left.index, :credit),
-        ]
-    [left, right]
-      if left.heading.is_empty() or left.values.size + right.values.size <= row_count => [
-        (left.index, :debit),
-        (right.index, :credit),
-      ]
-    [first, ..] => [(first.index, :balance)]
-  }
-}
-
-// A worksheet has several pairs of debits and credits, of which the last is the adjusted one.
-fn headed_pair(columns: [Column]) -> (Size, Size)? {
-  debit = try columns.last_where(column => column.is_headed(debit_names))
-  credit = try columns.last_where(column => column.is_headed(credit_names))
-  if debit.index == credit.index { none } else { (debit.index, credit.index) }
+// A column that was never rounded can't be read to the cent, but may be the one that's wanted.
+fn is_meant_as_amount(value: Str) -> Bool {
+  stands_for_amount(value) or value.replace(",", "").to_float() is not none
 }

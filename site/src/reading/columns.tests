@@ -1,41 +1,36 @@
-fn roles(text: Str) -> Text {
-  guess_layout(Grid(text.lines(), :bar)).roles.map(role => role.name).join(" ")
+fn columns_in(text: Str, verdicts: Map<LineId, Verdict> = Map()) -> List<WholeColumn> {
+  whole_columns(Grid(text.lines(), :comma), verdicts)
 }
 
-test "headings name the columns, in any order" {
-  expect roles("Acme|\nName|Type|Code|Credit|Debit\nCash|Bank|1000||5\nSales|Income|4000|5|")
-    == "name kind number credit debit"
-  expect roles("Amount|Account\n500|Cash\n300|Sales") == "balance name"
-  expect roles("Account|Dr (Cr)\nCash|5\nSales|(5)") == "name balance"
+// Each column that's for amounts, by its position and with its first amounts.
+fn amounts(text: Str, verdicts: Map<LineId, Verdict> = Map()) -> List<Text> {
+  columns_in(text, verdicts)
+    .filter(column => column.id.is_for_amounts)
+    .map(column => "{column.id.index + 1}: {column.amounts.join(" ")}")
 }
 
-test "columns with no headings go by what's in them" {
-  expect roles("1000|Cash|5.00|\n4000|Sales||5.00") == "number name debit credit"
-  expect roles("Asset|Cash|5|Dr\nAsset|Stock|5|Cr") == "kind name balance mark"
-  expect roles("Name|In|Out\nCash|5|\nSales||5") == "name debit credit"
-  expect roles("1000|5.00\n4000|-5.00") == "number balance"
+test "amounts are told from names, notes and blanks" {
+  text = "Account,Note,Debit,Credit,Budget,\nCash,ok,1,,,\n401k,see,2,,,\nTill,12,3,,,\nSafe,,4,,,"
+  expect amounts(text) == ["3: 1 2 3", "4: "]
+  expect columns_in(text).map(column => column.id.heading())
+    == ["Account", "Note", "Debit", "Credit", "Budget"]
 }
 
-test "a closing balance is taken, and not the movements or an earlier year" {
-  expect roles("Account|Opening balance|Debit|Credit|Closing balance\nCash|1|5|2|4")
-    == "name ignored ignored ignored balance"
-  expect roles("Account|Prior year|This year\nCash|1|5") == "name ignored balance"
-  expect roles("Account|2026|2025\nCash|1|5") == "name balance ignored"
+test "a column is found however far down its amounts start" {
+  text = "Account,Before,Now\n" + "Cash,5,{each("", "n/a")}\n".repeat(400) + "Sales,-5,7"
+  expect amounts(text) == ["2: 5 -5", "3: 7"]
 }
 
-test "a sheet with no amounts gets no roles" {
-  expect roles("") == "" and roles("Dear Sam|here it is") == "ignored ignored"
+test "an amount that's cut in two makes no column until its line is counted" {
+  text = "Account,Balance\nCash,1,200\nTill,5\nSales,-7"
+  expect amounts(text) == ["2: 5 -7"]
+  expect amounts(text, Map.of(["Cash,1,200"], line => (LineId { text: line }, Verdict.count)))
+    == ["2: 1 5 -7", "3: 200"]
 }
 
-expect guess_layout(Grid(["Kasse;1.200,50"], :semicolon)).decimal == :comma
-
-test "amounts with cents aren't taken for the account numbers" {
-  expect roles("1500.00||Cash\n|1700.00|Sales\n200.00||Rent") == "debit credit name"
-  expect not roles("1500.00|Cash|1450.00\n80.25|Rent|75.00").contains("number")
-  expect not roles("Account|Per GL|Budget\nCash|1500.00|1450.00\nRent|80.25|75.00")
-    .contains("number")
+test "headings that single spaces have cut aren't put over the wrong column" {
+  grid = Grid("2026 2025\nCash 5.00 4.00".lines(), :space)
+  expect whole_columns(grid, Map()).map(column => column.id.heading()) == ["", "", ""]
 }
 
-test "account numbers can still have a sub-account after a point" {
-  expect roles("1000|Cash|5.00\n1000.10|Till|2.00\n4000.25|Sales|7.00") == "number name balance"
-}
+expect amounts("Cash,1.00499,4\nSales,-1.00499,-4") == ["2: 1.00499 -1.00499", "3: 4 -4"]

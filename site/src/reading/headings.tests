@@ -67,13 +67,13 @@ test "a line with a name and a year is asked about below any headings" {
 
 test "a first account that could be more headings doesn't head the columns" {
   sheet = sheet_of(pasted("Account,Memo,Debit,Credit\nTill,Opening balance,2000,\nSales,May,,500"))
-  expect sheet.columns.map(it => copy it.heading) == ["Account", "Memo", "Debit", "Credit"]
+  expect sheet.column_tops.map(it => copy it.header_cell) == ["Account", "Memo", "Debit", "Credit"]
 }
 
 test "a second line of headings that could be an account is asked about on every page" {
   page = "Account,Balance,Balance\nName,2026,2025\nCash,5,4\n"
   expect readings(page.repeat(2)).count(it => it == :doubtful(:more_headings)) == 2
-  expect sheet_of(pasted(page)).survey.map(it => it.id.heading())[1..]
+  expect sheet_of(pasted(page)).whole_columns.map(it => it.id.heading())[1..]
     == ["Balance 2026", "Balance 2025"]
 }
 

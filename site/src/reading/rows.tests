@@ -1,5 +1,4 @@
 import ./helpers { cut }
-import ./signs { Trial }
 
 test "an aligned report keeps debits and credits in their own columns" {
   report = """

@@ -2,7 +2,7 @@
 import ../books/account { AccountId }
 import ./amounts { is_amount, is_mark_or_currency, is_wording }
 import ./as_pasted { AsPasted }
-import ./columns { Column, columns_of, marks_and_currencies }
+import ./columns { ColumnTop, WholeColumn, column_tops, marks_and_currencies, whole_columns }
 import ./doubt { Doubt, LineId, Verdict }
 import ./entry { Entry, Stated, read_id, read_stated, text_in }
 import ./grid { Grid }
@@ -11,7 +11,6 @@ import ./layout { Layout }
 import ./names { are_names_numbered }
 import ./numbers { is_account_number }
 import ./rows { Row }
-import ./survey { SurveyedColumn, survey }
 import ./suspicion {
   is_called_total, is_side_column, is_uncut_account, may_be_account, may_be_cut,
   may_have_two_accounts, unclear_spacing,
@@ -33,8 +32,8 @@ pub data Line { id: LineId, row: Row, reading: Reading }
 
 // `uncovered_subtotals` has the lines that only add up because others were left out.
 pub data Sheet {
-  columns: List<Column>,
-  survey: List<SurveyedColumn>,
+  column_tops: List<ColumnTop>,
+  whole_columns: List<WholeColumn>,
   names_are_numbered: Bool,
   lines: List<Line>,
   uncovered_subtotals: List<LineId>,
@@ -116,7 +115,7 @@ pub fn read_sheet(
     }
   }
 
-  surveyed = survey(grid, verdicts)
+  surveyed = whole_columns(grid, verdicts)
   var reader = Reader(grid, layout, surveyed), lines = List<Line>(), repeats = Map<Text, Int>()
   for row in grid.rows {
     invariant identical(reader.counted.entries, accounts_in(lines))
@@ -129,8 +128,8 @@ pub fn read_sheet(
 
   uncovered = lines.filter(line => reader.uncovered_lines.has(line.row.line)).map(line => line.id)
   Sheet {
-    columns: reader.columns,
-    survey: surveyed,
+    column_tops: reader.columns,
+    whole_columns: surveyed,
     names_are_numbered: reader.names_are_numbered,
     lines,
     uncovered_subtotals: uncovered,
@@ -145,7 +144,7 @@ type Reader {
   header: Row?,
   unclear_headings: Set<List<Text>>,
   last_heading_line: Int,
-  columns: List<Column>,
+  columns: List<ColumnTop>,
   amount_columns: Set<Int>,
   side_columns: List<Size>,
   mark_columns: List<Size>,
@@ -162,10 +161,10 @@ type Reader {
     @first_lines.has((entry.id.number, entry.id.name, entry.stated))
   }
 
-fn Reader.new(grid: Grid, layout: Layout, surveyed: [SurveyedColumn]) -> Reader {
+fn Reader.new(grid: Grid, layout: Layout, surveyed: [WholeColumn]) -> Reader {
   last_heading_line = grid.above_body().last()?.line else 0
   width = grid.usual_width()
-  columns = columns_of(grid)
+  columns = column_tops(grid)
   amount_columns = Set.of(surveyed.filter(it => it.id.is_for_amounts).map(it => Int(it.id.index)))
   side_columns =
     columns.map(it => it.index).filter(index => is_side_column(grid.rows, layout, index))

@@ -2,15 +2,22 @@
 // the amounts are taken off the end, and the rest is the name.
 import ./amounts { is_formula_error, read_mark, stands_for_amount }
 
-// The amount that some words end in, with any mark. It starts at the word `start`. A lone word is a name, whatever it looks like.
+// The amount that some words end in, with any mark. It starts at the word `start`. A lone word is a
+// name, whatever it looks like.
 data Ending { amount: Text, has_mark: Bool, start: Int }
 
 fn Ending.of(words: [Str]) -> Ending? {
   match words {
-    [.., amount, mark] if read_mark(mark) is not none and stands_for_amount(amount) =>
-      Ending { amount: "{amount} {mark}", has_mark: true, start: words.size - 2 }
-    [_, .., amount] if stands_for_amount(amount) =>
-      Ending { amount, has_mark: false, start: words.size - 1 }
+    [.., amount, mark] if read_mark(mark) is not none and stands_for_amount(amount) => Ending {
+      amount: "{amount} {mark}",
+      has_mark: true,
+      start: words.size - 2,
+    }
+    [_, .., amount] if stands_for_amount(amount) => Ending {
+      amount,
+      has_mark: false,
+      start: words.size - 1,
+    }
     else => none
   }
 }

@@ -1,7 +1,7 @@
 // Asks which columns hold the balances, when the sheet has more than one set of amounts.
 import ../reading/choice { balances_in, name_columns, on_offer }
+import ../reading/columns { WholeColumn }
 import ../reading/layout { Balances }
-import ../reading/survey { SurveyedColumn }
 import ../results
 import ../workspace
 
@@ -30,7 +30,7 @@ pub view ColumnQuestion() {
 // unread.
 fn set_by_hand() -> Balances? { results.source.chosen_layout?.balances() }
 
-view Ballot(offered: [SurveyedColumn]) {
+view Ballot(offered: [WholeColumn]) {
   var ticks = List<Size>()
   live ids = offered.map(column => column.id)
   live by_hand = set_by_hand()

@@ -1,7 +1,8 @@
 // The page's guesses at the sheet's layout, each of which can be corrected.
 import ../reading/amounts { DecimalMark }
-import ../reading/columns { Column, guess_layout }
+import ../reading/columns { ColumnTop }
 import ../reading/layout { Layout, Role }
+import ../reading/layout_guess { guess_layout }
 import ../reading/rows { Separator }
 import ../results
 import ../workspace
@@ -54,8 +55,8 @@ pub view LayoutPanel() {
       </label>
     </div>
     <ul>
-      for column in results.sheet.columns {
-        if not (column.heading.is_empty() and column.values.is_empty()) {
+      for column in results.sheet.column_tops {
+        if not (column.header_cell.is_empty() and column.values.is_empty()) {
           <ColumnChoice column={column}/>
         }
       }
@@ -63,13 +64,13 @@ pub view LayoutPanel() {
   </section>
 }
 
-view ColumnChoice(column: Column) {
+view ColumnChoice(column: ColumnTop) {
   name = "Column {column.index + 1}"
 
   <li class="pair">
     <div>
       <strong>
-        if column.heading.is_empty() { {name} } else { {column.heading} }
+        if column.header_cell.is_empty() { {name} } else { {column.header_cell} }
       </strong>
       <small class="muted">{column.values[..min(column.values.size, 3)].join(" · ")}</small>
     </div>
