@@ -4,8 +4,8 @@ import ./entry { cut_number, text_in }
 import ./grid { Grid }
 import ./layout { Layout }
 import ./rows { Row }
-import ./suspicion { is_called_total }
 import ./titles { is_dated_title }
+import ./totals { is_called_total }
 
 // At least half of the names that have amounts begin with a number, not counting totals.
 pub fn are_names_numbered(grid: Grid, layout: Layout) -> Bool {

@@ -1,22 +1,17 @@
 // Deciding what each pasted line is. A line that might hold a balance is never dropped quietly.
 import ../books/account { AccountId }
-import ./amounts { is_amount, is_mark_or_currency, is_wording }
+import ./amounts { is_wording }
 import ./as_pasted { AsPasted }
-import ./columns { ColumnTop, WholeColumn, column_tops, marks_and_currencies, whole_columns }
+import ./columns { ColumnTop, WholeColumn, column_tops, whole_columns }
 import ./doubt { Doubt, LineId, Verdict }
 import ./entry { Entry, Stated, read_id, read_stated, text_in }
+import ./facts { Facts }
 import ./grid { Grid }
-import ./heading_words { could_be_headings }
 import ./layout { Layout }
-import ./names { are_names_numbered }
 import ./numbers { is_account_number }
 import ./rows { Row }
-import ./suspicion {
-  is_called_total, is_side_column, is_uncut_account, may_be_account, may_be_cut,
-  may_have_two_accounts, unclear_spacing,
-}
 import ./tally { Tally, is_subtotal_of_latest, is_sum_of_latest }
-import ./titles { is_dated_title }
+import ./totals { is_called_total }
 
 pub type Reading = account(Entry) | no_amount | total | left_out | doubtful(Doubt)
 
@@ -116,7 +111,10 @@ pub fn read_sheet(
   }
 
   surveyed = whole_columns(grid, verdicts)
-  var reader = Reader(grid, layout, surveyed), lines = List<Line>(), repeats = Map<Text, Int>()
+  tops = column_tops(grid)
+  var reader = Reader { facts: Facts.of(grid, layout, tops, surveyed) }
+  var lines = List<Line>()
+  var repeats = Map<Text, Int>()
   for row in grid.rows {
     invariant identical(reader.counted.entries, accounts_in(lines))
 
@@ -128,29 +126,19 @@ pub fn read_sheet(
 
   uncovered = lines.filter(line => reader.uncovered_lines.has(line.row.line)).map(line => line.id)
   Sheet {
-    column_tops: reader.columns,
+    column_tops: tops,
     whole_columns: surveyed,
-    names_are_numbered: reader.names_are_numbered,
+    names_are_numbered: reader.facts.names_are_numbered,
     lines,
     uncovered_subtotals: uncovered,
   }
 }
 
-// `width` is how many cells a line should have, and `counted` has the accounts so far.
+// `counted` has the accounts so far.
 // `first_lines` has where each of those and each subtotal was first seen, by its number, name and
 // amounts. `as_pasted` is none for as long as it would be the same as `counted`.
 type Reader {
-  layout: Layout,
-  header: Row?,
-  unclear_headings: Set<List<Text>>,
-  last_heading_line: Int,
-  columns: List<ColumnTop>,
-  amount_columns: Set<Int>,
-  side_columns: List<Size>,
-  mark_columns: List<Size>,
-  width: Int,
-  unclear_lines: Set<Int>,
-  names_are_numbered: Bool,
+  facts: Facts,
   counted: Tally = Tally(),
   repeats: Map<AccountId, Int> = Map(),
   first_lines: Map<(Text, Text, Stated), Int> = Map(),
@@ -161,50 +149,28 @@ type Reader {
     @first_lines.has((entry.id.number, entry.id.name, entry.stated))
   }
 
-fn Reader.new(grid: Grid, layout: Layout, surveyed: [WholeColumn]) -> Reader {
-  last_heading_line = grid.above_body().last()?.line else 0
-  width = grid.usual_width()
-  columns = column_tops(grid)
-  amount_columns = Set.of(surveyed.filter(it => it.id.is_for_amounts).map(it => Int(it.id.index)))
-  side_columns =
-    columns.map(it => it.index).filter(index => is_side_column(grid.rows, layout, index))
-  mark_columns = marks_and_currencies(columns)
-  unclear_lines = unclear_spacing(grid.rows, layout.separator)
-  names_are_numbered = are_names_numbered(grid, layout)
-  Reader {
-    layout,
-    header: grid.headings.header,
-    unclear_headings: grid.headings.unclear,
-    last_heading_line,
-    columns,
-    amount_columns,
-    side_columns,
-    mark_columns,
-    width,
-    unclear_lines,
-    names_are_numbered,
-  }
-}
-
 fn Reader.read(edit self, row: Row, verdict: Verdict?, is_kept_subtotal: Bool) -> Reading {
-  claim is_faithful(result, row, @layout, verdict) and @layout == old @layout
-  claim (result != :no_amount or may_be_skipped(row, @layout, @header)) and @header == old @header
+  claim is_faithful(result, row, @facts.layout, verdict) and @facts.layout == old @facts.layout
+  claim (result != :no_amount or may_be_skipped(row, @facts.layout, @facts.headings.header))
+    and @facts.headings.header == old @facts.headings.header
 
   // A total is left out by itself only if it's the sum of the accounts just above it.
   claim if result == :total {
-    read_stated(row, @layout) returns some(total) and is_sum_of_latest(old @counted.entries, total)
+    read_stated(row, @facts.layout) returns some(total)
+      and is_sum_of_latest(old @counted.entries, total)
   }
 
   // A subtotal, a repeat or a numbered total never is.
   claim if result == :total {
-    id = read_id(row, @layout, old @names_are_numbered)
+    id = read_id(row, @facts.layout, old @facts.names_are_numbered)
     (id.title().is_empty() or (is_called_total(id.title()) and not is_account_number(id.number)))
-      and read_stated(row, @layout) returns some(total)
+      and read_stated(row, @facts.layout) returns some(total)
       and is_no_repeat(id, total, old @counted.entries)
   }
 
   // Nor is a line that has words, unless they call it a total.
-  claim result != :total or may_be_total(row, read_id(row, @layout, old @names_are_numbered))
+  claim result != :total
+    or may_be_total(row, read_id(row, @facts.layout, old @facts.names_are_numbered))
 
   claim if result is :account(entry) {
     verdict == :count or is_plainly_new(entry, old @counted.entries)
@@ -220,12 +186,12 @@ fn Reader.read(edit self, row: Row, verdict: Verdict?, is_kept_subtotal: Bool) -
     return :left_out
   }
 
-  if @is_header_or_title(row) { return :no_amount }
+  if @facts.is_header_or_title(row) { return :no_amount }
 
-  found = read_stated(row, @layout) catch cell { return :doubtful(:unreadable(cell.text)) }
+  found = read_stated(row, @facts.layout) catch cell { return :doubtful(:unreadable(cell.text)) }
   stated = found
-    else return if @has_stray_amount(row) { :doubtful(:stray_amount) } else { :no_amount }
-  id = read_id(row, @layout, @names_are_numbered)
+    else return if @facts.has_stray_amount(row) { :doubtful(:stray_amount) } else { :no_amount }
+  id = read_id(row, @facts.layout, @facts.names_are_numbered)
   objection = if verdict == :count { none } else { @objection(row, id, stated) }
   if @note_subtotal(Entry { id, line: row.line, stated }, objection, verdict, is_kept_subtotal) {
     return :doubtful(:subtotal)
@@ -236,17 +202,17 @@ fn Reader.read(edit self, row: Row, verdict: Verdict?, is_kept_subtotal: Bool) -
   repeat = @repeats.get(id) else 0
   @repeats[id] = repeat + 1
   _ = @first_lines.get_or_insert((id.number, id.name, stated), row.line)
-  kind = text_in(row, @layout, :kind)
+  kind = text_in(row, @facts.layout, :kind)
   entry = Entry { id: AccountId { ..id, repeat }, line: row.line, stated, kind }
   @counted.add(entry)
   :account(entry)
 }
 
 fn Reader.note_left_out(edit self, row: Row, is_kept_subtotal: Bool) {
-  found = read_stated(row, @layout) catch _ { none }
+  found = read_stated(row, @facts.layout) catch _ { none }
   stated = found else return
-  if @is_header_or_title(row) { return }
-  id = read_id(row, @layout, @names_are_numbered)
+  if @facts.is_header_or_title(row) { return }
+  id = read_id(row, @facts.layout, @facts.names_are_numbered)
   entry = Entry { id, line: row.line, stated }
   _ = @note_subtotal(entry, @objection(row, id, stated), :leave_out, is_kept_subtotal)
 }
@@ -283,49 +249,16 @@ fn Reader.note_subtotal(
   true
 }
 
-// A long report repeats its header on each page.
-fn Reader.is_header_or_title(self, row: Row) -> Bool {
-  header = @header else return false
-  if @unclear_headings.has(row.cells) { return false }
-  row.cells == header.cells
-    or (row.line < header.line and could_be_headings(row) and not may_be_account(row, @layout))
-}
-
-fn Reader.has_stray_amount(self, row: Row) -> Bool {
-  for column, cell in row.cells {
-    is_accounted_for = @layout.role(column) == :number or @side_columns.has(column)
-    if is_amount(cell) and not is_accounted_for { return true }
-  }
-
-  is_uncut_account(row) or @unclear_lines.has(row.line)
-}
-
-// An account can be called "Credit" or "USD", so those are words too, outside their own columns.
-fn Reader.has_words(self, row: Row) -> Bool {
-  if row.cells.any(cell => is_wording(cell)) { return true }
-  for column, cell in row.cells {
-    is_in_place = @layout.role(column) == :mark or @mark_columns.has(column)
-    if is_mark_or_currency(cell) and not is_in_place { return true }
-  }
-
-  false
-}
-
 // What a line with a readable amount is, if it isn't plainly an account.
 fn Reader.objection(self, row: Row, id: AccountId, stated: Stated) -> Reading? {
-  if @unclear_headings.has(row.cells) { return :doubtful(:more_headings) }
-  if row.line < (@header?.line else 0) { return :doubtful(:above_header) }
-  if may_be_cut(row, @layout, @width, @amount_columns) { return :doubtful(:cut_amount) }
-  if may_have_two_accounts(row, @layout) { return :doubtful(:two_accounts) }
-  if row.line <= @last_heading_line or is_dated_title(row) { return :doubtful(:dated_title) }
-  if @unclear_lines.has(row.line) { return :doubtful(:unclear_spacing) }
+  if @facts.doubt_about(row) is some(doubt) { return :doubtful(doubt) }
   if not stated.is_zero() and @first_lines.get((id.number, id.name, stated)) is some(line) {
     return :doubtful(:repeat(line))
   }
 
   if id.title().is_empty() {
     if not @counted.adds_up_to(stated) { return :doubtful(:unnamed) }
-    is_named = @has_words(row) and not row.cells.any(cell => is_called_total(cell))
+    is_named = @facts.has_words(row) and not row.cells.any(cell => is_called_total(cell))
     return if is_named { :doubtful(:name_elsewhere) } else { :total }
   }
 
