@@ -43,7 +43,7 @@ pub fn Source.layout(self) -> Layout {
 pub fn Source.grid(self, separator: Separator) -> Grid { Grid(@text.lines(), separator) }
 
 pub fn Source.sheet(self, layout: Layout) -> Sheet {
-  read_sheet(@grid(layout.separator), layout, @verdicts, kept_subtotals: @kept_subtotals)
+  read_sheet(@grid(layout.separator), layout, @verdicts, @kept_subtotals)
 }
 
 fn Source.filed_lines(self) -> List<FiledLine> {

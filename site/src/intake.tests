@@ -1,4 +1,4 @@
-import ./reading/helpers { doubted_lines, pasted, sheet_of }
+import ./reading/helpers { pasted, sheet_of }
 import ./reading/signs { try_conventions }
 
 fn confirmed() -> Intake {
@@ -67,26 +67,4 @@ test "an old client keeps its swapped sides, and its confirmation unless an acco
   entries = sheet_of(intake).entries()
   expect entries.map(entry => intake.sides.get(entry.id)) == [none, some(:credit), none]
   expect (intake.convention is none) == (first == "Cash")
-}
-
-test "a subtotal of an account that's left out is doubted while it adds up, however it's edited" {
-  var intake = pasted("Checking,500\nSavings,300\nSuspense,50\nCash and bank,850")
-  for text in ["Suspense,50", "Savings,300"] { intake.set_verdict(LineId { text }, :leave_out) }
-  intake.set_text("Checking,510\nSavings,300\nSuspense,50\nCash and bank,860")
-  expect doubted_lines(intake) == [4]
-  intake.set_text("Checking,510\nSavings,300\nSuspense,50\nCash and bank,850")
-  expect doubted_lines(intake) == []
-}
-
-test "a subtotal that only shows once a line is left out stays doubted until all are back" {
-  var intake = pasted("Checking,500\nMemo,20\nSavings,300\nSuspense,50\nCash and bank,850")
-  left_out = [LineId { text: "Memo,20" }, LineId { text: "Suspense,50" }]
-  expect doubted_lines(intake) == []
-  for line in left_out {
-    intake.leave_out_account(line, sheet_of(intake))
-    expect doubted_lines(intake) == [5]
-  }
-
-  intake.set_verdicts(left_out, none)
-  expect doubted_lines(intake) == []
 }

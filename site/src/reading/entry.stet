@@ -1,6 +1,6 @@
 // What one row says about an account, before any sign convention is applied.
 import unicode
-import ../books/account { AccountId }
+import ../books/account { AccountId, Words }
 import ../books/money { Money, Side }
 import ./amounts { Written, read_amount, read_mark }
 import ./layout { Layout, Role, reads_just }
@@ -64,6 +64,10 @@ pub fn cut_number(name: Str) -> AccountId? {
     number,
     name: unicode.trim_where(rest else "", c => c is ' ' | '-' | '–' | '·' | ':'),
   }
+}
+
+pub fn is_called_total(name: Str) -> Bool {
+  Words.of(name).mention_any(["total", "subtotal", "summe"])
 }
 
 // The cell has this amount, or is blank and stands for zero.

@@ -1,11 +1,10 @@
 // Whether a sheet has its account numbers in its names. "1099 Contractors" can't say so by itself.
 import ./amounts { is_amount }
-import ./entry { cut_number, text_in }
+import ./entry { cut_number, is_called_total, text_in }
 import ./grid { Grid }
 import ./layout { Layout }
 import ./rows { Row }
 import ./titles { is_dated_title }
-import ./totals { is_called_total }
 
 // At least half of the names that have amounts begin with a number, not counting totals.
 pub fn are_names_numbered(grid: Grid, layout: Layout) -> Bool {

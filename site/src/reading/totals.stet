@@ -1,6 +1,30 @@
-// Lines that say that they're totals, or have no name to say anything.
-import ../books/account { Words }
+// A line that's called a total, or has no name or number. It's never counted unasked, and it's only
+// left out unasked if nothing says that it may be an account.
+import ../books/account { AccountId }
+import ./counting { Count }
+import ./doubt { Doubt }
+import ./entry { Entry, is_called_total }
+import ./facts { Facts }
+import ./numbers { is_account_number }
+import ./rows { Row }
 
-pub fn is_called_total(name: Str) -> Bool {
-  Words.of(name).mention_any(["total", "subtotal", "summe"])
+pub fn looks_like_total(id: AccountId) -> Bool {
+  title = id.title()
+  title.is_empty() or is_called_total(title)
+}
+
+// For a line that looks like a total. This is none if it plainly is one.
+pub fn doubt_about_total(row: Row, entry: Entry, facts: Facts, count: Count) -> Doubt? {
+  if count.original_of(entry) is some(line) { return :repeat(line) }
+
+  is_nameless = entry.id.title().is_empty()
+  if not count.adds_up_to(entry.stated) {
+    return if is_nameless { :unnamed } else { :wrong_total }
+  }
+
+  if is_account_number(entry.id.number) { return :numbered_total }
+  if not is_nameless { return none }
+
+  is_named = facts.has_words(row) and not row.cells.any(cell => is_called_total(cell))
+  if is_named { :name_elsewhere } else { none }
 }

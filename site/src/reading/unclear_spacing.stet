@@ -1,8 +1,8 @@
 // The lines on which single spaces don't show which column an amount is in.
+import ./entry { is_called_total }
 import ./grid { Grid }
 import ./spaced { amount_in_name }
 import ./titles { is_dated_title }
-import ./totals { is_called_total }
 
 // Single spaces can't show an empty cell, and leave any bare digits but the last in the name. So a
 // line with fewer amounts than another is unclear, and so is one with an amount left in its name.
