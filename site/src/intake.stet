@@ -17,17 +17,17 @@ import ./reading/separator_guess { guess_separator }
 import ./reading/sheet { Sheet, read_sheet }
 import ./reading/signs { Convention, Trial }
 
-// The pasted text, and how the accountant has said to read it. `kept_subtotals` has lines that came
-// to be doubted as accounts were left out, so that leaving out more can't end their doubt.
+// The pasted text, and how the accountant has said to read it. `uncovered_subtotals` has those
+// that the sheet had whenever an account was left out, as counting.stet explains.
 pub data Source {
   text: Text = "",
   chosen_layout: Layout? = none,
   verdicts: Map<LineId, Verdict> = Map(),
   answer: Answer? = none,
-  kept_subtotals: Set<LineId> = Set(),
+  uncovered_subtotals: Set<LineId> = Set(),
 }
 
-pub Source is Json
+pub Source is Json { uncovered_subtotals as "kept_subtotals" }
 
 pub fn Source.layout(self) -> Layout {
   claim @chosen_layout is none or @chosen_layout == result
@@ -43,7 +43,7 @@ pub fn Source.layout(self) -> Layout {
 pub fn Source.grid(self, separator: Separator) -> Grid { Grid(@text.lines(), separator) }
 
 pub fn Source.sheet(self, layout: Layout) -> Sheet {
-  read_sheet(@grid(layout.separator), layout, @verdicts, @kept_subtotals)
+  read_sheet(@grid(layout.separator), layout, @verdicts, @uncovered_subtotals)
 }
 
 fn Source.filed_lines(self) -> List<FiledLine> {
@@ -142,29 +142,30 @@ pub fn Intake.choose(edit self, balances: Balances) {
 
 pub fn Intake.withdraw_answer(edit self) { @set_source(Source { ..@source, answer: none }) }
 
-// For a line that isn't doubted. `sheet` is how the source reads now, which is slow to work out.
+// This changes what the lines below add up to, so the subtotals that are uncovered now have to be
+// remembered. `sheet` is how the source reads now, which is slow to work out.
 pub fn Intake.leave_out_account(edit self, line: LineId, sheet: Sheet) {
   var source = @source
   source.verdicts[line] = :leave_out
-  for id in sheet.uncovered_subtotals { source.kept_subtotals.add(id) }
+  for id in sheet.uncovered_subtotals { source.uncovered_subtotals.add(id) }
   @set_source(source)
 }
 
-pub fn Intake.set_verdict(edit self, line: LineId, verdict: Verdict?) {
-  @set_verdicts([line], verdict)
+// A line that's doubted isn't added up, so leaving it out can't end another's doubt.
+pub fn Intake.answer_doubts(edit self, lines: [LineId], verdict: Verdict) {
+  var source = @source
+  for line in lines { source.verdicts[line] = verdict }
+  @set_source(source)
 }
 
-pub fn Intake.set_verdicts(edit self, lines: [LineId], verdict: Verdict?) {
+// Takes back either kind of verdict. Once no line is left out, no subtotal is uncovered.
+pub fn Intake.reset_line(edit self, line: LineId) {
   var source = @source
-  for line in lines {
-    if verdict is some(given) {
-      source.verdicts[line] = given
-    } else {
-      _ = source.verdicts.swap_remove(line)
-    }
+  _ = source.verdicts.swap_remove(line)
+  if not source.verdicts.any((_, given) => given == :leave_out) {
+    source.uncovered_subtotals.clear()
   }
 
-  if not source.verdicts.any((_, given) => given == :leave_out) { source.kept_subtotals.clear() }
   @set_source(source)
 }
 

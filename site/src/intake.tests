@@ -36,13 +36,26 @@ test "the same text with other line endings changes nothing" {
 
 test "whatever could change a balance takes back the confirmation" {
   var intake = confirmed()
-  match each("layout", "guess", "answer", "no answer", "verdict", "convention", "side") {
+  line = LineId { text: "Cash,4,5" }
+  match each(
+    "layout",
+    "guess",
+    "answer",
+    "no answer",
+    "doubt",
+    "account",
+    "reset",
+    "convention",
+    "side",
+  ) {
     "answer" => intake.choose(:column(1))
     "no answer" => intake.withdraw_answer()
     "guess" => intake.guess_again()
     "layout" =>
       intake.set_layout(Layout { separator: :comma, decimal: :point, roles: [:name, :balance] })
-    "verdict" => intake.set_verdict(LineId { text: "Cash,4,5" }, :leave_out)
+    "doubt" => intake.answer_doubts([line], :leave_out)
+    "account" => intake.leave_out_account(line, sheet_of(intake))
+    "reset" => intake.reset_line(line)
     "convention" => intake.pick(:negative_debits)
     else => intake.set_side(AccountId { number: "", name: "Cash" }, :credit)
   }

@@ -80,13 +80,13 @@ pub fn paste_and_answer(client: Client) -> Intake {
       continue
     }
 
-    intake.set_verdict(line.id, :count)
+    intake.answer_doubts([line.id], :count)
   }
 
   // A title or a total may be asked about, but no other account ever is.
   for line in sheet_of(intake).doubtful_lines() {
     expect not client.written.lines.has(line.row.line)
-    intake.set_verdict(line.id, :leave_out)
+    intake.answer_doubts([line.id], :leave_out)
   }
 
   intake

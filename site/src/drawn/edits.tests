@@ -55,8 +55,13 @@ test "however a sheet is edited, each account keeps its own decisions, and gets 
       :paste_again => intake.set_text("")
       :leave_out => {
         accounts[at].is_left_out = not accounts[at].is_left_out
-        line = sheet_of(intake).lines[first_line - 1 + at].id
-        intake.set_verdict(line, if accounts[at].is_left_out { :leave_out } else { none })
+        sheet = sheet_of(intake)
+        line = sheet.lines[first_line - 1 + at]
+        match line.reading {
+          _ if not accounts[at].is_left_out => intake.reset_line(line.id)
+          :account(_) => intake.leave_out_account(line.id, sheet)
+          else => intake.answer_doubts([line.id], :leave_out)
+        }
       }
       :decide => if sheet_of(intake).lines[first_line - 1 + at].reading is :account(entry) {
         (side, category) = (pick(edit rng, Side.all), pick(edit rng, standard_categories).id)

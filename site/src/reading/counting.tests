@@ -5,9 +5,9 @@ test "two lines that are the same are told apart" {
   expect after_two_accounts(twin) == :doubtful(:repeat(3))
 
   var intake = pasted("{ordinary_sheet}\n{twin}")
-  intake.set_verdict(LineId { text: twin, repeat: 1 }, :count)
+  intake.answer_doubts([LineId { text: twin, repeat: 1 }], :count)
   expect sheet_of(intake).lines[3].reading is :account(entry) and entry.id.repeat == 1
-  intake.set_verdict(LineId { text: twin, repeat: 1 }, :leave_out)
+  intake.answer_doubts([LineId { text: twin, repeat: 1 }], :leave_out)
   expect sheet_of(intake).lines[3].reading == :left_out
 }
 
@@ -24,7 +24,7 @@ test "a subtotal is doubted in both copies of a sheet that's pasted twice" {
   text = "Account,Balance\nChecking,5\nSavings,3\nCash and bank,8\nSales,-8\n".repeat(2)
   var intake = pasted(text)
   if each(false, true) {
-    intake.set_verdict(LineId { text: "Cash and bank,8" }, :leave_out)
+    intake.answer_doubts([LineId { text: "Cash and bank,8" }], :leave_out)
   }
 
   expect sheet_of(intake).entries().map(entry => entry.line) == [2, 3, 5]
@@ -32,7 +32,10 @@ test "a subtotal is doubted in both copies of a sheet that's pasted twice" {
 
 test "a subtotal of an account that's left out is doubted while it adds up, however it's edited" {
   var intake = pasted("Checking,500\nSavings,300\nSuspense,50\nCash and bank,850")
-  for text in ["Suspense,50", "Savings,300"] { intake.set_verdict(LineId { text }, :leave_out) }
+  for text in ["Suspense,50", "Savings,300"] {
+    intake.leave_out_account(LineId { text }, sheet_of(intake))
+  }
+
   intake.set_text("Checking,510\nSavings,300\nSuspense,50\nCash and bank,860")
   expect doubted_lines(intake) == [4]
   intake.set_text("Checking,510\nSavings,300\nSuspense,50\nCash and bank,850")
@@ -48,6 +51,6 @@ test "a subtotal that only shows once a line is left out stays doubted until all
     expect doubted_lines(intake) == [5]
   }
 
-  intake.set_verdicts(left_out, none)
+  for line in left_out { intake.reset_line(line) }
   expect doubted_lines(intake) == []
 }

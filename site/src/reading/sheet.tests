@@ -20,7 +20,7 @@ test "a line that may hide a balance is doubted" {
 
 fn once_counted(text: Str) -> Reading {
   var intake = pasted("{ordinary_sheet}\n{text}")
-  intake.set_verdict(LineId { text }, :count)
+  intake.answer_doubts([LineId { text }], :count)
   sheet_of(intake).lines[3].reading
 }
 

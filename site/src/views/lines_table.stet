@@ -10,18 +10,16 @@ import ../workspace
 
 const questions_at_once = 5
 
-fn judge(line: LineId, verdict: Verdict?) {
-  workspace.change(intake => intake.set_verdict(line, verdict))
+fn answer(lines: [Line], verdict: Verdict) {
+  ids = lines.map(line => line.id)
+  workspace.change(intake => intake.answer_doubts(ids, verdict))
 }
+
+fn reset(line: LineId) { workspace.change(intake => intake.reset_line(line)) }
 
 fn leave_out_account(line: LineId) {
   sheet = results.sheet
   workspace.change(intake => intake.leave_out_account(line, sheet))
-}
-
-fn leave_out_all(lines: [Line]) {
-  ids = lines.map(line => line.id)
-  workspace.change(intake => intake.set_verdicts(ids, :leave_out))
 }
 
 pub view DoubtfulLines(lines: [Line]) {
@@ -41,11 +39,11 @@ pub view DoubtfulLines(lines: [Line]) {
           </div>
           <div class="row">
             if doubt.can_count() {
-              <button aria-label="Count line {number}" on.click={judge(line.id, :count)}>
+              <button aria-label="Count line {number}" on.click={answer([line], :count)}>
                 "Count it"
               </button>
             }
-            <button aria-label="Leave out line {number}" on.click={judge(line.id, :leave_out)}>
+            <button aria-label="Leave out line {number}" on.click={answer([line], :leave_out)}>
               "Leave it out"
             </button>
           </div>
@@ -55,7 +53,9 @@ pub view DoubtfulLines(lines: [Line]) {
     if lines.size > questions_at_once {
       <div class="row">
         <span class="muted">"These are the first {questions_at_once}."</span>
-        <button class="link" on.click={leave_out_all(lines)}>"Leave out all {lines.size}"</button>
+        <button class="link" on.click={answer(lines, :leave_out)}>
+          "Leave out all {lines.size}"
+        </button>
       </div>
     }
   </section>
@@ -124,11 +124,7 @@ pub view LinesTable() {
         if field != "actions" {
           <span class.muted={not row.is_account}>{@table.cell_text(row, field)}</span>
         } else if results.source.verdicts.has(row.id) {
-          <button
-            class="ghost small"
-            aria-label="Reset line {row.line}"
-            on.click={judge(row.id, none)}
-          >
+          <button class="ghost small" aria-label="Reset line {row.line}" on.click={reset(row.id)}>
             "Reset"
           </button>
         } else if row.is_account {

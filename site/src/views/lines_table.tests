@@ -1,5 +1,7 @@
 import test_tabs { BrowserTab, css }
-import ./helpers { column, confirm_signs, export_all, paste, pick_category, see_balances }
+import ./helpers {
+  column, confirm_signs, export_all, open_saved, paste, pick_category, see_balances,
+}
 
 with test_tabs
 
@@ -230,4 +232,14 @@ test "an uncovered subtotal is an account again once it's edited" {
   tab = uncover_subtotal()
   tab.type("Trial balance", with_memo.replace("850", "851"))
   expect column(tab, "Lines", 4)[4] == "Account"
+}
+
+test "an uncovered subtotal that was saved under its first name is still doubted" {
+  tab = open_saved(`
+    {"has_old_ids":false,"intake":{"book":{},"source":{
+    "text":"Checking,500\nMemo,20\nSavings,300\nSuspense,50\nCash and bank,850",
+    "verdicts":[[{"text":"Memo,20"},"leave_out"],[{"text":"Suspense,50"},"leave_out"]],
+    "kept_subtotals":[{"text":"Cash and bank,850"}]}}}
+    `)
+  expect doubts(tab).map(doubt => Text(doubt.cut('.').0)) == ["Line 5"]
 }
