@@ -1,6 +1,6 @@
 import test_tabs { css, open_tab }
 import ./views/helpers {
-  column, confirm_signs, export_all, open_saved, paste, pick_category, try_sample, use_our_chart,
+  column, confirm_signs, export_all, paste, pick_category, try_sample, use_our_chart,
 }
 
 with test_tabs
@@ -21,26 +21,6 @@ test "a reload comes back to the same step, with its decisions" {
   pick_category(tab, "Category for Mystery", "revenue")
   tab.reload()
   expect column(tab, "Accounts", 4) == ["Cash and equivalents", "Revenue"]
-}
-
-// The first "Other" is now doubted, and "1099" is no longer a number.
-const saved_with_old_ids = `
-  {"intake":{"book":{},"convention":"negative_credits",
-  "source":{"text":"Cash,100\nRent,7\nOther,107\nOther,9\n1099 Office help,5"},
-  "by_hand":[
-    [{"number":"","name":"Other"},{"split":{"shares":[{"category":"other_assets","percent":100}]}}],
-    [{"number":"","name":"Other","repeat":1},{"split":{"shares":[{"category":"travel","percent":100}]}}],
-    [{"number":"1099","name":"Office help"},{"split":{"shares":[{"category":"payroll","percent":100}]}}]
-  ]}}
-  `
-
-test "decisions that an earlier version saved stay with their own accounts" {
-  set_time_limit(120s)
-  tab = open_saved(saved_with_old_ids)
-  tab.click("Count line 3")
-  tab.reload()
-  expect column(confirm_signs(tab), "Accounts", 4)[2..]
-    == ["Other assets", "Travel and vehicles", "Payroll and benefits"]
 }
 
 test "undo goes back to where a change was made, and redo makes it again" {

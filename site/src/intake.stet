@@ -93,8 +93,7 @@ fn Intake.set_source(edit self, take source: Source) {
   decided = Set.of(@by_hand.keys() + @sides.keys())
   if decided.size > 0 {
     refiling = Refiling.of(@source.filed_lines(), @departed, source.filed_lines(), decided)
-    @by_hand = refiling.apply(@by_hand)
-    @sides = refiling.apply(@sides)
+    @refile(refiling)
     @departed = refiling.departed
   }
 
@@ -102,12 +101,8 @@ fn Intake.set_source(edit self, take source: Source) {
   @convention = none
 }
 
-// For a client that an earlier version of the page saved. A number can decide a side, so if an
-// account has lost its number, the signs have to be confirmed again.
-pub fn Intake.refile_old_ids(edit self) {
-  layout = @source.layout()
-  refiling = Refiling.of_old_ids(@source.sheet(layout), layout)
-  if refiling.new_ids.all((old_id, id) => old_id == id) { return }
+// Moves each decision to its account's new id.
+pub fn Intake.refile(edit self, refiling: Refiling) {
   @by_hand = refiling.apply(@by_hand)
   @sides = refiling.apply(@sides)
   @convention = none

@@ -70,14 +70,3 @@ test "a saved confirmation of one column doesn't count for a sheet that's now re
   expect saved.confirmed_among(trials) is none
   expect saved.convention_among(trials).accounts(entries, Map()).map(it => it.balance) == [5, -5]
 }
-
-test "an old client keeps its swapped sides, and its confirmation unless an account's id changes" {
-  first = each("Cash", "1000 Cash")
-  var intake = pasted("{first},1\n1099 Office help,5\nRent,9")
-  intake.set_side(AccountId { number: "1099", name: "Office help" }, :credit)
-  intake.confirm(:natural)
-  intake.refile_old_ids()
-  entries = sheet_of(intake).entries()
-  expect entries.map(entry => intake.sides.get(entry.id)) == [none, some(:credit), none]
-  expect (intake.convention is none) == (first == "Cash")
-}

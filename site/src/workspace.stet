@@ -7,10 +7,11 @@ import ./firm/chart_change { ChartChange }
 import ./firm/firm_file { FirmFile }
 import ./intake { Intake }
 import ./mapping/rule_book { RuleBook }
+import ./old_ids { upgrade_ids }
 import ./wizard { Screen }
 
 // `firm_book` has the rules that a new client starts with, if they aren't the standard ones.
-// `has_old_ids` is missing from what earlier versions saved, which filed some accounts another way.
+// `has_old_ids` is missing from what earlier versions saved, which old_ids.stet brings up to date.
 data Workspace {
   intake: Intake,
   firm_book: RuleBook? = none,
@@ -22,7 +23,7 @@ Workspace is Json
 
 fn read_workspace(text: Str) -> Workspace? {
   var workspace = try json.try_decode<Workspace>(text)
-  if workspace.has_old_ids { workspace.intake.refile_old_ids() }
+  if workspace.has_old_ids { upgrade_ids(edit workspace.intake) }
   Workspace { ..workspace, has_old_ids: false }
 }
 

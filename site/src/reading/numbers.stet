@@ -9,5 +9,3 @@ pub fn is_account_number(word: Str) -> Bool {
 pub fn is_year(cell: Str) -> Bool { cell.to_int() is some(year) and 1990 <= year <= 2099 }
 
 pub fn is_day(word: Str) -> Bool { word.size <= 2 and word.to_int() is some(1..=31) }
-
-

@@ -4,8 +4,7 @@ import json { Json }
 import ../books/account { AccountId }
 import ./entry { cut_number, read_id }
 import ./layout { Layout }
-import ./numbers { is_account_number }
-import ./sheet { Reading, Sheet }
+import ./sheet { Sheet }
 
 // A line, and the id that any decisions about it are filed under.
 pub data FiledLine { id: AccountId, text: Text }
@@ -73,29 +72,6 @@ pub fn Refiling.of(
   }
 
   refiling
-}
-
-// Earlier versions of the page took any name's first digits for its number, and counted some lines
-// that are now doubted. This takes the ids that they gave to those that the lines have now.
-pub fn Refiling.of_old_ids(sheet: Sheet, layout: Layout) -> Refiling {
-  var repeats = Map<AccountId, Int>(), new_ids = Map<AccountId, AccountId>()
-  filed = filed_lines(sheet, layout)
-  for takes_accounts in [true, false] {
-    for i, line in sheet.lines {
-      id = read_id(line.row, layout, not layout.roles.has(:number))
-      if was_account(line.reading, id) != takes_accounts { continue }
-      edit repeat = repeats.get_or_insert(id, 0)
-      new_ids[AccountId { ..id, repeat }] = filed[i].id
-      repeat += 1
-    }
-  }
-
-  Refiling { new_ids, departed: [] }
-}
-
-fn was_account(reading: Reading, old_id: AccountId) -> Bool {
-  reading is :account(_) | :doubtful(:subtotal | :repeat(_))
-    or (reading == :doubtful(:wrong_total) and is_account_number(old_id.number))
 }
 
 fn by_name(lines: [FiledLine], names: Set<AccountId>) -> Map<AccountId, List<FiledLine>> {
