@@ -3,6 +3,7 @@ import json { Json }
 import ./books/account { AccountId }
 import ./books/category { Successors }
 import ./books/money { Side }
+import ./line_endings { with_plain_line_endings }
 import ./mapping/rule_book { RuleBook }
 import ./mapping/rules { Treatment }
 import ./reading/choice { Answer }
@@ -109,7 +110,7 @@ pub fn Intake.refile(edit self, refiling: Refiling) {
 }
 
 pub fn Intake.set_text(edit self, text: Str) {
-  plain = text.trim_prefix("\u{feff}").replace("\r\n", "\n").replace("\r", "\n")
+  plain = with_plain_line_endings(text)
   if plain != @source.text { @set_source(Source { ..@source, text: plain }) }
 }
 

@@ -27,9 +27,7 @@ fn read_workspace(text: Str) -> Workspace? {
   Workspace { ..workspace, has_old_ids: false }
 }
 
-fn Workspace.starting_book(self) -> RuleBook {
-  @firm_book else RuleBook.standard().following(@chart.successors)
-}
+fn Workspace.starting_book(self) -> RuleBook { @firm_book else RuleBook.standard_for(@chart) }
 
 fn Workspace.fresh_intake(self) -> Intake { Intake(@starting_book()) }
 

@@ -39,15 +39,16 @@ fn Chart.listing(self) -> Listing {
   Listing { categories: @categories, missing: @missing, successors: @successors, next_id: @next_id }
 }
 
-// No page gives out this many ids, and a counter that's near its end would soon overflow.
-pub const damaged_count = 1_000_000_000
+// No page gives out this many ids of categories or of rules. So a counter that has reached this is
+// damaged, and one that's near its end would soon overflow.
+pub const id_limit = 1_000_000_000
 
 // No id is or will be given twice. Each standard category is still known, or else its successor is.
 fn Listing.has_sound_ids(self) -> Bool {
   ids = (@categories + @missing).map(category => category.id)
   known = Set.of(ids)
   known.size == ids.size
-    and @next_id < damaged_count
+    and @next_id < id_limit
     and not ids.any(id => id is :own(number) and number >= @next_id)
     and @successors.all((id, _) => id is not :own(_) and not known.has(id))
     and standard_categories.all(category => known.has(category.id.following(@successors)))

@@ -5,6 +5,7 @@ import ../books/category { Category, CategoryId, Section }
 import ../books/chart { Chart }
 import ../books/faults { faults_in, max_categories }
 import ../books/money { Side }
+import ../line_endings { with_plain_line_endings }
 
 const headings: List<Text> = ["Code", "Category", "Section", "Side"]
 
@@ -91,11 +92,7 @@ fn read_category(row: Row, id: CategoryId, edit problems: List<Problem>) -> Cate
 
 // This skips blank rows, and stops once there are too many for a chart.
 fn read_rows(text: Str, edit problems: List<Problem>) -> List<Row> {
-  lines = text.trim_prefix("\u{feff}")
-    .replace("\r\n", "\n")
-    .replace("\r", "\n")
-    .lines()
-    .map(it => Text(it))
+  lines = with_plain_line_endings(text).lines().map(it => Text(it))
   separator = separator_of(lines)
 
   var rows = List<Row>()

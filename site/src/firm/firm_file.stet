@@ -1,7 +1,7 @@
 // What a firm passes to a colleague. Nothing of a client's can be put in one.
 import json { Json }
 import ../books/account { plain_words }
-import ../books/chart { Chart, damaged_count }
+import ../books/chart { Chart, id_limit }
 import ../mapping/rule_book { RuleBook }
 import ../mapping/rules { Pattern, Treatment }
 
@@ -30,7 +30,7 @@ pub fn FirmFile.read(text: Str) -> FirmFile? {
 }
 
 fn has_sound_ids(book: RuleBook) -> Bool {
-  1 <= book.next_id < damaged_count
+  1 <= book.next_id < id_limit
     and book.rules.all(rule => 1 <= rule.id < book.next_id)
     and Set.of(book.rules.map(rule => rule.id)).size == book.rules.size
 }

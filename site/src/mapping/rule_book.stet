@@ -2,11 +2,16 @@
 import json { Json }
 import ../books/account { plain_words }
 import ../books/category { CategoryId, Successors, standard_categories }
+import ../books/chart { Chart }
 import ./rules { Pattern, Rank, Rule, Treatment }
 
 // A trail cites a rule by its id, so a deleted rule's id isn't given out again.
 pub data RuleBook { rules: List<Rule> = [], next_id: Int = 1 }
 pub RuleBook is Json
+
+// Ids start at 1, so this can stand for a rule that isn't in a book yet. `save` gives it a real
+// one.
+pub const unsaved_id = 0
 
 pub fn RuleBook.add(edit self, pattern: Pattern, rank: Rank, treatment: Treatment) {
   @rules.push(Rule { id: @next_id, pattern, rank, treatment })
@@ -52,6 +57,11 @@ pub fn RuleBook.standard() -> RuleBook {
   allowances: Pattern = :keywords(["allowance for doubtful", "allowance for bad debt"])
   book.add(allowances, 2, Treatment.all_to(:receivables))
   book
+}
+
+// The standard rules, with a successor in place of each standard category that has left the chart.
+pub fn RuleBook.standard_for(chart: Chart) -> RuleBook {
+  RuleBook.standard().following(chart.successors)
 }
 
 fn RuleBook.add_keywords(edit self, listed: Str, rank: Rank, category: CategoryId) {

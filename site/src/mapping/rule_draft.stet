@@ -1,11 +1,13 @@
 // A rule while it's being filled in.
 import ../books/account { plain_words }
 import ../books/chart { Chart }
+import ./rule_book { unsaved_id }
 import ./rules { Pattern, Rank, Rule }
 import ./treatment_draft { Mistake, TreatmentDraft }
 
 // It keeps both kinds of pattern, so that switching between them loses nothing that was typed.
 pub data RuleDraft {
+  id: Int = unsaved_id,
   is_range: Bool = false,
   first: Text = "",
   last: Text = "",
@@ -15,7 +17,7 @@ pub data RuleDraft {
 }
 
 pub fn RuleDraft.of(rule: Rule) -> RuleDraft {
-  draft = RuleDraft { rank: rule.rank, treatment: TreatmentDraft.of(rule.treatment) }
+  draft = RuleDraft { id: rule.id, rank: rule.rank, treatment: TreatmentDraft.of(rule.treatment) }
   match rule.pattern {
     :range(first, last) => RuleDraft { ..draft, is_range: true, first: "{first}", last: "{last}" }
     :keywords(keywords) => RuleDraft { ..draft, keywords }
@@ -41,8 +43,8 @@ pub fn RuleDraft.pattern(self) -> Pattern {
   :range(first, last)
 }
 
-pub fn RuleDraft.finish(self, id: Int) -> Rule {
-  Rule { id, pattern: @pattern(), rank: @rank, treatment: @treatment.finish() }
+pub fn RuleDraft.finish(self) -> Rule {
+  Rule { id: @id, pattern: @pattern(), rank: @rank, treatment: @treatment.finish() }
 }
 
 pub fn RuleDraft.mistake(self, chart: Chart) -> Text? {

@@ -51,9 +51,6 @@ pub fn Convention.balance(self, entry: Entry, chosen: Side?) -> Money {
   claim @uses_two_columns() and entry.stated.credit != 0
     or result == entry.stated.amount
     or result == -entry.stated.amount
-  claim if @uses_two_columns() and entry.stated.amount == 0 {
-    result == entry.stated.credit or result == -entry.stated.credit
-  }
 
   claim if not @uses_two_columns() and entry.stated.amount != 0 {
     (result < 0) == is_credit(self, entry, chosen)

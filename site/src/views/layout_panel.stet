@@ -7,12 +7,12 @@ import ../reading/rows { Separator }
 import ../results
 import ../workspace
 
-fn choose(take layout: Layout) { workspace.change(intake => intake.set_layout(layout)) }
+fn set_layout(take layout: Layout) { workspace.change(intake => intake.set_layout(layout)) }
 
 fn assign(column: Size, role: Role) {
   var layout = results.layout
   layout.assign(column, role)
-  choose(layout)
+  set_layout(layout)
 }
 
 pub view LayoutPanel() {
@@ -36,7 +36,7 @@ pub view LayoutPanel() {
         <select
           disabled={is_blank}
           value={results.layout.separator}
-          on.change={choose(guess_layout(results.source.grid(value)))}
+          on.change={set_layout(guess_layout(results.source.grid(value)))}
         >
           for separator in Separator.all {
             <option value={separator.name}>{separator.label}</option>
@@ -48,7 +48,7 @@ pub view LayoutPanel() {
         <select
           disabled={is_blank}
           value={results.layout.decimal}
-          on.change={choose(Layout { ..results.layout, decimal: value })}
+          on.change={set_layout(Layout { ..results.layout, decimal: value })}
         >
           for decimal in DecimalMark.all { <option value={decimal.name}>{decimal.example}</option> }
         </select>

@@ -3,7 +3,7 @@ import icons { Icon }
 import widgets/menus
 import widgets/tabs
 import widgets/toasts
-import ../mapping/rule_book { RuleBook }
+import ../mapping/rule_book { RuleBook, unsaved_id }
 import ../mapping/rules { Rule }
 import ../results
 import ../wizard
@@ -93,7 +93,7 @@ view AccountsAndRules() {
       }
     </tabs.Panel>
     if @form is :open(rule) {
-      <RuleDialog key={rule?.id else 0} rule={rule} on.close={@form = :closed}/>
+      <RuleDialog key={rule?.id else unsaved_id} rule={rule} on.close={@form = :closed}/>
     }
   </section>
 }
@@ -104,7 +104,7 @@ fn keep_rules() {
 }
 
 fn restore_rules() {
-  book = RuleBook.standard().following(results.chart.successors)
+  book = RuleBook.standard_for(results.chart)
   workspace.change(intake => intake.book = copy book)
   toasts.show("This client has the standard rules again.")
 }

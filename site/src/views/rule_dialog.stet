@@ -15,7 +15,7 @@ pub view RuleDialog(rule: Rule?, on.close) {
   var draft = rule.map(it => RuleDraft.of(it)) else RuleDraft {}
 
   fn save() {
-    finished = @draft.finish(rule?.id else 0) catch _ { return }
+    finished = @draft.finish() catch _ { return }
     workspace.change(intake => intake.book.save(finished))
     on.close()
   }
@@ -32,7 +32,7 @@ pub view RuleDialog(rule: Rule?, on.close) {
       <h2>{title}</h2>
       <PatternFields draft={edit @draft}/>
       <TreatmentEditor draft={edit @draft.treatment}/>
-      <Preview draft={@draft} id={rule?.id}/>
+      <Preview draft={@draft}/>
       <footer>
         if rule is some(saved) {
           <button type="button" class="ghost danger apart" on.click={delete(saved.id)}>
@@ -104,7 +104,7 @@ fn prospect(placement: Placement, draft: RuleDraft, others: [Rule]) -> Text {
     if draft.rank > strongest { return "Outranked" }
   }
 
-  rule = draft.finish(0) catch _ { return "Decides" }
+  rule = draft.finish() catch _ { return "Decides" }
   objection = rule.objection(subject.suggestion, placement.account.balance, results.chart)
     else return "Decides"
   "{against(objection)}, so it will wait"
@@ -115,9 +115,9 @@ fn claimed_by(draft: RuleDraft) -> List<Placement> {
   results.placements.filter(placement => pattern.matches(Subject.of(placement.account.id)))
 }
 
-view Preview(draft: RuleDraft, id: Int?) {
+view Preview(draft: RuleDraft) {
   claimed = claimed_by(draft)
-  others = results.rules.filter(rule => rule.id != id)
+  others = results.rules.filter(rule => rule.id != draft.id)
 
   <ul class="summary" aria-live="polite">
     <li>
