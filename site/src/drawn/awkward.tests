@@ -8,24 +8,48 @@ import ../reading/signs { Convention }
 import ./books { Held, digits, draw_accounts, pick }
 import ./sheets { LastYear, Numbers, Style, Written, draw_style, lay_out, write }
 
-// `on_line` has the balances in cents that are really on each line, from the first line down.
-// `columns` is the answer, should the page ask which to use.
-data Truth { on_line: List<List<Int>>, signs: Convention, columns: Balances }
+// A line's cells, and the balances in cents that are really on it.
+data TrueLine { cells: List<Text>, balances: List<Int> = [] }
 
-fn expect_right_or_doubted(text: Str, truth: Truth) {
+// `on_line` has the balances on each line of the text, from the first line down.
+data Truth { text: Text, on_line: List<List<Int>> }
+
+fn Truth.laid_out(lines: [TrueLine], style: Style) -> Truth {
+  Truth {
+    text: lay_out(lines.map(line => copy line.cells), style),
+    on_line: lines.map(line => copy line.balances),
+  }
+}
+
+// No cell is put in quotes, even if it has a comma.
+fn Truth.joined_by_commas(lines: [TrueLine]) -> Truth {
+  Truth {
+    text: lines.map(line => line.cells.join(",")).join("\n"),
+    on_line: lines.map(line => copy line.balances),
+  }
+}
+
+fn Truth.of(accounts: [Held], written: Written) -> Truth {
+  var on_line = List.filled(written.text.lines().size, List<Int>())
+  for i, line in written.lines { on_line[line - 1].push(accounts[i].cents) }
+  Truth { text: written.text, on_line }
+}
+
+// `columns` is the answer, should the page ask which to use.
+fn expect_right_or_doubted(truth: Truth, signs: Convention, columns: Balances) {
   var intake = pasted("")
-  intake.set_text(text)
+  intake.set_text(truth.text)
   if choice_of(intake) == :open {
     // If the right columns aren't on offer, the question stays open, and nothing can be exported.
     offered = on_offer(sheet_of(intake), intake.source.layout()).map(column => column.id.index)
-    if not truth.columns.columns().all(column => offered.has(column)) { return }
-    intake.choose(truth.columns)
+    if not columns.columns().all(column => offered.has(column)) { return }
+    intake.choose(columns)
   }
 
   for line in sheet_of(intake).lines {
     if line.reading is :doubtful(_) { continue }
     found: List<Int> = match line.reading {
-      :account(entry) => [truth.signs.balance(entry, none).units]
+      :account(entry) => [signs.balance(entry, none).units]
       else => []
     }
 
@@ -40,12 +64,6 @@ fn draw_signed_style(edit rng: Rng) -> Style {
   Style { ..style, signs: if style.signs == :natural { :negative_credits } else { style.signs } }
 }
 
-fn Truth.of(accounts: [Held], written: Written, style: Style) -> Truth {
-  var on_line = List.filled(written.text.lines().size, List<Int>())
-  for i, line in written.lines { on_line[line - 1].push(accounts[i].cents) }
-  Truth { on_line, signs: style.signs, columns: written.balances() }
-}
-
 const with_cells = Separator.all.filter(separator => separator != :space)
 
 test "accounts that are side by side are read apart, or doubted" (seed: u32) {
@@ -56,27 +74,25 @@ test "accounts that are side by side are read apart, or doubted" (seed: u32) {
   sides = [accounts.filter(held => held.cents > 0), accounts.filter(held => held.cents < 0)]
   if sides.any(side => side.is_empty()) { return }
 
-  var rows: List<List<Text>> = [
-    if names_first {
-      ["Account", "Debit", "Account", "Credit"]
-    } else {
-      ["Debit", "Account", "Credit", "Account"]
-    },
-  ]
+  headings: List<Text> = if names_first {
+    ["Account", "Debit", "Account", "Credit"]
+  } else {
+    ["Debit", "Account", "Credit", "Account"]
+  }
 
-  var on_line: List<List<Int>> = [[]]
+  var lines: List<TrueLine> = [TrueLine { cells: headings }]
   for i in 0..max(sides[0].size, sides[1].size) {
-    rows.push(sides.flat_map(side => {
+    cells = sides.flat_map(side => {
       held = side.get(i) else return List.filled(2, Text(""))
-      cells: List<Text> = [held.kind.name, style.amount(held.cents.abs())]
-      if names_first { cells } else { cells.reversed() }
-    }))
+      half: List<Text> = [held.kind.name, style.amount(held.cents.abs())]
+      if names_first { half } else { half.reversed() }
+    })
 
-    on_line.push(sides.filter_map(side => side.get(i)?.cents))
+    lines.push(TrueLine { cells, balances: sides.filter_map(side => side.get(i)?.cents) })
   }
 
   columns: Balances = if names_first { :pair(1, 3) } else { :pair(0, 2) }
-  expect_right_or_doubted(lay_out(rows, style), Truth { on_line, signs: :columns, columns })
+  expect_right_or_doubted(Truth.laid_out(lines, style), :columns, columns)
 }
 
 test "whatever single spaces leave unclear is doubted" (seed: u32) {
@@ -94,7 +110,7 @@ test "whatever single spaces leave unclear is doubted" (seed: u32) {
   }
 
   written = write(accounts, style)
-  expect_right_or_doubted(written.text, Truth.of(accounts, written, style))
+  expect_right_or_doubted(Truth.of(accounts, written), style.signs, written.balances())
 }
 
 const odd_names: List<Text> = [
@@ -107,41 +123,34 @@ test "an account isn't lost for its name, for where it is, or for a space before
 ) {
   var rng = random.new(seed)
   style = Style { ..draw_style(edit rng), separator: pick(edit rng, with_cells) }
-  var rows = List<List<Text>>(), on_line = List<List<Int>>()
-  for held in draw_accounts(edit rng) + draw_accounts(edit rng) {
-    rows.push(["{held.kind.number}", held.kind.name, style.amount(held.cents)])
-    on_line.push([held.cents])
-  }
+  var lines = (draw_accounts(edit rng) + draw_accounts(edit rng)).map(held => TrueLine {
+    cells: ["{held.kind.number}", held.kind.name, style.amount(held.cents)],
+    balances: [held.cents],
+  })
 
   if style.has_header {
-    rows.insert(0, ["No", "Account", "Balance"])
-    on_line.insert(0, [])
+    lines.insert(0, TrueLine { cells: ["No", "Account", "Balance"] })
   }
 
   // Bare digits after a space may be part of a name, so that slip is only made with cents.
   name = pick(edit rng, odd_names)
   is_uncut = rng.chance(0.5)
   cents = if is_uncut { rng.between(1, 99_999) * 100 + 50 } else { rng.between(1990, 2030) * 100 }
-  at = pick(edit rng, [0, 1, rows.size])
-  rows.insert(
-    at,
-    if is_uncut {
-      ["3900", "{name} {style.amount(cents)}", ""]
-    } else {
-      ["3900", name, "{cents / 100}"]
-    },
-  )
-
-  on_line.insert(at, [cents])
-  has_numbers = style.numbers == :apart
-  if not has_numbers { rows = rows.map(row => row[1..].map(cell => copy cell)) }
-  truth = Truth {
-    on_line,
-    signs: :negative_credits,
-    columns: :column(if has_numbers { 2 } else { 1 }),
+  cells: List<Text> = if is_uncut {
+    ["3900", "{name} {style.amount(cents)}", ""]
+  } else {
+    ["3900", name, "{cents / 100}"]
   }
 
-  expect_right_or_doubted(lay_out(rows, style), truth)
+  at = pick(edit rng, [0, 1, lines.size])
+  lines.insert(at, TrueLine { cells, balances: [cents] })
+  has_numbers = style.numbers == :apart
+  if not has_numbers {
+    for edit line in lines { _ = line.cells.remove(0) }
+  }
+
+  column: Size = if has_numbers { 2 } else { 1 }
+  expect_right_or_doubted(Truth.laid_out(lines, style), :negative_credits, :column(column))
 }
 
 test "no line that's shown as a heading is counted, whatever is beside its years" (seed: u32) {
@@ -155,15 +164,13 @@ test "no line that's shown as a heading is counted, whatever is beside its years
     ["{year - 1}", "{year}"]
   }
 
-  var rows = List<List<Text>>(), on_line: List<List<Int>> = [[]]
-  rows.push([Text(label)] + years)
-  for held in draw_accounts(edit rng) {
-    rows.push([held.kind.name, style.amount(held.cents), style.amount(held.last_year)])
-    on_line.push([held.cents])
-  }
+  accounts = draw_accounts(edit rng).map(held => TrueLine {
+    cells: [held.kind.name, style.amount(held.cents), style.amount(held.last_year)],
+    balances: [held.cents],
+  })
 
-  truth = Truth { on_line, signs: :negative_credits, columns: :column(1) }
-  expect_right_or_doubted(lay_out(rows, style), truth)
+  lines = [TrueLine { cells: [Text(label)] + years }] + accounts
+  expect_right_or_doubted(Truth.laid_out(lines, style), :negative_credits, :column(1))
 }
 
 test "amounts that come before the names, with no headings, are read as amounts" (seed: u32) {
@@ -175,11 +182,10 @@ test "amounts that come before the names, with no headings, are read as amounts"
   // The first column's amounts have to differ in length, or they could be numbers such as 4000.10.
   balances =
     accounts.map(held => if is_pair { held.cents } else { held.cents.abs() }) + [5_00, 95_00]
-  rows = balances.map(cents => {
+  lines = balances.map(cents => {
     first = if cents >= 0 { digits(cents) } else { "" }
     second = if cents < 0 { digits(cents) } else if is_pair { "" } else { "7.00" }
-    cells: List<Text> = [first, second, "Sundries"]
-    cells
+    TrueLine { cells: [first, second, "Sundries"], balances: [cents] }
   })
 
   (signs, columns): (Convention, Balances) = if is_pair {
@@ -188,32 +194,21 @@ test "amounts that come before the names, with no headings, are read as amounts"
     (:negative_credits, :column(0))
   }
 
-  on_line: List<List<Int>> = balances.map(cents => [cents])
-  expect_right_or_doubted(lay_out(rows, style), Truth { on_line, signs, columns })
+  expect_right_or_doubted(Truth.laid_out(lines, style), signs, columns)
 }
 
 test "an amount whose commas aren't quoted is read whole, or doubted" (seed: u32) {
   var rng = random.new(seed)
   accounts = draw_accounts(edit rng)
   careless = rng.below(accounts.size)
-  var lines: List<Text> = ["Account,Debit,Credit"], on_line: List<List<Int>> = [[]]
+  var lines: List<TrueLine> = [TrueLine { cells: ["Account", "Debit", "Credit"] }]
   for i, held in accounts {
     amount = digits(held.cents, grouping: if i == careless { "," } else { "" })
-    lines.push(
-      if held.cents < 0 {
-        "Sundries,,{amount}"
-      } else {
-        "Sundries,{amount}{pick(edit rng, ["", ","])}"
-      }
-    )
-    on_line.push([held.cents])
+    amounts = if held.cents < 0 { ",{amount}" } else { "{amount}{pick(edit rng, ["", ","])}" }
+    lines.push(TrueLine { cells: ["Sundries", amounts], balances: [held.cents] })
   }
 
-  expect_right_or_doubted(lines.join("\n"), Truth {
-    on_line,
-    signs: :columns,
-    columns: :pair(1, 2),
-  })
+  expect_right_or_doubted(Truth.joined_by_commas(lines), :columns, :pair(1, 2))
 }
 
 test "if this year's formulas are broken, the page asks, and none is read as an amount" (
@@ -249,8 +244,8 @@ test "an amount whose commas aren't quoted is read whole or doubted, whatever co
   has_last_year = rng.chance(0.3)
   (grouping, point) = pick(edit rng, [(",", "."), (",", "."), ("", ","), (".", ",")])
   after = if has_last_year { "Last year,Notes" } else { pick(edit rng, ["Notes", "Notes,By"]) }
-  var lines: List<Text> = ["Account,{if is_pair { "Debit,Credit" } else { "Balance" }},{after}"]
-  var on_line: List<List<Int>> = [[]]
+  heading = if is_pair { "Debit,Credit" } else { "Balance" }
+  var lines: List<TrueLine> = [TrueLine { cells: ["Account", heading, after] }]
 
   accounts = draw_accounts(edit rng) + draw_accounts(edit rng)
   careless = rng.below(accounts.size)
@@ -264,8 +259,8 @@ test "an amount whose commas aren't quoted is read whole or doubted, whatever co
     is_before_amounts = has_last_year or not is_last
     if not is_before_amounts and rng.chance(0.5) { amount = amount.trim_suffix("{point}00") }
     rest = "{if is_last { "" } else { "," }}{if has_last_year { ",{i}" } else { "" }},see note {i}"
-    lines.push("Sundries,{before}{if i == careless { amount } else { "\"{amount}\"{rest}" }}")
-    on_line.push([held.cents])
+    written = if i == careless { "{before}{amount}" } else { "{before}\"{amount}\"{rest}" }
+    lines.push(TrueLine { cells: ["Sundries", written], balances: [held.cents] })
   }
 
   (signs, columns): (Convention, Balances) = if is_pair {
@@ -274,7 +269,7 @@ test "an amount whose commas aren't quoted is read whole or doubted, whatever co
     (:negative_credits, :column(1))
   }
 
-  expect_right_or_doubted(lines.join("\n"), Truth { on_line, signs, columns })
+  expect_right_or_doubted(Truth.joined_by_commas(lines), signs, columns)
 }
 
 const heading_words: List<Text> = [
@@ -290,35 +285,33 @@ test "below the headings, an account isn't lost for sounding like more of them" 
   var rng = random.new(seed)
   style = Style { ..draw_style(edit rng), separator: pick(edit rng, [Separator.tab, :comma, :bar]) }
   are_known = rng.chance(0.7)
-  var rows: List<List<Text>> = [
-    if are_known {
-      ["Account", "Memo", "Balance", "Prior"]
-    } else {
-      ["Item", "Memo", "Now", "Then"]
-    },
-  ]
-
-  var on_line: List<List<Int>> = [[]]
-  for held in draw_accounts(edit rng) + draw_accounts(edit rng) {
-    rows.push([held.kind.name, "Agreed", style.amount(held.cents), style.amount(held.last_year)])
-    on_line.push([held.cents])
+  headings: List<Text> = if are_known {
+    ["Account", "Memo", "Balance", "Prior"]
+  } else {
+    ["Item", "Memo", "Now", "Then"]
   }
+
+  accounts = (draw_accounts(edit rng) + draw_accounts(edit rng)).map(held => TrueLine {
+    cells: [held.kind.name, "Agreed", style.amount(held.cents), style.amount(held.last_year)],
+    balances: [held.cents],
+  })
+
+  var lines = [TrueLine { cells: headings }] + accounts
 
   // Under words that the page doesn't know, a line that's just "Account" is the real headings.
   names = heading_words.filter(it => are_known or it is not "Account" | "Description")
   for _ in 0..rng.between(1, 3) {
     units = rng.between(1991, 2030)
-    at = pick(edit rng, [1, 1, 2, 3, rows.size])
-    rows.insert(at, [
+    at = pick(edit rng, [1, 1, 2, 3, lines.size])
+    cells: List<Text> = [
       pick(edit rng, names + ["Petty cash", "Till 2"]),
       pick(edit rng, names + [""]),
       "{units}",
       pick(edit rng, ["", "{units - 1}", "{units}"]),
-    ])
+    ]
 
-    on_line.insert(at, [units * 100])
+    lines.insert(at, TrueLine { cells, balances: [units * 100] })
   }
 
-  truth = Truth { on_line, signs: :negative_credits, columns: :column(2) }
-  expect_right_or_doubted(lay_out(rows, style), truth)
+  expect_right_or_doubted(Truth.laid_out(lines, style), :negative_credits, :column(2))
 }
