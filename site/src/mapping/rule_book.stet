@@ -9,8 +9,7 @@ import ./rules { Pattern, Rank, Rule, Treatment }
 pub data RuleBook { rules: List<Rule> = [], next_id: Int = 1 }
 pub RuleBook is Json
 
-// Ids start at 1, so this can stand for a rule that isn't in a book yet. `save` gives it a real
-// one.
+// Ids start at 1, so this stands for a rule that isn't in a book, until `save` gives it its own.
 pub const unsaved_id = 0
 
 pub fn RuleBook.add(edit self, pattern: Pattern, rank: Rank, treatment: Treatment) {

@@ -26,13 +26,10 @@ pub type Standing = account | left_out | repeat(line: Int) | subtotal
 type Ledger { accounts: Tally = Tally(), first_lines: Map<Contents, Int> = Map() }
   claim every entry in @accounts.entries { @first_lines.has(Contents.of(entry)) }
 
-fn Ledger.original_of(self, entry: Entry) -> Int? {
-  if entry.stated.is_zero() { none } else { @first_lines.get(Contents.of(entry)) }
-}
-
 fn Ledger.standing_of(self, entry: Entry) -> Standing {
-  if @original_of(entry) is some(line) { return :repeat(line) }
-  if entry.stated.is_zero() or is_account_number(entry.id.number) { return :account }
+  if entry.stated.is_zero() { return :account }
+  if @first_lines.get(Contents.of(entry)) is some(line) { return :repeat(line) }
+  if is_account_number(entry.id.number) { return :account }
   if @accounts.has_subtotal(entry.stated) { :subtotal } else { :account }
 }
 
@@ -64,9 +61,6 @@ pub spec fn Count.accounts(self) -> [Entry] { @counted.accounts.entries }
 pub fn Count.next_id(self, namesake: AccountId) -> AccountId {
   AccountId { ..namesake, repeat: @namesakes.get(namesake) else 0 }
 }
-
-// The line that this one repeats.
-pub fn Count.original_of(self, entry: Entry) -> Int? { @counted.original_of(entry) }
 
 pub fn Count.adds_up_to(self, total: Stated) -> Bool { @counted.accounts.adds_up_to(total) }
 

@@ -184,17 +184,18 @@ fn examine(row: Row, line: LineId, verdict: Verdict?, facts: Facts, edit count: 
 
   if verdict != :count and facts.doubt_about(row) is some(doubt) { return :doubtful(doubt) }
 
-  id = count.next_id(read_id(row, facts.layout, facts.names_are_numbered))
-  entry = Entry { id, line: row.line, stated, kind: text_in(row, facts.layout, :kind) }
-  if verdict != :count and looks_like_total(id) {
-    return if doubt_about_total(row, entry, facts, count) is some(doubt) {
-      :doubtful(doubt)
-    } else {
-      :total
-    }
+  id = read_id(row, facts.layout, facts.names_are_numbered)
+  var entry = Entry { id, line: row.line, stated }
+  finding = count.judge(entry, line, verdict)
+  if verdict != :count and finding.standing is not :repeat(_) and looks_like_total(id) {
+    doubt = doubt_about_total(row, entry, facts, count) else return :total
+    return :doubtful(doubt)
   }
 
-  finding = count.judge(entry, line, verdict)
+  if finding.standing == :account {
+    (entry.id, entry.kind) = (count.next_id(id), text_in(row, facts.layout, :kind))
+  }
+
   count.record(entry, line, finding)
   match finding.standing {
     :account => :account(entry)

@@ -13,10 +13,8 @@ pub fn looks_like_total(id: AccountId) -> Bool {
   title.is_empty() or is_called_total(title)
 }
 
-// For a line that looks like a total. This is none if it plainly is one.
+// For a line that looks like a total, and is no repeat. This is none if it plainly is one.
 pub fn doubt_about_total(row: Row, entry: Entry, facts: Facts, count: Count) -> Doubt? {
-  if count.original_of(entry) is some(line) { return :repeat(line) }
-
   is_nameless = entry.id.title().is_empty()
   if not count.adds_up_to(entry.stated) {
     return if is_nameless { :unnamed } else { :wrong_total }
