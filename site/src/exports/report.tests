@@ -1,8 +1,8 @@
 import csv
 import ../books/category { Category }
-import ../intake { Source }
 import ../mapping/placement { place_all }
 import ../reading/doubt { LineId }
+import ../reading/helpers { pasted, sheet_of }
 import ../samples/samples { Sample }
 import ./spreadsheets
 import ./workpaper { workpaper }
@@ -14,9 +14,9 @@ fn report_for(
   confirmed: Convention? = :negative_credits,
   chart: Chart = Chart.standard(),
 ) -> Report? {
-  var source = Source { text }
-  source.verdicts[LineId { text: "9,Memo,?" }] = :leave_out
-  sheet = source.sheet(source.layout())
+  var intake = pasted(text)
+  intake.answer_doubts([LineId { text: "9,Memo,?" }], :leave_out)
+  sheet = sheet_of(intake)
   accounts = Convention.negative_credits.accounts(sheet.entries(), Map())
   placements = place_all(accounts, Sample.bakery.book(chart).rules, Map(), chart)
   Report.of(

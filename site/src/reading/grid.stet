@@ -8,6 +8,7 @@ pub type Grid {
   pub readonly rows: List<Row>,
   pub readonly headings: Headings,
 }
+  claim identical(@headings, Headings.of(@rows))
 
 pub fn Grid.new(lines: [Str], separator: Separator) -> Grid {
   rows = cut_rows(lines, separator)
