@@ -14,30 +14,30 @@ The page has no server, and saves its work in the browser. It's written in Stet,
 
 1. **Paste** these lines into the field headed The client's lines. The page finds five accounts, and leaves out the total because it adds up.
 
-   ```
-   No,Account,Debit,Credit
-   1000,Checking,900.00,
-   1010,Savings,,40.00
-   4000,Sales,,1260.00
-   6100,Rent,300.00,
-   6400,Van insurance,100.00,
-   ,Total,1300.00,1300.00
-   ```
+```
+No,Account,Debit,Credit
+1000,Checking,900.00,
+1010,Savings,,40.00
+4000,Sales,,1260.00
+6100,Rent,300.00,
+6400,Van insurance,100.00,
+,Total,1300.00,1300.00
+```
 
 2. Press **Check the signs.** The page has seen that the credits have their own column, so press **Confirm signs.**
 3. The starting rules place every account but Van insurance. That one waits, because two rules of rank 3 claim it: one for "van" and one for "insurance". Press **Insurance.**
 4. Press **See the balances,** and then **Balances CSV.** You get this file, in which Savings has become an overdraft because it's a credit.
 
-   ```
-   Code,Category,Section,Debit,Credit,Source
-   A10,Cash and equivalents,Assets,900.00,,line 2
-   L10,Bank overdraft,Liabilities,,40.00,line 3
-   R10,Revenue,Income,,1260.00,line 4
-   X30,Rent and utilities,Expenses,300.00,,line 5
-   X45,Insurance,Expenses,100.00,,line 6
-   ,Total,,1300.00,1300.00,
-   ,In balance: debits equal credits,,,,
-   ```
+```
+Code,Category,Section,Debit,Credit,Source
+A10,Cash and equivalents,Assets,900.00,,line 2
+L10,Bank overdraft,Liabilities,,40.00,line 3
+R10,Revenue,Income,,1260.00,line 4
+X30,Rent and utilities,Expenses,300.00,,line 5
+X45,Insurance,Expenses,100.00,,line 6
+,Total,,1300.00,1300.00,
+,In balance: debits equal credits,,,,
+```
 
 The first screen also has three sample clients to try.
 

@@ -5,7 +5,8 @@
 // - It adds up the accounts that are counted.
 // - It adds them up as they were pasted, with none left out.
 // - It was *uncovered* earlier: it came to add up only because a line was left out. Neither sum may
-//   show that once another is, so `Intake.leave_out_account` remembers those lines.
+//   show that once another is, so `Intake.leave_out_account` remembers those lines, until
+//   `Intake.reset_line` brings back the last that's left out.
 import ../books/account { AccountId }
 import ./doubt { LineId, Verdict }
 import ./entry { Entry, Stated }

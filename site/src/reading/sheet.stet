@@ -178,6 +178,7 @@ fn examine(row: Row, line: LineId, verdict: Verdict?, facts: Facts, edit count: 
 
   found = read_stated(row, facts.layout) catch cell { return :doubtful(:unreadable(cell.text)) }
   stated = found else {
+    // Looking for a stray amount is slow, and wasted on a line that's left out.
     is_stray = verdict != :leave_out and facts.has_stray_amount(row)
     return if is_stray { :doubtful(:stray_amount) } else { :no_amount }
   }
